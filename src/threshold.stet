@@ -1,0 +1,98 @@
+// What makes someone reportable, and the rule for when they may be cleared.
+import ./fraction { Fraction }
+import ./notation
+
+// Rules differ on whether exactly the level counts.
+pub table Comparison | words: Str {
+  more_than          | "more than"
+  at_least           | "at least"
+}
+
+pub data Threshold { comparison: Comparison, level: Fraction }
+  where is_meaningful(comparison, level)
+
+// "At least 0%" would take in everyone alive, and a level above 100% is a slip.
+fn is_meaningful(comparison: Comparison, level: Fraction) -> Bool {
+  not level.exceeds(Fraction.one()) and not (comparison is :at_least and level.is_zero())
+}
+
+// Whether `top / bottom` meets the threshold.
+pub spec fn Threshold.is_met_at(self, top: Int, bottom: Int) -> Bool {
+  match @comparison {
+    :more_than => top * @level.bottom() > @level.top() * bottom
+    :at_least => top * @level.bottom() >= @level.top() * bottom
+  }
+}
+
+pub fn Threshold.is_met_by(self, amount: Fraction) -> Bool {
+  claim result == @is_met_at(amount.top(), amount.bottom())
+
+  match @comparison {
+    :more_than => amount.exceeds(@level)
+    :at_least => not @level.exceeds(amount)
+  }
+}
+
+// Reads a threshold such as "more than 25%" or "at least 1/10".
+pub fn Threshold.parse(text: Str) -> Threshold? {
+  comparison = try Comparison.all.first_where(each => text.starts_with("{each.words} "))
+  level = try notation.parse(text[comparison.words.size + 1..])
+  if not is_meaningful(comparison, level) { return none }
+  Threshold { comparison, level }
+}
+
+pub Threshold is Shown {
+  fn text(self) -> Text { "{@comparison.words} {notation.percentage(@level)}" }
+}
+
+// How much of something a person is known to have, and how much more could turn out to be theirs.
+pub data Stake { traced: Fraction, untraced: Fraction }
+
+pub fn Stake.ceiling(self) -> Fraction { @traced.plus(@untraced) }
+
+pub type Standing = reportable | undecided | cleared
+
+pub fn Threshold.standing(self, stake: Stake) -> Standing {
+  claim (result == :reportable) == @is_met_at(stake.traced.top(), stake.traced.bottom())
+  claim (result == :cleared) == not @is_met_with(stake.traced, stake.untraced)
+
+  ceiling = stake.ceiling()
+  spec top = sum_top(stake.traced, stake.untraced)
+  spec bottom = stake.traced.bottom() * stake.untraced.bottom()
+  proof more_still_meets(self, ceiling.top(), ceiling.bottom(), top, bottom)
+  proof more_still_meets(self, top, bottom, ceiling.top(), ceiling.bottom())
+  proof more_still_meets(self, stake.traced.top(), stake.traced.bottom(), top, bottom)
+
+  if @is_met_by(stake.traced) { return :reportable }
+  if @is_met_by(ceiling) { :undecided } else { :cleared }
+}
+
+// Whether the sum of the two amounts meets the threshold.
+pub spec fn Threshold.is_met_with(self, first: Fraction, second: Fraction) -> Bool {
+  @is_met_at(sum_top(first, second), first.bottom() * second.bottom())
+}
+
+spec fn sum_top(first: Fraction, second: Fraction) -> Int {
+  first.top() * second.bottom() + second.top() * first.bottom()
+}
+
+// If `a / b` meets a threshold, so does any `c / d` that's no smaller.
+proof fn more_still_meets(threshold: Threshold, a: Int, b: Int, c: Int, d: Int) {
+  require b > 0, d > 0, a * d <= c * b
+  claim if threshold.is_met_at(a, b) { threshold.is_met_at(c, d) }
+}
+
+// However much of what's untraced turns out to be theirs, a cleared person isn't reportable.
+pub proof fn clearing_is_safe(threshold: Threshold, stake: Stake, found: Fraction) {
+  require not found.exceeds(stake.untraced)
+  claim if threshold.standing(stake) == :cleared { not threshold.is_met_with(stake.traced, found) }
+
+  spec traced = stake.traced
+  more_still_meets(
+    threshold,
+    sum_top(traced, found),
+    traced.bottom() * found.bottom(),
+    sum_top(traced, stake.untraced),
+    traced.bottom() * stake.untraced.bottom(),
+  )
+}
