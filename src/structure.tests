@@ -1,0 +1,27 @@
+import ./samples { amount, sample }
+
+test "holdings of one holder are added together, and the rest is undocumented" {
+  built = sample(["ann T 10%", "H T 1/3 0% 1/5", "ann T 15% 20%"])
+  expect built.companies[0].holders[:person(0)]
+    == Rights { shares: amount("25%"), votes: amount("30%") }
+  expect built.companies[0].undocumented
+    == Rights { shares: amount("5/12"), votes: amount("70%"), seats: amount("4/5") }
+  expect built.held_by(:person(0)) == [0]
+  expect built.held_by(:company(0)).is_empty()
+}
+
+test "more than the whole of anything is refused" {
+  expect sample(["ann T 2/3", "bob T 33.3334%"]) fails EntryError.too_many_shares("T")
+  expect sample(["ann T 50% 60%", "bob T 50%"]) fails EntryError.too_many_votes("T")
+  expect sample(["ann T 0% 0% 3/5", "ann T 0% 0% 3/5"]) fails EntryError.too_many_seats("T")
+}
+
+test "names match whatever their case, and each stands for one party" {
+  var built = sample(["zoë T 10%"])
+  built.add_holding(" ZOË", "t", Rights.ordinary(amount("5%")))
+  expect built.companies[0].holders[:person(0)].shares == amount("15%")
+  expect built.add_company("Zoë") fails EntryError.duplicate_name("Zoë")
+  expect built.add_person(" ") fails EntryError.blank_name
+  expect built.add_holding("zoe", "T", Rights {}) fails EntryError.unknown_name("zoe")
+  expect built.add_holding("T", "zoë", Rights {}) fails EntryError.not_a_company("zoë")
+}
