@@ -36,6 +36,24 @@ pub fn Split.share_of(self, owner: Owner) -> Fraction {
   Fraction.ratio(part, @whole)
 }
 
+// The share of all the owners who are people, and the share of all who aren't.
+pub fn Split.people_and_others(self) -> (Fraction, Fraction) {
+  claim result.0.equals(@people_part(), @whole.value())
+  claim result.1.equals(@whole.value() - @people_part(), @whole.value())
+
+  var people = Nat.zero(), others = Nat.zero()
+  for owner, part in @parts {
+    if owner is :person(_) { people = people.add(part) } else { others = others.add(part) }
+  }
+
+  prove people.value() + others.value() == total(@parts)
+  (Fraction.ratio(people, @whole), Fraction.ratio(others, @whole))
+}
+
+pub spec fn Split.people_part(self) -> Int {
+  @parts.entry_list().sum(entry => if entry.key is :person(_) { entry.value.value() } else { 0 })
+}
+
 // Moves a share of the whole from one owner, who has to have that much, to another.
 pub fn Split.transfer(edit self, from: Owner, to: Owner, share: Fraction) {
   common = @whole.gcd(share.denominator)

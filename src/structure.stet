@@ -125,6 +125,8 @@ pub fn Structure.held_by(self, holder: Party) -> [Size] { @companies_by_holder.g
 
 // A graph with an edge from each company to every company whose holding in it counts.
 pub fn Structure.holder_graph(self, counts: fn(Rights) -> Bool) -> graph.Graph {
+  claim result.node_count == @companies.size
+
   graph.Graph.of(@companies, (edges, company) => {
     for party, rights in company.holders {
       if party is :company(holder) and counts(rights) { edges.add(holder) }

@@ -1,0 +1,82 @@
+// Traces a company's shares up through its holding companies, to people or to where the trail ends.
+import ./fraction { Fraction }
+import ./split { Owner, Split }
+import ./structure { Party, Structure }
+
+pub type Ownership {
+  // No holding company is left in it.
+  pub readonly split: Split,
+  pub readonly traced: Fraction,
+  pub readonly untraced: Fraction,
+  pub readonly closed_circles: List<ClosedCircle>,
+}
+  // What's traced is what the people have, and with what's untraced it makes one hundred percent.
+  claim @traced.equals(@split.people_part(), @split.whole.value())
+  claim @traced.top() * @untraced.bottom() + @untraced.top() * @traced.bottom()
+    == @traced.bottom() * @untraced.bottom()
+
+// Companies that wholly own each other, and the share of the subject that ends up among them.
+pub data ClosedCircle { members: List<Size>, share: Fraction }
+
+pub fn Ownership.of_person(self, person: Size) -> Fraction { @split.share_of(:person(person)) }
+
+// The share of the subject that's behind this company's undocumented shares.
+pub fn Ownership.undocumented_at(self, company: Size) -> Fraction {
+  @split.share_of(:undocumented(company))
+}
+
+// This is Gaussian elimination. It starts at the subject, and looks through each company once all
+// those below it are done, so it never follows the chains one by one. There may be exponentially
+// many of those, or with a circle infinitely many.
+pub fn resolve(structure: Structure, subject: Size) -> Ownership {
+  require subject < structure.companies.size
+
+  holders = structure.holder_graph(rights => not rights.shares.is_zero())
+  is_above = holders.reached([subject])
+  groups = holders.strongly_connected_components().to_lists()
+
+  var split = Split.all_to(:company(subject))
+  for group in groups.reversed() {
+    if is_above[group[0]] { look_through_group(edit split, structure, group) }
+  }
+
+  var closed_circles = List<ClosedCircle>()
+  for owner, _ in split.parts {
+    if owner is :company(_) { panic("every holding company has been looked through") }
+    :closed_circle(company) = owner else continue
+    group = groups.first_where(each => each.has(company)) else panic("each company is in a group")
+    members = group.sorted().map(member => Size(member))
+    closed_circles.push(ClosedCircle { members, share: split.share_of(owner) })
+  }
+
+  (traced, untraced) = split.people_and_others()
+  Ownership { split, traced, untraced, closed_circles }
+}
+
+// A group is a circle of companies that hold each other, or one company by itself. Each member is
+// also removed from the members that remain, so that it can't come back through them.
+fn look_through_group(edit split: Split, structure: Structure, group: [Int]) {
+  var remaining = group.map(company => (company, direct_owners(structure, company)))
+  while remaining.pop() is some((company, direct)) {
+    var owners = direct
+    if not owners.cancel(:company(company)) { owners = Split.all_to(:closed_circle(company)) }
+    split.look_through(:company(company), owners)
+    for edit other in remaining { other.1.look_through(:company(company), owners) }
+  }
+}
+
+fn direct_owners(structure: Structure, company: Size) -> Split {
+  var owners = Split.all_to(:undocumented(company))
+  for holder, rights in structure.companies[company].holders {
+    owners.transfer(:undocumented(company), as_owner(holder), rights.shares)
+  }
+
+  owners
+}
+
+fn as_owner(party: Party) -> Owner {
+  match party {
+    :person(index) => :person(index)
+    :company(index) => :company(index)
+  }
+}

@@ -1,0 +1,106 @@
+// Small random structures, and slow models of the spec that share no code with the library.
+import random
+import ./fraction { Fraction }
+import ./structure { Rights, Structure }
+
+// Everything is counted in twelfths, so that ties at a quarter and at a half are common.
+pub const whole = 12
+pub const company_count = 4
+pub const person_count = 3
+
+// Each table is indexed by company and then by holder, where the people come after the companies.
+// The subject is company 0.
+pub data World { shares: List<List<Int>>, votes: List<List<Int>>, seats: List<List<Int>> }
+
+pub fn holder_of(person: Int) -> Int { company_count + person }
+
+pub fn random_world(seed: Int) -> World {
+  var rng = random.new(u64(seed)), world = World { shares: [], votes: [], seats: [] }
+  for _ in 0..company_count {
+    shares = random_row(edit rng)
+    world.shares.push(shares)
+    world.votes.push(if rng.below(2) == 0 { shares } else { random_row(edit rng) })
+    world.seats.push(if rng.below(4) == 0 { random_row(edit rng) } else { empty_row() })
+  }
+
+  world
+}
+
+// The last column is for a stranger, who holds nothing until a test hands them something.
+fn empty_row() -> List<Int> { List.filled(company_count + person_count + 1, 0) }
+
+fn random_row(edit rng: random.Rng) -> List<Int> {
+  var row = empty_row(), left = whole - [0, 0, 0, 1, 2, 4, 7, whole][rng.below(8)]
+  while left > 0 {
+    part = 1 + rng.below(left)
+    row[rng.below(company_count + person_count)] += part
+    left -= part
+  }
+
+  row
+}
+
+pub fn World.structure(self) -> Structure {
+  var built = Structure()
+  for company in 0..company_count { built.add_company("{company}") }
+  for person in 0..person_count { built.add_person("{holder_of(person)}") }
+  for company in 0..company_count {
+    for holder in 0..company_count + person_count {
+      rights = Rights {
+        shares: fraction_of(@shares[company][holder], whole),
+        votes: fraction_of(@votes[company][holder], whole),
+        seats: fraction_of(@seats[company][holder], whole),
+      }
+
+      if rights != Rights {} { built.add_holding("{holder}", "{company}", rights) }
+    }
+  }
+
+  built
+}
+
+pub fn fraction_of(top: Int, bottom: Int) -> Fraction { Fraction(u64(top), u64(bottom)) }
+
+// Whether any of each company's shares lead to a person or to undocumented shares.
+fn World.has_way_out(self) -> List<Bool> {
+  var is_open = @shares.map(row => row[..company_count].sum() < whole)
+  for _ in 0..company_count {
+    for company in 0..company_count {
+      for holder in 0..company_count {
+        if @shares[company][holder] > 0 and is_open[holder] { is_open[company] = true }
+      }
+    }
+  }
+
+  is_open
+}
+
+// The numerator and denominator of what someone owns of the subject, if they directly hold
+// `direct[c]` of each company c. What they own of a company is what they hold of it, plus each
+// holding company's share times what they own of that one. Cramer's rule solves those equations.
+pub fn World.owned_through(self, direct: [Int]) -> (Int, Int) {
+  is_open = @has_way_out()
+  var matrix = List.filled_by(company_count, company => List.filled_by(company_count, holder => {
+    held = if is_open[company] { @shares[company][holder] } else { 0 }
+    (if holder == company { whole } else { 0 }) - held
+  }))
+
+  bottom = determinant(matrix)
+  for company, amount in direct { matrix[company][0] = amount }
+  (determinant(matrix), bottom)
+}
+
+pub fn World.owned_by(self, person: Int) -> (Int, Int) {
+  @owned_through(@shares.map(row => row[holder_of(person)]))
+}
+
+fn determinant(matrix: [List<Int>]) -> Int {
+  if matrix.is_empty() { return 1 }
+  var sum = 0
+  for column, entry in matrix[0] {
+    minor = matrix[1..].map(row => row[..column] + row[column + 1..])
+    sum += (if column % 2 == 0 { entry } else { -entry }) * determinant(minor)
+  }
+
+  sum
+}
