@@ -104,3 +104,33 @@ fn determinant(matrix: [List<Int>]) -> Int {
 
   sum
 }
+
+// The votes and the seats that a holder commands in a company, given the companies they control.
+pub data Tally { votes: Int, castable: Int, seats: Int }
+
+fn World.tally(self, holder: Int, controls: [Bool], company: Int) -> Tally {
+  own = @votes[company][company]
+  suspended = if own == whole { 0 } else { own }
+  var tally = Tally { votes: 0, castable: whole - suspended, seats: 0 }
+  for member, votes in @votes[company] {
+    if member == holder or (member < company_count and controls[member]) {
+      tally.votes += if member == company { votes - suspended } else { votes }
+      tally.seats += @seats[company][member]
+    }
+  }
+
+  tally
+}
+
+// Counts every company again until nothing can change.
+pub fn World.commanded_by(self, person: Int) -> Tally {
+  var controls = List.filled(company_count, false)
+  for _ in 0..company_count {
+    for company in 0..company_count {
+      tally = @tally(holder_of(person), controls, company)
+      controls[company] = 2 * tally.votes > tally.castable or 2 * tally.seats > whole
+    }
+  }
+
+  @tally(holder_of(person), controls, 0)
+}

@@ -1,0 +1,123 @@
+// Traces majority control. Unlike ownership, it isn't multiplied: whoever controls a company
+// commands all of the votes and board seats that the company holds.
+import ./fraction { Fraction }
+import ./structure { Company, Party, Structure }
+
+// Parts of a company's votes that can be cast, and of its board.
+pub data Power { votes: Fraction = Fraction.zero(), seats: Fraction = Fraction.zero() }
+
+pub fn Power.plus(self, other: Power) -> Power {
+  Power { votes: @votes.plus(other.votes), seats: @seats.plus(other.seats) }
+}
+
+pub fn Power.is_majority(self) -> Bool {
+  claim result == (2 * @votes.top() > @votes.bottom() or 2 * @seats.top() > @seats.bottom())
+
+  half = Fraction(1, 2)
+  @votes.exceeds(half) or @seats.exceeds(half)
+}
+
+// Who has a say in one company.
+pub data Electorate { holders: Map<Party, Power>, undocumented_votes: Fraction }
+
+// A company can't vote its own shares, so everyone else's votes are parts of the rest. If there's
+// no rest, its votes stay with itself.
+fn electorate_of(company: Company, itself: Party) -> Electorate {
+  own_votes = company.holders.get(itself)?.votes else Fraction.zero()
+  rest = Fraction.one().minus(own_votes) else panic("nobody holds more than every vote")
+  var holders = Map<Party, Power>()
+  for holder, rights in company.holders {
+    castable = if holder == itself { Fraction.zero() } else { rights.votes }
+    power = Power { votes: castable.divided_by(rest) else rights.votes, seats: rights.seats }
+    if power != Power {} { holders[holder] = power }
+  }
+
+  undocumented_votes = company.undocumented.votes.divided_by(rest) else Fraction.zero()
+  Electorate { holders, undocumented_votes }
+}
+
+// Every company's electorate.
+pub type Voting {
+  pub readonly structure: read Structure,
+  pub readonly electorates: List<Electorate>,
+}
+
+pub fn Voting.new(structure: Structure) -> Voting {
+  electorates = List.filled_by(structure.companies.size, index => {
+    electorate_of(structure.companies[index], :company(index))
+  })
+
+  Voting { structure, electorates }
+}
+
+// The companies that someone controls, and the power that they and those companies have together.
+pub type Bloc {
+  // Each company's value counts those that were won before it.
+  turns: Map<Size, Size> = Map(),
+  powers: Map<Size, Power> = Map(),
+}
+
+pub fn Bloc.controls(self, company: Size) -> Bool { @turns.has(company) }
+
+pub fn Bloc.power_in(self, company: Size) -> Power { @powers.get(company) else Power {} }
+
+// A company joins only on the strength of those that joined before it, so control never rests on
+// itself.
+pub fn Voting.bloc_of(self, person: Size) -> Bloc {
+  var bloc = Bloc {}, joining: List<Party> = [:person(person)]
+  while joining.pop() is some(member) {
+    for company in @structure.held_by(member) {
+      held = @electorates[company].holders.get(member) else continue
+      power = bloc.power_in(company).plus(held)
+      if power.is_majority() and not bloc.controls(company) {
+        bloc.turns[company] = bloc.turns.size
+        joining.push(:company(company))
+      }
+
+      bloc.powers[company] = power
+    }
+  }
+
+  bloc
+}
+
+// The holdings in one company that a person commands, and what they add up to.
+pub data Command { company: Size, holdings: List<(Party, Power)>, total: Power }
+
+// Why a person has their power in the subject. Each step is a majority in a company, made up of
+// their own holdings and those of companies in earlier steps.
+pub data ControlPath { steps: List<Command>, in_subject: Command }
+
+pub fn Voting.control_path(self, person: Size, subject: Size) -> ControlPath {
+  bloc = @bloc_of(person)
+  in_subject = @command(person, bloc, subject, before_turn: bloc.turns.size)
+
+  var steps = List<Command>(), seen = Set<Size>(), needed = in_subject.holdings.map(held => held.0)
+  while needed.pop() is some(holder) {
+    :company(company) = holder else continue
+    if not seen.add(company) { continue }
+    step = @command(person, bloc, company, before_turn: bloc.turns[company])
+    needed.append(step.holdings.map(held => held.0))
+    steps.push(step)
+  }
+
+  steps.sort_by(step => bloc.turns[step.company])
+  ControlPath { steps, in_subject }
+}
+
+fn Voting.command(self, person: Size, bloc: Bloc, company: Size, before_turn: Size) -> Command {
+  var holdings = List<(Party, Power)>(), total = Power {}
+  for holder, power in @electorates[company].holders {
+    is_commanded = match holder {
+      :person(index) => index == person
+      :company(index) => bloc.turns.get(index) is some(turn) and turn < before_turn
+    }
+
+    if is_commanded {
+      holdings.push((holder, power))
+      total = total.plus(power)
+    }
+  }
+
+  Command { company, holdings, total }
+}
