@@ -57,19 +57,52 @@ pub type Bloc {
   powers: Map<Size, Power> = Map(),
 }
 
+pub fn Bloc.empty() -> Bloc { Bloc {} }
+
 pub fn Bloc.controls(self, company: Size) -> Bool { @turns.has(company) }
 
 pub fn Bloc.power_in(self, company: Size) -> Power { @powers.get(company) else Power {} }
 
+// The power of a bloc that was gained on top of `base`.
+pub fn Bloc.power_over(self, base: Bloc, company: Size) -> Power {
+  @powers.get(company) else base.power_in(company)
+}
+
+// What the documents show that the person commands.
+pub fn Voting.bloc_of(self, person: Size) -> Bloc { @gains(person, Bloc {}) }
+
+// What the person would gain if they also had `base`. It leaves out the companies that `base`
+// controls, and its powers include those of `base`, but only where the person adds to them.
+pub fn Voting.gains(self, person: Size, base: Bloc) -> Bloc {
+  var bloc = Bloc {}
+  @spread(edit bloc, base, [:person(person)])
+  bloc
+}
+
+// What someone would command if they held every undocumented vote and directed these companies.
+pub fn Voting.bloc_of_stranger(self, directed: Set<Size>) -> Bloc {
+  var bloc = Bloc {}, joining = List<Party>()
+  for company, electorate in @electorates {
+    power = Power { votes: electorate.undocumented_votes }
+    bloc.powers[company] = power
+    if power.is_majority() or directed.has(company) {
+      bloc.turns[company] = bloc.turns.size
+      joining.push(:company(company))
+    }
+  }
+
+  @spread(edit bloc, Bloc {}, joining)
+  bloc
+}
+
 // A company joins only on the strength of those that joined before it, so control never rests on
 // itself.
-pub fn Voting.bloc_of(self, person: Size) -> Bloc {
-  var bloc = Bloc {}, joining: List<Party> = [:person(person)]
+fn Voting.spread(self, edit bloc: Bloc, base: Bloc, take joining: List<Party>) {
   while joining.pop() is some(member) {
     for company in @structure.held_by(member) {
       held = @electorates[company].holders.get(member) else continue
-      power = bloc.power_in(company).plus(held)
-      if power.is_majority() and not bloc.controls(company) {
+      power = bloc.power_over(base, company).plus(held)
+      if power.is_majority() and not bloc.controls(company) and not base.controls(company) {
         bloc.turns[company] = bloc.turns.size
         joining.push(:company(company))
       }
@@ -77,8 +110,6 @@ pub fn Voting.bloc_of(self, person: Size) -> Bloc {
       bloc.powers[company] = power
     }
   }
-
-  bloc
 }
 
 // The holdings in one company that a person commands, and what they add up to.

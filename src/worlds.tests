@@ -8,6 +8,9 @@ pub const whole = 12
 pub const company_count = 4
 pub const person_count = 3
 
+// A person who isn't entered, and holds nothing until a test hands them something.
+pub const stranger = person_count
+
 // Each table is indexed by company and then by holder, where the people come after the companies.
 // The subject is company 0.
 pub data World { shares: List<List<Int>>, votes: List<List<Int>>, seats: List<List<Int>> }
@@ -26,7 +29,14 @@ pub fn random_world(seed: Int) -> World {
   world
 }
 
-// The last column is for a stranger, who holds nothing until a test hands them something.
+// Gives every undocumented share and vote to one person.
+pub fn World.with_gaps_given_to(self, person: Int) -> World {
+  var world = self
+  for edit row in world.shares { row[holder_of(person)] += whole - row.sum() }
+  for edit row in world.votes { row[holder_of(person)] += whole - row.sum() }
+  world
+}
+
 fn empty_row() -> List<Int> { List.filled(company_count + person_count + 1, 0) }
 
 fn random_row(edit rng: random.Rng) -> List<Int> {

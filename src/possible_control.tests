@@ -1,0 +1,60 @@
+import ./samples { amount, sample }
+import ./worlds { fraction_of, person_count, random_world, stranger, whole }
+
+// The first person's known and possible votes in the first company.
+fn votes_in(lines: [Str]) -> Stake {
+  built = sample(lines)
+  voting = Voting(built)
+  PossibleControl(voting).prospect_of(0).votes_in(0)
+}
+
+fn stake(traced: Str, untraced: Str) -> Stake {
+  Stake { traced: amount(traced), untraced: amount(untraced) }
+}
+
+fn circles_in(lines: [Str]) -> List<List<Size>> { self_controlling_circles(Voting(sample(lines))) }
+
+test "a sliver of undocumented votes can hide a whole company's" {
+  expect votes_in(["A T 100%", "ann A 50%", "bob A 49%"]) == stake("0%", "100%")
+  expect votes_in(["A T 100%", "ann A 49%", "bob A 50%"]) == stake("0%", "0%")
+}
+
+test "anyone could be behind companies that control each other" {
+  lines = ["A T 30%", "ann T 10%", "bob T 60%", "A B 60%", "B A 60%", "bob A 40%", "bob B 40%"]
+  expect circles_in(lines) == [[1, 2]]
+  expect votes_in(lines) == stake("10%", "30%")
+}
+
+test "a company can control itself" {
+  expect circles_in(["T T 100%"]) == [[0]]
+  expect circles_in(["ann T 100%", "T T 0% 0% 2/3"]) == [[0]]
+  expect circles_in(["ann T 10%", "T T 90%"]).is_empty()
+}
+
+test "a circle with a minority in it doesn't control itself" {
+  expect circles_in(["A T 100%", "B A 100%", "T B 50%"]).is_empty()
+}
+
+test "the most that someone could command is what every undocumented vote would give them" {
+  for seed in 0..3000 {
+    world = random_world(seed)
+    built = world.structure()
+    voting = Voting(built)
+    possible = PossibleControl(voting)
+    for person in 0..=person_count {
+      prospect = if person == stranger {
+        possible.prospect_of_stranger()
+      } else {
+        possible.prospect_of(person)
+      }
+
+      best = world.with_gaps_given_to(person).commanded_by(person)
+      votes = prospect.votes_in(0).ceiling()
+      seats = prospect.seats_in(0).ceiling()
+      best_votes = fraction_of(best.votes, best.castable)
+      best_seats = fraction_of(best.seats, whole)
+      expect not best_votes.exceeds(votes) and not best_seats.exceeds(seats)
+      if possible.circles.is_empty() { expect (votes, seats) == (best_votes, best_seats) }
+    }
+  }
+}
