@@ -2,6 +2,7 @@
 import ./fraction { Fraction }
 import ./notation
 import ./structure { Rights, Structure }
+import ./threshold { Threshold, Thresholds }
 
 pub fn amount(text: Str) -> Fraction { notation.parse(text) else panic("a test's amount is valid") }
 
@@ -24,4 +25,11 @@ pub fn sample(lines: [Str]) -> Structure {
   }
 
   built
+}
+
+// More than a quarter of the shares or the votes, or more than half of the board.
+pub fn usual_thresholds() -> Thresholds {
+  quarter = Threshold { comparison: :more_than, level: amount("25%") }
+  half = Threshold { comparison: :more_than, level: amount("50%") }
+  Thresholds { ownership: quarter, votes: quarter, board: half }
 }

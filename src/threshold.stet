@@ -96,3 +96,56 @@ pub proof fn clearing_is_safe(threshold: Threshold, stake: Stake, found: Fractio
     traced.bottom() * stake.untraced.bottom(),
   )
 }
+
+// The ways to be reportable. Any one of them is enough.
+pub type Ground = ownership | votes | board
+
+pub data Thresholds { ownership: Threshold, votes: Threshold, board: Threshold }
+
+pub fn Thresholds.on(self, ground: Ground) -> read Threshold {
+  match ground {
+    :ownership => @ownership
+    :votes => @votes
+    :board => @board
+  }
+}
+
+pub data Stakes { ownership: Stake, votes: Stake, board: Stake }
+
+pub fn Stakes.on(self, ground: Ground) -> read Stake {
+  match ground {
+    :ownership => @ownership
+    :votes => @votes
+    :board => @board
+  }
+}
+
+pub fn Thresholds.standing_on(self, ground: Ground, stakes: Stakes) -> Standing {
+  @on(ground).standing(stakes.on(ground))
+}
+
+pub fn Thresholds.standing(self, stakes: Stakes) -> Standing {
+  claim (result == :reportable) == @are_met_by(stakes)
+  claim (result == :cleared) == not @could_be_met_by(stakes)
+
+  standings = [
+    @ownership.standing(stakes.ownership),
+    @votes.standing(stakes.votes),
+    @board.standing(stakes.board),
+  ]
+
+  if standings.has(:reportable) { return :reportable }
+  if standings.has(:undecided) { :undecided } else { :cleared }
+}
+
+pub spec fn Thresholds.are_met_by(self, stakes: Stakes) -> Bool {
+  @ownership.is_met_by(stakes.ownership.traced)
+    or @votes.is_met_by(stakes.votes.traced)
+    or @board.is_met_by(stakes.board.traced)
+}
+
+pub spec fn Thresholds.could_be_met_by(self, stakes: Stakes) -> Bool {
+  @ownership.is_met_with(stakes.ownership.traced, stakes.ownership.untraced)
+    or @votes.is_met_with(stakes.votes.traced, stakes.votes.untraced)
+    or @board.is_met_with(stakes.board.traced, stakes.board.untraced)
+}

@@ -2,6 +2,7 @@
 import random
 import ./fraction { Fraction }
 import ./structure { Rights, Structure }
+import ./threshold { Threshold, Thresholds }
 
 // Everything is counted in twelfths, so that ties at a quarter and at a half are common.
 pub const whole = 12
@@ -143,4 +144,61 @@ pub fn World.commanded_by(self, person: Int) -> Tally {
   }
 
   @tally(holder_of(person), controls, 0)
+}
+
+// Each level is in twelfths.
+pub data Rule { level: Int, counts_a_tie: Bool }
+pub data Rules { ownership: Rule, votes: Rule, board: Rule }
+
+pub fn random_rules(edit rng: random.Rng) -> Rules {
+  Rules {
+    ownership: random_rule(edit rng),
+    votes: random_rule(edit rng),
+    board: random_rule(edit rng),
+  }
+}
+
+fn random_rule(edit rng: random.Rng) -> Rule {
+  Rule { level: [1, 3, 3, 6, 9, whole][rng.below(6)], counts_a_tie: rng.below(2) == 0 }
+}
+
+pub fn Rules.thresholds(self) -> Thresholds {
+  Thresholds {
+    ownership: @ownership.threshold(),
+    votes: @votes.threshold(),
+    board: @board.threshold(),
+  }
+}
+
+fn Rule.threshold(self) -> Threshold {
+  Threshold {
+    comparison: if @counts_a_tie { :at_least } else { :more_than },
+    level: fraction_of(@level, whole),
+  }
+}
+
+fn Rule.catches(self, top: Int, bottom: Int) -> Bool {
+  top * whole > @level * bottom or (@counts_a_tie and top * whole == @level * bottom)
+}
+
+pub fn World.is_reportable(self, person: Int, rules: Rules) -> Bool {
+  (top, bottom) = @owned_by(person)
+  tally = @commanded_by(person)
+  rules.ownership.catches(top, bottom)
+    or rules.votes.catches(tally.votes, tally.castable)
+    or rules.board.catches(tally.seats, whole)
+}
+
+// Hands out a company's undocumented shares and votes in random pieces, to holders numbered from
+// `first_holder` up. From 0, that includes the companies.
+pub fn World.document(edit self, company: Int, first_holder: Int, edit rng: random.Rng) {
+  fill_row(edit @shares[company], first_holder, edit rng)
+  fill_row(edit @votes[company], first_holder, edit rng)
+}
+
+fn fill_row(edit row: List<Int>, first_holder: Int, edit rng: random.Rng) {
+  while row.sum() < whole {
+    piece = 1 + rng.below(whole - row.sum())
+    row[first_holder + rng.below(row.size - first_holder)] += piece
+  }
 }

@@ -1,0 +1,85 @@
+// The library's entry point: who has to be declared as an ultimate owner of a company.
+import ./control { Voting }
+import ./fraction { Fraction }
+import ./ownership { Ownership }
+import ./possible_control { PossibleControl, Prospect }
+import ./structure { Structure }
+import ./threshold { Stake, Stakes, Standing, Thresholds }
+
+pub data Finding { stakes: Stakes, standing: Standing }
+
+pub type Assessment {
+  pub readonly subject: Size,
+  pub readonly thresholds: Thresholds,
+  pub readonly ownership: Ownership,
+  // One for each of the structure's people, in the same order.
+  pub readonly findings: List<Finding>,
+  // About anyone who hasn't been entered.
+  pub readonly stranger: Finding,
+}
+  // Each person is judged on all that's traced to them, and on all that's untraced.
+  claim every person, finding in @findings {
+    finding.stakes.ownership.traced.equals(
+      @ownership.split.part(:person(person)),
+      @ownership.split.whole.value(),
+    ) and finding.stakes.ownership.untraced == @ownership.untraced
+  }
+  claim every finding in @findings { is_fair(finding, @thresholds) }
+  claim @stranger.stakes.ownership.untraced == @ownership.untraced
+    and is_fair(@stranger, @thresholds)
+
+// Someone is reportable exactly when what's traced meets a threshold, and is cleared exactly when
+// adding what's untraced would still meet none.
+pub spec fn is_fair(finding: Finding, thresholds: Thresholds) -> Bool {
+  (finding.standing == :reportable) == thresholds.are_met_by(finding.stakes)
+    and (finding.standing == :cleared) == not thresholds.could_be_met_by(finding.stakes)
+}
+
+// Fails if `company` isn't one of the structure's companies.
+pub fn assess(structure: Structure, company: Str, thresholds: Thresholds) -> Assessment {
+  claim if succeeds {
+    result.findings.size == structure.people.size and result.thresholds == thresholds
+  }
+
+  subject = structure.find_company(company)
+  owned = ownership.resolve(structure, subject)
+  voting = Voting(structure)
+  possible = PossibleControl(voting)
+
+  var findings = List<Finding>()
+  for person in 0..structure.people.size {
+    shares = Stake { traced: owned.of_person(person), untraced: owned.untraced }
+    findings.push(judge(shares, possible.prospect_of(person), subject, thresholds))
+  }
+
+  no_shares = Stake { traced: Fraction.zero(), untraced: owned.untraced }
+  stranger = judge(no_shares, possible.prospect_of_stranger(), subject, thresholds)
+  Assessment { subject, thresholds, ownership: owned, findings, stranger }
+}
+
+fn judge(shares: Stake, prospect: Prospect, subject: Size, thresholds: Thresholds) -> Finding {
+  claim result.stakes.ownership == shares and is_fair(result, thresholds)
+
+  stakes = Stakes {
+    ownership: shares,
+    votes: prospect.votes_in(subject),
+    board: prospect.seats_in(subject),
+  }
+
+  Finding { stakes, standing: thresholds.standing(stakes) }
+}
+
+// The people who have this standing, as positions in the structure's `people`.
+pub fn Assessment.people(self, standing: Standing) -> List<Size> {
+  var people = List<Size>()
+  for person, finding in @findings {
+    if finding.standing == standing { people.push(person) }
+  }
+
+  people
+}
+
+// Whether the list of reportable people would stay the same, whoever is behind what's untraced.
+pub fn Assessment.is_final(self) -> Bool {
+  @stranger.standing is :cleared and @findings.all(finding => finding.standing is not :undecided)
+}

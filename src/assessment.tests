@@ -1,0 +1,68 @@
+import random
+import ./samples { sample, usual_thresholds }
+import ./structure { EntryError }
+import ./worlds { company_count, person_count, random_rules, random_world }
+
+fn assessed(lines: [Str]) -> Assessment { assess(sample(lines), "T", usual_thresholds()) }
+
+fn standings(lines: [Str]) -> List<Standing> {
+  assessed(lines).findings.map(finding => finding.standing)
+}
+
+test "small holdings by several routes add up to a reportable one" {
+  lines = ["ann T 10%", "A T 40%", "bob T 50%", "ann A 40%", "bob A 60%"]
+  expect standings(lines) == [:reportable, :reportable]
+  expect assessed(lines).is_final()
+}
+
+test "untraced shares keep undecided only those whom they could put over" {
+  lines = ["ann T 20%", "bob T 15%", "cy T 55%", "A T 10% 0%", "cy T 0% 10%"]
+  expect standings(lines) == [:undecided, :cleared, :reportable]
+  expect assessed(lines).people(:undecided) == [0]
+  expect not assessed(lines).is_final()
+}
+
+test "control makes someone reportable who owns little" {
+  expect standings(["A T 30%", "ann A 51%", "bob A 49%", "cy T 70%"])
+    == [:reportable, :cleared, :reportable]
+  expect standings(["ann T 0% 0% 2/3", "bob T 100%"]) == [:reportable, :reportable]
+}
+
+test "a list isn't final while someone who wasn't entered could belong on it" {
+  expect not assessed(["ann T 74%"]).is_final()
+  expect assessed(["ann T 75%"]).is_final()
+}
+
+test "the subject has to be a company" {
+  expect assess(sample(["ann T 1%"]), "ann", usual_thresholds()) fails EntryError.not_a_company(_)
+}
+
+test "the model reports the same people" {
+  var rng = random.new(1)
+  for seed in 0..2000 {
+    world = random_world(seed)
+    rules = random_rules(edit rng)
+    for person, finding in assess(world.structure(), "0", rules.thresholds()).findings {
+      expect (finding.standing is :reportable) == world.is_reportable(person, rules)
+    }
+  }
+}
+
+test "whoever turns out to hold what's undocumented, only the undecided can change" {
+  var rng = random.new(2)
+  for seed in 0..1500 {
+    world = random_world(seed)
+    rules = random_rules(edit rng)
+    found = assess(world.structure(), "0", rules.thresholds())
+    for person in 0..=person_count {
+      standing = (found.findings.get(person) else found.stranger).standing
+      if standing is :undecided { continue }
+      expect world.with_gaps_given_to(person).is_reportable(person, rules)
+        == (standing is :reportable)
+
+      var documented = copy world
+      for company in 0..company_count { documented.document(company, 0, edit rng) }
+      expect documented.is_reportable(person, rules) == (standing is :reportable)
+    }
+  }
+}
