@@ -1,12 +1,17 @@
 // The library's entry point: who has to be declared as an ultimate owner of a company.
 import ./control { Voting }
 import ./fraction { Fraction }
+import ./gaps { Gap }
 import ./ownership { Ownership }
-import ./possible_control { PossibleControl, Prospect }
+import ./possible_control { Deciders, PossibleControl, Prospect }
 import ./structure { Structure }
-import ./threshold { Stake, Stakes, Standing, Thresholds }
+import ./threshold { Ground, Stake, Stakes, Standing, Thresholds }
 
 pub data Finding { stakes: Stakes, standing: Standing }
+
+fn Finding.is_undecided_on(self, ground: Ground, thresholds: Thresholds) -> Bool {
+  @standing is :undecided and thresholds.standing_on(ground, @stakes) is :undecided
+}
 
 pub type Assessment {
   pub readonly subject: Size,
@@ -16,6 +21,7 @@ pub type Assessment {
   pub readonly findings: List<Finding>,
   // About anyone who hasn't been entered.
   pub readonly stranger: Finding,
+  pub readonly gaps: List<Gap>,
 }
   // Each person is judged on all that's traced to them, and on all that's untraced.
   claim every person, finding in @findings {
@@ -46,18 +52,29 @@ pub fn assess(structure: Structure, company: Str, thresholds: Thresholds) -> Ass
   voting = Voting(structure)
   possible = PossibleControl(voting)
 
-  var findings = List<Finding>()
+  var findings = List<Finding>(), deciders = Deciders {}
   for person in 0..structure.people.size {
     shares = Stake { traced: owned.of_person(person), untraced: owned.untraced }
-    findings.push(judge(shares, possible.prospect_of(person), subject, thresholds))
+    findings.push(judge(shares, possible.prospect_of(person), subject, thresholds, edit deciders))
   }
 
   no_shares = Stake { traced: Fraction.zero(), untraced: owned.untraced }
-  stranger = judge(no_shares, possible.prospect_of_stranger(), subject, thresholds)
-  Assessment { subject, thresholds, ownership: owned, findings, stranger }
+  stranger = judge(no_shares, possible.prospect_of_stranger(), subject, thresholds, edit deciders)
+
+  ownership_is_open = stranger.is_undecided_on(:ownership, thresholds)
+    or findings.any(finding => finding.is_undecided_on(:ownership, thresholds))
+  found_gaps = gaps.find(subject, owned, possible, ownership_is_open, deciders)
+  Assessment { subject, thresholds, ownership: owned, findings, stranger, gaps: found_gaps }
 }
 
-fn judge(shares: Stake, prospect: Prospect, subject: Size, thresholds: Thresholds) -> Finding {
+// If control leaves the person undecided, this also adds what could decide it to `deciders`.
+fn judge(
+  shares: Stake,
+  prospect: Prospect,
+  subject: Size,
+  thresholds: Thresholds,
+  edit deciders: Deciders,
+) -> Finding {
   claim result.stakes.ownership == shares and is_fair(result, thresholds)
 
   stakes = Stakes {
@@ -66,7 +83,12 @@ fn judge(shares: Stake, prospect: Prospect, subject: Size, thresholds: Threshold
     board: prospect.seats_in(subject),
   }
 
-  Finding { stakes, standing: thresholds.standing(stakes) }
+  finding = Finding { stakes, standing: thresholds.standing(stakes) }
+  if finding.is_undecided_on(:votes, thresholds) or finding.is_undecided_on(:board, thresholds) {
+    prospect.add_deciders(subject, thresholds, edit deciders)
+  }
+
+  finding
 }
 
 // The people who have this standing, as positions in the structure's `people`.

@@ -2,21 +2,29 @@
 import ./control { Bloc, Power, Voting }
 import ./fraction { Fraction }
 import ./structure { Rights }
-import ./threshold { Stake }
+import ./threshold { Stake, Threshold, Thresholds }
 
 pub type PossibleControl {
   pub readonly voting: read Voting,
   // Groups of companies that hold a majority of each other, so that no holding says who directs
   // them.
   pub readonly circles: List<List<Size>>,
+  in_circles: Set<Size>,
   // All that anyone could command without a documented holding.
   stranger: Bloc,
 }
 
 pub fn PossibleControl.new(voting: Voting) -> PossibleControl {
   circles = self_controlling_circles(voting)
-  stranger = voting.bloc_of_stranger(Set.of(circles.flat_map(members => members)))
-  PossibleControl { voting, circles, stranger }
+  in_circles = Set.of(circles.flat_map(members => members))
+  PossibleControl { voting, circles, in_circles, stranger: voting.bloc_of_stranger(in_circles) }
+}
+
+// For each company, whether it's the subject or has a chain of votes or seats that leads there.
+pub fn PossibleControl.companies_with_a_say_in(self, subject: Size) -> List<Bool> {
+  require subject < @voting.structure.companies.size
+
+  @voting.structure.holder_graph(has_a_say).reached([subject])
 }
 
 fn has_a_say(rights: Rights) -> Bool { not rights.votes.is_zero() or not rights.seats.is_zero() }
@@ -78,4 +86,78 @@ fn Prospect.most_power_in(self, company: Size) -> Power {
 
 fn stake_between(known: Fraction, most: Fraction) -> Stake {
   Stake { traced: known, untraced: most.minus(known) else panic("more votes never lose control") }
+}
+
+// The companies whose undocumented votes, and whose place in a circle, could decide whether
+// somebody is reportable.
+pub data Deciders { by_votes: Set<Size> = Set(), by_circle: Set<Size> = Set() }
+
+// Adds what could decide whether this person meets the thresholds for control, which they aren't
+// known to meet. It works upward from the subject, through the companies whose allegiance is open
+// and could tip the count. It may add a company that can't decide anything, since ruling out every
+// combination is a subset-sum problem, but it never misses one that can.
+pub fn Prospect.add_deciders(self, subject: Size, thresholds: Thresholds, edit deciders: Deciders) {
+  majority = Threshold { comparison: :more_than, level: Fraction(1, 2) }
+  var unvisited = @contest(subject, thresholds.votes, thresholds.board, edit deciders)
+  var visited = Set<Size>()
+  while unvisited.pop() is some(company) {
+    if not visited.add(company) { continue }
+    if @possible.in_circles.has(company) { _ = deciders.by_circle.add(company) }
+    unvisited.append(@contest(company, majority, majority, edit deciders))
+  }
+}
+
+// Notes whether the company's own undocumented votes matter, and returns the holders that do.
+fn Prospect.contest(
+  self,
+  company: Size,
+  for_votes: Threshold,
+  for_seats: Threshold,
+  edit deciders: Deciders,
+) -> List<Size> {
+  electorate = @possible.voting.electorates[company]
+  var open_votes = List<(Size, Fraction)>(), open_seats = List<(Size, Fraction)>()
+  for holder, power in electorate.holders {
+    :company(index) = holder else continue
+    if not @is_open(index) { continue }
+    if not power.votes.is_zero() { open_votes.push((index, power.votes)) }
+    if not power.seats.is_zero() { open_seats.push((index, power.seats)) }
+  }
+
+  known = @known.power_in(company)
+  by_votes = swing(for_votes, known.votes, electorate.undocumented_votes, open_votes)
+  if by_votes.undocumented_matters { _ = deciders.by_votes.add(company) }
+  by_votes.holders + swing(for_seats, known.seats, Fraction.zero(), open_seats).holders
+}
+
+// Whether the person might control the company, but isn't known to.
+fn Prospect.is_open(self, company: Size) -> Bool {
+  not @known.controls(company)
+    and (@gains.controls(company) or @possible.stranger.controls(company))
+}
+
+data Swing { holders: List<Size>, undocumented_matters: Bool }
+
+// A holder that's enough by itself always matters. The smaller ones only do if they're enough
+// together, and the undocumented votes count among those, since they may come in any pieces.
+fn swing(
+  threshold: Threshold,
+  known: Fraction,
+  undocumented: Fraction,
+  open: [(Size, Fraction)],
+) -> Swing {
+  var decisive = List<Size>(), with_small = known.plus(undocumented)
+  for (holder, amount) in open {
+    if threshold.is_met_by(known.plus(amount)) {
+      decisive.push(holder)
+    } else {
+      with_small = with_small.plus(amount)
+    }
+  }
+
+  if not threshold.is_met_by(with_small) {
+    return Swing { holders: decisive, undocumented_matters: false }
+  }
+
+  Swing { holders: open.map(held => held.0), undocumented_matters: not undocumented.is_zero() }
 }

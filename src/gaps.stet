@@ -1,0 +1,54 @@
+// The places above a company where the trail ends short of a person.
+import ./fraction { Fraction }
+import ./ownership { Ownership }
+import ./possible_control { Deciders, PossibleControl }
+
+pub type Cause =
+  | undocumented(company: Size)  // Some of its shares or votes have no known holder.
+  | closed_circle(members: List<Size>)  // They wholly own each other.
+  | self_controlling_circle(members: List<Size>)  // They hold a majority of each other.
+
+pub data Gap {
+  cause: Cause,
+  // How much of the subject is behind it. All the gaps together have what's untraced.
+  ownership: Fraction,
+  could_change_list: Bool,
+}
+
+// Lists the gaps, with the most ownership first. If anyone is undecided by ownership, every gap
+// that has some could change the list, since the others could bring that person just short.
+pub fn find(
+  subject: Size,
+  owned: Ownership,
+  possible: PossibleControl,
+  ownership_is_open: Bool,
+  deciders: Deciders,
+) -> List<Gap> {
+  has_a_say = possible.companies_with_a_say_in(subject)
+  var gaps = List<Gap>()
+  for company, electorate in possible.voting.electorates {
+    share = owned.undocumented_at(company)
+    hides_votes = has_a_say[company] and not electorate.undocumented_votes.is_zero()
+    if share.is_zero() and not hides_votes { continue }
+    could_change_list =
+      (ownership_is_open and not share.is_zero()) or deciders.by_votes.has(company)
+    gaps.push(Gap { cause: :undocumented(company), ownership: share, could_change_list })
+  }
+
+  for circle in owned.closed_circles {
+    cause = Cause.closed_circle(circle.members)
+    gaps.push(Gap { cause, ownership: circle.share, could_change_list: ownership_is_open })
+  }
+
+  for members in possible.circles {
+    if not has_a_say[members[0]] { continue }
+    gaps.push(Gap {
+      cause: :self_controlling_circle(members),
+      ownership: Fraction.zero(),
+      could_change_list: members.any(member => deciders.by_circle.has(member)),
+    })
+  }
+
+  gaps.sort_with((first, second) => first.ownership.exceeds(second.ownership))
+  gaps
+}

@@ -1,0 +1,74 @@
+import random
+import ./assessment { assess }
+import ./samples { amount, sample, usual_thresholds }
+import ./worlds { company_count, person_count, random_rules, random_world }
+
+fn gaps_in(lines: [Str]) -> List<Gap> { assess(sample(lines), "T", usual_thresholds()).gaps }
+
+fn to_chase(lines: [Str]) -> List<Cause> {
+  gaps_in(lines).filter(gap => gap.could_change_list).map(gap => gap.cause)
+}
+
+test "gaps that are each too small are named if they're enough together" {
+  expect gaps_in(["ann T 70%", "A T 10%", "B T 20%"]) == [
+    Gap { cause: :undocumented(2), ownership: amount("20%"), could_change_list: true },
+    Gap { cause: :undocumented(1), ownership: amount("10%"), could_change_list: true },
+  ]
+}
+
+test "a gap that could only add to someone who's reportable already changes nothing" {
+  expect gaps_in(["ann T 80%", "A T 20%"])
+    == [Gap { cause: :undocumented(1), ownership: amount("20%"), could_change_list: false }]
+}
+
+test "a company that the subject merely holds isn't a gap" {
+  expect gaps_in(["ann T 100%", "T S 10%", "S S 90%"]).is_empty()
+}
+
+test "undocumented votes matter with no ownership behind them" {
+  expect to_chase(["ann T 100% 70%", "A T 0% 30%"]) == [:undocumented(1)]
+  expect to_chase(["ann T 100%", "A T 0% 0% 2/3"]) == [:undocumented(1)]
+}
+
+test "a few votes can't matter beside a holder that decides alone" {
+  expect to_chase(["ann T 100% 70%", "A T 0% 30%", "B A 99%"]) == [:undocumented(2)]
+}
+
+test "a minority matters if part of the undocumented votes could complete it" {
+  expect to_chase(["ann T 100% 70%", "A T 0% 30%", "B A 40%"])
+    == [:undocumented(1), :undocumented(2)]
+}
+
+test "a circle with nobody behind it is named" {
+  expect to_chase(["ann T 70%", "A T 30%", "A B 100%", "B A 100%"])
+    == [:closed_circle([1, 2]), :self_controlling_circle([1, 2])]
+}
+
+test "the gaps hold all that's untraced, and one is named exactly when the list isn't final" {
+  var rng = random.new(3)
+  for seed in 0..2000 {
+    found = assess(random_world(seed).structure(), "0", random_rules(edit rng).thresholds())
+    var sum = Fraction.zero()
+    for gap in found.gaps { sum = sum.plus(gap.ownership) }
+    expect sum == found.ownership.untraced
+    expect found.gaps.any(gap => gap.could_change_list) == not found.is_final()
+  }
+}
+
+test "once the named companies are documented, the others' owners can't change the list" {
+  var rng = random.new(4)
+  for seed in 0..3000 {
+    var world = random_world(seed)
+    rules = random_rules(edit rng)
+    for gap in assess(world.structure(), "0", rules.thresholds()).gaps {
+      if gap.could_change_list and gap.cause is :undocumented(company) {
+        world.document(company, company_count, edit rng)
+      }
+    }
+
+    for person in 0..=person_count {
+      expect world.with_gaps_given_to(person).is_reportable(person, rules)
+        == world.is_reportable(person, rules)
+    }
+  }
+}
