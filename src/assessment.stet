@@ -1,5 +1,6 @@
 // The library's entry point: who has to be declared as an ultimate owner of a company.
-import ./control { Voting }
+import ./chains { Chains }
+import ./control { ControlPath, Voting }
 import ./fraction { Fraction }
 import ./gaps { Gap }
 import ./ownership { Ownership }
@@ -22,6 +23,7 @@ pub type Assessment {
   // About anyone who hasn't been entered.
   pub readonly stranger: Finding,
   pub readonly gaps: List<Gap>,
+  voting: Voting,
 }
   // Each person is judged on all that's traced to them, and on all that's untraced.
   claim every person, finding in @findings {
@@ -64,7 +66,7 @@ pub fn assess(structure: Structure, company: Str, thresholds: Thresholds) -> Ass
   ownership_is_open = stranger.is_undecided_on(:ownership, thresholds)
     or findings.any(finding => finding.is_undecided_on(:ownership, thresholds))
   found_gaps = gaps.find(subject, owned, possible, ownership_is_open, deciders)
-  Assessment { subject, thresholds, ownership: owned, findings, stranger, gaps: found_gaps }
+  Assessment { subject, thresholds, ownership: owned, findings, stranger, gaps: found_gaps, voting }
 }
 
 // If control leaves the person undecided, this also adds what could decide it to `deciders`.
@@ -91,6 +93,9 @@ fn judge(
   finding
 }
 
+// The structure as it was assessed, for the names of the people and the companies.
+pub fn Assessment.structure(self) -> read Structure { @voting.structure }
+
 // The people who have this standing, as positions in the structure's `people`.
 pub fn Assessment.people(self, standing: Standing) -> List<Size> {
   var people = List<Size>()
@@ -104,4 +109,23 @@ pub fn Assessment.people(self, standing: Standing) -> List<Size> {
 // Whether the list of reportable people would stay the same, whoever is behind what's untraced.
 pub fn Assessment.is_final(self) -> Bool {
   @stranger.standing is :cleared and @findings.all(finding => finding.standing is not :undecided)
+}
+
+// What supports a person's figures.
+pub data Support {
+  chains: Chains,
+  // The rest of their ownership, which comes by chains that aren't listed or by going around
+  // circles.
+  unlisted: Fraction,
+  control: ControlPath,
+}
+
+pub fn Assessment.support(self, person: Size, max_chains: Size) -> Support {
+  found = chains.largest(@structure(), person, @subject, max_chains)
+  var unlisted = @findings[person].stakes.ownership.traced
+  for chain in found.largest {
+    unlisted = unlisted.minus(chain.share) else panic("ownership includes every chain")
+  }
+
+  Support { chains: found, unlisted, control: @voting.control_path(person, @subject) }
 }

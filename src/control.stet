@@ -36,13 +36,10 @@ fn electorate_of(company: Company, itself: Party) -> Electorate {
   Electorate { holders, undocumented_votes }
 }
 
-// Every company's electorate.
-pub type Voting {
-  pub readonly structure: read Structure,
-  pub readonly electorates: List<Electorate>,
-}
+// A structure, with each company's electorate.
+pub type Voting { pub readonly structure: Structure, pub readonly electorates: List<Electorate> }
 
-pub fn Voting.new(structure: Structure) -> Voting {
+pub fn Voting.new(take structure: Structure) -> Voting {
   electorates = List.filled_by(structure.companies.size, index => {
     electorate_of(structure.companies[index], :company(index))
   })

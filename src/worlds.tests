@@ -202,3 +202,18 @@ fn fill_row(edit row: List<Int>, first_holder: Int, edit rng: random.Rng) {
     row[first_holder + rng.below(row.size - first_holder)] += piece
   }
 }
+
+// Every way from the last of `route`, a holder, down to the subject that visits nobody twice. Each
+// comes as its companies, and the product of its holdings in twelfths.
+pub fn World.chains_after(self, route: [Int], product: Int) -> List<(List<Int>, Int)> {
+  holder = route[route.size - 1]
+  if holder == 0 { return [(copy route[1..], product)] }
+  var found = List<(List<Int>, Int)>()
+  for company, row in @shares {
+    if row[holder] > 0 and not route.has(company) {
+      found.append(@chains_after(route + [company], product * row[holder]))
+    }
+  }
+
+  found
+}

@@ -1,0 +1,60 @@
+import ./assessment { Support, assess }
+import ./samples { amount, sample, usual_thresholds }
+import ./worlds { fraction_of, holder_of, person_count, random_world, whole }
+
+fn support_of_first(lines: [Str], max_chains: Size) -> Support {
+  assess(sample(lines), "T", usual_thresholds()).support(0, max_chains)
+}
+
+test "the largest chains are listed, and the rest are added up" {
+  lines = ["ann T 10%", "A T 30%", "B T 60%", "ann A 1/2", "A B 100%"]
+  support = support_of_first(lines, 2)
+  expect support.chains.largest == [
+    Chain { companies: [1, 2, 0], share: amount("30%") },
+    Chain { companies: [1, 0], share: amount("15%") },
+  ]
+  expect support.chains.has_more and support.unlisted == amount("10%")
+  expect support_of_first(lines, 3).unlisted.is_zero()
+}
+
+test "what a circle adds is apart from the chains" {
+  support = support_of_first(["ann T 20%", "H T 80%", "T H 50%", "bob H 50%"], 10)
+  expect support.chains.largest == [Chain { companies: [0], share: amount("20%") }]
+  expect not support.chains.has_more and support.unlisted == amount("2/15")
+}
+
+test "a trillion chains take no longer than the few that are listed" {
+  var lines: List<Text> = ["A0 T 50%", "B0 T 50%", "ann A40 100%", "ann B40 100%"]
+  for level in 0..40 {
+    for pair in ["AA", "AB", "BA", "BB"] {
+      lines.push("{pair[..1]}{level + 1} {pair[1..]}{level} 50%")
+    }
+  }
+
+  support = support_of_first(lines.map(line => line[..]), 3)
+  expect support.chains.largest.all(chain => chain.share == Fraction(1, 1 << 41))
+  expect support.unlisted == Fraction((1 << 41) - 3, 1 << 41)
+}
+
+test "the chains are those that trying every route finds, largest first" {
+  for seed in 0..2000 {
+    world = random_world(seed)
+    built = world.structure()
+    assessed = assess(built, "0", usual_thresholds())
+    for person in 0..person_count {
+      routes = world.chains_after([holder_of(person)], 1)
+      found = assessed.support(person, 100).chains
+      expect found.largest.size == routes.size and not found.has_more
+      for (companies, product) in routes {
+        share = fraction_of(product, whole.pow(companies.size))
+        expect found.largest.has(Chain { companies: companies.map(each => Size(each)), share })
+      }
+
+      for next in 1..routes.size {
+        expect not found.largest[next].share.exceeds(found.largest[next - 1].share)
+      }
+
+      expect largest(built, person, 0, 2).has_more == (routes.size > 2)
+    }
+  }
+}
