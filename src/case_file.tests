@@ -1,0 +1,54 @@
+import ./samples { amount }
+
+const harbor: [u8] = embed "../examples/harbor.json"
+
+// What's wrong with the example after a replacement.
+fn problem_after(original: Str, replacement: Str) -> Text {
+  _ = assess_file(harbor.replace(original, replacement)) catch e { return e.message }
+  "nothing"
+}
+
+test "the example has someone of each standing" {
+  found = assess_file(harbor)
+  expect found.findings.map(finding => finding.standing)
+    == [:reportable, :reportable, :undecided, :cleared]
+  expect found.findings[0].stakes.ownership.traced == amount("43.125%")
+}
+
+test "votes follow shares unless they're given" {
+  found = assess_file(harbor)
+  companies = found.structure().companies
+  expect companies[1].holders[:person(0)] == Rights { shares: amount("50%"), votes: amount("40%") }
+  expect companies[2].holders[:person(1)]
+    == Rights { shares: amount("60%"), votes: amount("60%"), seats: amount("2/3") }
+}
+
+test "a mistake is refused with its place" {
+  expect problem_after(`"15%"`, `"15"`) == `holdings[0].shares: must be like "12.5%" or "1/3"`
+  expect problem_after(`"15%"`, `"16%"`)
+    == `holdings[4]: the shares in "Harbor Foods" add up to more than 100%`
+  expect problem_after(`, "shares": "15%"`, "") == `holdings[0]: needs "shares", "votes" or "board"`
+  expect problem_after(`"holder": "Chen Wei"`, `"holder": "Chen"`)
+    == `holdings[1]: "Chen" isn't among the people or the companies`
+  expect problem_after(`"Dina Haddad"]`, `"chen wei"]`) == `people[3]: "chen wei" is listed twice`
+  expect problem_after(`"Palm Nominees"]`, `""]`) == "companies[3]: a name is blank"
+  expect problem_after(`"subject": "Harbor Foods"`, `"subject": "Chen Wei"`)
+    == `subject: "Chen Wei" is a person, not a company`
+  expect problem_after("more than 50%", "50%").starts_with("thresholds.board: must be like")
+}
+
+test "votes that are misspelled or null aren't taken to follow the shares" {
+  expect problem_after(`"votes": "40%"`, `"vote": "40%"`)
+    == "holdings[5].vote: line 17: vote isn't allowed here. Did you mean votes?"
+  expect problem_after(`"votes": "40%"`, `"votes": null`).starts_with("holdings[5].votes: ")
+}
+
+test "a damaged file is assessed or refused, without a panic" (position: u16, new_byte: u8?) {
+  var damaged = copy harbor
+  index = Int(position) % damaged.size
+  if new_byte is some(byte) { damaged[index] = byte } else { damaged.truncate(index) }
+  _ = assess_file(damaged) catch e {
+    expect not e.message.is_empty()
+    return
+  }
+}
