@@ -1,0 +1,65 @@
+import ./assessment { assess }
+import ./samples { sample, usual_thresholds }
+import ./structure { Rights }
+
+fn report_of(lines: [Str], max_chains: Size = 10) -> Text {
+  write(assess(sample(lines), "T", usual_thresholds()), max_chains)
+}
+
+test "a final list still shows its gaps" {
+  expect report_of(["ann T 2/3 2/3 3/5", "bob T 1/6", "A T 1/12", "bob T 0% 0% 1/5", "ann T 1/12"])
+    == """
+      Ultimate owners of T
+      Thresholds: ownership more than 25%, votes more than 25%, board more than 50%
+      Ownership: 91.6666...% (11/12) traced, 8.3333...% (1/12) untraced
+      The list is final.
+
+      REPORTABLE
+        ann
+          ownership 75%, at most 83.3333...% (5/6): meets the threshold
+            75% held directly
+          votes 75%, at most 83.3333...% (5/6): meets the threshold
+            75% held directly
+          board 60%: meets the threshold
+            60% held directly
+
+      UNDECIDED
+        None
+
+      CLEARED
+        bob
+          ownership 16.6666...% (1/6), at most 25%
+          votes 16.6666...% (1/6), at most 25%
+          board 20%
+
+      GAPS THAT COULD CHANGE THE LIST
+        None
+
+      OTHER GAPS
+        A: 100% of its shares and 100% of its votes are undocumented
+          leaves 8.3333...% (1/12) untraced
+
+      """
+}
+
+test "chains that aren't listed are added up" {
+  text = report_of(["ann T 10%", "A T 90%", "ann A 50%"], max_chains: 1)
+  expect text.contains("45% = 50% of A x 90% of T\n      10% through routes that aren't listed\n")
+}
+
+test "a circle and whoever could be behind it are named" {
+  text = report_of(["A T 100%", "A B 100%", "B A 100%"])
+  expect text.contains(
+    "UNDECIDED\n  (Anyone who hasn't been entered)\n    ownership 0%, at most 100%"
+  )
+  expect text.contains("A, B: wholly owned from within\n    leaves 100% untraced\n")
+  expect text.contains("A, B: controlled from within\n")
+}
+
+test "a name can't forge a line" {
+  var built = sample(["ann T 50%"])
+  built.add_person("x\nCLEARED")
+  built.add_holding("x\nCLEARED", "T", Rights.ordinary(Fraction(1, 2)))
+  expect write(assess(built, "T", usual_thresholds()), 10).lines().count(line => line == "CLEARED")
+    == 1
+}
