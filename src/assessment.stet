@@ -56,7 +56,7 @@ pub fn assess(structure: Structure, company: Str, thresholds: Thresholds) -> Ass
 
   var findings = List<Finding>(), deciders = Deciders {}
   for person in 0..structure.people.size {
-    shares = Stake { traced: owned.of_person(person), untraced: owned.untraced }
+    shares = Stake { traced: owned.of_person(person), untraced: copy owned.untraced }
     findings.push(judge(shares, possible.prospect_of(person), subject, thresholds, edit deciders))
   }
 
