@@ -1,0 +1,50 @@
+#!/bin/sh
+# Runs structures far larger than a real customer's through $PROGRAM. Each has a known answer.
+set -eu
+
+# Turns lines of "HOLDER COMPANY SHARES" into a case about c0. A name that begins with p is a person's.
+as_case() {
+  awk '
+    function declare(name) {
+      if (seen[name]++) return
+      if (name ~ /^p/) people = people ",\"" name "\""; else companies = companies ",\"" name "\""
+    }
+    BEGIN { printf "{\"subject\":\"c0\",\"holdings\":[" }
+    {
+      declare($1); declare($2)
+      printf "%s{\"holder\":\"%s\",\"in\":\"%s\",\"shares\":\"%s\"}\n", (NR > 1 ? "," : ""), $1, $2, $3
+    }
+    END {
+      printf "],\"people\":[%s],\"companies\":[%s],", substr(people, 2), substr(companies, 2)
+      print "\"thresholds\":{\"ownership\":\"more than 25%\",\"votes\":\"more than 25%\",\"board\":\"more than 50%\"}}"
+    }'
+}
+
+# Takes an awk program that prints holdings, and then lines that the report has to contain.
+check() {
+  awk "BEGIN { $1 }" | as_case > case.json
+  shift
+  "$PROGRAM" case.json > out
+  for line in "$@"; do
+    grep -qF -- "$line" out || { echo "expected '$line' in: $(head -c 2000 out)"; exit 1; }
+  done
+}
+
+# A chain of 2,000 wholly owned companies.
+check 'for (i = 0; i < 2000; i++) print "c" i + 1, "c" i, "100%"; print "p0 c2000 51%"' \
+  'Ownership: 51% traced, 49% untraced' 'votes 100%: meets the threshold'
+
+# A ring of 1,000 companies, with one person outside it.
+check 'for (i = 0; i < 1000; i++) { print "c" (i + 1) % 1000, "c" i, "40%"; print "p0", "c" i, "60%" }' \
+  'ownership 100%: meets the threshold' 'The list is final.'
+
+# 80 companies that all hold each other.
+check 'for (i = 0; i < 80; i++) {
+    for (j = 0; j < 80; j++) print "c" j, "c" i, 1 + (i * j) % 7 "/1000"
+    sum = 0; for (j = 0; j < 80; j++) sum += 1 + (i * j) % 7
+    print "p0", "c" i, 1000 - sum "/3000"
+  }' 'Ownership: 33.3333...% (1/3) traced, 66.6666...% (2/3) untraced'
+
+# 2,000 holding companies side by side, each a tenth documented.
+check 'for (i = 1; i <= 2000; i++) { print "c" i, "c0", "1/2000"; print "p" i, "c" i, "10%" }' \
+  'Ownership: 10% traced, 90% untraced' 'ownership 0.005%, at most 90.005%: could meet'
