@@ -1,10 +1,12 @@
 # Notes
 
 ## Open questions
-- **Who controls companies that hold a majority of each other?** The spec doesn't say, and
-  countries differ on whether a subsidiary may vote its parent's shares. Nobody is reported as
-  controlling such a circle without a majority of their own, but anyone *could* be behind it, so
-  nobody is cleared if controlling it would make them reportable.
+- **Who controls companies that hold a majority of each other?** The spec doesn't say. Nobody is
+  reported as controlling such a circle without a majority of their own, but anyone *could* be
+  behind it, so nobody is cleared if controlling it would make them reportable.
+- **May a subsidiary vote its parent's shares?** Countries differ. Here it may, and only a company's
+  votes in itself are set aside. Where the law suspends a subsidiary's votes, enter them as the
+  parent's own, since that raises everyone else's part.
 - **Does a majority holder own all that their company owns?** Some rules say so. Here ownership is
   always multiplied, and only votes and board seats pass whole to whoever is in control.
 - **Can a board seat be undocumented?** We assume not. A seat that nobody is said to appoint is
@@ -19,3 +21,20 @@
 5. Control takes a real majority. It's never multiplied down, and never rests on itself.
 6. Every undocumented company whose owners could change the list is named.
 7. Everyone who's reported comes with paths that account for their whole figure.
+
+## Other rules
+- A company's shares in itself are spread over its other holders, and its votes in itself aren't
+  cast. So 24% of a company that holds 10% of itself counts as 26⅔%.
+- Ownership that ends among companies that wholly own each other is untraced, and could be anyone's.
+- Undocumented shares and votes could be anyone's, including someone who hasn't been entered. A list
+  is final only if that person would be cleared too.
+- People are judged one by one. Relatives, and people who act together, aren't added up.
+- Controlling the subject makes someone reportable only through the `votes` and `board` thresholds.
+- For control, a company may be named as able to change the list when no combination of the other
+  holders would in fact let it. The doubt is settled toward naming it.
+- Several holdings by one holder in one company are added together, each with its own votes.
+- Every name has to be listed once, as a person or a company. Names match whatever their case or
+  surrounding spaces, so two people with the same name have to be told apart in it.
+- A case is refused if a company's shares, votes or seats exceed 100%, or it has an unknown field.
+- All three thresholds have to be given. "At least 0%" is refused, and "more than 100%" turns one off.
+- A percentage that needs more than four decimal places is cut short, and followed by its exact ratio.
