@@ -57,11 +57,11 @@ pub fn Threshold.standing(self, stake: Stake) -> Standing {
   claim (result == :cleared) == not @is_met_with(stake.traced, stake.untraced)
 
   ceiling = stake.ceiling()
+
+  // The ceiling is in lowest terms, and the claim is about the same sum before it was reduced.
   spec top = sum_top(stake.traced, stake.untraced)
   spec bottom = stake.traced.bottom() * stake.untraced.bottom()
   proof more_still_meets(self, ceiling.top(), ceiling.bottom(), top, bottom)
-  proof more_still_meets(self, top, bottom, ceiling.top(), ceiling.bottom())
-  proof more_still_meets(self, stake.traced.top(), stake.traced.bottom(), top, bottom)
 
   if @is_met_by(stake.traced) { return :reportable }
   if @is_met_by(ceiling) { :undecided } else { :cleared }
