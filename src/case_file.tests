@@ -23,6 +23,40 @@ test "votes follow shares unless they're given" {
     == Rights { shares: amount("60%"), votes: amount("60%"), seats: amount("2/3") }
 }
 
+// What Ana is read as holding in Harbor Foods, if her holding has these fields.
+fn rights_from(fields: Str) -> Rights {
+  found = assess_file(harbor.replace(`"shares": "15%"`, fields))
+  found.structure().companies[0].holders[:person(0)]
+}
+
+test "votes and seats never bring shares, or each other, with them" {
+  expect rights_from(`"votes": "5%"`) == Rights { votes: amount("5%") }
+  expect rights_from(`"board": "1/3"`) == Rights { seats: amount("1/3") }
+  expect rights_from(`"votes": "5%", "board": "1/3"`)
+    == Rights { votes: amount("5%"), seats: amount("1/3") }
+  expect rights_from(`"shares": "5%", "votes": "0%"`) == Rights { shares: amount("5%") }
+}
+
+test "each threshold is read from its own field" {
+  written = harbor
+    .replace(`"ownership": "more than 25%"`, `"ownership": "at least 10%"`)
+    .replace(`"board": "more than 50%"`, `"board": "at least 2/3"`)
+  expect assess_file(written).thresholds == Thresholds {
+    ownership: Threshold { comparison: :at_least, level: amount("10%") },
+    votes: Threshold { comparison: :more_than, level: amount("25%") },
+    board: Threshold { comparison: :at_least, level: amount("2/3") },
+  }
+}
+
+test "each threshold has to be given, and a mistake in one names it" {
+  (ground, level) = each(("ownership", "25%"), ("votes", "25%"), ("board", "50%"))
+  field = "\"{ground}\": \"more than {level}\""
+  expect problem_after(field, "\"{ground}\": \"at least 0%\"")
+    .starts_with("thresholds.{ground}: must be like")
+  without = if ground == "board" { ",\n    {field}" } else { "{field}," }
+  expect problem_after(without, "").starts_with("thresholds.{ground}: ")
+}
+
 test "a mistake is refused with its place" {
   expect problem_after(`"15%"`, `"15"`) == `holdings[0].shares: must be like "12.5%" or "1/3"`
   expect problem_after(`"15%"`, `"16%"`)
@@ -35,6 +69,20 @@ test "a mistake is refused with its place" {
   expect problem_after(`"subject": "Harbor Foods"`, `"subject": "Chen Wei"`)
     == `subject: "Chen Wei" is a person, not a company`
   expect problem_after("more than 50%", "50%").starts_with("thresholds.board: must be like")
+}
+
+test "a mistake in votes or seats is refused with its place" {
+  expect problem_after(`"votes": "40%"`, `"votes": "40"`).starts_with("holdings[5].votes: must be")
+  expect problem_after(`"2/3"`, `"2"`).starts_with("holdings[7].board: must be")
+  expect problem_after(`"votes": "40%"`, `"votes": "41%"`)
+    == `holdings[6]: the votes in "North Holdings" add up to more than 100%`
+  expect problem_after(`"2/3"`, `"4/3"`)
+    == `holdings[7]: the board seats in "South Holdings" add up to more than 100%`
+}
+
+test "a field that's given twice is refused, so that neither amount is lost" {
+  expect problem_after(`"shares": "15%"`, `"shares": "15%", "shares": "1%"`)
+    .starts_with("holdings[0].shares: ")
 }
 
 test "votes that are misspelled or null aren't taken to follow the shares" {
