@@ -1,7 +1,7 @@
 import random
 import ./samples { sample, usual_thresholds }
 import ./structure { EntryError }
-import ./worlds { company_count, person_count, random_rules, random_world }
+import ./worlds { random_rules, random_worlds }
 
 fn assessed(lines: [Str]) -> Assessment { assess(sample(lines), "T", usual_thresholds()) }
 
@@ -39,8 +39,7 @@ test "the subject has to be a company" {
 
 test "the model reports the same people" {
   var rng = random.new(1)
-  for seed in 0..2000 {
-    world = random_world(seed)
+  for world in random_worlds(2000) {
     rules = random_rules(edit rng)
     for person, finding in assess(world.structure(), "0", rules.thresholds()).findings {
       expect (finding.standing is :reportable) == world.is_reportable(person, rules)
@@ -50,18 +49,17 @@ test "the model reports the same people" {
 
 test "whoever turns out to hold what's undocumented, only the undecided can change" {
   var rng = random.new(2)
-  for seed in 0..1500 {
-    world = random_world(seed)
+  for world in random_worlds(1500) {
     rules = random_rules(edit rng)
     found = assess(world.structure(), "0", rules.thresholds())
-    for person in 0..=person_count {
+    for person in 0..=world.person_count() {
       standing = (found.findings.get(person) else found.stranger).standing
       if standing is :undecided { continue }
       expect world.with_gaps_given_to(person).is_reportable(person, rules)
         == (standing is :reportable)
 
       var documented = copy world
-      for company in 0..company_count { documented.document(company, 0, edit rng) }
+      for company in 0..world.company_count() { documented.document(company, 0, edit rng) }
       expect documented.is_reportable(person, rules) == (standing is :reportable)
     }
   }

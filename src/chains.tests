@@ -1,6 +1,6 @@
 import ./assessment { Support, assess }
 import ./samples { amount, sample, usual_thresholds }
-import ./worlds { fraction_of, holder_of, person_count, random_world, whole }
+import ./worlds { fraction_of, random_worlds, whole }
 
 fn support_of_first(lines: [Str], max_chains: Size) -> Support {
   assess(sample(lines), "T", usual_thresholds()).support(0, max_chains)
@@ -37,13 +37,12 @@ test "a trillion chains take no longer than the few that are listed" {
 }
 
 test "the chains are those that trying every route finds, largest first" {
-  for seed in 0..2000 {
-    world = random_world(seed)
+  for world in random_worlds(2000) {
     built = world.structure()
     assessed = assess(built, "0", usual_thresholds())
-    for person in 0..person_count {
-      routes = world.chains_after([holder_of(person)], 1)
-      found = assessed.support(person, 100).chains
+    for person in 0..world.person_count() {
+      routes = world.chains_after([world.holder_of(person)], 1)
+      found = assessed.support(person, routes.size + 1).chains
       expect found.largest.size == routes.size and not found.has_more
       for (companies, product) in routes {
         share = fraction_of(product, whole.pow(companies.size))

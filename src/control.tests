@@ -1,5 +1,5 @@
 import ./samples { amount, sample }
-import ./worlds { fraction_of, person_count, random_world, whole }
+import ./worlds { fraction_of, random_worlds, whole }
 
 // The first person's votes in the first company.
 fn votes_in(lines: [Str]) -> Fraction { Voting(sample(lines)).bloc_of(0).power_in(0).votes }
@@ -34,11 +34,10 @@ test "a path has only the companies that it needs, in the order that they were w
 }
 
 test "power is what recounting gives, and its path bears it out" {
-  for seed in 0..3000 {
-    world = random_world(seed)
+  for world in random_worlds(3000) {
     built = world.structure()
     voting = Voting(built)
-    for person in 0..person_count {
+    for person in 0..world.person_count() {
       tally = world.commanded_by(person)
       expected = Power {
         votes: fraction_of(tally.votes, tally.castable),

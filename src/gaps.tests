@@ -1,7 +1,7 @@
 import random
 import ./assessment { assess }
 import ./samples { amount, sample, usual_thresholds }
-import ./worlds { company_count, person_count, random_rules, random_world }
+import ./worlds { random_rules, random_worlds }
 
 fn gaps_in(lines: [Str]) -> List<Gap> { assess(sample(lines), "T", usual_thresholds()).gaps }
 
@@ -46,8 +46,8 @@ test "a circle with nobody behind it is named" {
 
 test "the gaps hold all that's untraced, and one is named exactly when the list isn't final" {
   var rng = random.new(3)
-  for seed in 0..2000 {
-    found = assess(random_world(seed).structure(), "0", random_rules(edit rng).thresholds())
+  for world in random_worlds(2000) {
+    found = assess(world.structure(), "0", random_rules(edit rng).thresholds())
     var sum = Fraction.zero()
     for gap in found.gaps { sum = sum.plus(gap.ownership) }
     expect sum == found.ownership.untraced
@@ -57,16 +57,16 @@ test "the gaps hold all that's untraced, and one is named exactly when the list 
 
 test "once the named companies are documented, the others' owners can't change the list" {
   var rng = random.new(4)
-  for seed in 0..3000 {
-    var world = random_world(seed)
+  for entered in random_worlds(3000) {
+    var world = copy entered
     rules = random_rules(edit rng)
     for gap in assess(world.structure(), "0", rules.thresholds()).gaps {
       if gap.could_change_list and gap.cause is :undocumented(company) {
-        world.document(company, company_count, edit rng)
+        world.document(company, world.company_count(), edit rng)
       }
     }
 
-    for person in 0..=person_count {
+    for person in 0..=world.person_count() {
       expect world.with_gaps_given_to(person).is_reportable(person, rules)
         == world.is_reportable(person, rules)
     }

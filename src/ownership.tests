@@ -1,5 +1,5 @@
 import ./samples { amount, sample }
-import ./worlds { company_count, fraction_of, person_count, random_world, whole }
+import ./worlds { fraction_of, random_worlds, whole }
 
 test "shares are multiplied along each chain, and the chains are added" {
   found = resolve(sample(["ann T 10%", "A T 30%", "B T 60%", "ann A 1/3", "A B 50%"]), 0)
@@ -31,19 +31,18 @@ test "what the subject holds makes no difference" {
 }
 
 test "each figure is what the ownership equations give" {
-  for seed in 0..3000 {
-    world = random_world(seed)
+  for world in random_worlds(3000) {
     found = resolve(world.structure(), 0)
     var sum = Fraction.zero()
-    for person in 0..person_count {
+    for person in 0..world.person_count() {
       (top, bottom) = world.owned_by(person)
       expect found.of_person(person) == fraction_of(top, bottom)
       sum = sum.plus(found.of_person(person))
     }
 
     expect sum == found.traced
-    for company in 0..company_count {
-      var gap = List.filled(company_count, 0)
+    for company in 0..world.company_count() {
+      var gap = List.filled(world.company_count(), 0)
       gap[company] = whole - world.shares[company].sum()
       (top, bottom) = world.owned_through(gap)
       expect found.undocumented_at(company) == fraction_of(top, bottom)

@@ -1,5 +1,5 @@
 import ./samples { amount, sample }
-import ./worlds { fraction_of, person_count, random_world, stranger, whole }
+import ./worlds { fraction_of, random_worlds, whole }
 
 // The first person's known and possible votes in the first company.
 fn votes_in(lines: [Str]) -> Stake {
@@ -36,13 +36,12 @@ test "a circle with a minority in it doesn't control itself" {
 }
 
 test "the most that someone could command is what every undocumented vote would give them" {
-  for seed in 0..3000 {
-    world = random_world(seed)
+  for world in random_worlds(3000) {
     built = world.structure()
     voting = Voting(built)
     possible = PossibleControl(voting)
-    for person in 0..=person_count {
-      prospect = if person == stranger {
+    for person in 0..=world.person_count() {
+      prospect = if person == world.stranger() {
         possible.prospect_of_stranger()
       } else {
         possible.prospect_of(person)
