@@ -1,5 +1,5 @@
 import ./samples { amount, sample }
-import ./worlds { fraction_of, random_worlds, whole }
+import ./worlds { fraction_of, random_worlds }
 
 test "shares are multiplied along each chain, and the chains are added" {
   found = resolve(sample(["ann T 10%", "A T 30%", "B T 60%", "ann A 1/3", "A B 50%"]), 0)
@@ -42,14 +42,23 @@ test "each figure is what the ownership equations give" {
 
     expect sum == found.traced
     for company in 0..world.company_count() {
-      var gap = List.filled(world.company_count(), 0)
-      gap[company] = whole - world.shares[company].sum()
-      (top, bottom) = world.owned_through(gap)
-      expect found.undocumented_at(company) == fraction_of(top, bottom)
+      expect found.undocumented_at(company) == world.undocumented_at(company)
       sum = sum.plus(found.undocumented_at(company))
     }
 
     for circle in found.closed_circles { sum = sum.plus(circle.share) }
     expect sum == Fraction.one()
+  }
+}
+
+test "a closed circle is one that holds all its own shares, and has what's behind them" {
+  for world in random_worlds(3000) {
+    found = resolve(world.structure(), 0).closed_circles
+    expected = world.closed_circles().filter(members => not world.owned_behind(members).is_zero())
+    expect found.size == expected.size
+    for members in expected {
+      share = world.owned_behind(members)
+      expect found.has(ClosedCircle { members: members.map(member => Size(member)), share })
+    }
   }
 }

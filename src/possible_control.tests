@@ -54,6 +54,18 @@ test "the most that someone could command is what every undocumented vote would 
       best_seats = fraction_of(best.seats, whole)
       expect not best_votes.exceeds(votes) and not best_seats.exceeds(seats)
       if possible.circles.is_empty() { expect (votes, seats) == (best_votes, best_seats) }
+
+      most = world.most_commanded_by(person)
+      expect votes == fraction_of(most.votes, most.castable)
+      expect seats == fraction_of(most.seats, whole)
     }
+  }
+}
+
+test "the circles are those that hold a majority of all their members" {
+  for world in random_worlds(3000) {
+    found = self_controlling_circles(Voting(world.structure()))
+    expect found.map(members => members.map(member => Int(member))).sorted()
+      == world.self_controlling_circles().sorted()
   }
 }

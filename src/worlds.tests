@@ -150,7 +150,7 @@ expect determinant([[1, 2], [2, 4]]) == 0
 // The votes and the seats that a holder commands in a company, given the companies they control.
 pub data Tally { votes: Int, castable: Int, seats: Int }
 
-fn World.tally(self, holder: Int, controls: [Bool], company: Int) -> Tally {
+pub fn World.tally(self, holder: Int, controls: [Bool], company: Int) -> Tally {
   own = @votes[company][company]
   suspended = if own == whole { 0 } else { own }
   var tally = Tally { votes: 0, castable: whole - suspended, seats: 0 }
@@ -164,17 +164,106 @@ fn World.tally(self, holder: Int, controls: [Bool], company: Int) -> Tally {
   tally
 }
 
-// Counts every company again until nothing can change.
-pub fn World.commanded_by(self, person: Int) -> Tally {
-  var controls = List.filled(@company_count(), false)
+pub fn Tally.is_majority(self) -> Bool { 2 * @votes > @castable or 2 * @seats > whole }
+
+// Counts every company again until nothing can change. The person starts out with `directed`.
+pub fn World.controlled_by(self, person: Int, directed: [Int] = []) -> List<Bool> {
+  var controls = List.filled_by(@company_count(), company => directed.has(company))
   for _ in 0..@company_count() {
     for company in 0..@company_count() {
-      tally = @tally(@holder_of(person), controls, company)
-      controls[company] = 2 * tally.votes > tally.castable or 2 * tally.seats > whole
+      if @tally(@holder_of(person), controls, company).is_majority() { controls[company] = true }
     }
   }
 
-  @tally(@holder_of(person), controls, 0)
+  controls
+}
+
+pub fn World.commanded_by(self, person: Int) -> Tally {
+  @tally(@holder_of(person), @controlled_by(person), 0)
+}
+
+// What the person would command with every undocumented vote, if they were behind every circle too.
+pub fn World.most_commanded_by(self, person: Int) -> Tally {
+  best = @with_gaps_given_to(person)
+  directed = @self_controlling_circles().flat_map(members => members)
+  best.tally(@holder_of(person), best.controlled_by(person, directed), 0)
+}
+
+// For each company, which companies are above it by a chain of such holdings. It's above itself.
+fn World.above(self, holds: fn(Int, Int) -> Bool) -> List<List<Bool>> {
+  count = @company_count()
+  var is_above = List.filled_by(count, company => {
+    List.filled_by(count, holder => holder == company or holds(company, holder))
+  })
+
+  for middle in 0..count {
+    for company in 0..count {
+      for holder in 0..count {
+        if is_above[company][middle] and is_above[middle][holder] {
+          is_above[company][holder] = true
+        }
+      }
+    }
+  }
+
+  is_above
+}
+
+pub fn World.above_by_say(self) -> List<List<Bool>> {
+  @above((company, holder) => @votes[company][holder] + @seats[company][holder] > 0)
+}
+
+// Divides the companies into groups whose members are all above each other.
+fn circles_of(is_above: [List<Bool>]) -> List<List<Int>> {
+  all = List.filled_by(is_above.size, company => company)
+  var groups = List<List<Int>>()
+  for company in all {
+    groups.push_unique(all.filter(other => is_above[company][other] and is_above[other][company]))
+  }
+
+  groups
+}
+
+// The largest part of each circle that holds a majority of all its members.
+pub fn World.self_controlling_circles(self) -> List<List<Int>> {
+  nobody = -1
+  var circles = circles_of(@above_by_say())
+  for edit members in circles {
+    for _ in 0..@company_count() {
+      inside = List.filled_by(@company_count(), company => members.has(company))
+      members.retain(company => @tally(nobody, inside, company).is_majority())
+    }
+  }
+
+  circles.filter(members => not members.is_empty())
+}
+
+// The circles that hold every share of all their members.
+pub fn World.closed_circles(self) -> List<List<Int>> {
+  circles_of(@above((company, holder) => @shares[company][holder] > 0)).filter(members => {
+    members.all(company => members.sum(holder => @shares[company][holder]) == whole)
+  })
+}
+
+// What someone would own of the subject if they had all the shares of these companies.
+pub fn World.owned_behind(self, members: [Int]) -> Fraction {
+  var world = self
+  for company in members {
+    for holder, edit amount in world.shares[company] {
+      amount = if holder == @holder_of(@stranger()) { whole } else { 0 }
+    }
+  }
+
+  (top, bottom) = world.owned_by(@stranger())
+  fraction_of(top, bottom)
+}
+
+// What's behind the company's undocumented shares.
+pub fn World.undocumented_at(self, company: Int) -> Fraction {
+  var gap = List.filled(@company_count(), 0)
+  gap[company] = whole - @shares[company].sum()
+  (top, bottom) = @owned_through(gap)
+  fraction_of(top, bottom)
 }
 
 // Each level is in twelfths.
