@@ -199,21 +199,185 @@ fn Case.check_people(self, section: Item) {
   for position, person in people {
     figures = listed[position].below.filter(item => not item.line.starts_with("controls "))
     expect lines_of(figures) == @figures(person).map(figure => figure.line())
+    if section.line == "REPORTABLE" {
+      @check_paths(person, listed[position].below)
+    } else {
+      expect listed[position].below == figures and figures.all(item => item.below.is_empty())
+    }
   }
 }
 
-fn Case.check(self, text: Str) {
+// The lines under the figure for this ground, if it's shown.
+fn lines_under(items: [Item], ground: Str) -> List<Text> {
+  items.filter(item => item.line.starts_with(ground)).flat_map(item => lines_of(item.below))
+}
+
+fn Case.check_paths(self, person: Int, items: [Item]) {
+  holder = @world.holder_of(person)
+  @check_chains(person, lines_under(items, "ownership"))
+
+  // Each step is a majority, made of the person's holdings and those of companies in earlier steps.
+  var won: List<Int> = [holder]
+  for step in items.filter(item => item.line.starts_with("controls ")) {
+    company = @order.first_where(each => step.line == "controls {@name(each)}") else panic("a name")
+    expect not won.has(company)
+    var cited = List<Int>(), expected = List<Text>()
+    for member in won {
+      lines = @vote_lines([member], company, " of its votes")
+        + @seat_lines([member], company, " of its board")
+      if lines.any(line => lines_of(step.below).has(line)) {
+        cited.push(member)
+        expected.append(lines)
+      }
+    }
+
+    expect lines_of(step.below).sorted() == expected.sorted()
+    is_cited = List.filled_by(@world.company_count(), each => cited.has(each))
+    expect @world.tally(if cited.has(holder) { holder } else { -1 }, is_cited, company)
+      .is_majority()
+    won.push(company)
+  }
+
+  // The steps reach every holder in the subject that the person controls, and each is listed.
+  controls = @world.controlled_by(person)
+  commanded = @order.filter(each => each == holder or (@is_company(each) and controls[each]))
+  expect @vote_lines(won, 0, "").sorted() == @vote_lines(commanded, 0, "").sorted()
+  expect @seat_lines(won, 0, "").sorted() == @seat_lines(commanded, 0, "").sorted()
+  expect lines_under(items, "votes").sorted() == @vote_lines(commanded, 0, "").sorted()
+  expect lines_under(items, "board").sorted() == @seat_lines(commanded, 0, "").sorted()
+}
+
+fn Case.vote_lines(self, holders: [Int], company: Int, of_what: Str) -> List<Text> {
+  holders.filter_map(holder => {
+    is_counted = List.filled_by(@world.company_count(), each => each == holder)
+    tally = @world.tally(holder, is_counted, company)
+    @holding_line(holder, fraction_of(tally.votes, tally.castable), of_what)
+  })
+}
+
+fn Case.seat_lines(self, holders: [Int], company: Int, of_what: Str) -> List<Text> {
+  holders.filter_map(holder => {
+    @holding_line(holder, fraction_of(@world.seats[company][holder], whole), of_what)
+  })
+}
+
+fn Case.holding_line(self, holder: Int, amount: Fraction, of_what: Str) -> Text? {
+  if amount.is_zero() { return none }
+  route = if @is_company(holder) { "through {@name(holder)}" } else { "held directly" }
+  "{percentage(amount)}{of_what} {route}"
+}
+
+// The largest chains are listed once each, in order, and one more line has the rest of the figure.
+fn Case.check_chains(self, person: Int, lines: [Text]) {
+  holder = @world.holder_of(person)
+  var unlisted = @world.chains_after([holder], 1).map(((companies, product)) => {
+    share = fraction_of(product, whole.pow(companies.size))
+    (share, "{percentage(share)} {@route([holder] + companies)}")
+  })
+
+  count = min(@max_chains, unlisted.size)
+  var rest = @owned_by(person)
+  for line in lines[..count] {
+    index = unlisted.find_where(chain => chain.1 == line) else panic("a listed chain exists")
+    (share, _) = unlisted.remove(index)
+    expect not unlisted.any(chain => chain.0.exceeds(share))
+    rest = rest.minus(share) else panic("the chains are part of the figure")
+  }
+
+  cause = if unlisted.is_empty() { "circular holdings" } else { "routes that aren't listed" }
+  last: List<Text> = if rest.is_zero() { [] } else { ["{percentage(rest)} through {cause}"] }
+  expect lines[count..] == last
+}
+
+fn Case.route(self, holders: [Int]) -> Text {
+  if holders.size == 2 { return "held directly" }
+  links = List.filled_by(holders.size - 1, index => {
+    company = holders[index + 1]
+    "{twelfths(@world.shares[company][holders[index]])} of {@name(company)}"
+  })
+
+  "= {links.join(" x ")}"
+}
+
+fn gap_item(line: Str, ownership: Fraction) -> Item {
+  if ownership.is_zero() { return Item { line, below: [] } }
+  Item { line, below: [Item { line: "leaves {percentage(ownership)} untraced", below: [] }] }
+}
+
+// Every gap above the subject, with the share of the subject that's behind it.
+fn Case.gaps(self) -> List<(Item, Fraction)> {
+  has_a_say = copy @world.above_by_say()[0]
+  var gaps = List<(Text, Fraction)>()
+  for company, shares in @world.shares {
+    votes = whole - @world.votes[company].sum()
+    share = @world.undocumented_at(company)
+    if share.is_zero() and not (has_a_say[company] and votes > 0) { continue }
+    missing = "{twelfths(whole - shares.sum())} of its shares and {twelfths(votes)} of its votes"
+    gaps.push(("{@name(company)}: {missing} are undocumented", share))
+  }
+
+  for members in @world.closed_circles() {
+    share = @world.owned_behind(members)
+    if not share.is_zero() {
+      gaps.push(("{@names(members)}: wholly owned from within", share))
+    }
+  }
+
+  for members in @world.self_controlling_circles().filter(members => has_a_say[members[0]]) {
+    gaps.push(("{@names(members)}: controlled from within", Fraction.zero()))
+  }
+
+  gaps.map(((line, share)) => (gap_item(line, share), copy share))
+}
+
+// Each gap is in one of the two sections, where those with the most ownership come first.
+fn Case.check_gaps(self, to_chase: [Item], others: [Item]) {
+  var unlisted = @gaps()
+  for section in [to_chase, others] {
+    var previous = Fraction.one()
+    for item in section {
+      index = unlisted.find_where(gap => gap.0 == item) else panic("a listed gap exists")
+      (_, share) = unlisted.remove(index)
+      expect not share.exceeds(previous)
+      previous = share
+    }
+  }
+
+  expect unlisted.is_empty()
+  expect to_chase.is_empty() == @people_in("UNDECIDED").is_empty()
+}
+
+// Once the companies to chase are documented, nothing that's left can change the list.
+fn Case.check_chasing(self, to_chase: [Item], edit rng: random.Rng) {
+  var world = copy @world
+  for company in 0..world.company_count() {
+    prefix = "{@name(company)}: "
+    if to_chase.any(gap => gap.line.starts_with(prefix) and gap.line.ends_with("undocumented")) {
+      world.document(company, world.company_count(), edit rng)
+    }
+  }
+
+  for person in 0..=world.person_count() {
+    expect world.with_gaps_given_to(person).is_reportable(person, @rules)
+      == world.is_reportable(person, @rules)
+  }
+}
+
+fn Case.check(self, text: Str, edit rng: random.Rng) {
   items = outline(text.lines().filter(line => not line.is_empty()))
   @check_summary(items[..4])
   expect lines_of(items[4..])
     == ["REPORTABLE", "UNDECIDED", "CLEARED", "GAPS THAT COULD CHANGE THE LIST", "OTHER GAPS"]
   for section in items[4..7] { @check_people(section) }
+  @check_gaps(entries(items[7]), entries(items[8]))
+  @check_chasing(entries(items[7]), edit rng)
 }
 
 test "a case file's report says what the models say" {
   var rng = random.new(5)
   for world in random_worlds(1500) {
     case = random_case(world, edit rng)
-    case.check(report.write(assess_file(case.file(edit rng)), case.max_chains))
+    text = report.write(assess_file(case.file(edit rng)), case.max_chains)
+    case.check(text, edit rng)
   }
 }
