@@ -98,6 +98,10 @@ pub fn Assessment.structure(self) -> read Structure { @voting.structure }
 
 // The people who have this standing, as positions in the structure's `people`.
 pub fn Assessment.people(self, standing: Standing) -> List<Size> {
+  claim every person in result { person < @findings.size }
+  claim every person, finding in @findings { result.has(person) == (finding.standing == standing) }
+  claim every next in 1..result.size { result[next - 1] < result[next] }
+
   var people = List<Size>()
   for person, finding in @findings {
     if finding.standing == standing { people.push(person) }
@@ -108,6 +112,12 @@ pub fn Assessment.people(self, standing: Standing) -> List<Size> {
 
 // Whether the list of reportable people would stay the same, whoever is behind what's untraced.
 pub fn Assessment.is_final(self) -> Bool {
+  // It's final exactly when everyone who could meet a threshold is known to, and has been entered.
+  claim result
+    == (not @thresholds.could_be_met_by(@stranger.stakes) and every finding in @findings {
+      @thresholds.are_met_by(finding.stakes) or not @thresholds.could_be_met_by(finding.stakes)
+    })
+
   @stranger.standing is :cleared and @findings.all(finding => finding.standing is not :undecided)
 }
 

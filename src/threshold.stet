@@ -139,9 +139,9 @@ pub fn Thresholds.standing(self, stakes: Stakes) -> Standing {
 }
 
 pub spec fn Thresholds.are_met_by(self, stakes: Stakes) -> Bool {
-  @ownership.is_met_by(stakes.ownership.traced)
-    or @votes.is_met_by(stakes.votes.traced)
-    or @board.is_met_by(stakes.board.traced)
+  @ownership.is_met_at(stakes.ownership.traced.top(), stakes.ownership.traced.bottom())
+    or @votes.is_met_at(stakes.votes.traced.top(), stakes.votes.traced.bottom())
+    or @board.is_met_at(stakes.board.traced.top(), stakes.board.traced.bottom())
 }
 
 pub spec fn Thresholds.could_be_met_by(self, stakes: Stakes) -> Bool {
