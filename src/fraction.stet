@@ -1,9 +1,21 @@
 // Exact fractions of any size, from zero upward.
 import big { Nat }
+import ./divisors { are_coprime, greatest_common, has_common_factors }
 
 // Always in lowest terms, so `==` compares values.
 pub type Fraction { pub readonly numerator: Nat, pub readonly denominator: Nat }
   claim @denominator.value() > 0
+  claim are_coprime(@numerator.value(), @denominator.value())
+
+pub proof fn equal_values_are_equal(first: Fraction, second: Fraction) {
+  claim (first == second) == first.equals(second.top(), second.bottom())
+
+  if first.equals(second.top(), second.bottom()) {
+    divisors.lowest_terms_are_unique(first.top(), first.bottom(), second.top(), second.bottom())
+    first.numerator.equals_by_value(second.numerator)
+    first.denominator.equals_by_value(second.denominator)
+  }
+}
 
 // The numerator and the denominator as exact numbers, for claims.
 pub spec fn Fraction.top(self) -> Int { @numerator.value() }
@@ -37,14 +49,52 @@ pub fn Fraction.ratio(numerator: Nat, denominator: Nat) -> Fraction {
   require not denominator.is_zero()
   claim result.equals(numerator.value(), denominator.value())
 
-  common = numerator.gcd(denominator)
-  Fraction {
-    numerator: divide_exactly(numerator, common),
-    denominator: divide_exactly(denominator, common),
-  }
+  divided_through(numerator, denominator, greatest_common(numerator, denominator))
 }
 
-// `Nat.gcd` isn't proved, so whatever divides by its result does so here, where a remainder panics.
+fn divided_through(take numerator: Nat, take denominator: Nat, common: Nat) -> Fraction {
+  proved require denominator.value() > 0
+  proved require has_common_factors(common.value(), numerator.value(), denominator.value())
+  claim result.equals(numerator.value(), denominator.value())
+
+  if common.to_u64() == 1 { return Fraction { numerator, denominator } }
+  top = divide_exactly(numerator, common)
+  bottom = divide_exactly(denominator, common)
+  proof divisors.quotients_are_coprime(top.value(), bottom.value(), common.value())
+  Fraction { numerator: top, denominator: bottom }
+}
+
+// Reduces a sum or a difference, given its numerator over the product of the two denominators. All
+// that cancels is in the square of either one, so a long total takes a short term quickly.
+fn over_product(take numerator: Nat, first: Fraction, second: Fraction) -> Fraction {
+  spec left = first.top() * second.bottom()
+  spec right = second.top() * first.bottom()
+  proved require numerator.value() == left + right or numerator.value() == left - right
+  claim result.equals(numerator.value(), first.bottom() * second.bottom())
+
+  denominator = first.denominator.mul(second.denominator)
+  if denominator.to_u64() is not none { return Fraction.ratio(numerator, denominator) }
+
+  is_shorter = first.denominator.compare(second.denominator) < 0
+  shorter = if is_shorter { first.denominator } else { second.denominator }
+  proof {
+    spec sign = if numerator.value() == left + right { 1 } else { -1 }
+    divisors.sum_cancels_within_square(
+      first.top(),
+      first.bottom(),
+      second.top(),
+      second.bottom(),
+      sign,
+      numerator.value(),
+    )
+  }
+
+  common = greatest_common(greatest_common(numerator, shorter.mul(shorter)), denominator)
+  divided_through(numerator, denominator, common)
+}
+
+// A greatest common divisor isn't proved to divide its numbers, so whatever divides by one does so
+// here, where a remainder panics.
 pub fn divide_exactly(multiple: Nat, divisor: Nat) -> Nat {
   claim divisor.value() > 0 and result.value() * divisor.value() == multiple.value()
 
@@ -71,7 +121,7 @@ pub fn Fraction.plus(self, other: Fraction) -> Fraction {
   if other.is_zero() { return self }
   if @is_zero() { return other }
   numerator = @numerator.mul(other.denominator).add(other.numerator.mul(@denominator))
-  Fraction.ratio(numerator, @denominator.mul(other.denominator))
+  over_product(numerator, self, other)
 }
 
 // Returns none if `other` is larger.
@@ -82,7 +132,7 @@ pub fn Fraction.minus(self, other: Fraction) -> Fraction? {
   }
 
   numerator = try @numerator.mul(other.denominator).checked_sub(other.numerator.mul(@denominator))
-  Fraction.ratio(numerator, @denominator.mul(other.denominator))
+  over_product(numerator, self, other)
 }
 
 pub fn Fraction.times(self, other: Fraction) -> Fraction {

@@ -20,3 +20,12 @@ test "a difference far below a float's precision still counts" {
   expect not quarter.exceeds(quarter)
   expect quarter.plus(speck).minus(speck) == quarter
 }
+
+test "long sums and differences are reduced too" (a: u64, b: u32, c: u64, d: u32, shared: u64) {
+  scale = Nat.from_u64(shared).add(Nat.from_u64(1))
+  first = Fraction.ratio(Nat.from_u64(a), Nat.from_u64(u64(b) + 1).mul(scale))
+  second = Fraction.ratio(Nat.from_u64(c), Nat.from_u64(u64(d) + 1).mul(scale))
+  sum = first.plus(second)
+  expect sum.numerator.gcd(sum.denominator) == Nat.from_u64(1)
+  expect sum.minus(second) == first
+}
