@@ -2,7 +2,7 @@
 import big { Nat }
 
 // Lets a claim speak of every whole number, where `every n: Int` would stop at 64 bits.
-pub spec data Factor { value: Int }
+pub spec data Whole { value: Int }
 
 pub spec fn divides(divisor: Int, multiple: Int) -> Bool {
   opaque
@@ -11,7 +11,7 @@ pub spec fn divides(divisor: Int, multiple: Int) -> Bool {
 
 // Whether every common factor of `a` and `b` is a factor of `common`.
 pub spec fn has_common_factors(common: Int, a: Int, b: Int) -> Bool {
-  every factor: Factor {
+  every factor: Whole {
     if divides(factor.value, a) and divides(factor.value, b) { divides(factor.value, common) }
   }
 }
@@ -108,7 +108,7 @@ pub proof fn quotient_is_exact(divisor: Int, multiple: Int) {
 }
 
 proof fn difference_keeps_factors(a: Int, b: Int, of_a: Int, of_b: Int) {
-  claim every factor: Factor {
+  claim every factor: Whole {
     if divides(factor.value, a) and divides(factor.value, b) {
       divides(factor.value, a * of_a - b * of_b)
     }
@@ -131,11 +131,11 @@ pub proof fn quotients_are_coprime(a: Int, b: Int, common: Int) {
   require common > 0, has_common_factors(common, a * common, b * common)
   claim are_coprime(a, b)
 
-  prove every factor: Factor {
+  prove every factor: Whole {
     if divides(factor.value, a) and divides(factor.value, b) { divides(factor.value, 1) }
   } by {
     spec d = factor.value
-    spec larger = Factor { value: d * common }
+    spec larger = Whole { value: d * common }
     quotient_is_exact(d, a)
     quotient_is_exact(d, b)
     multiple_divides(larger.value, a / d, a * common)
@@ -170,7 +170,7 @@ proof fn only_one_is_coprime_to_zero(a: Int) {
   require a >= 0, are_coprime(a, 0)
   claim a == 1
 
-  spec factor = Factor { value: if a == 0 { 2 } else { a } }
+  spec factor = Whole { value: if a == 0 { 2 } else { a } }
   prove divides(factor.value, a) and divides(factor.value, 0)
   prove divides(factor.value, 1)
 }

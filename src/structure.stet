@@ -1,6 +1,9 @@
 // The people and companies that an analyst has entered, and who holds what.
+part proofs/structure
+
 import graph
 import unicode
+import ./divisors { Whole }
 import ./fraction { Fraction }
 
 // A position in a Structure's `people` or `companies`.
@@ -13,10 +16,26 @@ pub data Rights {
   seats: Fraction = Fraction.zero(),
 }
 
+pub type Right = shares | votes | seats
+
+pub spec fn Rights.of(self, right: Right) -> Fraction {
+  match right {
+    :shares => @shares
+    :votes => @votes
+    :seats => @seats
+  }
+}
+
+pub spec fn Rights.is_sum_of(self, first: Rights, second: Rights) -> Bool {
+  every right: Right { @of(right).is_sum_of(first.of(right), second.of(right)) }
+}
+
 // Shares that carry one vote each.
 pub fn Rights.ordinary(shares: Fraction) -> Rights { Rights { shares, votes: shares } }
 
 fn Rights.plus(self, other: Rights) -> Rights {
+  claim result.is_sum_of(self, other)
+
   Rights {
     shares: @shares.plus(other.shares),
     votes: @votes.plus(other.votes),
@@ -27,8 +46,64 @@ fn Rights.plus(self, other: Rights) -> Rights {
 pub type Company {
   pub readonly name: Text,
   pub readonly holders: Map<Party, Rights> = Map(),
-  // What's left of the whole after `holders`.
   pub readonly undocumented: Rights,
+}
+  claim every right: Right { makes_whole(@holders, @undocumented, right) }
+
+// Whether the holders' parts and the rest add up to exactly one hundred percent.
+pub spec fn makes_whole(holders: Map<Party, Rights>, rest: Rights, right: Right) -> Bool {
+  opaque
+  every units: Whole {
+    if all_fit(holders, right, units.value) {
+      rest.of(right).equals(units.value - total_held(holders, right, units.value), units.value)
+    }
+  }
+}
+
+pub spec fn all_fit(holders: Map<Party, Rights>, right: Right, units: Int) -> Bool {
+  every _, rights in holders { rights.of(right).fits(units) }
+}
+
+pub spec fn total_held(holders: Map<Party, Rights>, right: Right, units: Int) -> Int {
+  holders.entry_list().sum(entry => entry.value.of(right).of(units))
+}
+
+// Whether the holder has gained these rights, and nobody else's have changed.
+pub spec fn has_gained(
+  before: Map<Party, Rights>,
+  after: Map<Party, Rights>,
+  holder: Party,
+  rights: Rights,
+) -> Bool {
+  total = after.get(holder) else return false
+  is_added = if before.get(holder) is some(had) {
+    total.is_sum_of(had, rights)
+  } else {
+    total == rights
+  }
+
+  is_added and after.entry_list() == map_with_entry(before.entry_list(), holder, total)
+}
+
+fn Company.add_holding(edit self, holder: Party, rights: Rights, name: Str) {
+  claim fails == any right: Right { rights.of(right).exceeds((old @undocumented).of(right)) }
+  claim if fails { identical(self, old self) }
+  claim if succeeds {
+    has_gained(old @holders, @holders, holder, rights) and @name == old @name
+  }
+
+  spec before = self
+  left = @undocumented
+  @undocumented = Rights {
+    shares: left.shares.minus(rights.shares) else fail EntryError.too_many_shares(name),
+    votes: left.votes.minus(rights.votes) else fail EntryError.too_many_votes(name),
+    seats: left.seats.minus(rights.seats) else fail EntryError.too_many_seats(name),
+  }
+
+  @holders[holder] = if @holders.get(holder) is some(had) { had.plus(rights) } else { rights }
+  prove every right: Right { makes_whole(@holders, @undocumented, right) } by {
+    holding_keeps_whole(before, @holders, @undocumented, holder, rights, right)
+  }
 }
 
 pub type Structure {
@@ -36,6 +111,20 @@ pub type Structure {
   pub readonly companies: List<Company> = [],
   parties_by_key: Map<Text, Party> = Map(),
   companies_by_holder: Map<Party, List<Size>> = Map(),
+}
+  // The index by holder has each holding once, and nothing else.
+  claim every holder: Party {
+    every index, company in @companies {
+      index_of(@companies_by_holder, holder).count_of(index)
+        == if company.holders.has(holder) { 1 } else { 0 }
+    }
+  }
+  claim every holder: Party {
+    every index in index_of(@companies_by_holder, holder) { index < @companies.size }
+  }
+
+spec fn index_of(companies_by_holder: Map<Party, List<Size>>, holder: Party) -> [Size] {
+  companies_by_holder.get(holder) else []
 }
 
 pub type EntryError =
@@ -88,20 +177,18 @@ fn Structure.register(edit self, name: Str, party: Party) {
 // Adds to whatever the holder already has in the company. A refused holding changes nothing.
 pub fn Structure.add_holding(edit self, holder: Str, company: Str, rights: Rights) {
   claim if fails { identical(self, old self) }
+  claim if succeeds {
+    (old self).find(holder) returns party
+      and (old self).find_company(company) returns index
+      and has_gained((old @companies)[index].holders, @companies[index].holders, party, rights)
+      and identical(@companies, (old @companies).with_item_at(index, @companies[index]))
+  }
 
   party = @find(holder)
   index = @find_company(company)
-  edit held = @companies[index]
-  left = held.undocumented
-  held.undocumented = Rights {
-    shares: left.shares.minus(rights.shares) else fail EntryError.too_many_shares(company),
-    votes: left.votes.minus(rights.votes) else fail EntryError.too_many_votes(company),
-    seats: left.seats.minus(rights.seats) else fail EntryError.too_many_seats(company),
-  }
-
-  if not held.holders.has(party) { @companies_by_holder.get_or_insert(party, []).push(index) }
-  edit total = held.holders.get_or_insert(party, Rights {})
-  total = total.plus(rights)
+  is_new = not @companies[index].holders.has(party)
+  @companies[index].add_holding(party, rights, company)
+  if is_new { @companies_by_holder.get_or_insert(party, []).push(index) }
 }
 
 fn Structure.find(self, name: Str) -> Party {
