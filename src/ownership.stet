@@ -1,7 +1,11 @@
 // Traces a company's shares up through its holding companies, to people or to where the trail ends.
+part proofs/ownership
+
+import ./divisors { Whole }
 import ./fraction { Fraction }
+import ./portfolio { Portfolio }
 import ./split { Owner, Split }
-import ./structure { Party, Structure }
+import ./structure { Company, Party, Rights, Structure }
 
 pub type Ownership {
   // No holding company is left in it.
@@ -25,11 +29,23 @@ pub fn Ownership.undocumented_at(self, company: Size) -> Fraction {
   @split.share_of(:undocumented(company))
 }
 
+// Whether looking at the split gives everyone what the ownership equations give them.
+spec fn accounts_for(split: Split, structure: Structure, company: Int) -> Bool {
+  0 <= company < structure.companies.size and every portfolio: Portfolio {
+    if portfolio.follows_holdings(structure) { split.stands_for(:company(company), portfolio) }
+  }
+}
+
+pub spec fn Ownership.is_of(self, structure: Structure, subject: Size) -> Bool {
+  accounts_for(@split, structure, subject)
+}
+
 // This is Gaussian elimination. It starts at the subject, and looks through each company once all
 // those below it are done, so it never follows the chains one by one. There may be exponentially
 // many of those, or with a circle infinitely many.
 pub fn resolve(structure: Structure, subject: Size) -> Ownership {
   require subject < structure.companies.size
+  claim result.is_of(structure, subject)
 
   holders = structure.holder_graph(rights => not rights.shares.is_zero())
   is_above = holders.reached([subject])
@@ -37,6 +53,8 @@ pub fn resolve(structure: Structure, subject: Size) -> Ownership {
 
   var split = Split.all_to(:company(subject))
   for group in groups.reversed() {
+    invariant accounts_for(split, structure, subject)
+
     if is_above[group[0]] { look_through_group(edit split, structure, group) }
   }
 
@@ -56,19 +74,39 @@ pub fn resolve(structure: Structure, subject: Size) -> Ownership {
 // A group is a circle of companies that hold each other, or one company by itself. Each member is
 // also removed from the members that remain, so that it can't come back through them.
 fn look_through_group(edit split: Split, structure: Structure, group: [Int]) {
+  claim every company: Size {
+    if accounts_for(old split, structure, company) { accounts_for(split, structure, company) }
+  }
+
   var remaining = group.map(company => (company, direct_owners(structure, company)))
   while remaining.pop() is some((company, direct)) {
+    invariant every other in remaining { accounts_for(other.1, structure, other.0) }
+    invariant every subject: Size {
+      if accounts_for(old split, structure, subject) { accounts_for(split, structure, subject) }
+    }
+
     var owners = direct
     if not owners.cancel(:company(company)) { owners = Split.all_to(:closed_circle(company)) }
+    prove accounts_for(owners, structure, company)
     split.look_through(:company(company), owners)
     for edit other in remaining { other.1.look_through(:company(company), owners) }
   }
 }
 
 fn direct_owners(structure: Structure, company: Size) -> Split {
+  claim accounts_for(result, structure, company)
+
+  held = structure.companies[company]
   var owners = Split.all_to(:undocumented(company))
-  for holder, rights in structure.companies[company].holders {
+  proof all_is_to_move(held, company, owners)
+  spec var to_move = held.holders.entry_list()
+  for holder, rights in held.holders {
+    invariant to_move == _rest.entry_list() and is_partly_moved(owners, to_move, held, company)
+
+    spec before = owners
     owners.transfer(:undocumented(company), as_owner(holder), rights.shares)
+    proof one_is_moved(before, owners, to_move, held, company, as_owner(holder))
+    spec to_move = to_move[1..]
   }
 
   owners

@@ -1,6 +1,7 @@
 // One company's shares, divided among owners with nothing left over.
 import big { Nat }
 import ./fraction { Fraction, divide_exactly }
+import ./portfolio { Portfolio }
 
 pub type Owner =
   | person(Size)
@@ -23,7 +24,25 @@ pub spec fn part_in(parts: Map<Owner, Nat>, owner: Owner) -> Int {
 
 pub spec fn Split.part(self, owner: Owner) -> Int { part_in(@parts, owner) }
 
+// Each owner's part, times what the portfolio has of that owner.
+pub spec fn worth(parts: Map<Owner, Nat>, portfolio: Portfolio) -> Int {
+  entries_worth(parts.entry_list(), portfolio)
+}
+
+spec fn entries_worth(entries: [MapEntry<Owner, Nat>], portfolio: Portfolio) -> Int {
+  entries.sum(entry => entry.value.value() * portfolio.of(entry.key))
+}
+
+// Whether this is a true account of who is behind `owner`, as far as the portfolio can tell.
+pub spec fn Split.stands_for(self, owner: Owner, portfolio: Portfolio) -> Bool {
+  opaque
+  worth(@parts, portfolio) == portfolio.of(owner) * @whole.value()
+}
+
 pub fn Split.all_to(owner: Owner) -> Split {
+  claim result.whole.value() == 1
+  claim every portfolio: Portfolio { worth(result.parts, portfolio) == portfolio.of(owner) }
+
   var parts = Map<Owner, Nat>()
   parts[owner] = Nat.from_u64(1)
   Split { parts, whole: Nat.from_u64(1) }
@@ -54,16 +73,52 @@ pub spec fn Split.people_part(self) -> Int {
   @parts.entry_list().sum(entry => if entry.key is :person(_) { entry.value.value() } else { 0 })
 }
 
+// Whether each portfolio has that share less of what it had of one owner, and more of the other.
+pub spec fn Split.is_after_transfer(
+  self,
+  before: Split,
+  from: Owner,
+  to: Owner,
+  share: Fraction,
+) -> Bool {
+  every portfolio: Portfolio {
+    spec gained = share.of(portfolio.of(to)) - share.of(portfolio.of(from))
+    if share.fits(portfolio.of(to)) and share.fits(portfolio.of(from)) {
+      worth(@parts, portfolio) * before.whole.value()
+        == (worth(before.parts, portfolio) + gained * before.whole.value()) * @whole.value()
+    }
+  }
+}
+
 // Moves a share of the whole from one owner, who has to have that much, to another.
 pub fn Split.transfer(edit self, from: Owner, to: Owner, share: Fraction) {
+  claim @is_after_transfer(old self, from, to, share)
+
   common = @whole.gcd(share.denominator)
   moved = share.numerator.mul(divide_exactly(@whole, common))
   @scale(divide_exactly(share.denominator, common))
+  spec scaled = self
+  prove share.equals(moved.value(), @whole.value())
+  prove every portfolio: Portfolio {
+    worth(@parts, portfolio) * (old @whole).value() == worth(old @parts, portfolio) * @whole.value()
+  }
 
   had = @parts.swap_remove(from) else Nat.zero()
   left = had.checked_sub(moved) else panic("an owner gives no more than they have")
   add_part(edit @parts, from, left)
   add_part(edit @parts, to, moved)
+  prove every portfolio: Portfolio {
+    worth(@parts, portfolio)
+      == worth(scaled.parts, portfolio) + moved.value() * (portfolio.of(to) - portfolio.of(from))
+  }
+
+  prove every portfolio: Portfolio, owner: Owner {
+    if share.fits(portfolio.of(owner)) {
+      moved.value() * portfolio.of(owner) == share.of(portfolio.of(owner)) * @whole.value()
+    }
+  } by {
+    share.part_is(portfolio.of(owner), share.of(portfolio.of(owner)))
+  }
 }
 
 // What the owner has directly and through the company, out of `@whole * owners.whole`.
@@ -78,6 +133,12 @@ pub fn Split.look_through(edit self, company: Owner, owners: Split) {
   claim every owner: Owner {
     @part(owner) * ((old @whole).value() * owners.whole.value())
       == (old self).combined_part(owner, company, owners) * @whole.value()
+  }
+
+  claim every portfolio: Portfolio, owner: Owner {
+    if owners.stands_for(company, portfolio) and (old self).stands_for(owner, portfolio) {
+      @stands_for(owner, portfolio)
+    }
   }
 
   held = @parts.get(company) else return
@@ -106,6 +167,9 @@ pub fn Split.cancel(edit self, company: Owner) -> Bool {
   claim result == ((old self).part(company) < (old @whole).value())
   claim if result { @part(company) == 0 } else { identical(self, old self) }
   claim every owner: Owner { owner == company or @part(owner) == (old self).part(owner) }
+  claim every portfolio: Portfolio {
+    if (old self).stands_for(company, portfolio) { @stands_for(company, portfolio) }
+  }
 
   own = @parts.get(company) else return true
   rest = @whole.checked_sub(own) else panic("a part is no more than the whole")
@@ -119,6 +183,9 @@ fn Split.scale(edit self, factor: Nat) {
   require not factor.is_zero()
   claim @whole.value() == (old @whole).value() * factor.value()
   claim every owner: Owner { @part(owner) == (old self).part(owner) * factor.value() }
+  claim every portfolio: Portfolio {
+    worth(@parts, portfolio) == worth(old @parts, portfolio) * factor.value()
+  }
 
   if factor.to_u64() == 1 { return }
   var scaled = Map<Owner, Nat>()
@@ -131,6 +198,10 @@ fn Split.scale(edit self, factor: Nat) {
 fn Split.reduce(edit self) {
   claim every owner: Owner {
     @part(owner) * (old @whole).value() == (old self).part(owner) * @whole.value()
+  }
+
+  claim every portfolio: Portfolio, owner: Owner {
+    if (old self).stands_for(owner, portfolio) { @stands_for(owner, portfolio) }
   }
 
   var common = @whole
@@ -148,8 +219,20 @@ fn divide_parts(parts: Map<Owner, Nat>, divisor: Nat) -> Map<Owner, Nat> {
     part_in(result, owner) * divisor.value() == part_in(parts, owner)
   }
 
+  claim every portfolio: Portfolio {
+    worth(result, portfolio) * divisor.value() == worth(parts, portfolio)
+  }
+
   var divided = Map<Owner, Nat>()
-  for owner, part in parts { add_part(edit divided, owner, divide_exactly(part, divisor)) }
+  for owner, part in parts {
+    invariant every portfolio: Portfolio {
+      worth(divided, portfolio) * divisor.value() + entries_worth(_rest.entry_list(), portfolio)
+        == worth(parts, portfolio)
+    }
+
+    add_part(edit divided, owner, divide_exactly(part, divisor))
+  }
+
   divided
 }
 
@@ -159,7 +242,24 @@ fn add_multiples(edit parts: Map<Owner, Nat>, added: Map<Owner, Nat>, multiple: 
     part_in(parts, owner) == part_in(old parts, owner) + part_in(added, owner) * multiple.value()
   }
 
-  for owner, part in added { add_part(edit parts, owner, part.mul(multiple)) }
+  claim every portfolio: Portfolio {
+    worth(parts, portfolio)
+      == worth(old parts, portfolio) + worth(added, portfolio) * multiple.value()
+  }
+
+  for owner, part in added {
+    invariant every other: Owner {
+      part_in(parts, other) - part_in(old parts, other)
+        == if _rest.has(other) { 0 } else { part_in(added, other) * multiple.value() }
+    }
+
+    invariant every portfolio: Portfolio {
+      worth(parts, portfolio) + entries_worth(_rest.entry_list(), portfolio) * multiple.value()
+        == worth(old parts, portfolio) + worth(added, portfolio) * multiple.value()
+    }
+
+    add_part(edit parts, owner, part.mul(multiple))
+  }
 }
 
 // An owner who has nothing gets no entry.
@@ -170,7 +270,28 @@ fn add_part(edit parts: Map<Owner, Nat>, owner: Owner, amount: Nat) {
     other == owner or part_in(parts, other) == part_in(old parts, other)
   }
 
+  claim every portfolio: Portfolio {
+    worth(parts, portfolio) == worth(old parts, portfolio) + amount.value() * portfolio.of(owner)
+  }
+
   if amount.is_zero() { return }
   edit part = parts.get_or_insert(owner, Nat.zero())
   part = part.add(amount)
+  proof one_part_changes_worth(old parts, parts, owner)
+}
+
+proof fn one_part_changes_worth(before: Map<Owner, Nat>, after: Map<Owner, Nat>, owner: Owner) {
+  require after.has(owner)
+  require after.entry_list() == map_with_entry(before.entry_list(), owner, after[owner])
+  claim every portfolio: Portfolio {
+    worth(after, portfolio) - worth(before, portfolio)
+      == (part_in(after, owner) - part_in(before, owner)) * portfolio.of(owner)
+  } by {
+    map_sum_with(
+      before.entry_list(),
+      owner,
+      after[owner],
+      entry => entry.value.value() * portfolio.of(entry.key),
+    )
+  }
 }
