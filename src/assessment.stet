@@ -4,6 +4,7 @@ import ./control { ControlPath, Voting }
 import ./fraction { Fraction }
 import ./gaps { Gap }
 import ./ownership { Ownership }
+import ./portfolio { is_ownership }
 import ./possible_control { Deciders, PossibleControl, Prospect }
 import ./structure { Structure }
 import ./threshold { Ground, Stake, Stakes, Standing, Thresholds }
@@ -35,6 +36,11 @@ pub type Assessment {
   claim every finding in @findings { is_fair(finding, @thresholds) }
   claim @stranger.stakes.ownership.untraced == @ownership.untraced
     and is_fair(@stranger, @thresholds)
+  // The figures are those of the structure's holdings.
+  claim every person, finding in @findings {
+    is_ownership(finding.stakes.ownership, person, @voting.structure, @subject)
+  }
+  claim is_ownership(@stranger.stakes.ownership, none, @voting.structure, @subject)
 
 // Someone is reportable exactly when what's traced meets a threshold, and is cleared exactly when
 // adding what's untraced would still meet none.
@@ -49,6 +55,10 @@ pub fn assess(structure: Structure, company: Str, thresholds: Thresholds) -> Ass
     result.findings.size == structure.people.size and result.thresholds == thresholds
   }
 
+  claim if succeeds {
+    identical(result.structure(), structure) and result.subject == structure.find_company(company)
+  }
+
   subject = structure.find_company(company)
   owned = ownership.resolve(structure, subject)
   voting = Voting(structure)
@@ -56,11 +66,16 @@ pub fn assess(structure: Structure, company: Str, thresholds: Thresholds) -> Ass
 
   var findings = List<Finding>(), deciders = Deciders {}
   for person in 0..structure.people.size {
-    shares = Stake { traced: owned.of_person(person), untraced: copy owned.untraced }
+    invariant findings.size == person
+    invariant every done, finding in findings {
+      is_ownership(finding.stakes.ownership, done, structure, subject)
+    }
+
+    shares = owned.stake_of(person)
     findings.push(judge(shares, possible.prospect_of(person), subject, thresholds, edit deciders))
   }
 
-  no_shares = Stake { traced: Fraction.zero(), untraced: owned.untraced }
+  no_shares = owned.stake_of(none)
   stranger = judge(no_shares, possible.prospect_of_stranger(), subject, thresholds, edit deciders)
 
   ownership_is_open = stranger.is_undecided_on(:ownership, thresholds)

@@ -55,6 +55,11 @@ pub proof fn Fraction.factor_cancels(self, top: Int, bottom: Int, factor: Int) {
   claim @equals(top * factor, bottom * factor) == @equals(top, bottom)
 }
 
+pub proof fn Fraction.equals_same(self, a: Int, b: Int, c: Int, d: Int) {
+  require b > 0, @equals(a, b), c * b == d * a
+  claim @equals(c, d)
+}
+
 pub spec fn Fraction.is_sum_of(self, first: Fraction, second: Fraction) -> Bool {
   @equals(
     first.top() * second.bottom() + second.top() * first.bottom(),

@@ -1,11 +1,13 @@
 // Traces a company's shares up through its holding companies, to people or to where the trail ends.
 part proofs/ownership
 
+import big { Nat }
 import ./divisors { Whole }
 import ./fraction { Fraction }
-import ./portfolio { Portfolio }
+import ./portfolio { Portfolio, is_in_closed_circle, is_ownership }
 import ./split { Owner, Split }
 import ./structure { Company, Party, Rights, Structure }
+import ./threshold { Stake }
 
 pub type Ownership {
   // No holding company is left in it.
@@ -24,6 +26,25 @@ pub data ClosedCircle { members: List<Size>, share: Fraction }
 
 pub fn Ownership.of_person(self, person: Size) -> Fraction { @split.share_of(:person(person)) }
 
+// The person is none for anyone who hasn't been entered.
+pub fn Ownership.stake_of(self, person: Size?) -> Stake {
+  claim result.untraced == @untraced
+  claim if person is some(index) {
+    result.traced.equals(@split.part(:person(index)), @split.whole.value())
+  } else {
+    result.traced.top() == 0
+  }
+
+  claim every structure: Structure, subject: Size {
+    if @is_of(structure, subject) { is_ownership(result, person, structure, subject) }
+  } by {
+    stake_is_ownership(self, structure, subject, person, result)
+  }
+
+  traced = if person is some(index) { @of_person(index) } else { Fraction.zero() }
+  Stake { traced, untraced: @untraced }
+}
+
 // The share of the subject that's behind this company's undocumented shares.
 pub fn Ownership.undocumented_at(self, company: Size) -> Fraction {
   @split.share_of(:undocumented(company))
@@ -37,7 +58,17 @@ spec fn accounts_for(split: Split, structure: Structure, company: Int) -> Bool {
 }
 
 pub spec fn Ownership.is_of(self, structure: Structure, subject: Size) -> Bool {
+  opaque
   accounts_for(@split, structure, subject)
+    and every owner, _ in @split.parts { ends_the_trail(owner, structure) }
+}
+
+spec fn ends_the_trail(owner: Owner, structure: Structure) -> Bool {
+  match owner {
+    :person(_) | :undocumented(_) => true
+    :company(_) => false
+    :closed_circle(company) => is_in_closed_circle(structure, company)
+  }
 }
 
 // This is Gaussian elimination. It starts at the subject, and looks through each company once all
@@ -60,10 +91,16 @@ pub fn resolve(structure: Structure, subject: Size) -> Ownership {
 
   var closed_circles = List<ClosedCircle>()
   for owner, _ in split.parts {
+    invariant every done, _ in split.parts { _rest.has(done) or ends_the_trail(done, structure) }
+
     if owner is :company(_) { panic("every holding company has been looked through") }
     :closed_circle(company) = owner else continue
     group = groups.first_where(each => each.has(company)) else panic("each company is in a group")
     members = group.sorted().map(member => Size(member))
+    if not members.has(company) or not structure.holds_every_share(members) {
+      panic("a company that has no other owners is in a closed circle")
+    }
+
     closed_circles.push(ClosedCircle { members, share: split.share_of(owner) })
   }
 

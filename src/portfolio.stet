@@ -2,6 +2,7 @@
 // of how the figures are worked out.
 import ./split { Owner }
 import ./structure { Company, Party, Structure, all_fit }
+import ./threshold { Stake }
 
 // How much one person owns of each company, and of each company's undocumented shares, where
 // `units` is all of it. The person is none if they haven't been entered.
@@ -38,4 +39,35 @@ pub spec fn Portfolio.balances(self, company: Company, index: Size) -> Bool {
   all_fit(company.holders, :shares, unknown)
     and (every holder, rights in company.holders { rights.shares.fits(@of_holder(holder)) })
     and @of(:company(index)) == by_holders + company.undocumented.shares.of(unknown)
+}
+
+// Whether they have between none and all of everything.
+pub spec fn Portfolio.is_possible(self) -> Bool {
+  @units > 0 and every amount in @companies + @undocumented { 0 <= amount <= @units }
+}
+
+// Whether nothing is theirs that the holdings don't show. The equations leave open what they have
+// of undocumented shares, and of companies that wholly own each other.
+pub spec fn Portfolio.hides_nothing(self, structure: Structure) -> Bool {
+  (every amount in @undocumented { amount == 0 }) and every company: Size {
+    if is_in_closed_circle(structure, company) { @of(:company(company)) == 0 }
+  }
+}
+
+pub spec fn is_in_closed_circle(structure: Structure, company: Size) -> Bool {
+  opaque
+  any members: List<Size> { members.has(company) and structure.is_closed_circle(members) }
+}
+
+// Whether the traced figure is exactly what the holdings give the person, and the most that they
+// could really own is that plus the untraced figure.
+pub spec fn is_ownership(stake: Stake, person: Size?, structure: Structure, subject: Size) -> Bool {
+  opaque
+  every portfolio: Portfolio {
+    spec owned = portfolio.of(:company(subject))
+    if portfolio.person == person and portfolio.follows_holdings(structure) {
+      (if portfolio.hides_nothing(structure) { stake.traced.equals(owned, portfolio.units) })
+        and (if portfolio.is_possible() { stake.allows(owned, portfolio.units) })
+    }
+  }
 }

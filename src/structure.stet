@@ -210,6 +210,29 @@ pub fn Structure.name_of(self, party: Party) -> Str {
 // The companies in which the party has a direct holding.
 pub fn Structure.held_by(self, holder: Party) -> [Size] { @companies_by_holder.get(holder) else [] }
 
+// Whether every share of these companies is held by one of them.
+pub spec fn Structure.is_closed_circle(self, members: [Size]) -> Bool {
+  every member in members {
+    member < @companies.size
+      and @companies[member].undocumented.shares.top() == 0
+      and every holder, rights in @companies[member].holders {
+        rights.shares.top() == 0 or (holder is :company(index) and members.has(index))
+      }
+  }
+}
+
+pub fn Structure.holds_every_share(self, members: [Size]) -> Bool {
+  claim result == @is_closed_circle(members)
+
+  inside = Set.of(members)
+  members.all(member => {
+    company = @companies[member]
+    company.undocumented.shares.is_zero() and company.holders.all((holder, rights) => {
+      rights.shares.is_zero() or (holder is :company(index) and inside.has(index))
+    })
+  })
+}
+
 // A graph with an edge from each company to every company whose holding in it counts.
 pub fn Structure.holder_graph(self, counts: fn(Rights) -> Bool) -> graph.Graph {
   claim result.node_count == @companies.size

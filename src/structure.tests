@@ -25,3 +25,10 @@ test "names match whatever their case, and each stands for one party" {
   expect built.add_holding("zoe", "T", Rights {}) fails EntryError.unknown_name("zoe")
   expect built.add_holding("T", "zoë", Rights {}) fails EntryError.not_a_company("zoë")
 }
+
+test "a circle is closed only if no share in it is undocumented, or held from outside" {
+  expect sample(["A B 100%", "B A 100%", "ann A 0% 0% 1/2"]).holds_every_share([0, 1])
+  expect not sample(["A B 100%", "B A 100%"]).holds_every_share([0])
+  expect not sample(["A B 100%", "B A 99%"]).holds_every_share([0, 1])
+  expect not sample(["A B 100%", "B A 99%", "ann A 1%"]).holds_every_share([0, 1])
+}

@@ -50,6 +50,32 @@ pub data Stake { traced: Fraction, untraced: Fraction }
 
 pub fn Stake.ceiling(self) -> Fraction { @traced.plus(@untraced) }
 
+// Whether `top / bottom` is no less than what's traced, and no more than the ceiling.
+pub spec fn Stake.allows(self, top: Int, bottom: Int) -> Bool {
+  @traced.top() * bottom <= top * @traced.bottom()
+    and top * (@traced.bottom() * @untraced.bottom()) <= sum_top(@traced, @untraced) * bottom
+}
+
+pub proof fn Stake.allows_between(
+  self,
+  known: Int,
+  unknown: Int,
+  whole: Int,
+  top: Int,
+  bottom: Int,
+) {
+  require whole > 0, bottom > 0, @traced.equals(known, whole), @untraced.equals(unknown, whole)
+  require bottom * known <= top * whole <= bottom * (known + unknown)
+  claim @allows(top, bottom)
+
+  spec both = @traced.bottom() * @untraced.bottom()
+  prove sum_top(@traced, @untraced) * whole == (known + unknown) * both
+  mul_monotonic(bottom * known, top * whole, @traced.bottom())
+  mul_monotonic(top * whole, bottom * (known + unknown), both)
+  prove @traced.top() * bottom * whole <= top * @traced.bottom() * whole
+  prove top * both * whole <= sum_top(@traced, @untraced) * bottom * whole
+}
+
 pub type Standing = reportable | undecided | cleared
 
 pub fn Threshold.standing(self, stake: Stake) -> Standing {

@@ -96,3 +96,122 @@ proof fn gain_is_added(a: Int, b: Int, c: Int, d: Int, had: Int, gained: Int) {
   require b > 0, a == had * b, c * b == (a + gained * b) * d
   claim c == (had + gained) * d
 }
+
+spec fn part_of(split: Split, person: Size?) -> Int {
+  if person is some(index) { split.part(:person(index)) } else { 0 }
+}
+
+spec fn own_part(entry: MapEntry<Owner, Nat>, person: Size?) -> Int {
+  if entry.key is :person(index) and person == index { entry.value.value() } else { 0 }
+}
+
+spec fn untraced_part(entry: MapEntry<Owner, Nat>) -> Int {
+  if entry.key is :person(_) { 0 } else { entry.value.value() }
+}
+
+proof fn own_parts_add_up(owners: Split, person: Size?) {
+  claim owners.parts.entry_list().sum(entry => own_part(entry, person)) == part_of(owners, person)
+
+  if person is some(index) {
+    map_sum_without(owners.parts.entry_list(), :person(index), entry => own_part(entry, person))
+    sum_bounds(
+      map_without_key(owners.parts.entry_list(), :person(index)),
+      entry => own_part(entry, person),
+      0,
+      0,
+    )
+  }
+}
+
+proof fn worth_is_exact(owners: Split, structure: Structure, portfolio: Portfolio) {
+  require portfolio.hides_nothing(structure)
+  require every owner, _ in owners.parts { ends_the_trail(owner, structure) }
+  claim split.worth(owners.parts, portfolio) == portfolio.units * part_of(owners, portfolio.person)
+
+  own_parts_add_up(owners, portfolio.person)
+  sum_scaled(
+    owners.parts.entry_list(),
+    portfolio.units,
+    entry => own_part(entry, portfolio.person),
+    entry => entry.value.value() * portfolio.of(entry.key),
+  )
+}
+
+proof fn worth_is_bounded(owners: Split, portfolio: Portfolio) {
+  require portfolio.is_possible()
+
+  spec own = part_of(owners, portfolio.person)
+  claim portfolio.units * own <= split.worth(owners.parts, portfolio)
+  claim split.worth(owners.parts, portfolio)
+    <= portfolio.units * (own + owners.whole.value() - owners.people_part())
+
+  spec entries = owners.parts.entry_list()
+  spec person = portfolio.person
+  own_parts_add_up(owners, person)
+  prove every owner: Owner { 0 <= portfolio.of(owner) <= portfolio.units }
+  prove entries.sum(entry => untraced_part(entry)) == owners.whole.value() - owners.people_part()
+  sum_scaled(
+    entries,
+    portfolio.units,
+    entry => own_part(entry, person),
+    entry => portfolio.units * own_part(entry, person),
+  )
+  sum_scaled(
+    entries,
+    portfolio.units,
+    entry => own_part(entry, person) + untraced_part(entry),
+    entry => portfolio.units * (own_part(entry, person) + untraced_part(entry)),
+  )
+  sum_le(
+    entries,
+    entry => portfolio.units * own_part(entry, person),
+    entry => entry.value.value() * portfolio.of(entry.key),
+  )
+  sum_le(
+    entries,
+    entry => entry.value.value() * portfolio.of(entry.key),
+    entry => portfolio.units * (own_part(entry, person) + untraced_part(entry)),
+  )
+}
+
+proof fn stake_is_ownership(
+  owned: Ownership,
+  structure: Structure,
+  subject: Size,
+  person: Size?,
+  stake: Stake,
+) {
+  require stake.untraced == owned.untraced
+  require stake.traced.equals(part_of(owned.split, person), owned.split.whole.value())
+  claim if owned.is_of(structure, subject) { is_ownership(stake, person, structure, subject) }
+
+  if not owned.is_of(structure, subject) { return }
+  spec whole = owned.split.whole.value()
+  spec own = part_of(owned.split, person)
+  spec unknown = whole - owned.split.people_part()
+  prove stake.untraced.equals(unknown, whole)
+  prove every portfolio: Portfolio {
+    if portfolio.person == person
+        and portfolio.follows_holdings(structure)
+        and portfolio.hides_nothing(structure) {
+      stake.traced.equals(portfolio.of(:company(subject)), portfolio.units)
+    }
+  } by {
+    worth_is_exact(owned.split, structure, portfolio)
+    prove owned.split.stands_for(:company(subject), portfolio)
+    prove portfolio.of(:company(subject)) * whole == portfolio.units * own
+    stake.traced.equals_same(own, whole, portfolio.of(:company(subject)), portfolio.units)
+  }
+
+  prove every portfolio: Portfolio {
+    if portfolio.person == person
+        and portfolio.follows_holdings(structure)
+        and portfolio.is_possible() {
+      stake.allows(portfolio.of(:company(subject)), portfolio.units)
+    }
+  } by {
+    worth_is_bounded(owned.split, portfolio)
+    prove owned.split.stands_for(:company(subject), portfolio)
+    stake.allows_between(own, unknown, whole, portfolio.of(:company(subject)), portfolio.units)
+  }
+}
