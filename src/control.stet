@@ -1,6 +1,7 @@
 // Traces majority control. Unlike ownership, it isn't multiplied: whoever controls a company
 // commands all of the votes and board seats that the company holds.
 import ./fraction { Fraction }
+import ./side { is_cast, is_electorate_of, is_power_of }
 import ./structure { Company, Party, Structure }
 
 // Parts of a company's votes that can be cast, and of its board.
@@ -20,26 +21,50 @@ pub fn Power.is_majority(self) -> Bool {
 // Who has a say in one company.
 pub data Electorate { holders: Map<Party, Power>, undocumented_votes: Fraction }
 
-// A company can't vote its own shares, so everyone else's votes are parts of the rest. If there's
-// no rest, its votes stay with itself.
 fn electorate_of(company: Company, itself: Party) -> Electorate {
+  claim is_electorate_of(result, company, itself)
+
   own_votes = company.holders.get(itself)?.votes else Fraction.zero()
-  rest = Fraction.one().minus(own_votes) else panic("nobody holds more than every vote")
   var holders = Map<Party, Power>()
   for holder, rights in company.holders {
-    castable = if holder == itself { Fraction.zero() } else { rights.votes }
-    power = Power { votes: castable.divided_by(rest) else rights.votes, seats: rights.seats }
+    invariant every done, _ in holders { company.holders.has(done) and not _rest.has(done) }
+    invariant every done, held in company.holders {
+      _rest.has(done) or is_power_of(holders.get(done), held, own_votes, done == itself)
+    }
+
+    power = Power { votes: cast(rights.votes, own_votes, holder == itself), seats: rights.seats }
     if power != Power {} { holders[holder] = power }
   }
 
-  undocumented_votes = company.undocumented.votes.divided_by(rest) else Fraction.zero()
-  Electorate { holders, undocumented_votes }
+  Electorate { holders, undocumented_votes: cast(company.undocumented.votes, own_votes, false) }
+}
+
+// A company can't vote its own shares, so everyone else's votes are parts of the rest. If there's
+// no rest, its votes stay with itself.
+fn cast(votes: Fraction, own_votes: Fraction, are_own: Bool) -> Fraction {
+  claim is_cast(result, votes, own_votes, are_own)
+
+  rest = Fraction.one().minus(own_votes) else panic("nobody holds more than every vote")
+  part = votes.divided_by(rest) else return votes
+  proof part.equals_same(
+    votes.top() * rest.bottom(),
+    votes.bottom() * rest.top(),
+    votes.top() * own_votes.bottom(),
+    votes.bottom() * (own_votes.bottom() - own_votes.top()),
+  )
+  if are_own { Fraction.zero() } else { part }
 }
 
 // A structure, with each company's electorate.
 pub type Voting { pub readonly structure: Structure, pub readonly electorates: List<Electorate> }
+  claim @electorates.size == @structure.companies.size
+  claim every index, electorate in @electorates {
+    is_electorate_of(electorate, @structure.companies[index], :company(index))
+  }
 
 pub fn Voting.new(take structure: Structure) -> Voting {
+  claim identical(result.structure, old structure)
+
   electorates = List.filled_by(structure.companies.size, index => {
     electorate_of(structure.companies[index], :company(index))
   })

@@ -1,0 +1,95 @@
+part of side
+
+proof fn bottoms_fit(holders: [MapEntry<Party, Power>], at: Int, say: Say, factor: Int) {
+  require 0 <= at < holders.size
+  claim amount_of(holders[at].value, say).fits(bottoms(holders) * factor)
+
+  spec last = holders[holders.size - 1].value
+  spec others = holders[..holders.size - 1]
+  if at < others.size {
+    bottoms_fit(others, at, say, last.votes.bottom() * last.seats.bottom() * factor)
+    prove bottoms(others) * (last.votes.bottom() * last.seats.bottom() * factor)
+      == bottoms(holders) * factor
+  } else {
+    spec rest = bottoms(others) * factor
+      * (if say == :votes { last.seats.bottom() } else { last.votes.bottom() })
+    amount_of(last, say).part_is(bottoms(holders) * factor, amount_of(last, say).top() * rest)
+  }
+}
+
+// Every holding comes out whole in the electorate's units.
+pub proof fn holding_fits(electorate: Electorate, holder: Party, say: Say) {
+  require electorate.holders.has(holder)
+
+  spec amount = amount_of(electorate.holders[holder], say)
+  claim amount.equals(amount.of(units_of(electorate)), units_of(electorate))
+
+  spec entries = electorate.holders.entry_list()
+  bottoms_fit(entries, map_index(entries, holder), say, electorate.undocumented_votes.bottom())
+  prove units_of(electorate) == bottoms(entries) * electorate.undocumented_votes.bottom()
+  amount.part_is(units_of(electorate), amount.of(units_of(electorate)))
+}
+
+pub proof fn nobody_counts_for_nothing(electorate: Electorate, side: Side) {
+  require side.members.is_empty()
+  claim side.count(electorate, :seats) == 0
+  claim if side.has_undocumented {
+    electorate.undocumented_votes.equals(side.count(electorate, :votes), units_of(electorate))
+  } else {
+    side.count(electorate, :votes) == 0
+  }
+
+  spec entries = electorate.holders.entry_list()
+  spec undocumented = electorate.undocumented_votes
+  sum_bounds(entries, entry => side.part(entry, :votes, units_of(electorate)), 0, 0)
+  sum_bounds(entries, entry => side.part(entry, :seats, units_of(electorate)), 0, 0)
+  undocumented.part_is(units_of(electorate), undocumented.top() * bottoms(entries))
+}
+
+pub proof fn member_adds_holding(electorate: Electorate, side: Side, member: Party, say: Say) {
+  require not side.members.has(member)
+
+  spec added = if electorate.holders.get(member) is some(power) {
+    amount_of(power, say).of(units_of(electorate))
+  } else {
+    0
+  }
+
+  claim side.joined_by([member]).count(electorate, say) == side.count(electorate, say) + added
+
+  spec entries = electorate.holders.entry_list()
+  spec units = units_of(electorate)
+  spec larger = side.joined_by([member])
+  if electorate.holders.has(member) {
+    sum_differs_at(
+      entries,
+      map_index(entries, member),
+      entry => larger.part(entry, say, units),
+      entry => side.part(entry, say, units),
+    )
+  } else {
+    sum_same(
+      entries,
+      entry => larger.part(entry, say, units),
+      entry => side.part(entry, say, units),
+    )
+  }
+}
+
+pub proof fn more_members_count_for_more(
+  electorate: Electorate,
+  side: Side,
+  larger: Side,
+  say: Say,
+) {
+  require larger.includes(side)
+  claim side.count(electorate, say) <= larger.count(electorate, say)
+
+  spec units = units_of(electorate)
+  prove every amount: Fraction { amount.of(units) >= 0 }
+  sum_le(
+    electorate.holders.entry_list(),
+    entry => side.part(entry, say, units),
+    entry => larger.part(entry, say, units),
+  )
+}
