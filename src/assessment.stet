@@ -6,6 +6,7 @@ import ./gaps { Gap }
 import ./ownership { Ownership }
 import ./portfolio { is_ownership }
 import ./possible_control { Deciders, PossibleControl, Prospect }
+import ./side { is_command }
 import ./structure { Structure }
 import ./threshold { Ground, Stake, Stakes, Standing, Thresholds }
 
@@ -37,10 +38,16 @@ pub type Assessment {
   claim @stranger.stakes.ownership.untraced == @ownership.untraced
     and is_fair(@stranger, @thresholds)
   // The figures are those of the structure's holdings.
-  claim every person, finding in @findings {
-    is_ownership(finding.stakes.ownership, person, @voting.structure, @subject)
+  claim every person, finding in @findings { are_stakes(finding.stakes, person, @subject, @voting) }
+  claim are_stakes(@stranger.stakes, none, @subject, @voting)
+
+pub spec fn are_stakes(stakes: Stakes, person: Size?, subject: Size, voting: Voting) -> Bool {
+  opaque
+  is_ownership(stakes.ownership, person, voting.structure, subject) and any circles: Set<Size> {
+    is_command(stakes.votes, :votes, person, circles, subject, voting)
+      and is_command(stakes.board, :seats, person, circles, subject, voting)
   }
-  claim is_ownership(@stranger.stakes.ownership, none, @voting.structure, @subject)
+}
 
 // Someone is reportable exactly when what's traced meets a threshold, and is cleared exactly when
 // adding what's untraced would still meet none.
@@ -67,9 +74,7 @@ pub fn assess(structure: Structure, company: Str, thresholds: Thresholds) -> Ass
   var findings = List<Finding>(), deciders = Deciders {}
   for person in 0..structure.people.size {
     invariant findings.size == person
-    invariant every done, finding in findings {
-      is_ownership(finding.stakes.ownership, done, structure, subject)
-    }
+    invariant every done, finding in findings { are_stakes(finding.stakes, done, subject, voting) }
 
     shares = owned.stake_of(person)
     findings.push(judge(shares, possible.prospect_of(person), subject, thresholds, edit deciders))
@@ -93,6 +98,10 @@ fn judge(
   edit deciders: Deciders,
 ) -> Finding {
   claim result.stakes.ownership == shares and is_fair(result, thresholds)
+  claim if subject < prospect.possible.voting.electorates.size {
+    prospect.gives(result.stakes.votes, :votes, subject)
+      and prospect.gives(result.stakes.board, :seats, subject)
+  }
 
   stakes = Stakes {
     ownership: shares,

@@ -1,13 +1,17 @@
 // Traces majority control. Unlike ownership, it isn't multiplied: whoever controls a company
 // commands all of the votes and board seats that the company holds.
+part proofs/control
+
 import ./fraction { Fraction }
-import ./side { is_cast, is_electorate_of, is_power_of }
+import ./side { Side, alone, is_cast, is_electorate_of, is_power_of, unknown }
 import ./structure { Company, Party, Structure }
 
 // Parts of a company's votes that can be cast, and of its board.
 pub data Power { votes: Fraction = Fraction.zero(), seats: Fraction = Fraction.zero() }
 
 pub fn Power.plus(self, other: Power) -> Power {
+  claim result.votes.is_sum_of(@votes, other.votes) and result.seats.is_sum_of(@seats, other.seats)
+
   Power { votes: @votes.plus(other.votes), seats: @seats.plus(other.seats) }
 }
 
@@ -77,9 +81,24 @@ pub type Bloc {
   // Each company's value counts those that were won before it.
   turns: Map<Size, Size> = Map(),
   powers: Map<Size, Power> = Map(),
+  // Those whose holdings have been added to the powers.
+  pub readonly side: ProofOnly<Side> = proof_only(alone(none)),
 }
 
-pub fn Bloc.empty() -> Bloc { Bloc {} }
+// Whether the bloc, on top of `base`, has exactly the power of `start` and all that it controls.
+pub spec fn Bloc.is_of(self, start: Side, base: Bloc, voting: Voting) -> Bool {
+  @side.grows_from(start, voting) and @is_counted(base, [], voting)
+}
+
+pub fn Bloc.empty() -> Bloc {
+  claim every voting: Voting { result.is_of(alone(none), result, voting) } by {
+    empty_bloc_is_counted(result, voting)
+  }
+
+  claim result.is_empty()
+
+  Bloc {}
+}
 
 pub fn Bloc.controls(self, company: Size) -> Bool { @turns.has(company) }
 
@@ -91,21 +110,50 @@ pub fn Bloc.power_over(self, base: Bloc, company: Size) -> Power {
 }
 
 // What the documents show that the person commands.
-pub fn Voting.bloc_of(self, person: Size) -> Bloc { @gains(person, Bloc {}) }
+pub fn Voting.bloc_of(self, person: Size) -> Bloc {
+  claim result.is_of(alone(person), result, self)
+
+  nobody = Bloc {}
+  proof empty_bloc_is_counted(nobody, self)
+  bloc = @gains(person, nobody)
+  proof bloc_stands_alone(bloc, nobody, self)
+  bloc
+}
 
 // What the person would gain if they also had `base`. It leaves out the companies that `base`
 // controls, and its powers include those of `base`, but only where the person adds to them.
 pub fn Voting.gains(self, person: Size, base: Bloc) -> Bloc {
-  var bloc = Bloc {}
+  proved require base.is_counted(base, [], self) and not base.side.members.has(:person(person))
+  claim result.is_of(base.side.joined_by([:person(person)]), base, self)
+
+  var bloc = Bloc { side: base.side }
   @spread(edit bloc, base, [:person(person)])
   bloc
 }
 
 // What someone would command if they held every undocumented vote and directed these companies.
 pub fn Voting.bloc_of_stranger(self, directed: Set<Size>) -> Bloc {
-  var bloc = Bloc {}, joining = List<Party>()
+  claim result.is_of(unknown(directed, self), result, self)
+  claim every member in result.side.members { member is :company(_) }
+
+  spec undocumented = Side { members: [], has_undocumented: true }
+  var bloc = Bloc { side: proof_only(undocumented) }, joining = List<Party>()
   for company, electorate in @electorates {
+    invariant bloc.side == undocumented and bloc.is_queued(bloc, joining)
+    invariant every done in 0..company { bloc.is_counted_in(done, bloc, undocumented, self) }
+    invariant every done in 0..company {
+      if directed.has(done) { joining.has(:company(done)) }
+    }
+
+    invariant every party in joining {
+      party is :company(done)
+        and done < company
+        and (directed.has(done) or undocumented.has_majority(@electorates[done]))
+    }
+
     power = Power { votes: electorate.undocumented_votes }
+    proof side.nobody_counts_for_nothing(electorate, undocumented)
+    proof majority_is_counted(power, undocumented, electorate)
     bloc.powers[company] = power
     if power.is_majority() or directed.has(company) {
       bloc.turns[company] = bloc.turns.size
@@ -113,24 +161,66 @@ pub fn Voting.bloc_of_stranger(self, directed: Set<Size>) -> Bloc {
     }
   }
 
-  @spread(edit bloc, Bloc {}, joining)
+  nobody = Bloc {}
+  spec joined = joining
+  @spread(edit bloc, nobody, joining)
+  proof bloc_stands_alone(bloc, nobody, self)
+  proof grows_from_unknown(bloc.side, joined, directed, self)
   bloc
 }
 
 // A company joins only on the strength of those that joined before it, so control never rests on
 // itself.
 fn Voting.spread(self, edit bloc: Bloc, base: Bloc, take joining: List<Party>) {
-  while joining.pop() is some(member) {
-    for company in @structure.held_by(member) {
-      held = @electorates[company].holders.get(member) else continue
-      power = bloc.power_over(base, company).plus(held)
-      if power.is_majority() and not bloc.controls(company) and not base.controls(company) {
-        bloc.turns[company] = bloc.turns.size
-        joining.push(:company(company))
-      }
+  spec start = (old bloc).side.joined_by(old joining)
+  proved require bloc.is_counted(base, joining, self)
+  claim bloc.is_of(start, base, self)
+  claim bloc.side.has_undocumented == start.has_undocumented
+  claim every member in bloc.side.members { start.members.has(member) or member is :company(_) }
 
-      bloc.powers[company] = power
+  while joining.pop() is some(member) {
+    invariant bloc.is_counted(base, joining, self)
+    invariant is_growing(bloc.side, joining, start, self)
+
+    spec (before, waiting) = (bloc.side, joining)
+    @enlist(member, edit bloc, base, edit joining)
+    proof keeps_growing(before, waiting, member, joining, start, self)
+  }
+
+  proof has_grown(bloc, base, start, self)
+}
+
+// Adds the member's holdings to the bloc's power, and any companies that they win to `joining`.
+fn Voting.enlist(self, member: Party, edit bloc: Bloc, base: Bloc, edit joining: List<Party>) {
+  spec before = (old bloc).side
+  spec after = (old bloc).side.joined_by([member])
+  proved require bloc.is_counted(base, joining + [member], self)
+  claim bloc.side == after and bloc.is_counted(base, joining, self)
+  claim has_winnings(joining, old joining, after, self)
+
+  companies = @structure.held_by(member)
+  bloc.side = proof_only(after)
+  proof others_are_unchanged(before, member, self)
+  for at, company in companies {
+    invariant bloc.side == after and bloc.is_queued(base, joining)
+    invariant has_winnings(joining, old joining, after, self)
+    invariant every index in 0..@electorates.size {
+      is_done = companies[..at].has(index) or not @electorates[index].holders.has(member)
+      bloc.is_counted_in(index, base, if is_done { after } else { before }, self)
     }
+
+    held = @electorates[company].holders.get(member) else continue
+    prove not companies[..at].has(company)
+    had = bloc.power_over(base, company)
+    power = had.plus(held)
+    proof holding_is_added(had, power, before, member, @electorates[company])
+    proof majority_is_counted(power, after, @electorates[company])
+    if power.is_majority() and not bloc.controls(company) and not base.controls(company) {
+      bloc.turns[company] = bloc.turns.size
+      joining.push(:company(company))
+    }
+
+    bloc.powers[company] = power
   }
 }
 

@@ -1,6 +1,7 @@
 // Works out how much control could be hidden by what isn't documented.
 import ./control { Bloc, Power, Voting }
 import ./fraction { Fraction }
+import ./side { Say, Side, alone, is_command, unknown }
 import ./structure { Rights }
 import ./threshold { Stake, Threshold, Thresholds }
 
@@ -9,12 +10,16 @@ pub type PossibleControl {
   // Groups of companies that hold a majority of each other, so that no holding says who directs
   // them.
   pub readonly circles: List<List<Size>>,
-  in_circles: Set<Size>,
+  pub readonly in_circles: Set<Size>,
   // All that anyone could command without a documented holding.
   stranger: Bloc,
 }
+  claim @stranger.is_of(unknown(@in_circles, @voting), @stranger, @voting)
+  claim every member in @stranger.side.members { member is :company(_) }
 
 pub fn PossibleControl.new(voting: Voting) -> PossibleControl {
+  claim identical(result.voting, voting)
+
   circles = self_controlling_circles(voting)
   in_circles = Set.of(circles.flat_map(members => members))
   PossibleControl { voting, circles, in_circles, stranger: voting.bloc_of_stranger(in_circles) }
@@ -57,11 +62,34 @@ fn self_controlling_part(voting: Voting, group: [Int]) -> List<Size> {
 }
 
 // What one person is known to command, and what they'd command if all that's unknown were theirs.
-pub type Prospect { possible: read PossibleControl, known: Bloc, gains: Bloc }
+pub type Prospect {
+  pub readonly possible: read PossibleControl,
+  // This is none for anyone who hasn't been entered.
+  pub readonly person: Size?,
+  known: Bloc,
+  gains: Bloc,
+}
+  claim @known.is_of(alone(@person), @known, @possible.voting)
+  claim if @person is none {
+    @gains.is_empty()
+  } else {
+    @gains.is_of(
+      @possible.stranger.side.joined_by(alone(@person).members),
+      @possible.stranger,
+      @possible.voting,
+    )
+  }
+
+pub spec fn Prospect.gives(self, stake: Stake, say: Say, company: Size) -> Bool {
+  is_command(stake, say, @person, @possible.in_circles, company, @possible.voting)
+}
 
 pub fn PossibleControl.prospect_of(self, person: Size) -> Prospect {
+  claim identical(result.possible, self) and result.person == person
+
   Prospect {
     possible: self,
+    person,
     known: @voting.bloc_of(person),
     gains: @voting.gains(person, @stranger),
   }
@@ -69,15 +97,79 @@ pub fn PossibleControl.prospect_of(self, person: Size) -> Prospect {
 
 // The prospect of anyone who hasn't been entered.
 pub fn PossibleControl.prospect_of_stranger(self) -> Prospect {
-  Prospect { possible: self, known: Bloc.empty(), gains: Bloc.empty() }
+  claim identical(result.possible, self) and result.person is none
+
+  Prospect { possible: self, person: none, known: Bloc.empty(), gains: Bloc.empty() }
 }
 
 pub fn Prospect.votes_in(self, company: Size) -> Stake {
-  stake_between(@known.power_in(company).votes, @most_power_in(company).votes)
+  claim if company < @possible.voting.electorates.size { @gives(result, :votes, company) }
+
+  known = @known.power_in(company)
+  most = @most_power_in(company)
+  stake = stake_between(known.votes, most.votes)
+  proof if company < @possible.voting.electorates.size {
+    stake_is_command(self, company, known, most, :votes, stake)
+  }
+
+  stake
 }
 
 pub fn Prospect.seats_in(self, company: Size) -> Stake {
-  stake_between(@known.power_in(company).seats, @most_power_in(company).seats)
+  claim if company < @possible.voting.electorates.size { @gives(result, :seats, company) }
+
+  known = @known.power_in(company)
+  most = @most_power_in(company)
+  stake = stake_between(known.seats, most.seats)
+  proof if company < @possible.voting.electorates.size {
+    stake_is_command(self, company, known, most, :seats, stake)
+  }
+
+  stake
+}
+
+spec fn Prospect.most_side(self) -> Side {
+  if @person is none { @possible.stranger.side } else { @gains.side }
+}
+
+proof fn stake_is_command(
+  prospect: Prospect,
+  company: Size,
+  known: Power,
+  most: Power,
+  say: Say,
+  stake: Stake,
+) {
+  spec voting = prospect.possible.voting
+
+  require company < voting.electorates.size
+  require prospect.known.side.has(known, voting.electorates[company])
+  require prospect.most_side().has(most, voting.electorates[company])
+  require stake.traced == side.amount_of(known, say)
+  require side.amount_of(most, say).is_sum_of(stake.untraced, stake.traced)
+
+  claim prospect.gives(stake, say, company)
+
+  spec electorate = voting.electorates[company]
+  spec start = unknown(prospect.possible.in_circles, voting)
+  spec joining = alone(prospect.person).members
+  spec least = prospect.known.side.count(electorate, say)
+  spec extra = prospect.most_side().count(electorate, say) - least
+  if prospect.person is none {
+    prove start.joined_by(joining) == start
+  } else {
+    side.grows_again(start, prospect.possible.stranger.side, joining, prospect.gains.side, voting)
+  }
+
+  prove prospect.most_side().grows_from(start.joined_by(joining), voting)
+  fraction.parts_add(
+    side.amount_of(most, say),
+    stake.untraced,
+    stake.traced,
+    side.units_of(electorate),
+    extra,
+    least,
+  )
 }
 
 fn Prospect.most_power_in(self, company: Size) -> Power {
@@ -85,6 +177,8 @@ fn Prospect.most_power_in(self, company: Size) -> Power {
 }
 
 fn stake_between(known: Fraction, most: Fraction) -> Stake {
+  claim result.traced == known and most.is_sum_of(result.untraced, known)
+
   Stake { traced: known, untraced: most.minus(known) else panic("more votes never lose control") }
 }
 

@@ -5,6 +5,7 @@ part proofs/side
 import ./control { Electorate, Power, Voting }
 import ./fraction { Fraction }
 import ./structure { Company, Party, Rights }
+import ./threshold { Stake }
 
 // Holders who act as one, and whether every company's undocumented votes are theirs too.
 pub spec data Side { members: List<Party>, has_undocumented: Bool }
@@ -16,6 +17,21 @@ pub spec fn Side.includes(self, other: Side) -> Bool {
 
 pub spec fn Side.joined_by(self, joining: [Party]) -> Side {
   Side { ..self, members: @members + joining }
+}
+
+// One person by themselves. They're none if they haven't been entered, and so hold nothing.
+pub spec fn alone(person: Size?) -> Side {
+  Side {
+    members: if person is some(index) { [:person(index)] } else { [] },
+    has_undocumented: false,
+  }
+}
+
+// Every undocumented vote, and these companies.
+pub spec fn unknown(directed: Set<Size>, voting: Voting) -> Side {
+  opaque
+  companies = directed.keys().filter(company => company < voting.electorates.size)
+  Side { members: companies.map(company => Party.company(company)), has_undocumented: true }
 }
 
 pub type Say = votes | seats
@@ -59,6 +75,11 @@ spec fn Side.part(self, holder: MapEntry<Party, Power>, say: Say, units: Int) ->
   if @members.has(holder.key) { amount_of(holder.value, say).of(units) } else { 0 }
 }
 
+pub spec fn Side.has(self, power: Power, electorate: Electorate) -> Bool {
+  power.votes.equals(@count(electorate, :votes), units_of(electorate))
+    and power.seats.equals(@count(electorate, :seats), units_of(electorate))
+}
+
 pub spec fn Side.has_majority(self, electorate: Electorate) -> Bool {
   2 * @count(electorate, :votes) > units_of(electorate)
     or 2 * @count(electorate, :seats) > units_of(electorate)
@@ -77,6 +98,27 @@ pub spec fn Side.grows_from(self, start: Side, voting: Voting) -> Bool {
   opaque
   @includes(start) and @is_complete(voting) and every other: Side {
     if other.includes(start) and other.is_complete(voting) { other.includes(self) }
+  }
+}
+
+// Whether the traced figure is what the person commands in the company, and the ceiling is what
+// they would with every undocumented vote, if they were behind the companies in `circles` too.
+pub spec fn is_command(
+  stake: Stake,
+  say: Say,
+  person: Size?,
+  circles: Set<Size>,
+  company: Size,
+  voting: Voting,
+) -> Bool {
+  opaque
+  electorate = voting.electorates.get(company) else return false
+  units = units_of(electorate)
+  any known: Side, most: Side {
+    known.grows_from(alone(person), voting)
+      and most.grows_from(unknown(circles, voting).joined_by(alone(person).members), voting)
+      and stake.traced.equals(known.count(electorate, say), units)
+      and stake.untraced.equals(most.count(electorate, say) - known.count(electorate, say), units)
   }
 }
 

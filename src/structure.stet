@@ -208,7 +208,17 @@ pub fn Structure.name_of(self, party: Party) -> Str {
 }
 
 // The companies in which the party has a direct holding.
-pub fn Structure.held_by(self, holder: Party) -> [Size] { @companies_by_holder.get(holder) else [] }
+pub fn Structure.held_by(self, holder: Party) -> [Size] {
+  claim every index in result { index < @companies.size }
+  claim every index, company in @companies { result.has(index) == company.holders.has(holder) }
+  claim every at, index in result { not result[..at].has(index) } by {
+    count_of_concat(result[..at], result[at..], index)
+    prove result[..at] + result[at..] == result and result[at..].has(index)
+    prove @companies[index].name == @companies[index].name and result.count_of(index) <= 1
+  }
+
+  @companies_by_holder.get(holder) else []
+}
 
 // Whether every share of these companies is held by one of them.
 pub spec fn Structure.is_closed_circle(self, members: [Size]) -> Bool {

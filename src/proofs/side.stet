@@ -93,3 +93,32 @@ pub proof fn more_members_count_for_more(
     entry => larger.part(entry, say, units),
   )
 }
+
+pub proof fn unknown_members(directed: Set<Size>, voting: Voting) {
+  spec side = unknown(directed, voting)
+  claim side.has_undocumented
+  claim every party in side.members {
+    party is :company(index) and index < voting.electorates.size and directed.has(index)
+  }
+
+  claim every party: Party {
+    side.members.has(party)
+      == (party is :company(index) and index < voting.electorates.size and directed.has(index))
+  }
+}
+
+// Growing in two steps comes to the same as growing in one.
+pub proof fn grows_again(start: Side, middle: Side, joining: [Party], end: Side, voting: Voting) {
+  require middle.grows_from(start, voting), end.grows_from(middle.joined_by(joining), voting)
+  claim end.grows_from(start.joined_by(joining), voting)
+
+  prove every other: Side {
+    if other.includes(start.joined_by(joining)) and other.is_complete(voting) {
+      other.includes(end)
+    }
+  } by {
+    prove other.includes(start)
+    prove other.includes(middle)
+    prove other.includes(middle.joined_by(joining))
+  }
+}

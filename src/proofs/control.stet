@@ -1,0 +1,205 @@
+part of control
+
+// Whether the powers are those of the bloc's side, and every company that they win is in the side
+// or waiting to join it.
+pub spec fn Bloc.is_counted(self, base: Bloc, joining: [Party], voting: Voting) -> Bool {
+  @is_queued(base, joining)
+    and every company in 0..voting.electorates.size { @is_counted_in(company, base, @side, voting) }
+}
+
+spec fn Bloc.is_counted_in(self, company: Size, base: Bloc, counted: Side, voting: Voting) -> Bool {
+  electorate = voting.electorates.get(company) else return false
+  counted.has(@powers.get(company) else base.powers.get(company) else Power {}, electorate)
+    and if counted.has_majority(electorate) { @turns.has(company) or base.turns.has(company) }
+}
+
+// Nobody waits twice, or is counted twice.
+spec fn Bloc.is_queued(self, base: Bloc, joining: [Party]) -> Bool {
+  (every at, party in joining {
+    not joining[..at].has(party) and not @side.members.has(party)
+  })
+    and every company: Size {
+      (@turns.has(company) or base.turns.has(company))
+        == (@side.members.has(:company(company)) or joining.has(:company(company)))
+    }
+}
+
+// Whether those who wait are those who did, and companies in which the side has a majority.
+spec fn has_winnings(joining: [Party], waiting: [Party], counted: Side, voting: Voting) -> Bool {
+  (every party in waiting { joining.has(party) }) and every party in joining {
+    waiting.has(party)
+      or (party is :company(index)
+        and index < voting.electorates.size
+        and counted.has_majority(voting.electorates[index]))
+  }
+}
+
+// Whether the side and those who wait have all of `start`, and nothing that it doesn't control.
+spec fn is_growing(counted: Side, joining: [Party], start: Side, voting: Voting) -> Bool {
+  all = counted.joined_by(joining)
+  counted.has_undocumented == start.has_undocumented
+    and all.includes(start)
+    and (every member in all.members { start.members.has(member) or member is :company(_) })
+    and every other: Side {
+      if other.includes(start) and other.is_complete(voting) { other.includes(all) }
+    }
+}
+
+proof fn majorities_are_kept(counted: Side, voting: Voting) {
+  claim every other: Side {
+    every electorate in voting.electorates {
+      if other.includes(counted) and counted.has_majority(electorate) {
+        other.has_majority(electorate)
+      }
+    }
+  } by {
+    side.more_members_count_for_more(electorate, counted, other, :votes)
+    side.more_members_count_for_more(electorate, counted, other, :seats)
+  }
+}
+
+proof fn keeps_growing(
+  before: Side,
+  waiting: [Party],
+  member: Party,
+  joining: [Party],
+  start: Side,
+  voting: Voting,
+) {
+  require is_growing(before, waiting + [member], start, voting)
+  require has_winnings(joining, waiting, before.joined_by([member]), voting)
+  claim is_growing(before.joined_by([member]), joining, start, voting)
+
+  majorities_are_kept(before.joined_by([member]), voting)
+}
+
+proof fn has_grown(bloc: Bloc, base: Bloc, start: Side, voting: Voting) {
+  require bloc.is_counted(base, [], voting), is_growing(bloc.side, [], start, voting)
+  claim bloc.side.grows_from(start, voting)
+
+  prove bloc.side.is_complete(voting)
+}
+
+proof fn majority_is_counted(power: Power, counted: Side, electorate: Electorate) {
+  require counted.has(power, electorate)
+  claim counted.has_majority(electorate)
+    == (2 * power.votes.top() > power.votes.bottom()
+      or 2 * power.seats.top() > power.seats.bottom())
+
+  half_is_half(power.votes, counted.count(electorate, :votes), side.units_of(electorate))
+  half_is_half(power.seats, counted.count(electorate, :seats), side.units_of(electorate))
+}
+
+proof fn half_is_half(amount: Fraction, count: Int, units: Int) {
+  require units > 0, amount.equals(count, units)
+  claim (2 * count > units) == (2 * amount.top() > amount.bottom())
+}
+
+proof fn holding_is_added(
+  had: Power,
+  power: Power,
+  before: Side,
+  member: Party,
+  electorate: Electorate,
+) {
+  require electorate.holders.has(member),
+    not before.members.has(member),
+    before.has(had, electorate)
+  require power.votes.is_sum_of(had.votes, electorate.holders[member].votes)
+  require power.seats.is_sum_of(had.seats, electorate.holders[member].seats)
+  claim before.joined_by([member]).has(power, electorate)
+
+  spec held = electorate.holders[member]
+  spec units = side.units_of(electorate)
+  side.holding_fits(electorate, member, :votes)
+  side.holding_fits(electorate, member, :seats)
+  side.member_adds_holding(electorate, before, member, :votes)
+  side.member_adds_holding(electorate, before, member, :seats)
+  fraction.parts_add(
+    power.votes,
+    had.votes,
+    held.votes,
+    units,
+    before.count(electorate, :votes),
+    held.votes.of(units),
+  )
+  fraction.parts_add(
+    power.seats,
+    had.seats,
+    held.seats,
+    units,
+    before.count(electorate, :seats),
+    held.seats.of(units),
+  )
+}
+
+proof fn others_are_unchanged(before: Side, member: Party, voting: Voting) {
+  require not before.members.has(member)
+
+  spec after = before.joined_by([member])
+  claim every electorate in voting.electorates {
+    if not electorate.holders.has(member) {
+      after.count(electorate, :votes) == before.count(electorate, :votes)
+        and after.count(electorate, :seats) == before.count(electorate, :seats)
+    }
+  } by {
+    side.member_adds_holding(electorate, before, member, :votes)
+    side.member_adds_holding(electorate, before, member, :seats)
+  }
+}
+
+pub spec fn Bloc.is_empty(self) -> Bool { @turns.is_empty() and @powers.is_empty() }
+
+proof fn empty_bloc_is_counted(bloc: Bloc, voting: Voting) {
+  require bloc.is_empty(), bloc.side == alone(none)
+  claim bloc.is_of(alone(none), bloc, voting)
+
+  prove every electorate in voting.electorates {
+    bloc.side.count(electorate, :votes) == 0 and bloc.side.count(electorate, :seats) == 0
+  } by {
+    side.nobody_counts_for_nothing(electorate, bloc.side)
+  }
+}
+
+proof fn bloc_stands_alone(bloc: Bloc, base: Bloc, voting: Voting) {
+  require base.is_empty(), bloc.is_counted(base, [], voting)
+  claim bloc.is_counted(bloc, [], voting)
+}
+
+// Starting with the companies that undocumented votes win makes no difference to the end.
+proof fn grows_from_unknown(end: Side, joined: [Party], directed: Set<Size>, voting: Voting) {
+  spec undocumented = Side { members: [], has_undocumented: true }
+
+  require end.grows_from(undocumented.joined_by(joined), voting)
+  require every company in 0..voting.electorates.size {
+    if directed.has(company) { joined.has(:company(company)) }
+  }
+
+  require every party in joined {
+    party is :company(index)
+      and index < voting.electorates.size
+      and (directed.has(index) or undocumented.has_majority(voting.electorates[index]))
+  }
+
+  claim end.grows_from(unknown(directed, voting), voting)
+
+  spec start = unknown(directed, voting)
+  side.unknown_members(directed, voting)
+  majorities_are_kept(undocumented, voting)
+  prove end.includes(undocumented.joined_by(joined)) and end.is_complete(voting)
+  prove every party in start.members { joined.has(party) } by {
+    if party is :company(index) {
+      prove 0 <= index < voting.electorates.size and directed.has(index)
+      prove joined.has(:company(index))
+    }
+  }
+
+  prove end.includes(start)
+  prove every other: Side {
+    if other.includes(start) and other.is_complete(voting) { other.includes(end) }
+  } by {
+    prove other.includes(undocumented)
+    prove every party in joined { other.members.has(party) }
+    prove other.includes(undocumented.joined_by(joined))
+  }
+}
