@@ -1,12 +1,15 @@
 // The library's entry point: who has to be declared as an ultimate owner of a company.
-import ./chains { Chains }
+part proofs/assessment
+
+import ./chains { Chain, Chains }
 import ./control { ControlPath, Voting }
+import ./divisors { Whole }
 import ./fraction { Fraction }
 import ./gaps { Gap }
 import ./ownership { Ownership }
-import ./portfolio { is_ownership }
+import ./portfolio { Portfolio, is_ownership }
 import ./possible_control { Deciders, PossibleControl, Prospect }
-import ./side { is_command }
+import ./side { Side, alone, is_command, units_of }
 import ./structure { Structure }
 import ./threshold { Ground, Stake, Stakes, Standing, Thresholds }
 
@@ -145,6 +148,67 @@ pub fn Assessment.is_final(self) -> Bool {
   @stranger.standing is :cleared and @findings.all(finding => finding.standing is not :undecided)
 }
 
+pub spec fn Assessment.finding_of(self, person: Size?) -> Finding {
+  if person is some(index) { @findings.get(index) else @stranger } else { @stranger }
+}
+
+// Whether someone who owned this much, and had this side with them, would meet a threshold.
+pub spec fn Assessment.would_report(self, portfolio: Portfolio, with_them: Side) -> Bool {
+  electorate = @voting.electorates.get(@subject) else return false
+  @thresholds.ownership.is_met_at(portfolio.of(:company(@subject)), portfolio.units)
+    or @thresholds.votes.is_met_at(with_them.count(electorate, :votes), units_of(electorate))
+    or @thresholds.board.is_met_at(with_them.count(electorate, :seats), units_of(electorate))
+}
+
+// Someone is reported exactly when their documented holdings, by every route, meet a threshold.
+pub proof fn reporting_is_right(found: Assessment, portfolio: Portfolio, with_them: Side) {
+  spec person = portfolio.person
+
+  require (person else 0) < found.findings.size or person is none
+  require portfolio.units > 0, portfolio.follows_holdings(found.voting.structure)
+  require portfolio.hides_nothing(found.voting.structure)
+  require with_them.grows_from(alone(person), found.voting)
+
+  claim (found.finding_of(person).standing == :reportable)
+    == found.would_report(portfolio, with_them)
+
+  spec stakes = found.finding_of(person).stakes
+  prove are_stakes(stakes, person, found.subject, found.voting)
+  prove stakes.ownership.traced.equals(portfolio.of(:company(found.subject)), portfolio.units)
+  found.thresholds.ownership.same_meets(
+    stakes.ownership.traced,
+    portfolio.of(:company(found.subject)),
+    portfolio.units,
+  )
+  known_meets(found, person, with_them, :votes)
+  known_meets(found, person, with_them, :seats)
+}
+
+// A cleared person meets no threshold, however much of the untraced shares is theirs, and even if
+// they have every undocumented vote.
+pub proof fn clearing_is_right(found: Assessment, portfolio: Portfolio, with_them: Side) {
+  spec person = portfolio.person
+
+  require (person else 0) < found.findings.size or person is none
+  require portfolio.is_possible(), portfolio.follows_holdings(found.voting.structure)
+  require with_them.grows_from(Side { ..alone(person), has_undocumented: true }, found.voting)
+
+  claim if found.finding_of(person).standing == :cleared {
+    not found.would_report(portfolio, with_them)
+  }
+
+  spec stakes = found.finding_of(person).stakes
+  prove are_stakes(stakes, person, found.subject, found.voting)
+  prove stakes.ownership.allows(portfolio.of(:company(found.subject)), portfolio.units)
+  found.thresholds.ownership.ceiling_meets(
+    stakes.ownership,
+    portfolio.of(:company(found.subject)),
+    portfolio.units,
+  )
+  most_meets(found, person, with_them, :votes)
+  most_meets(found, person, with_them, :seats)
+}
+
 // What supports a person's figures.
 pub data Support {
   chains: Chains,
@@ -155,11 +219,33 @@ pub data Support {
 }
 
 pub fn Assessment.support(self, person: Size, max_chains: Size) -> Support {
+  // The chains and the rest add up to the person's whole figure.
+  claim every units: Whole {
+    is_rest(
+      result.unlisted,
+      @findings[person].stakes.ownership.traced,
+      result.chains.largest,
+      units.value,
+    )
+  }
+
   found = chains.largest(@structure(), person, @subject, max_chains)
   var unlisted = @findings[person].stakes.ownership.traced
-  for chain in found.largest {
+  spec figure = unlisted
+  for at, chain in found.largest {
+    invariant every units: Whole { is_rest(unlisted, figure, found.largest[..at], units.value) }
+
+    spec before = unlisted
     unlisted = unlisted.minus(chain.share) else panic("ownership includes every chain")
+    proof rest_shrinks(before, unlisted, figure, found.largest, at)
   }
 
   Support { chains: found, unlisted, control: @voting.control_path(person, @subject) }
+}
+
+// Whether `rest` is what the chains leave of the figure, if they all come out whole in these units.
+pub spec fn is_rest(rest: Fraction, figure: Fraction, listed: [Chain], units: Int) -> Bool {
+  if figure.fits(units) and listed.all(chain => chain.share.fits(units)) {
+    rest.equals(figure.of(units) - listed.sum(chain => chain.share.of(units)), units)
+  }
 }

@@ -48,7 +48,11 @@ pub Threshold is Shown {
 // How much of something a person is known to have, and how much more could turn out to be theirs.
 pub data Stake { traced: Fraction, untraced: Fraction }
 
-pub fn Stake.ceiling(self) -> Fraction { @traced.plus(@untraced) }
+pub fn Stake.ceiling(self) -> Fraction {
+  claim result.is_sum_of(@traced, @untraced)
+
+  @traced.plus(@untraced)
+}
 
 // Whether `top / bottom` is no less than what's traced, and no more than the ceiling.
 pub spec fn Stake.allows(self, top: Int, bottom: Int) -> Bool {
@@ -106,6 +110,27 @@ spec fn sum_top(first: Fraction, second: Fraction) -> Int {
 proof fn more_still_meets(threshold: Threshold, a: Int, b: Int, c: Int, d: Int) {
   require b > 0, d > 0, a * d <= c * b
   claim if threshold.is_met_at(a, b) { threshold.is_met_at(c, d) }
+}
+
+pub proof fn Threshold.same_meets(self, amount: Fraction, top: Int, bottom: Int) {
+  require bottom > 0, amount.equals(top, bottom)
+  claim @is_met_at(amount.top(), amount.bottom()) == @is_met_at(top, bottom)
+
+  more_still_meets(self, amount.top(), amount.bottom(), top, bottom)
+  more_still_meets(self, top, bottom, amount.top(), amount.bottom())
+}
+
+pub proof fn Threshold.ceiling_meets(self, stake: Stake, top: Int, bottom: Int) {
+  require bottom > 0, stake.allows(top, bottom)
+  claim if @is_met_at(top, bottom) { @is_met_with(stake.traced, stake.untraced) }
+
+  more_still_meets(
+    self,
+    top,
+    bottom,
+    sum_top(stake.traced, stake.untraced),
+    stake.traced.bottom() * stake.untraced.bottom(),
+  )
 }
 
 // However much of what's untraced turns out to be theirs, a cleared person isn't reportable.

@@ -122,3 +122,83 @@ pub proof fn grows_again(start: Side, middle: Side, joining: [Party], end: Side,
     prove other.includes(middle.joined_by(joining))
   }
 }
+
+// What an `is_command` says of any side that grows from the person.
+pub proof fn command_is_known(
+  stake: Stake,
+  say: Say,
+  person: Size?,
+  company: Size,
+  voting: Voting,
+  with_them: Side,
+) {
+  require with_them.grows_from(alone(person), voting)
+  claim every circles: Set<Size> {
+    if is_command(stake, say, person, circles, company, voting) {
+      company < voting.electorates.size
+        and stake.traced.equals(
+          with_them.count(voting.electorates[company], say),
+          units_of(voting.electorates[company]),
+        )
+    }
+  }
+
+  electorate = voting.electorates.get(company) else return
+  prove every known: Side {
+    if known.grows_from(alone(person), voting) {
+      known.count(electorate, say) == with_them.count(electorate, say)
+    }
+  } by {
+    more_members_count_for_more(electorate, known, with_them, say)
+    more_members_count_for_more(electorate, with_them, known, say)
+  }
+}
+
+// The same, if they had every undocumented vote.
+pub proof fn command_is_bounded(
+  stake: Stake,
+  say: Say,
+  person: Size?,
+  company: Size,
+  voting: Voting,
+  with_them: Side,
+) {
+  spec start = Side { ..alone(person), has_undocumented: true }
+
+  require with_them.grows_from(start, voting)
+
+  claim every circles: Set<Size> {
+    if is_command(stake, say, person, circles, company, voting) {
+      company < voting.electorates.size
+        and stake.allows(
+          with_them.count(voting.electorates[company], say),
+          units_of(voting.electorates[company]),
+        )
+    }
+  }
+
+  electorate = voting.electorates.get(company) else return
+  spec units = units_of(electorate)
+  spec count = with_them.count(electorate, say)
+  prove every circles: Set<Size>, known: Side, most: Side {
+    if known.grows_from(alone(person), voting)
+        and most.grows_from(unknown(circles, voting).joined_by(alone(person).members), voting)
+        and stake.traced.equals(known.count(electorate, say), units)
+        and stake.untraced.equals(
+          most.count(electorate, say) - known.count(electorate, say),
+          units,
+        ) {
+      stake.allows(count, units)
+    }
+  } by {
+    unknown_members(circles, voting)
+    prove with_them.includes(alone(person)) and with_them.is_complete(voting)
+    prove most.includes(start) and most.is_complete(voting)
+    more_members_count_for_more(electorate, known, with_them, say)
+    more_members_count_for_more(electorate, with_them, most, say)
+    spec least = known.count(electorate, say)
+    mul_monotonic(least, count, units)
+    mul_monotonic(count, most.count(electorate, say), units)
+    stake.allows_between(least, most.count(electorate, say) - least, units, count, units)
+  }
+}

@@ -1,0 +1,61 @@
+part of assessment
+
+spec fn threshold_for(found: Assessment, say: side.Say) -> threshold.Threshold {
+  if say == :votes { found.thresholds.votes } else { found.thresholds.board }
+}
+
+spec fn stake_for(stakes: Stakes, say: side.Say) -> Stake {
+  if say == :votes { stakes.votes } else { stakes.board }
+}
+
+proof fn known_meets(found: Assessment, person: Size?, with_them: Side, say: side.Say) {
+  spec stakes = found.finding_of(person).stakes
+  spec traced = stake_for(stakes, say).traced
+
+  require are_stakes(stakes, person, found.subject, found.voting)
+  require with_them.grows_from(alone(person), found.voting)
+
+  claim found.voting.electorates.get(found.subject) is some(electorate)
+    and threshold_for(found, say).is_met_at(traced.top(), traced.bottom())
+      == threshold_for(found, say).is_met_at(with_them.count(electorate, say), units_of(electorate))
+
+  side.command_is_known(stake_for(stakes, say), say, person, found.subject, found.voting, with_them)
+  spec voters = found.voting.electorates[found.subject]
+  threshold_for(found, say).same_meets(traced, with_them.count(voters, say), units_of(voters))
+}
+
+proof fn most_meets(found: Assessment, person: Size?, with_them: Side, say: side.Say) {
+  spec stakes = found.finding_of(person).stakes
+  spec stake = stake_for(stakes, say)
+
+  require are_stakes(stakes, person, found.subject, found.voting)
+  require with_them.grows_from(Side { ..alone(person), has_undocumented: true }, found.voting)
+
+  claim found.voting.electorates.get(found.subject) is some(electorate)
+    and if threshold_for(found, say)
+        .is_met_at(with_them.count(electorate, say), units_of(electorate)) {
+          threshold_for(found, say).is_met_with(stake.traced, stake.untraced)
+        }
+
+  side.command_is_bounded(stake, say, person, found.subject, found.voting, with_them)
+  spec voters = found.voting.electorates[found.subject]
+  threshold_for(found, say).ceiling_meets(stake, with_them.count(voters, say), units_of(voters))
+}
+
+proof fn rest_shrinks(
+  before: Fraction,
+  after: Fraction,
+  figure: Fraction,
+  listed: [Chain],
+  at: Int,
+) {
+  require 0 <= at < listed.size, before.is_sum_of(after, listed[at].share)
+  require every units: Whole { is_rest(before, figure, listed[..at], units.value) }
+  claim every units: Whole { is_rest(after, figure, listed[..at + 1], units.value) } by {
+    spec share = listed[at].share
+    spec left = figure.of(units.value) - listed[..at + 1].sum(chain => chain.share.of(units.value))
+    prove share.fits(units.value) and is_rest(before, figure, listed[..at], units.value)
+    share.part_is(units.value, share.of(units.value))
+    fraction.parts_add(before, after, share, units.value, left, share.of(units.value))
+  }
+}
