@@ -1,5 +1,6 @@
 // What it means to own part of a company by every route. This is only for claims, and says nothing
 // of how the figures are worked out.
+import ./fraction
 import ./split { Owner }
 import ./structure { Company, Party, Structure, all_fit }
 import ./threshold { Stake }
@@ -69,5 +70,49 @@ pub spec fn is_ownership(stake: Stake, person: Size?, structure: Structure, subj
       (if portfolio.hides_nothing(structure) { stake.traced.equals(owned, portfolio.units) })
         and (if portfolio.is_possible() { stake.allows(owned, portfolio.units) })
     }
+  }
+}
+
+// A worked example, which also shows that the claims above are about something. Ann holds 20% of
+// company 0, and company 1 holds the rest. Company 0 and Bob each hold half of company 1. Then Ann
+// owns 10 in 30 of company 0, and 5 in 30 of company 1.
+pub proof fn a_circle_has_a_solution(structure: Structure, stake: Stake) {
+  require structure.companies.size == 2
+  require is_held_by(structure.companies[0], :person(0), 20, :company(1))
+  require is_held_by(structure.companies[1], :company(0), 50, :person(1))
+  claim if is_ownership(stake, 0, structure, 0) { stake.allows(1, 3) }
+
+  spec ann = Portfolio { person: 0, units: 30, companies: [10, 5], undocumented: [] }
+  example_balances(ann, structure.companies[0], 0, 6, 4)
+  example_balances(ann, structure.companies[1], 1, 5, 0)
+  prove ann.follows_holdings(structure) and ann.is_possible()
+  prove if is_ownership(stake, 0, structure, 0) { stake.allows(10, 30) }
+}
+
+// Whether the first holder has this percentage of the company's shares, and the second the rest.
+spec fn is_held_by(company: Company, first: Party, percent: Int, second: Party) -> Bool {
+  holders = company.holders.entry_list()
+  holders.size == 2
+    and holders[0].key == first
+    and holders[0].value.shares.equals(percent, 100)
+    and holders[1].key == second
+    and holders[1].value.shares.equals(100 - percent, 100)
+}
+
+proof fn example_balances(portfolio: Portfolio, company: Company, index: Size, a: Int, b: Int) {
+  spec holders = company.holders.entry_list()
+
+  require holders.size == 2,
+    portfolio.undocumented.is_empty(),
+    portfolio.of(:company(index)) == a + b
+  require holders[0].value.shares.equals(a, portfolio.of_holder(holders[0].key))
+  require holders[1].value.shares.equals(b, portfolio.of_holder(holders[1].key))
+
+  claim portfolio.balances(company, index)
+
+  holders[0].value.shares.part_is(portfolio.of_holder(holders[0].key), a)
+  holders[1].value.shares.part_is(portfolio.of_holder(holders[1].key), b)
+  prove every share: fraction.Fraction { share.fits(0) and share.of(0) == 0 } by {
+    share.part_is(0, 0)
   }
 }
