@@ -44,6 +44,21 @@ test "a circle with nobody behind it is named" {
     == [:closed_circle([1, 2]), :self_controlling_circle([1, 2])]
 }
 
+test "a doubt about votes doesn't name a gap in ownership, or the other way around" {
+  expect to_chase(["ann T 90% 70%", "A T 10% 0%", "A A 100%", "B T 0% 30%"]) == [:undocumented(2)]
+  expect to_chase(["ann T 70% 99%", "A T 0% 1%"]) == [:undocumented(0)]
+}
+
+test "only the circle that could decide is named" {
+  expect to_chase(["ann T 100% 69%", "A T 0% 30%", "A A 100%", "B T 0% 1%", "B B 100%"])
+    == [:self_controlling_circle([1])]
+}
+
+test "a company whose control is settled isn't named, though some of its votes are undocumented" {
+  settled = ["A T 0% 30%", "ann A 40%", "C A 40%", "ann C 100%"]
+  expect to_chase(settled + ["ann T 100% 40%", "B T 0% 30%"]) == [:undocumented(3)]
+}
+
 test "the gaps hold all that's untraced, and one is named exactly when the list isn't final" {
   var rng = random.new(3)
   for world in random_worlds(2000) {

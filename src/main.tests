@@ -23,6 +23,25 @@ test "--chains shortens the paths, and leaves the figures alone" with scenarios 
   })
 }
 
+test "ten chains are listed unless --chains says otherwise" with scenarios {
+  names = List.filled_by(11, index => "\"C{index}\"")
+  holdings = names.map(name => """
+    \{"holder": "Ann", "in": {name}, "shares": "100%"},
+    \{"holder": {name}, "in": "T", "shares": "5%"}
+    """)
+  case = """
+    \{
+      "subject": "T", "people": ["Ann"], "companies": ["T", {names.join(", ")}],
+      "thresholds": \{"ownership": "at least 1/4", "votes": "at least 1/4", "board": "at least 1/2"},
+      "holdings": [{holdings.join(", ")}]
+    }
+    """
+  with_tool(() => {
+    expect run_command("", input: case).stdout.count(" x 5% of T") == 10
+    expect run_command("--chains 11", input: case).stdout.count(" x 5% of T") == 11
+  })
+}
+
 test "a mistake in the case exits with 1, and prints no report" with scenarios {
   with_tool(() => {
     expect run_command("", input: harbor.replace("15%", "16%")) == CommandResult {

@@ -4,6 +4,10 @@ expect parse("0.001%") == Fraction(1, 100_000)
 expect parse("0%") == Fraction.zero()
 expect parse("250/1000") == Fraction(1, 4)
 
+test "every digit counts, however many there are" {
+  expect parse("25.{"0".repeat(6000)}1%")?.exceeds(Fraction(1, 4)) == true
+}
+
 test "anything but a percentage or a ratio is refused" {
   expect parse(each("", "1", "0.5", "%", ".5%", "5.%", "1.2.3%", "12,5%", "1e2%")) is none
 }

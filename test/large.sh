@@ -47,4 +47,12 @@ check 'for (i = 0; i < 80; i++) {
 
 # 2,000 holding companies side by side, each a tenth documented.
 check 'for (i = 1; i <= 2000; i++) { print "c" i, "c0", "1/2000"; print "p" i, "c" i, "10%" }' \
-  'Ownership: 10% traced, 90% untraced' 'ownership 0.005%, at most 90.005%: could meet'
+  'Ownership: 10% traced, 90% untraced' 'ownership 0.005%, at most 90.005%: could meet' \
+  "(Anyone who hasn't been entered)"
+[ "$(grep -c '^  p' out)" = 2000 ] || { echo 'expected all 2,000 people'; exit 1; }
+[ "$(grep -c '^  c.*undocumented' out)" = 2000 ] || { echo 'expected all 2,000 gaps'; exit 1; }
+
+# 500 pairs of holders, who have 1/500 between them. On the way, the total has thousands of digits.
+check 'for (i = 1; i <= 500; i++) print "p" i, "c0", "1/" 1000000 + i
+  for (i = 1; i <= 500; i++) print "pp" i, "c0", 1000000 + i - 500 "/" 500 * (1000000 + i)' \
+  'Ownership: 100% traced, 0% untraced' 'The list is final.'

@@ -28,5 +28,11 @@ expect_text err 'add up to more than 100%'
 expect_exit 2 "$PROGRAM" missing
 expect_text err 'no such file or folder'
 
+# A report that couldn't be written mustn't look like one that was.
+if [ -w /dev/full ]; then
+  expect_exit 3 sh -c '"$0" "$1" > /dev/full' "$PROGRAM" "$examples/harbor.json"
+  expect_text err 'the output is incomplete'
+fi
+
 expect_exit 0 "$PROGRAM" --help
 expect_text out usage
