@@ -87,3 +87,28 @@ test "once the named companies are documented, the others' owners can't change t
     }
   }
 }
+
+test "whoever is behind the circles that are named, the other circles can't change the list" {
+  var rng = random.new(7)
+  for entered in random_worlds(3000) {
+    var world = copy entered, named = List<Int>()
+    rules = random_rules(edit rng)
+    for gap in assess(world.structure(), "0", rules.thresholds()).gaps {
+      if not gap.could_change_list { continue }
+      match gap.cause {
+        :undocumented(company) => world.document(company, world.company_count(), edit rng)
+        :self_controlling_circle(members) => named.append(members.map(member => Int(member)))
+        :closed_circle(_) => {}
+      }
+    }
+
+    all = entered.self_controlling_circles().flat_map(members => members)
+    others = all.filter(member => not named.has(member))
+    for person in 0..=world.person_count() {
+      for theirs in [List<Int>(), copy named] {
+        expect world.with_gaps_given_to(person).is_reportable(person, rules, theirs + others)
+          == world.is_reportable(person, rules, theirs)
+      }
+    }
+  }
+}

@@ -301,9 +301,9 @@ fn Rule.catches(self, top: Int, bottom: Int) -> Bool {
   top * whole > @level * bottom or (@counts_a_tie and top * whole == @level * bottom)
 }
 
-pub fn World.is_reportable(self, person: Int, rules: Rules) -> Bool {
+pub fn World.is_reportable(self, person: Int, rules: Rules, directed: [Int] = []) -> Bool {
   (top, bottom) = @owned_by(person)
-  tally = @commanded_by(person)
+  tally = @tally(@holder_of(person), @controlled_by(person, directed), 0)
   rules.ownership.catches(top, bottom)
     or rules.votes.catches(tally.votes, tally.castable)
     or rules.board.catches(tally.seats, whole)
