@@ -153,11 +153,22 @@ pub EntryError is Shown {
 pub fn Structure.new() -> Structure { Structure {} }
 
 pub fn Structure.add_person(edit self, name: Str) {
+  claim identical(@companies, old @companies)
+  claim if succeeds {
+    @people == old @people + [name] and @find(name) == :person((old @people).size)
+  }
+
   @register(name, :person(@people.size))
   @people.push(name)
 }
 
 pub fn Structure.add_company(edit self, name: Str) {
+  spec count = (old @companies).size
+  claim @people == old @people and identical(@companies[..count], old @companies)
+  claim if succeeds {
+    @find(name) == :company(count) and @companies[count].holders.is_empty()
+  }
+
   @register(name, :company(@companies.size))
   whole = Fraction.one()
   @companies.push(Company {
@@ -168,6 +179,9 @@ pub fn Structure.add_company(edit self, name: Str) {
 
 // Names are matched loosely, so that "ANN" and "Ann" can't split one person's holdings in two.
 fn Structure.register(edit self, name: Str, party: Party) {
+  // A name never comes to stand for someone else.
+  claim every key, known in old @parties_by_key { @parties_by_key.get(key) == known }
+
   key = unicode.name_key(name)
   if key.is_empty() { fail EntryError.blank_name }
   if @parties_by_key.has(key) { fail EntryError.duplicate_name(name) }
