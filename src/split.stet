@@ -62,15 +62,21 @@ pub fn Split.people_and_others(self) -> (Fraction, Fraction) {
 
   var people = Nat.zero(), others = Nat.zero()
   for owner, part in @parts {
+    // Without these, the proof takes a long search that other edits can upset.
+    invariant people.value() + people_among(_rest.entry_list()) == @people_part()
+    invariant people.value() + others.value() + _rest.entry_list().sum(entry => entry.value.value())
+      == @whole.value()
+
     if owner is :person(_) { people = people.add(part) } else { others = others.add(part) }
   }
 
-  prove people.value() + others.value() == total(@parts)
   (Fraction.ratio(people, @whole), Fraction.ratio(others, @whole))
 }
 
-pub spec fn Split.people_part(self) -> Int {
-  @parts.entry_list().sum(entry => if entry.key is :person(_) { entry.value.value() } else { 0 })
+pub spec fn Split.people_part(self) -> Int { people_among(@parts.entry_list()) }
+
+spec fn people_among(entries: [MapEntry<Owner, Nat>]) -> Int {
+  entries.sum(entry => if entry.key is :person(_) { entry.value.value() } else { 0 })
 }
 
 // Whether each portfolio has that share less of what it had of one owner, and more of the other.
