@@ -173,8 +173,6 @@ pub proof fn reporting_is_right(found: Assessment, portfolio: Portfolio, with_th
     == found.would_report(portfolio, with_them)
 
   spec stakes = found.finding_of(person).stakes
-  prove are_stakes(stakes, person, found.subject, found.voting)
-  prove stakes.ownership.traced.equals(portfolio.of(:company(found.subject)), portfolio.units)
   found.thresholds.ownership.same_meets(
     stakes.ownership.traced,
     portfolio.of(:company(found.subject)),
@@ -198,8 +196,6 @@ pub proof fn clearing_is_right(found: Assessment, portfolio: Portfolio, with_the
   }
 
   spec stakes = found.finding_of(person).stakes
-  prove are_stakes(stakes, person, found.subject, found.voting)
-  prove stakes.ownership.allows(portfolio.of(:company(found.subject)), portfolio.units)
   found.thresholds.ownership.ceiling_meets(
     stakes.ownership,
     portfolio.of(:company(found.subject)),
@@ -233,6 +229,7 @@ pub fn Assessment.support(self, person: Size, max_chains: Size) -> Support {
   var unlisted = @findings[person].stakes.ownership.traced
   spec figure = unlisted
   for at, chain in found.largest {
+    // What's unlisted is what the chains so far have left.
     invariant every units: Whole { is_rest(unlisted, figure, found.largest[..at], units.value) }
 
     spec before = unlisted

@@ -115,9 +115,7 @@ pub fn Voting.bloc_of(self, person: Size) -> Bloc {
 
   nobody = Bloc {}
   proof empty_bloc_is_counted(nobody, self)
-  bloc = @gains(person, nobody)
-  proof bloc_stands_alone(bloc, nobody, self)
-  bloc
+  @gains(person, nobody)
 }
 
 // What the person would gain if they also had `base`. It leaves out the companies that `base`
@@ -180,6 +178,8 @@ fn Voting.spread(self, edit bloc: Bloc, base: Bloc, take joining: List<Party>) {
 
   while joining.pop() is some(member) {
     invariant bloc.is_counted(base, joining, self)
+
+    // Nobody has joined whom a complete side could do without.
     invariant is_growing(bloc.side, joining, start, self)
 
     spec (before, waiting) = (bloc.side, joining)

@@ -62,8 +62,6 @@ fn Difference.of(self, first: Nat, second: Nat) -> Nat {
 
   left = first.mul(Nat.from_u64(@of_first))
   right = second.mul(Nat.from_u64(@of_second))
-  proof difference_keeps_factors(first.value(), second.value(), @of_first, @of_second)
-  proof difference_keeps_factors(second.value(), first.value(), @of_second, @of_first)
   left.checked_sub(right) else right.checked_sub(left) else panic("one is the larger")
 }
 
@@ -112,19 +110,12 @@ proof fn difference_keeps_factors(a: Int, b: Int, of_a: Int, of_b: Int) {
     if divides(factor.value, a) and divides(factor.value, b) {
       divides(factor.value, a * of_a - b * of_b)
     }
-  } by {
-    spec d = factor.value
-    quotient_is_exact(d, a)
-    quotient_is_exact(d, b)
-    multiple_divides(d, a / d * of_a - b / d * of_b, a * of_a - b * of_b)
   }
 }
 
 proof fn remainder_keeps_factors(a: Int, b: Int) {
   require a >= 0, b > 0
   claim has_common_factors(a % b, a, b)
-
-  difference_keeps_factors(a, b, 1, a / b)
 }
 
 pub proof fn quotients_are_coprime(a: Int, b: Int, common: Int) {
@@ -136,12 +127,8 @@ pub proof fn quotients_are_coprime(a: Int, b: Int, common: Int) {
   } by {
     spec d = factor.value
     spec larger = Whole { value: d * common }
-    quotient_is_exact(d, a)
     quotient_is_exact(d, b)
     multiple_divides(larger.value, a / d, a * common)
-    multiple_divides(larger.value, b / d, b * common)
-    quotient_is_exact(larger.value, common)
-    multiple_divides(d, common / larger.value, 1)
   }
 }
 
@@ -180,9 +167,12 @@ pub proof fn lowest_terms_are_unique(a: Int, b: Int, c: Int, d: Int) {
   claim a == c and b == d
 
   spec (first, second) = (bezout(a, b), bezout(c, d))
+
+  // Each denominator is a multiple of the other.
   prove d == b * (first.of_first * c + first.of_second * d)
+
+  // And the other way around.
   prove b == d * (second.of_first * a + second.of_second * b)
-  prove b <= d and d <= b
 }
 
 // `top / (b * d)` is the sum or the difference of `a / b` and `c / d`.
@@ -193,10 +183,10 @@ pub proof fn sum_cancels_within_square(a: Int, b: Int, c: Int, d: Int, sign: Int
 
   spec (first, second) = (bezout(a, b), bezout(c, d))
   spec (x, y) = (first.of_first * d, first.of_first * sign * c - first.of_second * d)
+
+  // Each square is a difference of multiples of the numerator and the denominator.
   prove top * x - b * d * y == d * d
-  difference_keeps_factors(top, b * d, x, y)
 
   spec (u, v) = (second.of_first * sign * b, second.of_first * sign * a - second.of_second * b)
   prove top * u - b * d * v == b * b
-  difference_keeps_factors(top, b * d, u, v)
 }

@@ -46,7 +46,6 @@ pub proof fn Fraction.part_scales(self, units: Int, factor: Int) {
   require @fits(units)
   claim @fits(units * factor) and @of(units * factor) == factor * @of(units)
 
-  @part_is(units, @of(units))
   @part_is(units * factor, factor * @of(units))
 }
 

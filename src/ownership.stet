@@ -91,8 +91,6 @@ pub fn resolve(structure: Structure, subject: Size) -> Ownership {
 
   var closed_circles = List<ClosedCircle>()
   for owner, _ in split.parts {
-    invariant every done, _ in split.parts { _rest.has(done) or ends_the_trail(done, structure) }
-
     if owner is :company(_) { panic("every holding company has been looked through") }
     :closed_circle(company) = owner else continue
     group = groups.first_where(each => each.has(company)) else panic("each company is in a group")

@@ -161,7 +161,6 @@ proof fn stake_is_command(
     side.grows_again(start, prospect.possible.stranger.side, joining, prospect.gains.side, voting)
   }
 
-  prove prospect.most_side().grows_from(start.joined_by(joining), voting)
   fraction.parts_add(
     side.amount_of(most, say),
     stake.untraced,

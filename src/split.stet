@@ -104,7 +104,6 @@ pub fn Split.transfer(edit self, from: Owner, to: Owner, share: Fraction) {
   moved = share.numerator.mul(divide_exactly(@whole, common))
   @scale(divide_exactly(share.denominator, common))
   spec scaled = self
-  prove share.equals(moved.value(), @whole.value())
   prove every portfolio: Portfolio {
     worth(@parts, portfolio) * (old @whole).value() == worth(old @parts, portfolio) * @whole.value()
   }
@@ -116,14 +115,6 @@ pub fn Split.transfer(edit self, from: Owner, to: Owner, share: Fraction) {
   prove every portfolio: Portfolio {
     worth(@parts, portfolio)
       == worth(scaled.parts, portfolio) + moved.value() * (portfolio.of(to) - portfolio.of(from))
-  }
-
-  prove every portfolio: Portfolio, owner: Owner {
-    if share.fits(portfolio.of(owner)) {
-      moved.value() * portfolio.of(owner) == share.of(portfolio.of(owner)) * @whole.value()
-    }
-  } by {
-    share.part_is(portfolio.of(owner), share.of(portfolio.of(owner)))
   }
 }
 
@@ -292,12 +283,5 @@ proof fn one_part_changes_worth(before: Map<Owner, Nat>, after: Map<Owner, Nat>,
   claim every portfolio: Portfolio {
     worth(after, portfolio) - worth(before, portfolio)
       == (part_in(after, owner) - part_in(before, owner)) * portfolio.of(owner)
-  } by {
-    map_sum_with(
-      before.entry_list(),
-      owner,
-      after[owner],
-      entry => entry.value.value() * portfolio.of(entry.key),
-    )
   }
 }

@@ -227,8 +227,6 @@ pub fn Structure.held_by(self, holder: Party) -> [Size] {
   claim every index, company in @companies { result.has(index) == company.holders.has(holder) }
   claim every at, index in result { not result[..at].has(index) } by {
     count_of_concat(result[..at], result[at..], index)
-    prove result[..at] + result[at..] == result and result[at..].has(index)
-    prove @companies[index].name == @companies[index].name and result.count_of(index) <= 1
   }
 
   @companies_by_holder.get(holder) else []

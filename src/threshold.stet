@@ -71,13 +71,6 @@ pub proof fn Stake.allows_between(
   require whole > 0, bottom > 0, @traced.equals(known, whole), @untraced.equals(unknown, whole)
   require bottom * known <= top * whole <= bottom * (known + unknown)
   claim @allows(top, bottom)
-
-  spec both = @traced.bottom() * @untraced.bottom()
-  prove sum_top(@traced, @untraced) * whole == (known + unknown) * both
-  mul_monotonic(bottom * known, top * whole, @traced.bottom())
-  mul_monotonic(top * whole, bottom * (known + unknown), both)
-  prove @traced.top() * bottom * whole <= top * @traced.bottom() * whole
-  prove top * both * whole <= sum_top(@traced, @untraced) * bottom * whole
 }
 
 pub type Standing = reportable | undecided | cleared
@@ -115,9 +108,6 @@ proof fn more_still_meets(threshold: Threshold, a: Int, b: Int, c: Int, d: Int) 
 pub proof fn Threshold.same_meets(self, amount: Fraction, top: Int, bottom: Int) {
   require bottom > 0, amount.equals(top, bottom)
   claim @is_met_at(amount.top(), amount.bottom()) == @is_met_at(top, bottom)
-
-  more_still_meets(self, amount.top(), amount.bottom(), top, bottom)
-  more_still_meets(self, top, bottom, amount.top(), amount.bottom())
 }
 
 pub proof fn Threshold.ceiling_meets(self, stake: Stake, top: Int, bottom: Int) {

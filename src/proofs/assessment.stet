@@ -54,8 +54,6 @@ proof fn rest_shrinks(
   claim every units: Whole { is_rest(after, figure, listed[..at + 1], units.value) } by {
     spec share = listed[at].share
     spec left = figure.of(units.value) - listed[..at + 1].sum(chain => chain.share.of(units.value))
-    prove share.fits(units.value) and is_rest(before, figure, listed[..at], units.value)
-    share.part_is(units.value, share.of(units.value))
     fraction.parts_add(before, after, share, units.value, left, share.of(units.value))
   }
 }

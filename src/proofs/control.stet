@@ -54,7 +54,6 @@ proof fn majorities_are_kept(counted: Side, voting: Voting) {
     }
   } by {
     side.more_members_count_for_more(electorate, counted, other, :votes)
-    side.more_members_count_for_more(electorate, counted, other, :seats)
   }
 }
 
@@ -76,8 +75,6 @@ proof fn keeps_growing(
 proof fn has_grown(bloc: Bloc, base: Bloc, start: Side, voting: Voting) {
   require bloc.is_counted(base, [], voting), is_growing(bloc.side, [], start, voting)
   claim bloc.side.grows_from(start, voting)
-
-  prove bloc.side.is_complete(voting)
 }
 
 proof fn majority_is_counted(power: Power, counted: Side, electorate: Electorate) {
@@ -85,14 +82,6 @@ proof fn majority_is_counted(power: Power, counted: Side, electorate: Electorate
   claim counted.has_majority(electorate)
     == (2 * power.votes.top() > power.votes.bottom()
       or 2 * power.seats.top() > power.seats.bottom())
-
-  half_is_half(power.votes, counted.count(electorate, :votes), side.units_of(electorate))
-  half_is_half(power.seats, counted.count(electorate, :seats), side.units_of(electorate))
-}
-
-proof fn half_is_half(amount: Fraction, count: Int, units: Int) {
-  require units > 0, amount.equals(count, units)
-  claim (2 * count > units) == (2 * amount.top() > amount.bottom())
 }
 
 proof fn holding_is_added(

@@ -46,7 +46,6 @@ proof fn all_is_to_move(company: Company, index: Size, owners: Split) {
     spec held = structure.total_held(company.holders, :shares, unknown.value)
     prove structure.makes_whole(company.holders, company.undocumented, :shares)
     prove company.undocumented.shares.equals(unknown.value - held, unknown.value)
-    company.undocumented.shares.part_is(unknown.value, unknown.value - held)
     prove still_to_move(company.holders.entry_list(), index, portfolio)
       == company.holders.entry_list()
           .sum(entry => entry.value.shares.of(portfolio.of_holder(entry.key)))
@@ -114,12 +113,6 @@ proof fn own_parts_add_up(owners: Split, person: Size?) {
 
   if person is some(index) {
     map_sum_without(owners.parts.entry_list(), :person(index), entry => own_part(entry, person))
-    sum_bounds(
-      map_without_key(owners.parts.entry_list(), :person(index)),
-      entry => own_part(entry, person),
-      0,
-      0,
-    )
   }
 }
 
@@ -156,12 +149,6 @@ proof fn worth_is_bounded(owners: Split, portfolio: Portfolio) {
     entry => own_part(entry, person),
     entry => portfolio.units * own_part(entry, person),
   )
-  sum_scaled(
-    entries,
-    portfolio.units,
-    entry => own_part(entry, person) + untraced_part(entry),
-    entry => portfolio.units * (own_part(entry, person) + untraced_part(entry)),
-  )
   sum_le(
     entries,
     entry => portfolio.units * own_part(entry, person),
@@ -189,7 +176,6 @@ proof fn stake_is_ownership(
   spec whole = owned.split.whole.value()
   spec own = part_of(owned.split, person)
   spec unknown = whole - owned.split.people_part()
-  prove stake.untraced.equals(unknown, whole)
   prove every portfolio: Portfolio {
     if portfolio.person == person
         and portfolio.follows_holdings(structure)

@@ -8,8 +8,6 @@ proof fn bottoms_fit(holders: [MapEntry<Party, Power>], at: Int, say: Say, facto
   spec others = holders[..holders.size - 1]
   if at < others.size {
     bottoms_fit(others, at, say, last.votes.bottom() * last.seats.bottom() * factor)
-    prove bottoms(others) * (last.votes.bottom() * last.seats.bottom() * factor)
-      == bottoms(holders) * factor
   } else {
     spec rest = bottoms(others) * factor
       * (if say == :votes { last.seats.bottom() } else { last.votes.bottom() })
@@ -26,8 +24,6 @@ pub proof fn holding_fits(electorate: Electorate, holder: Party, say: Say) {
 
   spec entries = electorate.holders.entry_list()
   bottoms_fit(entries, map_index(entries, holder), say, electorate.undocumented_votes.bottom())
-  prove units_of(electorate) == bottoms(entries) * electorate.undocumented_votes.bottom()
-  amount.part_is(units_of(electorate), amount.of(units_of(electorate)))
 }
 
 pub proof fn nobody_counts_for_nothing(electorate: Electorate, side: Side) {
@@ -86,7 +82,6 @@ pub proof fn more_members_count_for_more(
   claim side.count(electorate, say) <= larger.count(electorate, say)
 
   spec units = units_of(electorate)
-  prove every amount: Fraction { amount.of(units) >= 0 }
   sum_le(
     electorate.holders.entry_list(),
     entry => side.part(entry, say, units),
@@ -111,16 +106,6 @@ pub proof fn unknown_members(directed: Set<Size>, voting: Voting) {
 pub proof fn grows_again(start: Side, middle: Side, joining: [Party], end: Side, voting: Voting) {
   require middle.grows_from(start, voting), end.grows_from(middle.joined_by(joining), voting)
   claim end.grows_from(start.joined_by(joining), voting)
-
-  prove every other: Side {
-    if other.includes(start.joined_by(joining)) and other.is_complete(voting) {
-      other.includes(end)
-    }
-  } by {
-    prove other.includes(start)
-    prove other.includes(middle)
-    prove other.includes(middle.joined_by(joining))
-  }
 }
 
 // What an `is_command` says of any side that grows from the person.
@@ -150,7 +135,6 @@ pub proof fn command_is_known(
     }
   } by {
     more_members_count_for_more(electorate, known, with_them, say)
-    more_members_count_for_more(electorate, with_them, known, say)
   }
 }
 
@@ -191,14 +175,9 @@ pub proof fn command_is_bounded(
       stake.allows(count, units)
     }
   } by {
-    unknown_members(circles, voting)
-    prove with_them.includes(alone(person)) and with_them.is_complete(voting)
-    prove most.includes(start) and most.is_complete(voting)
     more_members_count_for_more(electorate, known, with_them, say)
     more_members_count_for_more(electorate, with_them, most, say)
     spec least = known.count(electorate, say)
-    mul_monotonic(least, count, units)
-    mul_monotonic(count, most.count(electorate, say), units)
     stake.allows_between(least, most.count(electorate, say) - least, units, count, units)
   }
 }

@@ -8,8 +8,6 @@ proof fn total_scales(holders: Map<Party, Rights>, right: Right, units: Int, fac
   prove every entry in holders.entry_list() {
     entry.value.of(right).fits(units * factor)
       and entry.value.of(right).of(units * factor) == factor * entry.value.of(right).of(units)
-  } by {
-    entry.value.of(right).part_scales(units, factor)
   }
 
   sum_scaled(
@@ -43,9 +41,7 @@ proof fn holding_keeps_whole(
     spec gain = added.top() * units.value
     total_scales(holders, right, units.value, added.bottom())
     gain_adds_to_total(before.holders, holders, holder, rights, right, finer.value, gain)
-    prove makes_whole(before.holders, before.undocumented, right)
     spec left = finer.value - total_held(holders, right, finer.value)
-    prove before.undocumented.of(right).equals(left + gain, finer.value)
     fraction.parts_add(
       before.undocumented.of(right),
       rest.of(right),
@@ -54,7 +50,6 @@ proof fn holding_keeps_whole(
       left,
       gain,
     )
-    prove left == (units.value - total_held(holders, right, units.value)) * added.bottom()
     rest.of(right).factor_cancels(
       units.value - total_held(holders, right, units.value),
       units.value,
