@@ -1,5 +1,7 @@
 // What it means to own part of a company by every route. This is only for claims, and says nothing
 // of how the figures are worked out.
+part proofs/portfolio
+
 import ./fraction
 import ./split { Owner }
 import ./structure { Company, Party, Structure, all_fit }
@@ -87,32 +89,4 @@ pub proof fn a_circle_has_a_solution(structure: Structure, stake: Stake) {
   example_balances(ann, structure.companies[1], 1, 5, 0)
   prove ann.follows_holdings(structure) and ann.is_possible()
   prove if is_ownership(stake, 0, structure, 0) { stake.allows(10, 30) }
-}
-
-// Whether the first holder has this percentage of the company's shares, and the second the rest.
-spec fn is_held_by(company: Company, first: Party, percent: Int, second: Party) -> Bool {
-  holders = company.holders.entry_list()
-  holders.size == 2
-    and holders[0].key == first
-    and holders[0].value.shares.equals(percent, 100)
-    and holders[1].key == second
-    and holders[1].value.shares.equals(100 - percent, 100)
-}
-
-proof fn example_balances(portfolio: Portfolio, company: Company, index: Size, a: Int, b: Int) {
-  spec holders = company.holders.entry_list()
-
-  require holders.size == 2,
-    portfolio.undocumented.is_empty(),
-    portfolio.of(:company(index)) == a + b
-  require holders[0].value.shares.equals(a, portfolio.of_holder(holders[0].key))
-  require holders[1].value.shares.equals(b, portfolio.of_holder(holders[1].key))
-
-  claim portfolio.balances(company, index)
-
-  holders[0].value.shares.part_is(portfolio.of_holder(holders[0].key), a)
-  holders[1].value.shares.part_is(portfolio.of_holder(holders[1].key), b)
-  prove every share: fraction.Fraction { share.fits(0) and share.of(0) == 0 } by {
-    share.part_is(0, 0)
-  }
 }

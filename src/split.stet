@@ -1,4 +1,6 @@
 // One company's shares, divided among owners with nothing left over.
+part proofs/split
+
 import big { Nat }
 import ./fraction { Fraction, divide_exactly }
 import ./portfolio { Portfolio }
@@ -275,13 +277,4 @@ fn add_part(edit parts: Map<Owner, Nat>, owner: Owner, amount: Nat) {
   edit part = parts.get_or_insert(owner, Nat.zero())
   part = part.add(amount)
   proof one_part_changes_worth(old parts, parts, owner)
-}
-
-proof fn one_part_changes_worth(before: Map<Owner, Nat>, after: Map<Owner, Nat>, owner: Owner) {
-  require after.has(owner)
-  require after.entry_list() == map_with_entry(before.entry_list(), owner, after[owner])
-  claim every portfolio: Portfolio {
-    worth(after, portfolio) - worth(before, portfolio)
-      == (part_in(after, owner) - part_in(before, owner)) * portfolio.of(owner)
-  }
 }

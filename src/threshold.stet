@@ -1,4 +1,6 @@
 // What makes someone reportable, and the rule for when they may be cleared.
+part proofs/threshold
+
 import ./fraction { Fraction }
 import ./notation
 
@@ -60,19 +62,6 @@ pub spec fn Stake.allows(self, top: Int, bottom: Int) -> Bool {
     and top * (@traced.bottom() * @untraced.bottom()) <= sum_top(@traced, @untraced) * bottom
 }
 
-pub proof fn Stake.allows_between(
-  self,
-  known: Int,
-  unknown: Int,
-  whole: Int,
-  top: Int,
-  bottom: Int,
-) {
-  require whole > 0, bottom > 0, @traced.equals(known, whole), @untraced.equals(unknown, whole)
-  require bottom * known <= top * whole <= bottom * (known + unknown)
-  claim @allows(top, bottom)
-}
-
 pub type Standing = reportable | undecided | cleared
 
 pub fn Threshold.standing(self, stake: Stake) -> Standing {
@@ -103,24 +92,6 @@ spec fn sum_top(first: Fraction, second: Fraction) -> Int {
 proof fn more_still_meets(threshold: Threshold, a: Int, b: Int, c: Int, d: Int) {
   require b > 0, d > 0, a * d <= c * b
   claim if threshold.is_met_at(a, b) { threshold.is_met_at(c, d) }
-}
-
-pub proof fn Threshold.same_meets(self, amount: Fraction, top: Int, bottom: Int) {
-  require bottom > 0, amount.equals(top, bottom)
-  claim @is_met_at(amount.top(), amount.bottom()) == @is_met_at(top, bottom)
-}
-
-pub proof fn Threshold.ceiling_meets(self, stake: Stake, top: Int, bottom: Int) {
-  require bottom > 0, stake.allows(top, bottom)
-  claim if @is_met_at(top, bottom) { @is_met_with(stake.traced, stake.untraced) }
-
-  more_still_meets(
-    self,
-    top,
-    bottom,
-    sum_top(stake.traced, stake.untraced),
-    stake.traced.bottom() * stake.untraced.bottom(),
-  )
 }
 
 // However much of what's untraced turns out to be theirs, a cleared person isn't reportable.
