@@ -61,6 +61,7 @@ pub spec fn is_fair(finding: Finding, thresholds: Thresholds) -> Bool {
 
 // Fails if `company` isn't one of the structure's companies.
 pub fn assess(structure: Structure, company: Str, thresholds: Thresholds) -> Assessment {
+  claim if structure.find_company(company) returns _ { succeeds }
   claim if succeeds {
     result.findings.size == structure.people.size and result.thresholds == thresholds
   }

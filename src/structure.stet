@@ -191,6 +191,13 @@ fn Structure.register(edit self, name: Str, party: Party) {
 // Adds to whatever the holder already has in the company. A refused holding changes nothing.
 pub fn Structure.add_holding(edit self, holder: Str, company: Str, rights: Rights) {
   claim if fails { identical(self, old self) }
+  claim @people == old @people and identical(@parties_by_key, old @parties_by_key)
+  claim if (old self).find(holder) returns _ and (old self).find_company(company) returns index {
+    fails == any right: Right {
+      rights.of(right).exceeds((old @companies)[index].undocumented.of(right))
+    }
+  }
+
   claim if succeeds {
     (old self).find(holder) returns party
       and (old self).find_company(company) returns index
