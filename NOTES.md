@@ -4,6 +4,9 @@
 - **Who controls companies that hold a majority of each other?** The spec doesn't say. Nobody is
   reported as controlling such a circle without a majority of their own, but anyone *could* be
   behind it, so nobody is cleared if controlling it would make them reportable.
+- **Should a circle that only might exist keep people undecided?** Here it doesn't. If two companies
+  hold 40% of each other's votes and 20% of each is undocumented, the list can be final. Should they
+  turn out to hold those votes too, nobody new is reportable, but cleared people become undecided.
 - **May a subsidiary vote its parent's shares?** Countries differ. Here it may, and only a company's
   votes in itself are set aside. Where the law suspends a subsidiary's votes, enter them as the
   parent's own, since that raises everyone else's part.

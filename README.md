@@ -73,24 +73,47 @@ fn main() {
 
 ## How sure it is
 
-**Proved,** for every assessment that's returned:
-- Traced and untraced ownership together equal exactly 100%, and the traced part is what the people
-  own between them.
-- Adding, subtracting, multiplying, dividing and comparing fractions is exact.
-- Looking through one holding company gives each owner what they had, plus the company's share times
-  their share of it. That these steps, put together, give each person the right total is only tested.
-- Given a person's figures, they're reportable exactly when a traced figure meets its threshold, and
-  cleared exactly when none would with all that's untraced added. For ownership, those figures are
-  their whole traced total and all the untraced ownership. Finding the figures for votes and board
-  seats is only tested.
+**Proved,** from the holdings in a `Structure` to the `Assessment` that's returned:
+- **Entering.** A holding between known names is refused exactly when it would take a company past
+  100%. Otherwise it's added to that holder's, and no other changes. A company's holders and what's
+  undocumented always add up to 100%, of its shares, of its votes and of its board.
+- **Ownership.** A person's traced figure is what the holdings give them by every route, circles
+  included. However much of the undocumented shares and the closed circles is theirs, they own no
+  more than that plus the untraced figure. Traced and untraced ownership together equal exactly 100%.
+- **Control.** A person's traced votes and seats are their own plus those of the companies that they
+  control, where control takes a majority and never rests on itself. Their ceiling is at least what
+  they'd command with every undocumented vote.
+- **Standing.** Someone is reportable exactly when those traced figures meet a threshold. Nobody is
+  cleared who would meet one with any of the untraced ownership, or with every undocumented vote.
+  The same goes for anyone who hasn't been entered.
+- **The lists.** `people` has everyone of a standing, once. The list is final exactly when nobody is
+  undecided and anyone who hasn't been entered is cleared.
+- **Paths.** The shares of the listed chains and the unlisted rest add up to the person's ownership.
+- **Fractions.** Arithmetic and comparison are exact, and equal values are `==`.
 
-**Tested** on thousands of small random structures, against separate models: the ownership figures,
-control, the paths, that no way of filling the gaps changes anyone who isn't undecided, and that no
-company whose owners could change the list goes unnamed. Reading a case and writing the report are
-tested on examples.
+To judge those claims, read what they mean by owning (src/portfolio.stet) and by control
+(src/side.stet), and then `reporting_is_right` and `clearing_is_right` in src/assessment.stet.
+
+**Where the proofs stop.** They cover calls that return, and don't rule out a panic. They rely on the
+claims of Stet's `big` library. The ownership claims are about every solution of the ownership
+equations. That the equations have one is a standard result, proved here only for one example.
+
+**Only tested,** against separate models, on thousands of random structures of up to 12 companies
+and 14 people:
+- Finding the companies that hold a majority of each other, and so keeping people undecided who
+  could be behind them. Also that a ceiling on votes or seats is no higher than it has to be.
+- That nobody who's cleared becomes reportable when undocumented votes turn out to be a company's.
+- The gaps, the share behind each, and that none that could change the list goes unnamed.
+- That the listed chains exist and are the largest, and the paths that support control.
+- Reading a case and writing the report. The random structures are written as case files, and every
+  line of their reports is checked.
+
+Matching names, refusing a mistaken case, the command's options and exit codes, and leaving out gaps
+that can't matter are tested on examples.
 
 **Checked on every call:** that dividing by a common factor leaves no remainder, that no holding
-company is left unresolved, and that a person's chains add up to no more than their ownership.
+company is left unresolved, that a closed circle holds all of its own shares, and that a person's
+chains add up to no more than their ownership.
 
 **Size.** Nothing is limited. Structures of 2,000 companies, or 100 that all hold each other, take a
 second or two. Exact fractions grow long in larger tangles, so 300 companies in one random web of
