@@ -1,0 +1,32 @@
+// Imports the library by name, and so sees only what another project would.
+import owners { EntryError, Fraction, Gap, Rights, Structure, Threshold, Thresholds, assess }
+
+fn thresholds() -> Thresholds {
+  quarter = Threshold { comparison: :more_than, level: Fraction(1, 4) }
+  half = Threshold { comparison: :more_than, level: Fraction(1, 2) }
+  Thresholds { ownership: quarter, votes: quarter, board: half }
+}
+
+test "another project can enter a case, and read the people, their paths and the gaps" {
+  var entered = Structure()
+  entered.add_person("Ann")
+  entered.add_company("Acme")
+  entered.add_company("Holdco")
+  entered.add_holding("Holdco", "Acme", Rights.ordinary(Fraction(1, 2)))
+  entered.add_holding("Ann", "Holdco", Rights.ordinary(Fraction.one()))
+
+  found = assess(entered, "Acme", thresholds())
+  expect found.people(:reportable) == [0] and not found.is_final()
+  expect found.findings[0].stakes.votes.traced == Fraction(1, 2)
+  expect found.ownership.untraced == Fraction(1, 2)
+  expect found.gaps
+    == [Gap { cause: :undocumented(0), ownership: Fraction(1, 2), could_change_list: true }]
+
+  support = found.support(0, 10)
+  expect support.chains.largest[0].companies == [1, 0]
+  expect support.control.steps.map(step => step.company) == [1]
+}
+
+test "another project can tell why a case was refused" {
+  expect assess(Structure(), "Acme", thresholds()) fails EntryError.unknown_name("Acme")
+}
