@@ -47,13 +47,11 @@ A case looks like this:
 
 ## The library
 
-The modules in src/, apart from main, do no input or output. From a file beside them:
+Add it to your project with `stet add DIR acme/owners`, where DIR is this folder and `acme` is any
+scope that you choose. [owners.stet](owners.stet) lists what you can import. It does no input or output.
 
 ```stet
-import ./assessment { assess }
-import ./fraction { Fraction }
-import ./structure { Rights, Structure }
-import ./threshold { Threshold, Thresholds }
+import acme/owners { Fraction, Rights, Structure, Threshold, Thresholds, assess }
 
 fn main() {
   var entered = Structure()

@@ -154,7 +154,7 @@ pub spec fn Assessment.finding_of(self, person: Size?) -> Finding {
 }
 
 // Whether someone who owned this much, and had this side with them, would meet a threshold.
-pub spec fn Assessment.would_report(self, portfolio: Portfolio, with_them: Side) -> Bool {
+internal spec fn Assessment.would_report(self, portfolio: Portfolio, with_them: Side) -> Bool {
   electorate = @voting.electorates.get(@subject) else return false
   @thresholds.ownership.is_met_at(portfolio.of(:company(@subject)), portfolio.units)
     or @thresholds.votes.is_met_at(with_them.count(electorate, :votes), units_of(electorate))

@@ -11,7 +11,7 @@ import ./threshold { Stake }
 
 pub type Ownership {
   // No holding company is left in it.
-  pub readonly split: Split,
+  internal readonly split: Split,
   pub readonly traced: Fraction,
   pub readonly untraced: Fraction,
   pub readonly closed_circles: List<ClosedCircle>,

@@ -18,7 +18,7 @@ pub data Rights {
 
 pub type Right = shares | votes | seats
 
-pub spec fn Rights.of(self, right: Right) -> Fraction {
+internal spec fn Rights.of(self, right: Right) -> Fraction {
   match right {
     :shares => @shares
     :votes => @votes
@@ -152,7 +152,7 @@ pub EntryError is Shown {
 
 pub fn Structure.new() -> Structure { Structure {} }
 
-pub fn Structure.add_person(edit self, name: Str) {
+pub fn Structure.add_person(edit self, name: Str) fails EntryError {
   claim identical(@companies, old @companies)
   claim if succeeds {
     @people == old @people + [name] and @find(name) == :person((old @people).size)
@@ -162,7 +162,7 @@ pub fn Structure.add_person(edit self, name: Str) {
   @people.push(name)
 }
 
-pub fn Structure.add_company(edit self, name: Str) {
+pub fn Structure.add_company(edit self, name: Str) fails EntryError {
   spec count = (old @companies).size
   claim @people == old @people and identical(@companies[..count], old @companies)
   claim if succeeds {
@@ -189,7 +189,8 @@ fn Structure.register(edit self, name: Str, party: Party) {
 }
 
 // Adds to whatever the holder already has in the company. A refused holding changes nothing.
-pub fn Structure.add_holding(edit self, holder: Str, company: Str, rights: Rights) {
+pub fn Structure.add_holding(edit self, holder: Str, company: Str, rights: Rights)
+    fails EntryError {
   claim if fails { identical(self, old self) }
   claim @people == old @people and identical(@parties_by_key, old @parties_by_key)
   claim if (old self).find(holder) returns _ and (old self).find_company(company) returns index {
@@ -216,7 +217,7 @@ fn Structure.find(self, name: Str) -> Party {
   @parties_by_key.get(unicode.name_key(name)) else fail EntryError.unknown_name(name)
 }
 
-pub fn Structure.find_company(self, name: Str) -> Size {
+pub fn Structure.find_company(self, name: Str) -> Size fails EntryError {
   :company(index) = @find(name) else fail EntryError.not_a_company(name)
   index
 }
