@@ -26,6 +26,19 @@ test "names match whatever their case, and each stands for one party" {
   expect built.add_holding("T", "zoë", Rights {}) fails EntryError.not_a_company("zoë")
 }
 
+test "one person can't be listed twice under names that read the same" {
+  (first, second) = each(
+    ("Ayşe Işık", "AYŞE IŞIK"),
+    ("Ali Demir", "ALİ DEMİR"),
+    ("Ann Lee", "Ann\u{a0}Lee"),
+    ("Ann Lee", "Ann  Lee"),
+    ("Ann Lee", "\u{feff}Ann Lee"),
+  )
+  var built = Structure()
+  built.add_person(first)
+  expect built.add_person(second) fails EntryError.duplicate_name(_)
+}
+
 test "a circle is closed only if no share in it is undocumented, or held from outside" {
   expect sample(["A B 100%", "B A 100%", "ann A 0% 0% 1/2"]).holds_every_share([0, 1])
   expect not sample(["A B 100%", "B A 100%"]).holds_every_share([0])
