@@ -39,6 +39,32 @@ test "one person can't be listed twice under names that read the same" {
   expect built.add_person(second) fails EntryError.duplicate_name(_)
 }
 
+fn are_one_name(first: Str, second: Str) -> Bool {
+  var built = Structure()
+  built.add_company(first)
+  _ = built.find_company(second) catch :unknown_name(_) { return false }
+  true
+}
+
+test "no letter's case, kind of space or invisible character makes a name someone else's" {
+  for code in 0..=0x10_ffff {
+    c = Char.of(u32(code)) else continue
+    if c.is_space() { expect are_one_name("Ann Lee", "{c}Ann{c}{c}Lee{c}") }
+    if unicode.is_default_ignorable(c) {
+      expect are_one_name("Zoë Lee", "{c} Zoe{c}\u{308} {c} Lee{c}")
+      expect are_one_name("{c}", "{c}") fails EntryError.blank_name
+    }
+
+    for other in [unicode.upper_char(c), unicode.lower_char(c)] {
+      if other != c { expect are_one_name("a{c}a", "a{other}a") }
+    }
+  }
+}
+
+test "names that differ by a letter, an accent or a break between words are different people's" {
+  expect not are_one_name("Ali Demir", each("Ala Demir", "Alí Demir", "AliDemir", "Ali Demir 2"))
+}
+
 test "a circle is closed only if no share in it is undocumented, or held from outside" {
   expect sample(["A B 100%", "B A 100%", "ann A 0% 0% 1/2"]).holds_every_share([0, 1])
   expect not sample(["A B 100%", "B A 100%"]).holds_every_share([0])
