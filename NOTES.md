@@ -36,8 +36,9 @@
 - For control, a company may be named as able to change the list when no combination of the other
   holders would in fact let it. The doubt is settled toward naming it.
 - Several holdings by one holder in one company are added together, each with its own votes.
-- Every name has to be listed once, as a person or a company. Names match whatever their case or
-  surrounding spaces, so two people with the same name have to be told apart in it.
+- Every name has to be listed once, as a person or a company. Names match whatever their case
+  (so ı and i are one letter), their spacing or any invisible characters, and two people with the same
+  name have to be told apart in it. Accents and punctuation count, so O'Neil isn't O’Neil.
 - A case is refused if a company's shares, votes or seats exceed 100%, or it has an unknown field.
 - All three thresholds have to be given. "At least 0%" is refused, and "more than 100%" turns one off.
 - A percentage that needs more than four decimal places is cut short, and followed by its exact ratio.

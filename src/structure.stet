@@ -177,12 +177,19 @@ pub fn Structure.add_company(edit self, name: Str) fails EntryError {
   })
 }
 
-// Names are matched loosely, so that "ANN" and "Ann" can't split one person's holdings in two.
+// Names are matched loosely, so that "ANN LEE" and "Ann  Lee" can't split one person's holdings in
+// two. In Turkish, I is the capital of ı and İ of i, so all four count as one letter.
+fn key_of(name: Str) -> Text {
+  visible = unicode.split_where(name, unicode.is_default_ignorable).join("")
+  folded = unicode.nfd(unicode.name_key(unicode.words(visible).join(" ")))
+  folded.replace("ı", "i").replace("i\u{307}", "i")
+}
+
 fn Structure.register(edit self, name: Str, party: Party) {
   // A name never comes to stand for someone else.
   claim every key, known in old @parties_by_key { @parties_by_key.get(key) == known }
 
-  key = unicode.name_key(name)
+  key = key_of(name)
   if key.is_empty() { fail EntryError.blank_name }
   if @parties_by_key.has(key) { fail EntryError.duplicate_name(name) }
   @parties_by_key[key] = party
@@ -214,7 +221,7 @@ pub fn Structure.add_holding(edit self, holder: Str, company: Str, rights: Right
 }
 
 fn Structure.find(self, name: Str) -> Party {
-  @parties_by_key.get(unicode.name_key(name)) else fail EntryError.unknown_name(name)
+  @parties_by_key.get(key_of(name)) else fail EntryError.unknown_name(name)
 }
 
 pub fn Structure.find_company(self, name: Str) -> Size fails EntryError {
