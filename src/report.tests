@@ -63,3 +63,16 @@ test "a name can't forge a line" {
   expect write(assess(built, "T", usual_thresholds()), 10).lines().count(line => line == "CLEARED")
     == 1
 }
+
+test "blanks before a name don't put it under the entry above" {
+  blanks = each(" ", "    ", "\u{3000}", "\u{200b}  ")
+  var built = sample(["ann T 1/3"])
+  built.add_person("{blanks}bob")
+  built.add_company("{blanks}A")
+  for holder in ["bob", "A"] {
+    built.add_holding(holder, "T", Rights.ordinary(Fraction(1, 3)))
+  }
+
+  expect write(assess(built, "T", usual_thresholds()), 10)
+    == report_of(["ann T 1/3", "bob T 1/3", "A T 1/3"])
+}
