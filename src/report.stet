@@ -1,5 +1,6 @@
 // Writes an assessment out for an analyst to read.
 import printf
+import unicode
 import ./assessment { Assessment, Finding, Support }
 import ./chains { Chain }
 import ./control { Command, Power }
@@ -11,9 +12,12 @@ import ./threshold { Ground, Standing }
 
 type Page { text: Text = "" }
 
-// Names come from outside, and a line break in one could otherwise forge a line of the report.
+// Names come from outside. A line break in one could otherwise forge a line of the report, and
+// blanks before one could put it under another entry.
 fn Page.line(edit self, depth: Size, line: Str) {
-  @text.add("{"  ".repeat(depth)}{printf.replace_control_chars(line)}\n")
+  (_, shown) =
+    unicode.split_prefix_where(line, c => c.is_space() or unicode.is_default_ignorable(c))
+  @text.add("{"  ".repeat(depth)}{printf.replace_control_chars(shown)}\n")
 }
 
 // A section with nothing in it says so.
