@@ -20,11 +20,12 @@ as_case() {
     }'
 }
 
-# Takes an awk program that prints holdings, and then lines that the report has to contain.
+# Takes an awk program that prints holdings, and then lines that the report has to contain. Each
+# case takes a few seconds at most, so the time limit only stops work that grows far too fast.
 check() {
   awk "BEGIN { $1 }" | as_case > case.json
   shift
-  "$PROGRAM" case.json > out
+  timeout 60 "$PROGRAM" case.json > out || { echo "exit code $? (124 is too slow) for: $1"; exit 1; }
   for line in "$@"; do
     grep -qF -- "$line" out || { echo "expected '$line' in: $(head -c 2000 out)"; exit 1; }
   done
@@ -56,3 +57,7 @@ check 'for (i = 1; i <= 2000; i++) { print "c" i, "c0", "1/2000"; print "p" i, "
 check 'for (i = 1; i <= 500; i++) print "p" i, "c0", "1/" 1000000 + i
   for (i = 1; i <= 500; i++) print "pp" i, "c0", 1000000 + i - 500 "/" 500 * (1000000 + i)' \
   'Ownership: 100% traced, 0% untraced' 'The list is final.'
+
+# A parent with 1,500 subsidiaries, which hold a quarter of it between them.
+check 'for (i = 1; i <= 1500; i++) { print "c0", "c" i, "100%"; print "c" i, "c0", "1/6000" }
+  print "p0 c0 60%"' 'Ownership: 80% traced, 20% untraced'
