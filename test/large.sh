@@ -61,3 +61,20 @@ check 'for (i = 1; i <= 500; i++) print "p" i, "c0", "1/" 1000000 + i
 # A parent with 1,500 subsidiaries, which hold a quarter of it between them.
 check 'for (i = 1; i <= 1500; i++) { print "c0", "c" i, "100%"; print "c" i, "c0", "1/6000" }
   print "p0 c0 60%"' 'Ownership: 80% traced, 20% untraced'
+
+# Circles with few holdings per company, of several shapes, entered from either end. In a family, each
+# company has `k` subsidiaries that hold part of it. In a diamond, the subsidiaries at the bottom hold
+# the top of a pyramid of the subject's holders.
+for k in 2 30 750; do
+  for order in 'i = n' 'i = 1501 - n'; do
+    each="for (n = 1; n <= 1500; n++) { $order; k = $k; up = int((i - 1) / k); is_leaf = i * k >= 1500"
+    check "$each"'
+        print "c" up, "c" i, is_leaf ? "100%" : "75%"; print "c" i, "c" up, "1/" 4 * k
+      }
+      print "p0 c0 60%"' 'Ownership: 80% traced, 20% untraced'
+    check "$each"'
+        print "c" up, "c" i, "100%"; print "h" i, up ? "h" up : "c0", "1/" k
+        if (is_leaf) { print "c" i, "h" i, "25%"; print "p0", "h" i, "60%" }
+      }' 'Ownership: 80% traced, 20% untraced'
+  done
+done
