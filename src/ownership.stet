@@ -114,18 +114,32 @@ fn look_through_group(edit split: Split, structure: Structure, group: [Int]) {
   }
 
   var remaining = group.map(company => (company, direct_owners(structure, company)))
-  while remaining.pop() is some((company, direct)) {
+  while find_cheapest(remaining) is some(next) {
     invariant every other in remaining { accounts_for(other.1, structure, other.0) }
     invariant every subject: Size {
       if accounts_for(old split, structure, subject) { accounts_for(split, structure, subject) }
     }
 
+    (company, direct) = remaining.swap_remove(next)
     var owners = direct
     if not owners.cancel(:company(company)) { owners = Split.all_to(:closed_circle(company)) }
     prove accounts_for(owners, structure, company)
     split.look_through(:company(company), owners)
     for edit other in remaining { other.1.look_through(:company(company), owners) }
   }
+}
+
+// Looking through a member copies its owners into every member that it holds. Any order gives the
+// same answer, but taking a parent before its subsidiaries would make them all hold each other.
+fn find_cheapest(members: [(Int, Split)]) -> Int? {
+  var holdings = Map<Owner, Int>()
+  for (_, owners) in members {
+    for owner, _ in owners.parts { holdings.increment(owner) }
+  }
+
+  members.find_min_by(((company, owners)) => {
+    owners.parts.size * (holdings.get(:company(company)) else 0)
+  })
 }
 
 fn direct_owners(structure: Structure, company: Size) -> Split {
