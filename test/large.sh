@@ -78,3 +78,7 @@ for k in 2 30 750; do
       }' 'Ownership: 80% traced, 20% untraced'
   done
 done
+
+# Half of a large share register, so that everyone on it is undecided.
+check 'for (i = 1; i <= 200000; i++) print "p" i, "c0", "1/400000"' \
+  'Ownership: 50% traced, 50% untraced' 'c0: 50% of its shares and 50% of its votes are undocumented'
