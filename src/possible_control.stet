@@ -1,7 +1,7 @@
 // Works out how much control could be hidden by what isn't documented.
 part proofs/possible_control
 
-import ./control { Bloc, Power, Voting }
+import ./control { Bloc, Electorate, Power, Voting }
 import ./fraction { Fraction }
 import ./side { Say, Side, alone, is_command, unknown }
 import ./structure { Rights }
@@ -15,6 +15,8 @@ pub type PossibleControl {
   pub readonly in_circles: Set<Size>,
   // All that anyone could command without a documented holding.
   stranger: Bloc,
+  // For each company, the companies in its electorate. There may be far more people.
+  corporate_holders: List<List<(Size, Power)>>,
 }
   claim @stranger.is_of(unknown(@in_circles, @voting), @stranger, @voting)
   claim every member in @stranger.side.members { member is :company(_) }
@@ -24,7 +26,18 @@ pub fn PossibleControl.new(voting: Voting) -> PossibleControl {
 
   circles = self_controlling_circles(voting)
   in_circles = Set.of(circles.flat_map(members => members))
-  PossibleControl { voting, circles, in_circles, stranger: voting.bloc_of_stranger(in_circles) }
+  stranger = voting.bloc_of_stranger(in_circles)
+  corporate_holders = voting.electorates.map(companies_in)
+  PossibleControl { voting, circles, in_circles, stranger, corporate_holders }
+}
+
+fn companies_in(electorate: Electorate) -> List<(Size, Power)> {
+  var companies = List<(Size, Power)>()
+  for holder, power in electorate.holders {
+    if holder is :company(index) { companies.push((index, power)) }
+  }
+
+  companies
 }
 
 // For each company, whether it's the subject or has a chain of votes or seats that leads there.
@@ -169,8 +182,7 @@ fn Prospect.contest(
 ) -> List<Size> {
   electorate = @possible.voting.electorates[company]
   var open_votes = List<(Size, Fraction)>(), open_seats = List<(Size, Fraction)>()
-  for holder, power in electorate.holders {
-    :company(index) = holder else continue
+  for (index, power) in @possible.corporate_holders[company] {
     if not @is_open(index) { continue }
     if not power.votes.is_zero() { open_votes.push((index, power.votes)) }
     if not power.seats.is_zero() { open_seats.push((index, power.seats)) }

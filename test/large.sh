@@ -7,7 +7,11 @@ as_case() {
   awk '
     function declare(name) {
       if (seen[name]++) return
-      if (name ~ /^p/) people = people ",\"" name "\""; else companies = companies ",\"" name "\""
+      if (name ~ /^p/) people[person_count++] = name; else companies[company_count++] = name
+    }
+    function print_list(field, names, count) {
+      printf "],\"%s\":[", field
+      for (i = 0; i < count; i++) printf "%s\"%s\"", (i ? "," : ""), names[i]
     }
     BEGIN { printf "{\"subject\":\"c0\",\"holdings\":[" }
     {
@@ -15,8 +19,9 @@ as_case() {
       printf "%s{\"holder\":\"%s\",\"in\":\"%s\",\"shares\":\"%s\"}\n", (NR > 1 ? "," : ""), $1, $2, $3
     }
     END {
-      printf "],\"people\":[%s],\"companies\":[%s],", substr(people, 2), substr(companies, 2)
-      print "\"thresholds\":{\"ownership\":\"more than 25%\",\"votes\":\"more than 25%\",\"board\":\"more than 50%\"}}"
+      print_list("people", people, person_count)
+      print_list("companies", companies, company_count)
+      print "],\"thresholds\":{\"ownership\":\"more than 25%\",\"votes\":\"more than 25%\",\"board\":\"more than 50%\"}}"
     }'
 }
 
