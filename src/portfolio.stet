@@ -82,11 +82,15 @@ pub proof fn a_circle_has_a_solution(structure: Structure, stake: Stake) {
   require structure.companies.size == 2
   require is_held_by(structure.companies[0], :person(0), 20, :company(1))
   require is_held_by(structure.companies[1], :company(0), 50, :person(1))
-  claim if is_ownership(stake, 0, structure, 0) { stake.allows(1, 3) }
+  claim if is_ownership(stake, 0, structure, 0) { stake.traced.equals(1, 3) and stake.allows(1, 3) }
 
   spec ann = Portfolio { person: 0, units: 30, companies: [10, 5], undocumented: [] }
   example_balances(ann, structure.companies[0], 0, 6, 4)
   example_balances(ann, structure.companies[1], 1, 5, 0)
   prove ann.follows_holdings(structure) and ann.is_possible()
-  prove if is_ownership(stake, 0, structure, 0) { stake.allows(10, 30) }
+  prove every company: Size { not is_in_closed_circle(structure, company) }
+  prove ann.hides_nothing(structure)
+  prove if is_ownership(stake, 0, structure, 0) {
+    stake.traced.equals(10, 30) and stake.allows(10, 30)
+  }
 }
