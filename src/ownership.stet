@@ -116,6 +116,8 @@ fn look_through_group(edit split: Split, structure: Structure, group: [Int]) {
   var remaining = group.map(company => (company, direct_owners(structure, company)))
   while find_cheapest(remaining) is some(next) {
     invariant every other in remaining { accounts_for(other.1, structure, other.0) }
+
+    // Whichever member comes next, the split still stands for the same company.
     invariant every subject: Size {
       if accounts_for(old split, structure, subject) { accounts_for(split, structure, subject) }
     }

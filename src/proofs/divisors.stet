@@ -32,7 +32,6 @@ pub proof fn quotients_are_coprime(a: Int, b: Int, common: Int) {
   } by {
     spec d = factor.value
     spec larger = Whole { value: d * common }
-    quotient_is_exact(d, b)
     multiple_divides(larger.value, a / d, a * common)
   }
 }

@@ -110,10 +110,6 @@ spec fn untraced_part(entry: MapEntry<Owner, Nat>) -> Int {
 
 proof fn own_parts_add_up(owners: Split, person: Size?) {
   claim owners.parts.entry_list().sum(entry => own_part(entry, person)) == part_of(owners, person)
-
-  if person is some(index) {
-    map_sum_without(owners.parts.entry_list(), :person(index), entry => own_part(entry, person))
-  }
 }
 
 proof fn worth_is_exact(owners: Split, structure: Structure, portfolio: Portfolio) {
