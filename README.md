@@ -18,7 +18,7 @@ It also names the undocumented companies whose owners could still change the lis
 That prints [examples/harbor.txt](examples/harbor.txt). With no file, it reads standard input. A
 reportable person's 10 largest chains are listed and the rest are added up, and `--chains N` changes
 how many. It exits with 0 after any report, 1 for a mistake in the case, 2 for a wrong option or an
-unreadable file, and 3 if the output couldn't be written.
+unreadable file, and 3 if the output couldn't be written (or 141 if its pipe was closed).
 
 A case looks like this:
 
@@ -38,7 +38,8 @@ A case looks like this:
 - An amount is a percentage or a ratio, such as `"12.5%"` or `"250/1000"`.
 - A holding's `votes` are the same as its `shares` unless you give them. `board` is the part of the
   board that the holder may appoint.
-- Whatever a company's shares or votes fall short of 100% is undocumented.
+- Whatever a company's shares or votes fall short of 100% is undocumented. Board seats that nobody is
+  said to appoint aren't: they count for nobody, and keep nobody undecided.
 - More than half of a company's votes, or of its board, is control. The `votes` and `board`
   thresholds apply to what a person holds in the subject, plus all that's held there by companies
   that they control. Meeting any one threshold is enough.
@@ -72,9 +73,9 @@ fn main() {
 ## How sure it is
 
 **Proved,** from the holdings in a `Structure` to the `Assessment` that's returned:
-- **Entering.** A holding between known names is refused exactly when it would take a company past
-  100%. Otherwise it's added to that holder's, and no other changes. A company's holders and what's
-  undocumented always add up to 100%, of its shares, of its votes and of its board.
+- **Entering.** A known holder's holding in a known company is refused exactly when it would take the
+  company past 100%. Otherwise it's added to that holder's, and no other changes. A company's holders
+  and what's left always add up to 100%, of its shares, of its votes and of its board.
 - **Ownership.** A person's traced figure is what the holdings give them by every route, circles
   included. However much of the undocumented shares and the closed circles is theirs, they own no
   more than that plus the untraced figure. Traced and untraced ownership together equal exactly 100%.
@@ -113,6 +114,9 @@ that can't matter are tested on examples.
 company is left unresolved, that a closed circle holds all of its own shares, and that a person's
 chains add up to no more than their ownership.
 
-**Size.** Nothing is limited. Structures of 2,000 companies, or 100 that all hold each other, take a
-second or two. Exact fractions grow long in larger tangles, so 300 companies in one random web of
-cross-holdings took about 20 seconds, as did 10,000 partly documented holders of one company.
+**Size.** Nothing is limited. A group of 2,000 companies, a random web of 300, 100 that all hold each
+other, or 80,000 direct holders take a second or two. Some far less likely shapes are slow:
+- 10,000 partly documented companies that hold the subject, each with its own undecided person, take
+  about a minute.
+- Exact fractions grow with depth. A chain of 2,000 holdings of 99% takes 15 seconds. Listing the chains
+  through 250 layers, of two companies that each hold both below, takes 5, and more layers far longer.
