@@ -1,7 +1,7 @@
 import random
 import ./samples { sample, usual_thresholds }
 import ./structure { EntryError }
-import ./worlds { random_rules, random_worlds }
+import ./worlds { random_groups, random_rules, random_worlds }
 
 fn assessed(lines: [Str]) -> Assessment { assess(sample(lines), "T", usual_thresholds()) }
 
@@ -61,6 +61,31 @@ test "whoever turns out to hold what's undocumented, only the undecided can chan
       var documented = copy world
       for company in 0..world.company_count() { documented.document(company, 0, edit rng) }
       expect documented.is_reportable(person, rules) == (standing is :reportable)
+    }
+  }
+}
+
+test "nobody is cleared who'd be reportable if some or all of the subsidiaries' votes weren't cast" {
+  var rng = random.new(9)
+  for entered in random_groups(1500) {
+    rules = random_rules(edit rng)
+    found = assess(entered.structure(), "0", rules.thresholds())
+    subsidiaries = entered.voting_subsidiaries()
+    for attempt in 0..4 {
+      var world = copy entered
+      for parent, holders in subsidiaries {
+        for holder in holders {
+          all = world.votes[parent][holder]
+          part = [0, all, rng.below(all)][rng.below(3)]
+          world.suspend(parent, holder, if attempt == 0 { all } else { part })
+        }
+      }
+
+      for person in 0..=world.person_count() {
+        if (found.findings.get(person) else found.stranger).standing is :cleared {
+          expect not world.with_gaps_given_to(person).is_reportable(person, rules)
+        }
+      }
     }
   }
 }

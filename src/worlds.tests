@@ -45,6 +45,29 @@ fn random_world(seed: Int, companies: Int, people: Int) -> World {
   world
 }
 
+// The same worlds, where up to three companies have been given a subsidiary that holds votes in
+// them. Few have one otherwise.
+pub fn random_groups(count: Int) -> List<World> {
+  var rng = random.new(8), worlds = random_worlds(count)
+  for edit world in worlds {
+    holders = world.company_count() + world.person_count()
+    for _ in 0..=rng.below(3) {
+      parent = rng.below(world.company_count())
+      subsidiary = rng.below(world.company_count())
+      majority = row_with(parent, 7 + rng.below(6), holders, edit rng)
+      if rng.below(3) == 0 {
+        world.seats[subsidiary] = majority
+      } else {
+        world.votes[subsidiary] = majority
+      }
+
+      world.votes[parent] = row_with(subsidiary, 1 + rng.below(6), holders, edit rng)
+    }
+  }
+
+  worlds
+}
+
 // Gives every undocumented share and vote to one person.
 pub fn World.with_gaps_given_to(self, person: Int) -> World {
   var world = self
@@ -56,8 +79,12 @@ pub fn World.with_gaps_given_to(self, person: Int) -> World {
 // The last place is the stranger's.
 fn empty_row(holders: Int) -> List<Int> { List.filled(holders + 1, 0) }
 
-fn random_row(holders: Int, edit rng: random.Rng) -> List<Int> {
-  var row = empty_row(holders), left = whole - [0, 0, 0, 1, 2, 4, 7, whole][rng.below(8)]
+fn random_row(holders: Int, edit rng: random.Rng) -> List<Int> { row_with(0, 0, holders, edit rng) }
+
+// A random row in which one holder has at least this amount.
+fn row_with(holder: Int, amount: Int, holders: Int, edit rng: random.Rng) -> List<Int> {
+  var row = empty_row(holders), left = whole - amount - [0, 0, 0, 1, 2, 4, 7, whole][rng.below(8)]
+  row[holder] = amount
   while left > 0 {
     part = 1 + rng.below(left)
     row[rng.below(holders)] += part
@@ -180,6 +207,21 @@ pub fn World.controlled_by(self, person: Int, directed: [Int] = []) -> List<Bool
 
 pub fn World.commanded_by(self, person: Int) -> Tally {
   @tally(@holder_of(person), @controlled_by(person), 0)
+}
+
+// For each company, the other companies that it controls and that hold votes in it.
+pub fn World.voting_subsidiaries(self) -> List<List<Int>> {
+  all = List.filled_by(@company_count(), company => company)
+  all.map(parent => {
+    controls = @controlled_by(@stranger(), [parent])
+    all.filter(other => other != parent and controls[other] and @votes[parent][other] > 0)
+  })
+}
+
+// Stops some of a holder's votes from being cast, by making them the company's own.
+pub fn World.suspend(edit self, company: Int, holder: Int, votes: Int) {
+  @votes[company][holder] -= votes
+  @votes[company][company] += votes
 }
 
 // What the person would command with every undocumented vote, if they were behind every circle too.
