@@ -5,6 +5,7 @@ part proofs/control
 import ./fraction { Fraction }
 import ./side { Side, alone, is_cast, is_electorate_of, is_power_of, unknown }
 import ./structure { Company, Party, Structure }
+import ./subsidiaries
 
 // Parts of a company's votes that can be cast, and of its board.
 pub data Power { votes: Fraction = Fraction.zero(), seats: Fraction = Fraction.zero() }
@@ -23,7 +24,12 @@ pub fn Power.is_majority(self) -> Bool {
 }
 
 // Who has a say in one company.
-pub data Electorate { holders: Map<Party, Power>, undocumented_votes: Fraction }
+pub data Electorate {
+  holders: Map<Party, Power>,
+  undocumented_votes: Fraction,
+  // The other companies that it controls, and that hold votes in it.
+  subsidiaries: Set<Party> = Set(),
+}
 
 fn electorate_of(company: Company, itself: Party) -> Electorate {
   claim is_electorate_of(result, company, itself)
@@ -73,7 +79,12 @@ pub fn Voting.new(take structure: Structure) -> Voting {
     electorate_of(structure.companies[index], :company(index))
   })
 
-  Voting { structure, electorates }
+  var voting = Voting { structure, electorates }
+  for parent, holders in subsidiaries.find(voting) {
+    voting.electorates[parent].subsidiaries = holders
+  }
+
+  voting
 }
 
 // The companies that someone controls, and the power that they and those companies have together.

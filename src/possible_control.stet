@@ -4,7 +4,7 @@ part proofs/possible_control
 import ./control { Bloc, Electorate, Power, Voting }
 import ./fraction { Fraction }
 import ./side { Say, Side, alone, is_command, unknown }
-import ./structure { Rights }
+import ./structure { has_a_say }
 import ./threshold { Stake, Threshold, Thresholds }
 
 pub type PossibleControl {
@@ -46,8 +46,6 @@ pub fn PossibleControl.companies_with_a_say_in(self, subject: Size) -> List<Bool
 
   @voting.structure.holder_graph(has_a_say).reached([subject])
 }
-
-fn has_a_say(rights: Rights) -> Bool { not rights.votes.is_zero() or not rights.seats.is_zero() }
 
 fn self_controlling_circles(voting: Voting) -> List<List<Size>> {
   groups = voting.structure.holder_graph(has_a_say).strongly_connected_components().to_lists()

@@ -33,6 +33,10 @@ pub spec fn Rights.is_sum_of(self, first: Rights, second: Rights) -> Bool {
 // Shares that carry one vote each.
 pub fn Rights.ordinary(shares: Fraction) -> Rights { Rights { shares, votes: shares } }
 
+pub fn has_a_say(rights: Rights) -> Bool {
+  not rights.votes.is_zero() or not rights.seats.is_zero()
+}
+
 fn Rights.plus(self, other: Rights) -> Rights {
   claim result.is_sum_of(self, other)
 

@@ -1,0 +1,31 @@
+import ./samples { sample }
+import ./worlds { random_groups, random_worlds }
+
+// Those of the first company.
+fn subsidiaries_in(lines: [Str]) -> List<Party> {
+  Voting(sample(lines)).electorates[0].subsidiaries.keys()
+}
+
+test "a subsidiary is controlled by votes or by seats, directly or through others" {
+  expect subsidiaries_in(["S T 10%", "T S 51%"]) == [:company(1)]
+  expect subsidiaries_in(["S T 10%", "M S 0% 0% 2/3", "T M 51%"]) == [:company(1)]
+  expect subsidiaries_in(["S T 10%", "T S 30%", "M S 21%", "T M 51%"]) == [:company(1)]
+}
+
+test "a company that only might be a subsidiary isn't one, and nor is the company itself" {
+  expect subsidiaries_in(["S T 10%", "T S 50%"]).is_empty()
+  expect subsidiaries_in(["T T 100%"]).is_empty()
+}
+
+test "a subsidiary with no votes in its parent is left out" {
+  expect subsidiaries_in(["S T 10% 0% 1/3", "T S 100%"]).is_empty()
+}
+
+test "the subsidiaries are those that recounting gives" {
+  for world in random_worlds(1000) + random_groups(2000) {
+    electorates = Voting(world.structure()).electorates
+    for parent, expected in world.voting_subsidiaries() {
+      expect electorates[parent].subsidiaries == Set.of(expected.map(each => Party.company(each)))
+    }
+  }
+}
