@@ -38,4 +38,4 @@ GAPS THAT COULD CHANGE THE LIST
     leaves 10% untraced
 
 OTHER GAPS
-  None
+  South Holdings: 40% of its votes are held by its subsidiaries: North Holdings

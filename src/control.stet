@@ -23,12 +23,24 @@ pub fn Power.is_majority(self) -> Bool {
   @votes.exceeds(half) or @seats.exceeds(half)
 }
 
+// The same, if this part of the votes, which others hold, isn't cast.
+fn Power.is_majority_without(self, uncast: Fraction) -> Bool {
+  if @is_majority() { return true }
+  not uncast.is_zero() and @votes.plus(@votes).plus(uncast).exceeds(Fraction.one())
+}
+
 // Who has a say in one company.
 pub data Electorate {
   holders: Map<Party, Power>,
   undocumented_votes: Fraction,
   // The other companies that it controls, and that hold votes in it.
   subsidiaries: Set<Party> = Set(),
+}
+
+fn Electorate.votes_of_subsidiaries(self) -> Fraction {
+  var total = Power {}
+  for subsidiary in @subsidiaries.keys() { total = total.plus(@holders[subsidiary]) }
+  total.votes
 }
 
 fn electorate_of(company: Company, itself: Party) -> Electorate {
@@ -92,6 +104,9 @@ pub type Bloc {
   // Each company's value counts those that were won before it.
   turns: Map<Size, Size> = Map(),
   powers: Map<Size, Power> = Map(),
+  // In a bloc of all that someone could command, the votes in each company that needn't be cast.
+  // They're those of its subsidiaries that haven't joined.
+  uncast: Map<Size, Fraction> = Map(),
   // Those whose holdings have been added to the powers.
   pub readonly side: ProofOnly<Side> = proof_only(alone(none)),
 }
@@ -120,6 +135,10 @@ pub fn Bloc.power_over(self, base: Bloc, company: Size) -> Power {
   @powers.get(company) else base.power_in(company)
 }
 
+pub fn Bloc.uncast_over(self, base: Bloc, company: Size) -> Fraction {
+  @uncast.get(company) else base.uncast.get(company) else Fraction.zero()
+}
+
 // What the documents show that the person commands.
 pub fn Voting.bloc_of(self, person: Size) -> Bloc {
   claim result.is_of(alone(person), result, self)
@@ -140,7 +159,8 @@ pub fn Voting.gains(self, person: Size, base: Bloc) -> Bloc {
   bloc
 }
 
-// What someone would command if they held every undocumented vote and directed these companies.
+// What someone would command if they held every undocumented vote and directed these companies, and
+// no subsidiary voted against them in its parent.
 pub fn Voting.bloc_of_stranger(self, directed: Set<Size>) -> Bloc {
   claim result.is_of(unknown(directed, self), result, self)
   claim every member in result.side.members { member is :company(_) }
@@ -163,8 +183,10 @@ pub fn Voting.bloc_of_stranger(self, directed: Set<Size>) -> Bloc {
     power = Power { votes: electorate.undocumented_votes }
     proof side.nobody_counts_for_nothing(electorate, undocumented)
     proof majority_is_counted(power, undocumented, electorate)
+    uncast = electorate.votes_of_subsidiaries()
     bloc.powers[company] = power
-    if power.is_majority() or directed.has(company) {
+    bloc.uncast[company] = uncast
+    if power.is_majority_without(uncast) or directed.has(company) {
       bloc.turns[company] = bloc.turns.size
       joining.push(:company(company))
     }
@@ -226,7 +248,15 @@ fn Voting.enlist(self, member: Party, edit bloc: Bloc, base: Bloc, edit joining:
     power = had.plus(held)
     proof holding_is_added(had, power, before, member, @electorates[company])
     proof majority_is_counted(power, after, @electorates[company])
-    if power.is_majority() and not bloc.controls(company) and not base.controls(company) {
+    var uncast = bloc.uncast_over(base, company)
+    if not uncast.is_zero() and @electorates[company].subsidiaries.has(member) {
+      uncast = uncast.minus(held.votes) else panic("a subsidiary's votes are uncast until it joins")
+      bloc.uncast[company] = uncast
+    }
+
+    if power.is_majority_without(uncast)
+        and not bloc.controls(company)
+        and not base.controls(company) {
       bloc.turns[company] = bloc.turns.size
       joining.push(:company(company))
     }

@@ -4,7 +4,9 @@ import ./case_file { assess_file }
 import ./fraction { Fraction }
 import ./notation { percentage }
 import ./report
-import ./worlds { Rule, Rules, World, fraction_of, random_rules, random_worlds, whole }
+import ./worlds {
+  Rule, Rules, World, fraction_of, random_groups, random_rules, random_worlds, whole,
+}
 
 // A world as an analyst entered it. `order` has each company and person once.
 data Case { world: World, rules: Rules, order: List<Int>, max_chains: Size }
@@ -330,12 +332,32 @@ fn Case.gaps(self) -> List<(Item, Fraction)> {
   gaps.map(((line, share)) => (gap_item(line, share), copy share))
 }
 
-// Each gap is in one of the two sections, where those with the most ownership come first.
+// A gap for each parent with a say whose subsidiaries hold votes in it, unless it's in a circle.
+fn Case.subsidiary_gaps(self) -> List<Item> {
+  has_a_say = copy @world.above_by_say()[0]
+  circles = @world.self_controlling_circles()
+  subsidiaries = @world.voting_subsidiaries()
+  @order.filter_map(parent => {
+    if not @is_company(parent) or not has_a_say[parent] { return none }
+    holders = subsidiaries[parent]
+    if holders.is_empty() or circles.any(members => members.has(parent)) { return none }
+    votes = twelfths(holders.sum(holder => @world.votes[parent][holder]))
+    line = "{@name(parent)}: {votes} of its votes are held by its subsidiaries: {@names(holders)}"
+    Item { line, below: [] }
+  })
+}
+
+// Each gap is in one of the two sections, where those with the most ownership come first, and
+// those of subsidiaries last.
 fn Case.check_gaps(self, to_chase: [Item], others: [Item]) {
   var unlisted = @gaps()
+  of_subsidiaries = @subsidiary_gaps()
+  expect of_subsidiaries.all(gap => to_chase.has(gap) != others.has(gap))
   for section in [to_chase, others] {
+    last = of_subsidiaries.filter(gap => section.has(gap))
+    expect section.last_items(last.size) == last
     var previous = Fraction.one()
-    for item in section {
+    for item in section[..section.size - last.size] {
       index = unlisted.find_where(gap => gap.0 == item) else panic("a listed gap exists")
       (_, share) = unlisted.remove(index)
       expect not share.exceeds(previous)
@@ -375,7 +397,7 @@ fn Case.check(self, text: Str, edit rng: random.Rng) {
 
 test "a case file's report says what the models say" {
   var rng = random.new(5)
-  for world in random_worlds(1500) {
+  for world in random_worlds(1500) + random_groups(500) {
     case = random_case(world, edit rng)
     text = report.write(assess_file(case.file(edit rng)), case.max_chains)
     case.check(text, edit rng)

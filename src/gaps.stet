@@ -1,12 +1,15 @@
-// The places above a company where the trail ends short of a person.
+// The places above a company where the trail ends short of a person, or depends on the law.
 import ./fraction { Fraction }
 import ./ownership { Ownership }
 import ./possible_control { Deciders, PossibleControl }
+import ./structure { Company, Party }
 
 pub type Cause =
   | undocumented(company: Size)  // Some of its shares or votes have no known holder.
   | closed_circle(members: List<Size>)  // They wholly own each other.
   | self_controlling_circle(members: List<Size>)  // They hold a majority of each other.
+  // They hold these votes in it, as entered, which the law may suspend.
+  | voting_subsidiaries(parent: Size, subsidiaries: List<Size>, votes: Fraction)
 
 pub data Gap {
   cause: Cause,
@@ -49,6 +52,28 @@ pub fn find(
     })
   }
 
+  for parent, electorate in possible.voting.electorates {
+    if electorate.subsidiaries.is_empty() { continue }
+    if not has_a_say[parent] or possible.in_circles.has(parent) { continue }
+    company = possible.voting.structure.companies[parent]
+    gaps.push(Gap {
+      cause: voting_subsidiaries(parent, company, electorate.subsidiaries),
+      ownership: Fraction.zero(),
+      could_change_list: deciders.by_subsidiaries.has(parent),
+    })
+  }
+
   gaps.sort_with((first, second) => first.ownership.exceeds(second.ownership))
   gaps
+}
+
+fn voting_subsidiaries(parent: Size, company: Company, subsidiaries: Set<Party>) -> Cause {
+  var members = List<Size>(), votes = Fraction.zero()
+  for holder in subsidiaries {
+    :company(member) = holder else panic("a subsidiary is a company")
+    members.push(member)
+    votes = votes.plus(company.holders[holder].votes)
+  }
+
+  :voting_subsidiaries(parent, members.sorted(), votes)
 }

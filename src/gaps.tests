@@ -1,7 +1,7 @@
 import random
 import ./assessment { assess }
 import ./samples { amount, sample, usual_thresholds }
-import ./worlds { random_rules, random_worlds }
+import ./worlds { random_groups, random_rules, random_worlds }
 
 fn gaps_in(lines: [Str]) -> List<Gap> { assess(sample(lines), "T", usual_thresholds()).gaps }
 
@@ -61,7 +61,7 @@ test "a company whose control is settled isn't named, though some of its votes a
 
 test "the gaps hold all that's untraced, and one is named exactly when the list isn't final" {
   var rng = random.new(3)
-  for world in random_worlds(2000) {
+  for world in random_worlds(2000) + random_groups(2000) {
     found = assess(world.structure(), "0", random_rules(edit rng).thresholds())
     var sum = Fraction.zero()
     for gap in found.gaps { sum = sum.plus(gap.ownership) }
@@ -98,7 +98,7 @@ test "whoever is behind the circles that are named, the other circles can't chan
       match gap.cause {
         :undocumented(company) => world.document(company, world.company_count(), edit rng)
         :self_controlling_circle(members) => named.append(members.map(member => Int(member)))
-        :closed_circle(_) => {}
+        :closed_circle(_) | :voting_subsidiaries(_, _, _) => {}
       }
     }
 
@@ -109,6 +109,47 @@ test "whoever is behind the circles that are named, the other circles can't chan
         expect world.with_gaps_given_to(person).is_reportable(person, rules, theirs + others)
           == world.is_reportable(person, rules, theirs)
       }
+    }
+  }
+}
+
+test "however the named gaps turn out, the others can't add anyone by control, even together" {
+  var rng = random.new(10)
+  for entered in random_groups(3000) {
+    rules = random_rules(edit rng)
+    found = assess(entered.structure(), "0", rules.thresholds())
+    subsidiaries = entered.voting_subsidiaries()
+    var world = copy entered, theirs = List<Int>(), other_circles = List<Int>()
+    var silent = List.filled(subsidiaries.size, List<Int>()), all_silent = copy subsidiaries
+    for gap in found.gaps {
+      match gap.cause {
+        :undocumented(company) if gap.could_change_list => {
+          world.document(company, world.company_count(), edit rng)
+        }
+        :self_controlling_circle(members) => {
+          circle = members.map(member => Int(member))
+          if not gap.could_change_list {
+            other_circles.append(circle)
+          } else if rng.below(2) == 0 {
+            theirs.append(circle)
+          } else {
+            // The circle stands for its members' lines too.
+            for member in circle { all_silent[member] = [] }
+          }
+        }
+        :voting_subsidiaries(parent, _, _) if gap.could_change_list => {
+          silent[parent] = subsidiaries[parent].filter(_ => rng.below(3) > 0)
+          all_silent[parent] = silent[parent]
+        }
+        else => {}
+      }
+    }
+
+    for person in 0..=world.person_count() {
+      if (found.findings.get(person) else found.stranger).standing is :reportable { continue }
+      best = world.with_gaps_given_to(person)
+      expect rules.catch_control(best.commanded_without(all_silent, person, theirs + other_circles))
+        == rules.catch_control(world.commanded_without(silent, person, theirs))
     }
   }
 }

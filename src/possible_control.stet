@@ -1,4 +1,5 @@
-// Works out how much control could be hidden by what isn't documented.
+// Works out how much control could be hidden by what isn't documented, or by the votes of
+// subsidiaries in their parents, which the law may suspend.
 part proofs/possible_control
 
 import ./control { Bloc, Electorate, Power, Voting }
@@ -120,7 +121,7 @@ pub fn Prospect.votes_in(self, company: Size) -> Stake {
 
   known = @known.power_in(company)
   most = @most_power_in(company)
-  stake = stake_between(known.votes, most.votes)
+  stake = stake_between(known.votes, part_of_cast(most.votes, @uncast_in(company)))
   proof if company < @possible.voting.electorates.size {
     stake_is_command(self, company, known, most, :votes, stake)
   }
@@ -145,15 +146,33 @@ fn Prospect.most_power_in(self, company: Size) -> Power {
   @gains.power_over(@possible.stranger, company)
 }
 
+// The votes of the company's subsidiaries that the person couldn't control.
+fn Prospect.uncast_in(self, company: Size) -> Fraction {
+  @gains.uncast_over(@possible.stranger, company)
+}
+
+// What these votes count for, if those others aren't cast. Subsidiaries that hold all of their
+// parent's votes are in a circle with it, so they could be anyone's, and some votes are always
+// cast.
+fn part_of_cast(votes: Fraction, uncast: Fraction) -> Fraction {
+  cast = Fraction.one().minus(uncast) else panic("nobody holds more than every vote")
+  if votes.exceeds(cast) { panic("nobody holds more than every vote") }
+  votes.divided_by(cast) else panic("some votes are always cast")
+}
+
 fn stake_between(known: Fraction, most: Fraction) -> Stake {
   claim result.traced == known and most.is_sum_of(result.untraced, known)
 
   Stake { traced: known, untraced: most.minus(known) else panic("more votes never lose control") }
 }
 
-// The companies whose undocumented votes, and whose place in a circle, could decide whether
-// somebody is reportable.
-pub data Deciders { by_votes: Set<Size> = Set(), by_circle: Set<Size> = Set() }
+// The companies whose undocumented votes, whose place in a circle, and whose subsidiaries' votes
+// could decide whether somebody is reportable.
+pub data Deciders {
+  by_votes: Set<Size> = Set(),
+  by_circle: Set<Size> = Set(),
+  by_subsidiaries: Set<Size> = Set(),
+}
 
 // Adds what could decide whether this person meets the thresholds for control, which they aren't
 // known to meet. It works upward from the subject, through the companies whose allegiance is open
@@ -170,7 +189,8 @@ pub fn Prospect.add_deciders(self, subject: Size, thresholds: Thresholds, edit d
   }
 }
 
-// Notes whether the company's own undocumented votes matter, and returns the holders that do.
+// Notes whether the company's own undocumented votes matter, and whether leaving its subsidiaries'
+// uncast does. Returns the holders that matter.
 fn Prospect.contest(
   self,
   company: Size,
@@ -179,17 +199,28 @@ fn Prospect.contest(
   edit deciders: Deciders,
 ) -> List<Size> {
   electorate = @possible.voting.electorates[company]
-  var open_votes = List<(Size, Fraction)>(), open_seats = List<(Size, Fraction)>()
-  for (index, power) in @possible.corporate_holders[company] {
-    if not @is_open(index) { continue }
-    if not power.votes.is_zero() { open_votes.push((index, power.votes)) }
-    if not power.seats.is_zero() { open_seats.push((index, power.seats)) }
+  known = @known.power_in(company)
+  var seats = Ballot { known: known.seats }
+  var votes = Ballot {
+    known: known.votes,
+    undocumented: electorate.undocumented_votes,
+    uncast: @uncast_in(company),
   }
 
-  known = @known.power_in(company)
-  by_votes = swing(for_votes, known.votes, electorate.undocumented_votes, open_votes)
+  for (holder, power) in @possible.corporate_holders[company] {
+    if not @is_open(holder) { continue }
+    may_be_uncast = electorate.subsidiaries.has(:company(holder))
+    if not power.votes.is_zero() {
+      votes.open.push(OpenHolding { holder, amount: power.votes, may_be_uncast })
+    }
+
+    if not power.seats.is_zero() { seats.open.push(OpenHolding { holder, amount: power.seats }) }
+  }
+
+  by_votes = swing(for_votes, votes)
   if by_votes.undocumented_matters { _ = deciders.by_votes.add(company) }
-  by_votes.holders + swing(for_seats, known.seats, Fraction.zero(), open_seats).holders
+  if by_votes.uncast_matters { _ = deciders.by_subsidiaries.add(company) }
+  by_votes.holders + swing(for_seats, seats).holders
 }
 
 // Whether the person might control the company, but isn't known to.
@@ -198,28 +229,49 @@ fn Prospect.is_open(self, company: Size) -> Bool {
     and (@gains.controls(company) or @possible.stranger.controls(company))
 }
 
-data Swing { holders: List<Size>, undocumented_matters: Bool }
+// How one company's votes, or its seats, stand for a person.
+data Ballot {
+  known: Fraction,
+  undocumented: Fraction = Fraction.zero(),
+  // Those of subsidiaries that can't be the person's, and at best aren't cast.
+  uncast: Fraction = Fraction.zero(),
+  open: List<OpenHolding> = [],
+}
+
+data OpenHolding { holder: Size, amount: Fraction, may_be_uncast: Bool = false }
+
+data Swing { holders: List<Size>, undocumented_matters: Bool = false, uncast_matters: Bool = false }
 
 // A holder that's enough by itself always matters. The smaller ones only do if they're enough
-// together, and the undocumented votes count among those, since they may come in any pieces.
-fn swing(
-  threshold: Threshold,
-  known: Fraction,
-  undocumented: Fraction,
-  open: [(Size, Fraction)],
-) -> Swing {
-  var decisive = List<Size>(), with_small = known.plus(undocumented)
-  for (holder, amount) in open {
-    if threshold.is_met_by(known.plus(amount)) {
-      decisive.push(holder)
+// together, and the undocumented votes count among those, since they may come in any pieces. So
+// does leaving a subsidiary's votes uncast.
+fn swing(threshold: Threshold, ballot: Ballot) -> Swing {
+  var decisive = List<Size>(), with_small = ballot.known.plus(ballot.undocumented)
+  var uncast = ballot.uncast, small_subsidiaries = List<Fraction>()
+  for held in ballot.open {
+    if threshold.is_met_by(ballot.known.plus(held.amount)) {
+      decisive.push(held.holder)
+      if held.may_be_uncast { uncast = uncast.plus(held.amount) }
     } else {
-      with_small = with_small.plus(amount)
+      with_small = with_small.plus(held.amount)
+      if held.may_be_uncast { small_subsidiaries.push(held.amount) }
     }
   }
 
-  if not threshold.is_met_by(with_small) {
-    return Swing { holders: decisive, undocumented_matters: false }
-  }
+  from_uncast = worth_uncast(uncast, threshold)
+  most = with_small.plus(from_uncast)
+  if not threshold.is_met_by(most) { return Swing { holders: decisive } }
 
-  Swing { holders: open.map(held => held.0), undocumented_matters: not undocumented.is_zero() }
+  Swing {
+    holders: ballot.open.map(held => held.holder),
+    undocumented_matters: not ballot.undocumented.is_zero(),
+    // The small subsidiaries were counted as the person's, so one has to be enough uncast instead.
+    uncast_matters: not from_uncast.is_zero() or small_subsidiaries.any(amount => {
+      others = most.minus(amount) else panic("a small holder's votes were counted")
+      threshold.is_met_by(others.plus(worth_uncast(amount, threshold)))
+    }),
+  }
 }
+
+// Leaving votes uncast brings a threshold of a quarter as much nearer as gaining a quarter of them.
+fn worth_uncast(votes: Fraction, threshold: Threshold) -> Fraction { votes.times(threshold.level) }

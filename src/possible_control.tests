@@ -1,5 +1,5 @@
 import ./samples { amount, sample }
-import ./worlds { fraction_of, random_worlds, whole }
+import ./worlds { fraction_of, random_groups, random_worlds, whole }
 
 // The first person's known and possible votes in the first company.
 fn votes_in(lines: [Str]) -> Stake {
@@ -35,8 +35,9 @@ test "a circle with a minority in it doesn't control itself" {
   expect circles_in(["A T 100%", "B A 100%", "T B 50%"]).is_empty()
 }
 
-test "the most that someone could command is what every undocumented vote would give them" {
-  for world in random_worlds(3000) {
+test "the most that someone could command is what the undocumented and uncast votes would give them" {
+  for world in random_worlds(3000) + random_groups(1500) {
+    is_all_cast = world.voting_subsidiaries().all(holders => holders.is_empty())
     built = world.structure()
     voting = Voting(built)
     possible = PossibleControl(voting)
@@ -53,7 +54,9 @@ test "the most that someone could command is what every undocumented vote would 
       best_votes = fraction_of(best.votes, best.castable)
       best_seats = fraction_of(best.seats, whole)
       expect not best_votes.exceeds(votes) and not best_seats.exceeds(seats)
-      if possible.circles.is_empty() { expect (votes, seats) == (best_votes, best_seats) }
+      if possible.circles.is_empty() and is_all_cast {
+        expect (votes, seats) == (best_votes, best_seats)
+      }
 
       most = world.most_commanded_by(person)
       expect votes == fraction_of(most.votes, most.castable)

@@ -150,6 +150,10 @@ fn Page.gap(edit self, entered: Structure, gap: Gap) {
     }
     :closed_circle(members) => "{names(entered, members)}: wholly owned from within"
     :self_controlling_circle(members) => "{names(entered, members)}: controlled from within"
+    :voting_subsidiaries(parent, members, votes) => {
+      held = "{percentage(votes)} of its votes are held by its subsidiaries"
+      "{entered.companies[parent].name}: {held}: {names(entered, members)}"
+    }
   })
 
   if not gap.ownership.is_zero() { @line(2, "leaves {percentage(gap.ownership)} untraced") }

@@ -31,3 +31,92 @@ test "a sole owner isn't cleared when a subsidiary holds half of her company's v
 
     """)
 }
+
+// Whether the report ends with these gaps that could change the list, and these others.
+fn has_gaps(text: Str, to_chase: Str, others: Str) -> Bool {
+  text.ends_with("GAPS THAT COULD CHANGE THE LIST\n  {to_chase}\n\nOTHER GAPS\n  {others}\n")
+    and text.contains("The list is final.") == (to_chase == "None")
+}
+
+test "entering the votes as the parent's own settles the gap" {
+  text = report_with_holdco([
+    "ann Holdco 50%",
+    "Sub Holdco 50% 0%",
+    "Holdco Holdco 0% 50%",
+    "Holdco Sub 100%",
+  ])
+  expect text.contains("votes 40%: meets the threshold") and text.contains("CLEARED\n  None")
+  expect has_gaps(text, "None", "None")
+}
+
+test "the votes change nothing for someone who has a majority anyway" {
+  text = report_with_holdco(["ann Holdco 51%", "Sub Holdco 49%", "Holdco Sub 100%"])
+  expect text.contains("votes 40%: meets the threshold") and text.contains("CLEARED\n  None")
+  expect has_gaps(text, "None", "Holdco: 49% of its votes are held by its subsidiaries: Sub")
+}
+
+test "a circle that's controlled from within is only named as that" {
+  text = report_with_holdco(["ann Holdco 49%", "Sub Holdco 51%", "Holdco Sub 100%"])
+  expect has_gaps(text, "Holdco, Sub: controlled from within", "None")
+}
+
+test "a company that's half held is no subsidiary" {
+  text = report_with_holdco(["ann Holdco 50%", "Sub Holdco 50%", "Holdco Sub 50%", "bob Sub 50%"])
+  expect text.contains("CLEARED\n  ann\n") and has_gaps(text, "None", "None")
+}
+
+test "the votes of several subsidiaries are added, however they're controlled" {
+  in_holdco = ["ann Holdco 50%", "Sub Holdco 30%", "Mid Holdco 20%"]
+  text = report_with_holdco(in_holdco + ["Holdco Mid 100%", "bob Sub 100%", "Mid Sub 0% 0% 2/3"])
+  expect text.contains(
+    "UNDECIDED\n  ann\n    ownership 12.5%\n    votes 0%, at most 40%: could meet the threshold\n"
+  )
+  expect has_gaps(text, "Holdco: 50% of its votes are held by its subsidiaries: Sub, Mid", "None")
+}
+
+// Acme's own subsidiary has a tenth of it.
+fn report_with_votes(ann: Str, bob: Str) -> Text {
+  report_of(["Sub Acme 10%", "Acme Sub 100%", "ann Acme 10% {ann}", "bob Acme 80% {bob}"])
+}
+
+const acme_gap = "Acme: 10% of its votes are held by its subsidiaries: Sub"
+
+test "other votes in the subject are scaled up, but a subsidiary still votes for who controls it" {
+  text = report_with_votes("24%", "66%")
+  expect text.contains("votes 24%, at most 26.6666...% (4/15): could meet the threshold\n")
+  expect text.contains("votes 76%: meets the threshold\n") and text.contains("UNDECIDED\n  ann\n")
+  expect has_gaps(text, acme_gap, "None")
+}
+
+test "someone who'd only reach the threshold's level is cleared" {
+  text = report_with_votes("22.5%", "67.5%")
+  expect text.contains("CLEARED\n  ann\n") and text.contains("votes 22.5%, at most 25%\n")
+  expect has_gaps(text, "None", acme_gap)
+}
+
+test "undocumented and uncast votes are both named if they're only enough together" {
+  text = report_with_votes("20%", "67%")
+  expect text.contains("votes 20%, at most 25.5555...% (23/90): could meet the threshold\n")
+  undocumented = "Acme: 0% of its shares and 3% of its votes are undocumented"
+  expect has_gaps(text, "{undocumented}\n  {acme_gap}", "None")
+}
+
+test "the votes can't change the list if another holder decides whether they're cast or not" {
+  (ann, sub) = each(("45%", "6%"), ("44%", "4%"), ("40%", "11%"))
+  in_holdco = ["ann Holdco {ann}", "Sub Holdco {sub}", "Nominee Holdco 30%", "bob Holdco 19%"]
+  text = report_with_holdco(in_holdco + ["Holdco Sub 100%"])
+  (to_chase, others) = text.cut_text("OTHER GAPS")
+  expect to_chase.contains("UNDECIDED\n  ann\n") and to_chase.contains("  Nominee: 100% of its")
+  expect others?.contains("Holdco: {sub} of its votes are held by its subsidiaries: Sub\n") == true
+}
+
+test "the votes can change the list for someone who hasn't been entered" {
+  in_holdco = ["bob Holdco 45%", "Sub Holdco 7%", "Nominee Holdco 48%"]
+  text = report_with_holdco(in_holdco + ["Holdco Sub 100%"])
+  expect text.ends_with("held by its subsidiaries: Sub\n\nOTHER GAPS\n  None\n")
+}
+
+test "the figure is the votes as entered, though the parent holds some of its own" {
+  text = report_of(["ann Acme 70%", "Sub Acme 10%", "Acme Acme 20%", "Acme Sub 100%"])
+  expect has_gaps(text, "None", acme_gap)
+}

@@ -224,11 +224,33 @@ pub fn World.suspend(edit self, company: Int, holder: Int, votes: Int) {
   @votes[company][company] += votes
 }
 
-// What the person would command with every undocumented vote, if they were behind every circle too.
+// What the person would command if each company's `silent` holders cast no votes in it, unless the
+// person controls them. The person starts out with `directed`.
+pub fn World.commanded_without(
+  self,
+  silent: [List<Int>],
+  person: Int,
+  directed: [Int] = [],
+) -> Tally {
+  var controls = List.filled_by(@company_count(), company => directed.has(company))
+  loop {
+    tallies = List.filled_by(@company_count(), company => {
+      tally = @tally(@holder_of(person), controls, company)
+      uncast = silent[company].sum(each => if controls[each] { 0 } else { @votes[company][each] })
+      Tally { ..tally, castable: max(tally.castable - uncast, 1) }
+    })
+
+    next = List.filled_by(@company_count(), each => controls[each] or tallies[each].is_majority())
+    if next == controls { return tallies[0] }
+    controls = next
+  }
+}
+
+// What the person would command with every undocumented vote, if they were behind every circle too,
+// and no subsidiary voted against them in its parent.
 pub fn World.most_commanded_by(self, person: Int) -> Tally {
-  best = @with_gaps_given_to(person)
   directed = @self_controlling_circles().flat_map(members => members)
-  best.tally(@holder_of(person), best.controlled_by(person, directed), 0)
+  @with_gaps_given_to(person).commanded_without(@voting_subsidiaries(), person, directed)
 }
 
 // For each company, which companies are above it by a chain of such holdings. It's above itself.
@@ -346,9 +368,11 @@ fn Rule.catches(self, top: Int, bottom: Int) -> Bool {
 pub fn World.is_reportable(self, person: Int, rules: Rules, directed: [Int] = []) -> Bool {
   (top, bottom) = @owned_by(person)
   tally = @tally(@holder_of(person), @controlled_by(person, directed), 0)
-  rules.ownership.catches(top, bottom)
-    or rules.votes.catches(tally.votes, tally.castable)
-    or rules.board.catches(tally.seats, whole)
+  rules.ownership.catches(top, bottom) or rules.catch_control(tally)
+}
+
+pub fn Rules.catch_control(self, tally: Tally) -> Bool {
+  @votes.catches(tally.votes, tally.castable) or @board.catches(tally.seats, whole)
 }
 
 // Hands out a company's undocumented shares and votes in random pieces, to holders numbered from
