@@ -1,7 +1,7 @@
 import random
 import ./assessment { assess }
 import ./samples { amount, sample, usual_thresholds }
-import ./worlds { random_groups, random_rules, random_worlds }
+import ./worlds { Rule, Rules, random_groups, random_rules, random_worlds, whole }
 
 fn gaps_in(lines: [Str]) -> List<Gap> { assess(sample(lines), "T", usual_thresholds()).gaps }
 
@@ -150,6 +150,54 @@ test "however the named gaps turn out, the others can't add anyone by control, e
       best = world.with_gaps_given_to(person)
       expect rules.catch_control(best.commanded_without(all_silent, person, theirs + other_circles))
         == rules.catch_control(world.commanded_without(silent, person, theirs))
+    }
+  }
+}
+
+test "a gap is named if it matters once a subsidiary that the person controls can't vote" {
+  // Ann has S's votes, and P its board. She controls P through S, or else with P's undocumented
+  // 10%.
+  in_t = ["P T 0% 20%", "ann T 0%", "A T 0% 10%", "bob T 100% 70%"]
+  in_p = ["ann P 30%", "S P 25%", "bob P 35%", "ann S 100%", "P S 0% 0% 2/3"]
+  expect to_chase(in_t[..] + in_p) == [:undocumented(1), :undocumented(2)]
+}
+
+test "the same goes for a subsidiary's votes in the subject" {
+  // Ann has 22% with S. A's 8% is enough, but without S it takes the undocumented 3% too.
+  in_t = ["ann T 0% 12%", "S T 0% 10%", "A T 0% 8%", "bob T 100% 67%"]
+  expect to_chase(in_t[..] + ["ann S 100%", "T S 0% 0% 2/3"])
+    == [:undocumented(0), :undocumented(2)]
+}
+
+test "whichever subsidiaries' votes are suspended, the gaps that aren't named can't add anyone" {
+  var rng = random.new(11)
+  for entered in random_groups(3000) {
+    built = entered.structure()
+    var suspended = copy entered
+    for parent, holders in entered.voting_subsidiaries() {
+      for holder in holders {
+        if rng.below(4) > 0 {
+          suspended.suspend(parent, holder, entered.votes[parent][holder])
+        }
+      }
+    }
+
+    // Only the votes count, at every level in turn.
+    off = Rule { level: whole, counts_a_tie: false }
+    for level in 1..whole {
+      rules = Rules { ownership: off, votes: Rule { level, counts_a_tie: false }, board: off }
+      found = assess(built, "0", rules.thresholds())
+      var world = copy suspended
+      for gap in found.gaps {
+        if gap.could_change_list and gap.cause is :undocumented(company) {
+          world.document(company, world.company_count(), edit rng)
+        }
+      }
+
+      for person in found.people(:undecided) {
+        expect rules.catch_control(world.with_gaps_given_to(person).commanded_by(person))
+          == rules.catch_control(world.commanded_by(person))
+      }
     }
   }
 }

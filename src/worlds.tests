@@ -56,7 +56,9 @@ pub fn random_groups(count: Int) -> List<World> {
       subsidiary = rng.below(world.company_count())
       majority = row_with(parent, 7 + rng.below(6), holders, edit rng)
       if rng.below(3) == 0 {
+        // Someone else often has its votes, and so controls it too.
         world.seats[subsidiary] = majority
+        world.votes[subsidiary] = row_with(rng.below(holders), rng.below(13), holders, edit rng)
       } else {
         world.votes[subsidiary] = majority
       }
