@@ -5,7 +5,8 @@ part proofs/possible_control
 import ./control { Bloc, Electorate, Power, Voting }
 import ./fraction { Fraction }
 import ./side { Say, Side, alone, is_command, unknown }
-import ./structure { has_a_say }
+import ./structure { Party, has_a_say }
+import ./subsidiaries
 import ./threshold { Stake, Threshold, Thresholds }
 
 pub type PossibleControl {
@@ -180,12 +181,18 @@ pub data Deciders {
 // combination is a subset-sum problem, but it never misses one that can.
 pub fn Prospect.add_deciders(self, subject: Size, thresholds: Thresholds, edit deciders: Deciders) {
   majority = Threshold { comparison: :more_than, level: Fraction(1, 2) }
-  var unvisited = @contest(subject, thresholds.votes, thresholds.board, edit deciders)
+  sure = if @person is some(index) {
+    subsidiaries.controlled_under_any_law(index, @possible.voting)
+  } else {
+    Set<Party>()
+  }
+
+  var unvisited = @contest(subject, sure, thresholds.votes, thresholds.board, edit deciders)
   var visited = Set<Size>()
   while unvisited.pop() is some(company) {
     if not visited.add(company) { continue }
     if @possible.in_circles.has(company) { _ = deciders.by_circle.add(company) }
-    unvisited.append(@contest(company, majority, majority, edit deciders))
+    unvisited.append(@contest(company, sure, majority, majority, edit deciders))
   }
 }
 
@@ -194,27 +201,27 @@ pub fn Prospect.add_deciders(self, subject: Size, thresholds: Thresholds, edit d
 fn Prospect.contest(
   self,
   company: Size,
+  sure: Set<Party>,
   for_votes: Threshold,
   for_seats: Threshold,
   edit deciders: Deciders,
 ) -> List<Size> {
   electorate = @possible.voting.electorates[company]
-  known = @known.power_in(company)
-  var seats = Ballot { known: known.seats }
+  direct = if @person is some(index) { electorate.holders.get(:person(index)) } else { none }
+  own = direct else Power {}
+  var seats = Ballot { sure: own.seats }
   var votes = Ballot {
-    known: known.votes,
+    sure: own.votes,
     undocumented: electorate.undocumented_votes,
     uncast: @uncast_in(company),
   }
 
   for (holder, power) in @possible.corporate_holders[company] {
-    if not @is_open(holder) { continue }
+    is_sure = sure.has(:company(holder))
+    if not is_sure and not @could_control(holder) { continue }
     may_be_uncast = electorate.subsidiaries.has(:company(holder))
-    if not power.votes.is_zero() {
-      votes.open.push(OpenHolding { holder, amount: power.votes, may_be_uncast })
-    }
-
-    if not power.seats.is_zero() { seats.open.push(OpenHolding { holder, amount: power.seats }) }
+    votes.add(Holding { holder, amount: power.votes, may_be_uncast }, is_sure)
+    seats.add(Holding { holder, amount: power.seats }, is_sure)
   }
 
   by_votes = swing(for_votes, votes)
@@ -223,22 +230,33 @@ fn Prospect.contest(
   by_votes.holders + swing(for_seats, seats).holders
 }
 
-// Whether the person might control the company, but isn't known to.
-fn Prospect.is_open(self, company: Size) -> Bool {
-  not @known.controls(company)
-    and (@gains.controls(company) or @possible.stranger.controls(company))
+fn Prospect.could_control(self, company: Size) -> Bool {
+  @gains.controls(company) or @possible.stranger.controls(company)
 }
 
 // How one company's votes, or its seats, stand for a person.
 data Ballot {
-  known: Fraction,
-  undocumented: Fraction = Fraction.zero(),
+  sure: Fraction,
+  // Those of subsidiaries that are the person's, and at worst aren't cast.
+  sure_if_cast: Fraction = Fraction.zero(),
   // Those of subsidiaries that can't be the person's, and at best aren't cast.
   uncast: Fraction = Fraction.zero(),
-  open: List<OpenHolding> = [],
+  undocumented: Fraction = Fraction.zero(),
+  open: List<Holding> = [],
 }
 
-data OpenHolding { holder: Size, amount: Fraction, may_be_uncast: Bool = false }
+data Holding { holder: Size, amount: Fraction, may_be_uncast: Bool = false }
+
+fn Ballot.add(edit self, take held: Holding, is_sure: Bool) {
+  if held.amount.is_zero() { return }
+  if not is_sure {
+    @open.push(held)
+  } else if held.may_be_uncast {
+    @sure_if_cast = @sure_if_cast.plus(held.amount)
+  } else {
+    @sure = @sure.plus(held.amount)
+  }
+}
 
 data Swing { holders: List<Size>, undocumented_matters: Bool = false, uncast_matters: Bool = false }
 
@@ -246,10 +264,12 @@ data Swing { holders: List<Size>, undocumented_matters: Bool = false, uncast_mat
 // together, and the undocumented votes count among those, since they may come in any pieces. So
 // does leaving a subsidiary's votes uncast.
 fn swing(threshold: Threshold, ballot: Ballot) -> Swing {
-  var decisive = List<Size>(), with_small = ballot.known.plus(ballot.undocumented)
+  least = ballot.sure.plus(worth_uncast(ballot.sure_if_cast, threshold))
+  var decisive = List<Size>()
+  var with_small = ballot.sure.plus(ballot.sure_if_cast).plus(ballot.undocumented)
   var uncast = ballot.uncast, small_subsidiaries = List<Fraction>()
   for held in ballot.open {
-    if threshold.is_met_by(ballot.known.plus(held.amount)) {
+    if threshold.is_met_by(least.plus(held.amount)) {
       decisive.push(held.holder)
       if held.may_be_uncast { uncast = uncast.plus(held.amount) }
     } else {

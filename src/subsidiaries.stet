@@ -21,6 +21,14 @@ pub fn find(voting: Voting) -> List<Set<Party>> {
   })
 }
 
+// The person and the companies that they control with no help from a subsidiary's votes in its
+// parent.
+pub fn controlled_under_any_law(person: Size, voting: Voting) -> Set<Party> {
+  controlled_by(:person(person), voting, (holder, held) => {
+    not voting.electorates[held].subsidiaries.has(holder)
+  })
+}
+
 // The party and all that it would control, if a holder only had a say in a company where it
 // `counts`.
 fn controlled_by(party: Party, voting: Voting, counts: fn(Party, Size) -> Bool) -> Set<Party> {
