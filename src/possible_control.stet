@@ -158,6 +158,7 @@ fn Prospect.uncast_in(self, company: Size) -> Fraction {
 fn part_of_cast(votes: Fraction, uncast: Fraction) -> Fraction {
   cast = Fraction.one().minus(uncast) else panic("nobody holds more than every vote")
   if votes.exceeds(cast) { panic("nobody holds more than every vote") }
+  if uncast.is_zero() { return votes }
   votes.divided_by(cast) else panic("some votes are always cast")
 }
 
@@ -206,6 +207,11 @@ fn Prospect.contest(
   for_seats: Threshold,
   edit deciders: Deciders,
 ) -> List<Size> {
+  // A company at the top has nothing more to tell once it's named, and every person may lead to it.
+  if @possible.corporate_holders[company].is_empty() and deciders.by_votes.has(company) {
+    return []
+  }
+
   electorate = @possible.voting.electorates[company]
   direct = if @person is some(index) { electorate.holders.get(:person(index)) } else { none }
   own = direct else Power {}
@@ -219,14 +225,14 @@ fn Prospect.contest(
   for (holder, power) in @possible.corporate_holders[company] {
     is_sure = sure.has(:company(holder))
     if not is_sure and not @could_control(holder) { continue }
-    may_be_uncast = electorate.subsidiaries.has(:company(holder))
-    votes.add(Holding { holder, amount: power.votes, may_be_uncast }, is_sure)
-    seats.add(Holding { holder, amount: power.seats }, is_sure)
+    votes.add(holder, power.votes, is_sure, electorate.subsidiaries.has(:company(holder)))
+    seats.add(holder, power.seats, is_sure, may_be_uncast: false)
   }
 
   by_votes = swing(for_votes, votes)
   if by_votes.undocumented_matters { _ = deciders.by_votes.add(company) }
   if by_votes.uncast_matters { _ = deciders.by_subsidiaries.add(company) }
+  if seats.open.is_empty() { return by_votes.holders }
   by_votes.holders + swing(for_seats, seats).holders
 }
 
@@ -245,16 +251,16 @@ data Ballot {
   open: List<Holding> = [],
 }
 
-data Holding { holder: Size, amount: Fraction, may_be_uncast: Bool = false }
+data Holding { holder: Size, amount: Fraction, may_be_uncast: Bool }
 
-fn Ballot.add(edit self, take held: Holding, is_sure: Bool) {
-  if held.amount.is_zero() { return }
+fn Ballot.add(edit self, holder: Size, amount: Fraction, is_sure: Bool, may_be_uncast: Bool) {
+  if amount.is_zero() { return }
   if not is_sure {
-    @open.push(held)
-  } else if held.may_be_uncast {
-    @sure_if_cast = @sure_if_cast.plus(held.amount)
+    @open.push(Holding { holder, amount, may_be_uncast })
+  } else if may_be_uncast {
+    @sure_if_cast = @sure_if_cast.plus(amount)
   } else {
-    @sure = @sure.plus(held.amount)
+    @sure = @sure.plus(amount)
   }
 }
 
@@ -294,4 +300,6 @@ fn swing(threshold: Threshold, ballot: Ballot) -> Swing {
 }
 
 // Leaving votes uncast brings a threshold of a quarter as much nearer as gaining a quarter of them.
-fn worth_uncast(votes: Fraction, threshold: Threshold) -> Fraction { votes.times(threshold.level) }
+fn worth_uncast(votes: Fraction, threshold: Threshold) -> Fraction {
+  if votes.is_zero() { votes } else { votes.times(threshold.level) }
+}

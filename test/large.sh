@@ -87,3 +87,14 @@ done
 # Half of a large share register, so that everyone on it is undecided.
 check 'for (i = 1; i <= 200000; i++) print "p" i, "c0", "1/400000"' \
   'Ownership: 50% traced, 50% untraced' 'c0: 50% of its shares and 50% of its votes are undocumented'
+
+# 3,000 holding companies in a chain, each half held by its own subsidiary.
+check 'for (i = 0; i < 3000; i++) {
+    print "c" i + 1, "c" i, "50%"; print "c" i, "s" i, "100%"; print "s" i, "c" i, "50%"
+  }
+  print "p0 c3000 100%"' 'votes 0%, at most 100%: could meet the threshold'
+[ "$(grep -c 'held by its subsidiaries' out)" = 3000 ] || { echo 'expected all 3,000 gaps'; exit 1; }
+
+# A chain of 2,000 wholly owned companies, where the last holds half of the first.
+check 'for (i = 0; i < 2000; i++) print "c" i + 1, "c" i, "100%"; print "p0 c2000 50%\nc0 c2000 50%"' \
+  'votes 0%, at most 100%: could meet' 'c2000: 50% of its votes are held by its subsidiaries: c0'
