@@ -9,7 +9,7 @@ import ./gaps { Gap }
 import ./ownership { Ownership }
 import ./portfolio { Portfolio, is_ownership }
 import ./possible_control { Deciders, PossibleControl, Prospect }
-import ./side { Side, alone, is_command, units_of }
+import ./side { Side, Suspension, alone, is_command, units_of }
 import ./structure { Structure }
 import ./threshold { Ground, Stake, Stakes, Standing, Thresholds }
 
@@ -161,6 +161,21 @@ internal spec fn Assessment.would_report(self, portfolio: Portfolio, with_them: 
     or @thresholds.board.is_met_at(with_them.count(electorate, :seats), units_of(electorate))
 }
 
+// The same, if some votes were suspended. Where none are left, nobody meets a threshold on votes.
+internal spec fn Assessment.would_report_under(
+  self,
+  suspension: Suspension,
+  portfolio: Portfolio,
+  with_them: Side,
+) -> Bool {
+  electorate = @voting.electorates.get(@subject) else return false
+  votes = with_them.tally(suspension.in_company(@subject), electorate, :votes)
+  seats = with_them.tally(suspension.in_company(@subject), electorate, :seats)
+  @thresholds.ownership.is_met_at(portfolio.of(:company(@subject)), portfolio.units)
+    or (votes.out_of > 0 and @thresholds.votes.is_met_at(votes.count, votes.out_of))
+    or @thresholds.board.is_met_at(seats.count, seats.out_of)
+}
+
 // Someone is reported exactly when their documented holdings, by every route, meet a threshold.
 pub proof fn reporting_is_right(found: Assessment, portfolio: Portfolio, with_them: Side) {
   spec person = portfolio.person
@@ -184,16 +199,27 @@ pub proof fn reporting_is_right(found: Assessment, portfolio: Portfolio, with_th
 }
 
 // A cleared person meets no threshold, however much of the untraced shares is theirs, and even if
-// they have every undocumented vote.
-pub proof fn clearing_is_right(found: Assessment, portfolio: Portfolio, with_them: Side) {
+// they have every undocumented vote, whether none, some or all of the subsidiaries vote in their
+// parents.
+pub proof fn clearing_is_right(
+  found: Assessment,
+  portfolio: Portfolio,
+  suspension: Suspension,
+  with_them: Side,
+) {
   spec person = portfolio.person
 
   require (person else 0) < found.findings.size or person is none
   require portfolio.is_possible(), portfolio.follows_holdings(found.voting.structure)
-  require with_them.grows_from(Side { ..alone(person), has_undocumented: true }, found.voting)
+  require suspension.is_of_subsidiaries(found.voting)
+  require with_them.grows_under(
+    suspension,
+    Side { ..alone(person), has_undocumented: true },
+    found.voting,
+  )
 
   claim if found.finding_of(person).standing == :cleared {
-    not found.would_report(portfolio, with_them)
+    not found.would_report_under(suspension, portfolio, with_them)
   }
 
   spec stakes = found.finding_of(person).stakes
@@ -202,8 +228,8 @@ pub proof fn clearing_is_right(found: Assessment, portfolio: Portfolio, with_the
     portfolio.of(:company(found.subject)),
     portfolio.units,
   )
-  most_meets(found, person, with_them, :votes)
-  most_meets(found, person, with_them, :seats)
+  most_meets(found, person, suspension, with_them, :votes)
+  most_meets(found, person, suspension, with_them, :seats)
 }
 
 // What supports a person's figures.

@@ -25,8 +25,14 @@ pub fn Power.is_majority(self) -> Bool {
 
 // The same, if this part of the votes, which others hold, isn't cast.
 fn Power.is_majority_without(self, uncast: Fraction) -> Bool {
+  claim result == @outweighs_the_rest(uncast)
+
   if @is_majority() { return true }
-  not uncast.is_zero() and @votes.plus(@votes).plus(uncast).exceeds(Fraction.one())
+  if uncast.is_zero() { return false }
+  twice = @votes.plus(@votes)
+  total = twice.plus(uncast)
+  proof twice_outweighs(total, twice, @votes, uncast)
+  total.exceeds(Fraction.one())
 }
 
 // Who has a say in one company.
@@ -38,8 +44,24 @@ pub data Electorate {
 }
 
 fn Electorate.votes_of_subsidiaries(self) -> Fraction {
+  spec nobody = alone(none)
+  claim result.equals(
+    nobody.joined_by(@subsidiaries.keys()).count(self, :votes),
+    side.units_of(self),
+  )
+
+  members = @subsidiaries.keys()
   var total = Power {}
-  for subsidiary in @subsidiaries.keys() { total = total.plus(@holders[subsidiary]) }
+  proof side.nobody_counts_for_nothing(self, nobody)
+  for at, member in members {
+    invariant nobody.joined_by(members[..at]).has(total, self)
+
+    spec had = total
+    total = total.plus(@holders[member])
+    proof holding_is_added(had, total, nobody.joined_by(members[..at]), member, self)
+    prove nobody.joined_by(members[..at]).joined_by([member]) == nobody.joined_by(members[..at + 1])
+  }
+
   total.votes
 }
 
@@ -165,7 +187,7 @@ pub fn Voting.bloc_of_stranger(self, directed: Set<Size>) -> Bloc {
   claim result.is_of(unknown(directed, self), result, self)
   claim every member in result.side.members { member is :company(_) }
 
-  spec undocumented = Side { members: [], has_undocumented: true }
+  spec undocumented = Side { members: [], has_undocumented: true, silences_subsidiaries: true }
   var bloc = Bloc { side: proof_only(undocumented) }, joining = List<Party>()
   for company, electorate in @electorates {
     invariant bloc.side == undocumented and bloc.is_queued(bloc, joining)
@@ -182,8 +204,9 @@ pub fn Voting.bloc_of_stranger(self, directed: Set<Size>) -> Bloc {
 
     power = Power { votes: electorate.undocumented_votes }
     proof side.nobody_counts_for_nothing(electorate, undocumented)
-    proof majority_is_counted(power, undocumented, electorate)
     uncast = electorate.votes_of_subsidiaries()
+    proof side.nobody_casts_nothing(electorate, undocumented)
+    proof majority_is_counted(power, uncast, undocumented, electorate)
     bloc.powers[company] = power
     bloc.uncast[company] = uncast
     if power.is_majority_without(uncast) or directed.has(company) {
@@ -247,13 +270,15 @@ fn Voting.enlist(self, member: Party, edit bloc: Bloc, base: Bloc, edit joining:
     had = bloc.power_over(base, company)
     power = had.plus(held)
     proof holding_is_added(had, power, before, member, @electorates[company])
-    proof majority_is_counted(power, after, @electorates[company])
     var uncast = bloc.uncast_over(base, company)
+    spec was_uncast = uncast
     if not uncast.is_zero() and @electorates[company].subsidiaries.has(member) {
       uncast = uncast.minus(held.votes) else panic("a subsidiary's votes are uncast until it joins")
       bloc.uncast[company] = uncast
     }
 
+    proof uncast_is_counted(was_uncast, uncast, before, member, @electorates[company])
+    proof majority_is_counted(power, uncast, after, @electorates[company])
     if power.is_majority_without(uncast)
         and not bloc.controls(company)
         and not base.controls(company) {

@@ -122,9 +122,18 @@ pub fn Prospect.votes_in(self, company: Size) -> Stake {
 
   known = @known.power_in(company)
   most = @most_power_in(company)
-  stake = stake_between(known.votes, part_of_cast(most.votes, @uncast_in(company)))
+  uncast = @uncast_in(company)
+  ceiling = part_of_cast(most.votes, uncast)
+  stake = stake_between(known.votes, ceiling)
   proof if company < @possible.voting.electorates.size {
-    stake_is_command(self, company, known, most, :votes, stake)
+    votes_are_scaled(
+      ceiling,
+      most.votes,
+      uncast,
+      @most_side(),
+      @possible.voting.electorates[company],
+    )
+    stake_is_command(self, company, known, ceiling, :votes, stake)
   }
 
   stake
@@ -137,7 +146,7 @@ pub fn Prospect.seats_in(self, company: Size) -> Stake {
   most = @most_power_in(company)
   stake = stake_between(known.seats, most.seats)
   proof if company < @possible.voting.electorates.size {
-    stake_is_command(self, company, known, most, :seats, stake)
+    stake_is_command(self, company, known, most.seats, :seats, stake)
   }
 
   stake
@@ -156,10 +165,19 @@ fn Prospect.uncast_in(self, company: Size) -> Fraction {
 // parent's votes are in a circle with it, so they could be anyone's, and some votes are always
 // cast.
 fn part_of_cast(votes: Fraction, uncast: Fraction) -> Fraction {
+  claim is_part_of_cast(result, votes, uncast)
+
   cast = Fraction.one().minus(uncast) else panic("nobody holds more than every vote")
   if votes.exceeds(cast) { panic("nobody holds more than every vote") }
   if uncast.is_zero() { return votes }
-  votes.divided_by(cast) else panic("some votes are always cast")
+  part = votes.divided_by(cast) else panic("some votes are always cast")
+  proof part.equals_same(
+    votes.top() * cast.bottom(),
+    votes.bottom() * cast.top(),
+    votes.top() * uncast.bottom(),
+    votes.bottom() * (uncast.bottom() - uncast.top()),
+  )
+  part
 }
 
 fn stake_between(known: Fraction, most: Fraction) -> Stake {

@@ -7,11 +7,18 @@ import ./fraction { Fraction }
 import ./structure { Company, Party, Rights }
 import ./threshold { Stake }
 
-// Holders who act as one, and whether every company's undocumented votes are theirs too.
-pub spec data Side { members: List<Party>, has_undocumented: Bool }
+// Holders who act as one.
+pub spec data Side {
+  members: List<Party>,
+  // Whether every company's undocumented votes are theirs too.
+  has_undocumented: Bool,
+  // Whether a subsidiary that isn't one of them casts no votes in its parent.
+  silences_subsidiaries: Bool = false,
+}
 
 pub spec fn Side.includes(self, other: Side) -> Bool {
   (@has_undocumented or not other.has_undocumented)
+    and (@silences_subsidiaries or not other.silences_subsidiaries)
     and every member in other.members { @members.has(member) }
 }
 
@@ -27,11 +34,15 @@ pub spec fn alone(person: Size?) -> Side {
   }
 }
 
-// Every undocumented vote, and these companies.
+// Every undocumented vote and these companies, with no subsidiary voting against them.
 pub spec fn unknown(directed: Set<Size>, voting: Voting) -> Side {
   opaque
   companies = directed.keys().filter(company => company < voting.electorates.size)
-  Side { members: companies.map(company => Party.company(company)), has_undocumented: true }
+  Side {
+    members: companies.map(company => Party.company(company)),
+    has_undocumented: true,
+    silences_subsidiaries: true,
+  }
 }
 
 pub type Say = votes | seats
@@ -75,13 +86,25 @@ spec fn Side.part(self, holder: MapEntry<Party, Power>, say: Say, units: Int) ->
   if @members.has(holder.key) { amount_of(holder.value, say).of(units) } else { 0 }
 }
 
+// How many of the votes aren't cast, which is what they'd gain if the subsidiaries joined them.
+pub spec fn Side.uncast(self, electorate: Electorate) -> Int {
+  opaque
+  if not @silences_subsidiaries { return 0 }
+  @joined_by(electorate.subsidiaries.keys()).count(electorate, :votes) - @count(electorate, :votes)
+}
+
+// What their count is out of.
+pub spec fn Side.out_of(self, electorate: Electorate, say: Say) -> Int {
+  if say == :votes { units_of(electorate) - @uncast(electorate) } else { units_of(electorate) }
+}
+
 pub spec fn Side.has(self, power: Power, electorate: Electorate) -> Bool {
   power.votes.equals(@count(electorate, :votes), units_of(electorate))
     and power.seats.equals(@count(electorate, :seats), units_of(electorate))
 }
 
 pub spec fn Side.has_majority(self, electorate: Electorate) -> Bool {
-  2 * @count(electorate, :votes) > units_of(electorate)
+  2 * @count(electorate, :votes) > units_of(electorate) - @uncast(electorate)
     or 2 * @count(electorate, :seats) > units_of(electorate)
 }
 
@@ -102,7 +125,8 @@ pub spec fn Side.grows_from(self, start: Side, voting: Voting) -> Bool {
 }
 
 // Whether the traced figure is what the person commands in the company, and the ceiling is what
-// they would with every undocumented vote, if they were behind the companies in `circles` too.
+// they would with every undocumented vote, if they were behind the companies in `circles` too, and
+// no subsidiary voted against them in its parent.
 pub spec fn is_command(
   stake: Stake,
   say: Say,
@@ -114,11 +138,66 @@ pub spec fn is_command(
   opaque
   electorate = voting.electorates.get(company) else return false
   units = units_of(electorate)
-  any known: Side, most: Side {
+  any known: Side, most: Side, ceiling: Fraction {
     known.grows_from(alone(person), voting)
       and most.grows_from(unknown(circles, voting).joined_by(alone(person).members), voting)
       and stake.traced.equals(known.count(electorate, say), units)
-      and stake.untraced.equals(most.count(electorate, say) - known.count(electorate, say), units)
+      and ceiling.is_sum_of(stake.untraced, stake.traced)
+      and most.has_part(ceiling, electorate, say)
+  }
+}
+
+// Whether this is their part of the seats, or of the votes that are cast.
+pub spec fn Side.has_part(self, part: Fraction, electorate: Electorate, say: Say) -> Bool {
+  (count, out_of) = (@count(electorate, say), @out_of(electorate, say))
+  out_of > 0 and part.equals(count, out_of) and (say == :seats or count <= out_of)
+}
+
+// For each company, the holders whose votes in it the law suspends, whoever controls them.
+pub spec data Suspension { holders: List<List<Party>> }
+
+pub spec fn Suspension.in_company(self, company: Int) -> Side {
+  Side { members: @holders.get(company) else [], has_undocumented: false }
+}
+
+// Whether it only suspends the votes of subsidiaries in their parents. It may suspend none.
+pub spec fn Suspension.is_of_subsidiaries(self, voting: Voting) -> Bool {
+  every company, electorate in voting.electorates {
+    every holder in @in_company(company).members { electorate.subsidiaries.has(holder) }
+  }
+}
+
+pub spec data Tally { count: Int, out_of: Int }
+
+// What they have, and what that's out of, once the votes of `silent` are taken from both.
+pub spec fn Side.tally(self, silent: Side, electorate: Electorate, say: Say) -> Tally {
+  units = units_of(electorate)
+  if say == :seats {
+    return Tally { count: @count(electorate, :seats), out_of: units }
+  }
+
+  lost = silent.count(electorate, :votes)
+  Tally { count: @joined_by(silent.members).count(electorate, :votes) - lost, out_of: units - lost }
+}
+
+// Whether every company in which they have a majority under the suspension is one of them.
+pub spec fn Side.is_complete_under(self, suspension: Suspension, voting: Voting) -> Bool {
+  every company, electorate in voting.electorates {
+    votes = @tally(suspension.in_company(company), electorate, :votes)
+    seats = @tally(suspension.in_company(company), electorate, :seats)
+    if 2 * votes.count > votes.out_of or 2 * seats.count > seats.out_of {
+      @members.has(:company(company))
+    }
+  }
+}
+
+// Whether this is `start` with any or all of what it controls under the suspension.
+pub spec fn Side.grows_under(self, suspension: Suspension, start: Side, voting: Voting) -> Bool {
+  opaque
+  every other: Side {
+    if other.includes(start) and other.is_complete_under(suspension, voting) {
+      other.includes(self)
+    }
   }
 }
 

@@ -58,8 +58,12 @@ pub fn Stake.ceiling(self) -> Fraction {
 
 // Whether `top / bottom` is no less than what's traced, and no more than the ceiling.
 pub spec fn Stake.allows(self, top: Int, bottom: Int) -> Bool {
-  @traced.top() * bottom <= top * @traced.bottom()
-    and top * (@traced.bottom() * @untraced.bottom()) <= sum_top(@traced, @untraced) * bottom
+  @traced.top() * bottom <= top * @traced.bottom() and @covers(top, bottom)
+}
+
+// Whether `top / bottom` is no more than the ceiling.
+pub spec fn Stake.covers(self, top: Int, bottom: Int) -> Bool {
+  top * (@traced.bottom() * @untraced.bottom()) <= sum_top(@traced, @untraced) * bottom
 }
 
 pub type Standing = reportable | undecided | cleared

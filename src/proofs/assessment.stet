@@ -24,22 +24,37 @@ proof fn known_meets(found: Assessment, person: Size?, with_them: Side, say: sid
   threshold_for(found, say).same_meets(traced, with_them.count(voters, say), units_of(voters))
 }
 
-proof fn most_meets(found: Assessment, person: Size?, with_them: Side, say: side.Say) {
+proof fn most_meets(
+  found: Assessment,
+  person: Size?,
+  suspension: Suspension,
+  with_them: Side,
+  say: side.Say,
+) {
   spec stakes = found.finding_of(person).stakes
   spec stake = stake_for(stakes, say)
+  spec silent = suspension.in_company(found.subject)
 
   require are_stakes(stakes, person, found.subject, found.voting)
-  require with_them.grows_from(Side { ..alone(person), has_undocumented: true }, found.voting)
+  require suspension.is_of_subsidiaries(found.voting)
+  require with_them.grows_under(
+    suspension,
+    Side { ..alone(person), has_undocumented: true },
+    found.voting,
+  )
 
-  claim found.voting.electorates.get(found.subject) is some(electorate)
-    and if threshold_for(found, say)
-        .is_met_at(with_them.count(electorate, say), units_of(electorate)) {
-          threshold_for(found, say).is_met_with(stake.traced, stake.untraced)
-        }
+  claim found.voting.electorates.get(found.subject) is some(electorate) and {
+    tally = with_them.tally(silent, electorate, say)
+    if tally.out_of > 0 and threshold_for(found, say).is_met_at(tally.count, tally.out_of) {
+      threshold_for(found, say).is_met_with(stake.traced, stake.untraced)
+    }
+  }
 
-  side.command_is_bounded(stake, say, person, found.subject, found.voting, with_them)
-  spec voters = found.voting.electorates[found.subject]
-  threshold_for(found, say).ceiling_meets(stake, with_them.count(voters, say), units_of(voters))
+  side.command_is_bounded(stake, say, person, found.subject, found.voting, suspension, with_them)
+  spec tally = with_them.tally(silent, found.voting.electorates[found.subject], say)
+  if tally.out_of > 0 {
+    threshold_for(found, say).ceiling_meets(stake, tally.count, tally.out_of)
+  }
 }
 
 proof fn rest_shrinks(

@@ -10,6 +10,10 @@ pub spec fn Bloc.is_counted(self, base: Bloc, joining: [Party], voting: Voting) 
 spec fn Bloc.is_counted_in(self, company: Size, base: Bloc, counted: Side, voting: Voting) -> Bool {
   electorate = voting.electorates.get(company) else return false
   counted.has(@powers.get(company) else base.powers.get(company) else Power {}, electorate)
+    and (@uncast.get(company) else base.uncast.get(company) else Fraction.zero()).equals(
+      counted.uncast(electorate),
+      side.units_of(electorate),
+    )
     and if counted.has_majority(electorate) { @turns.has(company) or base.turns.has(company) }
 }
 
@@ -38,6 +42,7 @@ spec fn has_winnings(joining: [Party], waiting: [Party], counted: Side, voting: 
 spec fn is_growing(counted: Side, joining: [Party], start: Side, voting: Voting) -> Bool {
   all = counted.joined_by(joining)
   counted.has_undocumented == start.has_undocumented
+    and counted.silences_subsidiaries == start.silences_subsidiaries
     and all.includes(start)
     and (every member in all.members { start.members.has(member) or member is :company(_) })
     and every other: Side {
@@ -53,7 +58,7 @@ proof fn majorities_are_kept(counted: Side, voting: Voting) {
       }
     }
   } by {
-    side.more_members_count_for_more(electorate, counted, other, :votes)
+    side.more_members_keep_majority(electorate, counted, other)
   }
 }
 
@@ -77,11 +82,77 @@ proof fn has_grown(bloc: Bloc, base: Bloc, start: Side, voting: Voting) {
   claim bloc.side.grows_from(start, voting)
 }
 
-proof fn majority_is_counted(power: Power, counted: Side, electorate: Electorate) {
+// Whether they have most of the seats, or twice their votes are more than all that are cast.
+spec fn Power.outweighs_the_rest(self, uncast: Fraction) -> Bool {
+  2 * @seats.top() > @seats.bottom()
+    or 2 * @votes.top() * uncast.bottom() > @votes.bottom() * (uncast.bottom() - uncast.top())
+}
+
+proof fn twice_outweighs(total: Fraction, twice: Fraction, votes: Fraction, uncast: Fraction) {
+  require twice.is_sum_of(votes, votes), total.is_sum_of(twice, uncast)
+
+  spec units = votes.bottom() * uncast.bottom()
+  spec count = 2 * votes.top() * uncast.bottom() + uncast.top() * votes.bottom()
+  claim (total.top() > total.bottom()) == (count > units)
+
+  spec once = votes.top() * uncast.bottom()
+  fraction.parts_add(twice, votes, votes, units, once, once)
+  fraction.parts_add(total, twice, uncast, units, 2 * once, uncast.top() * votes.bottom())
+  fraction.positive_together(total.top() - total.bottom(), units, count - units, total.bottom())
+}
+
+proof fn majority_is_counted(
+  power: Power,
+  uncast: Fraction,
+  counted: Side,
+  electorate: Electorate,
+) {
   require counted.has(power, electorate)
-  claim counted.has_majority(electorate)
-    == (2 * power.votes.top() > power.votes.bottom()
-      or 2 * power.seats.top() > power.seats.bottom())
+  require uncast.equals(counted.uncast(electorate), side.units_of(electorate))
+  claim counted.has_majority(electorate) == power.outweighs_the_rest(uncast)
+
+  spec units = side.units_of(electorate)
+  spec lead = 2 * counted.count(electorate, :votes) + counted.uncast(electorate) - units
+  spec bottoms = power.votes.bottom() * uncast.bottom()
+  spec margin = 2 * power.votes.top() * uncast.bottom()
+    - power.votes.bottom() * (uncast.bottom() - uncast.top())
+  prove lead * bottoms == margin * units
+  fraction.positive_together(lead, bottoms, margin, units)
+}
+
+proof fn uncast_is_counted(
+  had: Fraction,
+  left: Fraction,
+  before: Side,
+  member: Party,
+  electorate: Electorate,
+) {
+  spec units = side.units_of(electorate)
+
+  require electorate.holders.has(member), not before.members.has(member)
+  require had.equals(before.uncast(electorate), units)
+  require if had.top() > 0 and electorate.subsidiaries.has(member) {
+    had.is_sum_of(left, electorate.holders[member].votes)
+  } else {
+    left == had
+  }
+
+  claim left.equals(before.joined_by([member]).uncast(electorate), units)
+
+  spec votes = electorate.holders[member].votes
+  side.holding_fits(electorate, member, :votes)
+  side.member_adds_holding(electorate, before, member, :votes)
+  side.member_casts_votes(electorate, before, member)
+  if had.top() > 0 and electorate.subsidiaries.has(member) {
+    fraction.parts_add(
+      had,
+      left,
+      votes,
+      units,
+      before.uncast(electorate) - votes.of(units),
+      votes.of(units),
+    )
+  }
 }
 
 proof fn holding_is_added(
@@ -130,23 +201,30 @@ proof fn others_are_unchanged(before: Side, member: Party, voting: Voting) {
     if not electorate.holders.has(member) {
       after.count(electorate, :votes) == before.count(electorate, :votes)
         and after.count(electorate, :seats) == before.count(electorate, :seats)
+        and after.uncast(electorate) == before.uncast(electorate)
     }
   } by {
     side.member_adds_holding(electorate, before, member, :votes)
     side.member_adds_holding(electorate, before, member, :seats)
+    side.member_casts_votes(electorate, before, member)
   }
 }
 
-pub spec fn Bloc.is_empty(self) -> Bool { @turns.is_empty() and @powers.is_empty() }
+pub spec fn Bloc.is_empty(self) -> Bool {
+  @turns.is_empty() and @powers.is_empty() and @uncast.is_empty()
+}
 
 proof fn empty_bloc_is_counted(bloc: Bloc, voting: Voting) {
   require bloc.is_empty(), bloc.side == alone(none)
   claim bloc.is_of(alone(none), bloc, voting)
 
   prove every electorate in voting.electorates {
-    bloc.side.count(electorate, :votes) == 0 and bloc.side.count(electorate, :seats) == 0
+    bloc.side.count(electorate, :votes) == 0
+      and bloc.side.count(electorate, :seats) == 0
+      and bloc.side.uncast(electorate) == 0
   } by {
     side.nobody_counts_for_nothing(electorate, bloc.side)
+    side.nobody_casts_nothing(electorate, bloc.side)
   }
 }
 
@@ -157,7 +235,7 @@ proof fn bloc_stands_alone(bloc: Bloc, base: Bloc, voting: Voting) {
 
 // Starting with the companies that undocumented votes win makes no difference to the end.
 proof fn grows_from_unknown(end: Side, joined: [Party], directed: Set<Size>, voting: Voting) {
-  spec undocumented = Side { members: [], has_undocumented: true }
+  spec undocumented = Side { members: [], has_undocumented: true, silences_subsidiaries: true }
 
   require end.grows_from(undocumented.joined_by(joined), voting)
   require every company in 0..voting.electorates.size {

@@ -49,3 +49,8 @@ proof fn zero_together(a: Int, b: Int, c: Int, d: Int) {
   require b > 0, d > 0, a * b == c * d
   claim (a == 0) == (c == 0)
 }
+
+pub proof fn positive_together(a: Int, b: Int, c: Int, d: Int) {
+  require b > 0, d > 0, a * b == c * d
+  claim (a > 0) == (c > 0)
+}

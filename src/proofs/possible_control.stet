@@ -4,11 +4,42 @@ spec fn Prospect.most_side(self) -> Side {
   if @person is none { @possible.stranger.side } else { @gains.side }
 }
 
+spec fn is_part_of_cast(part: Fraction, votes: Fraction, uncast: Fraction) -> Bool {
+  cast = votes.bottom() * (uncast.bottom() - uncast.top())
+  cast > 0
+    and votes.top() * uncast.bottom() <= cast
+    and part.equals(votes.top() * uncast.bottom(), cast)
+}
+
+proof fn votes_are_scaled(
+  part: Fraction,
+  votes: Fraction,
+  uncast: Fraction,
+  most: Side,
+  electorate: Electorate,
+) {
+  spec units = side.units_of(electorate)
+  spec count = most.count(electorate, :votes)
+
+  require is_part_of_cast(part, votes, uncast)
+  require votes.equals(count, units), uncast.equals(most.uncast(electorate), units)
+
+  claim most.has_part(part, electorate, :votes)
+
+  spec out_of = most.out_of(electorate, :votes)
+  spec top = votes.top() * uncast.bottom()
+  spec cast = votes.bottom() * (uncast.bottom() - uncast.top())
+  prove top * units == count * (votes.bottom() * uncast.bottom())
+  prove cast * units == out_of * (votes.bottom() * uncast.bottom())
+  prove count * cast == out_of * top
+  part.equals_same(top, cast, count, out_of)
+}
+
 proof fn stake_is_command(
   prospect: Prospect,
   company: Size,
   known: Power,
-  most: Power,
+  ceiling: Fraction,
   say: Say,
   stake: Stake,
 ) {
@@ -16,29 +47,17 @@ proof fn stake_is_command(
 
   require company < voting.electorates.size
   require prospect.known.side.has(known, voting.electorates[company])
-  require prospect.most_side().has(most, voting.electorates[company])
+  require prospect.most_side().has_part(ceiling, voting.electorates[company], say)
   require stake.traced == side.amount_of(known, say)
-  require side.amount_of(most, say).is_sum_of(stake.untraced, stake.traced)
+  require ceiling.is_sum_of(stake.untraced, stake.traced)
 
   claim prospect.gives(stake, say, company)
 
-  spec electorate = voting.electorates[company]
   spec start = unknown(prospect.possible.in_circles, voting)
   spec joining = alone(prospect.person).members
-  spec least = prospect.known.side.count(electorate, say)
-  spec extra = prospect.most_side().count(electorate, say) - least
   if prospect.person is none {
     prove start.joined_by(joining) == start
   } else {
     side.grows_again(start, prospect.possible.stranger.side, joining, prospect.gains.side, voting)
   }
-
-  fraction.parts_add(
-    side.amount_of(most, say),
-    stake.untraced,
-    stake.traced,
-    side.units_of(electorate),
-    extra,
-    least,
-  )
 }

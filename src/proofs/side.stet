@@ -89,9 +89,67 @@ pub proof fn more_members_count_for_more(
   )
 }
 
+pub proof fn more_members_keep_majority(electorate: Electorate, side: Side, larger: Side) {
+  require larger.includes(side)
+  claim if side.has_majority(electorate) { larger.has_majority(electorate) }
+
+  spec subsidiaries = electorate.subsidiaries.keys()
+  more_members_count_for_more(electorate, side, larger, :votes)
+  more_members_count_for_more(electorate, side, larger, :seats)
+  more_members_count_for_more(electorate, larger, larger.joined_by(subsidiaries), :votes)
+  more_members_count_for_more(
+    electorate,
+    side.joined_by(subsidiaries),
+    larger.joined_by(subsidiaries),
+    :votes,
+  )
+}
+
+// A subsidiary's votes are cast once it joins.
+pub proof fn member_casts_votes(electorate: Electorate, side: Side, member: Party) {
+  require not side.members.has(member)
+
+  spec after = side.joined_by([member])
+  spec was_silent = side.silences_subsidiaries and electorate.subsidiaries.has(member)
+  spec added = after.count(electorate, :votes) - side.count(electorate, :votes)
+  claim after.uncast(electorate) == side.uncast(electorate) - if was_silent { added } else { 0 }
+  claim after.uncast(electorate) >= 0 and added >= 0
+  claim side.silences_subsidiaries or side.uncast(electorate) == 0
+
+  spec subsidiaries = electorate.subsidiaries.keys()
+  spec all = side.joined_by(subsidiaries)
+  spec same = if electorate.subsidiaries.has(member) { all } else { all.joined_by([member]) }
+  more_members_count_for_more(electorate, side, after, :votes)
+  more_members_count_for_more(electorate, after, after.joined_by(subsidiaries), :votes)
+  more_members_count_for_more(electorate, same, after.joined_by(subsidiaries), :votes)
+  more_members_count_for_more(electorate, after.joined_by(subsidiaries), same, :votes)
+  if not electorate.subsidiaries.has(member) {
+    member_adds_holding(electorate, side, member, :votes)
+    member_adds_holding(electorate, all, member, :votes)
+  }
+}
+
+// With no members, all of the subsidiaries' votes are uncast, or else none are.
+pub proof fn nobody_casts_nothing(electorate: Electorate, side: Side) {
+  require side.members.is_empty()
+
+  spec subsidiaries = alone(none).joined_by(electorate.subsidiaries.keys())
+  claim side.uncast(electorate)
+    == if side.silences_subsidiaries { subsidiaries.count(electorate, :votes) } else { 0 }
+
+  spec entries = electorate.holders.entry_list()
+  spec units = units_of(electorate)
+  sum_bounds(entries, entry => side.part(entry, :votes, units), 0, 0)
+  sum_same(
+    entries,
+    entry => side.joined_by(electorate.subsidiaries.keys()).part(entry, :votes, units),
+    entry => subsidiaries.part(entry, :votes, units),
+  )
+}
+
 pub proof fn unknown_members(directed: Set<Size>, voting: Voting) {
   spec side = unknown(directed, voting)
-  claim side.has_undocumented
+  claim side.has_undocumented and side.silences_subsidiaries
   claim every party in side.members {
     party is :company(index) and index < voting.electorates.size and directed.has(index)
   }
@@ -138,46 +196,133 @@ pub proof fn command_is_known(
   }
 }
 
-// The same, if they had every undocumented vote.
+// A side that silences the subsidiaries does at least as well as it would under any suspension.
+proof fn silence_is_best(electorate: Electorate, side: Side, silent: Side, most: Side) {
+  require most.includes(side), most.silences_subsidiaries, not silent.has_undocumented
+  require every holder in silent.members { electorate.subsidiaries.has(holder) }
+
+  spec tally = side.tally(silent, electorate, :votes)
+  claim tally.count <= most.count(electorate, :votes)
+  claim tally.out_of - tally.count
+    >= most.out_of(electorate, :votes) - most.count(electorate, :votes)
+
+  spec joined = side.joined_by(silent.members)
+  more_members_count_for_more(electorate, side, most, :votes)
+  more_members_count_for_more(
+    electorate,
+    joined,
+    most.joined_by(electorate.subsidiaries.keys()),
+    :votes,
+  )
+  joining_adds_no_more(electorate, side, silent, :votes)
+}
+
+proof fn joining_adds_no_more(electorate: Electorate, side: Side, other: Side, say: Say) {
+  require not other.has_undocumented
+
+  spec joined = side.joined_by(other.members)
+  claim joined.count(electorate, say) <= side.count(electorate, say) + other.count(electorate, say)
+
+  spec units = units_of(electorate)
+  sum_within_two(
+    electorate.holders.entry_list(),
+    entry => joined.part(entry, say, units),
+    entry => side.part(entry, say, units),
+    entry => other.part(entry, say, units),
+  )
+}
+
+proof fn sum_within_two<T: Exact>(items: [T], f: fn(T) -> Int, g: fn(T) -> Int, h: fn(T) -> Int) {
+  require every item in items { f(item) <= g(item) + h(item) }
+  claim items.sum(f) <= items.sum(g) + items.sum(h)
+
+  if items.size > 0 { sum_within_two(items[..items.size - 1], f, g, h) }
+}
+
+proof fn is_complete_under_any(most: Side, suspension: Suspension, voting: Voting) {
+  require most.silences_subsidiaries,
+    most.is_complete(voting),
+    suspension.is_of_subsidiaries(voting)
+  claim most.is_complete_under(suspension, voting)
+
+  prove every company, electorate in voting.electorates {
+    votes = most.tally(suspension.in_company(company), electorate, :votes)
+    if 2 * votes.count > votes.out_of { most.has_majority(electorate) }
+  } by {
+    silence_is_best(electorate, most, suspension.in_company(company), most)
+  }
+}
+
+// No more votes for, and no fewer against, is no larger a part.
+proof fn part_is_no_larger(top: Int, bottom: Int, most: Int, whole: Int) {
+  require top <= most, 0 <= most <= whole, bottom - top >= whole - most
+  claim top * whole <= most * bottom
+}
+
+pub spec fn is_covered(tally: Tally, stake: Stake) -> Bool {
+  if tally.out_of > 0 { stake.covers(tally.count, tally.out_of) }
+}
+
+proof fn ceiling_covers(
+  stake: Stake,
+  ceiling: Fraction,
+  say: Say,
+  electorate: Electorate,
+  side: Side,
+  silent: Side,
+  most: Side,
+) {
+  require most.includes(side), most.silences_subsidiaries, not silent.has_undocumented
+  require every holder in silent.members { electorate.subsidiaries.has(holder) }
+  require ceiling.is_sum_of(stake.untraced, stake.traced), most.has_part(ceiling, electorate, say)
+
+  spec tally = side.tally(silent, electorate, say)
+  claim is_covered(tally, stake)
+
+  spec (top, bottom) = (tally.count, tally.out_of)
+  spec (count, whole) = (most.count(electorate, say), most.out_of(electorate, say))
+  if say == :votes {
+    silence_is_best(electorate, side, silent, most)
+    part_is_no_larger(top, bottom, count, whole)
+  } else {
+    more_members_count_for_more(electorate, side, most, say)
+  }
+
+  if bottom > 0 { stake.covers_less(ceiling, count, whole, top, bottom) }
+}
+
+// The same, if they had every undocumented vote, under any suspension of subsidiaries' votes.
 pub proof fn command_is_bounded(
   stake: Stake,
   say: Say,
   person: Size?,
   company: Size,
   voting: Voting,
+  suspension: Suspension,
   with_them: Side,
 ) {
   spec start = Side { ..alone(person), has_undocumented: true }
+  spec silent = suspension.in_company(company)
 
-  require with_them.grows_from(start, voting)
+  require suspension.is_of_subsidiaries(voting), with_them.grows_under(suspension, start, voting)
 
   claim every circles: Set<Size> {
     if is_command(stake, say, person, circles, company, voting) {
       company < voting.electorates.size
-        and stake.allows(
-          with_them.count(voting.electorates[company], say),
-          units_of(voting.electorates[company]),
-        )
+        and is_covered(with_them.tally(silent, voting.electorates[company], say), stake)
     }
   }
 
   electorate = voting.electorates.get(company) else return
-  spec units = units_of(electorate)
-  spec count = with_them.count(electorate, say)
-  prove every circles: Set<Size>, known: Side, most: Side {
-    if known.grows_from(alone(person), voting)
-        and most.grows_from(unknown(circles, voting).joined_by(alone(person).members), voting)
-        and stake.traced.equals(known.count(electorate, say), units)
-        and stake.untraced.equals(
-          most.count(electorate, say) - known.count(electorate, say),
-          units,
-        ) {
-      stake.allows(count, units)
+  prove every circles: Set<Size>, most: Side, ceiling: Fraction {
+    if most.grows_from(unknown(circles, voting).joined_by(alone(person).members), voting)
+        and ceiling.is_sum_of(stake.untraced, stake.traced)
+        and most.has_part(ceiling, electorate, say) {
+      is_covered(with_them.tally(silent, electorate, say), stake)
     }
   } by {
-    more_members_count_for_more(electorate, known, with_them, say)
-    more_members_count_for_more(electorate, with_them, most, say)
-    spec least = known.count(electorate, say)
-    stake.allows_between(least, most.count(electorate, say) - least, units, count, units)
+    is_complete_under_any(most, suspension, voting)
+    prove most.includes(with_them)
+    ceiling_covers(stake, ceiling, say, electorate, with_them, silent, most)
   }
 }
