@@ -233,6 +233,7 @@ fn Voting.spread(self, edit bloc: Bloc, base: Bloc, take joining: List<Party>) {
   claim every member in bloc.side.members { start.members.has(member) or member is :company(_) }
 
   while joining.pop() is some(member) {
+    // The powers are those of the members who have joined so far.
     invariant bloc.is_counted(base, joining, self)
 
     // Nobody has joined whom a complete side could do without.

@@ -116,7 +116,6 @@ proof fn majority_is_counted(
   spec bottoms = power.votes.bottom() * uncast.bottom()
   spec margin = 2 * power.votes.top() * uncast.bottom()
     - power.votes.bottom() * (uncast.bottom() - uncast.top())
-  prove lead * bottoms == margin * units
   fraction.positive_together(lead, bottoms, margin, units)
 }
 
@@ -224,7 +223,6 @@ proof fn empty_bloc_is_counted(bloc: Bloc, voting: Voting) {
       and bloc.side.uncast(electorate) == 0
   } by {
     side.nobody_counts_for_nothing(electorate, bloc.side)
-    side.nobody_casts_nothing(electorate, bloc.side)
   }
 }
 

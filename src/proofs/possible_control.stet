@@ -29,8 +29,6 @@ proof fn votes_are_scaled(
   spec out_of = most.out_of(electorate, :votes)
   spec top = votes.top() * uncast.bottom()
   spec cast = votes.bottom() * (uncast.bottom() - uncast.top())
-  prove top * units == count * (votes.bottom() * uncast.bottom())
-  prove cast * units == out_of * (votes.bottom() * uncast.bottom())
   prove count * cast == out_of * top
   part.equals_same(top, cast, count, out_of)
 }

@@ -94,8 +94,6 @@ pub proof fn more_members_keep_majority(electorate: Electorate, side: Side, larg
   claim if side.has_majority(electorate) { larger.has_majority(electorate) }
 
   spec subsidiaries = electorate.subsidiaries.keys()
-  more_members_count_for_more(electorate, side, larger, :votes)
-  more_members_count_for_more(electorate, side, larger, :seats)
   more_members_count_for_more(electorate, larger, larger.joined_by(subsidiaries), :votes)
   more_members_count_for_more(
     electorate,
@@ -207,7 +205,6 @@ proof fn silence_is_best(electorate: Electorate, side: Side, silent: Side, most:
     >= most.out_of(electorate, :votes) - most.count(electorate, :votes)
 
   spec joined = side.joined_by(silent.members)
-  more_members_count_for_more(electorate, side, most, :votes)
   more_members_count_for_more(
     electorate,
     joined,

@@ -24,8 +24,6 @@ pub proof fn Stake.covers_less(
   require whole > 0, bottom > 0, ceiling.is_sum_of(@untraced, @traced), ceiling.equals(most, whole)
   require top * whole <= most * bottom
   claim @covers(top, bottom)
-
-  prove top * ceiling.bottom() <= ceiling.top() * bottom
 }
 
 pub proof fn Threshold.same_meets(self, amount: Fraction, top: Int, bottom: Int) {
