@@ -27,6 +27,19 @@ test "another project can enter a case, and read the people, their paths and the
   expect support.control.steps.map(step => step.company) == [1]
 }
 
+test "another project can read which subsidiaries hold votes in their parent" {
+  var entered = Structure()
+  entered.add_person("Ann")
+  entered.add_company("Acme")
+  entered.add_company("Sub")
+  entered.add_holding("Ann", "Acme", Rights.ordinary(Fraction(9, 10)))
+  entered.add_holding("Sub", "Acme", Rights.ordinary(Fraction(1, 10)))
+  entered.add_holding("Acme", "Sub", Rights.ordinary(Fraction.one()))
+
+  expect assess(entered, "Acme", thresholds()).gaps.map(gap => gap.cause)
+    == [:voting_subsidiaries(0, [1], Fraction(1, 10))]
+}
+
 test "another project can tell why a case was refused" {
   expect assess(Structure(), "Acme", thresholds()) fails EntryError.unknown_name("Acme")
 }
