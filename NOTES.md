@@ -1,26 +1,12 @@
 # Notes
 
 ## Open questions
-- **May a subsidiary vote its parent's shares?** Countries differ. Here it may, and only a company's
-  votes in itself are set aside. That can clear a sole owner: if Ann holds exactly half of A, and A's
-  wholly owned subsidiary holds the rest, she owns all of A but doesn't control it. With 51% she does,
-  and with 49% she could. The alternative is to set a subsidiary's votes aside too. Until then, where
-  the law suspends them, enter them as the parent's own.
-- **Who controls companies that hold a majority of each other?** The spec doesn't say. Nobody is
-  reported as controlling such a circle without a majority of their own, but anyone *could* be
-  behind it, so nobody is cleared if controlling it would make them reportable. That holds even if
-  someone is known to appoint all its boards. The alternative is to let that person settle it.
-- **Should a circle that only might exist keep people undecided?** Here it doesn't. If two companies
-  hold 40% of each other's votes and 20% of each is undocumented, the list can be final. Should they
-  turn out to hold those votes too, nobody new is reportable, but cleared people become undecided.
-  The alternative is to clear nobody until those votes are documented.
-- **Does a majority holder own all that their company owns?** Some rules say so. Here ownership is
-  always multiplied, and only votes and board seats pass whole to whoever is in control.
-- **Can a board seat be undocumented?** We assume not. A seat that nobody is said to appoint is
-  taken to be elected by the voters, so it isn't counted toward anyone's board threshold. So someone
-  who appoints half of the board is cleared of "more than half" though the rest is unknown, and so is
-  someone with 60% of the votes, if the votes threshold is 75%. The alternative is to count such seats
-  as untraced, or as the majority voter's.
+- **How is a subsidiary's gap settled where the law lets it vote?** A case can say that the votes are
+  suspended, by entering them as the parent's own, but not that they're cast. So the person stays
+  undecided and the list isn't final. The alternative is a field that says which law applies.
+- **Should a report warn that suspending those votes could take someone off the list?** Here it
+  doesn't. Someone who only meets a threshold with a subsidiary's votes in its parent is reportable,
+  and the line can be under OTHER GAPS of a final list. The alternative is to name it there too.
 
 ## Rules that must always hold
 1. Traced and untraced ownership together equal exactly one hundred percent.
@@ -29,18 +15,34 @@
 3. Nobody is cleared while untraced shares or votes could put them over a threshold.
 4. Nothing is rounded before it's compared, so a hair over the threshold is over it.
 5. Control takes a real majority. It's never multiplied down, and never rests on itself.
-6. Every undocumented company whose owners could change the list is named.
+6. Every gap that could change the list is named, alone or with others. That includes a parent whose
+   subsidiaries hold votes in it.
 7. Everyone who's reported comes with paths that account for their whole figure.
+8. Nobody is cleared who would meet a threshold if some or all of the subsidiaries' votes in their
+   parents weren't cast, even with every undocumented vote.
+9. Where no subsidiary holds votes in its parent, the rules on those votes change nothing in a report.
 
 ## Other rules
 - A company's shares in itself are spread over its other holders, and its votes in itself aren't
   cast. So 24% of a company that holds 10% of itself counts as 26⅔%.
+- A subsidiary's votes in its parent count in the traced figures. In a ceiling they count for a person
+  who could control the subsidiary, even if only by first winning the parent with those votes uncast.
+- A subsidiaries' gap has their votes as entered, and names them in the order of the case's companies.
+  These gaps come last in their section, in that order too. One is only given for the subject or a
+  company with a chain of votes or seats to it, and not for a member of a circle that's controlled
+  from within.
+- Anyone could be behind companies that hold a majority of each other, even if someone is known to
+  appoint their boards. Nobody is reported as controlling them without a majority of their own.
+- A circle that only might exist keeps nobody undecided. If it's then documented, cleared people can
+  become undecided.
+- Ownership is always multiplied. Only votes and board seats pass whole to whoever is in control.
+- A seat that nobody is said to appoint counts for nobody, not even for whoever has most of the votes.
 - Ownership that ends among companies that wholly own each other is untraced, and could be anyone's.
 - Undocumented shares and votes could be anyone's, including someone who hasn't been entered. A list
   is final only if that person would be cleared too.
 - People are judged one by one. Relatives, and people who act together, aren't added up.
 - Controlling the subject makes someone reportable only through the `votes` and `board` thresholds.
-- For control, a company may be named as able to change the list when no combination of the other
+- For control, a gap may be named as able to change the list when no combination of the other
   holders would in fact let it. The doubt is settled toward naming it.
 - Gaps are judged on the holdings so far. If a named company turns out to be held by one of the
   "other gaps", that one may then matter, so assess again after each new holding.

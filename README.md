@@ -5,10 +5,11 @@ It multiplies shares along chains in exact fractions, resolves companies that ow
 traces majority control separately. Each person comes out as one of:
 
 - **Reportable:** what's documented meets a threshold. The supporting paths are listed.
-- **Undecided:** it doesn't, but it could once the gaps are filled.
-- **Cleared:** it couldn't, even if everything untraced were theirs.
+- **Undecided:** it doesn't, but it could once the gaps are settled.
+- **Cleared:** it couldn't, even if everything untraced were theirs, and whether or not subsidiaries
+  may vote in their parents.
 
-It also names the undocumented companies whose owners could still change the list.
+It also names the gaps that could still change the list, such as undocumented companies.
 
 ## The command
 
@@ -46,6 +47,29 @@ A case looks like this:
 
 [NOTES.md](NOTES.md) has the finer rules, and the questions that the spec leaves open.
 
+### A subsidiary's votes in its parent
+
+A company's subsidiaries are the other companies that it controls, directly or through others. Some
+countries suspend their votes in it, and a case doesn't say which law applies. So the traced figures
+count those votes, and the "at most" figures also allow that they aren't cast, which scales up the rest.
+
+Say that Holdco has 40% of Acme's votes. Ann holds half of Holdco, and its wholly owned Sub holds the
+other half. She is undecided, with `votes 0%, at most 40%`, and this gap could change the list:
+
+    Holdco: 50% of its votes are held by its subsidiaries: Sub
+
+Where the law suspends the votes, settle it by entering them as the parent's own. Sub keeps its
+shares, and Ann is then reportable:
+
+```json
+{ "holder": "Sub", "in": "Holdco", "shares": "50%", "votes": "0%" },
+{ "holder": "Holdco", "in": "Holdco", "shares": "0%", "votes": "50%" }
+```
+
+Subsidiaries are found from the holdings as entered. A company that only might be one isn't treated as
+one. If Holdco is known to have just half of Sub, Sub's votes are cast, even if the rest is
+undocumented.
+
 ## The library
 
 Add it to your project with `stet add DIR acme/owners`, where DIR is this folder and `acme` is any
@@ -68,7 +92,7 @@ fn main() {
 ```
 
 `found.findings` has each person's figures, `found.support(person, max_chains)` their paths, and
-`found.gaps` the places where the trail ends.
+`found.gaps` the places where the trail ends, and the parents whose subsidiaries hold votes in them.
 
 ## How sure it is
 
@@ -81,10 +105,11 @@ fn main() {
   more than that plus the untraced figure. Traced and untraced ownership together equal exactly 100%.
 - **Control.** A person's traced votes and seats are their own plus those of the companies that they
   control, where control takes a majority and never rests on itself. Their ceiling is at least what
-  they'd command with every undocumented vote.
+  they'd command with every undocumented vote, whichever of the subsidiaries that were found cast no
+  votes in their parents. Finding the subsidiaries is only tested.
 - **Standing.** Someone is reportable exactly when those traced figures meet a threshold. Nobody is
-  cleared who would meet one with any of the untraced ownership, or with every undocumented vote.
-  The same goes for anyone who hasn't been entered.
+  cleared who would meet one with any of the untraced ownership, or with every undocumented vote,
+  whichever of those subsidiaries vote. The same goes for anyone who hasn't been entered.
 - **The lists.** `people` has everyone of a standing, once. The list is final exactly when nobody is
   undecided and anyone who hasn't been entered is cleared.
 - **Paths.** The shares of the listed chains and the unlisted rest add up to the person's ownership.
@@ -101,7 +126,9 @@ equations. That the equations have one is a standard result, proved here only fo
 and 14 people:
 - Finding the companies that hold a majority of each other, and so keeping people undecided who
   could be behind them. Also that a ceiling on votes or seats is no higher than it has to be.
-- That nobody who's cleared becomes reportable when undocumented votes turn out to be a company's.
+- Finding the subsidiaries that hold votes in their parents.
+- That nobody who's cleared becomes reportable when undocumented votes turn out to be a company's, or
+  when only part of one subsidiary's votes is suspended.
 - The gaps, the share behind each, and that none that could change the list goes unnamed.
 - That the listed chains exist and are the largest, and the paths that support control.
 - Reading a case and writing the report. The random structures are written as case files, and every
@@ -111,8 +138,9 @@ Matching names, refusing a mistaken case, the command's options and exit codes, 
 that can't matter are tested on examples.
 
 **Checked on every call:** that dividing by a common factor leaves no remainder, that no holding
-company is left unresolved, that a closed circle holds all of its own shares, and that a person's
-chains add up to no more than their ownership.
+company is left unresolved, that a closed circle holds all of its own shares, that a ceiling is
+within the votes that are cast and that there are some, and that a person's chains add up to no more
+than their ownership.
 
 **Size.** Nothing is limited. A group of 2,000 companies, a random web of 300, 100 that all hold each
 other, or 80,000 direct holders take a second or two. Some far less likely shapes are slow:
@@ -120,3 +148,5 @@ other, or 80,000 direct holders take a second or two. Some far less likely shape
   about a minute.
 - Exact fractions grow with depth. A chain of 2,000 holdings of 99% takes 15 seconds. Listing the chains
   through 250 layers, of two companies that each hold both below, takes 5, and more layers far longer.
+- Finding subsidiaries grows with the square of a circle's length. A ring of 2,000 companies that each
+  control the next takes a second, and one of 6,000 takes 7.

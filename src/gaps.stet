@@ -18,8 +18,9 @@ pub data Gap {
   could_change_list: Bool,
 }
 
-// Lists the gaps, with the most ownership first. If anyone is undecided by ownership, every gap
-// that has some could change the list, since the others could bring that person just short.
+// Lists the gaps, with the most ownership first and those of subsidiaries last. If anyone is
+// undecided by ownership, every gap that has some could change the list, since the others could
+// bring that person just short.
 pub fn find(
   subject: Size,
   owned: Ownership,

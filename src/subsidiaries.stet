@@ -21,8 +21,8 @@ pub fn find(voting: Voting) -> List<Set<Party>> {
   })
 }
 
-// The person and the companies that they control with no help from a subsidiary's votes in its
-// parent.
+// The person and the companies that they control without any say that a voting subsidiary has in
+// its parent.
 pub fn controlled_under_any_law(person: Size, voting: Voting) -> Set<Party> {
   controlled_by(:person(person), voting, (holder, held) => {
     not voting.electorates[held].subsidiaries.has(holder)
