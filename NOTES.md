@@ -1,12 +1,7 @@
 # Notes
 
 ## Open questions
-- **How is a subsidiary's gap settled where the law lets it vote?** A case can say that the votes are
-  suspended, by entering them as the parent's own, but not that they're cast. So the person stays
-  undecided and the list isn't final. The alternative is a field that says which law applies.
-- **Should a report warn that suspending those votes could take someone off the list?** Here it
-  doesn't. Someone who only meets a threshold with a subsidiary's votes in its parent is reportable,
-  and the line can be under OTHER GAPS of a final list. The alternative is to name it there too.
+None.
 
 ## Rules that must always hold
 1. Traced and untraced ownership together equal exactly one hundred percent.
@@ -17,10 +12,16 @@
 5. Control takes a real majority. It's never multiplied down, and never rests on itself.
 6. Every gap that could change the list is named, alone or with others. That includes a parent whose
    subsidiaries hold votes in it.
-7. Everyone who's reported comes with paths that account for their whole figure.
+7. Everyone who's reported comes with paths that account for their whole figure. So does every
+   reportable group.
 8. Nobody is cleared who would meet a threshold if some or all of the subsidiaries' votes in their
    parents weren't cast, even with every undocumented vote.
 9. Where no subsidiary holds votes in its parent, the rules on those votes change nothing in a report.
+10. Nobody is cleared while a group of theirs could meet a threshold, with everything untraced, and
+    whether or not subsidiaries vote in their parents.
+11. Nothing counts twice in a group's figures.
+12. Adding a group never takes anyone off the list or clears them. In a case without groups, the rules
+    on groups change nothing in the report.
 
 ## Other rules
 - A company's shares in itself are spread over its other holders, and its votes in itself aren't
@@ -40,14 +41,21 @@
 - Ownership that ends among companies that wholly own each other is untraced, and could be anyone's.
 - Undocumented shares and votes could be anyone's, including someone who hasn't been entered. A list
   is final only if that person would be cleared too.
-- People are judged one by one. Relatives, and people who act together, aren't added up.
+- A gap could change the list if it could make an undecided person reportable, on their own or through
+  a group. Someone who's reportable keeps no gap open, even if that's only through a group. Nor does an
+  undecided group whose members are all reportable.
+- The notes beside a member's figures, such as "could meet the threshold", are about those figures
+  alone. A member who's reportable only through a group still gets their own paths.
+- Under a group's ownership, its members come in the group's order. Under its votes, board and control,
+  holders come in the order that their holdings were entered, as they do for a person.
+- Two groups may have the same members.
 - Controlling the subject makes someone reportable only through the `votes` and `board` thresholds.
 - For control, a gap may be named as able to change the list when no combination of the other
   holders would in fact let it. The doubt is settled toward naming it.
 - Gaps are judged on the holdings so far. If a named company turns out to be held by one of the
   "other gaps", that one may then matter, so assess again after each new holding.
 - Several holdings by one holder in one company are added together, each with its own votes.
-- Every name has to be listed once, as a person or a company. Names match whatever their case
+- Every name has to be listed once, as a person, a company or a group. Names match whatever their case
   (so ı and i are one letter), their spacing or any invisible characters, and two people with the same
   name have to be told apart in it. Accents and punctuation count, so O'Neil isn't O’Neil.
 - A case is refused if a company's shares, votes or seats exceed 100%, or it has an unknown field.
