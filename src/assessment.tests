@@ -1,7 +1,7 @@
 import random
 import ./samples { sample, usual_thresholds }
 import ./structure { EntryError }
-import ./worlds { random_groups, random_rules, random_worlds }
+import ./worlds { worlds_with_subsidiaries, random_rules, random_worlds }
 
 fn assessed(lines: [Str]) -> Assessment { assess(sample(lines), "T", usual_thresholds()) }
 
@@ -67,7 +67,7 @@ test "whoever turns out to hold what's undocumented, only the undecided can chan
 
 test "nobody is cleared who'd be reportable if some or all of the subsidiaries' votes weren't cast" {
   var rng = random.new(9)
-  for entered in random_groups(1500) {
+  for entered in worlds_with_subsidiaries(1500) {
     rules = random_rules(edit rng)
     found = assess(entered.structure(), "0", rules.thresholds())
     subsidiaries = entered.voting_subsidiaries()

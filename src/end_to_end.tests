@@ -5,7 +5,7 @@ import ./fraction { Fraction }
 import ./notation { percentage }
 import ./report
 import ./worlds {
-  Rule, Rules, World, fraction_of, random_groups, random_rules, random_worlds, whole,
+  Rule, Rules, World, fraction_of, worlds_with_subsidiaries, random_rules, random_worlds, whole,
 }
 
 // A world as an analyst entered it. `order` has each company and person once.
@@ -397,7 +397,7 @@ fn Case.check(self, text: Str, edit rng: random.Rng) {
 
 test "a case file's report says what the models say" {
   var rng = random.new(5)
-  for world in random_worlds(1500) + random_groups(500) {
+  for world in random_worlds(1500) + worlds_with_subsidiaries(500) {
     case = random_case(world, edit rng)
     text = report.write(assess_file(case.file(edit rng)), case.max_chains)
     case.check(text, edit rng)

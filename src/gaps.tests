@@ -1,7 +1,7 @@
 import random
 import ./assessment { assess }
 import ./samples { amount, sample, usual_thresholds }
-import ./worlds { Rule, Rules, random_groups, random_rules, random_worlds, whole }
+import ./worlds { Rule, Rules, worlds_with_subsidiaries, random_rules, random_worlds, whole }
 
 fn gaps_in(lines: [Str]) -> List<Gap> { assess(sample(lines), "T", usual_thresholds()).gaps }
 
@@ -61,7 +61,7 @@ test "a company whose control is settled isn't named, though some of its votes a
 
 test "the gaps hold all that's untraced, and one is named exactly when the list isn't final" {
   var rng = random.new(3)
-  for world in random_worlds(2000) + random_groups(2000) {
+  for world in random_worlds(2000) + worlds_with_subsidiaries(2000) {
     found = assess(world.structure(), "0", random_rules(edit rng).thresholds())
     var sum = Fraction.zero()
     for gap in found.gaps { sum = sum.plus(gap.ownership) }
@@ -115,7 +115,7 @@ test "whoever is behind the circles that are named, the other circles can't chan
 
 test "however the named gaps turn out, the others can't add anyone by control, even together" {
   var rng = random.new(10)
-  for entered in random_groups(3000) {
+  for entered in worlds_with_subsidiaries(3000) {
     rules = random_rules(edit rng)
     found = assess(entered.structure(), "0", rules.thresholds())
     subsidiaries = entered.voting_subsidiaries()
@@ -171,7 +171,7 @@ test "the same goes for a subsidiary's votes in the subject" {
 
 test "whichever subsidiaries' votes are suspended, the gaps that aren't named can't add anyone" {
   var rng = random.new(11)
-  for entered in random_groups(3000) {
+  for entered in worlds_with_subsidiaries(3000) {
     built = entered.structure()
     var suspended = copy entered
     for parent, holders in entered.voting_subsidiaries() {

@@ -1,5 +1,5 @@
 import ./samples { amount, sample }
-import ./worlds { fraction_of, random_groups, random_worlds, whole }
+import ./worlds { fraction_of, worlds_with_subsidiaries, random_worlds, whole }
 
 // The first person's known and possible votes in the first company.
 fn votes_in(lines: [Str]) -> Stake {
@@ -36,7 +36,7 @@ test "a circle with a minority in it doesn't control itself" {
 }
 
 test "the most that someone could command is what the undocumented and uncast votes would give them" {
-  for world in random_worlds(3000) + random_groups(1500) {
+  for world in random_worlds(3000) + worlds_with_subsidiaries(1500) {
     is_all_cast = world.voting_subsidiaries().all(holders => holders.is_empty())
     built = world.structure()
     voting = Voting(built)

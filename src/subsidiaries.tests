@@ -1,5 +1,5 @@
 import ./samples { sample }
-import ./worlds { random_groups, random_worlds }
+import ./worlds { worlds_with_subsidiaries, random_worlds }
 
 // Those of the first company.
 fn subsidiaries_in(lines: [Str]) -> List<Party> {
@@ -22,7 +22,7 @@ test "a subsidiary with no votes in its parent is left out" {
 }
 
 test "the subsidiaries are those that recounting gives" {
-  for world in random_worlds(1000) + random_groups(2000) {
+  for world in random_worlds(1000) + worlds_with_subsidiaries(2000) {
     electorates = Voting(world.structure()).electorates
     for parent, expected in world.voting_subsidiaries() {
       expect electorates[parent].subsidiaries == Set.of(expected.map(each => Party.company(each)))

@@ -47,7 +47,7 @@ fn random_world(seed: Int, companies: Int, people: Int) -> World {
 
 // The same worlds, where up to three companies have been given a subsidiary that holds votes in
 // them. Few have one otherwise.
-pub fn random_groups(count: Int) -> List<World> {
+pub fn worlds_with_subsidiaries(count: Int) -> List<World> {
   var rng = random.new(8), worlds = random_worlds(count)
   for edit world in worlds {
     holders = world.company_count() + world.person_count()
