@@ -11,6 +11,10 @@ import ./src/ownership
 import ./src/structure
 import ./src/threshold
 
+pub type Pooling = structure.Pooling
+
+pub type Group = structure.Group
+
 // What's entered.
 pub type Structure = structure.Structure
 pub type Company = structure.Company

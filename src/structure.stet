@@ -1,4 +1,4 @@
-// The people and companies that an analyst has entered, and who holds what.
+// The people and companies that an analyst has entered, who holds what, and who acts together.
 part proofs/structure
 
 import graph
@@ -110,11 +110,31 @@ fn Company.add_holding(edit self, holder: Party, rights: Rights, name: Str) {
   }
 }
 
+// What a group's members put together. `control` is only their votes and board seats.
+pub type Pooling = everything | control
+
+// People who act together. The members are positions in a Structure's `people`.
+pub type Group {
+  pub readonly name: Text,
+  pub readonly members: List<Size>,
+  pub readonly pools: Pooling,
+}
+  claim @members.size >= 2 and are_different(@members)
+
+pub spec fn are_different(people: [Size]) -> Bool {
+  every at, person in people { not people[..at].has(person) }
+}
+
+// What a name stands for. A group isn't a party, since it holds nothing itself.
+type Named = party(Party) | group
+
 pub type Structure {
   pub readonly people: List<Text> = [],
   pub readonly companies: List<Company> = [],
-  parties_by_key: Map<Text, Party> = Map(),
+  pub readonly groups: List<Group> = [],
+  named_by_key: Map<Text, Named> = Map(),
   companies_by_holder: Map<Party, List<Size>> = Map(),
+  groups_by_member: Map<Party, List<Size>> = Map(),
 }
   // The index by holder has each holding once, and nothing else.
   claim every holder: Party {
@@ -126,9 +146,18 @@ pub type Structure {
   claim every holder: Party {
     every index in index_of(@companies_by_holder, holder) { index < @companies.size }
   }
+  // The index by member has each of a person's groups, and nothing else.
+  claim every person: Size {
+    every index, group in @groups {
+      index_of(@groups_by_member, :person(person)).has(index) == group.members.has(person)
+    }
+  }
+  claim every member: Party {
+    every index in index_of(@groups_by_member, member) { index < @groups.size }
+  }
 
-spec fn index_of(companies_by_holder: Map<Party, List<Size>>, holder: Party) -> [Size] {
-  companies_by_holder.get(holder) else []
+spec fn index_of(by_party: Map<Party, List<Size>>, party: Party) -> [Size] {
+  by_party.get(party) else []
 }
 
 pub type EntryError =
@@ -139,6 +168,9 @@ pub type EntryError =
   | too_many_shares(Text)
   | too_many_votes(Text)
   | too_many_seats(Text)
+  | not_a_person(Text)
+  | is_a_group(Text)
+  | too_few_members(Text)
 
 pub EntryError is Shown {
   fn text(self) -> Text {
@@ -150,6 +182,9 @@ pub EntryError is Shown {
       :too_many_shares(name) => "the shares in \"{name}\" add up to more than 100%"
       :too_many_votes(name) => "the votes in \"{name}\" add up to more than 100%"
       :too_many_seats(name) => "the board seats in \"{name}\" add up to more than 100%"
+      :not_a_person(name) => "\"{name}\" is a company, not a person"
+      :is_a_group(name) => "\"{name}\" is a group, not a person or a company"
+      :too_few_members(name) => "\"{name}\" needs at least two members"
     }
   }
 }
@@ -162,7 +197,7 @@ pub fn Structure.add_person(edit self, name: Str) fails EntryError {
     @people == old @people + [name] and @find(name) == :person((old @people).size)
   }
 
-  @register(name, :person(@people.size))
+  @register(name, :party(:person(@people.size)))
   @people.push(name)
 }
 
@@ -173,12 +208,37 @@ pub fn Structure.add_company(edit self, name: Str) fails EntryError {
     @find(name) == :company(count) and @companies[count].holders.is_empty()
   }
 
-  @register(name, :company(@companies.size))
+  @register(name, :party(:company(@companies.size)))
   whole = Fraction.one()
   @companies.push(Company {
     name,
     undocumented: Rights { shares: whole, votes: whole, seats: whole },
   })
+}
+
+// The members have to be two or more different people. A refused group changes nothing.
+pub fn Structure.add_group(edit self, name: Str, members: [Str], pools: Pooling) fails EntryError {
+  spec count = (old @groups).size
+  claim if fails { identical(self, old self) }
+  claim @people == old @people and identical(@companies, old @companies)
+  claim if succeeds {
+    @groups.size == count + 1
+      and identical(@groups[..count], old @groups)
+      and @groups[count].pools == pools
+      and @groups[count].members.size == members.size
+      and every at, member in members {
+        (old self).find(member) returns party and party == :person(@groups[count].members[at])
+      }
+  }
+
+  people = @find_people(members)
+  if people.size < 2 { fail EntryError.too_few_members(name) }
+  @register(name, :group)
+  for person in people {
+    @groups_by_member.get_or_insert(:person(person), []).push(@groups.size)
+  }
+
+  @groups.push(Group { name, members: people, pools })
 }
 
 // Names are matched loosely, so that "ANN LEE" and "Ann  Lee" can't split one person's holdings in
@@ -189,21 +249,21 @@ fn key_of(name: Str) -> Text {
   folded.replace("ı", "i").replace("i\u{307}", "i")
 }
 
-fn Structure.register(edit self, name: Str, party: Party) {
+fn Structure.register(edit self, name: Str, named: Named) {
   // A name never comes to stand for someone else.
-  claim every key, known in old @parties_by_key { @parties_by_key.get(key) == known }
+  claim every key, known in old @named_by_key { @named_by_key.get(key) == known }
 
   key = key_of(name)
   if key.is_empty() { fail EntryError.blank_name }
-  if @parties_by_key.has(key) { fail EntryError.duplicate_name(name) }
-  @parties_by_key[key] = party
+  if @named_by_key.has(key) { fail EntryError.duplicate_name(name) }
+  @named_by_key[key] = named
 }
 
 // Adds to whatever the holder already has in the company. A refused holding changes nothing.
 pub fn Structure.add_holding(edit self, holder: Str, company: Str, rights: Rights)
     fails EntryError {
   claim if fails { identical(self, old self) }
-  claim @people == old @people and identical(@parties_by_key, old @parties_by_key)
+  claim @people == old @people and identical(@named_by_key, old @named_by_key)
   claim if (old self).find(holder) returns _ and (old self).find_company(company) returns index {
     fails == any right: Right {
       rights.of(right).exceeds((old @companies)[index].undocumented.of(right))
@@ -225,7 +285,20 @@ pub fn Structure.add_holding(edit self, holder: Str, company: Str, rights: Right
 }
 
 fn Structure.find(self, name: Str) -> Party {
-  @parties_by_key.get(key_of(name)) else fail EntryError.unknown_name(name)
+  named = @named_by_key.get(key_of(name)) else fail EntryError.unknown_name(name)
+  :party(party) = named else fail EntryError.is_a_group(name)
+  party
+}
+
+// Fails if two of the names stand for one person.
+fn Structure.find_people(self, names: [Str]) -> List<Size> {
+  var people = Set<Size>()
+  for name in names {
+    :person(index) = @find(name) else fail EntryError.not_a_person(name)
+    if not people.add(index) { fail EntryError.duplicate_name(name) }
+  }
+
+  people.keys()
 }
 
 pub fn Structure.find_company(self, name: Str) -> Size fails EntryError {
@@ -249,6 +322,14 @@ pub fn Structure.held_by(self, holder: Party) -> [Size] {
   }
 
   @companies_by_holder.get(holder) else []
+}
+
+// The person's groups, as positions in `groups`, in that order.
+pub fn Structure.groups_of(self, person: Size) -> [Size] {
+  claim every index in result { index < @groups.size }
+  claim every index, group in @groups { result.has(index) == group.members.has(person) }
+
+  @groups_by_member.get(:person(person)) else []
 }
 
 // Whether every share of these companies is held by one of them.

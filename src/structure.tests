@@ -71,3 +71,49 @@ test "a circle is closed only if no share in it is undocumented, or held from ou
   expect not sample(["A B 100%", "B A 99%"]).holds_every_share([0, 1])
   expect not sample(["A B 100%", "B A 99%", "ann A 1%"]).holds_every_share([0, 1])
 }
+
+fn with_family() -> Structure {
+  var built = sample(["ann T 10%", "bob T 10%", "cy T 10%"])
+  built.add_group("Family", ["BOB", " ann"], :everything)
+  built
+}
+
+test "a group keeps its members' order, and a person may be in several that aren't merged" {
+  var built = with_family()
+  built.add_group("Pact", ["bob", "cy"], :control)
+  expect built.groups == [
+    Group { name: "Family", members: [1, 0], pools: :everything },
+    Group { name: "Pact", members: [1, 2], pools: :control },
+  ]
+  expect built.groups_of(0) == [0] and built.groups_of(1) == [0, 1] and built.groups_of(2) == [1]
+  expect with_family().groups_of(2).is_empty()
+}
+
+test "a group's members are two or more different people, and a refused one leaves nothing behind" {
+  var built = with_family()
+  expect built.add_group("Pact", [], :control) fails EntryError.too_few_members("Pact")
+  expect built.add_group("Pact", ["cy"], :control) fails EntryError.too_few_members("Pact")
+  expect built.add_group("Pact", ["cy", "ann", "CY"], :control) fails EntryError.duplicate_name(
+    "CY"
+  )
+  expect built.add_group("Pact", ["cy", "T"], :control) fails EntryError.not_a_person("T")
+  expect built.add_group("Pact", ["cy", "zed"], :control) fails EntryError.unknown_name("zed")
+  expect built.add_group("Pact", ["cy", "Family"], :control) fails EntryError.is_a_group("Family")
+  expect built == with_family()
+}
+
+test "a group's name is nobody else's, whichever is entered first" {
+  var built = with_family()
+  taken = each("CY", "t", "FAMILY")
+  expect built.add_group(taken, ["ann", "cy"], :control) fails EntryError.duplicate_name(_)
+  expect built.add_group(" ", ["ann", "cy"], :control) fails EntryError.blank_name
+  expect built.add_person("family") fails EntryError.duplicate_name("family")
+  expect built.add_company("family") fails EntryError.duplicate_name("family")
+  expect built == with_family()
+}
+
+test "a group can't hold or be held" {
+  var built = with_family()
+  expect built.add_holding("Family", "T", Rights {}) fails EntryError.is_a_group("Family")
+  expect built.add_holding("cy", "Family", Rights {}) fails EntryError.is_a_group("Family")
+}
