@@ -11,13 +11,11 @@ import ./src/ownership
 import ./src/structure
 import ./src/threshold
 
-pub type Pooling = structure.Pooling
-
-pub type Group = structure.Group
-
 // What's entered.
 pub type Structure = structure.Structure
 pub type Company = structure.Company
+pub type Group = structure.Group
+pub type Pooling = structure.Pooling
 pub type Party = structure.Party
 pub type Rights = structure.Rights
 pub type EntryError = structure.EntryError

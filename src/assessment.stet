@@ -41,14 +41,16 @@ pub type Assessment {
   claim @stranger.stakes.ownership.untraced == @ownership.untraced
     and is_fair(@stranger, @thresholds)
   // The figures are those of the structure's holdings.
-  claim every person, finding in @findings { are_stakes(finding.stakes, person, @subject, @voting) }
-  claim are_stakes(@stranger.stakes, none, @subject, @voting)
+  claim every person, finding in @findings {
+    are_stakes(finding.stakes, [person], @subject, @voting)
+  }
+  claim are_stakes(@stranger.stakes, [], @subject, @voting)
 
-pub spec fn are_stakes(stakes: Stakes, person: Size?, subject: Size, voting: Voting) -> Bool {
+pub spec fn are_stakes(stakes: Stakes, people: [Size], subject: Size, voting: Voting) -> Bool {
   opaque
-  is_ownership(stakes.ownership, person, voting.structure, subject) and any circles: Set<Size> {
-    is_command(stakes.votes, :votes, person, circles, subject, voting)
-      and is_command(stakes.board, :seats, person, circles, subject, voting)
+  is_ownership(stakes.ownership, people, voting.structure, subject) and any circles: Set<Size> {
+    is_command(stakes.votes, :votes, people, circles, subject, voting)
+      and is_command(stakes.board, :seats, people, circles, subject, voting)
   }
 }
 
@@ -78,14 +80,16 @@ pub fn assess(structure: Structure, company: Str, thresholds: Thresholds) -> Ass
   var findings = List<Finding>(), deciders = Deciders {}
   for person in 0..structure.people.size {
     invariant findings.size == person
-    invariant every done, finding in findings { are_stakes(finding.stakes, done, subject, voting) }
+    invariant every done, finding in findings {
+      are_stakes(finding.stakes, [done], subject, voting)
+    }
 
-    shares = owned.stake_of(person)
-    findings.push(judge(shares, possible.prospect_of(person), subject, thresholds, edit deciders))
+    shares = owned.stake_of([person])
+    findings.push(judge(shares, possible.prospect_of([person]), subject, thresholds, edit deciders))
   }
 
-  no_shares = owned.stake_of(none)
-  stranger = judge(no_shares, possible.prospect_of_stranger(), subject, thresholds, edit deciders)
+  no_shares = owned.stake_of([])
+  stranger = judge(no_shares, possible.prospect_of([]), subject, thresholds, edit deciders)
 
   ownership_is_open = stranger.is_undecided_on(:ownership, thresholds)
     or findings.any(finding => finding.is_undecided_on(:ownership, thresholds))
@@ -153,6 +157,11 @@ pub spec fn Assessment.finding_of(self, person: Size?) -> Finding {
   if person is some(index) { @findings.get(index) else @stranger } else { @stranger }
 }
 
+// Someone who hasn't been entered is none of the structure's people.
+pub spec fn just(person: Size?) -> [Size] {
+  if person is some(index) { [index] } else { [] }
+}
+
 // Whether someone who owned this much, and had this side with them, would meet a threshold.
 internal spec fn Assessment.would_report(self, portfolio: Portfolio, with_them: Side) -> Bool {
   electorate = @voting.electorates.get(@subject) else return false
@@ -177,13 +186,17 @@ internal spec fn Assessment.would_report_under(
 }
 
 // Someone is reported exactly when their documented holdings, by every route, meet a threshold.
-pub proof fn reporting_is_right(found: Assessment, portfolio: Portfolio, with_them: Side) {
-  spec person = portfolio.person
-
+pub proof fn reporting_is_right(
+  found: Assessment,
+  person: Size?,
+  portfolio: Portfolio,
+  with_them: Side,
+) {
+  require portfolio.people == just(person)
   require (person else 0) < found.findings.size or person is none
   require portfolio.units > 0, portfolio.follows_holdings(found.voting.structure)
   require portfolio.hides_nothing(found.voting.structure)
-  require with_them.grows_from(alone(person), found.voting)
+  require with_them.grows_from(alone(just(person)), found.voting)
 
   claim (found.finding_of(person).standing == :reportable)
     == found.would_report(portfolio, with_them)
@@ -203,18 +216,18 @@ pub proof fn reporting_is_right(found: Assessment, portfolio: Portfolio, with_th
 // parents.
 pub proof fn clearing_is_right(
   found: Assessment,
+  person: Size?,
   portfolio: Portfolio,
   suspension: Suspension,
   with_them: Side,
 ) {
-  spec person = portfolio.person
-
+  require portfolio.people == just(person)
   require (person else 0) < found.findings.size or person is none
   require portfolio.is_possible(), portfolio.follows_holdings(found.voting.structure)
   require suspension.is_of_subsidiaries(found.voting)
   require with_them.grows_under(
     suspension,
-    Side { ..alone(person), has_undocumented: true },
+    Side { ..alone(just(person)), has_undocumented: true },
     found.voting,
   )
 
@@ -264,7 +277,7 @@ pub fn Assessment.support(self, person: Size, max_chains: Size) -> Support {
     proof rest_shrinks(before, unlisted, figure, found.largest, at)
   }
 
-  Support { chains: found, unlisted, control: @voting.control_path(person, @subject) }
+  Support { chains: found, unlisted, control: @voting.control_path([person], @subject) }
 }
 
 // Whether `rest` is what the chains leave of the figure, if they all come out whole in these units.

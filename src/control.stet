@@ -4,7 +4,7 @@ part proofs/control
 
 import ./fraction { Fraction }
 import ./side { Side, alone, is_cast, is_electorate_of, is_power_of, unknown }
-import ./structure { Company, Party, Structure }
+import ./structure { Company, Party, Structure, are_different, as_parties }
 import ./subsidiaries
 
 // Parts of a company's votes that can be cast, and of its board.
@@ -44,7 +44,7 @@ pub data Electorate {
 }
 
 fn Electorate.votes_of_subsidiaries(self) -> Fraction {
-  spec nobody = alone(none)
+  spec nobody = alone([])
   claim result.equals(
     nobody.joined_by(@subsidiaries.keys()).count(self, :votes),
     side.units_of(self),
@@ -130,22 +130,12 @@ pub type Bloc {
   // They're those of its subsidiaries that haven't joined.
   uncast: Map<Size, Fraction> = Map(),
   // Those whose holdings have been added to the powers.
-  pub readonly side: ProofOnly<Side> = proof_only(alone(none)),
+  pub readonly side: ProofOnly<Side> = proof_only(alone([])),
 }
 
 // Whether the bloc, on top of `base`, has exactly the power of `start` and all that it controls.
 pub spec fn Bloc.is_of(self, start: Side, base: Bloc, voting: Voting) -> Bool {
   @side.grows_from(start, voting) and @is_counted(base, [], voting)
-}
-
-pub fn Bloc.empty() -> Bloc {
-  claim every voting: Voting { result.is_of(alone(none), result, voting) } by {
-    empty_bloc_is_counted(result, voting)
-  }
-
-  claim result.is_empty()
-
-  Bloc {}
 }
 
 pub fn Bloc.controls(self, company: Size) -> Bool { @turns.has(company) }
@@ -161,23 +151,25 @@ pub fn Bloc.uncast_over(self, base: Bloc, company: Size) -> Fraction {
   @uncast.get(company) else base.uncast.get(company) else Fraction.zero()
 }
 
-// What the documents show that the person commands.
-pub fn Voting.bloc_of(self, person: Size) -> Bloc {
-  claim result.is_of(alone(person), result, self)
+// What the documents show that these people command together.
+pub fn Voting.bloc_of(self, people: [Size]) -> Bloc {
+  proved require are_different(people)
+  claim result.is_of(alone(people), result, self)
 
   nobody = Bloc {}
   proof empty_bloc_is_counted(nobody, self)
-  @gains(person, nobody)
+  @gains(people, nobody)
 }
 
-// What the person would gain if they also had `base`. It leaves out the companies that `base`
-// controls, and its powers include those of `base`, but only where the person adds to them.
-pub fn Voting.gains(self, person: Size, base: Bloc) -> Bloc {
-  proved require base.is_counted(base, [], self) and not base.side.members.has(:person(person))
-  claim result.is_of(base.side.joined_by([:person(person)]), base, self)
+// What the people would gain if they also had `base`. It leaves out the companies that `base`
+// controls, and its powers include those of `base`, but only where the people add to them.
+pub fn Voting.gains(self, people: [Size], base: Bloc) -> Bloc {
+  proved require are_different(people) and base.is_counted(base, [], self)
+  proved require every member in base.side.members { member is :company(_) }
+  claim result.is_of(base.side.joined_by(alone(people).members), base, self)
 
   var bloc = Bloc { side: base.side }
-  @spread(edit bloc, base, [:person(person)])
+  @spread(edit bloc, base, as_parties(people))
   bloc
 }
 
@@ -291,22 +283,25 @@ fn Voting.enlist(self, member: Party, edit bloc: Bloc, base: Bloc, edit joining:
   }
 }
 
-// The holdings in one company that a person commands, and what they add up to.
+// The holdings in one company that a person or a group commands, and what they add up to.
 pub data Command { company: Size, holdings: List<(Party, Power)>, total: Power }
 
-// Why a person has their power in the subject. Each step is a majority in a company, made up of
-// their own holdings and those of companies in earlier steps.
+// Why a person or a group has their power in the subject. Each step is a majority in a company,
+// made up of their own holdings and those of companies in earlier steps.
 pub data ControlPath { steps: List<Command>, in_subject: Command }
 
-pub fn Voting.control_path(self, person: Size, subject: Size) -> ControlPath {
-  bloc = @bloc_of(person)
-  in_subject = @command(person, bloc, subject, before_turn: bloc.turns.size)
+pub fn Voting.control_path(self, people: [Size], subject: Size) -> ControlPath {
+  proved require are_different(people)
+
+  bloc = @bloc_of(people)
+  own = Set.of(people)
+  in_subject = @command(own, bloc, subject, before_turn: bloc.turns.size)
 
   var steps = List<Command>(), seen = Set<Size>(), needed = in_subject.holdings.map(held => held.0)
   while needed.pop() is some(holder) {
     :company(company) = holder else continue
     if not seen.add(company) { continue }
-    step = @command(person, bloc, company, before_turn: bloc.turns[company])
+    step = @command(own, bloc, company, before_turn: bloc.turns[company])
     needed.append(step.holdings.map(held => held.0))
     steps.push(step)
   }
@@ -315,11 +310,17 @@ pub fn Voting.control_path(self, person: Size, subject: Size) -> ControlPath {
   ControlPath { steps, in_subject }
 }
 
-fn Voting.command(self, person: Size, bloc: Bloc, company: Size, before_turn: Size) -> Command {
+fn Voting.command(
+  self,
+  people: Set<Size>,
+  bloc: Bloc,
+  company: Size,
+  before_turn: Size,
+) -> Command {
   var holdings = List<(Party, Power)>(), total = Power {}
   for holder, power in @electorates[company].holders {
     is_commanded = match holder {
-      :person(index) => index == person
+      :person(index) => people.has(index)
       :company(index) => bloc.turns.get(index) is some(turn) and turn < before_turn
     }
 

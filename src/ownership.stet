@@ -6,7 +6,7 @@ import ./divisors { Whole }
 import ./fraction { Fraction }
 import ./portfolio { Portfolio, is_in_closed_circle, is_ownership }
 import ./split { Owner, Split }
-import ./structure { Company, Party, Rights, Structure }
+import ./structure { Company, Party, Rights, Structure, are_different }
 import ./threshold { Stake }
 
 pub type Ownership {
@@ -26,23 +26,19 @@ pub data ClosedCircle { members: List<Size>, share: Fraction }
 
 pub fn Ownership.of_person(self, person: Size) -> Fraction { @split.share_of(:person(person)) }
 
-// The person is none for anyone who hasn't been entered.
-pub fn Ownership.stake_of(self, person: Size?) -> Stake {
+// What's untraced counts once, however many people there are. There are none for anyone who hasn't
+// been entered.
+pub fn Ownership.stake_of(self, people: [Size]) -> Stake {
+  proved require are_different(people)
   claim result.untraced == @untraced
-  claim if person is some(index) {
-    result.traced.equals(@split.part(:person(index)), @split.whole.value())
-  } else {
-    result.traced.top() == 0
-  }
-
+  claim result.traced.equals(@split.part_of_people(people), @split.whole.value())
   claim every structure: Structure, subject: Size {
-    if @is_of(structure, subject) { is_ownership(result, person, structure, subject) }
+    if @is_of(structure, subject) { is_ownership(result, people, structure, subject) }
   } by {
-    stake_is_ownership(self, structure, subject, person, result)
+    stake_is_ownership(self, structure, subject, people, result)
   }
 
-  traced = if person is some(index) { @of_person(index) } else { Fraction.zero() }
-  Stake { traced, untraced: @untraced }
+  Stake { traced: @split.share_of_people(people), untraced: @untraced }
 }
 
 // The share of the subject that's behind this company's undocumented shares.

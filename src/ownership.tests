@@ -30,6 +30,11 @@ test "what the subject holds makes no difference" {
   expect found.traced == Fraction.one() and found.undocumented_at(1).is_zero()
 }
 
+test "people's traced shares are added, and what's untraced counts once" {
+  found = resolve(sample(["ann T 10%", "A T 40%", "bob A 50%", "cy T 45%"]), 0)
+  expect found.stake_of([1, 0]) == Stake { traced: amount("30%"), untraced: amount("25%") }
+}
+
 test "each figure is what the ownership equations give" {
   for world in random_worlds(3000) {
     found = resolve(world.structure(), 0)

@@ -7,14 +7,20 @@ import ./split { Owner }
 import ./structure { Company, Party, Structure, all_fit }
 import ./threshold { Stake }
 
-// How much one person owns of each company, and of each company's undocumented shares, where
-// `units` is all of it. The person is none if they haven't been entered.
-pub spec data Portfolio { person: Size?, units: Int, companies: List<Int>, undocumented: List<Int> }
+// How much some people own between them of each company, and of each company's undocumented shares,
+// where `units` is all of it. They're one person, a group's members, or none for someone who hasn't
+// been entered.
+pub spec data Portfolio {
+  people: List<Size>,
+  units: Int,
+  companies: List<Int>,
+  undocumented: List<Int>,
+}
 
 // How much of the owner is theirs. They're all of themselves, and none of anybody else.
 pub spec fn Portfolio.of(self, owner: Owner) -> Int {
   match owner {
-    :person(index) => if @person == index { @units } else { 0 }
+    :person(index) => if @people.has(index) { @units } else { 0 }
     :company(index) | :closed_circle(index) => @companies.get(index) else 0
     :undocumented(index) => @undocumented.get(index) else 0
   }
@@ -62,13 +68,18 @@ pub spec fn is_in_closed_circle(structure: Structure, company: Size) -> Bool {
   any members: List<Size> { members.has(company) and structure.is_closed_circle(members) }
 }
 
-// Whether the traced figure is exactly what the holdings give the person, and the most that they
+// Whether the traced figure is exactly what the holdings give the people, and the most that they
 // could really own is that plus the untraced figure.
-pub spec fn is_ownership(stake: Stake, person: Size?, structure: Structure, subject: Size) -> Bool {
+pub spec fn is_ownership(
+  stake: Stake,
+  people: [Size],
+  structure: Structure,
+  subject: Size,
+) -> Bool {
   opaque
   every portfolio: Portfolio {
     spec owned = portfolio.of(:company(subject))
-    if portfolio.person == person and portfolio.follows_holdings(structure) {
+    if portfolio.people == people and portfolio.follows_holdings(structure) {
       (if portfolio.hides_nothing(structure) { stake.traced.equals(owned, portfolio.units) })
         and (if portfolio.is_possible() { stake.allows(owned, portfolio.units) })
     }
@@ -82,15 +93,17 @@ pub proof fn a_circle_has_a_solution(structure: Structure, stake: Stake) {
   require structure.companies.size == 2
   require is_held_by(structure.companies[0], :person(0), 20, :company(1))
   require is_held_by(structure.companies[1], :company(0), 50, :person(1))
-  claim if is_ownership(stake, 0, structure, 0) { stake.traced.equals(1, 3) and stake.allows(1, 3) }
+  claim if is_ownership(stake, [0], structure, 0) {
+    stake.traced.equals(1, 3) and stake.allows(1, 3)
+  }
 
-  spec ann = Portfolio { person: 0, units: 30, companies: [10, 5], undocumented: [] }
+  spec ann = Portfolio { people: [0], units: 30, companies: [10, 5], undocumented: [] }
   example_balances(ann, structure.companies[0], 0, 6, 4)
   example_balances(ann, structure.companies[1], 1, 5, 0)
   prove ann.follows_holdings(structure) and ann.is_possible()
   prove every company: Size { not is_in_closed_circle(structure, company) }
   prove ann.hides_nothing(structure)
-  prove if is_ownership(stake, 0, structure, 0) {
+  prove if is_ownership(stake, [0], structure, 0) {
     stake.traced.equals(10, 30) and stake.allows(10, 30)
   }
 }

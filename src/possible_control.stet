@@ -5,7 +5,7 @@ part proofs/possible_control
 import ./control { Bloc, Electorate, Power, Voting }
 import ./fraction { Fraction }
 import ./side { Say, Side, alone, is_command, unknown }
-import ./structure { Party, has_a_say }
+import ./structure { Party, are_different, has_a_say }
 import ./subsidiaries
 import ./threshold { Stake, Threshold, Thresholds }
 
@@ -76,45 +76,36 @@ fn self_controlling_part(voting: Voting, group: [Int]) -> List<Size> {
   members.keys().sorted()
 }
 
-// What one person is known to command, and what they'd command if all that's unknown were theirs.
+// What some people are known to command together, and what they'd command if all that's unknown
+// were theirs.
 pub type Prospect {
   pub readonly possible: read PossibleControl,
-  // This is none for anyone who hasn't been entered.
-  pub readonly person: Size?,
+  // One person or a group's members. It's empty for anyone who hasn't been entered.
+  pub readonly people: List<Size>,
   known: Bloc,
   gains: Bloc,
 }
-  claim @known.is_of(alone(@person), @known, @possible.voting)
-  claim if @person is none {
-    @gains.is_empty()
-  } else {
-    @gains.is_of(
-      @possible.stranger.side.joined_by(alone(@person).members),
-      @possible.stranger,
-      @possible.voting,
-    )
-  }
+  claim @known.is_of(alone(@people), @known, @possible.voting)
+  claim @gains.is_of(
+    @possible.stranger.side.joined_by(alone(@people).members),
+    @possible.stranger,
+    @possible.voting,
+  )
 
 pub spec fn Prospect.gives(self, stake: Stake, say: Say, company: Size) -> Bool {
-  is_command(stake, say, @person, @possible.in_circles, company, @possible.voting)
+  is_command(stake, say, @people, @possible.in_circles, company, @possible.voting)
 }
 
-pub fn PossibleControl.prospect_of(self, person: Size) -> Prospect {
-  claim identical(result.possible, self) and result.person == person
+pub fn PossibleControl.prospect_of(self, people: [Size]) -> Prospect {
+  proved require are_different(people)
+  claim identical(result.possible, self) and result.people == people
 
   Prospect {
     possible: self,
-    person,
-    known: @voting.bloc_of(person),
-    gains: @voting.gains(person, @stranger),
+    people,
+    known: @voting.bloc_of(people),
+    gains: @voting.gains(people, @stranger),
   }
-}
-
-// The prospect of anyone who hasn't been entered.
-pub fn PossibleControl.prospect_of_stranger(self) -> Prospect {
-  claim identical(result.possible, self) and result.person is none
-
-  Prospect { possible: self, person: none, known: Bloc.empty(), gains: Bloc.empty() }
 }
 
 pub fn Prospect.votes_in(self, company: Size) -> Stake {
@@ -130,7 +121,7 @@ pub fn Prospect.votes_in(self, company: Size) -> Stake {
       ceiling,
       most.votes,
       uncast,
-      @most_side(),
+      @gains.side,
       @possible.voting.electorates[company],
     )
     stake_is_command(self, company, known, ceiling, :votes, stake)
@@ -156,7 +147,7 @@ fn Prospect.most_power_in(self, company: Size) -> Power {
   @gains.power_over(@possible.stranger, company)
 }
 
-// The votes of the company's subsidiaries that the person couldn't control.
+// The votes of the company's subsidiaries that the people couldn't control.
 fn Prospect.uncast_in(self, company: Size) -> Fraction {
   @gains.uncast_over(@possible.stranger, company)
 }
@@ -194,25 +185,35 @@ pub data Deciders {
   by_subsidiaries: Set<Size> = Set(),
 }
 
-// Adds what could decide whether this person meets the thresholds for control, which they aren't
+// Adds what could decide whether these people meet the thresholds for control, which they aren't
 // known to meet. It works upward from the subject, through the companies whose allegiance is open
 // and could tip the count. It may add a company that can't decide anything, since ruling out every
 // combination is a subset-sum problem, but it never misses one that can.
 pub fn Prospect.add_deciders(self, subject: Size, thresholds: Thresholds, edit deciders: Deciders) {
   majority = Threshold { comparison: :more_than, level: Fraction(1, 2) }
-  sure = if @person is some(index) {
-    subsidiaries.controlled_under_any_law(index, @possible.voting)
-  } else {
-    Set<Party>()
-  }
+  sure = subsidiaries.controlled_under_any_law(@people, @possible.voting)
+  direct = @direct_powers()
 
-  var unvisited = @contest(subject, sure, thresholds.votes, thresholds.board, edit deciders)
+  var unvisited = @contest(subject, direct, sure, thresholds.votes, thresholds.board, edit deciders)
   var visited = Set<Size>()
   while unvisited.pop() is some(company) {
     if not visited.add(company) { continue }
     if @possible.in_circles.has(company) { _ = deciders.by_circle.add(company) }
-    unvisited.append(@contest(company, sure, majority, majority, edit deciders))
+    unvisited.append(@contest(company, direct, sure, majority, majority, edit deciders))
   }
+}
+
+// What the people hold themselves, by company.
+fn Prospect.direct_powers(self) -> Map<Size, Power> {
+  var powers = Map<Size, Power>()
+  for person in @people {
+    for company in @possible.voting.structure.held_by(:person(person)) {
+      held = @possible.voting.electorates[company].holders.get(:person(person)) else continue
+      powers[company] = if powers.get(company) is some(had) { had.plus(held) } else { held }
+    }
+  }
+
+  powers
 }
 
 // Notes whether the company's own undocumented votes matter, and whether leaving its subsidiaries'
@@ -220,6 +221,7 @@ pub fn Prospect.add_deciders(self, subject: Size, thresholds: Thresholds, edit d
 fn Prospect.contest(
   self,
   company: Size,
+  direct: Map<Size, Power>,
   sure: Set<Party>,
   for_votes: Threshold,
   for_seats: Threshold,
@@ -231,8 +233,7 @@ fn Prospect.contest(
   }
 
   electorate = @possible.voting.electorates[company]
-  direct = if @person is some(index) { electorate.holders.get(:person(index)) } else { none }
-  own = direct else Power {}
+  own = direct.get(company) else Power {}
   var seats = Ballot { sure: own.seats }
   var votes = Ballot {
     sure: own.votes,
@@ -258,7 +259,7 @@ fn Prospect.could_control(self, company: Size) -> Bool {
   @gains.controls(company) or @possible.stranger.controls(company)
 }
 
-// How one company's votes, or its seats, stand for a person.
+// How one company's votes, or its seats, stand for a person or a group.
 data Ballot {
   sure: Fraction,
   // Those of subsidiaries that are the person's, and at worst aren't cast.

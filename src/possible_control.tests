@@ -1,3 +1,4 @@
+import random
 import ./samples { amount, sample }
 import ./worlds { fraction_of, worlds_with_subsidiaries, random_worlds, whole }
 
@@ -5,7 +6,7 @@ import ./worlds { fraction_of, worlds_with_subsidiaries, random_worlds, whole }
 fn votes_in(lines: [Str]) -> Stake {
   built = sample(lines)
   voting = Voting(built)
-  PossibleControl(voting).prospect_of(0).votes_in(0)
+  PossibleControl(voting).prospect_of([0]).votes_in(0)
 }
 
 fn stake(traced: Str, untraced: Str) -> Stake {
@@ -42,12 +43,7 @@ test "the most that someone could command is what the undocumented and uncast vo
     voting = Voting(built)
     possible = PossibleControl(voting)
     for person in 0..=world.person_count() {
-      prospect = if person == world.stranger() {
-        possible.prospect_of_stranger()
-      } else {
-        possible.prospect_of(person)
-      }
-
+      prospect = possible.prospect_of(if person == world.stranger() { [] } else { [person] })
       best = world.with_gaps_given_to(person).commanded_by(person)
       votes = prospect.votes_in(0).ceiling()
       seats = prospect.seats_in(0).ceiling()
@@ -62,6 +58,27 @@ test "the most that someone could command is what the undocumented and uncast vo
       expect votes == fraction_of(most.votes, most.castable)
       expect seats == fraction_of(most.seats, whole)
     }
+  }
+}
+
+test "people command together what one person would with all their holdings" {
+  var rng = random.new(12)
+  for world in random_worlds(2000) + worlds_with_subsidiaries(1500) {
+    if world.person_count() < 2 { continue }
+    members = world.random_members(edit rng)
+    known = world.pooled(members).commanded_by(members[0])
+    most = world.pooled(members).most_commanded_by(members[0])
+
+    voting = Voting(world.structure())
+    possible = PossibleControl(voting)
+    prospect = possible.prospect_of(members)
+    (votes, seats) = (prospect.votes_in(0), prospect.seats_in(0))
+    expect votes.traced == fraction_of(known.votes, known.castable)
+    expect votes.ceiling() == fraction_of(most.votes, most.castable)
+    expect seats.traced == fraction_of(known.seats, whole)
+    expect seats.ceiling() == fraction_of(most.seats, whole)
+    expect voting.control_path(members, 0).in_subject.total
+      == Power { votes: votes.traced, seats: seats.traced }
   }
 }
 

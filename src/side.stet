@@ -26,12 +26,10 @@ pub spec fn Side.joined_by(self, joining: [Party]) -> Side {
   Side { ..self, members: @members + joining }
 }
 
-// One person by themselves. They're none if they haven't been entered, and so hold nothing.
-pub spec fn alone(person: Size?) -> Side {
-  Side {
-    members: if person is some(index) { [:person(index)] } else { [] },
-    has_undocumented: false,
-  }
+// These people by themselves: one person, or a group's members. Someone who hasn't been entered
+// holds nothing, and so is an empty list.
+pub spec fn alone(people: [Size]) -> Side {
+  Side { members: people.map(person => Party.person(person)), has_undocumented: false }
 }
 
 // Every undocumented vote and these companies, with no subsidiary voting against them.
@@ -124,13 +122,13 @@ pub spec fn Side.grows_from(self, start: Side, voting: Voting) -> Bool {
   }
 }
 
-// Whether the traced figure is what the person commands in the company, and the ceiling is what
+// Whether the traced figure is what the people command in the company, and the ceiling is what
 // they would with every undocumented vote, if they were behind the companies in `circles` too, and
 // no subsidiary voted against them in its parent.
 pub spec fn is_command(
   stake: Stake,
   say: Say,
-  person: Size?,
+  people: [Size],
   circles: Set<Size>,
   company: Size,
   voting: Voting,
@@ -139,8 +137,8 @@ pub spec fn is_command(
   electorate = voting.electorates.get(company) else return false
   units = units_of(electorate)
   any known: Side, most: Side, ceiling: Fraction {
-    known.grows_from(alone(person), voting)
-      and most.grows_from(unknown(circles, voting).joined_by(alone(person).members), voting)
+    known.grows_from(alone(people), voting)
+      and most.grows_from(unknown(circles, voting).joined_by(alone(people).members), voting)
       and stake.traced.equals(known.count(electorate, say), units)
       and ceiling.is_sum_of(stake.untraced, stake.traced)
       and most.has_part(ceiling, electorate, say)

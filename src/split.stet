@@ -57,6 +57,23 @@ pub fn Split.share_of(self, owner: Owner) -> Fraction {
   Fraction.ratio(part, @whole)
 }
 
+pub fn Split.share_of_people(self, people: [Size]) -> Fraction {
+  claim result.equals(@part_of_people(people), @whole.value())
+
+  var sum = Nat.zero()
+  for at, person in people {
+    invariant sum.value() == @part_of_people(people[..at])
+
+    if @parts.get(:person(person)) is some(part) { sum = sum.add(part) }
+  }
+
+  Fraction.ratio(sum, @whole)
+}
+
+pub spec fn Split.part_of_people(self, people: [Size]) -> Int {
+  people.sum(person => @part(:person(person)))
+}
+
 // The share of all the owners who are people, and the share of all who aren't.
 pub fn Split.people_and_others(self) -> (Fraction, Fraction) {
   claim result.0.equals(@people_part(), @whole.value())

@@ -9,6 +9,8 @@ import ./fraction { Fraction }
 // A position in a Structure's `people` or `companies`.
 pub type Party = person(Size) | company(Size)
 
+pub fn as_parties(people: [Size]) -> List<Party> { people.map(person => Party.person(person)) }
+
 // Parts of one company: of its shares, of its votes, and of its board, by the power to appoint it.
 pub data Rights {
   shares: Fraction = Fraction.zero(),

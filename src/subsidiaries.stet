@@ -1,7 +1,7 @@
 // Finds the subsidiaries that hold votes in their parents. Some countries suspend those votes, and
 // a case doesn't say which law applies.
 import ./control { Power, Voting }
-import ./structure { Party, has_a_say }
+import ./structure { Party, as_parties, has_a_say }
 
 // For each company, the other companies that it controls and that hold votes in it.
 pub fn find(voting: Voting) -> List<Set<Party>> {
@@ -9,7 +9,7 @@ pub fn find(voting: Voting) -> List<Set<Party>> {
   List.filled_by(voting.electorates.size, parent => {
     // Such a subsidiary is in a circle of holdings with its parent, as is every company between
     // them.
-    family = controlled_by(:company(parent), voting, (_, held) => groups[held] == groups[parent])
+    family = controlled_by([:company(parent)], voting, (_, held) => groups[held] == groups[parent])
     var found = Set<Party>()
     for holder, power in voting.electorates[parent].holders {
       if holder != :company(parent) and family.has(holder) and not power.votes.is_zero() {
@@ -21,18 +21,18 @@ pub fn find(voting: Voting) -> List<Set<Party>> {
   })
 }
 
-// The person and the companies that they control without any say that a voting subsidiary has in
+// The people and the companies that they control without any say that a voting subsidiary has in
 // its parent.
-pub fn controlled_under_any_law(person: Size, voting: Voting) -> Set<Party> {
-  controlled_by(:person(person), voting, (holder, held) => {
+pub fn controlled_under_any_law(people: [Size], voting: Voting) -> Set<Party> {
+  controlled_by(as_parties(people), voting, (holder, held) => {
     not voting.electorates[held].subsidiaries.has(holder)
   })
 }
 
-// The party and all that it would control, if a holder only had a say in a company where it
+// The parties and all that they would control, if a holder only had a say in a company where it
 // `counts`.
-fn controlled_by(party: Party, voting: Voting, counts: fn(Party, Size) -> Bool) -> Set<Party> {
-  var members = Set.of([party]), joining: List<Party> = [party], powers = Map<Size, Power>()
+fn controlled_by(parties: [Party], voting: Voting, counts: fn(Party, Size) -> Bool) -> Set<Party> {
+  var members = Set.of(parties), joining = copy parties, powers = Map<Size, Power>()
   while joining.pop() is some(member) {
     for company in voting.structure.held_by(member) {
       if not counts(member, company) or members.has(:company(company)) { continue }

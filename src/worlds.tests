@@ -78,6 +78,39 @@ pub fn World.with_gaps_given_to(self, person: Int) -> World {
   world
 }
 
+// Gives all of these people's holdings to the first of them, who then stands for their group.
+pub fn World.pooled(self, members: [Size]) -> World {
+  from = members[1..].map(member => @holder_of(member))
+  to = @holder_of(members[0])
+  World {
+    shares: moved(@shares, from, to),
+    votes: moved(@votes, from, to),
+    seats: moved(@seats, from, to),
+  }
+}
+
+fn moved(rows: [List<Int>], from: [Int], to: Int) -> List<List<Int>> {
+  var after = copy rows
+  for edit row in after {
+    for holder in from {
+      row[to] += row[holder]
+      row[holder] = 0
+    }
+  }
+
+  after
+}
+
+// Two or more different people in any order, and most often two or three.
+pub fn World.random_members(self, edit rng: random.Rng) -> List<Size> {
+  require @person_count() >= 2
+
+  var people = List.filled_by(@person_count(), person => Size(person))
+  rng.shuffle(edit people)
+  people.truncate([2, 2, 3, 2 + rng.below(people.size - 1)][rng.below(4)])
+  people
+}
+
 // The last place is the stranger's.
 fn empty_row(holders: Int) -> List<Int> { List.filled(holders + 1, 0) }
 

@@ -12,14 +12,21 @@ proof fn known_meets(found: Assessment, person: Size?, with_them: Side, say: sid
   spec stakes = found.finding_of(person).stakes
   spec traced = stake_for(stakes, say).traced
 
-  require are_stakes(stakes, person, found.subject, found.voting)
-  require with_them.grows_from(alone(person), found.voting)
+  require are_stakes(stakes, just(person), found.subject, found.voting)
+  require with_them.grows_from(alone(just(person)), found.voting)
 
   claim found.voting.electorates.get(found.subject) is some(electorate)
     and threshold_for(found, say).is_met_at(traced.top(), traced.bottom())
       == threshold_for(found, say).is_met_at(with_them.count(electorate, say), units_of(electorate))
 
-  side.command_is_known(stake_for(stakes, say), say, person, found.subject, found.voting, with_them)
+  side.command_is_known(
+    stake_for(stakes, say),
+    say,
+    just(person),
+    found.subject,
+    found.voting,
+    with_them,
+  )
   spec voters = found.voting.electorates[found.subject]
   threshold_for(found, say).same_meets(traced, with_them.count(voters, say), units_of(voters))
 }
@@ -35,11 +42,11 @@ proof fn most_meets(
   spec stake = stake_for(stakes, say)
   spec silent = suspension.in_company(found.subject)
 
-  require are_stakes(stakes, person, found.subject, found.voting)
+  require are_stakes(stakes, just(person), found.subject, found.voting)
   require suspension.is_of_subsidiaries(found.voting)
   require with_them.grows_under(
     suspension,
-    Side { ..alone(person), has_undocumented: true },
+    Side { ..alone(just(person)), has_undocumented: true },
     found.voting,
   )
 
@@ -50,7 +57,15 @@ proof fn most_meets(
     }
   }
 
-  side.command_is_bounded(stake, say, person, found.subject, found.voting, suspension, with_them)
+  side.command_is_bounded(
+    stake,
+    say,
+    just(person),
+    found.subject,
+    found.voting,
+    suspension,
+    with_them,
+  )
   spec tally = with_them.tally(silent, found.voting.electorates[found.subject], say)
   if tally.out_of > 0 {
     threshold_for(found, say).ceiling_meets(stake, tally.count, tally.out_of)

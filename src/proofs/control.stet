@@ -214,8 +214,8 @@ pub spec fn Bloc.is_empty(self) -> Bool {
 }
 
 proof fn empty_bloc_is_counted(bloc: Bloc, voting: Voting) {
-  require bloc.is_empty(), bloc.side == alone(none)
-  claim bloc.is_of(alone(none), bloc, voting)
+  require bloc.is_empty(), bloc.side == alone([])
+  claim bloc.is_of(alone([]), bloc, voting)
 
   prove every electorate in voting.electorates {
     bloc.side.count(electorate, :votes) == 0

@@ -96,64 +96,63 @@ proof fn gain_is_added(a: Int, b: Int, c: Int, d: Int, had: Int, gained: Int) {
   claim c == (had + gained) * d
 }
 
-spec fn part_of(split: Split, person: Size?) -> Int {
-  if person is some(index) { split.part(:person(index)) } else { 0 }
-}
-
-spec fn own_part(entry: MapEntry<Owner, Nat>, person: Size?) -> Int {
-  if entry.key is :person(index) and person == index { entry.value.value() } else { 0 }
+spec fn own_part(entry: MapEntry<Owner, Nat>, people: [Size]) -> Int {
+  if entry.key is :person(index) and people.has(index) { entry.value.value() } else { 0 }
 }
 
 spec fn untraced_part(entry: MapEntry<Owner, Nat>) -> Int {
   if entry.key is :person(_) { 0 } else { entry.value.value() }
 }
 
-proof fn own_parts_add_up(owners: Split, person: Size?) {
-  claim owners.parts.entry_list().sum(entry => own_part(entry, person)) == part_of(owners, person)
+proof fn own_parts_add_up(owners: Split, people: [Size]) {
+  require are_different(people)
+  claim owners.parts.entry_list().sum(entry => own_part(entry, people))
+    == owners.part_of_people(people)
 }
 
 proof fn worth_is_exact(owners: Split, structure: Structure, portfolio: Portfolio) {
-  require portfolio.hides_nothing(structure)
+  require portfolio.hides_nothing(structure), are_different(portfolio.people)
   require every owner, _ in owners.parts { ends_the_trail(owner, structure) }
-  claim split.worth(owners.parts, portfolio) == portfolio.units * part_of(owners, portfolio.person)
+  claim split.worth(owners.parts, portfolio)
+    == portfolio.units * owners.part_of_people(portfolio.people)
 
-  own_parts_add_up(owners, portfolio.person)
+  own_parts_add_up(owners, portfolio.people)
   sum_scaled(
     owners.parts.entry_list(),
     portfolio.units,
-    entry => own_part(entry, portfolio.person),
+    entry => own_part(entry, portfolio.people),
     entry => entry.value.value() * portfolio.of(entry.key),
   )
 }
 
 proof fn worth_is_bounded(owners: Split, portfolio: Portfolio) {
-  require portfolio.is_possible()
+  require portfolio.is_possible(), are_different(portfolio.people)
 
-  spec own = part_of(owners, portfolio.person)
+  spec own = owners.part_of_people(portfolio.people)
   claim portfolio.units * own <= split.worth(owners.parts, portfolio)
   claim split.worth(owners.parts, portfolio)
     <= portfolio.units * (own + owners.whole.value() - owners.people_part())
 
   spec entries = owners.parts.entry_list()
-  spec person = portfolio.person
-  own_parts_add_up(owners, person)
+  spec people = portfolio.people
+  own_parts_add_up(owners, people)
   prove every owner: Owner { 0 <= portfolio.of(owner) <= portfolio.units }
   prove entries.sum(entry => untraced_part(entry)) == owners.whole.value() - owners.people_part()
   sum_scaled(
     entries,
     portfolio.units,
-    entry => own_part(entry, person),
-    entry => portfolio.units * own_part(entry, person),
+    entry => own_part(entry, people),
+    entry => portfolio.units * own_part(entry, people),
   )
   sum_le(
     entries,
-    entry => portfolio.units * own_part(entry, person),
+    entry => portfolio.units * own_part(entry, people),
     entry => entry.value.value() * portfolio.of(entry.key),
   )
   sum_le(
     entries,
     entry => entry.value.value() * portfolio.of(entry.key),
-    entry => portfolio.units * (own_part(entry, person) + untraced_part(entry)),
+    entry => portfolio.units * (own_part(entry, people) + untraced_part(entry)),
   )
 }
 
@@ -161,19 +160,19 @@ proof fn stake_is_ownership(
   owned: Ownership,
   structure: Structure,
   subject: Size,
-  person: Size?,
+  people: [Size],
   stake: Stake,
 ) {
-  require stake.untraced == owned.untraced
-  require stake.traced.equals(part_of(owned.split, person), owned.split.whole.value())
-  claim if owned.is_of(structure, subject) { is_ownership(stake, person, structure, subject) }
+  require stake.untraced == owned.untraced, are_different(people)
+  require stake.traced.equals(owned.split.part_of_people(people), owned.split.whole.value())
+  claim if owned.is_of(structure, subject) { is_ownership(stake, people, structure, subject) }
 
   if not owned.is_of(structure, subject) { return }
   spec whole = owned.split.whole.value()
-  spec own = part_of(owned.split, person)
+  spec own = owned.split.part_of_people(people)
   spec unknown = whole - owned.split.people_part()
   prove every portfolio: Portfolio {
-    if portfolio.person == person
+    if portfolio.people == people
         and portfolio.follows_holdings(structure)
         and portfolio.hides_nothing(structure) {
       stake.traced.equals(portfolio.of(:company(subject)), portfolio.units)
@@ -186,7 +185,7 @@ proof fn stake_is_ownership(
   }
 
   prove every portfolio: Portfolio {
-    if portfolio.person == person
+    if portfolio.people == people
         and portfolio.follows_holdings(structure)
         and portfolio.is_possible() {
       stake.allows(portfolio.of(:company(subject)), portfolio.units)

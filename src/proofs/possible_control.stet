@@ -1,9 +1,5 @@
 part of possible_control
 
-spec fn Prospect.most_side(self) -> Side {
-  if @person is none { @possible.stranger.side } else { @gains.side }
-}
-
 spec fn is_part_of_cast(part: Fraction, votes: Fraction, uncast: Fraction) -> Bool {
   cast = votes.bottom() * (uncast.bottom() - uncast.top())
   cast > 0
@@ -45,17 +41,13 @@ proof fn stake_is_command(
 
   require company < voting.electorates.size
   require prospect.known.side.has(known, voting.electorates[company])
-  require prospect.most_side().has_part(ceiling, voting.electorates[company], say)
+  require prospect.gains.side.has_part(ceiling, voting.electorates[company], say)
   require stake.traced == side.amount_of(known, say)
   require ceiling.is_sum_of(stake.untraced, stake.traced)
 
   claim prospect.gives(stake, say, company)
 
   spec start = unknown(prospect.possible.in_circles, voting)
-  spec joining = alone(prospect.person).members
-  if prospect.person is none {
-    prove start.joined_by(joining) == start
-  } else {
-    side.grows_again(start, prospect.possible.stranger.side, joining, prospect.gains.side, voting)
-  }
+  spec joining = alone(prospect.people).members
+  side.grows_again(start, prospect.possible.stranger.side, joining, prospect.gains.side, voting)
 }

@@ -131,7 +131,7 @@ pub proof fn member_casts_votes(electorate: Electorate, side: Side, member: Part
 pub proof fn nobody_casts_nothing(electorate: Electorate, side: Side) {
   require side.members.is_empty()
 
-  spec subsidiaries = alone(none).joined_by(electorate.subsidiaries.keys())
+  spec subsidiaries = alone([]).joined_by(electorate.subsidiaries.keys())
   claim side.uncast(electorate)
     == if side.silences_subsidiaries { subsidiaries.count(electorate, :votes) } else { 0 }
 
@@ -164,18 +164,18 @@ pub proof fn grows_again(start: Side, middle: Side, joining: [Party], end: Side,
   claim end.grows_from(start.joined_by(joining), voting)
 }
 
-// What an `is_command` says of any side that grows from the person.
+// What an `is_command` says of any side that grows from the people.
 pub proof fn command_is_known(
   stake: Stake,
   say: Say,
-  person: Size?,
+  people: [Size],
   company: Size,
   voting: Voting,
   with_them: Side,
 ) {
-  require with_them.grows_from(alone(person), voting)
+  require with_them.grows_from(alone(people), voting)
   claim every circles: Set<Size> {
-    if is_command(stake, say, person, circles, company, voting) {
+    if is_command(stake, say, people, circles, company, voting) {
       company < voting.electorates.size
         and stake.traced.equals(
           with_them.count(voting.electorates[company], say),
@@ -186,7 +186,7 @@ pub proof fn command_is_known(
 
   electorate = voting.electorates.get(company) else return
   prove every known: Side {
-    if known.grows_from(alone(person), voting) {
+    if known.grows_from(alone(people), voting) {
       known.count(electorate, say) == with_them.count(electorate, say)
     }
   } by {
@@ -292,19 +292,19 @@ proof fn ceiling_covers(
 pub proof fn command_is_bounded(
   stake: Stake,
   say: Say,
-  person: Size?,
+  people: [Size],
   company: Size,
   voting: Voting,
   suspension: Suspension,
   with_them: Side,
 ) {
-  spec start = Side { ..alone(person), has_undocumented: true }
+  spec start = Side { ..alone(people), has_undocumented: true }
   spec silent = suspension.in_company(company)
 
   require suspension.is_of_subsidiaries(voting), with_them.grows_under(suspension, start, voting)
 
   claim every circles: Set<Size> {
-    if is_command(stake, say, person, circles, company, voting) {
+    if is_command(stake, say, people, circles, company, voting) {
       company < voting.electorates.size
         and is_covered(with_them.tally(silent, voting.electorates[company], say), stake)
     }
@@ -312,7 +312,7 @@ pub proof fn command_is_bounded(
 
   electorate = voting.electorates.get(company) else return
   prove every circles: Set<Size>, most: Side, ceiling: Fraction {
-    if most.grows_from(unknown(circles, voting).joined_by(alone(person).members), voting)
+    if most.grows_from(unknown(circles, voting).joined_by(alone(people).members), voting)
         and ceiling.is_sum_of(stake.untraced, stake.traced)
         and most.has_part(ceiling, electorate, say) {
       is_covered(with_them.tally(silent, electorate, say), stake)
