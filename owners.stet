@@ -27,9 +27,11 @@ pub type Comparison = threshold.Comparison
 // What's found.
 pub type Assessment = assessment.Assessment
 pub type Finding = assessment.Finding
+pub type GroupFinding = assessment.GroupFinding
 pub type Standing = threshold.Standing
 pub type Ground = threshold.Ground
 pub type Stakes = threshold.Stakes
+pub type GroupStakes = threshold.GroupStakes
 pub type Stake = threshold.Stake
 pub type Ownership = ownership.Ownership
 pub type ClosedCircle = ownership.ClosedCircle

@@ -10,13 +10,22 @@ import ./ownership { Ownership }
 import ./portfolio { Portfolio, is_ownership }
 import ./possible_control { Deciders, PossibleControl, Prospect }
 import ./side { Side, Suspension, alone, is_command, units_of }
-import ./structure { Structure }
-import ./threshold { Ground, Stake, Stakes, Standing, Thresholds }
+import ./structure { Group, Structure }
+import ./threshold { Ground, GroupStakes, Stake, Stakes, Standing, Thresholds, stronger }
 
+// The figures are the person's own, but the standing takes in their groups too.
 pub data Finding { stakes: Stakes, standing: Standing }
 
 fn Finding.is_undecided_on(self, ground: Ground, thresholds: Thresholds) -> Bool {
   @standing is :undecided and thresholds.standing_on(ground, @stakes) is :undecided
+}
+
+pub data GroupFinding { stakes: GroupStakes, standing: Standing }
+
+fn GroupFinding.is_undecided_on(self, ground: Ground, thresholds: Thresholds) -> Bool {
+  @standing is :undecided
+    and @stakes.on(ground) is some(stake)
+    and thresholds.on(ground).standing(stake) is :undecided
 }
 
 pub type Assessment {
@@ -25,6 +34,8 @@ pub type Assessment {
   pub readonly ownership: Ownership,
   // One for each of the structure's people, in the same order.
   pub readonly findings: List<Finding>,
+  // One for each of the structure's groups, in the same order.
+  pub readonly group_findings: List<GroupFinding>,
   // About anyone who hasn't been entered.
   pub readonly stranger: Finding,
   pub readonly gaps: List<Gap>,
@@ -37,14 +48,21 @@ pub type Assessment {
       @ownership.split.whole.value(),
     ) and finding.stakes.ownership.untraced == @ownership.untraced
   }
-  claim every finding in @findings { is_fair(finding, @thresholds) }
+  claim @group_findings.size == @voting.structure.groups.size
+  claim every finding in @group_findings { is_fair_to_group(finding, @thresholds) }
+  claim every person, finding in @findings {
+    is_fair(finding, through_groups(person, @voting.structure.groups, @group_findings), @thresholds)
+  }
   claim @stranger.stakes.ownership.untraced == @ownership.untraced
-    and is_fair(@stranger, @thresholds)
+    and is_fair(@stranger, :cleared, @thresholds)
   // The figures are those of the structure's holdings.
   claim every person, finding in @findings {
     are_stakes(finding.stakes, [person], @subject, @voting)
   }
   claim are_stakes(@stranger.stakes, [], @subject, @voting)
+  claim every index, finding in @group_findings {
+    are_group_stakes(finding.stakes, @voting.structure.groups[index], @subject, @voting)
+  }
 
 pub spec fn are_stakes(stakes: Stakes, people: [Size], subject: Size, voting: Voting) -> Bool {
   opaque
@@ -54,11 +72,56 @@ pub spec fn are_stakes(stakes: Stakes, people: [Size], subject: Size, voting: Vo
   }
 }
 
-// Someone is reportable exactly when what's traced meets a threshold, and is cleared exactly when
-// adding what's untraced would still meet none.
-pub spec fn is_fair(finding: Finding, thresholds: Thresholds) -> Bool {
-  (finding.standing == :reportable) == thresholds.are_met_by(finding.stakes)
-    and (finding.standing == :cleared) == not thresholds.could_be_met_by(finding.stakes)
+// A group's figures are those of one person with all its members' holdings.
+pub spec fn are_group_stakes(
+  stakes: GroupStakes,
+  group: Group,
+  subject: Size,
+  voting: Voting,
+) -> Bool {
+  opaque
+  has_ownership = if stakes.ownership is some(shares) {
+    group.pools == :everything and is_ownership(shares, group.members, voting.structure, subject)
+  } else {
+    group.pools == :control
+  }
+
+  has_ownership and any circles: Set<Size> {
+    is_command(stakes.votes, :votes, group.members, circles, subject, voting)
+      and is_command(stakes.board, :seats, group.members, circles, subject, voting)
+  }
+}
+
+// Someone is reportable exactly when what's traced meets a threshold, or a group makes them so.
+// They're cleared exactly when adding what's untraced would still meet none, and their groups clear
+// them too.
+pub spec fn is_fair(finding: Finding, in_groups: Standing, thresholds: Thresholds) -> Bool {
+  (finding.standing == :reportable)
+      == (thresholds.are_met_by(finding.stakes) or in_groups == :reportable)
+    and (finding.standing == :cleared)
+      == (not thresholds.could_be_met_by(finding.stakes) and in_groups == :cleared)
+}
+
+pub spec fn is_fair_to_group(finding: GroupFinding, thresholds: Thresholds) -> Bool {
+  (finding.standing == :reportable) == thresholds.are_met_by_group(finding.stakes)
+    and (finding.standing == :cleared) == not thresholds.could_be_met_by_group(finding.stakes)
+}
+
+// What a person's groups make of them. With no groups, that's cleared.
+pub spec fn through_groups(person: Int, groups: [Group], findings: [GroupFinding]) -> Standing {
+  if has_group(person, :reportable, groups, findings) { return :reportable }
+  if has_group(person, :undecided, groups, findings) { :undecided } else { :cleared }
+}
+
+pub spec fn has_group(
+  person: Int,
+  standing: Standing,
+  groups: [Group],
+  findings: [GroupFinding],
+) -> Bool {
+  any index, group in groups {
+    group.members.has(person) and findings.get(index)?.standing == standing
+  }
 }
 
 // Fails if `company` isn't one of the structure's companies.
@@ -77,6 +140,9 @@ pub fn assess(structure: Structure, company: Str, thresholds: Thresholds) -> Ass
   voting = Voting(structure)
   possible = PossibleControl(voting)
 
+  group_findings =
+    structure.groups.map(group => judge_group(group, owned, possible, subject, thresholds))
+
   var findings = List<Finding>(), deciders = Deciders {}
   for person in 0..structure.people.size {
     invariant findings.size == person
@@ -85,27 +151,87 @@ pub fn assess(structure: Structure, company: Str, thresholds: Thresholds) -> Ass
     }
 
     shares = owned.stake_of([person])
-    findings.push(judge(shares, possible.prospect_of([person]), subject, thresholds, edit deciders))
+    prospect = possible.prospect_of([person])
+    in_groups = standing_in_groups(person, structure, group_findings)
+    findings.push(judge(shares, prospect, in_groups, subject, thresholds, edit deciders))
   }
 
   no_shares = owned.stake_of([])
-  stranger = judge(no_shares, possible.prospect_of([]), subject, thresholds, edit deciders)
+  stranger =
+    judge(no_shares, possible.prospect_of([]), :cleared, subject, thresholds, edit deciders)
 
-  ownership_is_open = stranger.is_undecided_on(:ownership, thresholds)
+  var ownership_is_open = stranger.is_undecided_on(:ownership, thresholds)
     or findings.any(finding => finding.is_undecided_on(:ownership, thresholds))
+  for index, group in structure.groups {
+    // A group only keeps a gap open if it could still add someone to the list.
+    if group.members.all(member => findings[member].standing is :reportable) { continue }
+    finding = group_findings[index]
+    if finding.is_undecided_on(:ownership, thresholds) { ownership_is_open = true }
+    if finding.is_undecided_on(:votes, thresholds) or finding.is_undecided_on(:board, thresholds) {
+      possible.prospect_of(group.members).add_deciders(subject, thresholds, edit deciders)
+    }
+  }
+
   found_gaps = gaps.find(subject, owned, possible, ownership_is_open, deciders)
-  Assessment { subject, thresholds, ownership: owned, findings, stranger, gaps: found_gaps, voting }
+  Assessment {
+    subject,
+    thresholds,
+    ownership: owned,
+    findings,
+    group_findings,
+    stranger,
+    gaps: found_gaps,
+    voting,
+  }
 }
 
-// If control leaves the person undecided, this also adds what could decide it to `deciders`.
+fn judge_group(
+  group: Group,
+  owned: Ownership,
+  possible: PossibleControl,
+  subject: Size,
+  thresholds: Thresholds,
+) -> GroupFinding {
+  claim is_fair_to_group(result, thresholds)
+  claim if owned.is_of(possible.voting.structure, subject) {
+    are_group_stakes(result.stakes, group, subject, possible.voting)
+  }
+
+  prospect = possible.prospect_of(group.members)
+  stakes = GroupStakes {
+    ownership: match group.pools {
+      :everything => owned.stake_of(group.members)
+      :control => none
+    },
+    votes: prospect.votes_in(subject),
+    board: prospect.seats_in(subject),
+  }
+
+  GroupFinding { stakes, standing: thresholds.group_standing(stakes) }
+}
+
+fn standing_in_groups(person: Size, structure: Structure, findings: [GroupFinding]) -> Standing {
+  claim result == through_groups(person, structure.groups, findings)
+
+  var standing = Standing.cleared
+  for group in structure.groups_of(person) {
+    standing = stronger(standing, findings[group].standing)
+  }
+
+  standing
+}
+
+// If the person is undecided, and their own control could make them reportable, this also adds what
+// could decide it to `deciders`.
 fn judge(
   shares: Stake,
   prospect: Prospect,
+  in_groups: Standing,
   subject: Size,
   thresholds: Thresholds,
   edit deciders: Deciders,
 ) -> Finding {
-  claim result.stakes.ownership == shares and is_fair(result, thresholds)
+  claim result.stakes.ownership == shares and is_fair(result, in_groups, thresholds)
   claim if subject < prospect.possible.voting.electorates.size {
     prospect.gives(result.stakes.votes, :votes, subject)
       and prospect.gives(result.stakes.board, :seats, subject)
@@ -117,7 +243,7 @@ fn judge(
     board: prospect.seats_in(subject),
   }
 
-  finding = Finding { stakes, standing: thresholds.standing(stakes) }
+  finding = Finding { stakes, standing: stronger(thresholds.standing(stakes), in_groups) }
   if finding.is_undecided_on(:votes, thresholds) or finding.is_undecided_on(:board, thresholds) {
     prospect.add_deciders(subject, thresholds, edit deciders)
   }
@@ -144,10 +270,13 @@ pub fn Assessment.people(self, standing: Standing) -> List<Size> {
 
 // Whether the list of reportable people would stay the same, whoever is behind what's untraced.
 pub fn Assessment.is_final(self) -> Bool {
-  // It's final exactly when everyone who could meet a threshold is known to, and has been entered.
+  // It's final exactly when everyone who could meet a threshold, alone or in a group, is known to
+  // in one of those ways, and has been entered.
   claim result
-    == (not @thresholds.could_be_met_by(@stranger.stakes) and every finding in @findings {
-      @thresholds.are_met_by(finding.stakes) or not @thresholds.could_be_met_by(finding.stakes)
+    == (not @thresholds.could_be_met_by(@stranger.stakes) and every person, finding in @findings {
+      @thresholds.are_met_by(finding.stakes)
+        or @in_groups(person) == :reportable
+        or (not @thresholds.could_be_met_by(finding.stakes) and @in_groups(person) == :cleared)
     })
 
   @stranger.standing is :cleared and @findings.all(finding => finding.standing is not :undecided)
@@ -155,6 +284,12 @@ pub fn Assessment.is_final(self) -> Bool {
 
 pub spec fn Assessment.finding_of(self, person: Size?) -> Finding {
   if person is some(index) { @findings.get(index) else @stranger } else { @stranger }
+}
+
+// Anyone who hasn't been entered is in no group.
+pub spec fn Assessment.in_groups(self, person: Size?) -> Standing {
+  index = person else return :cleared
+  through_groups(index, @voting.structure.groups, @group_findings)
 }
 
 // Someone who hasn't been entered is none of the structure's people.
@@ -185,7 +320,8 @@ internal spec fn Assessment.would_report_under(
     or @thresholds.board.is_met_at(seats.count, seats.out_of)
 }
 
-// Someone is reported exactly when their documented holdings, by every route, meet a threshold.
+// Someone is reported exactly when their documented holdings, by every route, meet a threshold, or
+// a group of theirs is reportable.
 pub proof fn reporting_is_right(
   found: Assessment,
   person: Size?,
@@ -199,7 +335,7 @@ pub proof fn reporting_is_right(
   require with_them.grows_from(alone(just(person)), found.voting)
 
   claim (found.finding_of(person).standing == :reportable)
-    == found.would_report(portfolio, with_them)
+    == (found.would_report(portfolio, with_them) or found.in_groups(person) == :reportable)
 
   spec stakes = found.finding_of(person).stakes
   found.thresholds.ownership.same_meets(

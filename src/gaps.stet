@@ -19,8 +19,8 @@ pub data Gap {
 }
 
 // Lists the gaps, with the most ownership first and those of subsidiaries last. If anyone is
-// undecided by ownership, every gap that has some could change the list, since the others could
-// bring that person just short.
+// undecided by ownership, their own or a group's, every gap that has some could change the list,
+// since the others could bring that figure just short.
 pub fn find(
   subject: Size,
   owned: Ownership,

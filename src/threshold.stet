@@ -68,6 +68,14 @@ pub spec fn Stake.covers(self, top: Int, bottom: Int) -> Bool {
 
 pub type Standing = reportable | undecided | cleared
 
+// The standing of someone who has both, on different grounds or through different groups.
+pub table stronger(first: Standing, second: Standing) -> Standing {
+  :reportable | _           => :reportable
+  _           | :reportable => :reportable
+  :cleared    | :cleared    => :cleared
+  _           | _           => :undecided
+}
+
 pub fn Threshold.standing(self, stake: Stake) -> Standing {
   claim (result == :reportable) == @is_met_at(stake.traced.top(), stake.traced.bottom())
   claim (result == :cleared) == not @is_met_with(stake.traced, stake.untraced)
@@ -162,6 +170,39 @@ pub spec fn Thresholds.are_met_by(self, stakes: Stakes) -> Bool {
 
 pub spec fn Thresholds.could_be_met_by(self, stakes: Stakes) -> Bool {
   @ownership.is_met_with(stakes.ownership.traced, stakes.ownership.untraced)
+    or @votes.is_met_with(stakes.votes.traced, stakes.votes.untraced)
+    or @board.is_met_with(stakes.board.traced, stakes.board.untraced)
+}
+
+// A group that pools only control has no ownership figure.
+pub data GroupStakes { ownership: Stake?, votes: Stake, board: Stake }
+
+pub fn GroupStakes.on(self, ground: Ground) -> Stake? {
+  match ground {
+    :ownership => @ownership
+    :votes => @votes
+    :board => @board
+  }
+}
+
+pub fn Thresholds.group_standing(self, stakes: GroupStakes) -> Standing {
+  claim (result == :reportable) == @are_met_by_group(stakes)
+  claim (result == :cleared) == not @could_be_met_by_group(stakes)
+
+  on_control = stronger(@votes.standing(stakes.votes), @board.standing(stakes.board))
+  shares = stakes.ownership else return on_control
+  stronger(@ownership.standing(shares), on_control)
+}
+
+pub spec fn Thresholds.are_met_by_group(self, stakes: GroupStakes) -> Bool {
+  (stakes.ownership is some(shares)
+      and @ownership.is_met_at(shares.traced.top(), shares.traced.bottom()))
+    or @votes.is_met_at(stakes.votes.traced.top(), stakes.votes.traced.bottom())
+    or @board.is_met_at(stakes.board.traced.top(), stakes.board.traced.bottom())
+}
+
+pub spec fn Thresholds.could_be_met_by_group(self, stakes: GroupStakes) -> Bool {
+  (stakes.ownership is some(shares) and @ownership.is_met_with(shares.traced, shares.untraced))
     or @votes.is_met_with(stakes.votes.traced, stakes.votes.untraced)
     or @board.is_met_with(stakes.board.traced, stakes.board.untraced)
 }

@@ -1,7 +1,7 @@
 // Random structures, and slow models of the spec that share no code with the library.
 import random
 import ./fraction { Fraction }
-import ./structure { Rights, Structure }
+import ./structure { Pooling, Rights, Structure }
 import ./threshold { Threshold, Thresholds }
 
 // Everything is counted in twelfths, so that ties at a quarter and at a half are common.
@@ -111,6 +111,16 @@ pub fn World.random_members(self, edit rng: random.Rng) -> List<Size> {
   people
 }
 
+pub data ModelGroup { members: List<Size>, pools: Pooling }
+
+// Up to three groups, which often share members.
+pub fn World.random_groups(self, edit rng: random.Rng) -> List<ModelGroup> {
+  if @person_count() < 2 { return [] }
+  List.filled_by(1 + rng.below(3), _ => {
+    ModelGroup { members: @random_members(edit rng), pools: Pooling.all[rng.below(2)] }
+  })
+}
+
 // The last place is the stranger's.
 fn empty_row(holders: Int) -> List<Int> { List.filled(holders + 1, 0) }
 
@@ -143,6 +153,16 @@ pub fn World.structure(self) -> Structure {
 
       if rights != Rights {} { built.add_holding("{holder}", "{company}", rights) }
     }
+  }
+
+  built
+}
+
+pub fn World.structure_with(self, groups: [ModelGroup]) -> Structure {
+  var built = @structure()
+  for index, group in groups {
+    names = group.members.map(member => "{@holder_of(member)}")
+    built.add_group("Group {index}", names.map(name => name[..]), group.pools)
   }
 
   built
@@ -404,6 +424,22 @@ pub fn World.is_reportable(self, person: Int, rules: Rules, directed: [Int] = []
   (top, bottom) = @owned_by(person)
   tally = @tally(@holder_of(person), @controlled_by(person, directed), 0)
   rules.ownership.catches(top, bottom) or rules.catch_control(tally)
+}
+
+// No figure is more than the whole, so that turns a test off.
+pub fn Rules.for_group(self, group: ModelGroup) -> Rules {
+  if group.pools is :everything { return self }
+  Rules { ..self, ownership: Rule { level: whole, counts_a_tie: false } }
+}
+
+pub fn World.is_group_reportable(self, group: ModelGroup, rules: Rules) -> Bool {
+  @pooled(group.members).is_reportable(group.members[0], rules.for_group(group))
+}
+
+// Whether the person is reportable alone or through a group.
+pub fn World.is_listed(self, person: Int, groups: [ModelGroup], rules: Rules) -> Bool {
+  @is_reportable(person, rules)
+    or groups.any(group => group.members.has(person) and @is_group_reportable(group, rules))
 }
 
 pub fn Rules.catch_control(self, tally: Tally) -> Bool {

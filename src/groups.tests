@@ -1,0 +1,157 @@
+// People who act together, against the models. To them, a group is one person who has been given
+// all its members' holdings.
+import random
+import ./assessment { Assessment, assess }
+import ./gaps { Cause }
+import ./samples { sample, usual_thresholds }
+import ./structure { Pooling }
+import ./threshold { Standing }
+import ./worlds { ModelGroup, Rules, World, random_rules, random_worlds, worlds_with_subsidiaries }
+
+// Ann and Bob are a group.
+fn assessed(pools: Pooling, lines: [Str]) -> Assessment {
+  var built = sample(lines)
+  built.add_group("Pair", ["ann", "bob"], pools)
+  assess(built, "T", usual_thresholds())
+}
+
+fn standings(found: Assessment) -> List<Standing> { found.findings.map(each => each.standing) }
+
+fn to_chase(found: Assessment) -> List<Cause> {
+  found.gaps.filter(gap => gap.could_change_list).map(gap => gap.cause)
+}
+
+test "a group that pools control isn't tested on ownership" {
+  lines = ["ann T 20% 10%", "bob T 20% 10%", "cy T 60% 80%"]
+  expect standings(assessed(:everything, lines)) == [:reportable, :reportable, :reportable]
+  expect standings(assessed(:control, lines)) == [:cleared, :cleared, :reportable]
+  expect assessed(:control, lines).group_findings[0].stakes.ownership is none
+}
+
+test "someone who's reportable through a group keeps no gap open" {
+  found = assessed(each(Pooling.all), ["ann T 20%", "bob T 20%", "cy T 50%", "A T 10%"])
+  expect found.is_final() and to_chase(found).is_empty()
+}
+
+test "undocumented shares can't change the list through a group that pools control" {
+  lines = ["ann T 10%", "bob T 10%", "cy T 70%", "A T 10% 0%", "B T 0% 10%"]
+  expect to_chase(assessed(:control, lines)) == [:undocumented(2)]
+  expect to_chase(assessed(:everything, lines)) == [:undocumented(1), :undocumented(2)]
+}
+
+test "a member's own ownership keeps a gap open beside a group that's cleared" {
+  found = assessed(:control, ["ann T 20% 0%", "bob T 10% 0%", "cy T 60% 100%", "A T 10% 0%"])
+  expect found.group_findings[0].standing is :cleared
+  expect standings(found) == [:undecided, :cleared, :reportable]
+  expect to_chase(found) == [:undocumented(1)]
+}
+
+test "a company that the members control together isn't named for its undocumented votes" {
+  in_t = ["A T 0% 20%", "B T 0% 10%", "cy T 100% 70%"]
+  found = assessed(:control, in_t[..] + ["ann A 30%", "bob A 30%", "cy A 35%"])
+  expect to_chase(found) == [:undocumented(2)]
+}
+
+data Trial { world: World, groups: List<ModelGroup>, rules: Rules }
+
+fn random_trials(edit rng: random.Rng) -> List<Trial> {
+  (random_worlds(1000) + worlds_with_subsidiaries(1000)).map(world => {
+    Trial { world, groups: world.random_groups(edit rng), rules: random_rules(edit rng) }
+  })
+}
+
+fn Trial.assessed(self) -> Assessment {
+  assess(@world.structure_with(@groups), "0", @rules.thresholds())
+}
+
+// The world, with each subsidiary's votes in its parent cast, suspended or suspended in part.
+fn Trial.under_some_law(self, edit rng: random.Rng) -> World {
+  var world = @world
+  for parent, holders in @world.voting_subsidiaries() {
+    for holder in holders {
+      all = world.votes[parent][holder]
+      world.suspend(parent, holder, [0, all, all, rng.below(all)][rng.below(4)])
+    }
+  }
+
+  world
+}
+
+test "a group has the figures and the standing of one person with all its members' holdings" {
+  var rng = random.new(13)
+  for trial in random_trials(edit rng) {
+    for index, finding in trial.assessed().group_findings {
+      group = trial.groups[index]
+      pooled = trial.world.pooled(group.members).structure()
+      thresholds = trial.rules.for_group(group).thresholds()
+      one = copy assess(pooled, "0", thresholds).findings[group.members[0]]
+      expect finding.standing == one.standing
+      expect (finding.stakes.votes, finding.stakes.board) == (one.stakes.votes, one.stakes.board)
+      expect finding.stakes.ownership
+        == if group.pools is :everything { some(one.stakes.ownership) } else { none }
+    }
+  }
+}
+
+test "the model reports the same people, alone or through their groups" {
+  var rng = random.new(14)
+  for trial in random_trials(edit rng) {
+    for person, finding in trial.assessed().findings {
+      expect (finding.standing is :reportable)
+        == trial.world.is_listed(person, trial.groups, trial.rules)
+    }
+  }
+}
+
+test "nobody is cleared whose group could meet a threshold, whoever holds the rest, under any law" {
+  var rng = random.new(15)
+  for trial in random_trials(edit rng) {
+    var documented = trial.world
+    for company in 0..documented.company_count() { documented.document(company, 0, edit rng) }
+    suspended = trial.under_some_law(edit rng)
+    for person in trial.assessed().people(:cleared) {
+      for world in [documented, suspended.with_gaps_given_to(person)] {
+        expect not world.is_listed(person, trial.groups, trial.rules)
+      }
+    }
+  }
+}
+
+test "adding a group takes nobody off the list, clears nobody, and changes nobody's own figures" {
+  var rng = random.new(16)
+  for trial in random_trials(edit rng) {
+    added = trial.groups.last() else continue
+    before = Trial { ..trial, groups: trial.groups[..trial.groups.size - 1] }.assessed()
+    after = trial.assessed()
+    expect after.ownership == before.ownership and after.stranger == before.stranger
+    expect after.gaps.map(gap => gap.cause) == before.gaps.map(gap => gap.cause)
+    for person, was in before.findings {
+      now = after.findings[person]
+      expect now.stakes == was.stakes
+      if was.standing is :reportable { expect now.standing is :reportable }
+      if now.standing is :cleared { expect was.standing is :cleared }
+      if not added.members.has(person) { expect now.standing == was.standing }
+    }
+  }
+}
+
+test "a gap is named exactly when the list isn't final, and the others can't add anyone" {
+  var rng = random.new(17)
+  for trial in random_trials(edit rng) {
+    found = trial.assessed()
+    expect to_chase(found).is_empty() == found.is_final()
+    for entered in [copy trial.world, trial.under_some_law(edit rng)] {
+      var world = copy entered
+      for cause in to_chase(found) {
+        if cause is :undocumented(company) {
+          world.document(company, world.company_count(), edit rng)
+        }
+      }
+
+      for person in found.people(:undecided) {
+        expect world.with_gaps_given_to(person).is_listed(person, trial.groups, trial.rules)
+          == world.is_listed(person, trial.groups, trial.rules)
+      }
+    }
+  }
+}
