@@ -38,8 +38,10 @@ pub type ClosedCircle = ownership.ClosedCircle
 pub type Gap = gaps.Gap
 pub type Cause = gaps.Cause
 
-// The paths behind a person's figures.
+// The paths behind a person's or a group's figures.
 pub type Support = assessment.Support
+pub type GroupSupport = assessment.GroupSupport
+pub type MemberShare = assessment.MemberShare
 pub type Chains = chains.Chains
 pub type Chain = chains.Chain
 pub type ControlPath = control.ControlPath

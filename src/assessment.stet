@@ -422,3 +422,46 @@ pub spec fn is_rest(rest: Fraction, figure: Fraction, listed: [Chain], units: In
     rest.equals(figure.of(units) - listed.sum(chain => chain.share.of(units)), units)
   }
 }
+
+// A member's traced ownership.
+pub data MemberShare { person: Size, share: Fraction }
+
+// What supports a group's figures.
+pub data GroupSupport {
+  // The members who own anything, in the group's order. It's empty if the group pools only control.
+  shares: List<MemberShare>,
+  control: ControlPath,
+}
+
+pub fn Assessment.group_support(self, group: Size) -> GroupSupport {
+  // The members' shares add up to the group's whole figure.
+  claim if @group_findings[group].stakes.ownership is some(stake) {
+    is_total(stake.traced, result.shares, @ownership.split.whole.value())
+  } else {
+    result.shares.is_empty()
+  }
+
+  entered = @structure().groups[group]
+  shares = match entered.pools {
+    :everything => shares_of_members(entered.members, @ownership)
+    :control => []
+  }
+
+  GroupSupport { shares, control: @voting.control_path(entered.members, @subject) }
+}
+
+fn shares_of_members(members: [Size], owned: Ownership) -> List<MemberShare> {
+  var shares = List<MemberShare>()
+  for person in members {
+    share = owned.of_person(person)
+    if not share.is_zero() { shares.push(MemberShare { person, share }) }
+  }
+
+  shares
+}
+
+// Whether the shares all come out whole in these units, and add up to the figure.
+pub spec fn is_total(figure: Fraction, listed: [MemberShare], units: Int) -> Bool {
+  listed.all(each => each.share.fits(units))
+    and figure.equals(listed.sum(each => each.share.of(units)), units)
+}

@@ -1,5 +1,7 @@
 // Imports the library by name, and so sees only what another project would.
-import owners { EntryError, Fraction, Gap, Rights, Structure, Threshold, Thresholds, assess }
+import owners {
+  EntryError, Fraction, Gap, MemberShare, Rights, Structure, Threshold, Thresholds, assess,
+}
 
 fn thresholds() -> Thresholds {
   quarter = Threshold { comparison: :more_than, level: Fraction(1, 4) }
@@ -38,6 +40,30 @@ test "another project can read which subsidiaries hold votes in their parent" {
 
   expect assess(entered, "Acme", thresholds()).gaps.map(gap => gap.cause)
     == [:voting_subsidiaries(0, [1], Fraction(1, 10))]
+}
+
+test "another project can enter a group, and read its finding and its paths" {
+  var entered = Structure()
+  for name in ["Ann", "Bob", "Cy"] { entered.add_person(name) }
+  for name in ["Acme", "Holdco"] { entered.add_company(name) }
+  entered.add_holding("Holdco", "Acme", Rights.ordinary(Fraction(2, 5)))
+  entered.add_holding("Ann", "Holdco", Rights.ordinary(Fraction(1, 2)))
+  entered.add_holding("Bob", "Holdco", Rights.ordinary(Fraction(1, 4)))
+  entered.add_group("Family", ["Bob", "Cy", "Ann"], :everything)
+  entered.add_group("Pact", ["Ann", "Bob"], :control)
+
+  found = assess(entered, "Acme", thresholds())
+  expect found.people(:reportable) == [0, 1, 2] and entered.groups_of(2) == [0]
+  expect found.group_findings.map(finding => finding.standing) == [:reportable, :reportable]
+  expect found.group_findings[0].stakes.ownership?.traced == Fraction(3, 10)
+  expect found.group_findings[1].stakes.ownership is none
+
+  expect found.group_support(0).shares == [
+    MemberShare { person: 1, share: Fraction(1, 10) },
+    MemberShare { person: 0, share: Fraction(1, 5) },
+  ]
+  expect found.group_support(1).shares.is_empty()
+  expect found.group_support(1).control.steps.map(step => step.company) == [1]
 }
 
 test "another project can tell why a case was refused" {
