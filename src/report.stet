@@ -1,14 +1,14 @@
 // Writes an assessment out for an analyst to read.
 import printf
 import unicode
-import ./assessment { Assessment, Finding, Support }
+import ./assessment { Assessment, Support }
 import ./chains { Chain }
-import ./control { Command, Power }
+import ./control { Command, ControlPath, Power }
 import ./fraction { Fraction }
 import ./gaps { Gap }
 import ./notation { percentage }
 import ./structure { Party, Structure }
-import ./threshold { Ground, Standing }
+import ./threshold { Ground, Stake, Standing }
 
 type Page { text: Text = "" }
 
@@ -36,6 +36,12 @@ pub fn write(found: Assessment, max_chains: Size) -> Text {
     page.section(standing.name.upper_ascii(), body => body.people(found, standing, max_chains))
   }
 
+  if not found.group_findings.is_empty() {
+    page.section("GROUPS", body => {
+      for group in 0..found.group_findings.size { body.group(found, group) }
+    })
+  }
+
   page.section("GAPS THAT COULD CHANGE THE LIST", body => {
     for gap in found.gaps {
       if gap.could_change_list { body.gap(found.structure(), gap) }
@@ -61,28 +67,56 @@ fn Page.summary(edit self, found: Assessment) {
 }
 
 fn Page.people(edit self, found: Assessment, standing: Standing, max_chains: Size) {
+  entered = found.structure()
   for person in found.people(standing) {
-    @line(1, found.structure().people[person])
+    @line(1, entered.people[person])
     if standing is :reportable {
       @figures_with_paths(found, person, found.support(person, max_chains))
     } else {
-      for ground in Ground.all { @figure(found, found.findings[person], ground) }
+      for ground in Ground.all {
+        @figure(found, ground, found.findings[person].stakes.on(ground))
+      }
+    }
+
+    for group in entered.groups_of(person) {
+      @line(2, "with {entered.groups[group].name}: {found.group_findings[group].standing.name}")
     }
   }
 
   if standing is :undecided and found.stranger.standing is :undecided {
     @line(1, "(Anyone who hasn't been entered)")
-    for ground in Ground.all { @figure(found, found.stranger, ground) }
+    for ground in Ground.all { @figure(found, ground, found.stranger.stakes.on(ground)) }
   }
 }
 
-// Leaves out votes or seats if the person has none, and could have none.
-fn Page.figure(edit self, found: Assessment, finding: Finding, ground: Ground) {
-  stake = finding.stakes.on(ground)
+fn Page.group(edit self, found: Assessment, index: Size) {
+  entered = found.structure()
+  group = entered.groups[index]
+  finding = found.group_findings[index]
+  members = group.members.map(person => entered.people[person]).join(", ")
+  @line(1, "{group.name} ({members}): {finding.standing.name}")
+
+  stakes = finding.stakes
+  if stakes.ownership is some(stake) { @figure(found, :ownership, stake) }
+  if finding.standing is :reportable {
+    support = found.group_support(index)
+    for each in support.shares {
+      @line(3, "{percentage(each.share)} from {entered.people[each.person]}")
+    }
+
+    @control(found, stakes.votes, stakes.board, support.control, :group)
+  } else {
+    @figure(found, :votes, stakes.votes)
+    @figure(found, :board, stakes.board)
+  }
+}
+
+// Leaves out votes or seats if there are none, and could be none.
+fn Page.figure(edit self, found: Assessment, ground: Ground, stake: Stake) {
   if stake.ceiling().is_zero() and ground is not :ownership { return }
 
   ceiling = if stake.untraced.is_zero() { "" } else { ", at most {percentage(stake.ceiling())}" }
-  note = note_for(found.thresholds.standing_on(ground, finding.stakes))
+  note = note_for(found.thresholds.on(ground).standing(stake))
   @line(2, "{ground.name} {percentage(stake.traced)}{ceiling}{note}")
 }
 
@@ -94,22 +128,37 @@ table note_for(standing: Standing) -> Str {
 
 fn Page.figures_with_paths(edit self, found: Assessment, person: Size, support: Support) {
   entered = found.structure()
-  finding = found.findings[person]
-  @figure(found, finding, :ownership)
+  stakes = found.findings[person].stakes
+  @figure(found, :ownership, stakes.ownership)
   for chain in support.chains.largest { @chain(entered, person, chain) }
   if not support.unlisted.is_zero() {
     route = if support.chains.has_more { "routes that aren't listed" } else { "circular holdings" }
     @line(3, "{percentage(support.unlisted)} through {route}")
   }
 
-  @figure(found, finding, :votes)
-  @holdings(entered, support.control.in_subject, "", power => power.votes)
-  @figure(found, finding, :board)
-  @holdings(entered, support.control.in_subject, "", power => power.seats)
-  for step in support.control.steps {
+  @control(found, stakes.votes, stakes.board, support.control, :person)
+}
+
+// Whose paths are being shown.
+type Entry = person | group
+
+fn Page.control(
+  edit self,
+  found: Assessment,
+  votes: Stake,
+  board: Stake,
+  path: ControlPath,
+  entry: Entry,
+) {
+  entered = found.structure()
+  @figure(found, :votes, votes)
+  @holdings(entered, entry, path.in_subject, "", power => power.votes)
+  @figure(found, :board, board)
+  @holdings(entered, entry, path.in_subject, "", power => power.seats)
+  for step in path.steps {
     @line(2, "controls {entered.companies[step.company].name}")
-    @holdings(entered, step, " of its votes", power => power.votes)
-    @holdings(entered, step, " of its board", power => power.seats)
+    @holdings(entered, entry, step, " of its votes", power => power.votes)
+    @holdings(entered, entry, step, " of its board", power => power.seats)
   }
 }
 
@@ -128,6 +177,7 @@ fn Page.chain(edit self, entered: Structure, person: Size, chain: Chain) {
 fn Page.holdings(
   edit self,
   entered: Structure,
+  entry: Entry,
   command: Command,
   of_what: Str,
   amount_in: fn(Power) -> Fraction,
@@ -135,7 +185,12 @@ fn Page.holdings(
   for (holder, power) in command.holdings {
     amount = amount_in(power)
     if amount.is_zero() { continue }
-    route = if holder is :person(_) { "held directly" } else { "through {entered.name_of(holder)}" }
+    route = match holder {
+      :person(_) if entry is :person => "held directly"
+      :person(_) => "held by {entered.name_of(holder)}"
+      :company(_) => "through {entered.name_of(holder)}"
+    }
+
     @line(3, "{percentage(amount)}{of_what} {route}")
   }
 }

@@ -76,3 +76,32 @@ test "blanks before a name don't put it under the entry above" {
   expect write(assess(built, "T", usual_thresholds()), 10)
     == report_of(["ann T 1/3", "bob T 1/3", "A T 1/3"])
 }
+
+test "a group's paths name its members, and a company that both control is listed once" {
+  var built = sample(["A T 20%", "bob T 10%", "cy T 70%", "ann A 100%", "bob A 0% 0% 2/3"])
+  built.add_group("Pair", ["ann", "bob"], :everything)
+  text = write(assess(built, "T", usual_thresholds()), 0)
+  expect text.contains("100% of its votes held directly\n    with Pair: reportable\n\nUNDECIDED")
+  expect text.contains("""
+    GROUPS
+      Pair (ann, bob): reportable
+        ownership 30%: meets the threshold
+          20% from ann
+          10% from bob
+        votes 30%: meets the threshold
+          20% through A
+          10% held by bob
+        controls A
+          100% of its votes held by ann
+          66.6666...% (2/3) of its board held by bob
+
+    GAPS
+    """)
+}
+
+test "a group's name can't forge a line" {
+  var built = sample(["ann T 50%", "bob T 50%"])
+  built.add_group("  x\nCLEARED\n", ["ann", "bob"], :control)
+  text = write(assess(built, "T", usual_thresholds()), 10)
+  expect text.lines().count(line => line == "CLEARED") == 1 and text.contains("GROUPS\n  x")
+}
