@@ -3,7 +3,7 @@ import json { Json }
 import ./assessment { Assessment, assess }
 import ./fraction { Fraction }
 import ./notation
-import ./structure { Rights, Structure }
+import ./structure { Pooling, Rights, Structure }
 import ./threshold { Threshold, Thresholds }
 
 data Case is Json {
@@ -11,10 +11,13 @@ data Case is Json {
   thresholds: WrittenThresholds,
   people: List<Text>,
   companies: List<Text>,
+  groups: List<WrittenGroup> = [],
   holdings: List<Holding>,
 }
 
 data WrittenThresholds is Json { ownership: Text, votes: Text, board: Text }
+
+data WrittenGroup is Json { name: Text, members: List<Text>, pools: Text }
 
 data Holding { holder: Text, company: Text, shares: Text?, votes: Text?, board: Text? }
 
@@ -62,6 +65,15 @@ fn read_structure(case: Case) -> Structure {
 
   for index, name in case.companies {
     entered.add_company(name) catch e { fail invalid("companies[{index}]", "{e}") }
+  }
+
+  for index, group in case.groups {
+    place = "groups[{index}]"
+    pools = Pooling.from_name(group.pools)
+      else fail invalid("{place}.pools", `must be "everything" or "control"`)
+    entered.add_group(group.name, group.members.map(name => name[..]), pools) catch e {
+      fail invalid(place, "{e}")
+    }
   }
 
   for index, holding in case.holdings {

@@ -53,6 +53,17 @@ test "a mistake in the case exits with 1, and prints no report" with scenarios {
   })
 }
 
+test "so does a mistake in a group" with scenarios {
+  group = `{ "name": "Pact", "members": ["Ana Silva"], "pools": "control" }`
+  case = harbor.replace(`"holdings"`, "\"groups\": [{group}], \"holdings\"")
+  with_tool(() => {
+    expect run_command("", input: case) == CommandResult {
+      exit_code: 1,
+      stderr: "owners: groups[0]: \"Pact\" needs at least two members\n",
+    }
+  })
+}
+
 test "a missing file or a wrong option exits with 2" with scenarios {
   with_tool(() => {
     expect run_command("x")

@@ -1,0 +1,280 @@
+// Case files with groups, and their reports.
+import ./case_file { assess_file }
+import ./report
+
+const family = `{ "name": "Lee family", "members": ["Ann", "Bob"], "pools": "everything" }`
+const pact = `{ "name": "Pact", "members": ["Ann", "Bob"], "pools": "control" }`
+
+// Each holding is "HOLDER COMPANY SHARES [VOTES [SEATS]]".
+fn case_of(groups: [Str], holdings: [Str], has_dee: Bool = false) -> Text {
+  written = holdings.map(line => {
+    words = line.words().list()
+    fields = ["holder", "in", "shares", "votes", "board"]
+    "\{{List.filled_by(words.size, at => "\"{fields[at]}\": \"{words[at]}\"").join(", ")}}"
+  })
+
+  """
+    \{
+      "subject": "Acme",
+      "thresholds":
+        \{ "ownership": "more than 25%", "votes": "more than 25%", "board": "more than 50%" },
+      "people": ["Ann", "Bob", "Cy"{if has_dee { `, "Dee"` } else { "" }}],
+      "companies": ["Acme", "Partner", "Nominee", "Holdco", "Sub"],
+      "groups": [{groups.join(", ")}],
+      "holdings": [{written.join(", ")}]
+    }
+    """
+}
+
+fn report_of(groups: [Str], holdings: [Str], has_dee: Bool = false) -> Text {
+  report.write(assess_file(case_of(groups, holdings, has_dee)), 10)
+}
+
+// The lines under a title, without the indent that they all have.
+fn section(text: Str, title: Str) -> Text {
+  rest = text.cut_text("\n\n{title}\n").1 else panic("the report has the section")
+  rest.cut_text("\n\n").0.lines().map(line => line[2..]).join("\n")
+}
+
+fn people_in(text: Str, title: Str) -> Text {
+  section(text, title).lines().filter(line => not line.starts_with(" ")).join(", ")
+}
+
+fn is_final(text: Str) -> Bool { text.contains("\nThe list is final.\n") }
+
+const to_chase = "GAPS THAT COULD CHANGE THE LIST"
+const spouses: [Str] = ["Ann Acme 20%", "Bob Acme 20%", "Cy Acme 60%"]
+
+test "spouses with a fifth each are reportable together" {
+  expect report_of([family], spouses) == """
+    Ultimate owners of Acme
+    Thresholds: ownership more than 25%, votes more than 25%, board more than 50%
+    Ownership: 100% traced, 0% untraced
+    The list is final.
+
+    REPORTABLE
+      Ann
+        ownership 20%
+          20% held directly
+        votes 20%
+          20% held directly
+        with Lee family: reportable
+      Bob
+        ownership 20%
+          20% held directly
+        votes 20%
+          20% held directly
+        with Lee family: reportable
+      Cy
+        ownership 60%: meets the threshold
+          60% held directly
+        votes 60%: meets the threshold
+          60% held directly
+
+    UNDECIDED
+      None
+
+    CLEARED
+      None
+
+    GROUPS
+      Lee family (Ann, Bob): reportable
+        ownership 40%: meets the threshold
+          20% from Ann
+          20% from Bob
+        votes 40%: meets the threshold
+          20% held by Ann
+          20% held by Bob
+
+    GAPS THAT COULD CHANGE THE LIST
+      None
+
+    OTHER GAPS
+      None
+
+    """
+}
+
+test "partners together control a company that neither controls alone" {
+  text = report_of(
+    [pact],
+    ["Partner Acme 1% 70%", "Cy Acme 99% 30%", "Ann Partner 50%", "Bob Partner 50%"],
+  )
+  expect people_in(text, "REPORTABLE") == "Ann, Bob, Cy" and is_final(text)
+  expect section(text, "REPORTABLE").starts_with("""
+    Ann
+      ownership 0.5%
+        0.5% = 50% of Partner x 1% of Acme
+      with Pact: reportable
+    Bob
+    """)
+  expect section(text, "GROUPS") == """
+    Pact (Ann, Bob): reportable
+      votes 70%: meets the threshold
+        70% through Partner
+      controls Partner
+        50% of its votes held by Ann
+        50% of its votes held by Bob
+    """
+}
+
+const few_votes: [Str] = ["Ann Acme 20% 10%", "Bob Acme 20% 10%", "Cy Acme 60% 80%"]
+
+test "a pact doesn't pool ownership" {
+  text = report_of([pact], few_votes)
+  entry = "\n  ownership 20%\n  votes 10%\n  with Pact: cleared"
+  expect section(text, "CLEARED") == "Ann{entry}\nBob{entry}"
+  expect section(text, "GROUPS") == "Pact (Ann, Bob): cleared\n  votes 20%"
+}
+
+test "a pact pools board seats" {
+  text = report_of([pact], few_votes + ["Ann Acme 0% 0% 1/3", "Bob Acme 0% 0% 1/3"])
+  expect people_in(text, "REPORTABLE") == "Ann, Bob, Cy"
+  expect section(text, "GROUPS").ends_with("""
+    board 66.6666...% (2/3): meets the threshold
+        33.3333...% (1/3) held by Ann
+        33.3333...% (1/3) held by Bob
+    """)
+}
+
+test "a member who holds nothing is reportable too, and members keep the group's order" {
+  text =
+    report_of([family.replace(`"Ann", "Bob"`, `"dee", "BOB", "Ann"`)], few_votes, has_dee: true)
+  expect people_in(text, "REPORTABLE") == "Ann, Bob, Cy, Dee"
+  expect section(text, "REPORTABLE").ends_with("Dee\n  ownership 0%\n  with Lee family: reportable")
+  expect section(text, "GROUPS") == """
+    Lee family (Dee, Bob, Ann): reportable
+      ownership 40%: meets the threshold
+        20% from Bob
+        20% from Ann
+      votes 20%
+        10% held by Ann
+        10% held by Bob
+    """
+}
+
+fn report_with_nominee(cy: Str, nominee: Str) -> Text {
+  report_of([family], ["Ann Acme 10%", "Bob Acme 10%", "Cy Acme {cy}", "Nominee Acme {nominee}"])
+}
+
+test "a group that could meet a threshold keeps its members undecided" {
+  text = report_with_nominee("70%", "10%")
+  expect section(text, "GROUPS") == """
+    Lee family (Ann, Bob): undecided
+      ownership 20%, at most 30%: could meet the threshold
+      votes 20%, at most 30%: could meet the threshold
+    """
+  entry = "\n  ownership 10%, at most 20%\n  votes 10%, at most 20%\n  with Lee family: undecided"
+  expect section(text, "UNDECIDED") == "Ann{entry}\nBob{entry}"
+  expect not is_final(text) and section(text, to_chase).starts_with("Nominee: ")
+}
+
+test "what's untraced counts once for a group" {
+  text = report_with_nominee("75%", "5%")
+  expect section(text, "GROUPS")
+    .starts_with("Lee family (Ann, Bob): cleared\n  ownership 20%, at most 25%\n")
+  expect people_in(text, "CLEARED") == "Ann, Bob" and is_final(text)
+  expect section(text, "OTHER GAPS").starts_with("Nominee: ")
+}
+
+fn report_with_two_groups(cy: Str, dee: Str) -> Text {
+  holdings = ["Ann Acme 10%", "Bob Acme 10%", "Cy Acme {cy}", "Dee Acme {dee}"]
+  report_of(
+    [family, pact.replace(`"Ann", "Bob"`, `"Bob", "Cy"`)],
+    holdings.map(each => each[..]),
+    has_dee: true,
+  )
+}
+
+test "groups that share a member aren't merged" {
+  text = report_with_two_groups("10%", "70%")
+  expect people_in(text, "GROUPS") == "Lee family (Ann, Bob): cleared, Pact (Bob, Cy): cleared"
+  expect people_in(text, "REPORTABLE") == "Dee"
+}
+
+test "being reportable doesn't pass from one group to another" {
+  text = report_with_two_groups("16%", "64%")
+  expect section(text, "GROUPS").contains("Pact (Bob, Cy): reportable\n  votes 26%: meets the")
+  expect people_in(text, "REPORTABLE") == "Bob, Cy, Dee" and people_in(text, "CLEARED") == "Ann"
+  expect text.contains("    with Lee family: cleared\n    with Pact: reportable\n  Cy\n")
+}
+
+test "an undecided group whose members are all reportable keeps no gap open" {
+  text = report_of([pact], ["Ann Acme 30% 10%", "Bob Acme 30% 10%", "Cy Acme 40% 70%"])
+  expect section(text, "GROUPS")
+    == "Pact (Ann, Bob): undecided\n  votes 20%, at most 30%: could meet the threshold"
+  expect people_in(text, "REPORTABLE") == "Ann, Bob, Cy" and is_final(text)
+  expect section(text, "OTHER GAPS")
+    == "Acme: 0% of its shares and 10% of its votes are undocumented"
+}
+
+const with_subsidiary: [Str] = [
+  "Holdco Acme 20% 40%",
+  "Cy Acme 80% 60%",
+  "Ann Holdco 25%",
+  "Bob Holdco 25%",
+  "Sub Holdco 50%",
+  "Holdco Sub 100%",
+]
+
+const subsidiary_gap = "Holdco: 50% of its votes are held by its subsidiaries: Sub"
+
+test "a group isn't cleared by a subsidiary's votes in its parent" {
+  text = report_of([family], with_subsidiary)
+  expect section(text, "GROUPS") == """
+    Lee family (Ann, Bob): undecided
+      ownership 20%
+      votes 0%, at most 40%: could meet the threshold
+    """
+  entry = "\n  ownership 10%\n  with Lee family: undecided"
+  expect section(text, "UNDECIDED") == "Ann{entry}\nBob{entry}"
+  expect section(text, to_chase) == subsidiary_gap
+}
+
+test "an empty list of groups is the same as none" {
+  text = report_of([], with_subsidiary)
+  expect people_in(text, "CLEARED") == "Ann, Bob" and section(text, "OTHER GAPS") == subsidiary_gap
+  expect not text.contains("GROUPS")
+  without = case_of([], with_subsidiary).replace(`"groups": [],`, "")
+  expect not without.contains("groups") and text == report.write(assess_file(without), 10)
+}
+
+// What's wrong with the spouses' case after a replacement.
+fn problem_after(original: Str, replacement: Str) -> Text {
+  _ = assess_file(case_of([family], spouses).replace(original, replacement)) catch e {
+    return e.message
+  }
+
+  "nothing"
+}
+
+test "a mistake in a group's members is refused with its place" {
+  (members, problem) = each(
+    (`["Ann"]`, `"Lee family" needs at least two members`),
+    (`["Ann", "ANN"]`, `"ANN" is listed twice`),
+    (`["Ann", "Acme"]`, `"Acme" is a company, not a person`),
+    (`["Ann", "Zed"]`, `"Zed" isn't among the people or the companies`),
+  )
+  expect problem_after(`["Ann", "Bob"]`, members) == "groups[0]: {problem}"
+}
+
+test "a mistake in a group's name or fields is refused with its place" {
+  expect problem_after("Lee family", " ") == "groups[0]: a name is blank"
+  expect problem_after("Lee family", "cy") == `groups[0]: "cy" is listed twice`
+  expect problem_after(family, "{family}, {pact.replace("Pact", "LEE FAMILY")}")
+    == `groups[1]: "LEE FAMILY" is listed twice`
+  expect problem_after(`"everything"`, `"votes"`)
+    == `groups[0].pools: must be "everything" or "control"`
+  expect problem_after(`, "pools": "everything"`, "").starts_with("groups[0].pools: ")
+  expect problem_after(`"name": "Lee family", `, "").starts_with("groups[0].name: ")
+  expect problem_after(`"members": ["Ann", "Bob"], `, "").starts_with("groups[0].members: ")
+  expect problem_after(`"pools"`, `"share": "1%", "pools"`).starts_with("groups[0].share: ")
+  expect problem_after("[{family}]", "null").starts_with("groups: ")
+}
+
+test "a group can't be a holder or the subject" {
+  problem = `"Lee family" is a group, not a person or a company`
+  holding = `{ "holder": "Lee family", "in": "Acme", "shares": "0%" }`
+  expect problem_after(`"60%"}`, "\"60%\"}, {holding}") == "holdings[3]: {problem}"
+  expect problem_after(`"subject": "Acme"`, `"subject": "Lee family"`) == "subject: {problem}"
+}
