@@ -5,11 +5,18 @@ import ./fraction { Fraction }
 import ./notation { percentage }
 import ./report
 import ./worlds {
-  Rule, Rules, World, fraction_of, worlds_with_subsidiaries, random_rules, random_worlds, whole,
+  ModelGroup, Rule, Rules, World, fraction_of, worlds_with_subsidiaries, random_rules,
+  random_worlds, whole,
 }
 
 // A world as an analyst entered it. `order` has each company and person once.
-data Case { world: World, rules: Rules, order: List<Int>, max_chains: Size }
+data Case {
+  world: World,
+  rules: Rules,
+  order: List<Int>,
+  max_chains: Size,
+  groups: List<ModelGroup> = [],
+}
 
 fn random_case(world: World, edit rng: random.Rng) -> Case {
   var order = List.filled_by(world.company_count() + world.person_count(), holder => holder)
@@ -22,6 +29,8 @@ fn Case.is_company(self, holder: Int) -> Bool { holder < @world.company_count() 
 fn Case.name(self, holder: Int) -> Text {
   if @is_company(holder) { "Company {holder}" } else { "Person {holder}" }
 }
+
+fn Case.person_name(self, person: Int) -> Text { @name(@world.holder_of(person)) }
 
 // The names in the order that they were entered.
 fn Case.names(self, holders: [Int]) -> Text {
@@ -57,9 +66,21 @@ fn Case.file(self, edit rng: random.Rng) -> Text {
       },
       "people": [{people.join(", ")}],
       "companies": [{companies.join(", ")}],
-      "holdings": [{holdings.join(",\n")}]
+      "holdings": [{holdings.join(",\n")}]{@groups_field()}
     }
     """
+}
+
+// Enters the members under their names in capitals.
+fn Case.groups_field(self) -> Text {
+  if @groups.is_empty() { return "" }
+  entered = List.filled_by(@groups.size, index => {
+    group = @groups[index]
+    members = group.members.map(member => "\"{@person_name(member).upper_ascii()}\"").join(", ")
+    "\{\"name\": \"Group {index}\", \"members\": [{members}], \"pools\": \"{group.pools.name}\"}"
+  })
+
+  ", \"groups\": [{entered.join(", ")}]"
 }
 
 // Enters a holding in up to two pieces, the second under a name in capitals.
@@ -158,13 +179,28 @@ fn Case.figures(self, person: Int) -> List<Figure> {
   ].filter(figure => figure.ground == "ownership" or not figure.most.is_zero())
 }
 
-fn Case.section_of(self, person: Int) -> Str {
+// The case in which the group's first member has all its holdings, and is judged alone.
+fn Case.pooled(self, group: ModelGroup) -> Case {
+  Case { ..self, world: @world.pooled(group.members), rules: @rules.for_group(group), groups: [] }
+}
+
+fn Case.own_section_of(self, person: Int) -> Text {
   if @world.is_reportable(person, @rules) { return "REPORTABLE" }
   if @figures(person).any(figure => figure.is_met_by(figure.most)) {
     "UNDECIDED"
   } else {
     "CLEARED"
   }
+}
+
+fn Case.section_of_group(self, group: ModelGroup) -> Text {
+  @pooled(group).own_section_of(group.members[0])
+}
+
+fn Case.section_of(self, person: Int) -> Text {
+  theirs = @groups.filter(group => group.members.has(person))
+  sections = theirs.map(group => @section_of_group(group)) + [@own_section_of(person)]
+  ["REPORTABLE", "UNDECIDED"].first_where(section => sections.has(section)) else "CLEARED"
 }
 
 // The people in the order that they were entered, and last anyone else, unless they're cleared.
@@ -195,17 +231,54 @@ fn Case.check_people(self, section: Item) {
   listed = entries(section)
   expect lines_of(listed) == people.map(person => {
     if person == @world.stranger() { return "(Anyone who hasn't been entered)" }
-    @name(@world.holder_of(person))
+    @person_name(person)
   })
 
   for position, person in people {
-    figures = listed[position].below.filter(item => not item.line.starts_with("controls "))
-    expect lines_of(figures) == @figures(person).map(figure => figure.line())
-    if section.line == "REPORTABLE" {
-      @check_paths(person, listed[position].below)
-    } else {
-      expect listed[position].below == figures and figures.all(item => item.below.is_empty())
+    var with_groups = List<Item>()
+    for index, group in @groups {
+      if not group.members.has(person) { continue }
+      line = "with Group {index}: {@section_of_group(group).lower_ascii()}"
+      with_groups.push(Item { line, below: [] })
     }
+
+    below = listed[position].below
+    expect below.last_items(with_groups.size) == with_groups
+    items = below[..below.size - with_groups.size]
+    check_figures(items, @figures(person), has_paths: section.line == "REPORTABLE")
+    if section.line == "REPORTABLE" {
+      @check_chains(person, lines_under(items, "ownership"))
+      @check_control([Size(person)], items)
+    }
+  }
+}
+
+fn Case.check_groups(self, listed: [Item]) {
+  expect listed.size == @groups.size
+  for index, group in @groups {
+    standing = @section_of_group(group).lower_ascii()
+    members = group.members.map(member => @person_name(member)).join(", ")
+    expect listed[index].line == "Group {index} ({members}): {standing}"
+
+    items = listed[index].below
+    figures = @pooled(group)
+      .figures(group.members[0])
+      .filter(figure => group.pools is :everything or figure.ground != "ownership")
+    check_figures(items, figures, has_paths: standing == "reportable")
+    if standing != "reportable" { continue }
+    owners =
+      group.members.filter(member => group.pools is :everything and not @owned_by(member).is_zero())
+    expect lines_under(items, "ownership")
+      == owners.map(member => "{percentage(@owned_by(member))} from {@person_name(member)}")
+    @check_control(group.members, items)
+  }
+}
+
+fn check_figures(items: [Item], expected: [Figure], has_paths: Bool) {
+  figures = items.filter(item => not item.line.starts_with("controls "))
+  expect lines_of(figures) == expected.map(figure => figure.line())
+  if not has_paths {
+    expect items == figures and figures.all(item => item.below.is_empty())
   }
 }
 
@@ -214,19 +287,20 @@ fn lines_under(items: [Item], ground: Str) -> List<Text> {
   items.filter(item => item.line.starts_with(ground)).flat_map(item => lines_of(item.below))
 }
 
-fn Case.check_paths(self, person: Int, items: [Item]) {
-  holder = @world.holder_of(person)
-  @check_chains(person, lines_under(items, "ownership"))
+// The people are one person, or a group's members.
+fn Case.check_control(self, people: [Size], items: [Item]) {
+  holders = people.map(person => @world.holder_of(person))
+  is_group = people.size > 1
 
-  // Each step is a majority, made of the person's holdings and those of companies in earlier steps.
-  var won: List<Int> = [holder]
+  // Each step is a majority, made of the people's holdings and those of companies in earlier steps.
+  var won = copy holders
   for step in items.filter(item => item.line.starts_with("controls ")) {
     company = @order.first_where(each => step.line == "controls {@name(each)}") else panic("a name")
     expect not won.has(company)
     var cited = List<Int>(), expected = List<Text>()
     for member in won {
-      lines = @vote_lines([member], company, " of its votes")
-        + @seat_lines([member], company, " of its board")
+      lines = @vote_lines([member], company, " of its votes", is_group)
+        + @seat_lines([member], company, " of its board", is_group)
       if lines.any(line => lines_of(step.below).has(line)) {
         cited.push(member)
         expected.append(lines)
@@ -235,37 +309,46 @@ fn Case.check_paths(self, person: Int, items: [Item]) {
 
     expect lines_of(step.below).sorted() == expected.sorted()
     is_cited = List.filled_by(@world.company_count(), each => cited.has(each))
-    expect @world.tally(if cited.has(holder) { holder } else { -1 }, is_cited, company)
-      .is_majority()
+    cited_people = people.filter(person => cited.has(@world.holder_of(person)))
+    tally = if cited_people.first() is some(first) {
+      @world.pooled(cited_people).tally(@world.holder_of(first), is_cited, company)
+    } else {
+      @world.tally(-1, is_cited, company)
+    }
+
+    expect tally.is_majority()
     won.push(company)
   }
 
-  // The steps reach every holder in the subject that the person controls, and each is listed.
-  controls = @world.controlled_by(person)
-  commanded = @order.filter(each => each == holder or (@is_company(each) and controls[each]))
-  expect @vote_lines(won, 0, "").sorted() == @vote_lines(commanded, 0, "").sorted()
-  expect @seat_lines(won, 0, "").sorted() == @seat_lines(commanded, 0, "").sorted()
-  expect lines_under(items, "votes").sorted() == @vote_lines(commanded, 0, "").sorted()
-  expect lines_under(items, "board").sorted() == @seat_lines(commanded, 0, "").sorted()
+  // The steps reach every holder in the subject that the people control, and each is listed.
+  controls = @world.pooled(people).controlled_by(people[0])
+  commanded = @order.filter(each => holders.has(each) or (@is_company(each) and controls[each]))
+  expect @vote_lines(won, 0, "", is_group).sorted()
+    == @vote_lines(commanded, 0, "", is_group).sorted()
+  expect @seat_lines(won, 0, "", is_group).sorted()
+    == @seat_lines(commanded, 0, "", is_group).sorted()
+  expect lines_under(items, "votes").sorted() == @vote_lines(commanded, 0, "", is_group).sorted()
+  expect lines_under(items, "board").sorted() == @seat_lines(commanded, 0, "", is_group).sorted()
 }
 
-fn Case.vote_lines(self, holders: [Int], company: Int, of_what: Str) -> List<Text> {
+fn Case.vote_lines(self, holders: [Int], company: Int, of_what: Str, is_group: Bool) -> List<Text> {
   holders.filter_map(holder => {
     is_counted = List.filled_by(@world.company_count(), each => each == holder)
     tally = @world.tally(holder, is_counted, company)
-    @holding_line(holder, fraction_of(tally.votes, tally.castable), of_what)
+    @holding_line(holder, fraction_of(tally.votes, tally.castable), of_what, is_group)
   })
 }
 
-fn Case.seat_lines(self, holders: [Int], company: Int, of_what: Str) -> List<Text> {
+fn Case.seat_lines(self, holders: [Int], company: Int, of_what: Str, is_group: Bool) -> List<Text> {
   holders.filter_map(holder => {
-    @holding_line(holder, fraction_of(@world.seats[company][holder], whole), of_what)
+    @holding_line(holder, fraction_of(@world.seats[company][holder], whole), of_what, is_group)
   })
 }
 
-fn Case.holding_line(self, holder: Int, amount: Fraction, of_what: Str) -> Text? {
+fn Case.holding_line(self, holder: Int, amount: Fraction, of_what: Str, is_group: Bool) -> Text? {
   if amount.is_zero() { return none }
-  route = if @is_company(holder) { "through {@name(holder)}" } else { "held directly" }
+  held = if is_group { "held by {@name(holder)}" } else { "held directly" }
+  route = if @is_company(holder) { "through {@name(holder)}" } else { held }
   "{percentage(amount)}{of_what} {route}"
 }
 
@@ -380,13 +463,19 @@ fn Case.check_chasing(self, to_chase: [Item], edit rng: random.Rng) {
   }
 
   for person in 0..=world.person_count() {
-    expect world.with_gaps_given_to(person).is_reportable(person, @rules)
-      == world.is_reportable(person, @rules)
+    expect world.with_gaps_given_to(person).is_listed(person, @groups, @rules)
+      == world.is_listed(person, @groups, @rules)
   }
 }
 
 fn Case.check(self, text: Str, edit rng: random.Rng) {
-  items = outline(text.lines().filter(line => not line.is_empty()))
+  var items = outline(text.lines().filter(line => not line.is_empty()))
+  if not @groups.is_empty() {
+    section = items.remove(7)
+    expect section.line == "GROUPS"
+    @check_groups(section.below)
+  }
+
   @check_summary(items[..4])
   expect lines_of(items[4..])
     == ["REPORTABLE", "UNDECIDED", "CLEARED", "GAPS THAT COULD CHANGE THE LIST", "OTHER GAPS"]
@@ -399,6 +488,15 @@ test "a case file's report says what the models say" {
   var rng = random.new(5)
   for world in random_worlds(1500) + worlds_with_subsidiaries(500) {
     case = random_case(world, edit rng)
+    text = report.write(assess_file(case.file(edit rng)), case.max_chains)
+    case.check(text, edit rng)
+  }
+}
+
+test "so does the report of one that has groups" {
+  var rng = random.new(18)
+  for world in random_worlds(600) + worlds_with_subsidiaries(400) {
+    case = Case { ..random_case(world, edit rng), groups: world.random_groups(edit rng) }
     text = report.write(assess_file(case.file(edit rng)), case.max_chains)
     case.check(text, edit rng)
   }

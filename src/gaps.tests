@@ -1,7 +1,9 @@
 import random
 import ./assessment { assess }
 import ./samples { amount, sample, usual_thresholds }
-import ./worlds { Rule, Rules, worlds_with_subsidiaries, random_rules, random_worlds, whole }
+import ./worlds {
+  ModelGroup, Rule, Rules, World, worlds_with_subsidiaries, random_rules, random_worlds, whole,
+}
 
 fn gaps_in(lines: [Str]) -> List<Gap> { assess(sample(lines), "T", usual_thresholds()).gaps }
 
@@ -113,44 +115,60 @@ test "whoever is behind the circles that are named, the other circles can't chan
   }
 }
 
+// Settles the named gaps at random, and expects that the others then make no difference to control.
+fn check_other_gaps(entered: World, groups: [ModelGroup], edit rng: random.Rng) {
+  rules = random_rules(edit rng)
+  found = assess(entered.structure_with(groups), "0", rules.thresholds())
+  subsidiaries = entered.voting_subsidiaries()
+  var world = copy entered, theirs = List<Int>(), other_circles = List<Int>()
+  var silent = List.filled(subsidiaries.size, List<Int>()), all_silent = copy subsidiaries
+  for gap in found.gaps {
+    match gap.cause {
+      :undocumented(company) if gap.could_change_list => {
+        world.document(company, world.company_count(), edit rng)
+      }
+      :self_controlling_circle(members) => {
+        circle = members.map(member => Int(member))
+        if not gap.could_change_list {
+          other_circles.append(circle)
+        } else if rng.below(2) == 0 {
+          theirs.append(circle)
+        } else {
+          // The circle stands for its members' lines too.
+          for member in circle { all_silent[member] = [] }
+        }
+      }
+      :voting_subsidiaries(parent, _, _) if gap.could_change_list => {
+        silent[parent] = subsidiaries[parent].filter(_ => rng.below(3) > 0)
+        all_silent[parent] = silent[parent]
+      }
+      else => {}
+    }
+  }
+
+  for person in 0..=world.person_count() {
+    if (found.findings.get(person) else found.stranger).standing is :reportable { continue }
+    in_groups = groups.filter(group => group.members.has(person)).map(group => copy group.members)
+    for people in in_groups + [[Size(person)]] {
+      pooled = world.pooled(people)
+      best = pooled.with_gaps_given_to(people[0])
+      expect rules.catch_control(
+        best.commanded_without(all_silent, people[0], theirs + other_circles)
+      ) == rules.catch_control(pooled.commanded_without(silent, people[0], theirs))
+    }
+  }
+}
+
 test "however the named gaps turn out, the others can't add anyone by control, even together" {
   var rng = random.new(10)
-  for entered in worlds_with_subsidiaries(3000) {
-    rules = random_rules(edit rng)
-    found = assess(entered.structure(), "0", rules.thresholds())
-    subsidiaries = entered.voting_subsidiaries()
-    var world = copy entered, theirs = List<Int>(), other_circles = List<Int>()
-    var silent = List.filled(subsidiaries.size, List<Int>()), all_silent = copy subsidiaries
-    for gap in found.gaps {
-      match gap.cause {
-        :undocumented(company) if gap.could_change_list => {
-          world.document(company, world.company_count(), edit rng)
-        }
-        :self_controlling_circle(members) => {
-          circle = members.map(member => Int(member))
-          if not gap.could_change_list {
-            other_circles.append(circle)
-          } else if rng.below(2) == 0 {
-            theirs.append(circle)
-          } else {
-            // The circle stands for its members' lines too.
-            for member in circle { all_silent[member] = [] }
-          }
-        }
-        :voting_subsidiaries(parent, _, _) if gap.could_change_list => {
-          silent[parent] = subsidiaries[parent].filter(_ => rng.below(3) > 0)
-          all_silent[parent] = silent[parent]
-        }
-        else => {}
-      }
-    }
+  for world in worlds_with_subsidiaries(3000) { check_other_gaps(world, [], edit rng) }
+}
 
-    for person in 0..=world.person_count() {
-      if (found.findings.get(person) else found.stranger).standing is :reportable { continue }
-      best = world.with_gaps_given_to(person)
-      expect rules.catch_control(best.commanded_without(all_silent, person, theirs + other_circles))
-        == rules.catch_control(world.commanded_without(silent, person, theirs))
-    }
+test "nor can they add anyone through a group" {
+  var rng = random.new(19)
+  for world in worlds_with_subsidiaries(3000) {
+    groups = world.random_groups(edit rng)
+    check_other_gaps(world, groups, edit rng)
   }
 }
 
