@@ -294,14 +294,15 @@ pub fn Voting.control_path(self, people: [Size], subject: Size) -> ControlPath {
   proved require are_different(people)
 
   bloc = @bloc_of(people)
-  own = Set.of(people)
-  in_subject = @command(own, bloc, subject, before_turn: bloc.turns.size)
+  theirs =
+    @holders_among(as_parties(people) + bloc.turns.map((company, _) => Party.company(company)))
+  in_subject = @command(theirs, bloc, subject, before_turn: bloc.turns.size)
 
   var steps = List<Command>(), seen = Set<Size>(), needed = in_subject.holdings.map(held => held.0)
   while needed.pop() is some(holder) {
     :company(company) = holder else continue
     if not seen.add(company) { continue }
-    step = @command(own, bloc, company, before_turn: bloc.turns[company])
+    step = @command(theirs, bloc, company, before_turn: bloc.turns[company])
     needed.append(step.holdings.map(held => held.0))
     steps.push(step)
   }
@@ -310,24 +311,34 @@ pub fn Voting.control_path(self, people: [Size], subject: Size) -> ControlPath {
   ControlPath { steps, in_subject }
 }
 
+// For each company, where these parties stand among the holders in its electorate. A group can make
+// everyone on a large share register reportable, so a path mustn't read through the register.
+fn Voting.holders_among(self, parties: [Party]) -> Map<Size, List<Int>> {
+  var positions = Map<Size, List<Int>>()
+  for party in parties {
+    for company in @structure.held_by(party) {
+      position = @electorates[company].holders.position(party) else continue
+      positions.get_or_insert(company, []).push(position)
+    }
+  }
+
+  positions
+}
+
 fn Voting.command(
   self,
-  people: Set<Size>,
+  theirs: Map<Size, List<Int>>,
   bloc: Bloc,
   company: Size,
   before_turn: Size,
 ) -> Command {
+  holders = @electorates[company].holders
   var holdings = List<(Party, Power)>(), total = Power {}
-  for holder, power in @electorates[company].holders {
-    is_commanded = match holder {
-      :person(index) => people.has(index)
-      :company(index) => bloc.turns.get(index) is some(turn) and turn < before_turn
-    }
-
-    if is_commanded {
-      holdings.push((holder, power))
-      total = total.plus(power)
-    }
+  for position in (theirs.get(company) else []).sorted() {
+    (holder, power) = (holders.key_at(position), holders.value_at(position))
+    if holder is :company(index) and bloc.turns[index] >= before_turn { continue }
+    holdings.push((holder, power))
+    total = total.plus(power)
   }
 
   Command { company, holdings, total }

@@ -99,6 +99,13 @@ test "a group's paths name its members, and a company that both control is liste
     """)
 }
 
+test "holders of votes come in the order that they were entered, whatever the group's order" {
+  var built = sample(["bob T 10%", "A T 20%", "ann T 30%", "cy T 40%", "ann A 100%"])
+  built.add_group("Pact", ["ann", "bob"], :control)
+  expect write(assess(built, "T", usual_thresholds()), 10)
+    .contains("10% held by bob\n      20% through A\n      30% held by ann\n")
+}
+
 test "a group's name can't forge a line" {
   var built = sample(["ann T 50%", "bob T 50%"])
   built.add_group("  x\nCLEARED\n", ["ann", "bob"], :control)

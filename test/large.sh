@@ -3,6 +3,7 @@
 set -eu
 
 # Turns lines of "HOLDER COMPANY SHARES" into a case about c0. A name that begins with p is a person's.
+# A line of "group MEMBER..." is a group that pools everything.
 as_case() {
   awk '
     function declare(name) {
@@ -14,6 +15,11 @@ as_case() {
       for (i = 0; i < count; i++) printf "%s\"%s\"", (i ? "," : ""), names[i]
     }
     BEGIN { printf "{\"subject\":\"c0\",\"holdings\":[" }
+    $1 == "group" {
+      for (i = 2; i <= NF; i++) members[group_count + 0, i - 2] = $i
+      sizes[group_count++] = NF - 1
+      next
+    }
     {
       declare($1); declare($2)
       printf "%s{\"holder\":\"%s\",\"in\":\"%s\",\"shares\":\"%s\"}\n", (NR > 1 ? "," : ""), $1, $2, $3
@@ -21,6 +27,12 @@ as_case() {
     END {
       print_list("people", people, person_count)
       print_list("companies", companies, company_count)
+      if (group_count) printf "],\"groups\":["
+      for (g = 0; g < group_count; g++) {
+        printf "%s{\"name\":\"g%d\",\"pools\":\"everything\",\"members\":[", (g ? "," : ""), g
+        for (i = 0; i < sizes[g]; i++) printf "%s\"%s\"", (i ? "," : ""), members[g, i]
+        print "]}"
+      }
       print "],\"thresholds\":{\"ownership\":\"more than 25%\",\"votes\":\"more than 25%\",\"board\":\"more than 50%\"}}"
     }'
 }
@@ -98,3 +110,22 @@ check 'for (i = 0; i < 3000; i++) {
 # A chain of 2,000 wholly owned companies, where the last holds half of the first.
 check 'for (i = 0; i < 2000; i++) print "c" i + 1, "c" i, "100%"; print "p0 c2000 50%\nc0 c2000 50%"' \
   'votes 0%, at most 100%: could meet' 'c2000: 50% of its votes are held by its subsidiaries: c0'
+
+# One group of everyone on a large share register, so that they're all reportable.
+check 'for (i = 1; i <= 200000; i++) print "p" i, "c0", "1/200000"
+  printf "group"; for (i = 1; i <= 200000; i++) printf " p%d", i; print ""' \
+  'ownership 100%: meets the threshold' '0.0005% held by p200000' 'The list is final.'
+[ "$(grep -c 'with g0: reportable' out)" = 200000 ] || { echo 'expected every member'; exit 1; }
+
+# One person in 80,000 groups, of which half are reportable and half undecided.
+check 'print "p0 c0 24.9995%"
+  for (i = 1; i <= 80000; i++) print "p" i, "c0", i % 2 ? "0.0005%" : "0.001%"
+  for (i = 1; i <= 80000; i++) print "group p0 p" i' \
+  'g0 (p0, p1): undecided' 'g79999 (p0, p80000): reportable' 'The list is not final.'
+[ "$(grep -c '): reportable' out)" = 40000 ] || { echo 'expected 40,000 reportable groups'; exit 1; }
+
+# Two partners who split the top of a chain of 2,000 wholly owned companies.
+check 'for (i = 0; i < 2000; i++) print "c" i + 1, "c" i, "100%"
+  print "p0 c2000 50%\np1 c2000 50%\ngroup p0 p1"' \
+  'votes 100%: meets the threshold' '50% of its votes held by p1'
+[ "$(grep -c '^    controls' out)" = 2000 ] || { echo 'expected all 2,000 steps'; exit 1; }
