@@ -49,6 +49,9 @@ pub type Assessment {
     ) and finding.stakes.ownership.untraced == @ownership.untraced
   }
   claim @group_findings.size == @voting.structure.groups.size
+  claim every index, finding in @group_findings {
+    is_added_up(finding.stakes, @voting.structure.groups[index], @ownership)
+  }
   claim every finding in @group_findings { is_fair_to_group(finding, @thresholds) }
   claim every person, finding in @findings {
     is_fair(finding, through_groups(person, @voting.structure.groups, @group_findings), @thresholds)
@@ -70,6 +73,14 @@ pub spec fn are_stakes(stakes: Stakes, people: [Size], subject: Size, voting: Vo
     is_command(stakes.votes, :votes, people, circles, subject, voting)
       and is_command(stakes.board, :seats, people, circles, subject, voting)
   }
+}
+
+// A group that pools everything has each member's part once, and what's untraced once.
+pub spec fn is_added_up(stakes: GroupStakes, group: Group, owned: Ownership) -> Bool {
+  shares = stakes.ownership else return group.pools == :control
+  group.pools == :everything
+    and shares.traced.equals(owned.split.part_of_people(group.members), owned.split.whole.value())
+    and shares.untraced == owned.untraced
 }
 
 // A group's figures are those of one person with all its members' holdings.
@@ -192,7 +203,7 @@ fn judge_group(
   subject: Size,
   thresholds: Thresholds,
 ) -> GroupFinding {
-  claim is_fair_to_group(result, thresholds)
+  claim is_added_up(result.stakes, group, owned) and is_fair_to_group(result, thresholds)
   claim if owned.is_of(possible.voting.structure, subject) {
     are_group_stakes(result.stakes, group, subject, possible.voting)
   }
@@ -214,7 +225,13 @@ fn standing_in_groups(person: Size, structure: Structure, findings: [GroupFindin
   claim result == through_groups(person, structure.groups, findings)
 
   var standing = Standing.cleared
-  for group in structure.groups_of(person) {
+  theirs = structure.groups_of(person)
+  for at, group in theirs {
+    invariant (standing == :reportable)
+      == any done in theirs[..at] { findings.get(done)?.standing == :reportable }
+    invariant (standing == :cleared)
+      == every done in theirs[..at] { findings.get(done)?.standing == :cleared }
+
     standing = stronger(standing, findings[group].standing)
   }
 
@@ -297,10 +314,11 @@ pub spec fn just(person: Size?) -> [Size] {
   if person is some(index) { [index] } else { [] }
 }
 
-// Whether someone who owned this much, and had this side with them, would meet a threshold.
-internal spec fn Assessment.would_report(self, portfolio: Portfolio, with_them: Side) -> Bool {
+// Whether someone who owned this much, and had this side with them, would meet a threshold. A group
+// that pools only control owns nothing together, and has no portfolio.
+internal spec fn Assessment.would_report(self, portfolio: Portfolio?, with_them: Side) -> Bool {
   electorate = @voting.electorates.get(@subject) else return false
-  @thresholds.ownership.is_met_at(portfolio.of(:company(@subject)), portfolio.units)
+  @would_own_enough(portfolio)
     or @thresholds.votes.is_met_at(with_them.count(electorate, :votes), units_of(electorate))
     or @thresholds.board.is_met_at(with_them.count(electorate, :seats), units_of(electorate))
 }
@@ -309,15 +327,24 @@ internal spec fn Assessment.would_report(self, portfolio: Portfolio, with_them: 
 internal spec fn Assessment.would_report_under(
   self,
   suspension: Suspension,
-  portfolio: Portfolio,
+  portfolio: Portfolio?,
   with_them: Side,
 ) -> Bool {
   electorate = @voting.electorates.get(@subject) else return false
   votes = with_them.tally(suspension.in_company(@subject), electorate, :votes)
   seats = with_them.tally(suspension.in_company(@subject), electorate, :seats)
-  @thresholds.ownership.is_met_at(portfolio.of(:company(@subject)), portfolio.units)
+  @would_own_enough(portfolio)
     or (votes.out_of > 0 and @thresholds.votes.is_met_at(votes.count, votes.out_of))
     or @thresholds.board.is_met_at(seats.count, seats.out_of)
+}
+
+internal spec fn Assessment.would_own_enough(self, portfolio: Portfolio?) -> Bool {
+  portfolio is some(owned)
+    and @thresholds.ownership.is_met_at(owned.of(:company(@subject)), owned.units)
+}
+
+pub spec fn pooled(group: Group, portfolio: Portfolio) -> Portfolio? {
+  if group.pools == :everything { portfolio } else { none }
 }
 
 // Someone is reported exactly when their documented holdings, by every route, meet a threshold, or
@@ -343,8 +370,8 @@ pub proof fn reporting_is_right(
     portfolio.of(:company(found.subject)),
     portfolio.units,
   )
-  known_meets(found, person, with_them, :votes)
-  known_meets(found, person, with_them, :seats)
+  known_meets(found, stakes.votes, :votes, just(person), with_them)
+  known_meets(found, stakes.board, :seats, just(person), with_them)
 }
 
 // A cleared person meets no threshold, however much of the untraced shares is theirs, and even if
@@ -377,8 +404,86 @@ pub proof fn clearing_is_right(
     portfolio.of(:company(found.subject)),
     portfolio.units,
   )
-  most_meets(found, person, suspension, with_them, :votes)
-  most_meets(found, person, suspension, with_them, :seats)
+  most_meets(found, stakes.votes, :votes, just(person), suspension, with_them)
+  most_meets(found, stakes.board, :seats, just(person), suspension, with_them)
+}
+
+// A group is reported exactly when one person with all its members' documented holdings would meet
+// a threshold that it's tested on. So then is each of its members.
+pub proof fn group_reporting_is_right(
+  found: Assessment,
+  index: Size,
+  portfolio: Portfolio,
+  with_them: Side,
+) {
+  require index < found.voting.structure.groups.size
+
+  spec group = found.voting.structure.groups[index]
+
+  require portfolio.people == group.members
+  require portfolio.units > 0, portfolio.follows_holdings(found.voting.structure)
+  require portfolio.hides_nothing(found.voting.structure)
+  require with_them.grows_from(alone(group.members), found.voting)
+
+  spec meets = found.would_report(pooled(group, portfolio), with_them)
+  claim (found.group_findings[index].standing == :reportable) == meets
+  claim every person, finding in found.findings {
+    if meets and group.members.has(person) { finding.standing == :reportable }
+  }
+
+  spec stakes = found.group_findings[index].stakes
+  if stakes.ownership is some(shares) {
+    found.thresholds.ownership.same_meets(
+      shares.traced,
+      portfolio.of(:company(found.subject)),
+      portfolio.units,
+    )
+  }
+
+  known_meets(found, stakes.votes, :votes, group.members, with_them)
+  known_meets(found, stakes.board, :seats, group.members, with_them)
+}
+
+// Neither a group nor any of its members is cleared if it could meet a threshold, with any of the
+// untraced shares and every undocumented vote, whether none, some or all of the subsidiaries vote
+// in their parents.
+pub proof fn group_clearing_is_right(
+  found: Assessment,
+  index: Size,
+  portfolio: Portfolio,
+  suspension: Suspension,
+  with_them: Side,
+) {
+  require index < found.voting.structure.groups.size
+
+  spec group = found.voting.structure.groups[index]
+
+  require portfolio.people == group.members
+  require portfolio.is_possible(), portfolio.follows_holdings(found.voting.structure)
+  require suspension.is_of_subsidiaries(found.voting)
+  require with_them.grows_under(
+    suspension,
+    Side { ..alone(group.members), has_undocumented: true },
+    found.voting,
+  )
+
+  spec meets = found.would_report_under(suspension, pooled(group, portfolio), with_them)
+  claim if meets { found.group_findings[index].standing != :cleared }
+  claim every person, finding in found.findings {
+    if meets and group.members.has(person) { finding.standing != :cleared }
+  }
+
+  spec stakes = found.group_findings[index].stakes
+  if stakes.ownership is some(shares) {
+    found.thresholds.ownership.ceiling_meets(
+      shares,
+      portfolio.of(:company(found.subject)),
+      portfolio.units,
+    )
+  }
+
+  most_meets(found, stakes.votes, :votes, group.members, suspension, with_them)
+  most_meets(found, stakes.board, :seats, group.members, suspension, with_them)
 }
 
 // What supports a person's figures.
@@ -451,9 +556,17 @@ pub fn Assessment.group_support(self, group: Size) -> GroupSupport {
 }
 
 fn shares_of_members(members: [Size], owned: Ownership) -> List<MemberShare> {
+  spec units = owned.split.whole.value()
+  claim every each in result { each.share.fits(units) }
+  claim result.sum(each => each.share.of(units)) == owned.split.part_of_people(members)
+
   var shares = List<MemberShare>()
-  for person in members {
+  for at, person in members {
+    invariant every each in shares { each.share.fits(units) }
+    invariant shares.sum(each => each.share.of(units)) == owned.split.part_of_people(members[..at])
+
     share = owned.of_person(person)
+    proof share.part_is(units, owned.split.part(:person(person)))
     if not share.is_zero() { shares.push(MemberShare { person, share }) }
   }
 

@@ -227,20 +227,38 @@ pub fn Structure.add_group(edit self, name: Str, members: [Str], pools: Pooling)
     @groups.size == count + 1
       and identical(@groups[..count], old @groups)
       and @groups[count].pools == pools
-      and @groups[count].members.size == members.size
-      and every at, member in members {
-        (old self).find(member) returns party and party == :person(@groups[count].members[at])
-      }
+      and (old self).are_named(members, @groups[count].members)
   }
 
   people = @find_people(members)
   if people.size < 2 { fail EntryError.too_few_members(name) }
   @register(name, :group)
-  for person in people {
-    @groups_by_member.get_or_insert(:person(person), []).push(@groups.size)
-  }
-
+  index_members(edit @groups_by_member, people, @groups.size)
   @groups.push(Group { name, members: people, pools })
+}
+
+fn index_members(edit groups_by_member: Map<Party, List<Size>>, members: [Size], group: Size) {
+  claim is_indexed(old groups_by_member, groups_by_member, members, group)
+
+  for at, person in members {
+    invariant is_indexed(old groups_by_member, groups_by_member, members[..at], group)
+
+    groups_by_member.get_or_insert(:person(person), []).push(group)
+  }
+}
+
+// Whether the index has gained this group for these members, and is otherwise the same.
+spec fn is_indexed(
+  before: Map<Party, List<Size>>,
+  after: Map<Party, List<Size>>,
+  members: [Size],
+  group: Size,
+) -> Bool {
+  every party: Party, index: Size {
+    index_of(after, party).has(index)
+      == (index_of(before, party).has(index)
+        or (index == group and party is :person(person) and members.has(person)))
+  }
 }
 
 // Names are matched loosely, so that "ANN LEE" and "Ann  Lee" can't split one person's holdings in
@@ -292,10 +310,20 @@ fn Structure.find(self, name: Str) -> Party {
   party
 }
 
+// Whether the names stand for these people, in this order.
+spec fn Structure.are_named(self, names: [Str], people: [Size]) -> Bool {
+  people.size == names.size
+    and every at, name in names { @find(name) returns party and party == :person(people[at]) }
+}
+
 // Fails if two of the names stand for one person.
 fn Structure.find_people(self, names: [Str]) -> List<Size> {
+  claim if succeeds { are_different(result) and @are_named(names, result) }
+
   var people = Set<Size>()
-  for name in names {
+  for at, name in names {
+    invariant @are_named(names[..at], people.keys())
+
     :person(index) = @find(name) else fail EntryError.not_a_person(name)
     if not people.add(index) { fail EntryError.duplicate_name(name) }
   }

@@ -4,49 +4,48 @@ spec fn threshold_for(found: Assessment, say: side.Say) -> threshold.Threshold {
   if say == :votes { found.thresholds.votes } else { found.thresholds.board }
 }
 
-spec fn stake_for(stakes: Stakes, say: side.Say) -> Stake {
-  if say == :votes { stakes.votes } else { stakes.board }
+spec fn is_commanded(found: Assessment, stake: Stake, say: side.Say, people: [Size]) -> Bool {
+  any circles: Set<Size> {
+    is_command(stake, say, people, circles, found.subject, found.voting)
+  }
 }
 
-proof fn known_meets(found: Assessment, person: Size?, with_them: Side, say: side.Say) {
-  spec stakes = found.finding_of(person).stakes
-  spec traced = stake_for(stakes, say).traced
+proof fn known_meets(
+  found: Assessment,
+  stake: Stake,
+  say: side.Say,
+  people: [Size],
+  with_them: Side,
+) {
+  spec traced = stake.traced
 
-  require are_stakes(stakes, just(person), found.subject, found.voting)
-  require with_them.grows_from(alone(just(person)), found.voting)
+  require is_commanded(found, stake, say, people)
+  require with_them.grows_from(alone(people), found.voting)
 
   claim found.voting.electorates.get(found.subject) is some(electorate)
     and threshold_for(found, say).is_met_at(traced.top(), traced.bottom())
       == threshold_for(found, say).is_met_at(with_them.count(electorate, say), units_of(electorate))
 
-  side.command_is_known(
-    stake_for(stakes, say),
-    say,
-    just(person),
-    found.subject,
-    found.voting,
-    with_them,
-  )
+  side.command_is_known(stake, say, people, found.subject, found.voting, with_them)
   spec voters = found.voting.electorates[found.subject]
   threshold_for(found, say).same_meets(traced, with_them.count(voters, say), units_of(voters))
 }
 
 proof fn most_meets(
   found: Assessment,
-  person: Size?,
+  stake: Stake,
+  say: side.Say,
+  people: [Size],
   suspension: Suspension,
   with_them: Side,
-  say: side.Say,
 ) {
-  spec stakes = found.finding_of(person).stakes
-  spec stake = stake_for(stakes, say)
   spec silent = suspension.in_company(found.subject)
 
-  require are_stakes(stakes, just(person), found.subject, found.voting)
+  require is_commanded(found, stake, say, people)
   require suspension.is_of_subsidiaries(found.voting)
   require with_them.grows_under(
     suspension,
-    Side { ..alone(just(person)), has_undocumented: true },
+    Side { ..alone(people), has_undocumented: true },
     found.voting,
   )
 
@@ -57,15 +56,7 @@ proof fn most_meets(
     }
   }
 
-  side.command_is_bounded(
-    stake,
-    say,
-    just(person),
-    found.subject,
-    found.voting,
-    suspension,
-    with_them,
-  )
+  side.command_is_bounded(stake, say, people, found.subject, found.voting, suspension, with_them)
   spec tally = with_them.tally(silent, found.voting.electorates[found.subject], say)
   if tally.out_of > 0 {
     threshold_for(found, say).ceiling_meets(stake, tally.count, tally.out_of)
