@@ -321,9 +321,7 @@ fn Structure.find_people(self, names: [Str]) -> List<Size> {
   claim if succeeds { are_different(result) and @are_named(names, result) }
 
   var people = Set<Size>()
-  for at, name in names {
-    invariant @are_named(names[..at], people.keys())
-
+  for name in names {
     :person(index) = @find(name) else fail EntryError.not_a_person(name)
     if not people.add(index) { fail EntryError.duplicate_name(name) }
   }

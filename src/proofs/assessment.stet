@@ -27,8 +27,6 @@ proof fn known_meets(
       == threshold_for(found, say).is_met_at(with_them.count(electorate, say), units_of(electorate))
 
   side.command_is_known(stake, say, people, found.subject, found.voting, with_them)
-  spec voters = found.voting.electorates[found.subject]
-  threshold_for(found, say).same_meets(traced, with_them.count(voters, say), units_of(voters))
 }
 
 proof fn most_meets(

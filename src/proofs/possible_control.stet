@@ -25,7 +25,6 @@ proof fn votes_are_scaled(
   spec out_of = most.out_of(electorate, :votes)
   spec top = votes.top() * uncast.bottom()
   spec cast = votes.bottom() * (uncast.bottom() - uncast.top())
-  prove count * cast == out_of * top
   part.equals_same(top, cast, count, out_of)
 }
 
