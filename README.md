@@ -9,7 +9,8 @@ traces majority control separately. Each person comes out as one of:
 - **Cleared:** it couldn't, even if everything untraced were theirs, and whether or not subsidiaries
   may vote in their parents.
 
-It also names the gaps that could still change the list, such as undocumented companies.
+People who act together can be entered as a group, and are then judged together too. It also names the
+gaps that could still change the list, such as undocumented companies.
 
 ## The command
 
@@ -45,7 +46,42 @@ A case looks like this:
   thresholds apply to what a person holds in the subject, plus all that's held there by companies
   that they control. Meeting any one threshold is enough.
 
-[NOTES.md](NOTES.md) has the finer rules, and the questions that the spec leaves open.
+[NOTES.md](NOTES.md) has the finer rules.
+
+### People who act together
+
+A case may have groups, such as a family or the parties to a voting agreement:
+
+```json
+"groups": [{ "name": "Lee family", "members": ["Ann", "Bob"], "pools": "everything" }]
+```
+
+- All three fields are required. `pools` is `"everything"`, or `"control"` for an agreement that pools
+  only votes and seats. Such a group has no ownership figure, and isn't tested on ownership.
+- The members are two or more different people. The name can't be a person's, a company's or another
+  group's, and a group can't be a holder or the subject.
+- A group has the figures and the standing that one person would have with all its members' holdings.
+  So its members may together control a company that none of them controls alone.
+- A person is reportable if they or any group of theirs is, even if they hold nothing. Otherwise they're
+  undecided if they or any group of theirs is. Their own figures don't change.
+
+If Ann and Bob each have 20% of Acme, both are reportable, and their entries end with
+`with Lee family: reportable`. The group is shown after CLEARED, with paths only if it's reportable:
+
+    GROUPS
+      Lee family (Ann, Bob): reportable
+        ownership 40%: meets the threshold
+          20% from Ann
+          20% from Bob
+        votes 40%: meets the threshold
+          20% held by Ann
+          20% held by Bob
+
+Groups have two limits:
+- **Only the groups that are entered count.** A person may be in several, but they're never merged.
+  Anyone who hasn't been entered is in none. So a list can be final though people on it, or off it, act
+  together without your knowing.
+- **A group acts together in every company.** A case can't say that an agreement covers only one.
 
 ### A subsidiary's votes in its parent
 
@@ -69,6 +105,12 @@ shares, and Ann is then reportable:
 Subsidiaries are found from the holdings as entered. A company that only might be one isn't treated as
 one. If Holdco is known to have just half of Sub, Sub's votes are cast, even if the rest is
 undocumented.
+
+There are two more limits:
+- **A case can't say that a subsidiary's votes in its parent are cast.** Where the law lets it vote, Ann
+  stays undecided, and the list isn't final.
+- **Someone who is reportable only through such votes stays reportable, with no warning,** though
+  suspending them would take that person off the list. The same goes for a group.
 
 ## The library
 
@@ -94,12 +136,19 @@ fn main() {
 `found.findings` has each person's figures, `found.support(person, max_chains)` their paths, and
 `found.gaps` the places where the trail ends, and the parents whose subsidiaries hold votes in them.
 
+Enter a group after its members, as in `entered.add_group("Lee family", ["Ann", "Bob"], :everything)`.
+`found.group_findings` then has each group's figures and standing, and `found.group_support(group)` its
+paths, both by its position in `entered.groups`. A person's `standing` takes in their groups, which
+`entered.groups_of(person)` lists.
+
 ## How sure it is
 
 **Proved,** from the holdings in a `Structure` to the `Assessment` that's returned:
 - **Entering.** A known holder's holding in a known company is refused exactly when it would take the
   company past 100%. Otherwise it's added to that holder's, and no other changes. A company's holders
-  and what's left always add up to 100%, of its shares, of its votes and of its board.
+  and what's left always add up to 100%, of its shares, of its votes and of its board. A group
+  that's accepted has just the people who were named, who are two or more and all different. One that's
+  refused changes nothing.
 - **Ownership.** A person's traced figure is what the holdings give them by every route, circles
   included. However much of the undocumented shares and the closed circles is theirs, they own no
   more than that plus the untraced figure. Traced and untraced ownership together equal exactly 100%.
@@ -107,30 +156,38 @@ fn main() {
   control, where control takes a majority and never rests on itself. Their ceiling is at least what
   they'd command with every undocumented vote, whichever of the subsidiaries that were found cast no
   votes in their parents. Finding the subsidiaries is only tested.
-- **Standing.** Someone is reportable exactly when those traced figures meet a threshold. Nobody is
-  cleared who would meet one with any of the untraced ownership, or with every undocumented vote,
-  whichever of those subsidiaries vote. The same goes for anyone who hasn't been entered.
+- **Groups.** All that's said above of a person's figures holds for a group's, as one person with all
+  its members' holdings, so nothing counts twice. A group has an ownership figure exactly when it pools
+  everything, and is reportable exactly when its traced figures meet a threshold.
+- **Standing.** Someone is reportable exactly when their traced figures meet a threshold, or a group of
+  theirs is reportable. Nobody is cleared if they or a group of theirs would meet one with any of the
+  untraced ownership, or with every undocumented vote, whichever of those subsidiaries vote. The same
+  goes for anyone who hasn't been entered.
 - **The lists.** `people` has everyone of a standing, once. The list is final exactly when nobody is
   undecided and anyone who hasn't been entered is cleared.
 - **Paths.** The shares of the listed chains and the unlisted rest add up to the person's ownership.
+  The members' shares that are listed for a group add up to the group's.
 - **Fractions.** Arithmetic and comparison are exact, and equal values are `==`.
 
 To judge those claims, read what they mean by owning (src/portfolio.stet) and by control
-(src/side.stet), and then `reporting_is_right` and `clearing_is_right` in src/assessment.stet.
+(src/side.stet), and then `reporting_is_right`, `clearing_is_right`, `group_reporting_is_right` and
+`group_clearing_is_right` in src/assessment.stet.
 
 **Where the proofs stop.** They cover calls that return, and don't rule out a panic. They rely on the
 claims of Stet's `big` library. The ownership claims are about every solution of the ownership
 equations. That the equations have one is a standard result, proved here only for one example.
 
-**Only tested,** against separate models, on thousands of random structures of up to 12 companies
-and 14 people:
+**Only tested,** against separate models, on thousands of random structures of up to 12 companies,
+14 people and 3 groups:
 - Finding the companies that hold a majority of each other, and so keeping people undecided who
   could be behind them. Also that a ceiling on votes or seats is no higher than it has to be.
 - Finding the subsidiaries that hold votes in their parents.
 - That nobody who's cleared becomes reportable when undocumented votes turn out to be a company's, or
   when only part of one subsidiary's votes is suspended.
 - The gaps, the share behind each, and that none that could change the list goes unnamed.
-- That the listed chains exist and are the largest, and the paths that support control.
+- That the listed chains exist and are the largest, and the paths that support a person's or a group's
+  control.
+- That adding a group takes nobody off the list, clears nobody, and changes nobody's own figures.
 - Reading a case and writing the report. The random structures are written as case files, and every
   line of their reports is checked.
 
@@ -142,8 +199,9 @@ company is left unresolved, that a closed circle holds all of its own shares, th
 within the votes that are cast and that there are some, and that a person's chains add up to no more
 than their ownership.
 
-**Size.** Nothing is limited. A group of 2,000 companies, a random web of 300, 100 that all hold each
-other, or 80,000 direct holders take a second or two. Some far less likely shapes are slow:
+**Size.** Nothing is limited. A corporate group of 2,000 companies, a random web of 300, 100 that all
+hold each other, or 80,000 direct holders take a second or two. So do those holders as one group, or as
+40,000 couples. Some far less likely shapes are slow:
 - 10,000 partly documented companies that hold the subject, each with its own undecided person, take
   about a minute.
 - Exact fractions grow with depth. A chain of 2,000 holdings of 99% takes 15 seconds. Listing the chains
