@@ -33,6 +33,19 @@ test "someone who's reportable through a group keeps no gap open" {
   expect found.is_final() and to_chase(found).is_empty()
 }
 
+test "nor do they while someone else keeps another gap open" {
+  people = ["ann T 20%", "bob T 10%", "cy T 20% 0%", "dee T 40% 60%"]
+  found = assessed(:control, people[..] + ["A T 0% 10%", "B T 10% 0%"])
+  expect standings(found) == [:reportable, :reportable, :undecided, :reportable]
+  expect to_chase(found) == [:undocumented(2)]
+}
+
+test "an undecided group keeps a gap open while any one member isn't reportable" {
+  found = assessed(:control, ["ann T 30% 10%", "bob T 0% 10%", "cy T 70% 70%"])
+  expect standings(found) == [:reportable, :undecided, :reportable]
+  expect to_chase(found) == [:undocumented(0)]
+}
+
 test "undocumented shares can't change the list through a group that pools control" {
   lines = ["ann T 10%", "bob T 10%", "cy T 70%", "A T 10% 0%", "B T 0% 10%"]
   expect to_chase(assessed(:control, lines)) == [:undocumented(2)]
