@@ -1,7 +1,10 @@
 # Notes
 
 ## Open questions
-None.
+- **Should `--omit-below` leave out a small gap that could change the list?** Its ticket leaves out any
+  gap below the amount, but doesn't mention rule 6, so the rule is kept and only OTHER GAPS is
+  shortened. Such a gap may leave nothing untraced and still hide who controls the subject. Without it,
+  a report would say that the list isn't final, and not what to chase.
 
 ## Rules that must always hold
 1. Traced and untraced ownership together equal exactly one hundred percent.
@@ -11,7 +14,7 @@ None.
 4. Nothing is rounded before it's compared, so a hair over the threshold is over it.
 5. Control takes a real majority. It's never multiplied down, and never rests on itself.
 6. Every gap that could change the list is named, alone or with others. That includes a parent whose
-   subsidiaries hold votes in it.
+   subsidiaries hold votes in it, and holds whatever `--omit-below` says.
 7. Everyone who's reported comes with paths that account for their whole figure. So does every
    reportable group.
 8. Nobody is cleared who would meet a threshold if some or all of the subsidiaries' votes in their
@@ -22,6 +25,10 @@ None.
 11. Nothing counts twice in a group's figures.
 12. Adding a group never takes anyone off the list or clears them. In a case without groups, the rules
     on groups change nothing in the report.
+13. `--omit-below` changes nobody's standing or figures, nor whether the list is final. Without it,
+    nothing is left out.
+14. In each section, what's listed and what's counted as left out together make up the full report's
+    entries and their ownership, exactly.
 
 ## Other rules
 - A company's shares in itself are spread over its other holders, and its votes in itself aren't
@@ -61,3 +68,5 @@ None.
 - A case is refused if a company's shares, votes or seats exceed 100%, or it has an unknown field.
 - All three thresholds have to be given. "At least 0%" is refused, and "more than 100%" turns one off.
 - A percentage that needs more than four decimal places is cut short, and followed by its exact ratio.
+- `--omit-below` goes by a cleared person's own figures, so a member of a group can be left out of
+  CLEARED. GROUPS still names them.
