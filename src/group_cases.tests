@@ -1,48 +1,15 @@
 // Case files with groups, and their reports.
+import ./acme { case_of, is_final, people_in, section, to_chase }
 import ./case_file { assess_file }
 import ./report
 
 const family = `{ "name": "Lee family", "members": ["Ann", "Bob"], "pools": "everything" }`
 const pact = `{ "name": "Pact", "members": ["Ann", "Bob"], "pools": "control" }`
 
-// Each holding is "HOLDER COMPANY SHARES [VOTES [SEATS]]".
-fn case_of(groups: [Str], holdings: [Str], has_dee: Bool = false) -> Text {
-  written = holdings.map(line => {
-    words = line.words().list()
-    fields = ["holder", "in", "shares", "votes", "board"]
-    "\{{List.filled_by(words.size, at => "\"{fields[at]}\": \"{words[at]}\"").join(", ")}}"
-  })
-
-  """
-    \{
-      "subject": "Acme",
-      "thresholds":
-        \{ "ownership": "more than 25%", "votes": "more than 25%", "board": "more than 50%" },
-      "people": ["Ann", "Bob", "Cy"{if has_dee { `, "Dee"` } else { "" }}],
-      "companies": ["Acme", "Partner", "Nominee", "Holdco", "Sub"],
-      "groups": [{groups.join(", ")}],
-      "holdings": [{written.join(", ")}]
-    }
-    """
-}
-
 fn report_of(groups: [Str], holdings: [Str], has_dee: Bool = false) -> Text {
   report.write(assess_file(case_of(groups, holdings, has_dee)), 10)
 }
 
-// The lines under a title, without the indent that they all have.
-fn section(text: Str, title: Str) -> Text {
-  rest = text.cut_text("\n\n{title}\n").1 else panic("the report has the section")
-  rest.cut_text("\n\n").0.lines().map(line => line[2..]).join("\n")
-}
-
-fn people_in(text: Str, title: Str) -> Text {
-  section(text, title).lines().filter(line => not line.starts_with(" ")).join(", ")
-}
-
-fn is_final(text: Str) -> Bool { text.contains("\nThe list is final.\n") }
-
-const to_chase = "GAPS THAT COULD CHANGE THE LIST"
 const spouses: [Str] = ["Ann Acme 20%", "Bob Acme 20%", "Cy Acme 60%"]
 
 test "spouses with a fifth each are reportable together" {
