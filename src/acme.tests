@@ -14,7 +14,7 @@ pub fn case_of(groups: [Str], holdings: [Str], has_dee: Bool = false) -> Text {
       "thresholds":
         \{ "ownership": "more than 25%", "votes": "more than 25%", "board": "more than 50%" },
       "people": ["Ann", "Bob", "Cy"{if has_dee { `, "Dee"` } else { "" }}],
-      "companies": ["Acme", "Partner", "Nominee", "Holdco", "Sub"],
+      "companies": ["Acme", "Partner", "Fund", "Nominee", "Holdco", "Sub"],
       "groups": [{groups.join(", ")}],
       "holdings": [{written.join(", ")}]
     }

@@ -7,6 +7,7 @@ import ./control { Command, ControlPath, Power }
 import ./fraction { Fraction }
 import ./gaps { Gap }
 import ./notation { percentage }
+import ./omission
 import ./structure { Party, Structure }
 import ./threshold { Ground, Stake, Standing }
 
@@ -28,12 +29,15 @@ fn Page.section(edit self, title: Str, write_body: fn(edit Page)) {
   @text.add("\n{title}\n{body.text}")
 }
 
-// Lists up to `max_chains` chains of shareholdings for each reportable person.
-pub fn write(found: Assessment, max_chains: Size) -> Text {
+// Lists up to `max_chains` chains of shareholdings for each reportable person. Small items, of less
+// than `omit_below`, are only counted.
+pub fn write(found: Assessment, max_chains: Size, omit_below: Fraction = Fraction.zero()) -> Text {
   var page = Page {}
   page.summary(found)
   for standing in Standing.all {
-    page.section(standing.name.upper_ascii(), body => body.people(found, standing, max_chains))
+    page.section(standing.name.upper_ascii(), body => {
+      body.people(found, standing, max_chains, omit_below)
+    })
   }
 
   if not found.group_findings.is_empty() {
@@ -66,9 +70,16 @@ fn Page.summary(edit self, found: Assessment) {
   @line(0, if found.is_final() { "The list is final." } else { "The list is not final." })
 }
 
-fn Page.people(edit self, found: Assessment, standing: Standing, max_chains: Size) {
+fn Page.people(
+  edit self,
+  found: Assessment,
+  standing: Standing,
+  max_chains: Size,
+  omit_below: Fraction,
+) {
   entered = found.structure()
-  for person in found.people(standing) {
+  people = omission.of_people(found, standing, omit_below)
+  for person in people.listed {
     @line(1, entered.people[person])
     if standing is :reportable {
       @figures_with_paths(found, person, found.support(person, max_chains))
@@ -86,6 +97,11 @@ fn Page.people(edit self, found: Assessment, standing: Standing, max_chains: Siz
   if standing is :undecided and found.stranger.standing is :undecided {
     @line(1, "(Anyone who hasn't been entered)")
     for ground in Ground.all { @figure(found, ground, found.stranger.stakes.on(ground)) }
+  }
+
+  if not people.left_out.is_empty() {
+    owned = percentage(omission.total(people.left_out))
+    @line(1, "({people.left_out.size} left out, owning {owned} in all)")
   }
 }
 

@@ -1,0 +1,33 @@
+// Chooses the small items that a report leaves out.
+import ./assessment { Assessment, Finding }
+import ./fraction { Fraction }
+import ./threshold { Ground, Standing }
+
+// A section's entries, in order. Of each one that's left out, only its ownership is kept.
+pub data Abridged<Entry> { listed: List<Entry>, left_out: List<Fraction> }
+
+// The people who have this standing, as positions in the structure's `people`.
+pub fn of_people(found: Assessment, standing: Standing, below: Fraction) -> Abridged<Size> {
+  var listed = List<Size>(), left_out = List<Fraction>()
+  for person in found.people(standing) {
+    finding = found.findings[person]
+    if omits_person(finding, below) {
+      left_out.push(finding.stakes.ownership.traced)
+    } else {
+      listed.push(person)
+    }
+  }
+
+  Abridged { listed, left_out }
+}
+
+fn omits_person(finding: Finding, below: Fraction) -> Bool {
+  finding.standing is :cleared
+    and Ground.all.all(ground => below.exceeds(finding.stakes.on(ground).traced))
+}
+
+pub fn total(amounts: [Fraction]) -> Fraction {
+  var sum = Fraction.zero()
+  for amount in amounts { sum = sum.plus(amount) }
+  sum
+}

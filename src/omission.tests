@@ -1,0 +1,90 @@
+import ./acme { case_of, is_final, people_in, section, to_chase }
+import ./case_file { assess_file }
+import ./report
+import ./samples { amount }
+
+fn report_of(holdings: [Str], below: Str = "1%", groups: [Str] = []) -> Text {
+  report.write(assess_file(case_of(groups, holdings, has_dee: true)), 10, amount(below))
+}
+
+fn full_report_of(holdings: [Str], groups: [Str] = []) -> Text {
+  report.write(assess_file(case_of(groups, holdings, has_dee: true)), 10)
+}
+
+const register: [Str] = [
+  "Ann Acme 93%",
+  "Bob Acme 3%",
+  "Cy Acme 0.5%",
+  "Dee Acme 0.75%",
+  "Fund Acme 2%",
+  "Nominee Acme 0.5%",
+]
+
+test "someone with just the amount stays" {
+  expect people_in(report_of(register, "0.75%"), "CLEARED")
+    == "Bob, Dee, (1 left out, owning 0.5% in all)"
+  expect people_in(report_of(register, "0.7500000000000000000001%"), "CLEARED")
+    == "Bob, (2 left out, owning 1.25% in all)"
+}
+
+test "a section that has lost every entry doesn't say None" {
+  text = report_of(register, "5%")
+  expect section(text, "CLEARED") == "(3 left out, owning 4.25% in all)"
+}
+
+test "0% leaves nothing out" {
+  expect report_of(register, "0%") == full_report_of(register)
+  expect people_in(report_of(["Ann Acme 100%"], "0%"), "CLEARED") == "Bob, Cy, Dee"
+}
+
+test "votes or seats keep a small shareholder in" {
+  text = report_of([
+    "Ann Acme 98.5% 90%",
+    "Bob Acme 0.5% 0% 1/5",
+    "Cy Acme 0.5% 10%",
+    "Dee Acme 0.5% 0%",
+  ])
+  expect people_in(text, "CLEARED") == "Bob, Cy, (1 left out, owning 0.5% in all)"
+  expect section(text, to_chase) == "None" and section(text, "OTHER GAPS") == "None"
+}
+
+test "a group's figures don't keep its cleared members in, and it still names them" {
+  pact = `{ "name": "Pact", "members": ["Bob", "Cy"], "pools": "control" }`
+  text = report_of(
+    ["Ann Acme 98%", "Holdco Acme 2%", "Bob Holdco 1/3", "Cy Holdco 1/3", "Dee Holdco 1/3"],
+    groups: [pact],
+  )
+  expect section(text, "CLEARED") == "(3 left out, owning 2% in all)"
+  expect section(text, "GROUPS") == "Pact (Bob, Cy): cleared\n  votes 2%"
+}
+
+test "a small shareholder who's reportable through a group stays, with his paths" {
+  family = `{ "name": "Lee family", "members": ["Ann", "Bob"], "pools": "everything" }`
+  text = report_of(["Ann Acme 99.5%", "Bob Acme 0.5%"], groups: [family])
+  expect section(text, "REPORTABLE").ends_with("""
+    Bob
+      ownership 0.5%
+        0.5% held directly
+      votes 0.5%
+        0.5% held directly
+      with Lee family: reportable
+    """)
+  expect section(text, "CLEARED") == "(2 left out, owning 0% in all)"
+}
+
+test "what a cleared person could have plays no part, and the undecided stay" {
+  holdings: [Str] = ["Ann Acme 70%", "Bob Acme 20%", "Cy Acme 0.5%", "Nominee Acme 9.5%"]
+  text = report_of(holdings, each("1%", "100%"))
+  expect people_in(text, "UNDECIDED") == "Bob" and not is_final(text)
+  expect section(text, "CLEARED") == "(2 left out, owning 0.5% in all)"
+  expect section(text, to_chase) == """
+    Nominee: 100% of its shares and 100% of its votes are undocumented
+      leaves 9.5% untraced
+    """
+  expect full_report_of(holdings).contains("Cy\n    ownership 0.5%, at most 10%\n")
+}
+
+test "the total is written like any other percentage" {
+  text = report_of(["Ann Acme 149/150", "Bob Acme 1/300", "Cy Acme 1/300"])
+  expect section(text, "CLEARED") == "(3 left out, owning 0.6666...% (1/150) in all)"
+}
