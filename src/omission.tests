@@ -20,6 +20,40 @@ const register: [Str] = [
   "Nominee Acme 0.5%",
 ]
 
+test "small holders and gaps are counted, and a gap of just the amount stays" {
+  expect report_of(register, each("1%", "1/50")) == """
+    Ultimate owners of Acme
+    Thresholds: ownership more than 25%, votes more than 25%, board more than 50%
+    Ownership: 97.25% traced, 2.75% untraced
+    The list is final.
+
+    REPORTABLE
+      Ann
+        ownership 93%, at most 95.75%: meets the threshold
+          93% held directly
+        votes 93%, at most 95.75%: meets the threshold
+          93% held directly
+
+    UNDECIDED
+      None
+
+    CLEARED
+      Bob
+        ownership 3%, at most 5.75%
+        votes 3%, at most 5.75%
+      (2 left out, owning 1.25% in all)
+
+    GAPS THAT COULD CHANGE THE LIST
+      None
+
+    OTHER GAPS
+      Fund: 100% of its shares and 100% of its votes are undocumented
+        leaves 2% untraced
+      (2 left out, leaving 0.75% untraced in all)
+
+    """
+}
+
 test "someone with just the amount stays" {
   expect people_in(report_of(register, "0.75%"), "CLEARED")
     == "Bob, Dee, (1 left out, owning 0.5% in all)"
@@ -30,6 +64,7 @@ test "someone with just the amount stays" {
 test "a section that has lost every entry doesn't say None" {
   text = report_of(register, "5%")
   expect section(text, "CLEARED") == "(3 left out, owning 4.25% in all)"
+  expect section(text, "OTHER GAPS") == "(3 left out, leaving 2.75% untraced in all)"
 }
 
 test "0% leaves nothing out" {
@@ -87,4 +122,43 @@ test "what a cleared person could have plays no part, and the undecided stay" {
 test "the total is written like any other percentage" {
   text = report_of(["Ann Acme 149/150", "Bob Acme 1/300", "Cy Acme 1/300"])
   expect section(text, "CLEARED") == "(3 left out, owning 0.6666...% (1/150) in all)"
+}
+
+test "a gap that doesn't say what it leaves counts as 0%" {
+  text = report_of([
+    "Holdco Acme 20% 40%",
+    "Cy Acme 80% 60%",
+    "Ann Holdco 25%",
+    "Bob Holdco 25%",
+    "Sub Holdco 50%",
+    "Holdco Sub 100%",
+  ])
+  expect people_in(text, "CLEARED") == "Ann, Bob, (1 left out, owning 0% in all)"
+  expect section(text, "OTHER GAPS") == "(1 left out, leaving 0% untraced in all)"
+}
+
+test "a small gap that could put someone over a threshold is still named" {
+  text = report_of(["Ann Acme 74.7%", "Bob Acme 24.8%", "Nominee Acme 0.5%"])
+  expect people_in(text, "UNDECIDED") == "Bob"
+  expect section(text, to_chase) == """
+    Nominee: 100% of its shares and 100% of its votes are undocumented
+      leaves 0.5% untraced
+    """
+}
+
+test "so is one that leaves nothing untraced, but hides who is in control" {
+  text = report_of(["Ann Acme 100% 40%", "Nominee Acme 0% 60%"])
+  expect section(text, to_chase)
+    == "Nominee: 100% of its shares and 100% of its votes are undocumented"
+}
+
+test "so is a parent whose subsidiary's votes could change the list" {
+  text = report_of([
+    "Holdco Acme 20% 40%",
+    "Cy Acme 80% 60%",
+    "Ann Holdco 50%",
+    "Sub Holdco 50%",
+    "Holdco Sub 100%",
+  ])
+  expect section(text, to_chase) == "Holdco: 50% of its votes are held by its subsidiaries: Sub"
 }

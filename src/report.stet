@@ -47,15 +47,11 @@ pub fn write(found: Assessment, max_chains: Size, omit_below: Fraction = Fractio
   }
 
   page.section("GAPS THAT COULD CHANGE THE LIST", body => {
-    for gap in found.gaps {
-      if gap.could_change_list { body.gap(found.structure(), gap) }
-    }
+    body.gaps(found, could_change_list: true, omit_below: omit_below)
   })
 
   page.section("OTHER GAPS", body => {
-    for gap in found.gaps {
-      if not gap.could_change_list { body.gap(found.structure(), gap) }
-    }
+    body.gaps(found, could_change_list: false, omit_below: omit_below)
   })
 
   page.text
@@ -208,6 +204,15 @@ fn Page.holdings(
     }
 
     @line(3, "{percentage(amount)}{of_what} {route}")
+  }
+}
+
+fn Page.gaps(edit self, found: Assessment, could_change_list: Bool, omit_below: Fraction) {
+  section = omission.of_gaps(found, could_change_list, omit_below)
+  for gap in section.listed { @gap(found.structure(), gap) }
+  if not section.left_out.is_empty() {
+    untraced = percentage(omission.total(section.left_out))
+    @line(1, "({section.left_out.size} left out, leaving {untraced} untraced in all)")
   }
 }
 
