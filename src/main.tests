@@ -42,6 +42,40 @@ test "ten chains are listed unless --chains says otherwise" with scenarios {
   })
 }
 
+test "--omit-below takes a percentage or a ratio, and works with --chains" with scenarios {
+  dina = "Dina Haddad\n    ownership 10%, at most 20%\n    votes 10%, at most 20%"
+  gap = "South Holdings: 40% of its votes are held by its subsidiaries: North Holdings"
+  with_tool(() => {
+    for chains in ["", "--chains 0 "] {
+      full = run_command("{chains}harbor.json").stdout
+      without_gap = full.replace(gap, "(1 left out, leaving 0% untraced in all)")
+      without_both = without_gap.replace(dina, "(1 left out, owning 10% in all)")
+      expect full != without_gap and without_gap != without_both
+
+      command = "{chains}harbor.json --omit-below"
+      expect run_command("{command} 0%") == CommandResult { stdout: full }
+      expect run_command("{command} 1/10") == CommandResult { stdout: without_gap }
+      expect run_command("{command} 10.1%") == CommandResult { stdout: without_both }
+      expect run_command("{command} 100%") == CommandResult { stdout: without_both }
+    }
+  })
+}
+
+test "an amount that's missing, badly written or over 100% is a wrong option" with scenarios {
+  amount = each("", "1", "small", "1/0", "101%", "100.0001%", "3/2", "-1%", "--chains 1")
+  with_tool(() => {
+    refused = run_command("harbor.json --omit-below {amount}".trim())
+    expect refused.exit_code == 2 and refused.stdout == ""
+    expect refused.stderr.starts_with("owners: --omit-below ")
+  })
+}
+
+test "--help describes --omit-below" with scenarios {
+  with_tool(() => {
+    expect run_command("--help").stdout.contains("--omit-below AMOUNT  leave out cleared people")
+  })
+}
+
 test "a mistake in the case exits with 1, and prints no report" with scenarios {
   with_tool(() => {
     expect run_command("", input: harbor.replace("15%", "16%")) == CommandResult {

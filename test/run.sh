@@ -22,6 +22,12 @@ expect_text() {
 expect_exit 0 "$PROGRAM" "$examples/harbor.json"
 diff "$examples/harbor.txt" out
 
+expect_exit 0 "$PROGRAM" --omit-below 11% "$examples/harbor.json"
+expect_text out '(1 left out, owning 10% in all)'
+
+expect_exit 2 "$PROGRAM" --omit-below 101% "$examples/harbor.json"
+expect_text err --omit-below
+
 sed 's/15%/16%/' "$examples/harbor.json" | expect_exit 1 "$PROGRAM"
 expect_text err 'add up to more than 100%'
 
