@@ -4,6 +4,7 @@ import ./case_file { assess_file }
 import ./fraction { Fraction }
 import ./notation { percentage }
 import ./report
+import ./samples
 import ./worlds {
   ModelGroup, Rule, Rules, World, fraction_of, worlds_with_subsidiaries, random_rules,
   random_worlds, whole,
@@ -499,5 +500,52 @@ test "so does the report of one that has groups" {
     case = Case { ..random_case(world, edit rng), groups: world.random_groups(edit rng) }
     text = report.write(assess_file(case.file(edit rng)), case.max_chains)
     case.check(text, edit rng)
+  }
+}
+
+// The exact amount on the entry's line that begins with this word, or zero if there's no such line.
+fn amount_after(entry: Item, word: Str) -> Fraction {
+  item =
+    entry.below.first_where(each => each.line.starts_with("{word} ")) else return Fraction.zero()
+  words = item.line.words().list()
+  exact = if words[1].ends_with("...%") { words[2] } else { words[1] }
+  samples.amount(exact.trim_chars(ascii_set("(),:")))
+}
+
+// What an analyst would leave of a section of the full report, going by what it says. `words` are
+// those before the figures that all have to be small, of which the first is added up.
+fn shortened(section: Item, words: [Str], below: Fraction, wording: Str) -> Item {
+  var kept = List<Item>(), count = 0, total = Fraction.zero()
+  for entry in entries(section) {
+    if words.any(word => not below.exceeds(amount_after(entry, word))) {
+      kept.push(entry)
+    } else {
+      count += 1
+      total = total.plus(amount_after(entry, words[0]))
+    }
+  }
+
+  if count == 0 { return section }
+  line = "({count} left out, {wording.replace("_", percentage(total))} in all)"
+  Item { line: section.line, below: kept + [Item { line, below: [] }] }
+}
+
+test "leaving out small items shortens the cleared and the other gaps, and changes nothing else" {
+  var rng = random.new(19)
+  for world in random_worlds(600) + worlds_with_subsidiaries(400) {
+    case = Case { ..random_case(world, edit rng), groups: world.random_groups(edit rng) }
+    found = assess_file(case.file(edit rng))
+    full = outline(report.write(found, case.max_chains).lines())
+
+    // Holdings are in twelfths, so these amounts often tie with a figure.
+    for below in [fraction_of(rng.below(whole + 1), whole), fraction_of(rng.below(37), 144)] {
+      expected = full.map(item => match item.line {
+        "CLEARED" => shortened(item, ["ownership", "votes", "board"], below, "owning _")
+        "OTHER GAPS" => shortened(item, ["leaves"], below, "leaving _ untraced")
+        else => copy item
+      })
+
+      expect outline(report.write(found, case.max_chains, below).lines()) == expected
+    }
   }
 }

@@ -39,10 +39,11 @@ as_case() {
 
 # Takes an awk program that prints holdings, and then lines that the report has to contain. Each
 # case takes a few seconds at most, so the time limit only stops work that grows far too fast.
+options=
 check() {
   awk "BEGIN { $1 }" | as_case > case.json
   shift
-  timeout 60 "$PROGRAM" case.json > out || { echo "exit code $? (124 is too slow) for: $1"; exit 1; }
+  timeout 60 "$PROGRAM" $options case.json > out || { echo "exit code $? (124 is too slow) for: $1"; exit 1; }
   for line in "$@"; do
     grep -qF -- "$line" out || { echo "expected '$line' in: $(head -c 2000 out)"; exit 1; }
   done
@@ -129,3 +130,21 @@ check 'for (i = 0; i < 2000; i++) print "c" i + 1, "c" i, "100%"
   print "p0 c2000 50%\np1 c2000 50%\ngroup p0 p1"' \
   'votes 100%: meets the threshold' '50% of its votes held by p1'
 [ "$(grep -c '^    controls' out)" = 2000 ] || { echo 'expected all 2,000 steps'; exit 1; }
+
+# The rest leave out small items.
+options='--omit-below 1%'
+
+# 200,000 small shareholders and 2,000 small funds.
+check 'print "p0 c0 88%"
+  for (i = 1; i <= 200000; i++) print "p" i, "c0", "1/2000000"
+  for (i = 1; i <= 2000; i++) print "c" i, "c0", "1/100000"' \
+  '(200000 left out, owning 10% in all)' '(2000 left out, leaving 2% untraced in all)'
+
+# The 500 pairs of holders again, whose running total has thousands of digits.
+check 'for (i = 1; i <= 500; i++) print "p" i, "c0", "1/" 1000000 + i
+  for (i = 1; i <= 500; i++) print "pp" i, "c0", 1000000 + i - 500 "/" 500 * (1000000 + i)' \
+  '(1000 left out, owning 100% in all)'
+
+# 2,000 small gaps that could change the list, which all have to be named.
+check 'for (i = 1; i <= 2000; i++) print "c" i, "c0", "1/2000"' 'leaves 0.05% untraced'
+[ "$(grep -c '^  c.*undocumented' out)" = 2000 ] || { echo 'expected all 2,000 gaps'; exit 1; }
