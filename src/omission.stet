@@ -84,6 +84,7 @@ pub fn total(amounts: [Fraction]) -> Fraction {
 
   var sum = Fraction.zero()
   for at, amount in amounts {
+    // The sum is that of the amounts so far.
     invariant every units: Whole { is_sum(sum, amounts[..at], units.value) }
 
     spec before = sum
@@ -108,7 +109,6 @@ proof fn sum_grows(before: Fraction, after: Fraction, amounts: [Fraction], at: I
     spec added = amounts[at]
     spec so_far = amounts[..at].sum(amount => amount.of(units.value))
     if added.fits(units.value) {
-      added.part_is(units.value, added.of(units.value))
       fraction.parts_add(after, before, added, units.value, so_far, added.of(units.value))
     }
   }
