@@ -48,6 +48,28 @@ A case looks like this:
 
 [NOTES.md](NOTES.md) has the finer rules.
 
+### Leaving out the small items
+
+`--omit-below AMOUNT` shortens the report. The amount is written as in a case, such as `1%` or `1/200`,
+and can't be over 100%. It leaves out:
+
+- A cleared person whose own traced ownership, votes and board are each less than the amount. Their "at
+  most" figures play no part.
+- A gap under OTHER GAPS that leaves less than the amount untraced. One with no `leaves` line leaves 0%.
+
+The comparison is exact, and something of just that amount stays, so `0%` leaves nothing out. A section
+that has lost entries ends with a line that counts them and adds up their ownership:
+
+    CLEARED
+      Bob
+        ownership 3%, at most 5.75%
+        votes 3%, at most 5.75%
+      (2 left out, owning 1.25% in all)
+
+For gaps it's `(2 left out, leaving 0.75% untraced in all)`. The rest of the report is unchanged. **A gap
+that could change the list is always named,** however small it is, and so is everyone who's reportable
+or undecided.
+
 ### People who act together
 
 A case may have groups, such as a family or the parties to a voting agreement:
@@ -169,9 +191,14 @@ paths, both by its position in `entered.groups`. A person's `standing` takes in 
   The members' shares that are listed for a group add up to the group's.
 - **Fractions.** Arithmetic and comparison are exact, and equal values are `==`.
 
+It's also proved that `--omit-below` picks just the cleared people and other gaps that are below the
+amount, and keeps the rest in order. It never picks a reportable or undecided person, or a gap that's
+marked as able to change the list. Each entry is either kept or counted, and the total of those left out
+is exact. Reading the amount and writing the shortened report are only tested.
+
 To judge those claims, read what they mean by owning (src/portfolio.stet) and by control
 (src/side.stet), and then `reporting_is_right`, `clearing_is_right`, `group_reporting_is_right` and
-`group_clearing_is_right` in src/assessment.stet.
+`group_clearing_is_right` in src/assessment.stet. Those on `--omit-below` are in src/omission.stet.
 
 **Where the proofs stop.** They cover calls that return, and don't rule out a panic. They rely on the
 claims of Stet's `big` library. The ownership claims are about every solution of the ownership
@@ -189,7 +216,7 @@ equations. That the equations have one is a standard result, proved here only fo
   control.
 - That adding a group takes nobody off the list, clears nobody, and changes nobody's own figures.
 - Reading a case and writing the report. The random structures are written as case files, and every
-  line of their reports is checked.
+  line of their reports is checked. A report with `--omit-below` is checked against the full one.
 
 Matching names, refusing a mistaken case, the command's options and exit codes, and leaving out gaps
 that can't matter are tested on examples.
