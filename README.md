@@ -187,14 +187,15 @@ paths, both by its position in `entered.groups`. A person's `standing` takes in 
   goes for anyone who hasn't been entered.
 - **The lists.** `people` has everyone of a standing, once. The list is final exactly when nobody is
   undecided and anyone who hasn't been entered is cleared.
-- **Paths.** The shares of the listed chains and the unlisted rest add up to the person's ownership.
-  The members' shares that are listed for a group add up to the group's.
+- **Paths.** A person's listed chains and the unlisted rest add up to their ownership. The members'
+  shares that are listed for a group add up to the group's. Only these totals are proved, and not the
+  share of each chain or member.
 - **Fractions.** Arithmetic and comparison are exact, and equal values are `==`.
 
-It's also proved that `--omit-below` picks just the cleared people and other gaps that are below the
-amount, and keeps the rest in order. It never picks a reportable or undecided person, or a gap that's
-marked as able to change the list. Each entry is either kept or counted, and the total of those left out
-is exact. Reading the amount and writing the shortened report are only tested.
+For `--omit-below`, it's proved that what's left out is exactly the cleared people and the OTHER GAPS
+that are below the amount. Every other person and gap stays, in order, and the count and total of
+what's left out are exact. Whether a gap belongs under OTHER GAPS, and how much it leaves untraced, are
+only tested. So are reading the amount and writing the shortened report.
 
 To judge those claims, read what they mean by owning (src/portfolio.stet) and by control
 (src/side.stet), and then `reporting_is_right`, `clearing_is_right`, `group_reporting_is_right` and
@@ -204,6 +205,11 @@ To judge those claims, read what they mean by owning (src/portfolio.stet) and by
 claims of Stet's `big` library. The ownership claims are about every solution of the ownership
 equations. That the equations have one is a standard result, proved here only for one example.
 
+The proofs on clearing ask what would happen if the undocumented votes were the person's or the group's.
+Those votes may instead turn out to be a company's, and make a new subsidiary or a circle that's
+controlled from within. **A cleared person can then become undecided, even on a final list,** so assess
+again after each new holding.
+
 **Only tested,** against separate models, on thousands of random structures of up to 12 companies,
 14 people and 3 groups:
 - Finding the companies that hold a majority of each other, and so keeping people undecided who
@@ -212,8 +218,8 @@ equations. That the equations have one is a standard result, proved here only fo
 - That nobody who's cleared becomes reportable when undocumented votes turn out to be a company's, or
   when only part of one subsidiary's votes is suspended.
 - The gaps, the share behind each, and that none that could change the list goes unnamed.
-- That the listed chains exist and are the largest, and the paths that support a person's or a group's
-  control.
+- That the listed chains exist, have the right shares and are the largest. Also each member's share of a
+  group, and the paths that support a person's or a group's control.
 - That adding a group takes nobody off the list, clears nobody, and changes nobody's own figures.
 - Reading a case and writing the report. The random structures are written as case files, and every
   line of their reports is checked. A report with `--omit-below` is checked against the full one.
