@@ -1,6 +1,7 @@
+import ./acme { is_final, people_in, section }
 import ./assessment { assess }
 import ./report
-import ./samples { sample, usual_thresholds }
+import ./samples { amount, sample, usual_thresholds }
 
 fn report_of(lines: [Str]) -> Text {
   report.write(assess(sample(lines), "Acme", usual_thresholds()), 10)
@@ -119,4 +120,47 @@ test "the votes can change the list for someone who hasn't been entered" {
 test "the figure is the votes as entered, though the parent holds some of its own" {
   text = report_of(["ann Acme 70%", "Sub Acme 10%", "Acme Acme 20%", "Acme Sub 100%"])
   expect has_gaps(text, "None", acme_gap)
+}
+
+// Where Sub's votes are suspended, JV has 52.5% of Acme, whose votes in JV are then suspended too.
+fn with_venture(lines: [Str]) -> List<Str> {
+  ["JV Acme 42%", "bob Acme 38%", "Sub Acme 20%", "Acme Sub 100%", "Acme JV 20%"] + lines
+}
+
+const sub_in_acme = "Acme: 20% of its votes are held by its subsidiaries: Sub"
+const acme_in_venture = "JV: 20% of its votes are held by its subsidiaries: Acme"
+
+test "nobody is cleared who'd be in control once one suspension has made another subsidiary" {
+  found = assess(sample(with_venture(["ann JV 41%", "cy JV 39%"])), "Acme", usual_thresholds())
+  text = report.write(found, 10, amount(each("0%", "1%")))
+  expect section(text, "UNDECIDED") == """
+    ann
+      ownership 24.0502...% (861/3580)
+      votes 0%, at most 62%: could meet the threshold
+    """
+  expect people_in(text, "REPORTABLE") == "bob" and people_in(text, "CLEARED") == "cy"
+  expect has_gaps(text, "{sub_in_acme}\n  {acme_in_venture}", "None")
+}
+
+test "just half of the votes that are cast makes no subsidiary" {
+  in_acme = ["JV Acme 40%", "bob Acme 40%", "Sub Acme 20%", "Acme Sub 100%"]
+  text = report_of(in_acme + ["ann JV 41%", "cy JV 39%", "Acme JV 20%"])
+  expect people_in(text, "CLEARED") == "ann, cy" and has_gaps(text, "None", sub_in_acme)
+}
+
+test "a new subsidiary that could put nobody in control is among the other gaps" {
+  text = report_of(with_venture(["ann JV 40%", "cy JV 40%"]))
+  owned = "ownership 23.4636...% (42/179)"
+  expect section(text, "CLEARED") == "ann\n  {owned}\ncy\n  {owned}"
+  expect has_gaps(text, "None", "{sub_in_acme}\n  {acme_in_venture}")
+}
+
+test "a new subsidiary can make another in turn" {
+  in_top = ["ann Top 41%", "dee Top 39%", "JV Top 20%"]
+  text = report_of(with_venture(["Top JV 41%", "cy JV 39%"] + in_top))
+  expect people_in(text, "REPORTABLE") == "bob, cy" and people_in(text, "CLEARED") == "dee"
+  expect people_in(text, "UNDECIDED") == "ann" and not is_final(text)
+  expect section(text, "UNDECIDED").ends_with("votes 0%, at most 62%: could meet the threshold")
+  venture_in_top = "Top: 20% of its votes are held by its subsidiaries: JV"
+  expect has_gaps(text, "{sub_in_acme}\n  {acme_in_venture}\n  {venture_in_top}", "None")
 }
