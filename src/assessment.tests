@@ -1,7 +1,7 @@
 import random
 import ./samples { sample, usual_thresholds }
 import ./structure { EntryError }
-import ./worlds { worlds_with_subsidiaries, random_rules, random_worlds }
+import ./worlds { worlds_with_cascades, worlds_with_subsidiaries, random_rules, random_worlds }
 
 fn assessed(lines: [Str]) -> Assessment { assess(sample(lines), "T", usual_thresholds()) }
 
@@ -81,6 +81,22 @@ test "nobody is cleared who'd be reportable if some or all of the subsidiaries' 
         }
       }
 
+      for person in 0..=world.person_count() {
+        if (found.findings.get(person) else found.stranger).standing is :cleared {
+          expect not world.with_gaps_given_to(person).is_reportable(person, rules)
+        }
+      }
+    }
+  }
+}
+
+test "nor anyone who'd be reportable once each suspension had made its own new subsidiaries" {
+  var rng = random.new(21)
+  for entered in worlds_with_cascades(1500) {
+    rules = random_rules(edit rng)
+    found = assess(entered.structure(), "0", rules.thresholds())
+    for _ in 0..4 {
+      world = entered.under_some_law(edit rng)
       for person in 0..=world.person_count() {
         if (found.findings.get(person) else found.stranger).standing is :cleared {
           expect not world.with_gaps_given_to(person).is_reportable(person, rules)

@@ -2,7 +2,8 @@ import random
 import ./assessment { assess }
 import ./samples { amount, sample, usual_thresholds }
 import ./worlds {
-  ModelGroup, Rule, Rules, World, worlds_with_subsidiaries, random_rules, random_worlds, whole,
+  ModelGroup, Rule, Rules, World, worlds_with_cascades, worlds_with_subsidiaries, random_rules,
+  random_worlds, whole,
 }
 
 fn gaps_in(lines: [Str]) -> List<Gap> { assess(sample(lines), "T", usual_thresholds()).gaps }
@@ -215,6 +216,46 @@ test "whichever subsidiaries' votes are suspended, the gaps that aren't named ca
       for person in found.people(:undecided) {
         expect rules.catch_control(world.with_gaps_given_to(person).commanded_by(person))
           == rules.catch_control(world.commanded_by(person))
+      }
+    }
+  }
+}
+
+// Suspends all the votes of these parents' subsidiaries, until no more are found.
+fn settled(entered: World, parents: [Int]) -> World {
+  var world = copy entered
+  loop {
+    subsidiaries = world.voting_subsidiaries()
+    if parents.all(parent => subsidiaries[parent].is_empty()) { return world }
+    for parent in parents {
+      for holder in subsidiaries[parent] {
+        world.suspend(parent, holder, world.votes[parent][holder])
+      }
+    }
+  }
+}
+
+test "settling the other subsidiaries' gaps adds nobody whom the named ones couldn't" {
+  var rng = random.new(22)
+  for entered in worlds_with_cascades(3000) {
+    // A circle has no gaps for its members' subsidiaries.
+    if not entered.self_controlling_circles().is_empty() { continue }
+    rules = random_rules(edit rng)
+    found = assess(entered.structure(), "0", rules.thresholds())
+    var documented = copy entered, named = List<Int>()
+    for gap in found.gaps.filter(gap => gap.could_change_list) {
+      match gap.cause {
+        :undocumented(company) => documented.document(company, entered.company_count(), edit rng)
+        :voting_subsidiaries(parent, _, _) => named.push(parent)
+        else => {}
+      }
+    }
+
+    without_others = settled(documented, named)
+    with_others = settled(documented, List.filled_by(entered.company_count(), company => company))
+    for person in 0..=entered.person_count() {
+      if with_others.is_reportable(person, rules) and not entered.is_reportable(person, rules) {
+        expect without_others.is_reportable(person, rules)
       }
     }
   }

@@ -6,7 +6,10 @@ import ./gaps { Cause }
 import ./samples { sample, usual_thresholds }
 import ./structure { Pooling }
 import ./threshold { Standing }
-import ./worlds { ModelGroup, Rules, World, random_rules, random_worlds, worlds_with_subsidiaries }
+import ./worlds {
+  ModelGroup, Rules, World, random_rules, random_worlds, worlds_with_cascades,
+  worlds_with_subsidiaries,
+}
 
 // Ann and Bob are a group.
 fn assessed(pools: Pooling, lines: [Str]) -> Assessment {
@@ -68,26 +71,13 @@ test "a company that the members control together isn't named for its undocument
 data Trial { world: World, groups: List<ModelGroup>, rules: Rules }
 
 fn random_trials(edit rng: random.Rng) -> List<Trial> {
-  (random_worlds(1000) + worlds_with_subsidiaries(1000)).map(world => {
+  (random_worlds(1000) + worlds_with_subsidiaries(1000) + worlds_with_cascades(500)).map(world => {
     Trial { world, groups: world.random_groups(edit rng), rules: random_rules(edit rng) }
   })
 }
 
 fn Trial.assessed(self) -> Assessment {
   assess(@world.structure_with(@groups), "0", @rules.thresholds())
-}
-
-// The world, with each subsidiary's votes in its parent cast, suspended or suspended in part.
-fn Trial.under_some_law(self, edit rng: random.Rng) -> World {
-  var world = @world
-  for parent, holders in @world.voting_subsidiaries() {
-    for holder in holders {
-      all = world.votes[parent][holder]
-      world.suspend(parent, holder, [0, all, all, rng.below(all)][rng.below(4)])
-    }
-  }
-
-  world
 }
 
 test "a group has the figures and the standing of one person with all its members' holdings" {
@@ -121,7 +111,7 @@ test "nobody is cleared whose group could meet a threshold, whoever holds the re
   for trial in random_trials(edit rng) {
     var documented = trial.world
     for company in 0..documented.company_count() { documented.document(company, 0, edit rng) }
-    suspended = trial.under_some_law(edit rng)
+    suspended = trial.world.under_some_law(edit rng)
     for person in trial.assessed().people(:cleared) {
       for world in [documented, suspended.with_gaps_given_to(person)] {
         expect not world.is_listed(person, trial.groups, trial.rules)
@@ -153,7 +143,7 @@ test "a gap is named exactly when the list isn't final, and the others can't add
   for trial in random_trials(edit rng) {
     found = trial.assessed()
     expect to_chase(found).is_empty() == found.is_final()
-    for entered in [copy trial.world, trial.under_some_law(edit rng)] {
+    for entered in [copy trial.world, trial.world.under_some_law(edit rng)] {
       var world = copy entered
       for cause in to_chase(found) {
         if cause is :undocumented(company) {

@@ -70,6 +70,30 @@ pub fn worlds_with_subsidiaries(count: Int) -> List<World> {
   worlds
 }
 
+// The same worlds, with a row of companies in which each is just short of controlling the one
+// before, and that one holds votes in it. So one suspension often makes a subsidiary after another.
+pub fn worlds_with_cascades(count: Int) -> List<World> {
+  var rng = random.new(20), worlds = worlds_with_subsidiaries(count)
+  for edit world in worlds {
+    if world.company_count() < 3 { continue }
+    holders = world.company_count() + world.person_count()
+    var row = List.filled_by(world.company_count(), company => company)
+    rng.shuffle(edit row)
+    row.truncate(3 + rng.below(3))
+    world.votes[row[0]] = row_with(row[1], 7 + rng.below(6), holders, edit rng)
+    for at in 1..row.size {
+      above = row.get(at + 1) else holders - 1
+      (held_above, held_below) = (5 + rng.below(2), 1 + rng.below(3))
+      var votes = row_with(above, held_above + held_below, holders, edit rng)
+      votes[above] -= held_below
+      votes[row[at - 1]] += held_below
+      world.votes[row[at]] = votes
+    }
+  }
+
+  worlds
+}
+
 // Gives every undocumented share and vote to one person.
 pub fn World.with_gaps_given_to(self, person: Int) -> World {
   var world = self
@@ -277,6 +301,22 @@ pub fn World.voting_subsidiaries(self) -> List<List<Int>> {
 pub fn World.suspend(edit self, company: Int, holder: Int, votes: Int) {
   @votes[company][holder] -= votes
   @votes[company][company] += votes
+}
+
+// Suspends none, some or all of each subsidiary's votes in its parent, and then looks for
+// subsidiaries again, as an analyst would after settling those gaps.
+pub fn World.under_some_law(self, edit rng: random.Rng) -> World {
+  var world = self
+  for _ in 0..=rng.below(5) {
+    for parent, holders in world.voting_subsidiaries() {
+      for holder in holders {
+        all = world.votes[parent][holder]
+        world.suspend(parent, holder, [0, all, all, rng.below(all)][rng.below(4)])
+      }
+    }
+  }
+
+  world
 }
 
 // What the person would command if each company's `silent` holders cast no votes in it, unless the
