@@ -24,7 +24,7 @@ pub fn Power.is_majority(self) -> Bool {
 }
 
 // The same, if this part of the votes, which others hold, isn't cast.
-fn Power.is_majority_without(self, uncast: Fraction) -> Bool {
+pub fn Power.is_majority_without(self, uncast: Fraction) -> Bool {
   claim result == @outweighs_the_rest(uncast)
 
   if @is_majority() { return true }
@@ -39,7 +39,7 @@ fn Power.is_majority_without(self, uncast: Fraction) -> Bool {
 pub data Electorate {
   holders: Map<Party, Power>,
   undocumented_votes: Fraction,
-  // The other companies that it controls, and that hold votes in it.
+  // The other companies that hold votes in it, and that it controls under some law.
   subsidiaries: Set<Party> = Set(),
 }
 

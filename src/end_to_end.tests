@@ -6,8 +6,8 @@ import ./notation { percentage }
 import ./report
 import ./samples
 import ./worlds {
-  ModelGroup, Rule, Rules, World, fraction_of, worlds_with_subsidiaries, random_rules,
-  random_worlds, whole,
+  ModelGroup, Rule, Rules, World, fraction_of, worlds_with_cascades, worlds_with_subsidiaries,
+  random_rules, random_worlds, whole,
 }
 
 // A world as an analyst entered it. `order` has each company and person once.
@@ -487,7 +487,7 @@ fn Case.check(self, text: Str, edit rng: random.Rng) {
 
 test "a case file's report says what the models say" {
   var rng = random.new(5)
-  for world in random_worlds(1500) + worlds_with_subsidiaries(500) {
+  for world in random_worlds(1500) + worlds_with_subsidiaries(500) + worlds_with_cascades(300) {
     case = random_case(world, edit rng)
     text = report.write(assess_file(case.file(edit rng)), case.max_chains)
     case.check(text, edit rng)

@@ -225,7 +225,7 @@ test "whichever subsidiaries' votes are suspended, the gaps that aren't named ca
 fn settled(entered: World, parents: [Int]) -> World {
   var world = copy entered
   loop {
-    subsidiaries = world.voting_subsidiaries()
+    subsidiaries = world.subsidiaries_as_entered()
     if parents.all(parent => subsidiaries[parent].is_empty()) { return world }
     for parent in parents {
       for holder in subsidiaries[parent] {

@@ -1,6 +1,8 @@
 import random
 import ./samples { amount, sample }
-import ./worlds { fraction_of, worlds_with_subsidiaries, random_worlds, whole }
+import ./worlds {
+  fraction_of, worlds_with_cascades, worlds_with_subsidiaries, random_worlds, whole,
+}
 
 // The first person's known and possible votes in the first company.
 fn votes_in(lines: [Str]) -> Stake {
@@ -37,7 +39,7 @@ test "a circle with a minority in it doesn't control itself" {
 }
 
 test "the most that someone could command is what the undocumented and uncast votes would give them" {
-  for world in random_worlds(3000) + worlds_with_subsidiaries(1500) {
+  for world in random_worlds(3000) + worlds_with_subsidiaries(1500) + worlds_with_cascades(1000) {
     is_all_cast = world.voting_subsidiaries().all(holders => holders.is_empty())
     built = world.structure()
     voting = Voting(built)
@@ -63,7 +65,7 @@ test "the most that someone could command is what the undocumented and uncast vo
 
 test "people command together what one person would with all their holdings" {
   var rng = random.new(12)
-  for world in random_worlds(2000) + worlds_with_subsidiaries(1500) {
+  for world in random_worlds(2000) + worlds_with_subsidiaries(1500) + worlds_with_cascades(1000) {
     if world.person_count() < 2 { continue }
     members = world.random_members(edit rng)
     known = world.pooled(members).commanded_by(members[0])

@@ -1,5 +1,5 @@
 import ./samples { sample }
-import ./worlds { worlds_with_subsidiaries, random_worlds }
+import ./worlds { worlds_with_cascades, worlds_with_subsidiaries, random_worlds }
 
 // Those of the first company.
 fn subsidiaries_in(lines: [Str]) -> List<Party> {
@@ -17,12 +17,23 @@ test "a company that only might be a subsidiary isn't one, and nor is the compan
   expect subsidiaries_in(["T T 100%"]).is_empty()
 }
 
+test "a company is a subsidiary if it would be once another's votes were suspended" {
+  expect subsidiaries_in(["A T 20%", "T A 41%", "S A 19%", "A S 100%"]) == [:company(1)]
+  expect subsidiaries_in(["A T 20%", "T A 41%", "S A 18%", "A S 100%"]).is_empty()
+}
+
+test "that may take suspending some of the votes, and casting others" {
+  // T controls R, which is also A's. It needs R's votes in A, and S's not to be cast.
+  in_a = ["A T 20%", "T A 21%", "R A 20%", "S A 19%"]
+  expect subsidiaries_in(in_a + ["A S 100%", "T R 100%", "A R 0% 0% 2/3"]) == [:company(1)]
+}
+
 test "a subsidiary with no votes in its parent is left out" {
   expect subsidiaries_in(["S T 10% 0% 1/3", "T S 100%"]).is_empty()
 }
 
 test "the subsidiaries are those that recounting gives" {
-  for world in random_worlds(1000) + worlds_with_subsidiaries(2000) {
+  for world in random_worlds(1000) + worlds_with_subsidiaries(2000) + worlds_with_cascades(2000) {
     electorates = Voting(world.structure()).electorates
     for parent, expected in world.voting_subsidiaries() {
       expect electorates[parent].subsidiaries == Set.of(expected.map(each => Party.company(each)))

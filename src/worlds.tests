@@ -288,13 +288,37 @@ pub fn World.commanded_by(self, person: Int) -> Tally {
   @tally(@holder_of(person), @controlled_by(person), 0)
 }
 
-// For each company, the other companies that it controls and that hold votes in it.
-pub fn World.voting_subsidiaries(self) -> List<List<Int>> {
+// For each company, the other companies that it controls and that hold votes in it, with every vote
+// cast.
+pub fn World.subsidiaries_as_entered(self) -> List<List<Int>> {
   all = List.filled_by(@company_count(), company => company)
   all.map(parent => {
     controls = @controlled_by(@stranger(), [parent])
     all.filter(other => other != parent and controls[other] and @votes[parent][other] > 0)
   })
+}
+
+// The same, with those that it would control if some of these votes weren't cast, until no more are
+// found.
+pub fn World.voting_subsidiaries(self) -> List<List<Int>> {
+  all = List.filled_by(@company_count(), company => company)
+  @silenced(all.map(_ => all))
+}
+
+// Just the ones that are found if the law only suspends the votes of each company's `chosen`.
+pub fn World.silenced(self, chosen: [List<Int>]) -> List<List<Int>> {
+  var silent = List.filled(@company_count(), List<Int>())
+  loop {
+    next = List.filled_by(@company_count(), parent => {
+      controls = @controlled_without(silent, @stranger(), [parent])
+      chosen[parent].filter(other => {
+        other != parent and controls[other] and @votes[parent][other] > 0
+      })
+    })
+
+    if next == silent { return silent }
+    silent = next
+  }
 }
 
 // Stops some of a holder's votes from being cast, by making them the company's own.
@@ -308,7 +332,7 @@ pub fn World.suspend(edit self, company: Int, holder: Int, votes: Int) {
 pub fn World.under_some_law(self, edit rng: random.Rng) -> World {
   var world = self
   for _ in 0..=rng.below(5) {
-    for parent, holders in world.voting_subsidiaries() {
+    for parent, holders in world.subsidiaries_as_entered() {
       for holder in holders {
         all = world.votes[parent][holder]
         world.suspend(parent, holder, [0, all, all, rng.below(all)][rng.below(4)])
@@ -327,18 +351,31 @@ pub fn World.commanded_without(
   person: Int,
   directed: [Int] = [],
 ) -> Tally {
+  @tally_without(silent, person, @controlled_without(silent, person, directed), 0)
+}
+
+fn World.controlled_without(self, silent: [List<Int>], person: Int, directed: [Int]) -> List<Bool> {
   var controls = List.filled_by(@company_count(), company => directed.has(company))
   loop {
-    tallies = List.filled_by(@company_count(), company => {
-      tally = @tally(@holder_of(person), controls, company)
-      uncast = silent[company].sum(each => if controls[each] { 0 } else { @votes[company][each] })
-      Tally { ..tally, castable: max(tally.castable - uncast, 1) }
+    next = List.filled_by(@company_count(), company => {
+      controls[company] or @tally_without(silent, person, controls, company).is_majority()
     })
 
-    next = List.filled_by(@company_count(), each => controls[each] or tallies[each].is_majority())
-    if next == controls { return tallies[0] }
+    if next == controls { return controls }
     controls = next
   }
+}
+
+fn World.tally_without(
+  self,
+  silent: [List<Int>],
+  person: Int,
+  controls: [Bool],
+  company: Int,
+) -> Tally {
+  tally = @tally(@holder_of(person), controls, company)
+  uncast = silent[company].sum(each => if controls[each] { 0 } else { @votes[company][each] })
+  Tally { ..tally, castable: max(tally.castable - uncast, 1) }
 }
 
 // What the person would command with every undocumented vote, if they were behind every circle too,
