@@ -183,6 +183,7 @@ pub fn assess(structure: Structure, company: Str, thresholds: Thresholds) -> Ass
     }
   }
 
+  possible.add_makers(edit deciders)
   found_gaps = gaps.find(subject, owned, possible, ownership_is_open, deciders)
   Assessment {
     subject,

@@ -43,7 +43,7 @@ pub data Electorate {
   subsidiaries: Set<Party> = Set(),
 }
 
-fn Electorate.votes_of_subsidiaries(self) -> Fraction {
+pub fn Electorate.votes_of_subsidiaries(self) -> Fraction {
   spec nobody = alone([])
   claim result.equals(
     nobody.joined_by(@subsidiaries.keys()).count(self, :votes),

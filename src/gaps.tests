@@ -64,7 +64,7 @@ test "a company whose control is settled isn't named, though some of its votes a
 
 test "the gaps hold all that's untraced, and one is named exactly when the list isn't final" {
   var rng = random.new(3)
-  for world in random_worlds(2000) + worlds_with_subsidiaries(2000) {
+  for world in random_worlds(2000) + worlds_with_subsidiaries(2000) + worlds_with_cascades(1000) {
     found = assess(world.structure(), "0", random_rules(edit rng).thresholds())
     var sum = Fraction.zero()
     for gap in found.gaps { sum = sum.plus(gap.ownership) }
@@ -133,9 +133,10 @@ fn check_other_gaps(entered: World, groups: [ModelGroup], edit rng: random.Rng) 
         if not gap.could_change_list {
           other_circles.append(circle)
         } else if rng.below(2) == 0 {
-          theirs.append(circle)
-        } else {
           // The circle stands for its members' lines too.
+          theirs.append(circle)
+          for member in circle { silent[member] = subsidiaries[member] }
+        } else {
           for member in circle { all_silent[member] = [] }
         }
       }
@@ -147,6 +148,8 @@ fn check_other_gaps(entered: World, groups: [ModelGroup], edit rng: random.Rng) 
     }
   }
 
+  // A subsidiary that takes a suspension to make is only silent along with that one.
+  (silent, all_silent) = (entered.silenced(silent), entered.silenced(all_silent))
   for person in 0..=world.person_count() {
     if (found.findings.get(person) else found.stranger).standing is :reportable { continue }
     in_groups = groups.filter(group => group.members.has(person)).map(group => copy group.members)
@@ -162,12 +165,14 @@ fn check_other_gaps(entered: World, groups: [ModelGroup], edit rng: random.Rng) 
 
 test "however the named gaps turn out, the others can't add anyone by control, even together" {
   var rng = random.new(10)
-  for world in worlds_with_subsidiaries(3000) { check_other_gaps(world, [], edit rng) }
+  for world in worlds_with_subsidiaries(3000) + worlds_with_cascades(3000) {
+    check_other_gaps(world, [], edit rng)
+  }
 }
 
 test "nor can they add anyone through a group" {
   var rng = random.new(19)
-  for world in worlds_with_subsidiaries(3000) {
+  for world in worlds_with_subsidiaries(3000) + worlds_with_cascades(3000) {
     groups = world.random_groups(edit rng)
     check_other_gaps(world, groups, edit rng)
   }
@@ -259,4 +264,43 @@ test "settling the other subsidiaries' gaps adds nobody whom the named ones coul
       }
     }
   }
+}
+
+// Ann controls J, and with it 30% of T's votes, only if A's votes in J are suspended.
+fn to_chase_with(lines: [Str]) -> List<Cause> {
+  to_chase(["bob T 100% 70%", "J T 0% 30%", "ann J 41%", "cy J 39%", "A J 20%"] + lines)
+}
+
+fn gap_of(parent: Size, subsidiary: Size, votes: Str) -> Cause {
+  :voting_subsidiaries(parent, [subsidiary], amount(votes))
+}
+
+test "a gap is named if its suspension makes a subsidiary whose votes could decide" {
+  in_a = ["J A 42%", "bob A 38%", "S A 20%"]
+  expect to_chase_with(in_a + ["A S 100%"]) == [gap_of(1, 2, "20%"), gap_of(2, 3, "20%")]
+}
+
+test "so is one that wins a company on the way to that subsidiary" {
+  in_m = ["M A 100%", "J M 42%", "bob M 38%", "S M 20%", "M S 100%"]
+  expect to_chase_with(in_m) == [gap_of(1, 2, "20%"), gap_of(3, 4, "20%")]
+}
+
+test "a gap on the way isn't named if its suspension makes no difference" {
+  in_a = ["M A 90%", "R A 10%", "A R 100%"]
+  in_m = ["J M 42%", "bob M 38%", "S M 20%", "M S 100%"]
+  expect to_chase_with(in_a[..] + in_m) == [gap_of(1, 2, "20%"), gap_of(3, 5, "20%")]
+}
+
+test "two gaps are both named if either would make the subsidiary" {
+  in_a = ["M A 30%", "N A 30%", "J A 25%", "bob A 15%"]
+  in_m = ["J M 42%", "bob M 38%", "S M 20%", "M S 100%"]
+  in_n = ["J N 42%", "bob N 38%", "R N 20%", "N R 100%"]
+  expect to_chase_with(in_a[..] + in_m + in_n)
+    == [gap_of(1, 2, "20%"), gap_of(3, 5, "20%"), gap_of(4, 6, "20%")]
+}
+
+test "a circle is named in place of a member whose suspension makes the subsidiary" {
+  in_a = ["M A 30%", "J A 25%", "bob A 45%"]
+  expect to_chase_with(in_a + ["J M 40%", "S M 60%", "M S 100%"])
+    == [:self_controlling_circle([3, 4]), gap_of(1, 2, "20%")]
 }

@@ -6,7 +6,7 @@ import ./control { Bloc, Electorate, Power, Voting }
 import ./fraction { Fraction }
 import ./side { Say, Side, alone, is_command, unknown }
 import ./structure { Party, are_different, has_a_say }
-import ./subsidiaries
+import ./subsidiaries { Families }
 import ./threshold { Stake, Threshold, Thresholds }
 
 pub type PossibleControl {
@@ -177,6 +177,8 @@ fn stake_between(known: Fraction, most: Fraction) -> Stake {
   Stake { traced: known, untraced: most.minus(known) else panic("more votes never lose control") }
 }
 
+const majority = Threshold { comparison: :more_than, level: Fraction(1, 2) }
+
 // The companies whose undocumented votes, whose place in a circle, and whose subsidiaries' votes
 // could decide whether somebody is reportable.
 pub data Deciders {
@@ -190,7 +192,6 @@ pub data Deciders {
 // and could tip the count. It may add a company that can't decide anything, since ruling out every
 // combination is a subset-sum problem, but it never misses one that can.
 pub fn Prospect.add_deciders(self, subject: Size, thresholds: Thresholds, edit deciders: Deciders) {
-  majority = Threshold { comparison: :more_than, level: Fraction(1, 2) }
   sure = subsidiaries.controlled_under_any_law(@people, @possible.voting)
   direct = @direct_powers()
 
@@ -259,7 +260,54 @@ fn Prospect.could_control(self, company: Size) -> Bool {
   @gains.controls(company) or @possible.stranger.controls(company)
 }
 
-// How one company's votes, or its seats, stand for a person or a group.
+// If a parent's subsidiaries could decide, so could the suspensions that make them its
+// subsidiaries. A circle that's controlled from within stands for those in its members.
+pub fn PossibleControl.add_makers(self, edit deciders: Deciders) {
+  families = Families(@voting)
+  var parents = deciders.by_subsidiaries.keys().filter(parent => not @in_circles.has(parent))
+  while parents.pop() is some(parent) {
+    for maker in @makers_for(parent, families) {
+      if @in_circles.has(maker) {
+        _ = deciders.by_circle.add(maker)
+      } else if deciders.by_subsidiaries.add(maker) {
+        parents.push(maker)
+      }
+    }
+  }
+}
+
+// The companies in which suspending votes could win the parent a subsidiary that it doesn't control
+// as entered. Like `add_deciders`, it works upward through the holders that could tip each count.
+fn PossibleControl.makers_for(self, parent: Size, families: Families) -> List<Size> {
+  as_entered = families.as_entered(parent)
+  var unvisited = @corporate_holders[parent].map(((holder, _)) => holder).filter(holder => {
+    @voting.electorates[parent].subsidiaries.has(:company(holder)) and not as_entered.has(holder)
+  })
+
+  if unvisited.is_empty() { return [] }
+  (sure, most) = (families.under_any_law(parent), families.at_most(parent))
+  var makers = List<Size>(), visited = Set<Size>()
+  while unvisited.pop() is some(company) {
+    if not visited.add(company) { continue }
+
+    // The company's own subsidiaries are the parent's too, so each has its place on the ballot.
+    var votes = Ballot { sure: Fraction.zero() }, seats = Ballot { sure: Fraction.zero() }
+    for (holder, power) in @corporate_holders[company] {
+      if not most.has(holder) { continue }
+      may_be_uncast = @voting.electorates[company].subsidiaries.has(:company(holder))
+      votes.add(holder, power.votes, sure.has(holder), may_be_uncast)
+      seats.add(holder, power.seats, sure.has(holder), may_be_uncast: false)
+    }
+
+    by_votes = swing(majority, votes)
+    if by_votes.uncast_matters { makers.push(company) }
+    unvisited.append(by_votes.holders + swing(majority, seats).holders)
+  }
+
+  makers
+}
+
+// How one company's votes, or its seats, stand for a person, a group or a parent.
 data Ballot {
   sure: Fraction,
   // Those of subsidiaries that are the person's, and at worst aren't cast.

@@ -33,19 +33,33 @@ data Silent { holders: Set<Party> = Set(), votes: Fraction = Fraction.zero() }
 
 // Says what each company controls within its own circle of holdings. A subsidiary that holds votes
 // in its parent is in that circle, as is every company between them.
-type Families { voting: read Voting, circles: List<u32>, silent: List<Silent> }
+pub type Families { voting: read Voting, circles: List<u32>, silent: List<Silent> }
 
-fn Families.new(voting: Voting) -> Families {
+pub fn Families.new(voting: Voting) -> Families {
   Families {
     voting,
     circles: voting.structure.holder_graph(has_a_say).strongly_connected_components().labels,
-    silent: List.filled(voting.electorates.size, Silent {}),
+    silent: voting.electorates.map(electorate => {
+      Silent { holders: electorate.subsidiaries, votes: electorate.votes_of_subsidiaries() }
+    }),
   }
 }
 
-// The parent and what it would control if no subsidiary voted against it.
-fn Families.at_most(self, parent: Size) -> Family {
+// The parent and what it controls if every vote is cast.
+pub fn Families.as_entered(self, parent: Size) -> Family {
+  family_of([:company(parent)], @voting, [], (_, held) => @circles[held] == @circles[parent])
+}
+
+// The same, if no subsidiary voted against it.
+pub fn Families.at_most(self, parent: Size) -> Family {
   family_of([:company(parent)], @voting, @silent, (_, held) => @circles[held] == @circles[parent])
+}
+
+// The same, without any say that a voting subsidiary has in its parent.
+pub fn Families.under_any_law(self, parent: Size) -> Family {
+  family_of([:company(parent)], @voting, [], (holder, held) => {
+    @circles[held] == @circles[parent] and not @silent[held].holders.has(holder)
+  })
 }
 
 // Notes the members that hold votes in the parent, and returns whether any of them is new.
@@ -73,9 +87,9 @@ pub fn controlled_under_any_law(people: [Size], voting: Voting) -> Set<Party> {
 }
 
 // Some parties with all that they control, and their power in companies that they hadn't yet won.
-data Family { members: Set<Party>, powers: Map<Size, Power> }
+pub type Family { members: Set<Party>, powers: Map<Size, Power> }
 
-fn Family.has(self, company: Size) -> Bool { @members.has(:company(company)) }
+pub fn Family.has(self, company: Size) -> Bool { @members.has(:company(company)) }
 
 // A holder only has a say in a company where it `counts`, and one that's silent there casts no
 // votes until it joins. If `silent` is empty, every vote is cast.

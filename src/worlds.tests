@@ -17,6 +17,9 @@ pub fn World.person_count(self) -> Int { @shares[0].size - @company_count() - 1 
 // A person who isn't entered, and holds nothing until a test hands them something.
 pub fn World.stranger(self) -> Int { @person_count() }
 
+// A person who never holds anything.
+fn World.nobody(self) -> Int { @stranger() + 1 }
+
 pub fn World.holder_of(self, person: Int) -> Int { @company_count() + person }
 
 // This many worlds of four companies and three people, where circles and ties are dense, and then a
@@ -293,7 +296,7 @@ pub fn World.commanded_by(self, person: Int) -> Tally {
 pub fn World.subsidiaries_as_entered(self) -> List<List<Int>> {
   all = List.filled_by(@company_count(), company => company)
   all.map(parent => {
-    controls = @controlled_by(@stranger(), [parent])
+    controls = @controlled_by(@nobody(), [parent])
     all.filter(other => other != parent and controls[other] and @votes[parent][other] > 0)
   })
 }
@@ -310,7 +313,7 @@ pub fn World.silenced(self, chosen: [List<Int>]) -> List<List<Int>> {
   var silent = List.filled(@company_count(), List<Int>())
   loop {
     next = List.filled_by(@company_count(), parent => {
-      controls = @controlled_without(silent, @stranger(), [parent])
+      controls = @controlled_without(silent, @nobody(), [parent])
       chosen[parent].filter(other => {
         other != parent and controls[other] and @votes[parent][other] > 0
       })
