@@ -1,10 +1,7 @@
 # Notes
 
 ## Open questions
-- **Should `--omit-below` leave out a small gap that could change the list?** Its ticket leaves out any
-  gap below the amount, but doesn't mention rule 6, so the rule is kept and only OTHER GAPS is
-  shortened. Such a gap may leave nothing untraced and still hide who controls the subject. Without it,
-  a report would say that the list isn't final, and not what to chase.
+None.
 
 ## Rules that must always hold
 1. Traced and untraced ownership together equal exactly one hundred percent.
@@ -14,11 +11,13 @@
 4. Nothing is rounded before it's compared, so a hair over the threshold is over it.
 5. Control takes a real majority. It's never multiplied down, and never rests on itself.
 6. Every gap that could change the list is named, alone or with others. That includes a parent whose
-   subsidiaries hold votes in it, and holds whatever `--omit-below` says.
+   subsidiaries hold votes in it, and the gaps whose suspension makes those its subsidiaries. It holds
+   whatever `--omit-below` says.
 7. Everyone who's reported comes with paths that account for their whole figure. So does every
    reportable group.
 8. Nobody is cleared who would meet a threshold if some or all of the subsidiaries' votes in their
-   parents weren't cast, even with every undocumented vote.
+   parents weren't cast, however many new subsidiaries that makes in turn, and even with every
+   undocumented vote.
 9. Where no subsidiary holds votes in its parent, the rules on those votes change nothing in a report.
 10. Nobody is cleared while a group of theirs could meet a threshold, with everything untraced, and
     whether or not subsidiaries vote in their parents.
@@ -38,7 +37,10 @@
 - A subsidiaries' gap has their votes as entered, and names them in the order of the case's companies.
   These gaps come last in their section, in that order too. One is only given for the subject or a
   company with a chain of votes or seats to it, and not for a member of a circle that's controlled
-  from within.
+  from within. The circle is named in its place, even where all that matters is that a suspension in it
+  makes a subsidiary for a company outside.
+- A subsidiary that takes a suspension to make is listed in its parent's gap like any other, so two
+  companies can each be named as the other's subsidiary.
 - Anyone could be behind companies that hold a majority of each other, even if someone is known to
   appoint their boards. Nobody is reported as controlling them without a majority of their own.
 - A circle that only might exist keeps nobody undecided. If it's then documented, cleared people can

@@ -124,11 +124,15 @@ shares, and Ann is then reportable:
 { "holder": "Holdco", "in": "Holdco", "shares": "0%", "votes": "50%" }
 ```
 
-Subsidiaries are found from the holdings as entered. A company that only might be one isn't treated as
-one. If Holdco is known to have just half of Sub, Sub's votes are cast, even if the rest is
-undocumented.
+One suspension can make another subsidiary. If JV has 42% of Acme and Acme's Sub has 20%, JV has 52.5%
+once Sub's votes are suspended, and Acme's own votes in JV are then suspended too. So a company's
+subsidiaries also include those that it would control if some or all of the subsidiaries' votes in their
+parents weren't cast, until no more are found. They're treated like any other. If such a parent's gap
+could change the list, so could the gaps whose suspension makes the subsidiary.
 
-There are two more limits:
+There are three limits:
+- **Undocumented votes never help a company to a subsidiary.** If Holdco is known to have just half of
+  Sub, Sub's votes are cast, even if the rest is undocumented.
 - **A case can't say that a subsidiary's votes in its parent are cast.** Where the law lets it vote, Ann
   stays undecided, and the list isn't final.
 - **Someone who is reportable only through such votes stays reportable, with no warning,** though
@@ -214,7 +218,8 @@ again after each new holding.
 14 people and 3 groups:
 - Finding the companies that hold a majority of each other, and so keeping people undecided who
   could be behind them. Also that a ceiling on votes or seats is no higher than it has to be.
-- Finding the subsidiaries that hold votes in their parents.
+- Finding the subsidiaries that hold votes in their parents, including those that a suspension makes.
+  Also that nobody who's cleared becomes reportable as one suspension after another is entered.
 - That nobody who's cleared becomes reportable when undocumented votes turn out to be a company's, or
   when only part of one subsidiary's votes is suspended.
 - The gaps, the share behind each, and that none that could change the list goes unnamed.

@@ -112,6 +112,17 @@ check 'for (i = 0; i < 3000; i++) {
 check 'for (i = 0; i < 2000; i++) print "c" i + 1, "c" i, "100%"; print "p0 c2000 50%\nc0 c2000 50%"' \
   'votes 0%, at most 100%: could meet' 'c2000: 50% of its votes are held by its subsidiaries: c0'
 
+# 1,000 companies in a row, entered from either end. Each controls the one before only once the
+# votes of the one before that are suspended.
+for order in 'i = n' 'i = 1000 - n'; do
+  check 'print "c0 s0 100%\ns0 c0 20%"; for (n = 0; n <= 1000; n++) { '"$order"'
+      print (i < 1000 ? "c" i + 1 : "p0"), "c" i, "41%"; print "pp" i, "c" i, "39%"
+      if (i) print "c" i - 1, "c" i, "20%"
+    }' 'votes 0%, at most 61%: could meet the threshold' 'The list is not final.'
+  [ "$(sed '/^OTHER GAPS/q' out | grep -c 'held by its subsidiaries')" = 1001 ] ||
+    { echo 'expected all 1,001 gaps to be named'; exit 1; }
+done
+
 # One group of everyone on a large share register, so that they're all reportable.
 check 'for (i = 1; i <= 200000; i++) print "p" i, "c0", "1/200000"
   printf "group"; for (i = 1; i <= 200000; i++) printf " p%d", i; print ""' \
