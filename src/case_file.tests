@@ -1,3 +1,4 @@
+import ./report
 import ./samples { amount }
 
 const harbor: [u8] = embed "../examples/harbor.json"
@@ -89,6 +90,44 @@ test "votes that are misspelled or null aren't taken to follow the shares" {
   expect problem_after(`"votes": "40%"`, `"vote": "40%"`)
     == "holdings[5].vote: line 17: vote isn't allowed here. Did you mean votes?"
   expect problem_after(`"votes": "40%"`, `"votes": null`).starts_with("holdings[5].votes: ")
+}
+
+// The two names, which are written as in JSON, hold 15% of Acme each, and Bob has the rest.
+fn case_with(people: [Str], first: Str, second: Str) -> Text {
+  """
+    \{
+      "subject": "Acme",
+      "thresholds":
+        \{ "ownership": "more than 25%", "votes": "more than 25%", "board": "more than 50%" },
+      "people": ["{people.join(`", "`)}", "Bob"],
+      "companies": ["Acme"],
+      "holdings": [
+        \{ "holder": "{first}", "in": "Acme", "shares": "15%" },
+        \{ "holder": "{second}", "in": "Acme", "shares": "15%" },
+        \{ "holder": "Bob", "in": "Acme", "shares": "70%" }
+      ]
+    }
+    """
+}
+
+// What's wrong with that case if both names are listed.
+fn problem_with(first: Str, second: Str) -> Text {
+  _ = assess_file(case_with([first, second], first, second)) catch e { return e.message }
+  "nothing"
+}
+
+test "a missing space doesn't make a second person" {
+  (first, second) = each(("J. P. Lee", "J.P. Lee"), ("陈伟", "陈 伟"), ("Ann Lee", "AnnLee"))
+  expect problem_with(first, second) == "people[1]: \"{second}\" is listed twice"
+}
+
+test "holdings are added together whatever their holder's spacing" {
+  text = report.write(assess_file(case_with(["J. P. Lee"], "J. P. Lee", "J.P. Lee")), 10)
+  expect text.contains("REPORTABLE\n  J. P. Lee\n    ownership 30%: meets the threshold\n")
+}
+
+test "punctuation still tells two people apart" {
+  expect problem_with("O'Neil", "O’Neil") == "nothing"
 }
 
 test "a damaged file is assessed or refused, without a panic" (position: u16, new_byte: u8?) {
