@@ -1,3 +1,4 @@
+import random
 import ./samples { amount, sample }
 
 test "holdings of one holder are added together, and the rest is undocumented" {
@@ -61,8 +62,51 @@ test "no letter's case, kind of space or invisible character makes a name someon
   }
 }
 
-test "names that differ by a letter, an accent or a break between words are different people's" {
-  expect not are_one_name("Ali Demir", each("Ala Demir", "Alí Demir", "AliDemir", "Ali Demir 2"))
+fn chars_where(is_wanted: fn(Char) -> Bool) -> List<Char> {
+  List.filled_by(0x11_0000, code => u32(code)).filter_map(code => Char.of(code)).filter(is_wanted)
+}
+
+// Writes names with these characters put in at random, in every place that a name can be given.
+fn check_ignored(ignored: [Char]) {
+  var rng = random.new(23)
+  for round in 0..max(ignored.size, 1000) {
+    c = ignored[round % ignored.size]
+    spelled = ["J.P.Lee", "陈伟", "Zoe\u{308}&İpekLtd", "Οδυσσέας"].map(name => {
+      List.filled_by(
+        3,
+        _ => name.char_list()
+          .map(letter => "{letter}")
+          .map(letter => {
+            ["{letter}", "{letter}", "{c}{letter}", "{letter}{c}{c}"][rng.below(4)]
+          })
+          .join(""),
+      )
+    })
+
+    [ann, bob, company, group] = spelled else panic("there are four names")
+    var built = Structure()
+    built.add_person(ann[0])
+    built.add_person(bob[0])
+    built.add_company(company[0])
+    built.add_group(group[0], [ann[1], bob[1]], :everything)
+    built.add_holding(ann[2], company[1], Rights {})
+    expect built.held_by(:person(0)) == [built.find_company(company[2])]
+    for names in spelled {
+      expect built.add_person(names[1]) fails EntryError.duplicate_name(_)
+      expect built.add_company(names[2]) fails EntryError.duplicate_name(_)
+      expect built.add_group(names[2], [ann[0], bob[0]], :control) fails :duplicate_name(_)
+    }
+
+    expect built.add_person("{c} {c}") fails EntryError.blank_name
+  }
+}
+
+test "no space counts in a name, wherever it is and wherever the name is given" {
+  check_ignored(chars_where(c => c.is_space()))
+}
+
+test "names that differ by a letter, an accent or punctuation are different people's" {
+  expect not are_one_name("Ali Demir", each("Ala Demir", "Alí Demir", "Ali-Demir", "Ali Demir 2"))
 }
 
 test "a circle is closed only if no share in it is undocumented, or held from outside" {
