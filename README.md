@@ -37,6 +37,8 @@ A case looks like this:
 }
 ```
 
+- Names match whatever their case, and spaces in them don't count at all. So `J.P. Lee` is `J. P. Lee`,
+  but `An Na` and `Anna` are one name too, and two such people have to be told apart some other way.
 - An amount is a percentage or a ratio, such as `"12.5%"` or `"250/1000"`.
 - A holding's `votes` are the same as its `shares` unless you give them. `board` is the part of the
   board that the holder may appoint.

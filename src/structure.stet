@@ -261,13 +261,14 @@ spec fn is_indexed(
   }
 }
 
-// Names are matched loosely, so that "ANN LEE" and "Ann  Lee" can't split one person's holdings in
+// Names are matched loosely, so that "ANN LEE" and "AnnLee" can't split one person's holdings in
 // two. In Turkish, I is the capital of ı and İ of i, so all four count as one letter.
 fn key_of(name: Str) -> Text {
-  visible = unicode.split_where(name, unicode.is_default_ignorable).join("")
-  folded = unicode.nfd(unicode.name_key(unicode.words(visible).join(" ")))
-  folded.replace("ı", "i").replace("i\u{307}", "i")
+  visible = unicode.split_where(name, is_invisible).join("")
+  unicode.nfd(unicode.name_key(visible)).replace("ı", "i").replace("i\u{307}", "i")
 }
+
+fn is_invisible(c: Char) -> Bool { c.is_space() or unicode.is_default_ignorable(c) }
 
 fn Structure.register(edit self, name: Str, named: Named) {
   // A name never comes to stand for someone else.
