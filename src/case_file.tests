@@ -126,6 +126,14 @@ test "holdings are added together whatever their holder's spacing" {
   expect text.contains("REPORTABLE\n  J. P. Lee\n    ownership 30%: meets the threshold\n")
 }
 
+test "a character that can't be seen doesn't make a second person, or a name by itself" {
+  code = each("0000", "0001", "001a", "001f", "007f", "008f", "009d", "2800", "fff9", "fffc")
+  unseen = `\u` + code
+  problem = problem_with("Ann Lee", each("Ann Lee{unseen}", "An{unseen}n Lee"))
+  expect problem.starts_with("people[1]: \"An") and problem.ends_with("\" is listed twice")
+  expect problem_with(unseen, "Ann Lee") == "people[0]: a name is blank"
+}
+
 test "punctuation still tells two people apart" {
   expect problem_with("O'Neil", "O’Neil") == "nothing"
 }
