@@ -105,6 +105,19 @@ test "no space counts in a name, wherever it is and wherever the name is given" 
   check_ignored(chars_where(c => c.is_space()))
 }
 
+// From the ticket. Unicode will never have more control characters than these.
+fn is_unseen(c: Char) -> Bool {
+  Int(c) is 0..=0x1f | 0x7f..=0x9f | 0x2800 | 0xfff9..=0xfffc or unicode.is_default_ignorable(c)
+}
+
+test "nor does any character that can't be seen" { check_ignored(chars_where(is_unseen)) }
+
+test "every other character counts" {
+  for c in chars_where(c => not c.is_space() and not is_unseen(c)) {
+    expect not key_of("{c}").is_empty()
+  }
+}
+
 test "names that differ by a letter, an accent or punctuation are different people's" {
   expect not are_one_name("Ali Demir", each("Ala Demir", "Alí Demir", "Ali-Demir", "Ali Demir 2"))
 }
