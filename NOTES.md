@@ -28,6 +28,7 @@ None.
     nothing is left out.
 14. In each section, what's listed and what's counted as left out together make up the full report's
     entries and their ownership, exactly.
+15. Names that differ only in case, spacing or invisible characters are never two parties.
 
 ## Other rules
 - A company's shares in itself are spread over its other holders, and its votes in itself aren't
@@ -64,9 +65,12 @@ None.
 - Gaps are judged on the holdings so far. If a named company turns out to be held by one of the
   "other gaps", that one may then matter, so assess again after each new holding.
 - Several holdings by one holder in one company are added together, each with its own votes.
-- Every name has to be listed once, as a person, a company or a group. Names match whatever their case
-  (so ı and i are one letter), their spacing or any invisible characters, and two people with the same
-  name have to be told apart in it. Accents and punctuation count, so O'Neil isn't O’Neil.
+- Every name has to be listed once, as a person, a company or a group, so two people with the same name
+  have to be told apart in it. Accents and punctuation count, so O'Neil isn't O’Neil, but ı and i are one
+  letter.
+- The invisible characters are the control characters, those that Unicode calls default ignorable,
+  U+2800, and U+FFF9 to U+FFFC. A name with only those and spaces is blank. A report has each name as it
+  was listed, but with `�` for a control character.
 - A case is refused if a company's shares, votes or seats exceed 100%, or it has an unknown field.
 - All three thresholds have to be given. "At least 0%" is refused, and "more than 100%" turns one off.
 - A percentage that needs more than four decimal places is cut short, and followed by its exact ratio.

@@ -37,8 +37,9 @@ A case looks like this:
 }
 ```
 
-- Names match whatever their case, and spaces in them don't count at all. So `J.P. Lee` is `J. P. Lee`,
-  but `An Na` and `Anna` are one name too, and two such people have to be told apart some other way.
+- Names match whatever their case, and spaces and invisible characters in them don't count at all. So
+  `J.P. Lee` is `J. P. Lee`. But `An Na` and `Anna` are one name too, and two such people have to be told
+  apart some other way.
 - An amount is a percentage or a ratio, such as `"12.5%"` or `"250/1000"`.
 - A holding's `votes` are the same as its `shares` unless you give them. `board` is the part of the
   board that the holder may appoint.
@@ -231,8 +232,9 @@ again after each new holding.
 - Reading a case and writing the report. The random structures are written as case files, and every
   line of their reports is checked. A report with `--omit-below` is checked against the full one.
 
-Matching names, refusing a mistaken case, the command's options and exit codes, and leaving out gaps
-that can't matter are tested on examples.
+Matching names is tested with every letter's case, kind of space and invisible character. Refusing a
+mistaken case, the command's options and exit codes, and leaving out gaps that can't matter are tested on
+examples.
 
 **Checked on every call:** that dividing by a common factor leaves no remainder, that no holding
 company is left unresolved, that a closed circle holds all of its own shares, that a ceiling is

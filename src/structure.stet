@@ -268,7 +268,13 @@ fn key_of(name: Str) -> Text {
   unicode.nfd(unicode.name_key(visible)).replace("ı", "i").replace("i\u{307}", "i")
 }
 
-fn is_invisible(c: Char) -> Bool { c.is_space() or unicode.is_default_ignorable(c) }
+// U+2800 is a Braille cell with no dots, and U+FFF9 to U+FFFC mark annotations and objects.
+fn is_invisible(c: Char) -> Bool {
+  c.is_space()
+    or unicode.category(c) is :control
+    or unicode.is_default_ignorable(c)
+    or c is '\u{2800}' | '\u{fff9}'..='\u{fffc}'
+}
 
 fn Structure.register(edit self, name: Str, named: Named) {
   // A name never comes to stand for someone else.
