@@ -39,11 +39,11 @@ as_case() {
 
 # Takes an awk program that prints holdings, and then lines that the report has to contain. Each
 # case takes a few seconds at most, so the time limit only stops work that grows far too fast.
-options=
+options= seconds=60
 check() {
   awk "BEGIN { $1 }" | as_case > case.json
   shift
-  timeout 60 "$PROGRAM" $options case.json > out || { echo "exit code $? (124 is too slow) for: $1"; exit 1; }
+  timeout $seconds "$PROGRAM" $options case.json > out || { echo "exit code $? (124 is too slow) for: $1"; exit 1; }
   for line in "$@"; do
     grep -qF -- "$line" out || { echo "expected '$line' in: $(head -c 2000 out)"; exit 1; }
   done
@@ -142,8 +142,31 @@ check 'for (i = 0; i < 2000; i++) print "c" i + 1, "c" i, "100%"
   'votes 100%: meets the threshold' '50% of its votes held by p1'
 [ "$(grep -c '^    controls' out)" = 2000 ] || { echo 'expected all 2,000 steps'; exit 1; }
 
+# These have to come within 10 seconds.
+seconds=10
+
+# Share counts: 2,000 holding companies that have each issued a different number, beside a register.
+check 'for (i = 1; i <= 2000; i++) {
+    print "c" i, "c0", "1/4000"
+    print "pa" i, "c" i, 60000 "/" 100000 + i; print "pb" i, "c" i, 40000 + i "/" 100000 + i
+  }
+  for (i = 1; i <= 80000; i++) print "p" i, "c0", "1/160000"' \
+  'Ownership: 100% traced, 0% untraced' 'The list is final.' 'ownership 0.0149...% (15/100001)'
+[ "$(sed '1,/^CLEARED/d' out | grep -c '^  p')" = 84000 ] || { echo 'expected all cleared'; exit 1; }
+
+# An awk program that shares out a company among its holders, who have 1 to 100,000 shares each.
+issue='total = 0; for (h = 0; h < count; h++) total += shares[h] = 1 + int(rand() * 100000)
+  for (h = 0; h < count; h++) print holders[h], company, shares[h] "/" total'
+
+# A tree of 2,000 companies, each held by three people of its own and up to three companies.
+check 'srand(1); last = 0; for (i = 0; i < 2000; i++) {
+    company = "c" i; for (count = 0; count < 3; count++) holders[count] = "p" i "_" count
+    for (k = int(rand() * 3); k >= 0 && last < 1999; k--) holders[count++] = "c" ++last
+    '"$issue"'
+  }' 'Ownership: 100% traced, 0% untraced' 'The list is final.'
+
 # The rest leave out small items.
-options='--omit-below 1%'
+options='--omit-below 1%' seconds=60
 
 # 200,000 small shareholders and 2,000 small funds.
 check 'print "p0 c0 88%"
