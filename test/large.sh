@@ -165,6 +165,21 @@ check 'srand(1); last = 0; for (i = 0; i < 2000; i++) {
     '"$issue"'
   }' 'Ownership: 100% traced, 0% untraced' 'The list is final.'
 
+# One branch's share counts mustn't slow the others. The subject has 8,000 branches of a random kind:
+# a plain company, one with shares in itself, two that hold each other, or one on top of another. Their
+# holders are also in the branch before, and all act together.
+for seed in 1 2 3; do
+  check 'srand('$seed'); for (i = 1; i <= 8000; i++) {
+      print "c" i, "c0", "1/8000"; kind = int(rand() * 4)
+      holders[0] = "p" i; holders[1] = "p" i + 1; holders[2] = (kind == 1 ? "c" : "d") i
+      company = "c" i; count = kind ? 3 : 2; '"$issue"'
+      if (kind < 2) continue
+      company = "d" i; count = kind == 2 ? 3 : 2; holders[2] = "c" i; '"$issue"'
+    }
+    printf "group"; for (i = 1; i <= 8001; i++) printf " p%d", i; print ""' \
+    'Ownership: 100% traced, 0% untraced' 'ownership 100%: meets the threshold'
+done
+
 # The rest leave out small items.
 options='--omit-below 1%' seconds=60
 
