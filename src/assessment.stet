@@ -44,8 +44,8 @@ pub type Assessment {
   // Each person is judged on all that's traced to them, and on all that's untraced.
   claim every person, finding in @findings {
     finding.stakes.ownership.traced.equals(
-      @ownership.split.part(:person(person)),
-      @ownership.split.whole.value(),
+      @ownership.breakdown.part(:person(person)),
+      @ownership.breakdown.whole(),
     ) and finding.stakes.ownership.untraced == @ownership.untraced
   }
   claim @group_findings.size == @voting.structure.groups.size
@@ -79,7 +79,7 @@ pub spec fn are_stakes(stakes: Stakes, people: [Size], subject: Size, voting: Vo
 pub spec fn is_added_up(stakes: GroupStakes, group: Group, owned: Ownership) -> Bool {
   shares = stakes.ownership else return group.pools == :control
   group.pools == :everything
-    and shares.traced.equals(owned.split.part_of_people(group.members), owned.split.whole.value())
+    and shares.traced.equals(owned.breakdown.part_of_people(group.members), owned.breakdown.whole())
     and shares.untraced == owned.untraced
 }
 
@@ -542,7 +542,7 @@ pub data GroupSupport {
 pub fn Assessment.group_support(self, group: Size) -> GroupSupport {
   // The members' shares add up to the group's whole figure.
   claim if @group_findings[group].stakes.ownership is some(stake) {
-    is_total(stake.traced, result.shares, @ownership.split.whole.value())
+    is_total(stake.traced, result.shares, @ownership.breakdown.whole())
   } else {
     result.shares.is_empty()
   }
@@ -557,17 +557,18 @@ pub fn Assessment.group_support(self, group: Size) -> GroupSupport {
 }
 
 fn shares_of_members(members: [Size], owned: Ownership) -> List<MemberShare> {
-  spec units = owned.split.whole.value()
+  spec units = owned.breakdown.whole()
   claim every each in result { each.share.fits(units) }
-  claim result.sum(each => each.share.of(units)) == owned.split.part_of_people(members)
+  claim result.sum(each => each.share.of(units)) == owned.breakdown.part_of_people(members)
 
   var shares = List<MemberShare>()
   for at, person in members {
     invariant every each in shares { each.share.fits(units) }
-    invariant shares.sum(each => each.share.of(units)) == owned.split.part_of_people(members[..at])
+    invariant shares.sum(each => each.share.of(units))
+      == owned.breakdown.part_of_people(members[..at])
 
     share = owned.of_person(person)
-    proof share.part_is(units, owned.split.part(:person(person)))
+    proof share.part_is(units, owned.breakdown.part(:person(person)))
     if not share.is_zero() { shares.push(MemberShare { person, share }) }
   }
 

@@ -145,6 +145,25 @@ pub fn Fraction.plus(self, other: Fraction) -> Fraction {
   over_product(numerator, self, other)
 }
 
+// Adds `top / bottom`. Where both denominators are long and share most of their factors, this takes
+// one slow greatest common divisor, and `ratio` and `plus` would take about five times as long.
+pub fn Fraction.plus_ratio(self, top: Nat, bottom: Nat) -> Fraction {
+  require not bottom.is_zero()
+  claim result.equals(@top() * bottom.value() + top.value() * @bottom(), @bottom() * bottom.value())
+
+  if @is_zero() or bottom.bit_length() < @denominator.bit_length() / 2 {
+    return @plus(Fraction.ratio(top, bottom))
+  }
+
+  common = greatest_common(@denominator, bottom)
+  own_factor = divide_exactly(bottom, common)
+  other_factor = divide_exactly(@denominator, common)
+  Fraction.ratio(
+    @numerator.mul(own_factor).add(top.mul(other_factor)),
+    @denominator.mul(own_factor),
+  )
+}
+
 // Returns none if `other` is larger.
 pub fn Fraction.minus(self, other: Fraction) -> Fraction? {
   claim (result is none) == other.exceeds(self)

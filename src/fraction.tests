@@ -29,3 +29,10 @@ test "long sums and differences are reduced too" (a: u64, b: u32, c: u64, d: u32
   expect sum.numerator.gcd(sum.denominator) == Nat.from_u64(1)
   expect sum.minus(second) == first
 }
+
+test "adding a ratio is adding its fraction" (a: u64, b: u32, c: u64, d: u32, shared: u64) {
+  scale = Nat.from_u64(shared).add(Nat.from_u64(1))
+  first = Fraction.ratio(Nat.from_u64(a), Nat.from_u64(u64(b) + 1).mul(scale.pow(each(0, 1, 4))))
+  (top, bottom) = (Nat.from_u64(c), Nat.from_u64(u64(d) + 1).mul(scale))
+  expect first.plus_ratio(top, bottom) == first.plus(Fraction.ratio(top, bottom))
+}

@@ -1,7 +1,7 @@
 // Traces a company's shares up through its holding companies, to people or to where the trail ends.
 part proofs/ownership
 
-import big { Nat }
+import ./breakdown { Breakdown }
 import ./divisors { Whole }
 import ./fraction { Fraction }
 import ./portfolio { Portfolio, is_in_closed_circle, is_ownership }
@@ -11,39 +11,39 @@ import ./threshold { Stake }
 
 pub type Ownership {
   // No holding company is left in it.
-  internal readonly split: Split,
+  internal readonly breakdown: Breakdown,
   pub readonly traced: Fraction,
   pub readonly untraced: Fraction,
   pub readonly closed_circles: List<ClosedCircle>,
 }
   // What's traced is what the people have, and with what's untraced it makes one hundred percent.
-  claim @traced.equals(@split.people_part(), @split.whole.value())
+  claim @traced.equals(@breakdown.people_part(), @breakdown.whole())
   claim @traced.top() * @untraced.bottom() + @untraced.top() * @traced.bottom()
     == @traced.bottom() * @untraced.bottom()
 
 // Companies that wholly own each other, and the share of the subject that ends up among them.
 pub data ClosedCircle { members: List<Size>, share: Fraction }
 
-pub fn Ownership.of_person(self, person: Size) -> Fraction { @split.share_of(:person(person)) }
+pub fn Ownership.of_person(self, person: Size) -> Fraction { @breakdown.share_of(:person(person)) }
 
 // What's untraced counts once, however many people there are. There are none for anyone who hasn't
 // been entered.
 pub fn Ownership.stake_of(self, people: [Size]) -> Stake {
   proved require are_different(people)
   claim result.untraced == @untraced
-  claim result.traced.equals(@split.part_of_people(people), @split.whole.value())
+  claim result.traced.equals(@breakdown.part_of_people(people), @breakdown.whole())
   claim every structure: Structure, subject: Size {
     if @is_of(structure, subject) { is_ownership(result, people, structure, subject) }
   } by {
     stake_is_ownership(self, structure, subject, people, result)
   }
 
-  Stake { traced: @split.share_of_people(people), untraced: @untraced }
+  Stake { traced: @breakdown.share_of_people(people), untraced: @untraced }
 }
 
 // The share of the subject that's behind this company's undocumented shares.
 pub fn Ownership.undocumented_at(self, company: Size) -> Fraction {
-  @split.share_of(:undocumented(company))
+  @breakdown.share_of(:undocumented(company))
 }
 
 // Whether looking at the split gives everyone what the ownership equations give them.
@@ -53,10 +53,17 @@ spec fn accounts_for(split: Split, structure: Structure, company: Int) -> Bool {
   }
 }
 
+// The same, of a breakdown.
+spec fn is_traced(found: Breakdown, structure: Structure, company: Int) -> Bool {
+  0 <= company < structure.companies.size and every portfolio: Portfolio {
+    if portfolio.follows_holdings(structure) { found.stands_for(:company(company), portfolio) }
+  }
+}
+
 pub spec fn Ownership.is_of(self, structure: Structure, subject: Size) -> Bool {
   opaque
-  accounts_for(@split, structure, subject)
-    and every owner, _ in @split.parts { ends_the_trail(owner, structure) }
+  is_traced(@breakdown, structure, subject)
+    and every owner, _ in @breakdown.shares { ends_the_trail(owner, structure) }
 }
 
 spec fn ends_the_trail(owner: Owner, structure: Structure) -> Bool {
@@ -78,15 +85,15 @@ pub fn resolve(structure: Structure, subject: Size) -> Ownership {
   is_above = holders.reached([subject])
   groups = holders.strongly_connected_components().to_lists()
 
-  var split = Split.all_to(:company(subject))
+  var found = Breakdown.all_to(:company(subject))
   for group in groups.reversed() {
-    invariant accounts_for(split, structure, subject)
+    invariant is_traced(found, structure, subject)
 
-    if is_above[group[0]] { look_through_group(edit split, structure, group) }
+    if is_above[group[0]] { look_through_group(edit found, structure, group) }
   }
 
   var closed_circles = List<ClosedCircle>()
-  for owner, _ in split.parts {
+  for owner, share in found.shares {
     if owner is :company(_) { panic("every holding company has been looked through") }
     :closed_circle(company) = owner else continue
     group = groups.first_where(each => each.has(company)) else panic("each company is in a group")
@@ -95,34 +102,34 @@ pub fn resolve(structure: Structure, subject: Size) -> Ownership {
       panic("a company that has no other owners is in a closed circle")
     }
 
-    closed_circles.push(ClosedCircle { members, share: split.share_of(owner) })
+    closed_circles.push(ClosedCircle { members, share })
   }
 
-  (traced, untraced) = split.people_and_others()
-  Ownership { split, traced, untraced, closed_circles }
+  (traced, untraced) = found.people_and_others()
+  Ownership { breakdown: found, traced, untraced, closed_circles }
 }
 
 // A group is a circle of companies that hold each other, or one company by itself. Each member is
 // also removed from the members that remain, so that it can't come back through them.
-fn look_through_group(edit split: Split, structure: Structure, group: [Int]) {
+fn look_through_group(edit found: Breakdown, structure: Structure, group: [Int]) {
   claim every company: Size {
-    if accounts_for(old split, structure, company) { accounts_for(split, structure, company) }
+    if is_traced(old found, structure, company) { is_traced(found, structure, company) }
   }
 
   var remaining = group.map(company => (company, direct_owners(structure, company)))
   while find_cheapest(remaining) is some(next) {
     invariant every other in remaining { accounts_for(other.1, structure, other.0) }
 
-    // Whichever member comes next, the split still stands for the same company.
+    // Whichever member comes next, the breakdown still stands for the same company.
     invariant every subject: Size {
-      if accounts_for(old split, structure, subject) { accounts_for(split, structure, subject) }
+      if is_traced(old found, structure, subject) { is_traced(found, structure, subject) }
     }
 
     (company, direct) = remaining.swap_remove(next)
     var owners = direct
     if not owners.cancel(:company(company)) { owners = Split.all_to(:closed_circle(company)) }
     prove accounts_for(owners, structure, company)
-    split.look_through(:company(company), owners)
+    found.look_through(:company(company), owners)
     for edit other in remaining { other.1.look_through(:company(company), owners) }
   }
 }

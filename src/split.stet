@@ -31,7 +31,7 @@ pub spec fn worth(parts: Map<Owner, Nat>, portfolio: Portfolio) -> Int {
   entries_worth(parts.entry_list(), portfolio)
 }
 
-spec fn entries_worth(entries: [MapEntry<Owner, Nat>], portfolio: Portfolio) -> Int {
+pub spec fn entries_worth(entries: [MapEntry<Owner, Nat>], portfolio: Portfolio) -> Int {
   entries.sum(entry => entry.value.value() * portfolio.of(entry.key))
 }
 
@@ -48,54 +48,6 @@ pub fn Split.all_to(owner: Owner) -> Split {
   var parts = Map<Owner, Nat>()
   parts[owner] = Nat.from_u64(1)
   Split { parts, whole: Nat.from_u64(1) }
-}
-
-pub fn Split.share_of(self, owner: Owner) -> Fraction {
-  claim result.equals(@part(owner), @whole.value())
-
-  part = @parts.get(owner) else return Fraction.zero()
-  Fraction.ratio(part, @whole)
-}
-
-pub fn Split.share_of_people(self, people: [Size]) -> Fraction {
-  claim result.equals(@part_of_people(people), @whole.value())
-
-  var sum = Nat.zero()
-  for at, person in people {
-    invariant sum.value() == @part_of_people(people[..at])
-
-    if @parts.get(:person(person)) is some(part) { sum = sum.add(part) }
-  }
-
-  Fraction.ratio(sum, @whole)
-}
-
-pub spec fn Split.part_of_people(self, people: [Size]) -> Int {
-  people.sum(person => @part(:person(person)))
-}
-
-// The share of all the owners who are people, and the share of all who aren't.
-pub fn Split.people_and_others(self) -> (Fraction, Fraction) {
-  claim result.0.equals(@people_part(), @whole.value())
-  claim result.1.equals(@whole.value() - @people_part(), @whole.value())
-
-  var people = Nat.zero(), others = Nat.zero()
-  for owner, part in @parts {
-    // Without these, the proof takes a long search that other edits can upset.
-    invariant people.value() + people_among(_rest.entry_list()) == @people_part()
-    invariant people.value() + others.value() + _rest.entry_list().sum(entry => entry.value.value())
-      == @whole.value()
-
-    if owner is :person(_) { people = people.add(part) } else { others = others.add(part) }
-  }
-
-  (Fraction.ratio(people, @whole), Fraction.ratio(others, @whole))
-}
-
-pub spec fn Split.people_part(self) -> Int { people_among(@parts.entry_list()) }
-
-spec fn people_among(entries: [MapEntry<Owner, Nat>]) -> Int {
-  entries.sum(entry => if entry.key is :person(_) { entry.value.value() } else { 0 })
 }
 
 // Whether each portfolio has that share less of what it had of one owner, and more of the other.

@@ -4,6 +4,10 @@ const ann: Owner = :person(0)
 const bob: Owner = :person(1)
 const holding: Owner = :company(0)
 
+fn Split.share_of(self, owner: Owner) -> Fraction {
+  Fraction.ratio(@parts.get(owner) else Nat.zero(), @whole)
+}
+
 // The first owner has all that the second doesn't.
 fn between(first: Owner, second: Owner, share: Str) -> Split {
   var split = Split.all_to(first)

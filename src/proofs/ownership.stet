@@ -96,63 +96,89 @@ proof fn gain_is_added(a: Int, b: Int, c: Int, d: Int, had: Int, gained: Int) {
   claim c == (had + gained) * d
 }
 
-spec fn own_part(entry: MapEntry<Owner, Nat>, people: [Size]) -> Int {
-  if entry.key is :person(index) and people.has(index) { entry.value.value() } else { 0 }
+spec fn own_part(entry: MapEntry<Owner, Fraction>, whole: Int, people: [Size]) -> Int {
+  if entry.key is :person(index) and people.has(index) { entry.value.of(whole) } else { 0 }
 }
 
-spec fn untraced_part(entry: MapEntry<Owner, Nat>) -> Int {
-  if entry.key is :person(_) { 0 } else { entry.value.value() }
+spec fn untraced_part(entry: MapEntry<Owner, Fraction>, whole: Int) -> Int {
+  if entry.key is :person(_) { 0 } else { entry.value.of(whole) }
 }
 
-proof fn own_parts_add_up(owners: Split, people: [Size]) {
+proof fn own_parts_add_up(owners: Breakdown, people: [Size]) {
   require are_different(people)
-  claim owners.parts.entry_list().sum(entry => own_part(entry, people))
+  claim owners.shares.entry_list().sum(entry => own_part(entry, owners.whole(), people))
     == owners.part_of_people(people)
+
+  spec entries = owners.shares.entry_list()
+  spec whole = owners.whole()
+  last = people.last() else {
+    sum_bounds(entries, entry => own_part(entry, whole, people), 0, 0)
+    return
+  }
+
+  spec others = people[..people.size - 1]
+  own_parts_add_up(owners, others)
+  if owners.shares.has(:person(last)) {
+    sum_differs_at(
+      entries,
+      map_index(entries, :person(last)),
+      entry => own_part(entry, whole, people),
+      entry => own_part(entry, whole, others),
+    )
+  } else {
+    sum_same(
+      entries,
+      entry => own_part(entry, whole, people),
+      entry => own_part(entry, whole, others),
+    )
+  }
 }
 
-proof fn worth_is_exact(owners: Split, structure: Structure, portfolio: Portfolio) {
+proof fn worth_is_exact(owners: Breakdown, structure: Structure, portfolio: Portfolio) {
   require portfolio.hides_nothing(structure), are_different(portfolio.people)
-  require every owner, _ in owners.parts { ends_the_trail(owner, structure) }
-  claim split.worth(owners.parts, portfolio)
+  require every owner, _ in owners.shares { ends_the_trail(owner, structure) }
+  claim breakdown.worth(owners.shares, owners.whole(), portfolio)
     == portfolio.units * owners.part_of_people(portfolio.people)
 
   own_parts_add_up(owners, portfolio.people)
   sum_scaled(
-    owners.parts.entry_list(),
+    owners.shares.entry_list(),
     portfolio.units,
-    entry => own_part(entry, portfolio.people),
-    entry => entry.value.value() * portfolio.of(entry.key),
+    entry => own_part(entry, owners.whole(), portfolio.people),
+    entry => entry.value.of(owners.whole()) * portfolio.of(entry.key),
   )
 }
 
-proof fn worth_is_bounded(owners: Split, portfolio: Portfolio) {
+proof fn worth_is_bounded(owners: Breakdown, portfolio: Portfolio) {
   require portfolio.is_possible(), are_different(portfolio.people)
 
   spec own = owners.part_of_people(portfolio.people)
-  claim portfolio.units * own <= split.worth(owners.parts, portfolio)
-  claim split.worth(owners.parts, portfolio)
-    <= portfolio.units * (own + owners.whole.value() - owners.people_part())
+  claim portfolio.units * own <= breakdown.worth(owners.shares, owners.whole(), portfolio)
+  claim breakdown.worth(owners.shares, owners.whole(), portfolio)
+    <= portfolio.units * (own + owners.whole() - owners.people_part())
 
-  spec entries = owners.parts.entry_list()
+  spec entries = owners.shares.entry_list()
   spec people = portfolio.people
   own_parts_add_up(owners, people)
   prove every owner: Owner { 0 <= portfolio.of(owner) <= portfolio.units }
-  prove entries.sum(entry => untraced_part(entry)) == owners.whole.value() - owners.people_part()
+  prove entries.sum(entry => untraced_part(entry, owners.whole()))
+    == owners.whole() - owners.people_part()
   sum_scaled(
     entries,
     portfolio.units,
-    entry => own_part(entry, people),
-    entry => portfolio.units * own_part(entry, people),
+    entry => own_part(entry, owners.whole(), people),
+    entry => portfolio.units * own_part(entry, owners.whole(), people),
   )
   sum_le(
     entries,
-    entry => portfolio.units * own_part(entry, people),
-    entry => entry.value.value() * portfolio.of(entry.key),
+    entry => portfolio.units * own_part(entry, owners.whole(), people),
+    entry => entry.value.of(owners.whole()) * portfolio.of(entry.key),
   )
   sum_le(
     entries,
-    entry => entry.value.value() * portfolio.of(entry.key),
-    entry => portfolio.units * (own_part(entry, people) + untraced_part(entry)),
+    entry => entry.value.of(owners.whole()) * portfolio.of(entry.key),
+    entry => portfolio.units
+      * (own_part(entry, owners.whole(), people) + untraced_part(entry, owners.whole())),
   )
 }
 
@@ -164,13 +190,13 @@ proof fn stake_is_ownership(
   stake: Stake,
 ) {
   require stake.untraced == owned.untraced, are_different(people)
-  require stake.traced.equals(owned.split.part_of_people(people), owned.split.whole.value())
+  require stake.traced.equals(owned.breakdown.part_of_people(people), owned.breakdown.whole())
   claim if owned.is_of(structure, subject) { is_ownership(stake, people, structure, subject) }
 
   if not owned.is_of(structure, subject) { return }
-  spec whole = owned.split.whole.value()
-  spec own = owned.split.part_of_people(people)
-  spec unknown = whole - owned.split.people_part()
+  spec whole = owned.breakdown.whole()
+  spec own = owned.breakdown.part_of_people(people)
+  spec unknown = whole - owned.breakdown.people_part()
   prove every portfolio: Portfolio {
     if portfolio.people == people
         and portfolio.follows_holdings(structure)
@@ -178,8 +204,8 @@ proof fn stake_is_ownership(
       stake.traced.equals(portfolio.of(:company(subject)), portfolio.units)
     }
   } by {
-    worth_is_exact(owned.split, structure, portfolio)
-    prove owned.split.stands_for(:company(subject), portfolio)
+    worth_is_exact(owned.breakdown, structure, portfolio)
+    prove owned.breakdown.stands_for(:company(subject), portfolio)
     prove portfolio.of(:company(subject)) * whole == portfolio.units * own
     stake.traced.equals_same(own, whole, portfolio.of(:company(subject)), portfolio.units)
   }
@@ -191,8 +217,8 @@ proof fn stake_is_ownership(
       stake.allows(portfolio.of(:company(subject)), portfolio.units)
     }
   } by {
-    worth_is_bounded(owned.split, portfolio)
-    prove owned.split.stands_for(:company(subject), portfolio)
+    worth_is_bounded(owned.breakdown, portfolio)
+    prove owned.breakdown.stands_for(:company(subject), portfolio)
     stake.allows_between(own, unknown, whole, portfolio.of(:company(subject)), portfolio.units)
   }
 }
