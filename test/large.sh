@@ -3,7 +3,7 @@
 set -eu
 
 # Turns lines of "HOLDER COMPANY SHARES" into a case about c0. A name that begins with p is a person's.
-# A line of "group MEMBER..." is a group that pools everything.
+# A line of "group MEMBER..." is a group that pools everything, and "pact MEMBER..." pools control.
 as_case() {
   awk '
     function declare(name) {
@@ -15,7 +15,8 @@ as_case() {
       for (i = 0; i < count; i++) printf "%s\"%s\"", (i ? "," : ""), names[i]
     }
     BEGIN { printf "{\"subject\":\"c0\",\"holdings\":[" }
-    $1 == "group" {
+    $1 == "group" || $1 == "pact" {
+      pools[group_count + 0] = $1 == "group" ? "everything" : "control"
       for (i = 2; i <= NF; i++) members[group_count + 0, i - 2] = $i
       sizes[group_count++] = NF - 1
       next
@@ -29,7 +30,7 @@ as_case() {
       print_list("companies", companies, company_count)
       if (group_count) printf "],\"groups\":["
       for (g = 0; g < group_count; g++) {
-        printf "%s{\"name\":\"g%d\",\"pools\":\"everything\",\"members\":[", (g ? "," : ""), g
+        printf "%s{\"name\":\"g%d\",\"pools\":\"%s\",\"members\":[", (g ? "," : ""), g, pools[g]
         for (i = 0; i < sizes[g]; i++) printf "%s\"%s\"", (i ? "," : ""), members[g, i]
         print "]}"
       }
@@ -179,6 +180,28 @@ for seed in 1 2 3; do
     printf "group"; for (i = 1; i <= 8001; i++) printf " p%d", i; print ""' \
     'Ownership: 100% traced, 0% untraced' 'ownership 100%: meets the threshold'
 done
+
+# Takes awk programs for a case and for companies that have no bearing on it, and then lines as
+# `check` does. The report has to be the same with those companies as without.
+check_beside() {
+  holdings=$1 others=$2
+  shift 2
+  check "$holdings" "$@"
+  mv out without
+  check "$holdings; $others" "$@"
+  cmp -s out without || { echo "the report changed with: $others"; exit 1; }
+}
+
+# A parent with 2,000 other companies, whose 80,000 holders are all reportable, or all undecided.
+pact='for (i = 1; i <= 80000; i++) print "p" i, "top", "1/80000"
+  printf "pact"; for (i = 1; i <= 80000; i++) printf " p%d", i; print ""'
+half='for (i = 1; i <= 80000; i++) print "p" i, "top", "1/160000"'
+sisters='for (i = 1; i <= 2000; i++) print "top", "s" i, "100%"'
+check_beside 'print "top c0 100%"; '"$pact" "$sisters" 'The list is final.'
+[ "$(grep -c 'with g0: reportable' out)" = 80000 ] || { echo 'expected every member'; exit 1; }
+check_beside 'print "top c0 100%"; '"$half" "$sisters" 'The list is not final.'
+[ "$(sed '1,/^UNDECIDED/d; /^CLEARED/q' out | grep -c '^  p')" = 80000 ] ||
+  { echo 'expected all undecided'; exit 1; }
 
 # The rest leave out small items.
 options='--omit-below 1%' seconds=60
