@@ -203,6 +203,20 @@ check_beside 'print "top c0 100%"; '"$half" "$sisters" 'The list is not final.'
 [ "$(sed '1,/^UNDECIDED/d; /^CLEARED/q' out | grep -c '^  p')" = 80000 ] ||
   { echo 'expected all undecided'; exit 1; }
 
+# Nor may any other companies that don't lead to the subject cost time for each person or group. These
+# hang at random from the parent, from a company between, and from each other. Some are partly
+# undocumented, and some are in a circle. The people are reportable, or undecided, or in 20,000 groups
+# with one who is in control or could be.
+unrelated='srand(4); for (i = 1; i <= 6000; i++) {
+    kind = int(rand() * 4); holder = kind == 0 ? "mid" : kind == 1 && i > 1 ? "s" i - 1 : "top"
+    print holder, "s" i, rand() < 0.5 ? "100%" : "60%"
+    if (rand() < 0.1) { print "s" i, "t" i, "60%"; print "u" i, "t" i, "40%"; print "t" i, "u" i, "70%" }
+  }'
+pairs='for (i = 1; i <= 20000; i++) { print "p" i, "top", "1/100000"; print "group p0 p" i }'
+for people in "$pact" "$half" 'print "p0 top 60%"; '"$pairs" 'print "p0 top 10%\npp top 20%"; '"$pairs"; do
+  check_beside 'print "mid c0 100%\ntop mid 100%"; '"$people" "$unrelated" 'The list is'
+done
+
 # The rest leave out small items.
 options='--omit-below 1%' seconds=60
 
