@@ -148,7 +148,7 @@ pub fn assess(structure: Structure, company: Str, thresholds: Thresholds) -> Ass
 
   subject = structure.find_company(company)
   owned = ownership.resolve(structure, subject)
-  voting = Voting(structure)
+  voting = Voting(structure, subject)
   possible = PossibleControl(voting)
 
   group_findings =
@@ -184,7 +184,7 @@ pub fn assess(structure: Structure, company: Str, thresholds: Thresholds) -> Ass
   }
 
   possible.add_makers(edit deciders)
-  found_gaps = gaps.find(subject, owned, possible, ownership_is_open, deciders)
+  found_gaps = gaps.find(owned, possible, ownership_is_open, deciders)
   Assessment {
     subject,
     thresholds,

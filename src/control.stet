@@ -3,7 +3,7 @@
 part proofs/control
 
 import ./fraction { Fraction }
-import ./side { Side, alone, is_cast, is_electorate_of, is_power_of, unknown }
+import ./side { Side, alone, are_marked, is_cast, is_electorate_of, is_power_of, unknown }
 import ./structure { Company, Party, Structure, are_different, as_parties }
 import ./subsidiaries
 
@@ -99,26 +99,70 @@ fn cast(votes: Fraction, own_votes: Fraction, are_own: Bool) -> Fraction {
   if are_own { Fraction.zero() } else { part }
 }
 
-// A structure, with each company's electorate.
-pub type Voting { pub readonly structure: Structure, pub readonly electorates: List<Electorate> }
-  claim @electorates.size == @structure.companies.size
+// A structure, with each company's electorate. Control is only traced through the companies that
+// have a say in the subject, since there may be far more that don't.
+pub type Voting {
+  pub readonly structure: Structure,
+  pub readonly electorates: List<Electorate>,
+  // For each company, whether it's the subject or has a chain of votes or seats that leads there.
+  pub readonly has_a_say: List<Bool>,
+}
+  claim @electorates.size == @structure.companies.size and @has_a_say.size == @electorates.size
   claim every index, electorate in @electorates {
     is_electorate_of(electorate, @structure.companies[index], :company(index))
   }
+  claim every index, electorate in @electorates {
+    if @has_a_say[index] { are_marked(electorate.holders, @has_a_say) }
+  }
 
-pub fn Voting.new(take structure: Structure) -> Voting {
-  claim identical(result.structure, old structure)
+pub spec fn Voting.is_above(self, company: Int) -> Bool { @has_a_say.get(company) == true }
+
+pub fn Voting.new(take structure: Structure, subject: Size) -> Voting {
+  require subject < structure.companies.size
+  claim identical(result.structure, old structure) and result.has_a_say[subject]
 
   electorates = List.filled_by(structure.companies.size, index => {
     electorate_of(structure.companies[index], :company(index))
   })
 
-  var voting = Voting { structure, electorates }
+  var voting = Voting { structure, electorates, has_a_say: reached_from(subject, electorates) }
   for parent, holders in subsidiaries.find(voting) {
     voting.electorates[parent].subsidiaries = holders
   }
 
   voting
+}
+
+// Marks the subject, the companies in its electorate, those in theirs, and so on.
+fn reached_from(subject: Size, electorates: [Electorate]) -> List<Bool> {
+  require subject < electorates.size
+  claim result.size == electorates.size and result[subject]
+  claim every index, electorate in electorates {
+    if result[index] { are_marked(electorate.holders, result) }
+  }
+
+  var is_reached = List.filled(electorates.size, false), unvisited: List<Size> = [subject]
+  while unvisited.pop() is some(company) {
+    if is_reached[company] { continue }
+    is_reached[company] = true
+    for holder, _ in electorates[company].holders {
+      if holder is :company(index) { unvisited.push(index) }
+    }
+  }
+
+  is_reached
+}
+
+// The companies with a say in the subject in which the party has a direct holding.
+pub fn Voting.held_by(self, holder: Party) -> List<Size> {
+  claim every index in result { index < @electorates.size and @has_a_say[index] }
+  claim every index, company in @structure.companies {
+    result.has(index) == (@has_a_say[index] and company.holders.has(holder))
+  }
+
+  claim every at, index in result { not result[..at].has(index) }
+
+  @structure.held_by(holder).filter(company => @has_a_say[company])
 }
 
 // The companies that someone controls, and the power that they and those companies have together.
@@ -135,7 +179,7 @@ pub type Bloc {
 
 // Whether the bloc, on top of `base`, has exactly the power of `start` and all that it controls.
 pub spec fn Bloc.is_of(self, start: Side, base: Bloc, voting: Voting) -> Bool {
-  @side.grows_from(start, voting) and @is_counted(base, [], voting)
+  @side.grows_above(start, voting) and @is_counted(base, [], voting)
 }
 
 pub fn Bloc.controls(self, company: Size) -> Bool { @turns.has(company) }
@@ -247,7 +291,7 @@ fn Voting.enlist(self, member: Party, edit bloc: Bloc, base: Bloc, edit joining:
   claim bloc.side == after and bloc.is_counted(base, joining, self)
   claim has_winnings(joining, old joining, after, self)
 
-  companies = @structure.held_by(member)
+  companies = @held_by(member)
   bloc.side = proof_only(after)
   proof others_are_unchanged(before, member, self)
   for at, company in companies {
@@ -316,7 +360,7 @@ pub fn Voting.control_path(self, people: [Size], subject: Size) -> ControlPath {
 fn Voting.holders_among(self, parties: [Party]) -> Map<Size, List<Int>> {
   var positions = Map<Size, List<Int>>()
   for party in parties {
-    for company in @structure.held_by(party) {
+    for company in @held_by(party) {
       position = @electorates[company].holders.position(party) else continue
       positions.get_or_insert(company, []).push(position)
     }

@@ -22,13 +22,12 @@ pub data Gap {
 // undecided by ownership, their own or a group's, every gap that has some could change the list,
 // since the others could bring that figure just short.
 pub fn find(
-  subject: Size,
   owned: Ownership,
   possible: PossibleControl,
   ownership_is_open: Bool,
   deciders: Deciders,
 ) -> List<Gap> {
-  has_a_say = possible.companies_with_a_say_in(subject)
+  has_a_say = possible.voting.has_a_say
   var gaps = List<Gap>()
   for company, electorate in possible.voting.electorates {
     share = owned.undocumented_at(company)

@@ -42,13 +42,6 @@ fn companies_in(electorate: Electorate) -> List<(Size, Power)> {
   companies
 }
 
-// For each company, whether it's the subject or has a chain of votes or seats that leads there.
-pub fn PossibleControl.companies_with_a_say_in(self, subject: Size) -> List<Bool> {
-  require subject < @voting.structure.companies.size
-
-  @voting.structure.holder_graph(has_a_say).reached([subject])
-}
-
 fn self_controlling_circles(voting: Voting) -> List<List<Size>> {
   groups = voting.structure.holder_graph(has_a_say).strongly_connected_components().to_lists()
   groups
@@ -109,14 +102,15 @@ pub fn PossibleControl.prospect_of(self, people: [Size]) -> Prospect {
 }
 
 pub fn Prospect.votes_in(self, company: Size) -> Stake {
-  claim if company < @possible.voting.electorates.size { @gives(result, :votes, company) }
+  require @possible.voting.has_a_say[company]
+  claim @gives(result, :votes, company)
 
   known = @known.power_in(company)
   most = @most_power_in(company)
   uncast = @uncast_in(company)
   ceiling = part_of_cast(most.votes, uncast)
   stake = stake_between(known.votes, ceiling)
-  proof if company < @possible.voting.electorates.size {
+  proof {
     votes_are_scaled(
       ceiling,
       most.votes,
@@ -131,15 +125,13 @@ pub fn Prospect.votes_in(self, company: Size) -> Stake {
 }
 
 pub fn Prospect.seats_in(self, company: Size) -> Stake {
-  claim if company < @possible.voting.electorates.size { @gives(result, :seats, company) }
+  require @possible.voting.has_a_say[company]
+  claim @gives(result, :seats, company)
 
   known = @known.power_in(company)
   most = @most_power_in(company)
   stake = stake_between(known.seats, most.seats)
-  proof if company < @possible.voting.electorates.size {
-    stake_is_command(self, company, known, most.seats, :seats, stake)
-  }
-
+  proof stake_is_command(self, company, known, most.seats, :seats, stake)
   stake
 }
 
@@ -208,7 +200,7 @@ pub fn Prospect.add_deciders(self, subject: Size, thresholds: Thresholds, edit d
 fn Prospect.direct_powers(self) -> Map<Size, Power> {
   var powers = Map<Size, Power>()
   for person in @people {
-    for company in @possible.voting.structure.held_by(:person(person)) {
+    for company in @possible.voting.held_by(:person(person)) {
       held = @possible.voting.electorates[company].holders.get(:person(person)) else continue
       powers[company] = if powers.get(company) is some(had) { had.plus(held) } else { held }
     }

@@ -7,7 +7,7 @@ import ./worlds {
 // The first person's known and possible votes in the first company.
 fn votes_in(lines: [Str]) -> Stake {
   built = sample(lines)
-  voting = Voting(built)
+  voting = Voting(built, 0)
   PossibleControl(voting).prospect_of([0]).votes_in(0)
 }
 
@@ -15,7 +15,9 @@ fn stake(traced: Str, untraced: Str) -> Stake {
   Stake { traced: amount(traced), untraced: amount(untraced) }
 }
 
-fn circles_in(lines: [Str]) -> List<List<Size>> { self_controlling_circles(Voting(sample(lines))) }
+fn circles_in(lines: [Str]) -> List<List<Size>> {
+  self_controlling_circles(Voting(sample(lines), 0))
+}
 
 test "a sliver of undocumented votes can hide a whole company's" {
   expect votes_in(["A T 100%", "ann A 50%", "bob A 49%"]) == stake("0%", "100%")
@@ -42,7 +44,7 @@ test "the most that someone could command is what the undocumented and uncast vo
   for world in random_worlds(3000) + worlds_with_subsidiaries(1500) + worlds_with_cascades(1000) {
     is_all_cast = world.voting_subsidiaries().all(holders => holders.is_empty())
     built = world.structure()
-    voting = Voting(built)
+    voting = Voting(built, 0)
     possible = PossibleControl(voting)
     for person in 0..=world.person_count() {
       prospect = possible.prospect_of(if person == world.stranger() { [] } else { [person] })
@@ -71,7 +73,7 @@ test "people command together what one person would with all their holdings" {
     known = world.pooled(members).commanded_by(members[0])
     most = world.pooled(members).most_commanded_by(members[0])
 
-    voting = Voting(world.structure())
+    voting = Voting(world.structure(), 0)
     possible = PossibleControl(voting)
     prospect = possible.prospect_of(members)
     (votes, seats) = (prospect.votes_in(0), prospect.seats_in(0))
@@ -86,7 +88,7 @@ test "people command together what one person would with all their holdings" {
 
 test "the circles are those that hold a majority of all their members" {
   for world in random_worlds(3000) {
-    found = self_controlling_circles(Voting(world.structure()))
+    found = self_controlling_circles(Voting(world.structure(), 0))
     expect found.map(members => members.map(member => Int(member))).sorted()
       == world.self_controlling_circles().sorted()
   }

@@ -122,6 +122,27 @@ pub spec fn Side.grows_from(self, start: Side, voting: Voting) -> Bool {
   }
 }
 
+// Whether every company among the holders has its flag set.
+pub spec fn are_marked(holders: Map<Party, Power>, flags: [Bool]) -> Bool {
+  every holder, _ in holders {
+    if holder is :company(index) { flags.get(index) == true }
+  }
+}
+
+// Like `is_complete` and `grows_from`, but they may lack companies that have no say in the subject.
+pub spec fn Side.is_complete_above(self, voting: Voting) -> Bool {
+  every company, electorate in voting.electorates {
+    if voting.is_above(company) and @has_majority(electorate) { @members.has(:company(company)) }
+  }
+}
+
+pub spec fn Side.grows_above(self, start: Side, voting: Voting) -> Bool {
+  opaque
+  @includes(start) and @is_complete_above(voting) and every other: Side {
+    if other.includes(start) and other.is_complete(voting) { other.includes(self) }
+  }
+}
+
 // Whether the traced figure is what the people command in the company, and the ceiling is what
 // they would with every undocumented vote, if they were behind the companies in `circles` too, and
 // no subsidiary voted against them in its parent.
@@ -136,9 +157,9 @@ pub spec fn is_command(
   opaque
   electorate = voting.electorates.get(company) else return false
   units = units_of(electorate)
-  any known: Side, most: Side, ceiling: Fraction {
-    known.grows_from(alone(people), voting)
-      and most.grows_from(unknown(circles, voting).joined_by(alone(people).members), voting)
+  voting.is_above(company) and any known: Side, most: Side, ceiling: Fraction {
+    known.grows_above(alone(people), voting)
+      and most.grows_above(unknown(circles, voting).joined_by(alone(people).members), voting)
       and stake.traced.equals(known.count(electorate, say), units)
       and ceiling.is_sum_of(stake.untraced, stake.traced)
       and most.has_part(ceiling, electorate, say)

@@ -76,11 +76,11 @@ fn Families.silence_in(edit self, parent: Size, family: Family) -> Bool {
   silent.holders.size > count
 }
 
-// The people and the companies that they control without any say that a voting subsidiary has in
-// its parent.
+// The people and the companies above the subject that they control, without any say that a voting
+// subsidiary has in its parent.
 pub fn controlled_under_any_law(people: [Size], voting: Voting) -> Set<Party> {
   family = family_of(as_parties(people), voting, [], (holder, held) => {
-    not voting.electorates[held].subsidiaries.has(holder)
+    voting.has_a_say[held] and not voting.electorates[held].subsidiaries.has(holder)
   })
 
   family.members

@@ -3,7 +3,7 @@ import ./worlds { worlds_with_cascades, worlds_with_subsidiaries, random_worlds 
 
 // Those of the first company.
 fn subsidiaries_in(lines: [Str]) -> List<Party> {
-  Voting(sample(lines)).electorates[0].subsidiaries.keys()
+  Voting(sample(lines), 0).electorates[0].subsidiaries.keys()
 }
 
 test "a subsidiary is controlled by votes or by seats, directly or through others" {
@@ -34,7 +34,7 @@ test "a subsidiary with no votes in its parent is left out" {
 
 test "the subsidiaries are those that recounting gives" {
   for world in random_worlds(1000) + worlds_with_subsidiaries(2000) + worlds_with_cascades(2000) {
-    electorates = Voting(world.structure()).electorates
+    electorates = Voting(world.structure(), 0).electorates
     for parent, expected in world.voting_subsidiaries() {
       expect electorates[parent].subsidiaries == Set.of(expected.map(each => Party.company(each)))
     }

@@ -1,7 +1,7 @@
 part of control
 
-// Whether the powers are those of the bloc's side, and every company that they win is in the side
-// or waiting to join it.
+// Whether the powers above the subject are those of the bloc's side, and every company that they
+// win there is in the side or waiting to join it.
 pub spec fn Bloc.is_counted(self, base: Bloc, joining: [Party], voting: Voting) -> Bool {
   @is_queued(base, joining)
     and every company in 0..voting.electorates.size { @is_counted_in(company, base, @side, voting) }
@@ -9,6 +9,7 @@ pub spec fn Bloc.is_counted(self, base: Bloc, joining: [Party], voting: Voting) 
 
 spec fn Bloc.is_counted_in(self, company: Size, base: Bloc, counted: Side, voting: Voting) -> Bool {
   electorate = voting.electorates.get(company) else return false
+  if not voting.is_above(company) { return true }
   counted.has(@powers.get(company) else base.powers.get(company) else Power {}, electorate)
     and (@uncast.get(company) else base.uncast.get(company) else Fraction.zero()).equals(
       counted.uncast(electorate),
@@ -79,7 +80,7 @@ proof fn keeps_growing(
 
 proof fn has_grown(bloc: Bloc, base: Bloc, start: Side, voting: Voting) {
   require bloc.is_counted(base, [], voting), is_growing(bloc.side, [], start, voting)
-  claim bloc.side.grows_from(start, voting)
+  claim bloc.side.grows_above(start, voting)
 }
 
 // Whether they have most of the seats, or twice their votes are more than all that are cast.
@@ -235,7 +236,7 @@ proof fn bloc_stands_alone(bloc: Bloc, base: Bloc, voting: Voting) {
 proof fn grows_from_unknown(end: Side, joined: [Party], directed: Set<Size>, voting: Voting) {
   spec undocumented = Side { members: [], has_undocumented: true, silences_subsidiaries: true }
 
-  require end.grows_from(undocumented.joined_by(joined), voting)
+  require end.grows_above(undocumented.joined_by(joined), voting)
   require every company in 0..voting.electorates.size {
     if directed.has(company) { joined.has(:company(company)) }
   }
@@ -246,12 +247,12 @@ proof fn grows_from_unknown(end: Side, joined: [Party], directed: Set<Size>, vot
       and (directed.has(index) or undocumented.has_majority(voting.electorates[index]))
   }
 
-  claim end.grows_from(unknown(directed, voting), voting)
+  claim end.grows_above(unknown(directed, voting), voting)
 
   spec start = unknown(directed, voting)
   side.unknown_members(directed, voting)
   majorities_are_kept(undocumented, voting)
-  prove end.includes(undocumented.joined_by(joined)) and end.is_complete(voting)
+  prove end.includes(undocumented.joined_by(joined)) and end.is_complete_above(voting)
   prove every party in start.members { joined.has(party) } by {
     if party is :company(index) {
       prove 0 <= index < voting.electorates.size and directed.has(index)

@@ -160,8 +160,76 @@ pub proof fn unknown_members(directed: Set<Size>, voting: Voting) {
 
 // Growing in two steps comes to the same as growing in one.
 pub proof fn grows_again(start: Side, middle: Side, joining: [Party], end: Side, voting: Voting) {
-  require middle.grows_from(start, voting), end.grows_from(middle.joined_by(joining), voting)
-  claim end.grows_from(start.joined_by(joining), voting)
+  require middle.grows_above(start, voting), end.grows_above(middle.joined_by(joining), voting)
+  claim end.grows_above(start.joined_by(joining), voting)
+}
+
+// The side with every company that has no say in the subject.
+spec fn Side.with_the_rest(self, voting: Voting) -> Side {
+  opaque
+
+  claim result.has_undocumented == @has_undocumented
+  claim result.silences_subsidiaries == @silences_subsidiaries
+  claim every party: Party {
+    result.members.has(party)
+      == (@members.has(party)
+        or (party is :company(index)
+          and index < voting.electorates.size
+          and not voting.is_above(index)))
+  }
+
+  rest = range_list(0, voting.electorates.size).filter(company => not voting.is_above(company))
+  @joined_by(rest.map(company => Party.company(company)))
+}
+
+proof fn same_holders_count_the_same(electorate: Electorate, first: Side, second: Side, say: Say) {
+  require first.has_undocumented == second.has_undocumented
+  require every holder, _ in electorate.holders {
+    first.members.has(holder) == second.members.has(holder)
+  }
+
+  claim first.count(electorate, say) == second.count(electorate, say)
+
+  spec units = units_of(electorate)
+  sum_same(
+    electorate.holders.entry_list(),
+    entry => first.part(entry, say, units),
+    entry => second.part(entry, say, units),
+  )
+}
+
+// Those companies hold nothing in the ones that do have a say.
+proof fn the_rest_adds_nothing(side: Side, voting: Voting, company: Int) {
+  require voting.is_above(company)
+
+  spec electorate = voting.electorates[company]
+  spec all = side.with_the_rest(voting)
+  claim all.count(electorate, :votes) == side.count(electorate, :votes)
+  claim all.count(electorate, :seats) == side.count(electorate, :seats)
+  claim all.uncast(electorate) == side.uncast(electorate)
+
+  spec subsidiaries = electorate.subsidiaries.keys()
+  same_holders_count_the_same(electorate, all, side, :votes)
+  same_holders_count_the_same(electorate, all, side, :seats)
+  same_holders_count_the_same(
+    electorate,
+    all.joined_by(subsidiaries),
+    side.joined_by(subsidiaries),
+    :votes,
+  )
+}
+
+proof fn the_rest_completes(side: Side, voting: Voting) {
+  require side.is_complete_above(voting)
+
+  spec all = side.with_the_rest(voting)
+  claim all.includes(side) and all.is_complete(voting)
+
+  prove every company, electorate in voting.electorates {
+    if all.has_majority(electorate) { all.members.has(:company(company)) }
+  } by {
+    if voting.is_above(company) { the_rest_adds_nothing(side, voting, company) }
+  }
 }
 
 // What an `is_command` says of any side that grows from the people.
@@ -184,13 +252,17 @@ pub proof fn command_is_known(
     }
   }
 
-  electorate = voting.electorates.get(company) else return
+  if not voting.is_above(company) { return }
+  spec electorate = voting.electorates[company]
   prove every known: Side {
-    if known.grows_from(alone(people), voting) {
+    if known.grows_above(alone(people), voting) {
       known.count(electorate, say) == with_them.count(electorate, say)
     }
   } by {
+    the_rest_completes(known, voting)
+    the_rest_adds_nothing(known, voting, company)
     more_members_count_for_more(electorate, known, with_them, say)
+    more_members_count_for_more(electorate, with_them, known.with_the_rest(voting), say)
   }
 }
 
@@ -310,16 +382,20 @@ pub proof fn command_is_bounded(
     }
   }
 
-  electorate = voting.electorates.get(company) else return
+  if not voting.is_above(company) { return }
+  spec electorate = voting.electorates[company]
   prove every circles: Set<Size>, most: Side, ceiling: Fraction {
-    if most.grows_from(unknown(circles, voting).joined_by(alone(people).members), voting)
+    if most.grows_above(unknown(circles, voting).joined_by(alone(people).members), voting)
         and ceiling.is_sum_of(stake.untraced, stake.traced)
         and most.has_part(ceiling, electorate, say) {
       is_covered(with_them.tally(silent, electorate, say), stake)
     }
   } by {
-    is_complete_under_any(most, suspension, voting)
-    prove most.includes(with_them)
-    ceiling_covers(stake, ceiling, say, electorate, with_them, silent, most)
+    spec all = most.with_the_rest(voting)
+    the_rest_completes(most, voting)
+    the_rest_adds_nothing(most, voting, company)
+    is_complete_under_any(all, suspension, voting)
+    prove all.includes(with_them)
+    ceiling_covers(stake, ceiling, say, electorate, with_them, silent, all)
   }
 }
