@@ -40,6 +40,7 @@ pub type Assessment {
   pub readonly stranger: Finding,
   pub readonly gaps: List<Gap>,
   voting: Voting,
+  leads_to_subject: List<Bool>,
 }
   // Each person is judged on all that's traced to them, and on all that's untraced.
   claim every person, finding in @findings {
@@ -194,6 +195,7 @@ pub fn assess(structure: Structure, company: Str, thresholds: Thresholds) -> Ass
     stranger,
     gaps: found_gaps,
     voting,
+    leads_to_subject: chains.leading_to(structure, subject),
   }
 }
 
@@ -507,7 +509,7 @@ pub fn Assessment.support(self, person: Size, max_chains: Size) -> Support {
     )
   }
 
-  found = chains.largest(@structure(), person, @subject, max_chains)
+  found = chains.largest(@structure(), @leads_to_subject, person, @subject, max_chains)
   var unlisted = @findings[person].stakes.ownership.traced
   spec figure = unlisted
   for at, chain in found.largest {

@@ -13,13 +13,35 @@ pub data Chains { largest: List<Chain>, has_more: Bool }
 // to any of `barred`.
 data Candidate { chain: Chain, fixed: Size, barred: List<Size> }
 
+// For each company, whether it's the subject or has a chain of shares that leads there.
+pub fn leading_to(structure: Structure, subject: Size) -> List<Bool> {
+  require subject < structure.companies.size
+
+  structure.holder_graph(rights => not rights.shares.is_zero()).reached([subject])
+}
+
+// Only the companies that `lead_there` are searched, since there may be far more that don't. But
+// those others have a part in which of two equal chains is found first, and reports keep that
+// order. So a tie is settled by searching them all.
+pub fn largest(
+  structure: Structure,
+  lead_there: [Bool],
+  person: Size,
+  subject: Size,
+  max_count: Size,
+) -> Chains {
+  search = Search { structure, person, subject, only: lead_there }
+  if lead_there.has(false) and search.largest(max_count) is some(found) { return found }
+  Search { ..search, only: none }.largest(max_count) else panic("a full search settles every tie")
+}
+
 // A few dozen companies can form billions of chains, so this finds only as many as it's asked for,
 // by Yen's algorithm. When a candidate is taken, the other chains that it stood for are divided
-// into new candidates, by where they first turn away from it.
-pub fn largest(structure: Structure, person: Size, subject: Size, max_count: Size) -> Chains {
-  search = Search { structure, person, subject }
+// into new candidates, by where they first turn away from it. A search of only some companies
+// returns none at a tie.
+fn Search.largest(self, max_count: Size) -> Chains? {
   var candidates = Heap<Candidate>(), found = List<Chain>()
-  if search.best_from(Chain { companies: [], share: Fraction.one() }, []) is some(chain) {
+  if @best_from(Chain { companies: [], share: Fraction.one() }, []) is some(chain) {
     candidates.push(Candidate { chain, fixed: 0, barred: [] }, is_larger)
   }
 
@@ -27,12 +49,16 @@ pub fn largest(structure: Structure, person: Size, subject: Size, max_count: Siz
     var start = Chain { companies: [], share: Fraction.one() }
     for position, company in taken.chain.companies {
       barred = if position == taken.fixed { taken.barred + [company] } else { [company] }
-      if position >= taken.fixed and search.best_from(start, barred) is some(chain) {
+      if position >= taken.fixed and @best_from(start, barred) is some(chain) {
         candidates.push(Candidate { chain, fixed: position, barred }, is_larger)
       }
 
-      start.share = start.share.times(shares_of(structure, search.end_of(start), company))
+      start.share = start.share.times(shares_of(@structure, @end_of(start), company))
       start.companies.push(company)
+    }
+
+    if @only is not none and candidates.peek() is some(next) and not is_larger(taken, next) {
+      return none
     }
 
     found.push(taken.chain)
@@ -50,7 +76,7 @@ pub fn shares_of(structure: Structure, holder: Party, company: Size) -> read Fra
   structure.companies[company].holders[holder].shares
 }
 
-data Search { structure: read Structure, person: Size, subject: Size }
+data Search { structure: read Structure, person: Size, subject: Size, only: [Bool]? }
 data Arrival { at: Party, from: Party, share: Fraction }
 
 fn is_stronger(first: Arrival, second: Arrival) -> Bool { first.share.exceeds(second.share) }
@@ -75,6 +101,7 @@ fn Search.best_from(self, start: Chain, barred: [Size]) -> Chain? {
     }
 
     for company in @structure.held_by(arrival.at) {
+      if @only is some(is_searched) and not is_searched[company] { continue }
       held = shares_of(@structure, arrival.at, company)
       if held.is_zero() or used.has(company) or came_from.has(:company(company)) { continue }
       if arrival.at == origin and barred.has(company) { continue }

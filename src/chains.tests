@@ -1,3 +1,4 @@
+import random
 import ./assessment { Support, assess }
 import ./samples { amount, sample, usual_thresholds }
 import ./worlds { fraction_of, random_worlds, whole }
@@ -53,7 +54,25 @@ test "the chains are those that trying every route finds, largest first" {
         expect not found.largest[next].share.exceeds(found.largest[next - 1].share)
       }
 
-      expect largest(built, person, 0, 2).has_more == (routes.size > 2)
+      expect assessed.support(person, 2).chains.has_more == (routes.size > 2)
     }
+  }
+}
+
+test "skipping the companies that lead nowhere never changes the order of equal chains" {
+  var rng = random.new(24)
+  for _ in 0..1000 {
+    // Every holding is the same, so that many chains are equal.
+    var lines: List<Text> = ["ann C0 0%"]
+    for _ in 0..20 {
+      holder = if rng.below(3) == 0 { "ann" } else { "C{rng.below(10)}" }
+      lines.push_unique("{holder} C{rng.below(10)} 1/11")
+    }
+
+    built = sample(lines.map(line => line[..]))
+    all = List.filled(built.companies.size, true)
+    max_count = Size(rng.below(5))
+    expect largest(built, leading_to(built, 0), 0, 0, max_count)
+      == largest(built, all, 0, 0, max_count)
   }
 }
