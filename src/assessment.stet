@@ -1,7 +1,7 @@
 // The library's entry point: who has to be declared as an ultimate owner of a company.
 part proofs/assessment
 
-import ./chains { Chain, Chains }
+import ./chains { Chain, Chains, Precedents }
 import ./control { ControlPath, Voting }
 import ./divisors { Whole }
 import ./fraction { Fraction }
@@ -509,7 +509,30 @@ pub fn Assessment.support(self, person: Size, max_chains: Size) -> Support {
     )
   }
 
-  found = chains.largest(@structure(), @leads_to_subject, person, @subject, max_chains)
+  var precedents = Precedents()
+  @support_after(edit precedents, person, max_chains)
+}
+
+// The same, but faster for one person after another. They all have to have the same `max_chains`.
+internal fn Assessment.support_after(
+  self,
+  edit precedents: Precedents,
+  person: Size,
+  max_chains: Size,
+) -> Support {
+  claim every units: Whole {
+    is_rest(
+      result.unlisted,
+      @findings[person].stakes.ownership.traced,
+      result.chains.largest,
+      units.value,
+    )
+  }
+
+  found = precedents.chains_of(@structure(), person, () => {
+    chains.largest(@structure(), @leads_to_subject, person, @subject, max_chains)
+  })
+
   var unlisted = @findings[person].stakes.ownership.traced
   spec figure = unlisted
   for at, chain in found.largest {

@@ -20,6 +20,31 @@ pub fn leading_to(structure: Structure, subject: Size) -> List<Bool> {
   structure.holder_graph(rights => not rights.shares.is_zero()).reached([subject])
 }
 
+// The chains of the first person who was found to hold shares in just this one company.
+pub type Precedents { by_company: Map<Size, (Size, Chains)> = Map() }
+
+pub fn Precedents.new() -> Precedents { Precedents {} }
+
+// Anyone else who holds only that company has the same chains in proportion, so a register takes
+// one search. Every call has to be about the same subject and count.
+pub fn Precedents.chains_of(
+  edit self,
+  structure: Structure,
+  person: Size,
+  search: fn() -> Chains,
+) -> Chains {
+  [company] = structure.held_by(:person(person)) else return search()
+  held = shares_of(structure, :person(person), company)
+  if held.is_zero() { return search() }
+  (first, found) = @by_company.get_or_insert_by(company, () => (person, search()))
+  scale = held.divided_by(shares_of(structure, :person(first), company))
+    else panic("the first holds some")
+  Chains {
+    ..found,
+    largest: found.largest.map(chain => Chain { ..chain, share: chain.share.times(scale) }),
+  }
+}
+
 // Only the companies that `lead_there` are searched, since there may be far more that don't. But
 // those others have a part in which of two equal chains is found first, and reports keep that
 // order. So a tie is settled by searching them all.

@@ -76,3 +76,13 @@ test "skipping the companies that lead nowhere never changes the order of equal 
       == largest(built, all, 0, 0, max_count)
   }
 }
+
+test "someone's chains are the same whoever's were found before" {
+  for world in random_worlds(2000) {
+    assessed = assess(world.structure(), "0", usual_thresholds())
+    var precedents = Precedents()
+    for person in 0..world.person_count() {
+      expect assessed.support_after(edit precedents, person, 2) == assessed.support(person, 2)
+    }
+  }
+}

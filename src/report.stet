@@ -2,7 +2,7 @@
 import printf
 import unicode
 import ./assessment { Assessment, Support }
-import ./chains { Chain }
+import ./chains { Chain, Precedents }
 import ./control { Command, ControlPath, Power }
 import ./fraction { Fraction }
 import ./gaps { Gap }
@@ -75,10 +75,11 @@ fn Page.people(
 ) {
   entered = found.structure()
   people = omission.of_people(found, standing, omit_below)
+  var precedents = Precedents()
   for person in people.listed {
     @line(1, entered.people[person])
     if standing is :reportable {
-      @figures_with_paths(found, person, found.support(person, max_chains))
+      @figures_with_paths(found, person, found.support_after(edit precedents, person, max_chains))
     } else {
       for ground in Ground.all {
         @figure(found, ground, found.findings[person].stakes.on(ground))

@@ -217,6 +217,9 @@ for people in "$pact" "$half" 'print "p0 top 60%"; '"$pairs" 'print "p0 top 10%\
   check_beside 'print "mid c0 100%\ntop mid 100%"; '"$people" "$unrelated" 'The list is'
 done
 
+# Everyone has two equal chains, whose order takes a search of every company.
+check_beside 'print "a c0 50%\nb c0 50%\ntop a 100%\ntop b 100%"; '"$pact" "$sisters" 'The list is final.'
+
 # The rest leave out small items.
 options='--omit-below 1%' seconds=60
 
