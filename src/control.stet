@@ -43,6 +43,20 @@ pub data Electorate {
   subsidiaries: Set<Party> = Set(),
 }
 
+// The holders that are companies.
+pub fn Electorate.companies(self) -> List<(Size, Power)> {
+  claim every holder, _ in @holders {
+    if holder is :company(index) { result.any(held => held.0 == index) }
+  }
+
+  var companies = List<(Size, Power)>()
+  for holder, power in @holders {
+    if holder is :company(index) { companies.push((index, power)) }
+  }
+
+  companies
+}
+
 pub fn Electorate.votes_of_subsidiaries(self) -> Fraction {
   spec nobody = alone([])
   claim result.equals(
@@ -143,11 +157,17 @@ fn reached_from(subject: Size, electorates: [Electorate]) -> List<Bool> {
 
   var is_reached = List.filled(electorates.size, false), unvisited: List<Size> = [subject]
   while unvisited.pop() is some(company) {
+    invariant is_reached.size == electorates.size
+      and is_met(:company(subject), is_reached, unvisited)
+    invariant every index, electorate in electorates {
+      every holder, _ in electorate.holders {
+        if is_reached[index] { is_met(holder, is_reached, unvisited) }
+      }
+    }
+
     if is_reached[company] { continue }
     is_reached[company] = true
-    for holder, _ in electorates[company].holders {
-      if holder is :company(index) { unvisited.push(index) }
-    }
+    unvisited.append(electorates[company].companies().map(held => held.0))
   }
 
   is_reached

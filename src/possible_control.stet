@@ -29,17 +29,8 @@ pub fn PossibleControl.new(voting: Voting) -> PossibleControl {
   circles = self_controlling_circles(voting)
   in_circles = Set.of(circles.flat_map(members => members))
   stranger = voting.bloc_of_stranger(in_circles)
-  corporate_holders = voting.electorates.map(companies_in)
+  corporate_holders = voting.electorates.map(electorate => electorate.companies())
   PossibleControl { voting, circles, in_circles, stranger, corporate_holders }
-}
-
-fn companies_in(electorate: Electorate) -> List<(Size, Power)> {
-  var companies = List<(Size, Power)>()
-  for holder, power in electorate.holders {
-    if holder is :company(index) { companies.push((index, power)) }
-  }
-
-  companies
 }
 
 fn self_controlling_circles(voting: Voting) -> List<List<Size>> {

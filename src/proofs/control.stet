@@ -269,3 +269,8 @@ proof fn grows_from_unknown(end: Side, joined: [Party], directed: Set<Size>, vot
     prove other.includes(undocumented.joined_by(joined))
   }
 }
+
+// Whether the holder is a person, or a company that has been reached or is waiting to be.
+spec fn is_met(holder: Party, is_reached: [Bool], unvisited: [Size]) -> Bool {
+  if holder is :company(index) { is_reached.get(index) == true or unvisited.has(index) }
+}

@@ -166,20 +166,18 @@ pub proof fn grows_again(start: Side, middle: Side, joining: [Party], end: Side,
 
 // The side with every company that has no say in the subject.
 spec fn Side.with_the_rest(self, voting: Voting) -> Side {
-  opaque
+  @joined_by(without_a_say(voting, voting.electorates.size))
+}
 
-  claim result.has_undocumented == @has_undocumented
-  claim result.silences_subsidiaries == @silences_subsidiaries
+// Those among the first `count` companies.
+spec fn without_a_say(voting: Voting, count: Size) -> [Party] {
   claim every party: Party {
-    result.members.has(party)
-      == (@members.has(party)
-        or (party is :company(index)
-          and index < voting.electorates.size
-          and not voting.is_above(index)))
+    result.has(party) == (party is :company(index) and index < count and not voting.is_above(index))
   }
 
-  rest = range_list(0, voting.electorates.size).filter(company => not voting.is_above(company))
-  @joined_by(rest.map(company => Party.company(company)))
+  if count == 0 { return [] }
+  earlier = without_a_say(voting, count - 1)
+  if voting.is_above(count - 1) { earlier } else { earlier + [Party.company(count - 1)] }
 }
 
 proof fn same_holders_count_the_same(electorate: Electorate, first: Side, second: Side, say: Say) {
@@ -392,7 +390,11 @@ pub proof fn command_is_bounded(
     }
   } by {
     spec all = most.with_the_rest(voting)
+    spec from = unknown(circles, voting).joined_by(alone(people).members)
+    unknown_members(circles, voting)
+    prove most.includes(from) and most.is_complete_above(voting)
     the_rest_completes(most, voting)
+    prove all.includes(start) and all.silences_subsidiaries
     the_rest_adds_nothing(most, voting, company)
     is_complete_under_any(all, suspension, voting)
     prove all.includes(with_them)
