@@ -27,8 +27,6 @@ proof fn units_get_finer(shares: Map<Owner, Fraction>, units: Int, factor: Int) 
   prove every entry in shares.entry_list() {
     entry.value.fits(units * factor)
       and entry.value.of(units * factor) == factor * entry.value.of(units)
-  } by {
-    entry.value.part_scales(units, factor)
   }
 
   sum_scaled(
@@ -59,10 +57,8 @@ proof fn product_is_added(
 
   spec count = had.of(finer) + part * held.of(units)
   had.part_is(finer, 0)
-  had.part_is(finer, had.of(finer))
   held.part_is(units, held.of(units))
   sum.equals_same(had.top() * bottom + top * had.bottom(), had.bottom() * bottom, count, finer)
-  sum.part_is(finer, count)
 }
 
 proof fn one_share_changes(
@@ -119,9 +115,5 @@ proof fn one_is_given(
   claim every portfolio: Portfolio {
     worth_with(after, units, to_give[1..], multiple, portfolio)
       == worth_with(before, units, to_give, multiple, portfolio)
-  } by {
-    prove split.entries_worth(to_give, portfolio)
-      == to_give[0].value.value() * portfolio.of(to_give[0].key)
-        + split.entries_worth(to_give[1..], portfolio)
   }
 }

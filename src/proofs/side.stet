@@ -390,14 +390,10 @@ pub proof fn command_is_bounded(
     }
   } by {
     spec all = most.with_the_rest(voting)
-    spec from = unknown(circles, voting).joined_by(alone(people).members)
-    unknown_members(circles, voting)
-    prove most.includes(from) and most.is_complete_above(voting)
     the_rest_completes(most, voting)
     prove all.includes(start) and all.silences_subsidiaries
     the_rest_adds_nothing(most, voting, company)
     is_complete_under_any(all, suspension, voting)
-    prove all.includes(with_them)
     ceiling_covers(stake, ceiling, say, electorate, with_them, silent, all)
   }
 }
