@@ -1,7 +1,10 @@
 # Notes
 
 ## Open questions
-None.
+- **May chains of equal size change places?** Which comes first, and so which is listed when `--chains`
+  cuts between them, can depend on companies that have no bearing on the subject. Reports have to stay as
+  they are, so that order is kept, at the cost of README.md's last slow shape. If it may change, the
+  second search in src/chains.stet can go, along with `Precedents`.
 
 ## Rules that must always hold
 1. Traced and untraced ownership together equal exactly one hundred percent.

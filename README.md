@@ -225,7 +225,8 @@ again after each new holding.
   Also that nobody who's cleared becomes reportable as one suspension after another is entered.
 - That nobody who's cleared becomes reportable when undocumented votes turn out to be a company's, or
   when only part of one subsidiary's votes is suspended.
-- The gaps, the share behind each, and that none that could change the list goes unnamed.
+- The gaps, the share behind each, and that none that could change the list goes unnamed, including
+  those whose suspension makes a subsidiary.
 - That the listed chains exist, have the right shares and are the largest. Also each member's share of a
   group, and the paths that support a person's or a group's control.
 - That adding a group takes nobody off the list, clears nobody, and changes nobody's own figures.
@@ -243,10 +244,18 @@ than their ownership.
 
 **Size.** Nothing is limited. A corporate group of 2,000 companies, a random web of 300, 100 that all
 hold each other, or 80,000 direct holders take a second or two. So do those holders as one group, or as
-40,000 couples. Some far less likely shapes are slow:
+40,000 couples. Share counts such as `60000/100001` cost about the same as percentages while the figures
+stay short, and thousands of companies that don't lead to the subject add little. Some far less likely
+shapes are slow:
 - 10,000 partly documented companies that hold the subject, each with its own undecided person, take
   about a minute.
-- Exact fractions grow with depth. A chain of 2,000 holdings of 99% takes 15 seconds. Listing the chains
-  through 250 layers, of two companies that each hold both below, takes 5, and more layers far longer.
+- Exact fractions grow with depth, and around circles. A chain of 2,000 holdings of 99% takes 2 seconds.
+  A random web of 300 with share counts, and three people in each company, takes 12, and a larger one far
+  longer. Listing the chains through 250 layers, of two companies that each hold both below, takes 5 to
+  12, and more layers far longer.
 - Finding subsidiaries grows with the square of a circle's length. A ring of 2,000 companies that each
-  control the next takes a second, and one of 6,000 takes 7.
+  control the next takes a second, and one of 6,000 takes 7. A row of 1,000, where each suspension makes
+  the next subsidiary, takes a second or two, and one of 3,000 takes 13.
+- Putting a person's equal chains in order takes a search of every company that they have a chain to.
+  That's slow if there are thousands, and thousands of reportable people who each have such a tie and
+  don't just hold one and the same company.
