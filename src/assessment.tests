@@ -3,38 +3,36 @@ import ./samples { sample, usual_thresholds }
 import ./structure { EntryError }
 import ./worlds { worlds_with_cascades, worlds_with_subsidiaries, random_rules, random_worlds }
 
-fn assessed(lines: [Str]) -> Assessment { assess(sample(lines), "T", usual_thresholds()) }
-
-fn standings(lines: [Str]) -> List<Standing> {
-  assessed(lines).findings.map(finding => finding.standing)
-}
-
 test "small holdings by several routes add up to a reportable one" {
   lines = ["ann T 10%", "A T 40%", "bob T 50%", "ann A 40%", "bob A 60%"]
-  expect standings(lines) == [:reportable, :reportable]
-  expect assessed(lines).is_final()
+  expect sample(lines).standings() == [:reportable, :reportable]
+  expect sample(lines).assessed().is_final()
 }
 
 test "untraced shares keep undecided only those whom they could put over" {
   lines = ["ann T 20%", "bob T 15%", "cy T 55%", "A T 10% 0%", "cy T 0% 10%"]
-  expect standings(lines) == [:undecided, :cleared, :reportable]
-  expect assessed(lines).people(:undecided) == [0]
-  expect not assessed(lines).is_final()
+  expect sample(lines).standings() == [:undecided, :cleared, :reportable]
+  expect sample(lines).assessed().people(:undecided) == [0]
+  expect not sample(lines).assessed().is_final()
 }
 
 test "control makes someone reportable who owns little" {
-  expect standings(["A T 30%", "ann A 51%", "bob A 49%", "cy T 70%"])
+  expect sample(["A T 30%", "ann A 51%", "bob A 49%", "cy T 70%"]).standings()
     == [:reportable, :cleared, :reportable]
-  expect standings(["ann T 0% 0% 2/3", "bob T 100%"]) == [:reportable, :reportable]
+  expect sample(["ann T 0% 0% 2/3", "bob T 100%"]).standings() == [:reportable, :reportable]
 }
 
 test "a list isn't final while someone who wasn't entered could belong on it" {
-  expect not assessed(["ann T 74%"]).is_final()
-  expect assessed(["ann T 75%"]).is_final()
+  expect not sample(["ann T 74%"]).assessed().is_final()
+  expect sample(["ann T 75%"]).assessed().is_final()
 }
 
 test "the subject has to be a company" {
-  expect assess(sample(["ann T 1%"]), "ann", usual_thresholds()) fails EntryError.not_a_company(_)
+  expect assess(
+    sample(["ann T 1%"]).structure(),
+    "ann",
+    usual_thresholds(),
+  ) fails EntryError.not_a_company(_)
 }
 
 test "the model reports the same people" {

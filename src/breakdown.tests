@@ -1,14 +1,8 @@
 import ./samples { amount }
+import ./split { between }
 
 const ann: Owner = :person(0)
 const bob: Owner = :person(1)
-
-// The first owner has all that the second doesn't.
-fn between(first: Owner, second: Owner, share: Str) -> Split {
-  var split = Split.all_to(first)
-  split.transfer(first, second, amount(share))
-  split
-}
 
 test "looking through a company multiplies, and adds to a direct holding" {
   var found = Breakdown.all_to(:company(0))

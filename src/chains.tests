@@ -4,7 +4,7 @@ import ./samples { amount, sample, usual_thresholds }
 import ./worlds { fraction_of, random_worlds, whole }
 
 fn support_of_first(lines: [Str], max_chains: Size) -> Support {
-  assess(sample(lines), "T", usual_thresholds()).support(0, max_chains)
+  sample(lines).assessed().support(0, max_chains)
 }
 
 test "the largest chains are listed, and the rest are added up" {
@@ -69,7 +69,7 @@ test "skipping the companies that lead nowhere never changes the order of equal 
       lines.push_unique("{holder} C{rng.below(10)} 1/11")
     }
 
-    built = sample(lines.map(line => line[..]))
+    built = sample(lines.map(line => line[..])).structure()
     all = List.filled(built.companies.size, true)
     max_count = Size(rng.below(5))
     expect largest(built, leading_to(built, 0), 0, 0, max_count)

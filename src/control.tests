@@ -2,7 +2,9 @@ import ./samples { amount, sample }
 import ./worlds { fraction_of, random_worlds, whole }
 
 // The first person's votes in the first company.
-fn votes_in(lines: [Str]) -> Fraction { Voting(sample(lines), 0).bloc_of([0]).power_in(0).votes }
+fn votes_in(lines: [Str]) -> Fraction {
+  Voting(sample(lines).structure(), 0).bloc_of([0]).power_in(0).votes
+}
 
 test "a chain of majorities passes on all of its votes" {
   expect votes_in(["A T 30%", "B A 51%", "ann B 51%"]) == amount("30%")
@@ -30,12 +32,12 @@ test "a company's own votes aren't cast" {
 
 test "two people may control a company that neither does, and one that both do counts once" {
   lines = each(["A T 40%", "ann A 50%", "bob A 50%"], ["A T 40%", "ann A 60%", "bob A 0% 0% 2/3"])
-  expect Voting(sample(lines), 0).bloc_of([0, 1]).power_in(0).votes == amount("40%")
+  expect Voting(sample(lines).structure(), 0).bloc_of([0, 1]).power_in(0).votes == amount("40%")
 }
 
 test "a path has only the companies that it needs, in the order that they were won" {
-  path =
-    Voting(sample(["A T 30%", "B A 60%", "ann B 60%", "ann Other 100%"]), 0).control_path([0], 0)
+  path = Voting(sample(["A T 30%", "B A 60%", "ann B 60%", "ann Other 100%"]).structure(), 0)
+    .control_path([0], 0)
   expect path.steps.map(step => step.company) == [2, 1]
 }
 

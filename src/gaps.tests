@@ -1,65 +1,60 @@
 import random
 import ./assessment { assess }
-import ./samples { amount, sample, usual_thresholds }
+import ./samples { Sample, amount, sample }
 import ./worlds {
   ModelGroup, Rule, Rules, World, worlds_with_cascades, worlds_with_subsidiaries, random_rules,
   random_worlds, whole,
 }
 
-fn gaps_in(lines: [Str]) -> List<Gap> { assess(sample(lines), "T", usual_thresholds()).gaps }
-
-fn to_chase(lines: [Str]) -> List<Cause> {
-  gaps_in(lines).filter(gap => gap.could_change_list).map(gap => gap.cause)
-}
-
 test "gaps that are each too small are named if they're enough together" {
-  expect gaps_in(["ann T 70%", "A T 10%", "B T 20%"]) == [
+  expect sample(["ann T 70%", "A T 10%", "B T 20%"]).assessed().gaps == [
     Gap { cause: :undocumented(2), ownership: amount("20%"), could_change_list: true },
     Gap { cause: :undocumented(1), ownership: amount("10%"), could_change_list: true },
   ]
 }
 
 test "a gap that could only add to someone who's reportable already changes nothing" {
-  expect gaps_in(["ann T 80%", "A T 20%"])
+  expect sample(["ann T 80%", "A T 20%"]).assessed().gaps
     == [Gap { cause: :undocumented(1), ownership: amount("20%"), could_change_list: false }]
 }
 
 test "a company that the subject merely holds isn't a gap" {
-  expect gaps_in(["ann T 100%", "T S 10%", "S S 90%"]).is_empty()
+  expect sample(["ann T 100%", "T S 10%", "S S 90%"]).assessed().gaps.is_empty()
 }
 
 test "undocumented votes matter with no ownership behind them" {
-  expect to_chase(["ann T 100% 70%", "A T 0% 30%"]) == [:undocumented(1)]
-  expect to_chase(["ann T 100%", "A T 0% 0% 2/3"]) == [:undocumented(1)]
+  expect sample(["ann T 100% 70%", "A T 0% 30%"]).to_chase() == [:undocumented(1)]
+  expect sample(["ann T 100%", "A T 0% 0% 2/3"]).to_chase() == [:undocumented(1)]
 }
 
 test "a few votes can't matter beside a holder that decides alone" {
-  expect to_chase(["ann T 100% 70%", "A T 0% 30%", "B A 99%"]) == [:undocumented(2)]
+  expect sample(["ann T 100% 70%", "A T 0% 30%", "B A 99%"]).to_chase() == [:undocumented(2)]
 }
 
 test "a minority matters if part of the undocumented votes could complete it" {
-  expect to_chase(["ann T 100% 70%", "A T 0% 30%", "B A 40%"])
+  expect sample(["ann T 100% 70%", "A T 0% 30%", "B A 40%"]).to_chase()
     == [:undocumented(1), :undocumented(2)]
 }
 
 test "a circle with nobody behind it is named" {
-  expect to_chase(["ann T 70%", "A T 30%", "A B 100%", "B A 100%"])
+  expect sample(["ann T 70%", "A T 30%", "A B 100%", "B A 100%"]).to_chase()
     == [:closed_circle([1, 2]), :self_controlling_circle([1, 2])]
 }
 
 test "a doubt about votes doesn't name a gap in ownership, or the other way around" {
-  expect to_chase(["ann T 90% 70%", "A T 10% 0%", "A A 100%", "B T 0% 30%"]) == [:undocumented(2)]
-  expect to_chase(["ann T 70% 99%", "A T 0% 1%"]) == [:undocumented(0)]
+  expect sample(["ann T 90% 70%", "A T 10% 0%", "A A 100%", "B T 0% 30%"]).to_chase()
+    == [:undocumented(2)]
+  expect sample(["ann T 70% 99%", "A T 0% 1%"]).to_chase() == [:undocumented(0)]
 }
 
 test "only the circle that could decide is named" {
-  expect to_chase(["ann T 100% 69%", "A T 0% 30%", "A A 100%", "B T 0% 1%", "B B 100%"])
+  expect sample(["ann T 100% 69%", "A T 0% 30%", "A A 100%", "B T 0% 1%", "B B 100%"]).to_chase()
     == [:self_controlling_circle([1])]
 }
 
 test "a company whose control is settled isn't named, though some of its votes are undocumented" {
   settled = ["A T 0% 30%", "ann A 40%", "C A 40%", "ann C 100%"]
-  expect to_chase(settled + ["ann T 100% 40%", "B T 0% 30%"]) == [:undocumented(3)]
+  expect sample(settled + ["ann T 100% 40%", "B T 0% 30%"]).to_chase() == [:undocumented(3)]
 }
 
 test "the gaps hold all that's untraced, and one is named exactly when the list isn't final" {
@@ -183,13 +178,13 @@ test "a gap is named if it matters once a subsidiary that the person controls ca
   // 10%.
   in_t = ["P T 0% 20%", "ann T 0%", "A T 0% 10%", "bob T 100% 70%"]
   in_p = ["ann P 30%", "S P 25%", "bob P 35%", "ann S 100%", "P S 0% 0% 2/3"]
-  expect to_chase(in_t[..] + in_p) == [:undocumented(1), :undocumented(2)]
+  expect sample(in_t[..] + in_p).to_chase() == [:undocumented(1), :undocumented(2)]
 }
 
 test "the same goes for a subsidiary's votes in the subject" {
   // Ann has 22% with S. A's 8% is enough, but without S it takes the undocumented 3% too.
   in_t = ["ann T 0% 12%", "S T 0% 10%", "A T 0% 8%", "bob T 100% 67%"]
-  expect to_chase(in_t[..] + ["ann S 100%", "T S 0% 0% 2/3"])
+  expect sample(in_t[..] + ["ann S 100%", "T S 0% 0% 2/3"]).to_chase()
     == [:undocumented(0), :undocumented(2)]
 }
 
@@ -267,8 +262,8 @@ test "settling the other subsidiaries' gaps adds nobody whom the named ones coul
 }
 
 // Ann controls J, and with it 30% of T's votes, only if A's votes in J are suspended.
-fn to_chase_with(lines: [Str]) -> List<Cause> {
-  to_chase(["bob T 100% 70%", "J T 0% 30%", "ann J 41%", "cy J 39%", "A J 20%"] + lines)
+fn with_venture(lines: [Str]) -> Sample {
+  sample(["bob T 100% 70%", "J T 0% 30%", "ann J 41%", "cy J 39%", "A J 20%"] + lines)
 }
 
 fn gap_of(parent: Size, subsidiary: Size, votes: Str) -> Cause {
@@ -277,30 +272,30 @@ fn gap_of(parent: Size, subsidiary: Size, votes: Str) -> Cause {
 
 test "a gap is named if its suspension makes a subsidiary whose votes could decide" {
   in_a = ["J A 42%", "bob A 38%", "S A 20%"]
-  expect to_chase_with(in_a + ["A S 100%"]) == [gap_of(1, 2, "20%"), gap_of(2, 3, "20%")]
+  expect with_venture(in_a + ["A S 100%"]).to_chase() == [gap_of(1, 2, "20%"), gap_of(2, 3, "20%")]
 }
 
 test "so is one that wins a company on the way to that subsidiary" {
   in_m = ["M A 100%", "J M 42%", "bob M 38%", "S M 20%", "M S 100%"]
-  expect to_chase_with(in_m) == [gap_of(1, 2, "20%"), gap_of(3, 4, "20%")]
+  expect with_venture(in_m).to_chase() == [gap_of(1, 2, "20%"), gap_of(3, 4, "20%")]
 }
 
 test "a gap on the way isn't named if its suspension makes no difference" {
   in_a = ["M A 90%", "R A 10%", "A R 100%"]
   in_m = ["J M 42%", "bob M 38%", "S M 20%", "M S 100%"]
-  expect to_chase_with(in_a[..] + in_m) == [gap_of(1, 2, "20%"), gap_of(3, 5, "20%")]
+  expect with_venture(in_a[..] + in_m).to_chase() == [gap_of(1, 2, "20%"), gap_of(3, 5, "20%")]
 }
 
 test "two gaps are both named if either would make the subsidiary" {
   in_a = ["M A 30%", "N A 30%", "J A 25%", "bob A 15%"]
   in_m = ["J M 42%", "bob M 38%", "S M 20%", "M S 100%"]
   in_n = ["J N 42%", "bob N 38%", "R N 20%", "N R 100%"]
-  expect to_chase_with(in_a[..] + in_m + in_n)
+  expect with_venture(in_a[..] + in_m + in_n).to_chase()
     == [gap_of(1, 2, "20%"), gap_of(3, 5, "20%"), gap_of(4, 6, "20%")]
 }
 
 test "a circle is named in place of a member whose suspension makes the subsidiary" {
   in_a = ["M A 30%", "J A 25%", "bob A 45%"]
-  expect to_chase_with(in_a + ["J M 40%", "S M 60%", "M S 100%"])
+  expect with_venture(in_a + ["J M 40%", "S M 60%", "M S 100%"]).to_chase()
     == [:self_controlling_circle([3, 4]), gap_of(1, 2, "20%")]
 }

@@ -1,19 +1,18 @@
 // Case files with groups, and their reports.
-import ./acme { case_of, is_final, people_in, section, to_chase }
 import ./case_file { assess_file }
 import ./report
+import ./samples { SampleGroup, problem_after, problem_in, sample }
+import ./sections { deciding_gaps, is_final, people_in, section }
 
-const family = `{ "name": "Lee family", "members": ["Ann", "Bob"], "pools": "everything" }`
-const pact = `{ "name": "Pact", "members": ["Ann", "Bob"], "pools": "control" }`
+const family = SampleGroup { name: "Lee family", members: ["Ann", "Bob"], pools: :everything }
+const pact = SampleGroup { name: "Pact", members: ["Ann", "Bob"], pools: :control }
 
-fn report_of(groups: [Str], holdings: [Str], has_dee: Bool = false) -> Text {
-  report.write(assess_file(case_of(groups, holdings, has_dee)), 10)
-}
+const people: [Str] = ["Ann", "Bob", "Cy"]
 
 const spouses: [Str] = ["Ann Acme 20%", "Bob Acme 20%", "Cy Acme 60%"]
 
 test "spouses with a fifth each are reportable together" {
-  expect report_of([family], spouses) == """
+  expect sample(spouses, people, groups: [family]).report() == """
     Ultimate owners of Acme
     Thresholds: ownership more than 25%, votes more than 25%, board more than 50%
     Ownership: 100% traced, 0% untraced
@@ -63,10 +62,8 @@ test "spouses with a fifth each are reportable together" {
 }
 
 test "partners together control a company that neither controls alone" {
-  text = report_of(
-    [pact],
-    ["Partner Acme 1% 70%", "Cy Acme 99% 30%", "Ann Partner 50%", "Bob Partner 50%"],
-  )
+  lines = ["Partner Acme 1% 70%", "Cy Acme 99% 30%", "Ann Partner 50%", "Bob Partner 50%"]
+  text = sample(lines, people, groups: [pact]).report()
   expect people_in(text, "REPORTABLE") == "Ann, Bob, Cy" and is_final(text)
   expect section(text, "REPORTABLE").starts_with("""
     Ann
@@ -88,14 +85,15 @@ test "partners together control a company that neither controls alone" {
 const few_votes: [Str] = ["Ann Acme 20% 10%", "Bob Acme 20% 10%", "Cy Acme 60% 80%"]
 
 test "a pact doesn't pool ownership" {
-  text = report_of([pact], few_votes)
+  text = sample(few_votes, people, groups: [pact]).report()
   entry = "\n  ownership 20%\n  votes 10%\n  with Pact: cleared"
   expect section(text, "CLEARED") == "Ann{entry}\nBob{entry}"
   expect section(text, "GROUPS") == "Pact (Ann, Bob): cleared\n  votes 20%"
 }
 
 test "a pact pools board seats" {
-  text = report_of([pact], few_votes + ["Ann Acme 0% 0% 1/3", "Bob Acme 0% 0% 1/3"])
+  text = sample(few_votes + ["Ann Acme 0% 0% 1/3", "Bob Acme 0% 0% 1/3"], people, groups: [pact])
+    .report()
   expect people_in(text, "REPORTABLE") == "Ann, Bob, Cy"
   expect section(text, "GROUPS").ends_with("""
     board 66.6666...% (2/3): meets the threshold
@@ -105,8 +103,8 @@ test "a pact pools board seats" {
 }
 
 test "a member who holds nothing is reportable too, and members keep the group's order" {
-  text =
-    report_of([family.replace(`"Ann", "Bob"`, `"dee", "BOB", "Ann"`)], few_votes, has_dee: true)
+  with_dee = SampleGroup { ..family, members: ["dee", "BOB", "Ann"] }
+  text = sample(few_votes, people + ["Dee"], groups: [with_dee]).report()
   expect people_in(text, "REPORTABLE") == "Ann, Bob, Cy, Dee"
   expect section(text, "REPORTABLE").ends_with("Dee\n  ownership 0%\n  with Lee family: reportable")
   expect section(text, "GROUPS") == """
@@ -121,7 +119,8 @@ test "a member who holds nothing is reportable too, and members keep the group's
 }
 
 fn report_with_nominee(cy: Str, nominee: Str) -> Text {
-  report_of([family], ["Ann Acme 10%", "Bob Acme 10%", "Cy Acme {cy}", "Nominee Acme {nominee}"])
+  holdings = ["Ann Acme 10%", "Bob Acme 10%", "Cy Acme {cy}", "Nominee Acme {nominee}"]
+  sample(holdings.map(each => each[..]), people, groups: [family]).report()
 }
 
 test "a group that could meet a threshold keeps its members undecided" {
@@ -133,7 +132,7 @@ test "a group that could meet a threshold keeps its members undecided" {
     """
   entry = "\n  ownership 10%, at most 20%\n  votes 10%, at most 20%\n  with Lee family: undecided"
   expect section(text, "UNDECIDED") == "Ann{entry}\nBob{entry}"
-  expect not is_final(text) and section(text, to_chase).starts_with("Nominee: ")
+  expect not is_final(text) and section(text, deciding_gaps).starts_with("Nominee: ")
 }
 
 test "what's untraced counts once for a group" {
@@ -146,11 +145,8 @@ test "what's untraced counts once for a group" {
 
 fn report_with_two_groups(cy: Str, dee: Str) -> Text {
   holdings = ["Ann Acme 10%", "Bob Acme 10%", "Cy Acme {cy}", "Dee Acme {dee}"]
-  report_of(
-    [family, pact.replace(`"Ann", "Bob"`, `"Bob", "Cy"`)],
-    holdings.map(each => each[..]),
-    has_dee: true,
-  )
+  groups = [family, SampleGroup { ..pact, members: ["Bob", "Cy"] }]
+  sample(holdings.map(each => each[..]), people + ["Dee"], groups: groups).report()
 }
 
 test "groups that share a member aren't merged" {
@@ -167,7 +163,8 @@ test "being reportable doesn't pass from one group to another" {
 }
 
 test "an undecided group whose members are all reportable keeps no gap open" {
-  text = report_of([pact], ["Ann Acme 30% 10%", "Bob Acme 30% 10%", "Cy Acme 40% 70%"])
+  lines = ["Ann Acme 30% 10%", "Bob Acme 30% 10%", "Cy Acme 40% 70%"]
+  text = sample(lines, people, groups: [pact]).report()
   expect section(text, "GROUPS")
     == "Pact (Ann, Bob): undecided\n  votes 20%, at most 30%: could meet the threshold"
   expect people_in(text, "REPORTABLE") == "Ann, Bob, Cy" and is_final(text)
@@ -187,7 +184,7 @@ const with_subsidiary: [Str] = [
 const subsidiary_gap = "Holdco: 50% of its votes are held by its subsidiaries: Sub"
 
 test "a group isn't cleared by a subsidiary's votes in its parent" {
-  text = report_of([family], with_subsidiary)
+  text = sample(with_subsidiary, people, groups: [family]).report()
   expect section(text, "GROUPS") == """
     Lee family (Ann, Bob): undecided
       ownership 20%
@@ -195,53 +192,48 @@ test "a group isn't cleared by a subsidiary's votes in its parent" {
     """
   entry = "\n  ownership 10%\n  with Lee family: undecided"
   expect section(text, "UNDECIDED") == "Ann{entry}\nBob{entry}"
-  expect section(text, to_chase) == subsidiary_gap
+  expect section(text, deciding_gaps) == subsidiary_gap
 }
 
 test "an empty list of groups is the same as none" {
-  text = report_of([], with_subsidiary)
+  text = sample(with_subsidiary, people, groups: []).report()
   expect people_in(text, "CLEARED") == "Ann, Bob" and section(text, "OTHER GAPS") == subsidiary_gap
   expect not text.contains("GROUPS")
-  without = case_of([], with_subsidiary).replace(`"groups": [],`, "")
+  without = sample(with_subsidiary, people).file().replace(`"groups": [],`, "")
   expect not without.contains("groups") and text == report.write(assess_file(without), 10)
 }
 
-// What's wrong with the spouses' case after a replacement.
-fn problem_after(original: Str, replacement: Str) -> Text {
-  _ = assess_file(case_of([family], spouses).replace(original, replacement)) catch e {
-    return e.message
-  }
-
-  "nothing"
-}
-
 test "a mistake in a group's members is refused with its place" {
+  file = sample(spouses, people, groups: [family]).file()
   (members, problem) = each(
     (`["Ann"]`, `"Lee family" needs at least two members`),
     (`["Ann", "ANN"]`, `"ANN" is listed twice`),
     (`["Ann", "Acme"]`, `"Acme" is a company, not a person`),
     (`["Ann", "Zed"]`, `"Zed" isn't among the people or the companies`),
   )
-  expect problem_after(`["Ann", "Bob"]`, members) == "groups[0]: {problem}"
+  expect problem_after(file, `["Ann","Bob"]`, members) == "groups[0]: {problem}"
 }
 
 test "a mistake in a group's name or fields is refused with its place" {
-  expect problem_after("Lee family", " ") == "groups[0]: a name is blank"
-  expect problem_after("Lee family", "cy") == `groups[0]: "cy" is listed twice`
-  expect problem_after(family, "{family}, {pact.replace("Pact", "LEE FAMILY")}")
+  file = sample(spouses, people, groups: [family]).file()
+  expect problem_after(file, "Lee family", " ") == "groups[0]: a name is blank"
+  expect problem_after(file, "Lee family", "cy") == `groups[0]: "cy" is listed twice`
+  same_name = SampleGroup { ..pact, name: "LEE FAMILY" }
+  expect problem_in(sample(spouses, people, groups: [family, same_name]).file())
     == `groups[1]: "LEE FAMILY" is listed twice`
-  expect problem_after(`"everything"`, `"votes"`)
+  expect problem_after(file, `"everything"`, `"votes"`)
     == `groups[0].pools: must be "everything" or "control"`
-  expect problem_after(`, "pools": "everything"`, "").starts_with("groups[0].pools: ")
-  expect problem_after(`"name": "Lee family", `, "").starts_with("groups[0].name: ")
-  expect problem_after(`"members": ["Ann", "Bob"], `, "").starts_with("groups[0].members: ")
-  expect problem_after(`"pools"`, `"share": "1%", "pools"`).starts_with("groups[0].share: ")
-  expect problem_after("[{family}]", "null").starts_with("groups: ")
+  expect problem_after(file, `, "pools": "everything"`, "").starts_with("groups[0].pools: ")
+  expect problem_after(file, `"name": "Lee family", `, "").starts_with("groups[0].name: ")
+  expect problem_after(file, `"members": ["Ann","Bob"], `, "").starts_with("groups[0].members: ")
+  expect problem_after(file, `"pools"`, `"share": "1%", "pools"`).starts_with("groups[0].share: ")
+  expect problem_in(sample(spouses, people).file().replace("[]", "null")).starts_with("groups: ")
 }
 
 test "a group can't be a holder or the subject" {
+  file = sample(spouses, people, groups: [family]).file()
   problem = `"Lee family" is a group, not a person or a company`
   holding = `{ "holder": "Lee family", "in": "Acme", "shares": "0%" }`
-  expect problem_after(`"60%"}`, "\"60%\"}, {holding}") == "holdings[3]: {problem}"
-  expect problem_after(`"subject": "Acme"`, `"subject": "Lee family"`) == "subject: {problem}"
+  expect problem_after(file, `"60%"}`, "\"60%\"}, {holding}") == "holdings[3]: {problem}"
+  expect problem_after(file, `"subject": "Acme"`, `"subject": "Lee family"`) == "subject: {problem}"
 }

@@ -2,70 +2,60 @@
 // all its members' holdings.
 import random
 import ./assessment { Assessment, assess }
-import ./gaps { Cause }
-import ./samples { sample, usual_thresholds }
+import ./samples { Sample, SampleGroup, sample }
 import ./structure { Pooling }
-import ./threshold { Standing }
 import ./worlds {
   ModelGroup, Rules, World, random_rules, random_worlds, worlds_with_cascades,
   worlds_with_subsidiaries,
 }
 
 // Ann and Bob are a group.
-fn assessed(pools: Pooling, lines: [Str]) -> Assessment {
-  var built = sample(lines)
-  built.add_group("Pair", ["ann", "bob"], pools)
-  assess(built, "T", usual_thresholds())
-}
-
-fn standings(found: Assessment) -> List<Standing> { found.findings.map(each => each.standing) }
-
-fn to_chase(found: Assessment) -> List<Cause> {
-  found.gaps.filter(gap => gap.could_change_list).map(gap => gap.cause)
+fn with_pair(pools: Pooling, lines: [Str]) -> Sample {
+  sample(lines, groups: [SampleGroup { name: "Pair", members: ["ann", "bob"], pools }])
 }
 
 test "a group that pools control isn't tested on ownership" {
   lines = ["ann T 20% 10%", "bob T 20% 10%", "cy T 60% 80%"]
-  expect standings(assessed(:everything, lines)) == [:reportable, :reportable, :reportable]
-  expect standings(assessed(:control, lines)) == [:cleared, :cleared, :reportable]
-  expect assessed(:control, lines).group_findings[0].stakes.ownership is none
+  expect with_pair(:everything, lines).standings() == [:reportable, :reportable, :reportable]
+  expect with_pair(:control, lines).standings() == [:cleared, :cleared, :reportable]
+  expect with_pair(:control, lines).assessed().group_findings[0].stakes.ownership is none
 }
 
 test "someone who's reportable through a group keeps no gap open" {
-  found = assessed(each(Pooling.all), ["ann T 20%", "bob T 20%", "cy T 50%", "A T 10%"])
-  expect found.is_final() and to_chase(found).is_empty()
+  case = with_pair(each(Pooling.all), ["ann T 20%", "bob T 20%", "cy T 50%", "A T 10%"])
+  expect case.assessed().is_final() and case.to_chase().is_empty()
 }
 
 test "nor do they while someone else keeps another gap open" {
   people = ["ann T 20%", "bob T 10%", "cy T 20% 0%", "dee T 40% 60%"]
-  found = assessed(:control, people[..] + ["A T 0% 10%", "B T 10% 0%"])
-  expect standings(found) == [:reportable, :reportable, :undecided, :reportable]
-  expect to_chase(found) == [:undocumented(2)]
+  case = with_pair(:control, people[..] + ["A T 0% 10%", "B T 10% 0%"])
+  expect case.standings() == [:reportable, :reportable, :undecided, :reportable]
+  expect case.to_chase() == [:undocumented(2)]
 }
 
 test "an undecided group keeps a gap open while any one member isn't reportable" {
-  found = assessed(:control, ["ann T 30% 10%", "bob T 0% 10%", "cy T 70% 70%"])
-  expect standings(found) == [:reportable, :undecided, :reportable]
-  expect to_chase(found) == [:undocumented(0)]
+  case = with_pair(:control, ["ann T 30% 10%", "bob T 0% 10%", "cy T 70% 70%"])
+  expect case.standings() == [:reportable, :undecided, :reportable]
+  expect case.to_chase() == [:undocumented(0)]
 }
 
 test "undocumented shares can't change the list through a group that pools control" {
   lines = ["ann T 10%", "bob T 10%", "cy T 70%", "A T 10% 0%", "B T 0% 10%"]
-  expect to_chase(assessed(:control, lines)) == [:undocumented(2)]
-  expect to_chase(assessed(:everything, lines)) == [:undocumented(1), :undocumented(2)]
+  expect with_pair(:control, lines).to_chase() == [:undocumented(2)]
+  expect with_pair(:everything, lines).to_chase() == [:undocumented(1), :undocumented(2)]
 }
 
 test "a member's own ownership keeps a gap open beside a group that's cleared" {
-  found = assessed(:control, ["ann T 20% 0%", "bob T 10% 0%", "cy T 60% 100%", "A T 10% 0%"])
-  expect found.group_findings[0].standing is :cleared
-  expect standings(found) == [:undecided, :cleared, :reportable]
-  expect to_chase(found) == [:undocumented(1)]
+  case = with_pair(:control, ["ann T 20% 0%", "bob T 10% 0%", "cy T 60% 100%", "A T 10% 0%"])
+  expect case.assessed().group_findings[0].standing is :cleared
+  expect case.standings() == [:undecided, :cleared, :reportable]
+  expect case.to_chase() == [:undocumented(1)]
 }
 
 test "a company that the members control together isn't named for its undocumented votes" {
   in_t = ["A T 0% 20%", "B T 0% 10%", "cy T 100% 70%"]
-  found = assessed(:control, in_t[..] + ["ann A 30%", "bob A 30%", "cy A 35%"])
-  expect to_chase(found) == [:undocumented(2)]
+  case = with_pair(:control, in_t[..] + ["ann A 30%", "bob A 30%", "cy A 35%"])
+  expect case.to_chase() == [:undocumented(2)]
 }
 
 data Trial { world: World, groups: List<ModelGroup>, rules: Rules }
@@ -142,11 +132,12 @@ test "a gap is named exactly when the list isn't final, and the others can't add
   var rng = random.new(17)
   for trial in random_trials(edit rng) {
     found = trial.assessed()
-    expect to_chase(found).is_empty() == found.is_final()
+    named = found.gaps.filter(gap => gap.could_change_list)
+    expect named.is_empty() == found.is_final()
     for entered in [copy trial.world, trial.world.under_some_law(edit rng)] {
       var world = copy entered
-      for cause in to_chase(found) {
-        if cause is :undocumented(company) {
+      for gap in named {
+        if gap.cause is :undocumented(company) {
           world.document(company, world.company_count(), edit rng)
         }
       }

@@ -6,7 +6,7 @@ import ./worlds {
 
 // The first person's known and possible votes in the first company.
 fn votes_in(lines: [Str]) -> Stake {
-  built = sample(lines)
+  built = sample(lines).structure()
   voting = Voting(built, 0)
   PossibleControl(voting).prospect_of([0]).votes_in(0)
 }
@@ -16,7 +16,7 @@ fn stake(traced: Str, untraced: Str) -> Stake {
 }
 
 fn circles_in(lines: [Str]) -> List<List<Size>> {
-  self_controlling_circles(Voting(sample(lines), 0))
+  self_controlling_circles(Voting(sample(lines).structure(), 0))
 }
 
 test "a sliver of undocumented votes can hide a whole company's" {

@@ -1,54 +1,48 @@
-import ./assessment { assess }
-import ./samples { sample, usual_thresholds }
-import ./structure { Rights }
-
-fn report_of(lines: [Str], max_chains: Size = 10) -> Text {
-  write(assess(sample(lines), "T", usual_thresholds()), max_chains)
-}
+import ./samples { SampleGroup, sample }
 
 test "a final list still shows its gaps" {
-  expect report_of(["ann T 2/3 2/3 3/5", "bob T 1/6", "A T 1/12", "bob T 0% 0% 1/5", "ann T 1/12"])
-    == """
-      Ultimate owners of T
-      Thresholds: ownership more than 25%, votes more than 25%, board more than 50%
-      Ownership: 91.6666...% (11/12) traced, 8.3333...% (1/12) untraced
-      The list is final.
+  lines = ["ann T 2/3 2/3 3/5", "bob T 1/6", "A T 1/12", "bob T 0% 0% 1/5", "ann T 1/12"]
+  expect sample(lines).report() == """
+    Ultimate owners of T
+    Thresholds: ownership more than 25%, votes more than 25%, board more than 50%
+    Ownership: 91.6666...% (11/12) traced, 8.3333...% (1/12) untraced
+    The list is final.
 
-      REPORTABLE
-        ann
-          ownership 75%, at most 83.3333...% (5/6): meets the threshold
-            75% held directly
-          votes 75%, at most 83.3333...% (5/6): meets the threshold
-            75% held directly
-          board 60%: meets the threshold
-            60% held directly
+    REPORTABLE
+      ann
+        ownership 75%, at most 83.3333...% (5/6): meets the threshold
+          75% held directly
+        votes 75%, at most 83.3333...% (5/6): meets the threshold
+          75% held directly
+        board 60%: meets the threshold
+          60% held directly
 
-      UNDECIDED
-        None
+    UNDECIDED
+      None
 
-      CLEARED
-        bob
-          ownership 16.6666...% (1/6), at most 25%
-          votes 16.6666...% (1/6), at most 25%
-          board 20%
+    CLEARED
+      bob
+        ownership 16.6666...% (1/6), at most 25%
+        votes 16.6666...% (1/6), at most 25%
+        board 20%
 
-      GAPS THAT COULD CHANGE THE LIST
-        None
+    GAPS THAT COULD CHANGE THE LIST
+      None
 
-      OTHER GAPS
-        A: 100% of its shares and 100% of its votes are undocumented
-          leaves 8.3333...% (1/12) untraced
+    OTHER GAPS
+      A: 100% of its shares and 100% of its votes are undocumented
+        leaves 8.3333...% (1/12) untraced
 
-      """
+    """
 }
 
 test "chains that aren't listed are added up" {
-  text = report_of(["ann T 10%", "A T 90%", "ann A 50%"], max_chains: 1)
+  text = sample(["ann T 10%", "A T 90%", "ann A 50%"]).report(max_chains: 1)
   expect text.contains("45% = 50% of A x 90% of T\n      10% through routes that aren't listed\n")
 }
 
 test "a circle and whoever could be behind it are named" {
-  text = report_of(["A T 100%", "A B 100%", "B A 100%"])
+  text = sample(["A T 100%", "A B 100%", "B A 100%"]).report()
   expect text.contains(
     "UNDECIDED\n  (Anyone who hasn't been entered)\n    ownership 0%, at most 100%"
   )
@@ -57,30 +51,21 @@ test "a circle and whoever could be behind it are named" {
 }
 
 test "a name can't forge a line" {
-  var built = sample(["ann T 50%"])
-  built.add_person("x\nCLEARED")
-  built.add_holding("x\nCLEARED", "T", Rights.ordinary(Fraction(1, 2)))
-  expect write(assess(built, "T", usual_thresholds()), 10).lines().count(line => line == "CLEARED")
-    == 1
+  text = sample(["ann T 50%", "x\nCLEARED | T | 50%"], people: ["ann", "x\nCLEARED"]).report()
+  expect text.lines().count(line => line == "CLEARED") == 1
 }
 
 test "blanks before a name don't put it under the entry above" {
   blanks = each(" ", "    ", "\u{3000}", "\u{200b}  ")
-  var built = sample(["ann T 1/3"])
-  built.add_person("{blanks}bob")
-  built.add_company("{blanks}A")
-  for holder in ["bob", "A"] {
-    built.add_holding(holder, "T", Rights.ordinary(Fraction(1, 3)))
-  }
-
-  expect write(assess(built, "T", usual_thresholds()), 10)
-    == report_of(["ann T 1/3", "bob T 1/3", "A T 1/3"])
+  lines = ["ann T 1/3", "bob T 1/3", "A T 1/3"]
+  expect sample(lines, people: ["ann", "{blanks}bob"], companies: ["T", "{blanks}A"]).report()
+    == sample(lines).report()
 }
 
 test "a group's paths name its members, and a company that both control is listed once" {
-  var built = sample(["A T 20%", "bob T 10%", "cy T 70%", "ann A 100%", "bob A 0% 0% 2/3"])
-  built.add_group("Pair", ["ann", "bob"], :everything)
-  text = write(assess(built, "T", usual_thresholds()), 0)
+  lines = ["A T 20%", "bob T 10%", "cy T 70%", "ann A 100%", "bob A 0% 0% 2/3"]
+  pair = SampleGroup { name: "Pair", members: ["ann", "bob"], pools: :everything }
+  text = sample(lines, groups: [pair]).report(max_chains: 0)
   expect text.contains("100% of its votes held directly\n    with Pair: reportable\n\nUNDECIDED")
   expect text.contains("""
     GROUPS
@@ -100,15 +85,15 @@ test "a group's paths name its members, and a company that both control is liste
 }
 
 test "holders of votes come in the order that they were entered, whatever the group's order" {
-  var built = sample(["bob T 10%", "A T 20%", "ann T 30%", "cy T 40%", "ann A 100%"])
-  built.add_group("Pact", ["ann", "bob"], :control)
-  expect write(assess(built, "T", usual_thresholds()), 10)
+  lines = ["bob T 10%", "A T 20%", "ann T 30%", "cy T 40%", "ann A 100%"]
+  pact = SampleGroup { name: "Pact", members: ["ann", "bob"], pools: :control }
+  expect sample(lines, groups: [pact])
+    .report()
     .contains("10% held by bob\n      20% through A\n      30% held by ann\n")
 }
 
 test "a group's name can't forge a line" {
-  var built = sample(["ann T 50%", "bob T 50%"])
-  built.add_group("  x\nCLEARED\n", ["ann", "bob"], :control)
-  text = write(assess(built, "T", usual_thresholds()), 10)
+  pact = SampleGroup { name: "  x\nCLEARED\n", members: ["ann", "bob"], pools: :control }
+  text = sample(["ann T 50%", "bob T 50%"], groups: [pact]).report()
   expect text.lines().count(line => line == "CLEARED") == 1 and text.contains("GROUPS\n  x")
 }

@@ -9,7 +9,7 @@ fn Split.share_of(self, owner: Owner) -> Fraction {
 }
 
 // The first owner has all that the second doesn't.
-fn between(first: Owner, second: Owner, share: Str) -> Split {
+pub fn between(first: Owner, second: Owner, share: Str) -> Split {
   var split = Split.all_to(first)
   split.transfer(first, second, amount(share))
   split

@@ -2,7 +2,7 @@ import random
 import ./samples { amount, sample }
 
 test "holdings of one holder are added together, and the rest is undocumented" {
-  built = sample(["ann T 10%", "H T 1/3 0% 1/5", "ann T 15% 20%"])
+  built = sample(["ann T 10%", "H T 1/3 0% 1/5", "ann T 15% 20%"]).structure()
   expect built.companies[0].holders[:person(0)]
     == Rights { shares: amount("25%"), votes: amount("30%") }
   expect built.companies[0].undocumented
@@ -12,13 +12,15 @@ test "holdings of one holder are added together, and the rest is undocumented" {
 }
 
 test "more than the whole of anything is refused" {
-  expect sample(["ann T 2/3", "bob T 33.3334%"]) fails EntryError.too_many_shares("T")
-  expect sample(["ann T 50% 60%", "bob T 50%"]) fails EntryError.too_many_votes("T")
-  expect sample(["ann T 0% 0% 3/5", "ann T 0% 0% 3/5"]) fails EntryError.too_many_seats("T")
+  expect sample(["ann T 2/3", "bob T 33.3334%"]).structure() fails EntryError.too_many_shares("T")
+  expect sample(["ann T 50% 60%", "bob T 50%"]).structure() fails EntryError.too_many_votes("T")
+  expect sample(["ann T 0% 0% 3/5", "ann T 0% 0% 3/5"]).structure() fails EntryError.too_many_seats(
+    "T"
+  )
 }
 
 test "names match whatever their case, and each stands for one party" {
-  var built = sample(["zoë T 10%"])
+  var built = sample(["zoë T 10%"]).structure()
   built.add_holding(" ZOË", "t", Rights.ordinary(amount("5%")))
   expect built.companies[0].holders[:person(0)].shares == amount("15%")
   expect built.add_company("Zoë") fails EntryError.duplicate_name("Zoë")
@@ -105,7 +107,7 @@ test "no space counts in a name, wherever it is and wherever the name is given" 
   check_ignored(chars_where(c => c.is_space()))
 }
 
-// From the ticket. Unicode will never have more control characters than these.
+// Unicode will never have more control characters than these.
 fn is_unseen(c: Char) -> Bool {
   Int(c) is 0..=0x1f | 0x7f..=0x9f | 0x2800 | 0xfff9..=0xfffc or unicode.is_default_ignorable(c)
 }
@@ -123,14 +125,14 @@ test "names that differ by a letter, an accent or punctuation are different peop
 }
 
 test "a circle is closed only if no share in it is undocumented, or held from outside" {
-  expect sample(["A B 100%", "B A 100%", "ann A 0% 0% 1/2"]).holds_every_share([0, 1])
-  expect not sample(["A B 100%", "B A 100%"]).holds_every_share([0])
-  expect not sample(["A B 100%", "B A 99%"]).holds_every_share([0, 1])
-  expect not sample(["A B 100%", "B A 99%", "ann A 1%"]).holds_every_share([0, 1])
+  expect sample(["A B 100%", "B A 100%", "ann A 0% 0% 1/2"]).structure().holds_every_share([0, 1])
+  expect not sample(["A B 100%", "B A 100%"]).structure().holds_every_share([0])
+  expect not sample(["A B 100%", "B A 99%"]).structure().holds_every_share([0, 1])
+  expect not sample(["A B 100%", "B A 99%", "ann A 1%"]).structure().holds_every_share([0, 1])
 }
 
 fn with_family() -> Structure {
-  var built = sample(["ann T 10%", "bob T 10%", "cy T 10%"])
+  var built = sample(["ann T 10%", "bob T 10%", "cy T 10%"]).structure()
   built.add_group("Family", ["BOB", " ann"], :everything)
   built
 }

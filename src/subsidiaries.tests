@@ -3,7 +3,7 @@ import ./worlds { worlds_with_cascades, worlds_with_subsidiaries, random_worlds 
 
 // Those of the first company.
 fn subsidiaries_in(lines: [Str]) -> List<Party> {
-  Voting(sample(lines), 0).electorates[0].subsidiaries.keys()
+  Voting(sample(lines).structure(), 0).electorates[0].subsidiaries.keys()
 }
 
 test "a subsidiary is controlled by votes or by seats, directly or through others" {

@@ -1,15 +1,9 @@
-import ./acme { is_final, people_in, section }
-import ./assessment { assess }
-import ./report
-import ./samples { amount, sample, usual_thresholds }
-
-fn report_of(lines: [Str]) -> Text {
-  report.write(assess(sample(lines), "Acme", usual_thresholds()), 10)
-}
+import ./samples { sample }
+import ./sections { is_final, people_in, section }
 
 // Holdco has 20% of Acme's shares and 40% of its votes, and Bob has the rest.
 fn report_with_holdco(lines: [Str]) -> Text {
-  report_of(["Holdco Acme 20% 40%", "bob Acme 80% 60%"] + lines)
+  sample(["Holdco Acme 20% 40%", "bob Acme 80% 60%"] + lines).report()
 }
 
 test "a sole owner isn't cleared when a subsidiary holds half of her company's votes" {
@@ -34,9 +28,9 @@ test "a sole owner isn't cleared when a subsidiary holds half of her company's v
 }
 
 // Whether the report ends with these gaps that could change the list, and these others.
-fn has_gaps(text: Str, to_chase: Str, others: Str) -> Bool {
-  text.ends_with("GAPS THAT COULD CHANGE THE LIST\n  {to_chase}\n\nOTHER GAPS\n  {others}\n")
-    and text.contains("The list is final.") == (to_chase == "None")
+fn has_gaps(text: Str, deciding: Str, others: Str) -> Bool {
+  text.ends_with("GAPS THAT COULD CHANGE THE LIST\n  {deciding}\n\nOTHER GAPS\n  {others}\n")
+    and text.contains("The list is final.") == (deciding == "None")
 }
 
 test "entering the votes as the parent's own settles the gap" {
@@ -77,7 +71,7 @@ test "the votes of several subsidiaries are added, however they're controlled" {
 
 // Acme's own subsidiary has a tenth of it.
 fn report_with_votes(ann: Str, bob: Str) -> Text {
-  report_of(["Sub Acme 10%", "Acme Sub 100%", "ann Acme 10% {ann}", "bob Acme 80% {bob}"])
+  sample(["Sub Acme 10%", "Acme Sub 100%", "ann Acme 10% {ann}", "bob Acme 80% {bob}"]).report()
 }
 
 const acme_gap = "Acme: 10% of its votes are held by its subsidiaries: Sub"
@@ -106,8 +100,8 @@ test "the votes can't change the list if another holder decides whether they're 
   (ann, sub) = each(("45%", "6%"), ("44%", "4%"), ("40%", "11%"))
   in_holdco = ["ann Holdco {ann}", "Sub Holdco {sub}", "Nominee Holdco 30%", "bob Holdco 19%"]
   text = report_with_holdco(in_holdco + ["Holdco Sub 100%"])
-  (to_chase, others) = text.cut_text("OTHER GAPS")
-  expect to_chase.contains("UNDECIDED\n  ann\n") and to_chase.contains("  Nominee: 100% of its")
+  (deciding, others) = text.cut_text("OTHER GAPS")
+  expect deciding.contains("UNDECIDED\n  ann\n") and deciding.contains("  Nominee: 100% of its")
   expect others?.contains("Holdco: {sub} of its votes are held by its subsidiaries: Sub\n") == true
 }
 
@@ -118,7 +112,7 @@ test "the votes can change the list for someone who hasn't been entered" {
 }
 
 test "the figure is the votes as entered, though the parent holds some of its own" {
-  text = report_of(["ann Acme 70%", "Sub Acme 10%", "Acme Acme 20%", "Acme Sub 100%"])
+  text = sample(["ann Acme 70%", "Sub Acme 10%", "Acme Acme 20%", "Acme Sub 100%"]).report()
   expect has_gaps(text, "None", acme_gap)
 }
 
@@ -131,8 +125,7 @@ const sub_in_acme = "Acme: 20% of its votes are held by its subsidiaries: Sub"
 const acme_in_venture = "JV: 20% of its votes are held by its subsidiaries: Acme"
 
 test "nobody is cleared who'd be in control once one suspension has made another subsidiary" {
-  found = assess(sample(with_venture(["ann JV 41%", "cy JV 39%"])), "Acme", usual_thresholds())
-  text = report.write(found, 10, amount(each("0%", "1%")))
+  text = sample(with_venture(["ann JV 41%", "cy JV 39%"])).report(omit_below: each("0%", "1%"))
   expect section(text, "UNDECIDED") == """
     ann
       ownership 24.0502...% (861/3580)
@@ -144,12 +137,12 @@ test "nobody is cleared who'd be in control once one suspension has made another
 
 test "just half of the votes that are cast makes no subsidiary" {
   in_acme = ["JV Acme 40%", "bob Acme 40%", "Sub Acme 20%", "Acme Sub 100%"]
-  text = report_of(in_acme + ["ann JV 41%", "cy JV 39%", "Acme JV 20%"])
+  text = sample(in_acme + ["ann JV 41%", "cy JV 39%", "Acme JV 20%"]).report()
   expect people_in(text, "CLEARED") == "ann, cy" and has_gaps(text, "None", sub_in_acme)
 }
 
 test "a new subsidiary that could put nobody in control is among the other gaps" {
-  text = report_of(with_venture(["ann JV 40%", "cy JV 40%"]))
+  text = sample(with_venture(["ann JV 40%", "cy JV 40%"])).report()
   owned = "ownership 23.4636...% (42/179)"
   expect section(text, "CLEARED") == "ann\n  {owned}\ncy\n  {owned}"
   expect has_gaps(text, "None", "{sub_in_acme}\n  {acme_in_venture}")
@@ -157,7 +150,7 @@ test "a new subsidiary that could put nobody in control is among the other gaps"
 
 test "a new subsidiary can make another in turn" {
   in_top = ["ann Top 41%", "dee Top 39%", "JV Top 20%"]
-  text = report_of(with_venture(["Top JV 41%", "cy JV 39%"] + in_top))
+  text = sample(with_venture(["Top JV 41%", "cy JV 39%"] + in_top)).report()
   expect people_in(text, "REPORTABLE") == "bob, cy" and people_in(text, "CLEARED") == "dee"
   expect people_in(text, "UNDECIDED") == "ann" and not is_final(text)
   expect section(text, "UNDECIDED").ends_with("votes 0%, at most 62%: could meet the threshold")
