@@ -1,3 +1,5 @@
+// Which companies are found to be subsidiaries. What that does to a report is tested in
+// subsidiary_reports.tests.
 import ./samples { sample }
 import ./worlds { worlds_with_cascades, worlds_with_subsidiaries, random_worlds }
 

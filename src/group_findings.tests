@@ -1,5 +1,5 @@
-// People who act together, against the models. To them, a group is one person who has been given
-// all its members' holdings.
+// The figures and the standings of groups and their members. To the models, a group is one person
+// who has been given all its members' holdings. What's printed is in group_reports.tests.
 import random
 import ./assessment { Assessment, assess }
 import ./samples { Sample, SampleGroup, sample }

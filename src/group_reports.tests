@@ -1,4 +1,5 @@
-// Case files with groups, and their reports.
+// What a report says about groups, and how a mistake in entering one is refused. Their figures and
+// standings are checked against the models in group_findings.tests.
 import ./case_file { assess_file }
 import ./report
 import ./samples { SampleGroup, problem_after, problem_in, sample }

@@ -1,3 +1,5 @@
+// What a report says where subsidiaries hold votes in their parents. Which companies those are is
+// tested in subsidiaries.tests.
 import ./samples { sample }
 import ./sections { is_final, people_in, section }
 
