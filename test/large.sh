@@ -38,10 +38,14 @@ as_case() {
     }'
 }
 
+# check [--within SECONDS] [--omit-below AMOUNT] PROGRAM LINE...
+#
 # Takes an awk program that prints holdings, and then lines that the report has to contain. Each
-# case takes a few seconds at most, so the time limit only stops work that grows far too fast.
-options= seconds=60
+# case takes a few seconds at most, so the usual limit of 60 only stops work that grows far too fast.
 check() {
+  seconds=60 options=
+  if [ "$1" = --within ]; then seconds=$2; shift 2; fi
+  if [ "$1" = --omit-below ]; then options="$1 $2"; shift 2; fi
   awk "BEGIN { $1 }" | as_case > case.json
   shift
   timeout $seconds "$PROGRAM" $options case.json > out || { echo "exit code $? (124 is too slow) for: $1"; exit 1; }
@@ -143,11 +147,8 @@ check 'for (i = 0; i < 2000; i++) print "c" i + 1, "c" i, "100%"
   'votes 100%: meets the threshold' '50% of its votes held by p1'
 [ "$(grep -c '^    controls' out)" = 2000 ] || { echo 'expected all 2,000 steps'; exit 1; }
 
-# These have to come within 10 seconds.
-seconds=10
-
 # Share counts: 2,000 holding companies that have each issued a different number, beside a register.
-check 'for (i = 1; i <= 2000; i++) {
+check --within 10 'for (i = 1; i <= 2000; i++) {
     print "c" i, "c0", "1/4000"
     print "pa" i, "c" i, 60000 "/" 100000 + i; print "pb" i, "c" i, 40000 + i "/" 100000 + i
   }
@@ -160,7 +161,7 @@ issue='total = 0; for (h = 0; h < count; h++) total += shares[h] = 1 + int(rand(
   for (h = 0; h < count; h++) print holders[h], company, shares[h] "/" total'
 
 # A tree of 2,000 companies, each held by three people of its own and up to three companies.
-check 'srand(1); last = 0; for (i = 0; i < 2000; i++) {
+check --within 10 'srand(1); last = 0; for (i = 0; i < 2000; i++) {
     company = "c" i; for (count = 0; count < 3; count++) holders[count] = "p" i "_" count
     for (k = int(rand() * 3); k >= 0 && last < 1999; k--) holders[count++] = "c" ++last
     '"$issue"'
@@ -170,7 +171,7 @@ check 'srand(1); last = 0; for (i = 0; i < 2000; i++) {
 # a plain company, one with shares in itself, two that hold each other, or one on top of another. Their
 # holders are also in the branch before, and all act together.
 for seed in 1 2 3; do
-  check 'srand('$seed'); for (i = 1; i <= 8000; i++) {
+  check --within 10 'srand('$seed'); for (i = 1; i <= 8000; i++) {
       print "c" i, "c0", "1/8000"; kind = int(rand() * 4)
       holders[0] = "p" i; holders[1] = "p" i + 1; holders[2] = (kind == 1 ? "c" : "d") i
       company = "c" i; count = kind ? 3 : 2; '"$issue"'
@@ -182,13 +183,14 @@ for seed in 1 2 3; do
 done
 
 # Takes awk programs for a case and for companies that have no bearing on it, and then lines as
-# `check` does. The report has to be the same with those companies as without.
+# `check` does. The report has to be the same with those companies as without, and come within 10
+# seconds.
 check_beside() {
   holdings=$1 others=$2
   shift 2
-  check "$holdings" "$@"
+  check --within 10 "$holdings" "$@"
   mv out without
-  check "$holdings; $others" "$@"
+  check --within 10 "$holdings; $others" "$@"
   cmp -s out without || { echo "the report changed with: $others"; exit 1; }
 }
 
@@ -220,20 +222,17 @@ done
 # Everyone has two equal chains, whose order takes a search of every company.
 check_beside 'print "a c0 50%\nb c0 50%\ntop a 100%\ntop b 100%"; '"$pact" "$sisters" 'The list is final.'
 
-# The rest leave out small items.
-options='--omit-below 1%' seconds=60
-
-# 200,000 small shareholders and 2,000 small funds.
-check 'print "p0 c0 88%"
+# 200,000 small shareholders and 2,000 small funds, which are left out.
+check --omit-below 1% 'print "p0 c0 88%"
   for (i = 1; i <= 200000; i++) print "p" i, "c0", "1/2000000"
   for (i = 1; i <= 2000; i++) print "c" i, "c0", "1/100000"' \
   '(200000 left out, owning 10% in all)' '(2000 left out, leaving 2% untraced in all)'
 
 # The 500 pairs of holders again, whose running total has thousands of digits.
-check 'for (i = 1; i <= 500; i++) print "p" i, "c0", "1/" 1000000 + i
+check --omit-below 1% 'for (i = 1; i <= 500; i++) print "p" i, "c0", "1/" 1000000 + i
   for (i = 1; i <= 500; i++) print "pp" i, "c0", 1000000 + i - 500 "/" 500 * (1000000 + i)' \
   '(1000 left out, owning 100% in all)'
 
 # 2,000 small gaps that could change the list, which all have to be named.
-check 'for (i = 1; i <= 2000; i++) print "c" i, "c0", "1/2000"' 'leaves 0.05% untraced'
+check --omit-below 1% 'for (i = 1; i <= 2000; i++) print "c" i, "c0", "1/2000"' 'leaves 0.05% untraced'
 [ "$(grep -c '^  c.*undocumented' out)" = 2000 ] || { echo 'expected all 2,000 gaps'; exit 1; }
