@@ -86,3 +86,12 @@ test "someone's chains are the same whoever's were found before" {
     }
   }
 }
+
+test "a company with no bearing on the subject decides which of two equal chains comes first" {
+  north = "      50% = 100% of North x 50% of Acme\n"
+  south = "      50% = 100% of South x 50% of Acme\n"
+  in_acme = ["North Acme 50%", "South Acme 50%"]
+  anns = ["Ann North 100%", "Ann South 100%"]
+  expect sample(in_acme[..] + ["South Other 100%"] + anns, ["Ann"]).report().contains(south + north)
+  expect sample(in_acme[..] + anns, ["Ann"]).report().contains(north + south)
+}

@@ -92,6 +92,15 @@ test "a pact doesn't pool ownership" {
   expect section(text, "GROUPS") == "Pact (Ann, Bob): cleared\n  votes 20%"
 }
 
+test "two groups of the same people are each judged on what they pool" {
+  groups = [family, SampleGroup { ..pact, members: ["Bob", "Ann"] }]
+  text = sample(few_votes, people, groups: groups).report()
+  expect people_in(text, "REPORTABLE") == "Ann, Bob, Cy" and is_final(text)
+  ending = "    with Lee family: reportable\n    with Pact: cleared\n"
+  expect text.contains("{ending}  Bob\n") and text.contains("{ending}  Cy\n")
+  expect section(text, "GROUPS").ends_with("\nPact (Bob, Ann): cleared\n  votes 20%")
+}
+
 test "a pact pools board seats" {
   text = sample(few_votes + ["Ann Acme 0% 0% 1/3", "Bob Acme 0% 0% 1/3"], people, groups: [pact])
     .report()
@@ -194,6 +203,34 @@ test "a group isn't cleared by a subsidiary's votes in its parent" {
   entry = "\n  ownership 10%\n  with Lee family: undecided"
   expect section(text, "UNDECIDED") == "Ann{entry}\nBob{entry}"
   expect section(text, deciding_gaps) == subsidiary_gap
+}
+
+test "a group keeps open the gap whose suspension makes a subsidiary, as a person does" {
+  in_acme = ["JV Acme 42%", "Bob Acme 38%", "Sub Acme 20%", "Acme Sub 100%"]
+  lines = in_acme[..] + ["Ann JV 21%", "Dee JV 20%", "Cy JV 39%", "Acme JV 20%"]
+  gaps = """
+    Acme: 20% of its votes are held by its subsidiaries: Sub
+    JV: 20% of its votes are held by its subsidiaries: Acme
+    """
+
+  groups = [SampleGroup { ..pact, members: ["Ann", "Dee"] }]
+  text = sample(lines, people + ["Dee"], groups: groups).report()
+  expect section(text, "GROUPS")
+    == "Pact (Ann, Dee): undecided\n  votes 0%, at most 62%: could meet the threshold"
+  expect section(text, "UNDECIDED") == """
+    Ann
+      ownership 12.3184...% (441/3580)
+      with Pact: undecided
+    Dee
+      ownership 11.7318...% (21/179)
+      with Pact: undecided
+    """
+  expect people_in(text, "REPORTABLE") == "Bob" and people_in(text, "CLEARED") == "Cy"
+  expect section(text, deciding_gaps) == gaps
+
+  without = sample(lines, people + ["Dee"]).report()
+  expect people_in(without, "CLEARED") == "Ann, Cy, Dee" and is_final(without)
+  expect section(without, "OTHER GAPS") == gaps
 }
 
 test "an empty list of groups is the same as none" {

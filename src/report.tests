@@ -1,4 +1,6 @@
+import ./case_file { assess_file }
 import ./samples { SampleGroup, sample }
+import ./sections { deciding_gaps, people_in, section }
 
 test "a final list still shows its gaps" {
   lines = ["ann T 2/3 2/3 3/5", "bob T 1/6", "A T 1/12", "bob T 0% 0% 1/5", "ann T 1/12"]
@@ -96,4 +98,43 @@ test "a group's name can't forge a line" {
   pact = SampleGroup { name: "  x\nCLEARED\n", members: ["ann", "bob"], pools: :control }
   text = sample(["ann T 50%", "bob T 50%"], groups: [pact]).report()
   expect text.lines().count(line => line == "CLEARED") == 1 and text.contains("GROUPS\n  x")
+}
+
+test "gaps that leave as much untraced come by kind, and then in the order of the companies" {
+  lines = ["Ann Acme 40%", "A Acme 15%", "East Acme 15%", "West Acme 15%", "A B 100%", "B A 100%"]
+  text = sample(lines, ["Ann"], companies: ["Acme", "West", "East", "A", "B"]).report()
+  expect section(text, "OTHER GAPS") == "None"
+  expect section(text, deciding_gaps) == """
+    Acme: 15% of its shares and 15% of its votes are undocumented
+      leaves 15% untraced
+    West: 100% of its shares and 100% of its votes are undocumented
+      leaves 15% untraced
+    East: 100% of its shares and 100% of its votes are undocumented
+      leaves 15% untraced
+    A, B: wholly owned from within
+      leaves 15% untraced
+    A, B: controlled from within
+    """
+}
+
+test "names are shown as they were listed, however they're spelled elsewhere" {
+  lines = ["ANN LEE | acmeltd | 60%", "bob | ACME LTD | 40%"]
+  file = sample(lines, ["Ann\u{1}Lee", " Bob"], companies: ["Acme Ltd"]).file()
+  text = write(assess_file(file.replace(`"subject": "Acme Ltd"`, `"subject": "ACMELTD"`)), 10)
+  expect text.starts_with("Ultimate owners of Acme Ltd\n")
+  expect people_in(text, "REPORTABLE") == "Ann\u{fffd}Lee, Bob"
+  expect text.contains("\n  Ann\u{fffd}Lee\n") and text.contains("\n  Bob\n")
+}
+
+test "the second holder of a company has chains and a rest in proportion to the first's" {
+  in_acme = ["Top Acme 60%", "North Acme 40%", "Top North 100%"]
+  in_top = ["Ann Top 60000/100001", "Bob Top 40001/100001"]
+  text = sample(in_acme[..] + in_top, ["Ann", "Bob"]).report(max_chains: 1)
+  expect people_in(text, "REPORTABLE") == "Ann, Bob"
+  expect section(text, "REPORTABLE").ends_with("""
+    Bob
+      ownership 40.0005...% (40001/100001): meets the threshold
+        24.0003...% (120003/500005) = 40.0005...% (40001/100001) of Top x 60% of Acme
+        16.0002...% (80002/500005) through routes that aren't listed
+    """)
 }

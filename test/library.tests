@@ -1,6 +1,7 @@
 // Imports the library by name, and so sees only what another project would.
 import owners {
-  EntryError, Fraction, Gap, MemberShare, Rights, Structure, Threshold, Thresholds, assess,
+  EntryError, Fraction, Gap, GroupStakes, MemberShare, Rights, Stake, Stakes, Structure, Threshold,
+  Thresholds, assess,
 }
 
 fn thresholds() -> Thresholds {
@@ -64,6 +65,45 @@ test "another project can enter a group, and read its finding and its paths" {
   ]
   expect found.group_support(1).shares.is_empty()
   expect found.group_support(1).control.steps.map(step => step.company) == [1]
+}
+
+test "another project can assess one structure for two subjects" {
+  var entered = Structure()
+  entered.add_person("Ann")
+  for name in ["Acme", "Beta"] { entered.add_company(name) }
+  entered.add_holding("Ann", "Acme", Rights.ordinary(Fraction(3, 5)))
+  entered.add_holding("Acme", "Beta", Rights.ordinary(Fraction(3, 10)))
+
+  acme = assess(entered, "Acme", thresholds())
+  expect acme.people(:reportable) == [0]
+  expect acme.findings[0].stakes.ownership.traced == Fraction(3, 5)
+  expect acme.findings[0].stakes.votes.traced == Fraction(3, 5)
+  expect acme.support(0, 10).control.steps.is_empty()
+  expect acme.gaps
+    == [Gap { cause: :undocumented(0), ownership: Fraction(2, 5), could_change_list: true }]
+
+  beta = assess(entered, "Beta", thresholds())
+  expect beta.people(:reportable) == [0]
+  expect beta.findings[0].stakes.ownership.traced == Fraction(9, 50)
+  expect beta.findings[0].stakes.votes.traced == Fraction(3, 10)
+  expect beta.support(0, 10).control.steps.map(step => step.company) == [0]
+  expect beta.gaps == [
+    Gap { cause: :undocumented(1), ownership: Fraction(7, 10), could_change_list: true },
+    Gap { cause: :undocumented(0), ownership: Fraction(3, 25), could_change_list: true },
+  ]
+}
+
+test "another project can judge figures of its own" {
+  nothing = Stake { traced: Fraction.zero(), untraced: Fraction.zero() }
+  doubtful = Stake { traced: Fraction(1, 5), untraced: Fraction(1, 5) }
+  enough = Stake { traced: Fraction(3, 5), untraced: Fraction.zero() }
+
+  stakes = Stakes { ownership: enough, votes: doubtful, board: nothing }
+  expect thresholds().standing(stakes) is :reportable
+  expect thresholds().standing_on(:votes, stakes) is :undecided and stakes.on(:board) == nothing
+
+  of_pact = GroupStakes { ownership: none, votes: doubtful, board: nothing }
+  expect thresholds().group_standing(of_pact) is :undecided and of_pact.on(:ownership) is none
 }
 
 test "another project can tell why a case was refused" {
