@@ -3,12 +3,13 @@ part proofs/assessment
 
 import ./chains { Chain, Chains, Precedents }
 import ./control { ControlPath, Voting }
+import ./deciders { Deciders }
 import ./divisors { Whole }
 import ./fraction { Fraction }
 import ./gaps { Gap }
 import ./ownership { Ownership }
 import ./portfolio { Portfolio, is_ownership }
-import ./possible_control { Deciders, PossibleControl, Prospect }
+import ./possible_control { PossibleControl, Prospect }
 import ./side { Side, Suspension, alone, is_command, units_of }
 import ./structure { Group, Structure }
 import ./threshold { Ground, GroupStakes, Stake, Stakes, Standing, Thresholds, stronger }
@@ -16,13 +17,13 @@ import ./threshold { Ground, GroupStakes, Stake, Stakes, Standing, Thresholds, s
 // The figures are the person's own, but the standing takes in their groups too.
 pub data Finding { stakes: Stakes, standing: Standing }
 
-fn Finding.is_undecided_on(self, ground: Ground, thresholds: Thresholds) -> Bool {
+internal fn Finding.is_undecided_on(self, ground: Ground, thresholds: Thresholds) -> Bool {
   @standing is :undecided and thresholds.standing_on(ground, @stakes) is :undecided
 }
 
 pub data GroupFinding { stakes: GroupStakes, standing: Standing }
 
-fn GroupFinding.is_undecided_on(self, ground: Ground, thresholds: Thresholds) -> Bool {
+internal fn GroupFinding.is_undecided_on(self, ground: Ground, thresholds: Thresholds) -> Bool {
   @standing is :undecided
     and @stakes.on(ground) is some(stake)
     and thresholds.on(ground).standing(stake) is :undecided
@@ -155,7 +156,7 @@ pub fn assess(structure: Structure, company: Str, thresholds: Thresholds) -> Ass
   group_findings =
     structure.groups.map(group => judge_group(group, owned, possible, subject, thresholds))
 
-  var findings = List<Finding>(), deciders = Deciders {}
+  var findings = List<Finding>(), deciders = Deciders(possible, subject, thresholds)
   for person in 0..structure.people.size {
     invariant findings.size == person
     invariant every done, finding in findings {
@@ -165,27 +166,20 @@ pub fn assess(structure: Structure, company: Str, thresholds: Thresholds) -> Ass
     shares = owned.stake_of([person])
     prospect = possible.prospect_of([person])
     in_groups = standing_in_groups(person, structure, group_findings)
-    findings.push(judge(shares, prospect, in_groups, subject, thresholds, edit deciders))
+    finding = judge(shares, prospect, in_groups, subject, thresholds)
+    deciders.add_person(finding, prospect)
+    findings.push(finding)
   }
 
-  no_shares = owned.stake_of([])
-  stranger =
-    judge(no_shares, possible.prospect_of([]), :cleared, subject, thresholds, edit deciders)
-
-  var ownership_is_open = stranger.is_undecided_on(:ownership, thresholds)
-    or findings.any(finding => finding.is_undecided_on(:ownership, thresholds))
+  anyone = possible.prospect_of([])
+  stranger = judge(owned.stake_of([]), anyone, :cleared, subject, thresholds)
+  deciders.add_person(stranger, anyone)
   for index, group in structure.groups {
-    // A group only keeps a gap open if it could still add someone to the list.
-    if group.members.all(member => findings[member].standing is :reportable) { continue }
-    finding = group_findings[index]
-    if finding.is_undecided_on(:ownership, thresholds) { ownership_is_open = true }
-    if finding.is_undecided_on(:votes, thresholds) or finding.is_undecided_on(:board, thresholds) {
-      possible.prospect_of(group.members).add_deciders(subject, thresholds, edit deciders)
-    }
+    deciders.add_group(group, group_findings[index], findings)
   }
 
-  possible.add_makers(edit deciders)
-  found_gaps = gaps.find(owned, possible, ownership_is_open, deciders)
+  found_gaps =
+    gaps.find(owned, possible, (cause, share) => deciders.could_change_list(cause, share))
   Assessment {
     subject,
     thresholds,
@@ -241,15 +235,12 @@ fn standing_in_groups(person: Size, structure: Structure, findings: [GroupFindin
   standing
 }
 
-// If the person is undecided, and their own control could make them reportable, this also adds what
-// could decide it to `deciders`.
 fn judge(
   shares: Stake,
   prospect: Prospect,
   in_groups: Standing,
   subject: Size,
   thresholds: Thresholds,
-  edit deciders: Deciders,
 ) -> Finding {
   claim result.stakes.ownership == shares and is_fair(result, in_groups, thresholds)
   claim if subject < prospect.possible.voting.electorates.size {
@@ -263,12 +254,7 @@ fn judge(
     board: prospect.seats_in(subject),
   }
 
-  finding = Finding { stakes, standing: stronger(thresholds.standing(stakes), in_groups) }
-  if finding.is_undecided_on(:votes, thresholds) or finding.is_undecided_on(:board, thresholds) {
-    prospect.add_deciders(subject, thresholds, edit deciders)
-  }
-
-  finding
+  Finding { stakes, standing: stronger(thresholds.standing(stakes), in_groups) }
 }
 
 // The structure as it was assessed, for the names of the people and the companies.

@@ -1,7 +1,7 @@
 // The places above a company where the trail ends short of a person, or depends on the law.
 import ./fraction { Fraction }
 import ./ownership { Ownership }
-import ./possible_control { Deciders, PossibleControl }
+import ./possible_control { PossibleControl }
 import ./structure { Company, Party }
 
 pub type Cause =
@@ -18,50 +18,37 @@ pub data Gap {
   could_change_list: Bool,
 }
 
-// Lists the gaps, with the most ownership first and those of subsidiaries last. If anyone is
-// undecided by ownership, their own or a group's, every gap that has some could change the list,
-// since the others could bring that figure just short.
+// Lists the gaps, with the most ownership first and those of subsidiaries last.
 pub fn find(
   owned: Ownership,
   possible: PossibleControl,
-  ownership_is_open: Bool,
-  deciders: Deciders,
+  could_change_list: fn(Cause, Fraction) -> Bool,
 ) -> List<Gap> {
   has_a_say = possible.voting.has_a_say
-  var gaps = List<Gap>()
+  var found = List<(Cause, Fraction)>()
   for company, electorate in possible.voting.electorates {
     share = owned.undocumented_at(company)
     hides_votes = has_a_say[company] and not electorate.undocumented_votes.is_zero()
-    if share.is_zero() and not hides_votes { continue }
-    could_change_list =
-      (ownership_is_open and not share.is_zero()) or deciders.by_votes.has(company)
-    gaps.push(Gap { cause: :undocumented(company), ownership: share, could_change_list })
+    if hides_votes or not share.is_zero() { found.push((:undocumented(company), share)) }
   }
 
-  for circle in owned.closed_circles {
-    cause = Cause.closed_circle(circle.members)
-    gaps.push(Gap { cause, ownership: circle.share, could_change_list: ownership_is_open })
-  }
-
+  for circle in owned.closed_circles { found.push((:closed_circle(circle.members), circle.share)) }
   for members in possible.circles {
-    if not has_a_say[members[0]] { continue }
-    gaps.push(Gap {
-      cause: :self_controlling_circle(members),
-      ownership: Fraction.zero(),
-      could_change_list: members.any(member => deciders.by_circle.has(member)),
-    })
+    if has_a_say[members[0]] {
+      found.push((:self_controlling_circle(members), Fraction.zero()))
+    }
   }
 
   for parent, electorate in possible.voting.electorates {
     if electorate.subsidiaries.is_empty() { continue }
     if not has_a_say[parent] or possible.in_circles.has(parent) { continue }
     company = possible.voting.structure.companies[parent]
-    gaps.push(Gap {
-      cause: voting_subsidiaries(parent, company, electorate.subsidiaries),
-      ownership: Fraction.zero(),
-      could_change_list: deciders.by_subsidiaries.has(parent),
-    })
+    found.push((voting_subsidiaries(parent, company, electorate.subsidiaries), Fraction.zero()))
   }
+
+  var gaps = found.map(((cause, share)) => {
+    Gap { cause, ownership: share, could_change_list: could_change_list(cause, share) }
+  })
 
   gaps.sort_with((first, second) => first.ownership.exceeds(second.ownership))
   gaps
