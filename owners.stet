@@ -5,6 +5,7 @@ pub module
 import ./src/assessment
 import ./src/chains
 import ./src/control
+import ./src/electorate
 import ./src/fraction
 import ./src/gaps
 import ./src/ownership
@@ -46,7 +47,7 @@ pub type Chains = chains.Chains
 pub type Chain = chains.Chain
 pub type ControlPath = control.ControlPath
 pub type Command = control.Command
-pub type Power = control.Power
+pub type Power = electorate.Power
 
 // Fails if `company` isn't one of the structure's companies.
 pub fn assess(entered: Structure, company: Str, thresholds: Thresholds) -> Assessment

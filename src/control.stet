@@ -2,116 +2,13 @@
 // commands all of the votes and board seats that the company holds.
 part proofs/control
 
+import ./electorate {
+  Electorate, Power, electorate_of, holding_is_added, majority_is_counted, uncast_is_counted,
+}
 import ./fraction { Fraction }
-import ./side { Side, alone, are_marked, is_cast, is_electorate_of, is_power_of, unknown }
-import ./structure { Company, Party, Structure, are_different, as_parties }
+import ./side { Side, alone, are_marked, is_electorate_of, unknown }
+import ./structure { Party, Structure, are_different, as_parties }
 import ./subsidiaries
-
-// Parts of a company's votes that can be cast, and of its board.
-pub data Power { votes: Fraction = Fraction.zero(), seats: Fraction = Fraction.zero() }
-
-pub fn Power.plus(self, other: Power) -> Power {
-  claim result.votes.is_sum_of(@votes, other.votes) and result.seats.is_sum_of(@seats, other.seats)
-
-  Power { votes: @votes.plus(other.votes), seats: @seats.plus(other.seats) }
-}
-
-pub fn Power.is_majority(self) -> Bool {
-  claim result == (2 * @votes.top() > @votes.bottom() or 2 * @seats.top() > @seats.bottom())
-
-  half = Fraction(1, 2)
-  @votes.exceeds(half) or @seats.exceeds(half)
-}
-
-// The same, if this part of the votes, which others hold, isn't cast.
-pub fn Power.is_majority_without(self, uncast: Fraction) -> Bool {
-  claim result == @outweighs_the_rest(uncast)
-
-  if @is_majority() { return true }
-  if uncast.is_zero() { return false }
-  twice = @votes.plus(@votes)
-  total = twice.plus(uncast)
-  proof twice_outweighs(total, twice, @votes, uncast)
-  total.exceeds(Fraction.one())
-}
-
-// Who has a say in one company.
-pub data Electorate {
-  holders: Map<Party, Power>,
-  undocumented_votes: Fraction,
-  // The other companies that hold votes in it, and that it controls under some law.
-  subsidiaries: Set<Party> = Set(),
-}
-
-// The holders that are companies.
-pub fn Electorate.companies(self) -> List<(Size, Power)> {
-  claim every holder, _ in @holders {
-    if holder is :company(index) { result.any(held => held.0 == index) }
-  }
-
-  var companies = List<(Size, Power)>()
-  for holder, power in @holders {
-    if holder is :company(index) { companies.push((index, power)) }
-  }
-
-  companies
-}
-
-pub fn Electorate.votes_of_subsidiaries(self) -> Fraction {
-  spec nobody = alone([])
-  claim result.equals(
-    nobody.joined_by(@subsidiaries.keys()).count(self, :votes),
-    side.units_of(self),
-  )
-
-  members = @subsidiaries.keys()
-  var total = Power {}
-  proof side.nobody_counts_for_nothing(self, nobody)
-  for at, member in members {
-    invariant nobody.joined_by(members[..at]).has(total, self)
-
-    spec had = total
-    total = total.plus(@holders[member])
-    proof holding_is_added(had, total, nobody.joined_by(members[..at]), member, self)
-    prove nobody.joined_by(members[..at]).joined_by([member]) == nobody.joined_by(members[..at + 1])
-  }
-
-  total.votes
-}
-
-fn electorate_of(company: Company, itself: Party) -> Electorate {
-  claim is_electorate_of(result, company, itself)
-
-  own_votes = company.holders.get(itself)?.votes else Fraction.zero()
-  var holders = Map<Party, Power>()
-  for holder, rights in company.holders {
-    invariant every done, _ in holders { company.holders.has(done) and not _rest.has(done) }
-    invariant every done, held in company.holders {
-      _rest.has(done) or is_power_of(holders.get(done), held, own_votes, done == itself)
-    }
-
-    power = Power { votes: cast(rights.votes, own_votes, holder == itself), seats: rights.seats }
-    if power != Power {} { holders[holder] = power }
-  }
-
-  Electorate { holders, undocumented_votes: cast(company.undocumented.votes, own_votes, false) }
-}
-
-// A company can't vote its own shares, so everyone else's votes are parts of the rest. If there's
-// no rest, its votes stay with itself.
-fn cast(votes: Fraction, own_votes: Fraction, are_own: Bool) -> Fraction {
-  claim is_cast(result, votes, own_votes, are_own)
-
-  rest = Fraction.one().minus(own_votes) else panic("nobody holds more than every vote")
-  part = votes.divided_by(rest) else return votes
-  proof part.equals_same(
-    votes.top() * rest.bottom(),
-    votes.bottom() * rest.top(),
-    votes.top() * own_votes.bottom(),
-    votes.bottom() * (own_votes.bottom() - own_votes.top()),
-  )
-  if are_own { Fraction.zero() } else { part }
-}
 
 // A structure, with each company's electorate. Control is only traced through the companies that
 // have a say in the subject, since there may be far more that don't.
@@ -135,16 +32,12 @@ pub fn Voting.new(take structure: Structure, subject: Size) -> Voting {
   require subject < structure.companies.size
   claim identical(result.structure, old structure) and result.has_a_say[subject]
 
-  electorates = List.filled_by(structure.companies.size, index => {
+  var electorates = List.filled_by(structure.companies.size, index => {
     electorate_of(structure.companies[index], :company(index))
   })
 
-  var voting = Voting { structure, electorates, has_a_say: reached_from(subject, electorates) }
-  for parent, holders in subsidiaries.find(voting) {
-    voting.electorates[parent].subsidiaries = holders
-  }
-
-  voting
+  subsidiaries.mark(structure, edit electorates)
+  Voting { structure, electorates, has_a_say: reached_from(subject, electorates) }
 }
 
 // Marks the subject, the companies in its electorate, those in theirs, and so on.
@@ -260,7 +153,7 @@ pub fn Voting.bloc_of_stranger(self, directed: Set<Size>) -> Bloc {
 
     power = Power { votes: electorate.undocumented_votes }
     proof side.nobody_counts_for_nothing(electorate, undocumented)
-    uncast = electorate.votes_of_subsidiaries()
+    uncast = electorate.votes_of_subsidiaries
     proof side.nobody_casts_nothing(electorate, undocumented)
     proof majority_is_counted(power, uncast, undocumented, electorate)
     bloc.powers[company] = power

@@ -6,12 +6,12 @@
 // subject. That may name a gap that can't decide anything, since ruling out every combination is a
 // subset-sum problem, but it never misses one that can.
 import ./assessment { Finding, GroupFinding }
-import ./control { Power }
+import ./electorate { Power }
 import ./fraction { Fraction }
 import ./gaps { Cause }
 import ./possible_control { PossibleControl, Prospect }
-import ./structure { Group, Party }
-import ./subsidiaries { Families }
+import ./structure { Group, as_parties }
+import ./subsidiaries { Families, Family, family_of }
 import ./threshold { Threshold, Thresholds }
 
 // What could decide whether any of the people and groups that have been added is reportable. They
@@ -36,7 +36,7 @@ pub fn Deciders.new(possible: PossibleControl, subject: Size, thresholds: Thresh
     possible,
     subject,
     thresholds,
-    families: Families(possible.voting),
+    families: Families(possible.voting.structure),
     corporate_holders: possible.voting.electorates.map(electorate => electorate.companies()),
   }
 }
@@ -74,9 +74,16 @@ const majority = Threshold { comparison: :more_than, level: Fraction(1, 2) }
 // known to meet. It works upward from the subject, through the companies whose allegiance is open
 // and could tip the count.
 fn Deciders.add_control(edit self, prospect: Prospect) {
-  sure = subsidiaries.controlled_under_any_law(prospect.people, @possible.voting)
-  direct = direct_powers(prospect)
-  contender = Contender { prospect, direct, sure }
+  voting = @possible.voting
+  people = as_parties(prospect.people)
+  sure = family_of(
+    people,
+    :under_any_law,
+    voting.structure,
+    voting.electorates,
+    company => voting.has_a_say[company],
+  )
+  contender = Contender { prospect, direct: direct_powers(prospect), sure }
 
   var unvisited = @contest(@subject, contender, @thresholds.votes, @thresholds.board)
   var visited = Set<Size>()
@@ -89,7 +96,7 @@ fn Deciders.add_control(edit self, prospect: Prospect) {
 
 // A person or a group, with what they hold themselves and the companies that are theirs under any
 // law.
-data Contender { prospect: read Prospect, direct: Map<Size, Power>, sure: Set<Party> }
+data Contender { prospect: read Prospect, direct: Map<Size, Power>, sure: Family }
 
 fn direct_powers(prospect: Prospect) -> Map<Size, Power> {
   voting = prospect.possible.voting
@@ -105,7 +112,7 @@ fn direct_powers(prospect: Prospect) -> Map<Size, Power> {
 }
 
 fn Contender.allegiance_of(self, company: Size) -> Allegiance {
-  if @sure.has(:company(company)) { return :sure }
+  if @sure.has(company) { return :sure }
   if @prospect.could_control(company) { :open } else { :against }
 }
 
@@ -157,13 +164,15 @@ fn Deciders.add_parent(edit self, first: Size) {
 // The companies in which suspending votes could win the parent a subsidiary that it doesn't control
 // as entered. Like `add_control`, it works upward through the holders that could tip each count.
 fn Deciders.makers_for(self, parent: Size) -> List<Size> {
-  as_entered = @families.as_entered(parent)
+  electorates = @possible.voting.electorates
+  as_entered = @families.of(parent, :as_entered, electorates)
   var unvisited = @corporate_holders[parent].map(((holder, _)) => holder).filter(holder => {
     @is_subsidiary(holder, parent) and not as_entered.has(holder)
   })
 
   if unvisited.is_empty() { return [] }
-  (sure, most) = (@families.under_any_law(parent), @families.at_most(parent))
+  sure = @families.of(parent, :under_any_law, electorates)
+  most = @families.of(parent, :at_most, electorates)
   var makers = List<Size>(), visited = Set<Size>()
   while unvisited.pop() is some(company) {
     if not visited.add(company) { continue }

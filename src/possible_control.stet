@@ -2,7 +2,8 @@
 // subsidiaries in their parents, which the law may suspend.
 part proofs/possible_control
 
-import ./control { Bloc, Electorate, Power, Voting }
+import ./control { Bloc, Voting }
+import ./electorate { Electorate, Power }
 import ./fraction { Fraction }
 import ./side { Say, Side, alone, is_command, unknown }
 import ./structure { are_different, has_a_say }

@@ -3,7 +3,8 @@ import printf
 import unicode
 import ./assessment { Assessment, Support }
 import ./chains { Chain, Precedents }
-import ./control { Command, ControlPath, Power }
+import ./control { Command, ControlPath }
+import ./electorate { Power }
 import ./fraction { Fraction }
 import ./gaps { Gap }
 import ./notation { percentage }

@@ -2,7 +2,8 @@
 // worked out.
 part proofs/side
 
-import ./control { Electorate, Power, Voting }
+import ./control { Voting }
+import ./electorate { Electorate, Power }
 import ./fraction { Fraction }
 import ./structure { Company, Party, Rights }
 import ./threshold { Stake }

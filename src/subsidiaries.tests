@@ -1,5 +1,6 @@
 // Which companies are found to be subsidiaries. What that does to a report is tested in
 // subsidiary_reports.tests.
+import ./control { Voting }
 import ./samples { sample }
 import ./worlds { worlds_with_cascades, worlds_with_subsidiaries, random_worlds }
 
