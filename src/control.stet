@@ -2,9 +2,7 @@
 // commands all of the votes and board seats that the company holds.
 part proofs/control
 
-import ./electorate {
-  Electorate, Power, electorate_of, holding_is_added, majority_is_counted, uncast_is_counted,
-}
+import ./electorate { Count, Electorate, Power, electorate_of, empty_count }
 import ./fraction { Fraction }
 import ./side { Side, alone, are_marked, is_electorate_of, unknown }
 import ./structure { Party, Structure, are_different, as_parties }
@@ -82,11 +80,8 @@ pub fn Voting.held_by(self, holder: Party) -> List<Size> {
 pub type Bloc {
   // Each company's value counts those that were won before it.
   turns: Map<Size, Size> = Map(),
-  powers: Map<Size, Power> = Map(),
-  // In a bloc of all that someone could command, the votes in each company that needn't be cast.
-  // They're those of its subsidiaries that haven't joined.
-  uncast: Map<Size, Fraction> = Map(),
-  // Those whose holdings have been added to the powers.
+  counts: Map<Size, Count> = Map(),
+  // Those whose holdings have been added to the counts.
   pub readonly side: ProofOnly<Side> = proof_only(alone([])),
 }
 
@@ -97,15 +92,11 @@ pub spec fn Bloc.is_of(self, start: Side, base: Bloc, voting: Voting) -> Bool {
 
 pub fn Bloc.controls(self, company: Size) -> Bool { @turns.has(company) }
 
-pub fn Bloc.power_in(self, company: Size) -> Power { @powers.get(company) else Power {} }
+pub fn Bloc.count_in(self, company: Size) -> read Count { @counts.get(company) else empty_count }
 
-// The power of a bloc that was gained on top of `base`.
-pub fn Bloc.power_over(self, base: Bloc, company: Size) -> Power {
-  @powers.get(company) else base.power_in(company)
-}
-
-pub fn Bloc.uncast_over(self, base: Bloc, company: Size) -> Fraction {
-  @uncast.get(company) else base.uncast.get(company) else Fraction.zero()
+// The count of a bloc that was gained on top of `base`.
+pub fn Bloc.count_over(self, base: Bloc, company: Size) -> read Count {
+  @counts.get(company) else base.count_in(company)
 }
 
 // What the documents show that these people command together.
@@ -119,7 +110,7 @@ pub fn Voting.bloc_of(self, people: [Size]) -> Bloc {
 }
 
 // What the people would gain if they also had `base`. It leaves out the companies that `base`
-// controls, and its powers include those of `base`, but only where the people add to them.
+// controls, and its counts include those of `base`, but only where the people add to them.
 pub fn Voting.gains(self, people: [Size], base: Bloc) -> Bloc {
   proved require are_different(people) and base.is_counted(base, [], self)
   proved require every member in base.side.members { member is :company(_) }
@@ -151,14 +142,15 @@ pub fn Voting.bloc_of_stranger(self, directed: Set<Size>) -> Bloc {
         and (directed.has(done) or undocumented.has_majority(@electorates[done]))
     }
 
-    power = Power { votes: electorate.undocumented_votes }
+    count = Count {
+      power: Power { votes: electorate.undocumented_votes },
+      uncast: electorate.votes_of_subsidiaries,
+    }
+
     proof side.nobody_counts_for_nothing(electorate, undocumented)
-    uncast = electorate.votes_of_subsidiaries
     proof side.nobody_casts_nothing(electorate, undocumented)
-    proof majority_is_counted(power, uncast, undocumented, electorate)
-    bloc.powers[company] = power
-    bloc.uncast[company] = uncast
-    if power.is_majority_without(uncast) or directed.has(company) {
+    bloc.counts[company] = count
+    if count.is_majority() or directed.has(company) {
       bloc.turns[company] = bloc.turns.size
       joining.push(:company(company))
     }
@@ -173,7 +165,7 @@ pub fn Voting.bloc_of_stranger(self, directed: Set<Size>) -> Bloc {
 }
 
 // A company joins only on the strength of those that joined before it, so control never rests on
-// itself.
+// itself. `subsidiaries.family_of` spreads control too, and says why it can't use this loop.
 fn Voting.spread(self, edit bloc: Bloc, base: Bloc, take joining: List<Party>) {
   spec start = (old bloc).side.joined_by(old joining)
   proved require bloc.is_counted(base, joining, self)
@@ -182,7 +174,7 @@ fn Voting.spread(self, edit bloc: Bloc, base: Bloc, take joining: List<Party>) {
   claim every member in bloc.side.members { start.members.has(member) or member is :company(_) }
 
   while joining.pop() is some(member) {
-    // The powers are those of the members who have joined so far.
+    // The counts are those of the members who have joined so far.
     invariant bloc.is_counted(base, joining, self)
 
     // Nobody has joined whom a complete side could do without.
@@ -215,28 +207,14 @@ fn Voting.enlist(self, member: Party, edit bloc: Bloc, base: Bloc, edit joining:
       bloc.is_counted_in(index, base, if is_done { after } else { before }, self)
     }
 
-    held = @electorates[company].holders.get(member) else continue
+    count = @electorates[company].count_with(member, bloc.count_over(base, company)) else continue
     prove not companies[..at].has(company)
-    had = bloc.power_over(base, company)
-    power = had.plus(held)
-    proof holding_is_added(had, power, before, member, @electorates[company])
-    var uncast = bloc.uncast_over(base, company)
-    spec was_uncast = uncast
-    if not uncast.is_zero() and @electorates[company].subsidiaries.has(member) {
-      uncast = uncast.minus(held.votes) else panic("a subsidiary's votes are uncast until it joins")
-      bloc.uncast[company] = uncast
-    }
-
-    proof uncast_is_counted(was_uncast, uncast, before, member, @electorates[company])
-    proof majority_is_counted(power, uncast, after, @electorates[company])
-    if power.is_majority_without(uncast)
-        and not bloc.controls(company)
-        and not base.controls(company) {
+    if count.is_majority() and not bloc.controls(company) and not base.controls(company) {
       bloc.turns[company] = bloc.turns.size
       joining.push(:company(company))
     }
 
-    bloc.powers[company] = power
+    bloc.counts[company] = count
   }
 }
 

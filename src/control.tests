@@ -3,7 +3,7 @@ import ./worlds { fraction_of, random_worlds, whole }
 
 // The first person's votes in the first company.
 fn votes_in(lines: [Str]) -> Fraction {
-  Voting(sample(lines).structure(), 0).bloc_of([0]).power_in(0).votes
+  Voting(sample(lines).structure(), 0).bloc_of([0]).count_in(0).power.votes
 }
 
 test "a chain of majorities passes on all of its votes" {
@@ -32,7 +32,8 @@ test "a company's own votes aren't cast" {
 
 test "two people may control a company that neither does, and one that both do counts once" {
   lines = each(["A T 40%", "ann A 50%", "bob A 50%"], ["A T 40%", "ann A 60%", "bob A 0% 0% 2/3"])
-  expect Voting(sample(lines).structure(), 0).bloc_of([0, 1]).power_in(0).votes == amount("40%")
+  expect Voting(sample(lines).structure(), 0).bloc_of([0, 1]).count_in(0).power.votes
+    == amount("40%")
 }
 
 test "a path has only the companies that it needs, in the order that they were won" {
@@ -52,7 +53,7 @@ test "power is what recounting gives, and its path bears it out" {
         seats: fraction_of(tally.seats, whole),
       }
 
-      expect voting.bloc_of([person]).power_in(0) == expected
+      expect voting.bloc_of([person]).count_in(0).power == expected
 
       path = voting.control_path([person], 0)
       var won: List<Party> = [:person(person)]

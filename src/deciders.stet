@@ -133,7 +133,7 @@ fn Deciders.contest(
     votes: Ballot {
       sure: own.votes,
       undocumented: @possible.voting.electorates[company].undocumented_votes,
-      uncast: contender.prospect.uncast_in(company),
+      uncast: contender.prospect.most_in(company).uncast,
     },
     seats: Ballot { sure: own.seats },
   }

@@ -14,10 +14,11 @@ pub fn Power.plus(self, other: Power) -> Power {
   Power { votes: @votes.plus(other.votes), seats: @seats.plus(other.seats) }
 }
 
+const half = Fraction(1, 2)
+
 pub fn Power.is_majority(self) -> Bool {
   claim result == (2 * @votes.top() > @votes.bottom() or 2 * @seats.top() > @seats.bottom())
 
-  half = Fraction(1, 2)
   @votes.exceeds(half) or @seats.exceeds(half)
 }
 
@@ -75,6 +76,54 @@ pub fn Electorate.add_subsidiary(edit self, holder: Party) -> Bool {
   _ = @subsidiaries.add(holder)
   @votes_of_subsidiaries = total
   true
+}
+
+// How one company's vote stands for some holders who act as one.
+pub data Count {
+  power: Power = Power {},
+  // The votes that needn't be cast. They're those of its subsidiaries that haven't joined.
+  uncast: Fraction = Fraction.zero(),
+}
+
+pub const empty_count = Count {}
+
+pub spec fn Count.is_of(self, counted: Side, electorate: Electorate) -> Bool {
+  counted.has(@power, electorate)
+    and @uncast.equals(counted.uncast(electorate), side.units_of(electorate))
+}
+
+pub fn Count.is_majority(self) -> Bool {
+  claim every counted: Side, electorate: Electorate {
+    if @is_of(counted, electorate) { result == counted.has_majority(electorate) }
+  } by {
+    majority_is_counted(@power, @uncast, counted, electorate)
+  }
+
+  @power.is_majority_without(@uncast)
+}
+
+// The count once another member has joined, or none if the member has no say here.
+pub fn Electorate.count_with(self, member: Party, had: Count) -> Count? {
+  claim (result is none) == not @holders.has(member)
+  claim every before: Side {
+    if had.is_of(before, self) and not before.members.has(member) {
+      if result is some(count) { count.is_of(before.joined_by([member]), self) }
+    }
+  } by {
+    if result is some(count) {
+      holding_is_added(had.power, count.power, before, member, self)
+      uncast_is_counted(had.uncast, count.uncast, before, member, self)
+    }
+  }
+
+  held = try @holders.get(member)
+  uncast = if not had.uncast.is_zero() and @subsidiaries.has(member) {
+    had.uncast.minus(held.votes) else panic("a subsidiary's votes are uncast until it joins")
+  } else {
+    had.uncast
+  }
+
+  Count { power: had.power.plus(held), uncast }
 }
 
 pub fn electorate_of(company: Company, itself: Party) -> Electorate {

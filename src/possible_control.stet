@@ -3,7 +3,7 @@
 part proofs/possible_control
 
 import ./control { Bloc, Voting }
-import ./electorate { Electorate, Power }
+import ./electorate { Count, Electorate, Power }
 import ./fraction { Fraction }
 import ./side { Say, Side, alone, is_command, unknown }
 import ./structure { are_different, has_a_say }
@@ -93,16 +93,15 @@ pub fn Prospect.votes_in(self, company: Size) -> Stake {
   require @possible.voting.has_a_say[company]
   claim @gives(result, :votes, company)
 
-  known = @known.power_in(company)
-  most = @most_power_in(company)
-  uncast = @uncast_in(company)
-  ceiling = part_of_cast(most.votes, uncast)
+  known = @known.count_in(company).power
+  most = @most_in(company)
+  ceiling = part_of_cast(most.power.votes, most.uncast)
   stake = stake_between(known.votes, ceiling)
   proof {
     votes_are_scaled(
       ceiling,
-      most.votes,
-      uncast,
+      most.power.votes,
+      most.uncast,
       @gains.side,
       @possible.voting.electorates[company],
     )
@@ -116,24 +115,20 @@ pub fn Prospect.seats_in(self, company: Size) -> Stake {
   require @possible.voting.has_a_say[company]
   claim @gives(result, :seats, company)
 
-  known = @known.power_in(company)
-  most = @most_power_in(company)
+  known = @known.count_in(company).power
+  most = @most_in(company).power
   stake = stake_between(known.seats, most.seats)
   proof stake_is_command(self, company, known, most.seats, :seats, stake)
   stake
 }
 
-fn Prospect.most_power_in(self, company: Size) -> Power {
-  @gains.power_over(@possible.stranger, company)
+// Its uncast votes are those of the company's subsidiaries that the people couldn't control.
+pub fn Prospect.most_in(self, company: Size) -> read Count {
+  @gains.count_over(@possible.stranger, company)
 }
 
 pub fn Prospect.could_control(self, company: Size) -> Bool {
   @gains.controls(company) or @possible.stranger.controls(company)
-}
-
-// The votes of the company's subsidiaries that the people couldn't control.
-pub fn Prospect.uncast_in(self, company: Size) -> Fraction {
-  @gains.uncast_over(@possible.stranger, company)
 }
 
 // What these votes count for, if those others aren't cast. Subsidiaries that hold all of their

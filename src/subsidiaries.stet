@@ -1,7 +1,6 @@
 // Finds the subsidiaries that hold votes in their parents. Some countries suspend those votes, and
 // a case doesn't say which law applies.
-import ./electorate { Electorate, Power }
-import ./fraction { Fraction }
+import ./electorate { Count, Electorate, empty_count }
 import ./structure { Party, Structure, has_a_say }
 
 // Gives each electorate its subsidiaries. They're the other companies that hold votes in it, and
@@ -21,7 +20,7 @@ pub fn mark(structure: Structure, edit electorates: [Electorate]) {
     for parent in due.keys() {
       _ = due.swap_remove(parent)
       family = families.of(parent, :at_most, electorates)
-      for company, _ in family.powers {
+      for company, _ in family.counts {
         if not family.has(company) { contenders[company].push(parent) }
       }
 
@@ -76,12 +75,17 @@ pub fn Families.of(self, parent: Size, reading: Reading, electorates: [Electorat
   )
 }
 
-// Some parties with all that they control, and their power in companies that they hadn't yet won.
-pub type Family { members: Set<Party>, powers: Map<Size, Power> }
+// Some parties with all that they control, and their counts in companies that they hadn't yet won.
+pub type Family { members: Set<Party>, counts: Map<Size, Count> }
 
 pub fn Family.has(self, company: Size) -> Bool { @members.has(:company(company)) }
 
 // Only the companies that are `in_scope` can join.
+//
+// `Voting.spread` counts votes in the same way, by `count_with`, but the two can't share a loop.
+// That one is proved to count every holding above the subject, and its proof needs a Voting whose
+// subsidiaries are known. This one runs while they're still being found, and leaves holdings out.
+// Finding them runs it for every company, which is only fast enough within each one's own circle.
 pub fn family_of(
   parties: [Party],
   reading: Reading,
@@ -90,32 +94,27 @@ pub fn family_of(
   in_scope: fn(Size) -> Bool,
 ) -> Family {
   var members = Set.of(parties), joining = copy parties
-  var powers = Map<Size, Power>(), uncast_in = Map<Size, Fraction>()
+  var counts = Map<Size, Count>()
   while joining.pop() is some(member) {
     for company in structure.held_by(member) {
       if not in_scope(company) or members.has(:company(company)) { continue }
       electorate = electorates[company]
       if reading is :under_any_law and electorate.subsidiaries.has(member) { continue }
-      held = electorate.holders.get(member) else continue
-      power = if powers.get(company) is some(had) { had.plus(held) } else { held }
-      var is_won = power.is_majority()
-      if not is_won and reading is :at_most and not electorate.subsidiaries.is_empty() {
-        edit uncast = uncast_in.get_or_insert(company, electorate.votes_of_subsidiaries)
-        if electorate.subsidiaries.has(member) {
-          uncast = uncast.minus(held.votes) else panic("its votes are uncast until it joins")
-        }
-
-        is_won = power.is_majority_without(uncast)
+      if reading is :at_most
+          and not electorate.subsidiaries.is_empty()
+          and not counts.has(company) {
+        counts[company] = Count { uncast: electorate.votes_of_subsidiaries }
       }
 
-      if is_won {
+      count = electorate.count_with(member, counts.get(company) else empty_count) else continue
+      if count.is_majority() {
         _ = members.add(:company(company))
         joining.push(:company(company))
       } else {
-        powers[company] = power
+        counts[company] = count
       }
     }
   }
 
-  Family { members, powers }
+  Family { members, counts }
 }

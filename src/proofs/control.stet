@@ -1,6 +1,6 @@
 part of control
 
-// Whether the powers above the subject are those of the bloc's side, and every company that they
+// Whether the counts above the subject are those of the bloc's side, and every company that they
 // win there is in the side or waiting to join it.
 pub spec fn Bloc.is_counted(self, base: Bloc, joining: [Party], voting: Voting) -> Bool {
   @is_queued(base, joining)
@@ -10,11 +10,7 @@ pub spec fn Bloc.is_counted(self, base: Bloc, joining: [Party], voting: Voting) 
 spec fn Bloc.is_counted_in(self, company: Size, base: Bloc, counted: Side, voting: Voting) -> Bool {
   electorate = voting.electorates.get(company) else return false
   if not voting.is_above(company) { return true }
-  counted.has(@powers.get(company) else base.powers.get(company) else Power {}, electorate)
-    and (@uncast.get(company) else base.uncast.get(company) else Fraction.zero()).equals(
-      counted.uncast(electorate),
-      side.units_of(electorate),
-    )
+  (@counts.get(company) else base.counts.get(company) else Count {}).is_of(counted, electorate)
     and if counted.has_majority(electorate) { @turns.has(company) or base.turns.has(company) }
 }
 
@@ -100,9 +96,7 @@ proof fn others_are_unchanged(before: Side, member: Party, voting: Voting) {
   }
 }
 
-pub spec fn Bloc.is_empty(self) -> Bool {
-  @turns.is_empty() and @powers.is_empty() and @uncast.is_empty()
-}
+pub spec fn Bloc.is_empty(self) -> Bool { @turns.is_empty() and @counts.is_empty() }
 
 proof fn empty_bloc_is_counted(bloc: Bloc, voting: Voting) {
   require bloc.is_empty(), bloc.side == alone([])

@@ -19,7 +19,7 @@ proof fn twice_outweighs(total: Fraction, twice: Fraction, votes: Fraction, unca
   fraction.positive_together(total.top() - total.bottom(), units, count - units, total.bottom())
 }
 
-pub proof fn majority_is_counted(
+proof fn majority_is_counted(
   power: Power,
   uncast: Fraction,
   counted: Side,
@@ -37,7 +37,7 @@ pub proof fn majority_is_counted(
   fraction.positive_together(lead, bottoms, margin, units)
 }
 
-pub proof fn uncast_is_counted(
+proof fn uncast_is_counted(
   had: Fraction,
   left: Fraction,
   before: Side,
@@ -72,7 +72,7 @@ pub proof fn uncast_is_counted(
   }
 }
 
-pub proof fn holding_is_added(
+proof fn holding_is_added(
   had: Power,
   power: Power,
   before: Side,
