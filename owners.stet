@@ -6,6 +6,7 @@ import ./src/assessment
 import ./src/chains
 import ./src/control
 import ./src/electorate
+import ./src/finding
 import ./src/fraction
 import ./src/gaps
 import ./src/ownership
@@ -27,8 +28,8 @@ pub type Comparison = threshold.Comparison
 
 // What's found.
 pub type Assessment = assessment.Assessment
-pub type Finding = assessment.Finding
-pub type GroupFinding = assessment.GroupFinding
+pub type Finding = finding.Finding
+pub type GroupFinding = finding.GroupFinding
 pub type Standing = threshold.Standing
 pub type Ground = threshold.Ground
 pub type Stakes = threshold.Stakes

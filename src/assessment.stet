@@ -5,6 +5,10 @@ import ./chains { Chain, Chains, Precedents }
 import ./control { ControlPath, Voting }
 import ./deciders { Deciders }
 import ./divisors { Whole }
+import ./finding {
+  Finding, GroupFinding, are_group_stakes, are_stakes, as_person, is_added_up, is_fair,
+  is_fair_to_group, judge, standing_in_groups, through_groups,
+}
 import ./fraction { Fraction }
 import ./gaps { Gap }
 import ./ownership { Ownership }
@@ -13,21 +17,6 @@ import ./possible_control { PossibleControl, Prospect }
 import ./side { Side, Suspension, alone, is_command, units_of }
 import ./structure { Group, Structure }
 import ./threshold { Ground, GroupStakes, Stake, Stakes, Standing, Thresholds, stronger }
-
-// The figures are the person's own, but the standing takes in their groups too.
-pub data Finding { stakes: Stakes, standing: Standing }
-
-internal fn Finding.is_undecided_on(self, ground: Ground, thresholds: Thresholds) -> Bool {
-  @standing is :undecided and thresholds.standing_on(ground, @stakes) is :undecided
-}
-
-pub data GroupFinding { stakes: GroupStakes, standing: Standing }
-
-internal fn GroupFinding.is_undecided_on(self, ground: Ground, thresholds: Thresholds) -> Bool {
-  @standing is :undecided
-    and @stakes.on(ground) is some(stake)
-    and thresholds.on(ground).standing(stake) is :undecided
-}
 
 pub type Assessment {
   pub readonly subject: Size,
@@ -52,7 +41,8 @@ pub type Assessment {
   }
   claim @group_findings.size == @voting.structure.groups.size
   claim every index, finding in @group_findings {
-    is_added_up(finding.stakes, @voting.structure.groups[index], @ownership)
+    group = @voting.structure.groups[index]
+    is_added_up(finding.stakes, group.members, group.pools, @ownership)
   }
   claim every finding in @group_findings { is_fair_to_group(finding, @thresholds) }
   claim every person, finding in @findings {
@@ -66,76 +56,9 @@ pub type Assessment {
   }
   claim are_stakes(@stranger.stakes, [], @subject, @voting)
   claim every index, finding in @group_findings {
-    are_group_stakes(finding.stakes, @voting.structure.groups[index], @subject, @voting)
+    group = @voting.structure.groups[index]
+    are_group_stakes(finding.stakes, group.members, group.pools, @subject, @voting)
   }
-
-pub spec fn are_stakes(stakes: Stakes, people: [Size], subject: Size, voting: Voting) -> Bool {
-  opaque
-  is_ownership(stakes.ownership, people, voting.structure, subject) and any circles: Set<Size> {
-    is_command(stakes.votes, :votes, people, circles, subject, voting)
-      and is_command(stakes.board, :seats, people, circles, subject, voting)
-  }
-}
-
-// A group that pools everything has each member's part once, and what's untraced once.
-pub spec fn is_added_up(stakes: GroupStakes, group: Group, owned: Ownership) -> Bool {
-  shares = stakes.ownership else return group.pools == :control
-  group.pools == :everything
-    and shares.traced.equals(owned.breakdown.part_of_people(group.members), owned.breakdown.whole())
-    and shares.untraced == owned.untraced
-}
-
-// A group's figures are those of one person with all its members' holdings.
-pub spec fn are_group_stakes(
-  stakes: GroupStakes,
-  group: Group,
-  subject: Size,
-  voting: Voting,
-) -> Bool {
-  opaque
-  has_ownership = if stakes.ownership is some(shares) {
-    group.pools == :everything and is_ownership(shares, group.members, voting.structure, subject)
-  } else {
-    group.pools == :control
-  }
-
-  has_ownership and any circles: Set<Size> {
-    is_command(stakes.votes, :votes, group.members, circles, subject, voting)
-      and is_command(stakes.board, :seats, group.members, circles, subject, voting)
-  }
-}
-
-// Someone is reportable exactly when what's traced meets a threshold, or a group makes them so.
-// They're cleared exactly when adding what's untraced would still meet none, and their groups clear
-// them too.
-pub spec fn is_fair(finding: Finding, in_groups: Standing, thresholds: Thresholds) -> Bool {
-  (finding.standing == :reportable)
-      == (thresholds.are_met_by(finding.stakes) or in_groups == :reportable)
-    and (finding.standing == :cleared)
-      == (not thresholds.could_be_met_by(finding.stakes) and in_groups == :cleared)
-}
-
-pub spec fn is_fair_to_group(finding: GroupFinding, thresholds: Thresholds) -> Bool {
-  (finding.standing == :reportable) == thresholds.are_met_by_group(finding.stakes)
-    and (finding.standing == :cleared) == not thresholds.could_be_met_by_group(finding.stakes)
-}
-
-// What a person's groups make of them. With no groups, that's cleared.
-pub spec fn through_groups(person: Int, groups: [Group], findings: [GroupFinding]) -> Standing {
-  if has_group(person, :reportable, groups, findings) { return :reportable }
-  if has_group(person, :undecided, groups, findings) { :undecided } else { :cleared }
-}
-
-pub spec fn has_group(
-  person: Int,
-  standing: Standing,
-  groups: [Group],
-  findings: [GroupFinding],
-) -> Bool {
-  any index, group in groups {
-    group.members.has(person) and findings.get(index)?.standing == standing
-  }
-}
 
 // Fails if `company` isn't one of the structure's companies.
 pub fn assess(structure: Structure, company: Str, thresholds: Thresholds) -> Assessment {
@@ -153,8 +76,9 @@ pub fn assess(structure: Structure, company: Str, thresholds: Thresholds) -> Ass
   voting = Voting(structure, subject)
   possible = PossibleControl(voting)
 
-  group_findings =
-    structure.groups.map(group => judge_group(group, owned, possible, subject, thresholds))
+  group_findings = structure.groups.map(group => {
+    judge(possible.prospect_of(group.members), group.pools, owned, subject, thresholds)
+  })
 
   var findings = List<Finding>(), deciders = Deciders(possible, subject, thresholds)
   for person in 0..structure.people.size {
@@ -163,17 +87,16 @@ pub fn assess(structure: Structure, company: Str, thresholds: Thresholds) -> Ass
       are_stakes(finding.stakes, [done], subject, voting)
     }
 
-    shares = owned.stake_of([person])
     prospect = possible.prospect_of([person])
+    own = judge(prospect, :everything, owned, subject, thresholds)
     in_groups = standing_in_groups(person, structure, group_findings)
-    finding = judge(shares, prospect, in_groups, subject, thresholds)
-    deciders.add_person(finding, prospect)
-    findings.push(finding)
+    deciders.add_person(own, in_groups, prospect)
+    findings.push(as_person(own, in_groups))
   }
 
   anyone = possible.prospect_of([])
-  stranger = judge(owned.stake_of([]), anyone, :cleared, subject, thresholds)
-  deciders.add_person(stranger, anyone)
+  anyones = judge(anyone, :everything, owned, subject, thresholds)
+  deciders.add_person(anyones, :cleared, anyone)
   for index, group in structure.groups {
     deciders.add_group(group, group_findings[index], findings)
   }
@@ -186,75 +109,11 @@ pub fn assess(structure: Structure, company: Str, thresholds: Thresholds) -> Ass
     ownership: owned,
     findings,
     group_findings,
-    stranger,
+    stranger: as_person(anyones, :cleared),
     gaps: found_gaps,
     voting,
     leads_to_subject: chains.leading_to(structure, subject),
   }
-}
-
-fn judge_group(
-  group: Group,
-  owned: Ownership,
-  possible: PossibleControl,
-  subject: Size,
-  thresholds: Thresholds,
-) -> GroupFinding {
-  claim is_added_up(result.stakes, group, owned) and is_fair_to_group(result, thresholds)
-  claim if owned.is_of(possible.voting.structure, subject) {
-    are_group_stakes(result.stakes, group, subject, possible.voting)
-  }
-
-  prospect = possible.prospect_of(group.members)
-  stakes = GroupStakes {
-    ownership: match group.pools {
-      :everything => owned.stake_of(group.members)
-      :control => none
-    },
-    votes: prospect.votes_in(subject),
-    board: prospect.seats_in(subject),
-  }
-
-  GroupFinding { stakes, standing: thresholds.group_standing(stakes) }
-}
-
-fn standing_in_groups(person: Size, structure: Structure, findings: [GroupFinding]) -> Standing {
-  claim result == through_groups(person, structure.groups, findings)
-
-  var standing = Standing.cleared
-  theirs = structure.groups_of(person)
-  for at, group in theirs {
-    invariant (standing == :reportable)
-      == any done in theirs[..at] { findings.get(done)?.standing == :reportable }
-    invariant (standing == :cleared)
-      == every done in theirs[..at] { findings.get(done)?.standing == :cleared }
-
-    standing = stronger(standing, findings[group].standing)
-  }
-
-  standing
-}
-
-fn judge(
-  shares: Stake,
-  prospect: Prospect,
-  in_groups: Standing,
-  subject: Size,
-  thresholds: Thresholds,
-) -> Finding {
-  claim result.stakes.ownership == shares and is_fair(result, in_groups, thresholds)
-  claim if subject < prospect.possible.voting.electorates.size {
-    prospect.gives(result.stakes.votes, :votes, subject)
-      and prospect.gives(result.stakes.board, :seats, subject)
-  }
-
-  stakes = Stakes {
-    ownership: shares,
-    votes: prospect.votes_in(subject),
-    board: prospect.seats_in(subject),
-  }
-
-  Finding { stakes, standing: stronger(thresholds.standing(stakes), in_groups) }
 }
 
 // The structure as it was assessed, for the names of the people and the companies.

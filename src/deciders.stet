@@ -5,14 +5,14 @@
 // the others could bring their figure just short. For control, it takes a search upward from the
 // subject. That may name a gap that can't decide anything, since ruling out every combination is a
 // subset-sum problem, but it never misses one that can.
-import ./assessment { Finding, GroupFinding }
 import ./electorate { Power }
+import ./finding { Finding, GroupFinding }
 import ./fraction { Fraction }
 import ./gaps { Cause }
 import ./possible_control { PossibleControl, Prospect }
 import ./structure { Group, as_parties }
 import ./subsidiaries { Families, Family, family_of }
-import ./threshold { Threshold, Thresholds }
+import ./threshold { Standing, Threshold, Thresholds }
 
 // What could decide whether any of the people and groups that have been added is reportable. They
 // may be added in any order.
@@ -51,20 +51,34 @@ pub fn Deciders.could_change_list(self, cause: Cause, share: Fraction) -> Bool {
   }
 }
 
-// This takes the prospect that the person was judged on, since working it out again is slow.
-pub fn Deciders.add_person(edit self, finding: Finding, prospect: Prospect) {
-  if finding.is_undecided_on(:ownership, @thresholds) { @ownership_is_open = true }
-  if finding.is_undecided_on(:votes, @thresholds) or finding.is_undecided_on(:board, @thresholds) {
-    @add_control(prospect)
-  }
+// Takes a person's own finding, which keeps no gap open if a group has made them reportable. It
+// also takes the prospect that they were judged on, since working that out again is slow.
+pub fn Deciders.add_person(edit self, own: GroupFinding, in_groups: Standing, prospect: Prospect) {
+  if in_groups is :reportable { return }
+  doubt = doubt_in(own, @thresholds)
+  if doubt.on_ownership { @ownership_is_open = true }
+  if doubt.on_control { @add_control(prospect) }
 }
 
 // A group only keeps a gap open if it could still add someone to the list.
 pub fn Deciders.add_group(edit self, group: Group, finding: GroupFinding, people: [Finding]) {
   if group.members.all(member => people[member].standing is :reportable) { return }
-  if finding.is_undecided_on(:ownership, @thresholds) { @ownership_is_open = true }
-  if finding.is_undecided_on(:votes, @thresholds) or finding.is_undecided_on(:board, @thresholds) {
-    @add_control(@possible.prospect_of(group.members))
+  doubt = doubt_in(finding, @thresholds)
+  if doubt.on_ownership { @ownership_is_open = true }
+  if doubt.on_control { @add_control(@possible.prospect_of(group.members)) }
+}
+
+// What keeps a person or a group undecided.
+data Doubt { on_ownership: Bool = false, on_control: Bool = false }
+
+fn doubt_in(finding: GroupFinding, thresholds: Thresholds) -> Doubt {
+  if finding.standing is not :undecided { return Doubt {} }
+  stakes = finding.stakes
+  Doubt {
+    on_ownership: stakes.ownership is some(shares)
+      and thresholds.ownership.standing(shares) is :undecided,
+    on_control: thresholds.votes.standing(stakes.votes) is :undecided
+      or thresholds.board.standing(stakes.board) is :undecided,
   }
 }
 

@@ -1,6 +1,7 @@
 // Chooses the small items that a report leaves out.
-import ./assessment { Assessment, Finding }
+import ./assessment { Assessment }
 import ./divisors { Whole }
+import ./finding { Finding }
 import ./fraction { Fraction }
 import ./gaps { Gap }
 import ./threshold { Ground, Standing }

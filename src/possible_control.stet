@@ -66,6 +66,7 @@ pub type Prospect {
   known: Bloc,
   gains: Bloc,
 }
+  claim are_different(@people)
   claim @known.is_of(alone(@people), @known, @possible.voting)
   claim @gains.is_of(
     @possible.stranger.side.joined_by(alone(@people).members),

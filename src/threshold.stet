@@ -106,21 +106,6 @@ proof fn more_still_meets(threshold: Threshold, a: Int, b: Int, c: Int, d: Int) 
   claim if threshold.is_met_at(a, b) { threshold.is_met_at(c, d) }
 }
 
-// However much of what's untraced turns out to be theirs, a cleared person isn't reportable.
-pub proof fn clearing_is_safe(threshold: Threshold, stake: Stake, found: Fraction) {
-  require not found.exceeds(stake.untraced)
-  claim if threshold.standing(stake) == :cleared { not threshold.is_met_with(stake.traced, found) }
-
-  spec traced = stake.traced
-  more_still_meets(
-    threshold,
-    sum_top(traced, found),
-    traced.bottom() * found.bottom(),
-    sum_top(traced, stake.untraced),
-    traced.bottom() * stake.untraced.bottom(),
-  )
-}
-
 // The ways to be reportable. Any one of them is enough.
 pub type Ground = ownership | votes | board
 
@@ -148,18 +133,16 @@ pub fn Thresholds.standing_on(self, ground: Ground, stakes: Stakes) -> Standing 
   @on(ground).standing(stakes.on(ground))
 }
 
+// A person is judged as a group of one that pools everything.
 pub fn Thresholds.standing(self, stakes: Stakes) -> Standing {
   claim (result == :reportable) == @are_met_by(stakes)
   claim (result == :cleared) == not @could_be_met_by(stakes)
 
-  standings = [
-    @ownership.standing(stakes.ownership),
-    @votes.standing(stakes.votes),
-    @board.standing(stakes.board),
-  ]
-
-  if standings.has(:reportable) { return :reportable }
-  if standings.has(:undecided) { :undecided } else { :cleared }
+  @group_standing(GroupStakes {
+    ownership: stakes.ownership,
+    votes: stakes.votes,
+    board: stakes.board,
+  })
 }
 
 pub spec fn Thresholds.are_met_by(self, stakes: Stakes) -> Bool {
@@ -185,6 +168,7 @@ pub fn GroupStakes.on(self, ground: Ground) -> Stake? {
   }
 }
 
+// The one place where the grounds are combined.
 pub fn Thresholds.group_standing(self, stakes: GroupStakes) -> Standing {
   claim (result == :reportable) == @are_met_by_group(stakes)
   claim (result == :cleared) == not @could_be_met_by_group(stakes)
