@@ -1,5 +1,8 @@
 // The library's entry point: who has to be declared as an ultimate owner of a company.
-part proofs/assessment
+//
+// guarantees.stet proves that the right people are reported and cleared, and support.stet gives the
+// paths behind their figures.
+part guarantees, support, proofs/assessment
 
 import ./chains { Chain, Chains, Precedents }
 import ./control { ControlPath, Voting }
@@ -147,306 +150,8 @@ pub fn Assessment.is_final(self) -> Bool {
   @stranger.standing is :cleared and @findings.all(finding => finding.standing is not :undecided)
 }
 
-pub spec fn Assessment.finding_of(self, person: Size?) -> Finding {
-  if person is some(index) { @findings.get(index) else @stranger } else { @stranger }
-}
-
 // Anyone who hasn't been entered is in no group.
 pub spec fn Assessment.in_groups(self, person: Size?) -> Standing {
   index = person else return :cleared
   through_groups(index, @voting.structure.groups, @group_findings)
-}
-
-// Someone who hasn't been entered is none of the structure's people.
-pub spec fn just(person: Size?) -> [Size] {
-  if person is some(index) { [index] } else { [] }
-}
-
-// Whether someone who owned this much, and had this side with them, would meet a threshold. A group
-// that pools only control owns nothing together, and has no portfolio.
-internal spec fn Assessment.would_report(self, portfolio: Portfolio?, with_them: Side) -> Bool {
-  electorate = @voting.electorates.get(@subject) else return false
-  @would_own_enough(portfolio)
-    or @thresholds.votes.is_met_at(with_them.count(electorate, :votes), units_of(electorate))
-    or @thresholds.board.is_met_at(with_them.count(electorate, :seats), units_of(electorate))
-}
-
-// The same, if some votes were suspended. Where none are left, nobody meets a threshold on votes.
-internal spec fn Assessment.would_report_under(
-  self,
-  suspension: Suspension,
-  portfolio: Portfolio?,
-  with_them: Side,
-) -> Bool {
-  electorate = @voting.electorates.get(@subject) else return false
-  votes = with_them.tally(suspension.in_company(@subject), electorate, :votes)
-  seats = with_them.tally(suspension.in_company(@subject), electorate, :seats)
-  @would_own_enough(portfolio)
-    or (votes.out_of > 0 and @thresholds.votes.is_met_at(votes.count, votes.out_of))
-    or @thresholds.board.is_met_at(seats.count, seats.out_of)
-}
-
-internal spec fn Assessment.would_own_enough(self, portfolio: Portfolio?) -> Bool {
-  portfolio is some(owned)
-    and @thresholds.ownership.is_met_at(owned.of(:company(@subject)), owned.units)
-}
-
-pub spec fn pooled(group: Group, portfolio: Portfolio) -> Portfolio? {
-  if group.pools == :everything { portfolio } else { none }
-}
-
-// Someone is reported exactly when their documented holdings, by every route, meet a threshold, or
-// a group of theirs is reportable.
-pub proof fn reporting_is_right(
-  found: Assessment,
-  person: Size?,
-  portfolio: Portfolio,
-  with_them: Side,
-) {
-  require portfolio.people == just(person)
-  require (person else 0) < found.findings.size or person is none
-  require portfolio.units > 0, portfolio.follows_holdings(found.voting.structure)
-  require portfolio.hides_nothing(found.voting.structure)
-  require with_them.grows_from(alone(just(person)), found.voting)
-
-  claim (found.finding_of(person).standing == :reportable)
-    == (found.would_report(portfolio, with_them) or found.in_groups(person) == :reportable)
-
-  spec stakes = found.finding_of(person).stakes
-  found.thresholds.ownership.same_meets(
-    stakes.ownership.traced,
-    portfolio.of(:company(found.subject)),
-    portfolio.units,
-  )
-  known_meets(found, stakes.votes, :votes, just(person), with_them)
-  known_meets(found, stakes.board, :seats, just(person), with_them)
-}
-
-// A cleared person meets no threshold, however much of the untraced shares is theirs, and even if
-// they have every undocumented vote, whether none, some or all of the subsidiaries vote in their
-// parents.
-pub proof fn clearing_is_right(
-  found: Assessment,
-  person: Size?,
-  portfolio: Portfolio,
-  suspension: Suspension,
-  with_them: Side,
-) {
-  require portfolio.people == just(person)
-  require (person else 0) < found.findings.size or person is none
-  require portfolio.is_possible(), portfolio.follows_holdings(found.voting.structure)
-  require suspension.is_of_subsidiaries(found.voting)
-  require with_them.grows_under(
-    suspension,
-    Side { ..alone(just(person)), has_undocumented: true },
-    found.voting,
-  )
-
-  claim if found.finding_of(person).standing == :cleared {
-    not found.would_report_under(suspension, portfolio, with_them)
-  }
-
-  spec stakes = found.finding_of(person).stakes
-  found.thresholds.ownership.ceiling_meets(
-    stakes.ownership,
-    portfolio.of(:company(found.subject)),
-    portfolio.units,
-  )
-  most_meets(found, stakes.votes, :votes, just(person), suspension, with_them)
-  most_meets(found, stakes.board, :seats, just(person), suspension, with_them)
-}
-
-// A group is reported exactly when one person with all its members' documented holdings would meet
-// a threshold that it's tested on. So then is each of its members.
-pub proof fn group_reporting_is_right(
-  found: Assessment,
-  index: Size,
-  portfolio: Portfolio,
-  with_them: Side,
-) {
-  require index < found.voting.structure.groups.size
-
-  spec group = found.voting.structure.groups[index]
-
-  require portfolio.people == group.members
-  require portfolio.units > 0, portfolio.follows_holdings(found.voting.structure)
-  require portfolio.hides_nothing(found.voting.structure)
-  require with_them.grows_from(alone(group.members), found.voting)
-
-  spec meets = found.would_report(pooled(group, portfolio), with_them)
-  claim (found.group_findings[index].standing == :reportable) == meets
-  claim every person, finding in found.findings {
-    if meets and group.members.has(person) { finding.standing == :reportable }
-  }
-
-  spec stakes = found.group_findings[index].stakes
-  if stakes.ownership is some(shares) {
-    found.thresholds.ownership.same_meets(
-      shares.traced,
-      portfolio.of(:company(found.subject)),
-      portfolio.units,
-    )
-  }
-
-  known_meets(found, stakes.votes, :votes, group.members, with_them)
-  known_meets(found, stakes.board, :seats, group.members, with_them)
-}
-
-// Neither a group nor any of its members is cleared if it could meet a threshold, with any of the
-// untraced shares and every undocumented vote, whether none, some or all of the subsidiaries vote
-// in their parents.
-pub proof fn group_clearing_is_right(
-  found: Assessment,
-  index: Size,
-  portfolio: Portfolio,
-  suspension: Suspension,
-  with_them: Side,
-) {
-  require index < found.voting.structure.groups.size
-
-  spec group = found.voting.structure.groups[index]
-
-  require portfolio.people == group.members
-  require portfolio.is_possible(), portfolio.follows_holdings(found.voting.structure)
-  require suspension.is_of_subsidiaries(found.voting)
-  require with_them.grows_under(
-    suspension,
-    Side { ..alone(group.members), has_undocumented: true },
-    found.voting,
-  )
-
-  spec meets = found.would_report_under(suspension, pooled(group, portfolio), with_them)
-  claim if meets { found.group_findings[index].standing != :cleared }
-  claim every person, finding in found.findings {
-    if meets and group.members.has(person) { finding.standing != :cleared }
-  }
-
-  spec stakes = found.group_findings[index].stakes
-  if stakes.ownership is some(shares) {
-    found.thresholds.ownership.ceiling_meets(
-      shares,
-      portfolio.of(:company(found.subject)),
-      portfolio.units,
-    )
-  }
-
-  most_meets(found, stakes.votes, :votes, group.members, suspension, with_them)
-  most_meets(found, stakes.board, :seats, group.members, suspension, with_them)
-}
-
-// What supports a person's figures.
-pub data Support {
-  chains: Chains,
-  // The rest of their ownership, which comes by chains that aren't listed or by going around
-  // circles.
-  unlisted: Fraction,
-  control: ControlPath,
-}
-
-pub fn Assessment.support(self, person: Size, max_chains: Size) -> Support {
-  // The chains and the rest add up to the person's whole figure.
-  claim every units: Whole {
-    is_rest(
-      result.unlisted,
-      @findings[person].stakes.ownership.traced,
-      result.chains.largest,
-      units.value,
-    )
-  }
-
-  var precedents = Precedents()
-  @support_after(edit precedents, person, max_chains)
-}
-
-// The same, but faster for one person after another. They all have to have the same `max_chains`.
-internal fn Assessment.support_after(
-  self,
-  edit precedents: Precedents,
-  person: Size,
-  max_chains: Size,
-) -> Support {
-  claim every units: Whole {
-    is_rest(
-      result.unlisted,
-      @findings[person].stakes.ownership.traced,
-      result.chains.largest,
-      units.value,
-    )
-  }
-
-  found = precedents.chains_of(@structure(), person, () => {
-    chains.largest(@structure(), @leads_to_subject, person, @subject, max_chains)
-  })
-
-  var unlisted = @findings[person].stakes.ownership.traced
-  spec figure = unlisted
-  for at, chain in found.largest {
-    // What's unlisted is what the chains so far have left.
-    invariant every units: Whole { is_rest(unlisted, figure, found.largest[..at], units.value) }
-
-    spec before = unlisted
-    unlisted = unlisted.minus(chain.share) else panic("ownership includes every chain")
-    proof rest_shrinks(before, unlisted, figure, found.largest, at)
-  }
-
-  Support { chains: found, unlisted, control: @voting.control_path([person], @subject) }
-}
-
-// Whether `rest` is what the chains leave of the figure, if they all come out whole in these units.
-pub spec fn is_rest(rest: Fraction, figure: Fraction, listed: [Chain], units: Int) -> Bool {
-  if figure.fits(units) and listed.all(chain => chain.share.fits(units)) {
-    rest.equals(figure.of(units) - listed.sum(chain => chain.share.of(units)), units)
-  }
-}
-
-// A member's traced ownership.
-pub data MemberShare { person: Size, share: Fraction }
-
-// What supports a group's figures.
-pub data GroupSupport {
-  // The members who own anything, in the group's order. It's empty if the group pools only control.
-  shares: List<MemberShare>,
-  control: ControlPath,
-}
-
-pub fn Assessment.group_support(self, group: Size) -> GroupSupport {
-  // The members' shares add up to the group's whole figure.
-  claim if @group_findings[group].stakes.ownership is some(stake) {
-    is_total(stake.traced, result.shares, @ownership.breakdown.whole())
-  } else {
-    result.shares.is_empty()
-  }
-
-  entered = @structure().groups[group]
-  shares = match entered.pools {
-    :everything => shares_of_members(entered.members, @ownership)
-    :control => []
-  }
-
-  GroupSupport { shares, control: @voting.control_path(entered.members, @subject) }
-}
-
-fn shares_of_members(members: [Size], owned: Ownership) -> List<MemberShare> {
-  spec units = owned.breakdown.whole()
-  claim every each in result { each.share.fits(units) }
-  claim result.sum(each => each.share.of(units)) == owned.breakdown.part_of_people(members)
-
-  var shares = List<MemberShare>()
-  for at, person in members {
-    invariant every each in shares { each.share.fits(units) }
-    invariant shares.sum(each => each.share.of(units))
-      == owned.breakdown.part_of_people(members[..at])
-
-    share = owned.of_person(person)
-    proof share.part_is(units, owned.breakdown.part(:person(person)))
-    if not share.is_zero() { shares.push(MemberShare { person, share }) }
-  }
-
-  shares
-}
-
-// Whether the shares all come out whole in these units, and add up to the figure.
-pub spec fn is_total(figure: Fraction, listed: [MemberShare], units: Int) -> Bool {
-  listed.all(each => each.share.fits(units))
-    and figure.equals(listed.sum(each => each.share.of(units)), units)
 }
