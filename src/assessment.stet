@@ -4,7 +4,7 @@
 // paths behind their figures.
 part guarantees, support, proofs/assessment
 
-import ./chains { Chain, Chains, Precedents }
+import ./chains { Chain, ChainFinder, Chains }
 import ./control { ControlPath, Voting }
 import ./deciders { Deciders }
 import ./divisors { Whole }
@@ -33,7 +33,6 @@ pub type Assessment {
   pub readonly stranger: Finding,
   pub readonly gaps: List<Gap>,
   voting: Voting,
-  leads_to_subject: List<Bool>,
 }
   // Each person is judged on all that's traced to them, and on all that's untraced.
   claim every person, finding in @findings {
@@ -115,7 +114,6 @@ pub fn assess(structure: Structure, company: Str, thresholds: Thresholds) -> Ass
     stranger: as_person(anyones, :cleared),
     gaps: found_gaps,
     voting,
-    leads_to_subject: chains.leading_to(structure, subject),
   }
 }
 

@@ -13,31 +13,34 @@ pub data Chains { largest: List<Chain>, has_more: Bool }
 // to any of `barred`.
 data Candidate { chain: Chain, fixed: Size, barred: List<Size> }
 
-// For each company, whether it's the subject or has a chain of shares that leads there.
-pub fn leading_to(structure: Structure, subject: Size) -> List<Bool> {
-  require subject < structure.companies.size
-
-  structure.holder_graph(rights => not rights.shares.is_zero()).reached([subject])
+// Finds the largest chains of one person after another, up to `max_count` for each.
+pub type ChainFinder {
+  structure: read Structure,
+  subject: Size,
+  above_by_shares: [Bool],
+  max_count: Size,
+  // For each company, the first person who was found to hold only that one, and their chains.
+  precedents: Map<Size, (Size, Chains)> = Map(),
 }
 
-// The chains of the first person who was found to hold shares in just this one company.
-pub type Precedents { by_company: Map<Size, (Size, Chains)> = Map() }
-
-pub fn Precedents.new() -> Precedents { Precedents {} }
-
-// Anyone else who holds only that company has the same chains in proportion, so a register takes
-// one search. Every call has to be about the same subject and count.
-pub fn Precedents.chains_of(
-  edit self,
+pub fn ChainFinder.new(
   structure: Structure,
-  person: Size,
-  search: fn() -> Chains,
-) -> Chains {
-  [company] = structure.held_by(:person(person)) else return search()
-  held = shares_of(structure, :person(person), company)
-  if held.is_zero() { return search() }
-  (first, found) = @by_company.get_or_insert_by(company, () => (person, search()))
-  scale = held.divided_by(shares_of(structure, :person(first), company))
+  subject: Size,
+  above_by_shares: [Bool],
+  max_count: Size,
+) -> ChainFinder {
+  ChainFinder { structure, subject, above_by_shares, max_count }
+}
+
+// Everyone who holds only one company has the same chains in proportion, so a register takes one
+// search.
+pub fn ChainFinder.chains_of(edit self, person: Size) -> Chains {
+  [company] = @structure.held_by(:person(person)) else return @search(person)
+  held = shares_of(@structure, :person(person), company)
+  if held.is_zero() { return @search(person) }
+  if not @precedents.has(company) { @precedents[company] = (person, @search(person)) }
+  (first, found) = @precedents[company]
+  scale = held.divided_by(shares_of(@structure, :person(first), company))
     else panic("the first holds some")
   Chains {
     ..found,
@@ -45,26 +48,41 @@ pub fn Precedents.chains_of(
   }
 }
 
-// Only the companies that `lead_there` are searched, since there may be far more that don't. But
-// those others have a part in which of two equal chains is found first, and reports keep that
+// This tries just the companies above the subject first, since there may be far more that aren't.
+// But those others have a part in which of two equal chains is found first, and reports keep that
 // order. So a tie is settled by searching them all.
-pub fn largest(
-  structure: Structure,
-  lead_there: [Bool],
+fn ChainFinder.search(self, person: Size) -> Chains {
+  search = Search {
+    structure: @structure,
+    person,
+    subject: @subject,
+    above_by_shares: @above_by_shares,
+    scope: :above_subject,
+  }
+
+  if @above_by_shares.has(false) and search.run(@max_count) is :found(chains) { return chains }
+  :found(chains) = Search { ..search, scope: :every_company }.run(@max_count)
+    else panic("a full search settles every tie")
+  chains
+}
+
+type Scope = above_subject | every_company
+
+data Search {
+  structure: read Structure,
   person: Size,
   subject: Size,
-  max_count: Size,
-) -> Chains {
-  search = Search { structure, person, subject, only: lead_there }
-  if lead_there.has(false) and search.largest(max_count) is some(found) { return found }
-  Search { ..search, only: none }.largest(max_count) else panic("a full search settles every tie")
+  above_by_shares: [Bool],
+  scope: Scope,
 }
+
+// Only a search of every company can put equal chains in order, so a narrower one stops at a tie.
+type Outcome = found(Chains) | tie
 
 // A few dozen companies can form billions of chains, so this finds only as many as it's asked for,
 // by Yen's algorithm. When a candidate is taken, the other chains that it stood for are divided
-// into new candidates, by where they first turn away from it. A search of only some companies
-// returns none at a tie.
-fn Search.largest(self, max_count: Size) -> Chains? {
+// into new candidates, by where they first turn away from it.
+fn Search.run(self, max_count: Size) -> Outcome {
   var candidates = Heap<Candidate>(), found = List<Chain>()
   if @best_from(Chain { companies: [], share: Fraction.one() }, []) is some(chain) {
     candidates.push(Candidate { chain, fixed: 0, barred: [] }, is_larger)
@@ -82,14 +100,14 @@ fn Search.largest(self, max_count: Size) -> Chains? {
       start.companies.push(company)
     }
 
-    if @only is not none and candidates.peek() is some(next) and not is_larger(taken, next) {
-      return none
+    if @scope is :above_subject and candidates.peek() is some(next) and not is_larger(taken, next) {
+      return :tie
     }
 
     found.push(taken.chain)
   }
 
-  Chains { largest: found, has_more: not candidates.is_empty() }
+  :found(Chains { largest: found, has_more: not candidates.is_empty() })
 }
 
 fn is_larger(first: Candidate, second: Candidate) -> Bool {
@@ -101,7 +119,6 @@ pub fn shares_of(structure: Structure, holder: Party, company: Size) -> read Fra
   structure.companies[company].holders[holder].shares
 }
 
-data Search { structure: read Structure, person: Size, subject: Size, only: [Bool]? }
 data Arrival { at: Party, from: Party, share: Fraction }
 
 fn is_stronger(first: Arrival, second: Arrival) -> Bool { first.share.exceeds(second.share) }
@@ -126,7 +143,7 @@ fn Search.best_from(self, start: Chain, barred: [Size]) -> Chain? {
     }
 
     for company in @structure.held_by(arrival.at) {
-      if @only is some(is_searched) and not is_searched[company] { continue }
+      if @scope is :above_subject and not @above_by_shares[company] { continue }
       held = shares_of(@structure, arrival.at, company)
       if held.is_zero() or used.has(company) or came_from.has(:company(company)) { continue }
       if arrival.at == origin and barred.has(company) { continue }

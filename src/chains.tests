@@ -1,5 +1,6 @@
 import random
-import ./assessment { Support, assess }
+import ./assessment { Support, Supports, assess }
+import ./ownership
 import ./samples { amount, sample, usual_thresholds }
 import ./worlds { fraction_of, random_worlds, whole }
 
@@ -72,17 +73,18 @@ test "skipping the companies that lead nowhere never changes the order of equal 
     built = sample(lines.map(line => line[..])).structure()
     all = List.filled(built.companies.size, true)
     max_count = Size(rng.below(5))
-    expect largest(built, leading_to(built, 0), 0, 0, max_count)
-      == largest(built, all, 0, 0, max_count)
+    owned = ownership.resolve(built, 0)
+    expect ChainFinder(built, 0, owned.above_by_shares, max_count).search(0)
+      == ChainFinder(built, 0, all, max_count).search(0)
   }
 }
 
 test "someone's chains are the same whoever's were found before" {
   for world in random_worlds(2000) {
     assessed = assess(world.structure(), "0", usual_thresholds())
-    var precedents = Precedents()
+    var supports = Supports(assessed, 2)
     for person in 0..world.person_count() {
-      expect assessed.support_after(edit precedents, person, 2) == assessed.support(person, 2)
+      expect supports.of(person) == assessed.support(person, 2)
     }
   }
 }

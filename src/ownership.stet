@@ -15,6 +15,8 @@ pub type Ownership {
   pub readonly traced: Fraction,
   pub readonly untraced: Fraction,
   pub readonly closed_circles: List<ClosedCircle>,
+  // For each company, whether it's the subject or has a chain of shares that leads there.
+  internal readonly above_by_shares: List<Bool>,
 }
   // What's traced is what the people have, and with what's untraced it makes one hundred percent.
   claim @traced.equals(@breakdown.people_part(), @breakdown.whole())
@@ -82,14 +84,14 @@ pub fn resolve(structure: Structure, subject: Size) -> Ownership {
   claim result.is_of(structure, subject)
 
   holders = structure.holder_graph(rights => not rights.shares.is_zero())
-  is_above = holders.reached([subject])
+  above_by_shares = holders.reached([subject])
   groups = holders.strongly_connected_components().to_lists()
 
   var found = Breakdown.all_to(:company(subject))
   for group in groups.reversed() {
     invariant is_traced(found, structure, subject)
 
-    if is_above[group[0]] { look_through_group(edit found, structure, group) }
+    if above_by_shares[group[0]] { look_through_group(edit found, structure, group) }
   }
 
   var closed_circles = List<ClosedCircle>()
@@ -106,7 +108,7 @@ pub fn resolve(structure: Structure, subject: Size) -> Ownership {
   }
 
   (traced, untraced) = found.people_and_others()
-  Ownership { breakdown: found, traced, untraced, closed_circles }
+  Ownership { breakdown: found, traced, untraced, closed_circles, above_by_shares }
 }
 
 // A group is a circle of companies that hold each other, or one company by itself. Each member is

@@ -1,8 +1,8 @@
 // Writes an assessment out for an analyst to read.
 import printf
 import unicode
-import ./assessment { Assessment, Support }
-import ./chains { Chain, Precedents }
+import ./assessment { Assessment, Support, Supports }
+import ./chains { Chain }
 import ./control { Command, ControlPath }
 import ./electorate { Power }
 import ./fraction { Fraction }
@@ -76,11 +76,11 @@ fn Page.people(
 ) {
   entered = found.structure()
   people = omission.of_people(found, standing, omit_below)
-  var precedents = Precedents()
+  var supports = Supports(found, max_chains)
   for person in people.listed {
     @line(1, entered.people[person])
     if standing is :reportable {
-      @figures_with_paths(found, person, found.support_after(edit precedents, person, max_chains))
+      @figures_with_paths(found, person, supports.of(person))
     } else {
       for ground in Ground.all {
         @figure(found, ground, found.findings[person].stakes.on(ground))

@@ -10,42 +10,34 @@ pub data Support {
   control: ControlPath,
 }
 
-pub fn Assessment.support(self, person: Size, max_chains: Size) -> Support {
-  // The chains and the rest add up to the person's whole figure.
-  claim every units: Whole {
-    is_rest(
-      result.unlisted,
-      @findings[person].stakes.ownership.traced,
-      result.chains.largest,
-      units.value,
-    )
-  }
-
-  var precedents = Precedents()
-  @support_after(edit precedents, person, max_chains)
+// Whether the chains and the rest add up to the whole figure.
+internal spec fn Support.accounts_for(self, figure: Fraction) -> Bool {
+  every units: Whole { is_rest(@unlisted, figure, @chains.largest, units.value) }
 }
 
-// The same, but faster for one person after another. They all have to have the same `max_chains`.
-internal fn Assessment.support_after(
-  self,
-  edit precedents: Precedents,
-  person: Size,
-  max_chains: Size,
-) -> Support {
-  claim every units: Whole {
-    is_rest(
-      result.unlisted,
-      @findings[person].stakes.ownership.traced,
-      result.chains.largest,
-      units.value,
-    )
+pub fn Assessment.support(self, person: Size, max_chains: Size) -> Support {
+  claim result.accounts_for(@findings[person].stakes.ownership.traced)
+
+  var supports = Supports(self, max_chains)
+  supports.of(person)
+}
+
+// Gives the support of one person after another, which is faster than asking for each afresh.
+internal type Supports { internal readonly assessed: read Assessment, finder: ChainFinder }
+
+internal fn Supports.new(assessed: Assessment, max_chains: Size) -> Supports {
+  above_by_shares = assessed.ownership.above_by_shares
+  Supports {
+    assessed,
+    finder: ChainFinder(assessed.structure(), assessed.subject, above_by_shares, max_chains),
   }
+}
 
-  found = precedents.chains_of(@structure(), person, () => {
-    chains.largest(@structure(), @leads_to_subject, person, @subject, max_chains)
-  })
+internal fn Supports.of(edit self, person: Size) -> Support {
+  claim result.accounts_for((old @assessed).findings[person].stakes.ownership.traced)
 
-  var unlisted = @findings[person].stakes.ownership.traced
+  found = @finder.chains_of(person)
+  var unlisted = @assessed.findings[person].stakes.ownership.traced
   spec figure = unlisted
   for at, chain in found.largest {
     // What's unlisted is what the chains so far have left.
@@ -56,7 +48,11 @@ internal fn Assessment.support_after(
     proof rest_shrinks(before, unlisted, figure, found.largest, at)
   }
 
-  Support { chains: found, unlisted, control: @voting.control_path([person], @subject) }
+  Support {
+    chains: found,
+    unlisted,
+    control: @assessed.voting.control_path([person], @assessed.subject),
+  }
 }
 
 // Whether `rest` is what the chains leave of the figure, if they all come out whole in these units.
