@@ -8,34 +8,36 @@ import ./side { Side, alone, are_marked, is_electorate_of, unknown }
 import ./structure { Party, Structure, are_different, as_parties }
 import ./subsidiaries
 
-// A structure, with each company's electorate. Control is only traced through the companies that
-// have a say in the subject, since there may be far more that don't.
+// A structure, with each company's electorate. Control is only traced through the companies above
+// the subject, since there may be far more that aren't.
 pub type Voting {
   pub readonly structure: Structure,
   pub readonly electorates: List<Electorate>,
   // For each company, whether it's the subject or has a chain of votes or seats that leads there.
-  pub readonly has_a_say: List<Bool>,
+  pub readonly above_by_say: List<Bool>,
 }
-  claim @electorates.size == @structure.companies.size and @has_a_say.size == @electorates.size
+  claim @electorates.size == @structure.companies.size and @above_by_say.size == @electorates.size
   claim every index, electorate in @electorates {
     is_electorate_of(electorate, @structure.companies[index], :company(index))
   }
   claim every index, electorate in @electorates {
-    if @has_a_say[index] { are_marked(electorate.holders, @has_a_say) }
+    if @above_by_say[index] { are_marked(electorate.holders, @above_by_say) }
   }
 
-pub spec fn Voting.is_above(self, company: Int) -> Bool { @has_a_say.get(company) == true }
+pub spec fn Voting.is_above_by_say(self, company: Int) -> Bool {
+  @above_by_say.get(company) == true
+}
 
 pub fn Voting.new(take structure: Structure, subject: Size) -> Voting {
   require subject < structure.companies.size
-  claim identical(result.structure, old structure) and result.has_a_say[subject]
+  claim identical(result.structure, old structure) and result.above_by_say[subject]
 
   var electorates = List.filled_by(structure.companies.size, index => {
     electorate_of(structure.companies[index], :company(index))
   })
 
   subsidiaries.mark(structure, edit electorates)
-  Voting { structure, electorates, has_a_say: reached_from(subject, electorates) }
+  Voting { structure, electorates, above_by_say: reached_from(subject, electorates) }
 }
 
 // Marks the subject, the companies in its electorate, those in theirs, and so on.
@@ -64,16 +66,16 @@ fn reached_from(subject: Size, electorates: [Electorate]) -> List<Bool> {
   is_reached
 }
 
-// The companies with a say in the subject in which the party has a direct holding.
+// The companies above the subject in which the party has a direct holding.
 pub fn Voting.held_by(self, holder: Party) -> List<Size> {
-  claim every index in result { index < @electorates.size and @has_a_say[index] }
+  claim every index in result { index < @electorates.size and @above_by_say[index] }
   claim every index, company in @structure.companies {
-    result.has(index) == (@has_a_say[index] and company.holders.has(holder))
+    result.has(index) == (@above_by_say[index] and company.holders.has(holder))
   }
 
   claim every at, index in result { not result[..at].has(index) }
 
-  @structure.held_by(holder).filter(company => @has_a_say[company])
+  @structure.held_by(holder).filter(company => @above_by_say[company])
 }
 
 // The companies that someone controls, and the power that they and those companies have together.

@@ -95,7 +95,7 @@ fn Deciders.add_control(edit self, prospect: Prospect) {
     :under_any_law,
     voting.structure,
     voting.electorates,
-    company => voting.has_a_say[company],
+    company => voting.above_by_say[company],
   )
   contender = Contender { prospect, direct: direct_powers(prospect), sure }
 

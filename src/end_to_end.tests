@@ -392,12 +392,12 @@ fn gap_item(line: Str, ownership: Fraction) -> Item {
 
 // Every gap above the subject, with the share of the subject that's behind it.
 fn Case.gaps(self) -> List<(Item, Fraction)> {
-  has_a_say = copy @world.above_by_say()[0]
+  above_by_say = copy @world.above_by_say()[0]
   var gaps = List<(Text, Fraction)>()
   for company, shares in @world.shares {
     votes = whole - @world.votes[company].sum()
     share = @world.undocumented_at(company)
-    if share.is_zero() and not (has_a_say[company] and votes > 0) { continue }
+    if share.is_zero() and not (above_by_say[company] and votes > 0) { continue }
     missing = "{twelfths(whole - shares.sum())} of its shares and {twelfths(votes)} of its votes"
     gaps.push(("{@name(company)}: {missing} are undocumented", share))
   }
@@ -409,7 +409,7 @@ fn Case.gaps(self) -> List<(Item, Fraction)> {
     }
   }
 
-  for members in @world.self_controlling_circles().filter(members => has_a_say[members[0]]) {
+  for members in @world.self_controlling_circles().filter(members => above_by_say[members[0]]) {
     gaps.push(("{@names(members)}: controlled from within", Fraction.zero()))
   }
 
@@ -418,11 +418,11 @@ fn Case.gaps(self) -> List<(Item, Fraction)> {
 
 // A gap for each parent with a say whose subsidiaries hold votes in it, unless it's in a circle.
 fn Case.subsidiary_gaps(self) -> List<Item> {
-  has_a_say = copy @world.above_by_say()[0]
+  above_by_say = copy @world.above_by_say()[0]
   circles = @world.self_controlling_circles()
   subsidiaries = @world.voting_subsidiaries()
   @order.filter_map(parent => {
-    if not @is_company(parent) or not has_a_say[parent] { return none }
+    if not @is_company(parent) or not above_by_say[parent] { return none }
     holders = subsidiaries[parent]
     if holders.is_empty() or circles.any(members => members.has(parent)) { return none }
     votes = twelfths(holders.sum(holder => @world.votes[parent][holder]))

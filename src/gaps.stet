@@ -24,24 +24,24 @@ pub fn find(
   possible: PossibleControl,
   could_change_list: fn(Cause, Fraction) -> Bool,
 ) -> List<Gap> {
-  has_a_say = possible.voting.has_a_say
+  above_by_say = possible.voting.above_by_say
   var found = List<(Cause, Fraction)>()
   for company, electorate in possible.voting.electorates {
     share = owned.undocumented_at(company)
-    hides_votes = has_a_say[company] and not electorate.undocumented_votes.is_zero()
+    hides_votes = above_by_say[company] and not electorate.undocumented_votes.is_zero()
     if hides_votes or not share.is_zero() { found.push((:undocumented(company), share)) }
   }
 
   for circle in owned.closed_circles { found.push((:closed_circle(circle.members), circle.share)) }
   for members in possible.circles {
-    if has_a_say[members[0]] {
+    if above_by_say[members[0]] {
       found.push((:self_controlling_circle(members), Fraction.zero()))
     }
   }
 
   for parent, electorate in possible.voting.electorates {
     if electorate.subsidiaries.is_empty() { continue }
-    if not has_a_say[parent] or possible.in_circles.has(parent) { continue }
+    if not above_by_say[parent] or possible.in_circles.has(parent) { continue }
     company = possible.voting.structure.companies[parent]
     found.push((voting_subsidiaries(parent, company, electorate.subsidiaries), Fraction.zero()))
   }

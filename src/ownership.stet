@@ -85,21 +85,22 @@ pub fn resolve(structure: Structure, subject: Size) -> Ownership {
 
   holders = structure.holder_graph(rights => not rights.shares.is_zero())
   above_by_shares = holders.reached([subject])
-  groups = holders.strongly_connected_components().to_lists()
+  circles = holders.strongly_connected_components().to_lists()
 
   var found = Breakdown.all_to(:company(subject))
-  for group in groups.reversed() {
+  for circle in circles.reversed() {
     invariant is_traced(found, structure, subject)
 
-    if above_by_shares[group[0]] { look_through_group(edit found, structure, group) }
+    if above_by_shares[circle[0]] { look_through_circle(edit found, structure, circle) }
   }
 
   var closed_circles = List<ClosedCircle>()
   for owner, share in found.shares {
     if owner is :company(_) { panic("every holding company has been looked through") }
     :closed_circle(company) = owner else continue
-    group = groups.first_where(each => each.has(company)) else panic("each company is in a group")
-    members = group.sorted().map(member => Size(member))
+    circle =
+      circles.first_where(each => each.has(company)) else panic("each company is in a circle")
+    members = circle.sorted().map(member => Size(member))
     if not members.has(company) or not structure.holds_every_share(members) {
       panic("a company that has no other owners is in a closed circle")
     }
@@ -111,14 +112,14 @@ pub fn resolve(structure: Structure, subject: Size) -> Ownership {
   Ownership { breakdown: found, traced, untraced, closed_circles, above_by_shares }
 }
 
-// A group is a circle of companies that hold each other, or one company by itself. Each member is
+// The circle is of companies that hold each other, or is one company by itself. Each member is
 // also removed from the members that remain, so that it can't come back through them.
-fn look_through_group(edit found: Breakdown, structure: Structure, group: [Int]) {
+fn look_through_circle(edit found: Breakdown, structure: Structure, circle: [Int]) {
   claim every company: Size {
     if is_traced(old found, structure, company) { is_traced(found, structure, company) }
   }
 
-  var remaining = group.map(company => (company, direct_owners(structure, company)))
+  var remaining = circle.map(company => (company, direct_owners(structure, company)))
   while find_cheapest(remaining) is some(next) {
     invariant every other in remaining { accounts_for(other.1, structure, other.0) }
 

@@ -11,8 +11,8 @@ import ./threshold { Stake }
 
 pub type PossibleControl {
   pub readonly voting: read Voting,
-  // Groups of companies that hold a majority of each other, so that no holding says who directs
-  // them.
+  // The circles of companies that hold a majority of each other, so that no holding says who
+  // directs them.
   pub readonly circles: List<List<Size>>,
   pub readonly in_circles: Set<Size>,
   // All that anyone could command without a documented holding.
@@ -31,15 +31,15 @@ pub fn PossibleControl.new(voting: Voting) -> PossibleControl {
 }
 
 fn self_controlling_circles(voting: Voting) -> List<List<Size>> {
-  groups = voting.structure.holder_graph(has_a_say).strongly_connected_components().to_lists()
-  groups
-    .map(group => self_controlling_part(voting, group))
+  circles = voting.structure.holder_graph(has_a_say).strongly_connected_components().to_lists()
+  circles
+    .map(circle => self_controlling_part(voting, circle))
     .filter(members => not members.is_empty())
 }
 
 // Drops members until the ones that are left hold a majority of each of them.
-fn self_controlling_part(voting: Voting, group: [Int]) -> List<Size> {
-  var unchecked = group.map(company => Size(company))
+fn self_controlling_part(voting: Voting, circle: [Int]) -> List<Size> {
+  var unchecked = circle.map(company => Size(company))
   var members = Set.of(unchecked)
   while unchecked.pop() is some(company) {
     if not members.has(company) { continue }
@@ -91,7 +91,7 @@ pub fn PossibleControl.prospect_of(self, people: [Size]) -> Prospect {
 }
 
 pub fn Prospect.votes_in(self, company: Size) -> Stake {
-  require @possible.voting.has_a_say[company]
+  require @possible.voting.above_by_say[company]
   claim @gives(result, :votes, company)
 
   known = @known.count_in(company).power
@@ -113,7 +113,7 @@ pub fn Prospect.votes_in(self, company: Size) -> Stake {
 }
 
 pub fn Prospect.seats_in(self, company: Size) -> Stake {
-  require @possible.voting.has_a_say[company]
+  require @possible.voting.above_by_say[company]
   claim @gives(result, :seats, company)
 
   known = @known.count_in(company).power

@@ -130,10 +130,12 @@ pub spec fn are_marked(holders: Map<Party, Power>, flags: [Bool]) -> Bool {
   }
 }
 
-// Like `is_complete` and `grows_from`, but they may lack companies that have no say in the subject.
+// Like `is_complete` and `grows_from`, but they may lack companies that aren't above the subject.
 pub spec fn Side.is_complete_above(self, voting: Voting) -> Bool {
   every company, electorate in voting.electorates {
-    if voting.is_above(company) and @has_majority(electorate) { @members.has(:company(company)) }
+    if voting.is_above_by_say(company) and @has_majority(electorate) {
+      @members.has(:company(company))
+    }
   }
 }
 
@@ -158,7 +160,7 @@ pub spec fn is_command(
   opaque
   electorate = voting.electorates.get(company) else return false
   units = units_of(electorate)
-  voting.is_above(company) and any known: Side, most: Side, ceiling: Fraction {
+  voting.is_above_by_say(company) and any known: Side, most: Side, ceiling: Fraction {
     known.grows_above(alone(people), voting)
       and most.grows_above(unknown(circles, voting).joined_by(alone(people).members), voting)
       and stake.traced.equals(known.count(electorate, say), units)

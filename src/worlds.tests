@@ -412,15 +412,15 @@ pub fn World.above_by_say(self) -> List<List<Bool>> {
   @above((company, holder) => @votes[company][holder] + @seats[company][holder] > 0)
 }
 
-// Divides the companies into groups whose members are all above each other.
+// Divides the companies into circles whose members are all above each other.
 fn circles_of(is_above: [List<Bool>]) -> List<List<Int>> {
   all = List.filled_by(is_above.size, company => company)
-  var groups = List<List<Int>>()
+  var circles = List<List<Int>>()
   for company in all {
-    groups.push_unique(all.filter(other => is_above[company][other] and is_above[other][company]))
+    circles.push_unique(all.filter(other => is_above[company][other] and is_above[other][company]))
   }
 
-  groups
+  circles
 }
 
 // The largest part of each circle that holds a majority of all its members.

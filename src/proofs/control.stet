@@ -9,7 +9,7 @@ pub spec fn Bloc.is_counted(self, base: Bloc, joining: [Party], voting: Voting) 
 
 spec fn Bloc.is_counted_in(self, company: Size, base: Bloc, counted: Side, voting: Voting) -> Bool {
   electorate = voting.electorates.get(company) else return false
-  if not voting.is_above(company) { return true }
+  if not voting.is_above_by_say(company) { return true }
   (@counts.get(company) else base.counts.get(company) else Count {}).is_of(counted, electorate)
     and if counted.has_majority(electorate) { @turns.has(company) or base.turns.has(company) }
 }

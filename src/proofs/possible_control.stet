@@ -38,7 +38,7 @@ proof fn stake_is_command(
 ) {
   spec voting = prospect.possible.voting
 
-  require company < voting.electorates.size, voting.is_above(company)
+  require company < voting.electorates.size, voting.is_above_by_say(company)
   require prospect.known.side.has(known, voting.electorates[company])
   require prospect.gains.side.has_part(ceiling, voting.electorates[company], say)
   require stake.traced == side.amount_of(known, say)

@@ -166,18 +166,19 @@ pub proof fn grows_again(start: Side, middle: Side, joining: [Party], end: Side,
 
 // The side with every company that has no say in the subject.
 spec fn Side.with_the_rest(self, voting: Voting) -> Side {
-  @joined_by(without_a_say(voting, voting.electorates.size))
+  @joined_by(not_above(voting, voting.electorates.size))
 }
 
 // Those among the first `count` companies.
-spec fn without_a_say(voting: Voting, count: Size) -> [Party] {
+spec fn not_above(voting: Voting, count: Size) -> [Party] {
   claim every party: Party {
-    result.has(party) == (party is :company(index) and index < count and not voting.is_above(index))
+    result.has(party)
+      == (party is :company(index) and index < count and not voting.is_above_by_say(index))
   }
 
   if count == 0 { return [] }
-  earlier = without_a_say(voting, count - 1)
-  if voting.is_above(count - 1) { earlier } else { earlier + [Party.company(count - 1)] }
+  earlier = not_above(voting, count - 1)
+  if voting.is_above_by_say(count - 1) { earlier } else { earlier + [Party.company(count - 1)] }
 }
 
 proof fn same_holders_count_the_same(electorate: Electorate, first: Side, second: Side, say: Say) {
@@ -198,7 +199,7 @@ proof fn same_holders_count_the_same(electorate: Electorate, first: Side, second
 
 // Those companies hold nothing in the ones that do have a say.
 proof fn the_rest_adds_nothing(side: Side, voting: Voting, company: Int) {
-  require voting.is_above(company)
+  require voting.is_above_by_say(company)
 
   spec electorate = voting.electorates[company]
   spec all = side.with_the_rest(voting)
@@ -226,7 +227,7 @@ proof fn the_rest_completes(side: Side, voting: Voting) {
   prove every company, electorate in voting.electorates {
     if all.has_majority(electorate) { all.members.has(:company(company)) }
   } by {
-    if voting.is_above(company) { the_rest_adds_nothing(side, voting, company) }
+    if voting.is_above_by_say(company) { the_rest_adds_nothing(side, voting, company) }
   }
 }
 
@@ -250,7 +251,7 @@ pub proof fn command_is_known(
     }
   }
 
-  if not voting.is_above(company) { return }
+  if not voting.is_above_by_say(company) { return }
   spec electorate = voting.electorates[company]
   prove every known: Side {
     if known.grows_above(alone(people), voting) {
@@ -380,7 +381,7 @@ pub proof fn command_is_bounded(
     }
   }
 
-  if not voting.is_above(company) { return }
+  if not voting.is_above_by_say(company) { return }
   spec electorate = voting.electorates[company]
   prove every circles: Set<Size>, most: Side, ceiling: Fraction {
     if most.grows_above(unknown(circles, voting).joined_by(alone(people).members), voting)
