@@ -15,11 +15,11 @@ import ./finding {
 import ./fraction { Fraction }
 import ./gaps { Gap }
 import ./ownership { Ownership }
-import ./portfolio { Portfolio, is_ownership }
-import ./possible_control { PossibleControl, Prospect }
+import ./portfolio { Portfolio }
+import ./possible_control { PossibleControl }
 import ./side { Side, Suspension, alone, is_command, units_of }
 import ./structure { Group, Structure }
-import ./threshold { Ground, GroupStakes, Stake, Stakes, Standing, Thresholds, stronger }
+import ./threshold { Stake, Standing, Thresholds }
 
 pub type Assessment {
   pub readonly subject: Size,
@@ -86,11 +86,19 @@ pub fn assess(structure: Structure, company: Str, thresholds: Thresholds) -> Ass
   for person in 0..structure.people.size {
     invariant findings.size == person
     invariant every done, finding in findings {
+      finding.stakes.ownership.traced.equals(
+        owned.breakdown.part(:person(done)),
+        owned.breakdown.whole(),
+      )
+    }
+
+    invariant every done, finding in findings {
       are_stakes(finding.stakes, [done], subject, voting)
     }
 
     prospect = possible.prospect_of([person])
     own = judge(prospect, :everything, owned, subject, thresholds)
+    prove owned.breakdown.part_of_people([person]) == owned.breakdown.part(:person(person))
     in_groups = standing_in_groups(person, structure, group_findings)
     deciders.add_person(own, in_groups, prospect)
     findings.push(as_person(own, in_groups))

@@ -3,7 +3,6 @@
 part proofs/control
 
 import ./electorate { Count, Electorate, Power, electorate_of, empty_count }
-import ./fraction { Fraction }
 import ./side { Side, alone, are_marked, is_electorate_of, unknown }
 import ./structure { Party, Structure, are_different, as_parties }
 import ./subsidiaries

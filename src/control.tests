@@ -1,3 +1,4 @@
+import ./fraction { Fraction }
 import ./samples { amount, sample }
 import ./worlds { fraction_of, random_worlds, whole }
 

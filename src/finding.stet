@@ -43,6 +43,10 @@ pub fn judge(
 // Takes what `judge` found of a person on their own, and what their groups make of them.
 pub fn as_person(take own: GroupFinding, in_groups: Standing) -> Finding {
   proved require own.stakes.ownership is not none
+  claim (old own).stakes.ownership == result.stakes.ownership
+  claim result.stakes.votes == (old own).stakes.votes
+    and result.stakes.board == (old own).stakes.board
+  claim result.standing == stronger((old own).standing, in_groups)
 
   GroupStakes { ownership, votes, board } = take own.stakes
   shares = ownership else panic("a person pools everything")
