@@ -1,7 +1,10 @@
 import random
 import ./samples { sample, usual_thresholds }
 import ./structure { EntryError }
-import ./worlds { worlds_with_cascades, worlds_with_subsidiaries, random_rules, random_worlds }
+import ./worlds {
+  document, random_rules, random_worlds, under_some_law, worlds_with_cascades,
+  worlds_with_subsidiaries,
+}
 
 test "small holdings by several routes add up to a reportable one" {
   lines = ["ann T 10%", "A T 40%", "bob T 50%", "ann A 40%", "bob A 60%"]
@@ -57,7 +60,7 @@ test "whoever turns out to hold what's undocumented, only the undecided can chan
         == (standing is :reportable)
 
       var documented = copy world
-      for company in 0..world.company_count() { documented.document(company, 0, edit rng) }
+      for company in 0..world.company_count() { document(edit documented, company, 0, edit rng) }
       expect documented.is_reportable(person, rules) == (standing is :reportable)
     }
   }
@@ -94,7 +97,7 @@ test "nor anyone who'd be reportable once each suspension had made its own new s
     rules = random_rules(edit rng)
     found = assess(entered.structure(), "0", rules.thresholds())
     for _ in 0..4 {
-      world = entered.under_some_law(edit rng)
+      world = under_some_law(entered, edit rng)
       for person in 0..=world.person_count() {
         if (found.findings.get(person) else found.stranger).standing is :cleared {
           expect not world.with_gaps_given_to(person).is_reportable(person, rules)

@@ -1,8 +1,9 @@
 import random
 import ./assessment { Support, Supports, assess }
+import ./models { fraction_of, whole }
 import ./ownership
 import ./samples { amount, sample, usual_thresholds }
-import ./worlds { fraction_of, random_worlds, whole }
+import ./worlds { random_worlds }
 
 fn support_of_first(lines: [Str], max_chains: Size) -> Support {
   sample(lines).assessed().support(0, max_chains)

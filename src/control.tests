@@ -1,6 +1,7 @@
 import ./fraction { Fraction }
+import ./models { fraction_of, whole }
 import ./samples { amount, sample }
-import ./worlds { fraction_of, random_worlds, whole }
+import ./worlds { random_worlds }
 
 // The first person's votes in the first company.
 fn votes_in(lines: [Str]) -> Fraction {

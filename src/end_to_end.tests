@@ -2,12 +2,13 @@
 import random
 import ./case_file { assess_file }
 import ./fraction { Fraction }
+import ./models { ModelGroup, Rule, Rules, World, fraction_of, whole }
 import ./notation { percentage }
 import ./report
 import ./samples
 import ./worlds {
-  ModelGroup, Rule, Rules, World, fraction_of, worlds_with_cascades, worlds_with_subsidiaries,
-  random_rules, random_worlds, whole,
+  document, random_groups, random_rules, random_worlds, worlds_with_cascades,
+  worlds_with_subsidiaries,
 }
 
 // A world as an analyst entered it. `order` has each company and person once.
@@ -459,7 +460,7 @@ fn Case.check_chasing(self, to_chase: [Item], edit rng: random.Rng) {
   for company in 0..world.company_count() {
     prefix = "{@name(company)}: "
     if to_chase.any(gap => gap.line.starts_with(prefix) and gap.line.ends_with("undocumented")) {
-      world.document(company, world.company_count(), edit rng)
+      document(edit world, company, world.company_count(), edit rng)
     }
   }
 
@@ -497,7 +498,7 @@ test "a case file's report says what the models say" {
 test "so does the report of one that has groups" {
   var rng = random.new(18)
   for world in random_worlds(600) + worlds_with_subsidiaries(400) {
-    case = Case { ..random_case(world, edit rng), groups: world.random_groups(edit rng) }
+    case = Case { ..random_case(world, edit rng), groups: random_groups(world, edit rng) }
     text = report.write(assess_file(case.file(edit rng)), case.max_chains)
     case.check(text, edit rng)
   }
@@ -533,7 +534,7 @@ fn shortened(section: Item, words: [Str], below: Fraction, wording: Str) -> Item
 test "leaving out small items shortens the cleared and the other gaps, and changes nothing else" {
   var rng = random.new(19)
   for world in random_worlds(600) + worlds_with_subsidiaries(400) {
-    case = Case { ..random_case(world, edit rng), groups: world.random_groups(edit rng) }
+    case = Case { ..random_case(world, edit rng), groups: random_groups(world, edit rng) }
     found = assess_file(case.file(edit rng))
     full = outline(report.write(found, case.max_chains).lines())
 

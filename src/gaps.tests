@@ -1,9 +1,10 @@
 import random
 import ./assessment { assess }
+import ./models { ModelGroup, Rule, Rules, World, whole }
 import ./samples { Sample, amount, sample }
 import ./worlds {
-  ModelGroup, Rule, Rules, World, worlds_with_cascades, worlds_with_subsidiaries, random_rules,
-  random_worlds, whole,
+  document, random_groups, random_rules, random_worlds, worlds_with_cascades,
+  worlds_with_subsidiaries,
 }
 
 test "gaps that are each too small are named if they're enough together" {
@@ -75,7 +76,7 @@ test "once the named companies are documented, the others' owners can't change t
     rules = random_rules(edit rng)
     for gap in assess(world.structure(), "0", rules.thresholds()).gaps {
       if gap.could_change_list and gap.cause is :undocumented(company) {
-        world.document(company, world.company_count(), edit rng)
+        document(edit world, company, world.company_count(), edit rng)
       }
     }
 
@@ -94,7 +95,7 @@ test "whoever is behind the circles that are named, the other circles can't chan
     for gap in assess(world.structure(), "0", rules.thresholds()).gaps {
       if not gap.could_change_list { continue }
       match gap.cause {
-        :undocumented(company) => world.document(company, world.company_count(), edit rng)
+        :undocumented(company) => document(edit world, company, world.company_count(), edit rng)
         :self_controlling_circle(members) => named.append(members.map(member => Int(member)))
         :closed_circle(_) | :voting_subsidiaries(_, _, _) => {}
       }
@@ -121,7 +122,7 @@ fn check_other_gaps(entered: World, groups: [ModelGroup], edit rng: random.Rng) 
   for gap in found.gaps {
     match gap.cause {
       :undocumented(company) if gap.could_change_list => {
-        world.document(company, world.company_count(), edit rng)
+        document(edit world, company, world.company_count(), edit rng)
       }
       :self_controlling_circle(members) => {
         circle = members.map(member => Int(member))
@@ -168,7 +169,7 @@ test "however the named gaps turn out, the others can't add anyone by control, e
 test "nor can they add anyone through a group" {
   var rng = random.new(19)
   for world in worlds_with_subsidiaries(3000) + worlds_with_cascades(3000) {
-    groups = world.random_groups(edit rng)
+    groups = random_groups(world, edit rng)
     check_other_gaps(world, groups, edit rng)
   }
 }
@@ -209,7 +210,7 @@ test "whichever subsidiaries' votes are suspended, the gaps that aren't named ca
       var world = copy suspended
       for gap in found.gaps {
         if gap.could_change_list and gap.cause is :undocumented(company) {
-          world.document(company, world.company_count(), edit rng)
+          document(edit world, company, world.company_count(), edit rng)
         }
       }
 
@@ -245,7 +246,8 @@ test "settling the other subsidiaries' gaps adds nobody whom the named ones coul
     var documented = copy entered, named = List<Int>()
     for gap in found.gaps.filter(gap => gap.could_change_list) {
       match gap.cause {
-        :undocumented(company) => documented.document(company, entered.company_count(), edit rng)
+        :undocumented(company) =>
+          document(edit documented, company, entered.company_count(), edit rng)
         :voting_subsidiaries(parent, _, _) => named.push(parent)
         else => {}
       }

@@ -2,10 +2,11 @@
 // who has been given all its members' holdings. What's printed is in group_reports.tests.
 import random
 import ./assessment { Assessment, assess }
+import ./models { ModelGroup, Rules, World }
 import ./samples { Sample, SampleGroup, sample }
 import ./structure { Pooling }
 import ./worlds {
-  ModelGroup, Rules, World, random_rules, random_worlds, worlds_with_cascades,
+  document, random_groups, random_rules, random_worlds, under_some_law, worlds_with_cascades,
   worlds_with_subsidiaries,
 }
 
@@ -62,7 +63,7 @@ data Trial { world: World, groups: List<ModelGroup>, rules: Rules }
 
 fn random_trials(edit rng: random.Rng) -> List<Trial> {
   (random_worlds(1000) + worlds_with_subsidiaries(1000) + worlds_with_cascades(500)).map(world => {
-    Trial { world, groups: world.random_groups(edit rng), rules: random_rules(edit rng) }
+    Trial { world, groups: random_groups(world, edit rng), rules: random_rules(edit rng) }
   })
 }
 
@@ -100,8 +101,8 @@ test "nobody is cleared whose group could meet a threshold, whoever holds the re
   var rng = random.new(15)
   for trial in random_trials(edit rng) {
     var documented = trial.world
-    for company in 0..documented.company_count() { documented.document(company, 0, edit rng) }
-    suspended = trial.world.under_some_law(edit rng)
+    for company in 0..documented.company_count() { document(edit documented, company, 0, edit rng) }
+    suspended = under_some_law(trial.world, edit rng)
     for person in trial.assessed().people(:cleared) {
       for world in [documented, suspended.with_gaps_given_to(person)] {
         expect not world.is_listed(person, trial.groups, trial.rules)
@@ -134,11 +135,11 @@ test "a gap is named exactly when the list isn't final, and the others can't add
     found = trial.assessed()
     named = found.gaps.filter(gap => gap.could_change_list)
     expect named.is_empty() == found.is_final()
-    for entered in [copy trial.world, trial.world.under_some_law(edit rng)] {
+    for entered in [copy trial.world, under_some_law(trial.world, edit rng)] {
       var world = copy entered
       for gap in named {
         if gap.cause is :undocumented(company) {
-          world.document(company, world.company_count(), edit rng)
+          document(edit world, company, world.company_count(), edit rng)
         }
       }
 

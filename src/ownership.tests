@@ -1,5 +1,6 @@
+import ./models { fraction_of }
 import ./samples { amount, sample }
-import ./worlds { fraction_of, random_worlds }
+import ./worlds { random_worlds }
 
 test "shares are multiplied along each chain, and the chains are added" {
   found =

@@ -1,8 +1,7 @@
 import random
+import ./models { fraction_of, whole }
 import ./samples { amount, sample }
-import ./worlds {
-  fraction_of, worlds_with_cascades, worlds_with_subsidiaries, random_worlds, whole,
-}
+import ./worlds { random_members, random_worlds, worlds_with_cascades, worlds_with_subsidiaries }
 
 // The first person's known and possible votes in the first company.
 fn votes_in(lines: [Str]) -> Stake {
@@ -69,7 +68,7 @@ test "people command together what one person would with all their holdings" {
   var rng = random.new(12)
   for world in random_worlds(2000) + worlds_with_subsidiaries(1500) + worlds_with_cascades(1000) {
     if world.person_count() < 2 { continue }
-    members = world.random_members(edit rng)
+    members = random_members(world, edit rng)
     known = world.pooled(members).commanded_by(members[0])
     most = world.pooled(members).most_commanded_by(members[0])
 

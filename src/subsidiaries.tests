@@ -2,7 +2,7 @@
 // subsidiary_reports.tests.
 import ./control { Voting }
 import ./samples { sample }
-import ./worlds { worlds_with_cascades, worlds_with_subsidiaries, random_worlds }
+import ./worlds { random_worlds, worlds_with_cascades, worlds_with_subsidiaries }
 
 // Those of the first company.
 fn subsidiaries_in(lines: [Str]) -> List<Party> {
