@@ -1,38 +1,15 @@
-// Writes random worlds as case files, and checks every line of their reports against the models.
+// Checks every line of the reports of random case files against the models.
 import random
 import ./case_file { assess_file }
 import ./fraction { Fraction }
-import ./models { ModelGroup, Rule, Rules, World, fraction_of, whole }
+import ./models { ModelGroup, Rule, fraction_of, whole }
 import ./notation { percentage }
 import ./report
-import ./samples
+import ./sections { Item, entries, lines_of, outline }
+import ./world_files { Case, random_case, words_for }
 import ./worlds {
-  document, random_groups, random_rules, random_worlds, worlds_with_cascades,
-  worlds_with_subsidiaries,
+  document, random_groups, random_worlds, worlds_with_cascades, worlds_with_subsidiaries,
 }
-
-// A world as an analyst entered it. `order` has each company and person once.
-data Case {
-  world: World,
-  rules: Rules,
-  order: List<Int>,
-  max_chains: Size,
-  groups: List<ModelGroup> = [],
-}
-
-fn random_case(world: World, edit rng: random.Rng) -> Case {
-  var order = List.filled_by(world.company_count() + world.person_count(), holder => holder)
-  rng.shuffle(edit order)
-  Case { world, rules: random_rules(edit rng), order, max_chains: [0, 1, 2, 1000][rng.below(4)] }
-}
-
-fn Case.is_company(self, holder: Int) -> Bool { holder < @world.company_count() }
-
-fn Case.name(self, holder: Int) -> Text {
-  if @is_company(holder) { "Company {holder}" } else { "Person {holder}" }
-}
-
-fn Case.person_name(self, person: Int) -> Text { @name(@world.holder_of(person)) }
 
 // The names in the order that they were entered.
 fn Case.names(self, holders: [Int]) -> Text {
@@ -40,92 +17,6 @@ fn Case.names(self, holders: [Int]) -> Text {
 }
 
 fn twelfths(count: Int) -> Text { percentage(fraction_of(count, whole)) }
-
-fn written(count: Int) -> Text {
-  if count % 3 == 0 { "{count / 3 * 25}%" } else { "{count}/{whole}" }
-}
-
-fn words_for(rule: Rule) -> Str {
-  if rule.counts_a_tie { "at least" } else { "more than" }
-}
-
-fn Case.file(self, edit rng: random.Rng) -> Text {
-  var holdings = List<Text>()
-  for company in 0..@world.company_count() {
-    for holder in @order { holdings.append(@holdings(holder, company, edit rng)) }
-  }
-
-  rng.shuffle(edit holdings)
-  people = @order.filter(holder => not @is_company(holder)).map(holder => "\"{@name(holder)}\"")
-  companies = @order.filter(holder => @is_company(holder)).map(holder => "\"{@name(holder)}\"")
-  """
-    \{
-      "subject": "{@name(0)}",
-      "thresholds": \{
-        "ownership": "{words_for(@rules.ownership)} {written(@rules.ownership.level)}",
-        "votes": "{words_for(@rules.votes)} {written(@rules.votes.level)}",
-        "board": "{words_for(@rules.board)} {written(@rules.board.level)}"
-      },
-      "people": [{people.join(", ")}],
-      "companies": [{companies.join(", ")}],
-      "holdings": [{holdings.join(",\n")}]{@groups_field()}
-    }
-    """
-}
-
-// Enters the members under their names in capitals.
-fn Case.groups_field(self) -> Text {
-  if @groups.is_empty() { return "" }
-  entered = List.filled_by(@groups.size, index => {
-    group = @groups[index]
-    members = group.members.map(member => "\"{@person_name(member).upper_ascii()}\"").join(", ")
-    "\{\"name\": \"Group {index}\", \"members\": [{members}], \"pools\": \"{group.pools.name}\"}"
-  })
-
-  ", \"groups\": [{entered.join(", ")}]"
-}
-
-// Enters a holding in up to two pieces, the second under a name in capitals.
-fn Case.holdings(self, holder: Int, company: Int, edit rng: random.Rng) -> List<Text> {
-  all = [@world.shares, @world.votes, @world.seats].map(amounts => amounts[company][holder])
-  first = all.map(count => rng.below(count + 1))
-  second = List.filled_by(3, index => all[index] - first[index])
-  [(@name(holder), first), (" {@name(holder).upper_ascii()}", second)]
-    .filter(((_, counts)) => counts.sum() > 0)
-    .map(((name, counts)) => holding(name, @name(company), counts[0], counts[1], counts[2]))
-}
-
-// Leaves out every field that may be left out.
-fn holding(holder: Str, company: Str, shares: Int, votes: Int, seats: Int) -> Text {
-  var text = "\{\"holder\": \"{holder}\", \"in\": \"{company}\""
-  if shares > 0 { text.add(", \"shares\": \"{written(shares)}\"") }
-  if votes != shares { text.add(", \"votes\": \"{written(votes)}\"") }
-  if seats > 0 { text.add(", \"board\": \"{written(seats)}\"") }
-  text + "}"
-}
-
-// A line of the report, with the lines that are indented under it.
-data Item { line: Text, below: List<Item> }
-
-fn outline(lines: [Str]) -> List<Item> {
-  var items = List<Item>(), start = 0
-  while start < lines.size {
-    rest = lines[start + 1..]
-    count = rest.find_where(line => not line.starts_with("  ")) else rest.size
-    items.push(Item { line: lines[start], below: outline(rest[..count].map(line => line[2..])) })
-    start += 1 + count
-  }
-
-  items
-}
-
-fn lines_of(items: [Item]) -> List<Text> { items.map(item => copy item.line) }
-
-// The entries of a section, which has to say so if there are none.
-fn entries(section: Item) -> List<Item> {
-  expect not section.below.is_empty()
-  if lines_of(section.below) == ["None"] { [] } else { copy section.below }
-}
 
 data Figure { ground: Text, known: Fraction, most: Fraction, rule: Rule }
 
@@ -501,52 +392,5 @@ test "so does the report of one that has groups" {
     case = Case { ..random_case(world, edit rng), groups: random_groups(world, edit rng) }
     text = report.write(assess_file(case.file(edit rng)), case.max_chains)
     case.check(text, edit rng)
-  }
-}
-
-// The exact amount on the entry's line that begins with this word, or zero if there's no such line.
-fn amount_after(entry: Item, word: Str) -> Fraction {
-  item =
-    entry.below.first_where(each => each.line.starts_with("{word} ")) else return Fraction.zero()
-  words = item.line.words().list()
-  exact = if words[1].ends_with("...%") { words[2] } else { words[1] }
-  samples.amount(exact.trim_chars(ascii_set("(),:")))
-}
-
-// What an analyst would leave of a section of the full report, going by what it says. `words` are
-// those before the figures that all have to be small, of which the first is added up.
-fn shortened(section: Item, words: [Str], below: Fraction, wording: Str) -> Item {
-  var kept = List<Item>(), count = 0, total = Fraction.zero()
-  for entry in entries(section) {
-    if words.any(word => not below.exceeds(amount_after(entry, word))) {
-      kept.push(entry)
-    } else {
-      count += 1
-      total = total.plus(amount_after(entry, words[0]))
-    }
-  }
-
-  if count == 0 { return section }
-  line = "({count} left out, {wording.replace("_", percentage(total))} in all)"
-  Item { line: section.line, below: kept + [Item { line, below: [] }] }
-}
-
-test "leaving out small items shortens the cleared and the other gaps, and changes nothing else" {
-  var rng = random.new(19)
-  for world in random_worlds(600) + worlds_with_subsidiaries(400) {
-    case = Case { ..random_case(world, edit rng), groups: random_groups(world, edit rng) }
-    found = assess_file(case.file(edit rng))
-    full = outline(report.write(found, case.max_chains).lines())
-
-    // Holdings are in twelfths, so these amounts often tie with a figure.
-    for below in [fraction_of(rng.below(whole + 1), whole), fraction_of(rng.below(37), 144)] {
-      expected = full.map(item => match item.line {
-        "CLEARED" => shortened(item, ["ownership", "votes", "board"], below, "owning _")
-        "OTHER GAPS" => shortened(item, ["leaves"], below, "leaving _ untraced")
-        else => copy item
-      })
-
-      expect outline(report.write(found, case.max_chains, below).lines()) == expected
-    }
   }
 }

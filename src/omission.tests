@@ -1,6 +1,12 @@
+import random
+import ./case_file { assess_file }
+import ./models { fraction_of, whole }
+import ./notation { percentage }
 import ./report
-import ./samples { SampleGroup, sample }
-import ./sections { deciding_gaps, is_final, people_in, section }
+import ./samples { SampleGroup, amount, sample }
+import ./sections { Item, deciding_gaps, entries, is_final, outline, people_in, section }
+import ./world_files { Case, random_case }
+import ./worlds { random_groups, random_worlds, worlds_with_subsidiaries }
 
 const people: [Str] = ["Ann", "Bob", "Cy", "Dee"]
 
@@ -156,4 +162,51 @@ test "so is a parent whose subsidiary's votes could change the list" {
   text = sample(lines, people).report(omit_below: "1%")
   expect section(text, deciding_gaps)
     == "Holdco: 50% of its votes are held by its subsidiaries: Sub"
+}
+
+// The exact amount on the entry's line that begins with this word, or zero if there's no such line.
+fn amount_after(entry: Item, word: Str) -> Fraction {
+  item =
+    entry.below.first_where(each => each.line.starts_with("{word} ")) else return Fraction.zero()
+  words = item.line.words().list()
+  exact = if words[1].ends_with("...%") { words[2] } else { words[1] }
+  amount(exact.trim_chars(ascii_set("(),:")))
+}
+
+// What an analyst would leave of a section of the full report, going by what it says. `words` are
+// those before the figures that all have to be small, of which the first is added up.
+fn shortened(full: Item, words: [Str], below: Fraction, wording: Str) -> Item {
+  var kept = List<Item>(), count = 0, sum = Fraction.zero()
+  for entry in entries(full) {
+    if words.any(word => not below.exceeds(amount_after(entry, word))) {
+      kept.push(entry)
+    } else {
+      count += 1
+      sum = sum.plus(amount_after(entry, words[0]))
+    }
+  }
+
+  if count == 0 { return full }
+  line = "({count} left out, {wording.replace("_", percentage(sum))} in all)"
+  Item { line: full.line, below: kept + [Item { line, below: [] }] }
+}
+
+test "leaving out small items shortens the cleared and the other gaps, and changes nothing else" {
+  var rng = random.new(19)
+  for world in random_worlds(600) + worlds_with_subsidiaries(400) {
+    case = Case { ..random_case(world, edit rng), groups: random_groups(world, edit rng) }
+    found = assess_file(case.file(edit rng))
+    full = outline(report.write(found, case.max_chains).lines())
+
+    // Holdings are in twelfths, so these amounts often tie with a figure.
+    for below in [fraction_of(rng.below(whole + 1), whole), fraction_of(rng.below(37), 144)] {
+      expected = full.map(item => match item.line {
+        "CLEARED" => shortened(item, ["ownership", "votes", "board"], below, "owning _")
+        "OTHER GAPS" => shortened(item, ["leaves"], below, "leaving _ untraced")
+        else => copy item
+      })
+
+      expect outline(report.write(found, case.max_chains, below).lines()) == expected
+    }
+  }
 }
