@@ -1,15 +1,14 @@
 // Checks every line of the reports of random case files against the models.
 import random
 import ./case_file { assess_file }
+import ./chasing { Named, check_documenting }
 import ./fraction { Fraction }
 import ./models { ModelGroup, Rule, fraction_of, whole }
 import ./notation { percentage }
 import ./report
 import ./sections { Item, entries, lines_of, outline }
 import ./world_files { Case, random_case, words_for }
-import ./worlds {
-  document, random_groups, random_worlds, worlds_with_cascades, worlds_with_subsidiaries,
-}
+import ./worlds { random_groups, random_worlds, worlds_with_cascades, worlds_with_subsidiaries }
 
 // The names in the order that they were entered.
 fn Case.names(self, holders: [Int]) -> Text {
@@ -325,11 +324,11 @@ fn Case.subsidiary_gaps(self) -> List<Item> {
 
 // Each gap is in one of the two sections, where those with the most ownership come first, and
 // those of subsidiaries last.
-fn Case.check_gaps(self, to_chase: [Item], others: [Item]) {
+fn Case.check_gaps(self, deciding: [Item], others: [Item]) {
   var unlisted = @gaps()
   of_subsidiaries = @subsidiary_gaps()
-  expect of_subsidiaries.all(gap => to_chase.has(gap) != others.has(gap))
-  for section in [to_chase, others] {
+  expect of_subsidiaries.all(gap => deciding.has(gap) != others.has(gap))
+  for section in [deciding, others] {
     last = of_subsidiaries.filter(gap => section.has(gap))
     expect section.last_items(last.size) == last
     var previous = Fraction.one()
@@ -342,23 +341,19 @@ fn Case.check_gaps(self, to_chase: [Item], others: [Item]) {
   }
 
   expect unlisted.is_empty()
-  expect to_chase.is_empty() == @people_in("UNDECIDED").is_empty()
+  expect deciding.is_empty() == @people_in("UNDECIDED").is_empty()
 }
 
-// Once the companies to chase are documented, nothing that's left can change the list.
-fn Case.check_chasing(self, to_chase: [Item], edit rng: random.Rng) {
-  var world = copy @world
-  for company in 0..world.company_count() {
-    prefix = "{@name(company)}: "
-    if to_chase.any(gap => gap.line.starts_with(prefix) and gap.line.ends_with("undocumented")) {
-      document(edit world, company, world.company_count(), edit rng)
-    }
-  }
+// The report puts each undocumented company that matters under the right title.
+fn Case.check_chasing(self, deciding: [Item], edit rng: random.Rng) {
+  undocumented = @order.filter(holder => {
+    deciding.any(
+      gap => gap.line.starts_with("{@name(holder)}: ") and gap.line.ends_with("undocumented")
+    )
+  })
 
-  for person in 0..=world.person_count() {
-    expect world.with_gaps_given_to(person).is_listed(person, @groups, @rules)
-      == world.is_listed(person, @groups, @rules)
-  }
+  everyone = List.filled_by(@world.person_count() + 1, person => Size(person))
+  check_documenting(@world, Named { undocumented }, everyone, @groups, @rules, edit rng)
 }
 
 fn Case.check(self, text: Str, edit rng: random.Rng) {

@@ -58,6 +58,11 @@ pub fn sample(
   }
 }
 
+// A sample in which ann and bob are a group.
+pub fn with_pair(pools: Pooling, lines: [Str]) -> Sample {
+  sample(lines, groups: [SampleGroup { name: "Pair", members: ["ann", "bob"], pools }])
+}
+
 fn owned(words: [Str]) -> List<Text> { words.map(word => "{word}") }
 
 // The case as it's entered through the library.

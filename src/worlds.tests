@@ -1,6 +1,7 @@
 // Draws random structures, groups and thresholds, and random ways that their gaps could turn out.
 // The models that judge them are in models.tests.
 import random
+import ./assessment { Assessment, assess }
 import ./models { ModelGroup, Rule, Rules, World, whole }
 import ./structure { Pooling }
 
@@ -155,4 +156,17 @@ fn fill_row(edit row: List<Int>, first_holder: Int, edit rng: random.Rng) {
     piece = 1 + rng.below(whole - row.sum())
     row[first_holder + rng.below(row.size - first_holder)] += piece
   }
+}
+
+// A world with groups and thresholds.
+pub data Trial { world: World, groups: List<ModelGroup>, rules: Rules }
+
+pub fn random_trials(edit rng: random.Rng) -> List<Trial> {
+  (random_worlds(1000) + worlds_with_subsidiaries(1000) + worlds_with_cascades(500)).map(world => {
+    Trial { world, groups: random_groups(world, edit rng), rules: random_rules(edit rng) }
+  })
+}
+
+pub fn Trial.assessed(self) -> Assessment {
+  assess(@world.structure_with(@groups), "0", @rules.thresholds())
 }
