@@ -41,7 +41,7 @@ There are no open questions.
 - Anyone could be behind companies that hold a majority of each other, even if someone is known to
   appoint their boards. Nobody is reported as controlling them without a majority of their own. A circle
   that only might exist keeps nobody undecided.
-- Ownership that ends among companies that wholly own each other is untraced, and could be anyone's.
+- Ownership that ends among companies that wholly own each other is untraced.
 
 **Gaps**
 - A gap could change the list if it could make an undecided person reportable, on their own or through

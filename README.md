@@ -1,50 +1,116 @@
 # Reportable Company Owners
 
-A library, with a small command, that works out who must be declared as a company's ultimate owner.
-It multiplies shares along chains in exact fractions, resolves companies that own each other, and
-traces majority control separately. Each person comes out as one of:
+Before taking on a business customer, a compliance analyst has to find the people behind it. This
+library, and the small command that drives it, work out who must be declared as a company's ultimate
+owner. You enter who holds the shares, votes and board seats of the company and of the companies above
+it. You get the people to declare, the paths that support each one, and the companies whose owners you
+still have to find.
 
-- **Reportable:** what's documented meets a threshold. The supporting paths are listed.
-- **Undecided:** it doesn't, but it could once the gaps are settled.
-- **Cleared:** it couldn't, even if everything untraced were theirs, and whether or not subsidiaries
-  may vote in their parents.
+It multiplies shares along chains in exact fractions, and resolves companies that own each other. It
+traces majority control separately, and can judge people who act together as a group.
 
-People who act together can be entered as a group, and are then judged together too. It also names the
-gaps that could still change the list, such as undocumented companies.
+## A first case
 
-## The command
-
-    stet build
-    tmp/main examples/harbor.json
-
-That prints [examples/harbor.txt](examples/harbor.txt). With no file, it reads standard input. A
-reportable person's 10 largest chains are listed and the rest are added up, and `--chains N` changes
-how many. It exits with 0 after any report, 1 for a mistake in the case, 2 for a wrong option or an
-unreadable file, and 3 if the output couldn't be written (or 141 if its pipe was closed).
-
-A case looks like this:
+This case, [examples/acme.json](examples/acme.json), asks who is behind Acme. Nobody knows yet who owns
+Nominee.
 
 ```json
 {
   "subject": "Acme",
-  "thresholds": { "ownership": "more than 25%", "votes": "at least 25%", "board": "more than 1/2" },
-  "people": ["Ann"],
-  "companies": ["Acme", "Holdco"],
+  "thresholds": { "ownership": "more than 25%", "votes": "more than 25%", "board": "more than 50%" },
+  "people": ["Ann", "Bob", "Cy"],
+  "companies": ["Acme", "Holdco", "Nominee"],
   "holdings": [
-    { "holder": "Holdco", "in": "Acme", "shares": "60%" },
-    { "holder": "Ann", "in": "Holdco", "shares": "1/3", "votes": "51%", "board": "2/5" }
+    { "holder": "Holdco", "in": "Acme", "shares": "70%" },
+    { "holder": "Bob", "in": "Acme", "shares": "20%" },
+    { "holder": "Nominee", "in": "Acme", "shares": "10%" },
+    { "holder": "Ann", "in": "Holdco", "shares": "80%" },
+    { "holder": "Cy", "in": "Holdco", "shares": "20%" }
   ]
 }
 ```
+
+Build the command, and run it on the case:
+
+    stet build
+    tmp/main examples/acme.json
+
+It prints this report:
+
+```text
+Ultimate owners of Acme
+Thresholds: ownership more than 25%, votes more than 25%, board more than 50%
+Ownership: 90% traced, 10% untraced
+The list is not final.
+
+REPORTABLE
+  Ann
+    ownership 56%, at most 66%: meets the threshold
+      56% = 80% of Holdco x 70% of Acme
+    votes 70%, at most 80%: meets the threshold
+      70% through Holdco
+    controls Holdco
+      80% of its votes held directly
+
+UNDECIDED
+  Bob
+    ownership 20%, at most 30%: could meet the threshold
+    votes 20%, at most 30%: could meet the threshold
+
+CLEARED
+  Cy
+    ownership 14%, at most 24%
+    votes 0%, at most 10%
+
+GAPS THAT COULD CHANGE THE LIST
+  Nominee: 100% of its shares and 100% of its votes are undocumented
+    leaves 10% untraced
+
+OTHER GAPS
+  None
+```
+
+The report and the rest of this page use these words:
+
+- The **subject** is the company that the case asks about.
+- A figure is **traced** if the holdings that were entered show it. Ann's traced ownership is 56%. The
+  10% behind Nominee leads to no person, so it's **untraced**. It could be anyone's, including someone who
+  hasn't been entered.
+- **At most** is what a figure would be if all that's unknown went that person's way. This page also
+  calls it the ceiling. Bob would have 30% if Nominee were his.
+- A **gap** is a place where the holdings don't say who is behind a company. The company may have
+  undocumented shares or votes, as Nominee does. It may be in a circle of companies that wholly own each
+  other, or that hold a majority of each other. Or its own subsidiaries may hold votes in it.
+- A person is **reportable** if a traced figure meets its threshold, and the supporting paths are then
+  listed. They're **undecided** if only an "at most" figure does, and **cleared** if none does.
+- The list of reportable people is **final** if nobody is undecided, and anyone who hasn't been entered
+  would be cleared too. Until then, the report names the gaps that could change the list. Here, finding
+  Nominee's owners would decide Bob.
+
+[examples/harbor.json](examples/harbor.json) is a larger case, with companies that own each other, and
+[examples/harbor.txt](examples/harbor.txt) is its report.
+
+## The command
+
+The command reads the file that you name, or standard input if you name none. It lists a reportable
+person's 10 largest chains of shares and adds up the rest, and `--chains N` changes how many. It exits
+with 0 after any report, 1 for a mistake in the case, 2 for a wrong option or an unreadable file, and 3
+if the output couldn't be written (or 141 if its pipe was closed).
+
+### Writing a case
 
 - Names match whatever their case, and spaces and invisible characters in them don't count at all. So
   `J.P. Lee` is `J. P. Lee`. But `An Na` and `Anna` are one name too, and two such people have to be told
   apart some other way.
 - An amount is a percentage or a ratio, such as `"12.5%"` or `"250/1000"`.
-- A holding's `votes` are the same as its `shares` unless you give them. `board` is the part of the
-  board that the holder may appoint.
+- A holding may also have `votes` and `board`, as in `"shares": "1/3", "votes": "51%", "board": "2/5"`.
+  Its votes are the same as its shares unless you give them. `board` is the part of the board that the
+  holder may appoint.
+- A case is refused if a company's shares, votes or seats add up to more than 100%.
 - Whatever a company's shares or votes fall short of 100% is undocumented. Board seats that nobody is
-  said to appoint aren't: they count for nobody, and keep nobody undecided.
+  said to appoint aren't. They count for nobody, not even for whoever has most of the votes, and they keep
+  nobody undecided.
+- A threshold begins with `more than` or `at least`.
 - More than half of a company's votes, or of its board, is control. The `votes` and `board`
   thresholds apply to what a person holds in the subject, plus all that's held there by companies
   that they control. Meeting any one threshold is enough.
@@ -158,12 +224,18 @@ fn main() {
   quarter = Threshold { comparison: :more_than, level: Fraction(1, 4) }
   half = Threshold { comparison: :more_than, level: Fraction(1, 2) }
   found = assess(entered, "Acme", Thresholds { ownership: quarter, votes: quarter, board: half })
-  for person in found.people(:reportable) { Console.print(entered.people[person]) }
+  for person in found.people(:reportable) {
+    owned = found.findings[person].stakes.ownership.traced
+    Console.print("{entered.people[person]} owns {owned.numerator}/{owned.denominator}")
+  }
 }
 ```
 
-`found.findings` has each person's figures, `found.support(person, max_chains)` their paths, and
-`found.gaps` the places where the trail ends, and the parents whose subsidiaries hold votes in them.
+That prints `Ann owns 1/3`. A `Fraction` can't go into a string whole, so use its `numerator` and its
+`denominator`, which are always in lowest terms.
+
+`found.findings` has each person's figures, `found.support(person, max_chains)` gives their paths, and
+`found.gaps` lists the gaps.
 
 Enter a group after its members, as in `entered.add_group("Lee family", ["Ann", "Bob"], :everything)`.
 `found.group_findings` then has each group's figures and standing, and `found.group_support(group)` its
@@ -172,7 +244,20 @@ paths, both by its position in `entered.groups`. A person's `standing` takes in 
 
 ## How sure it is
 
-**Proved,** from the holdings in a `Structure` to the `Assessment` that's returned:
+The figures and the standings are proved, which means that the compiler has checked them for every case
+that gets an answer. Traced and untraced ownership make exactly 100%, and every route is counted. Nobody
+is cleared who could meet a threshold with all the untraced shares and undocumented votes.
+
+The rest is only tested, mostly against separate models on thousands of random cases. That includes
+reading your file, writing the report, and choosing which paths and gaps to show. It also includes
+finding subsidiaries and circles that are controlled from within, which the "at most" figures rely on.
+
+An answer is only about the holdings that you've entered. A new holding can reopen even a final list, so
+assess the case again after each one.
+
+### What is proved
+
+These hold from the holdings in a `Structure` to the `Assessment` that's returned:
 - **Entering.** A known holder's holding in a known company is refused exactly when it would take the
   company past 100%. Otherwise it's added to that holder's, and no other changes. A company's holders
   and what's left always add up to 100%, of its shares, of its votes and of its board. A group
@@ -206,9 +291,11 @@ only tested. So are reading the amount and writing the shortened report.
 
 To judge those claims, read what they mean by owning (src/portfolio.stet) and by control
 (src/side.stet), and then `reporting_is_right`, `clearing_is_right`, `group_reporting_is_right` and
-`group_clearing_is_right` in src/assessment.stet. Those on `--omit-below` are in src/omission.stet.
+`group_clearing_is_right` in src/guarantees.stet. Those on `--omit-below` are in src/omission.stet.
 
-**Where the proofs stop.** They cover calls that return, and don't rule out a panic. They rely on the
+### Where the proofs stop
+
+The proofs cover calls that return, and don't rule out a panic. They rely on the
 claims of Stet's `big` library. The ownership claims are about every solution of the ownership
 equations. That the equations have one is a standard result, proved here only for one example.
 
@@ -217,38 +304,41 @@ Those votes may instead turn out to be a company's, and make a new subsidiary or
 controlled from within. **A cleared person can then become undecided, even on a final list,** so assess
 again after each new holding.
 
-**Only tested,** against separate models, on thousands of random structures of up to 12 companies,
-14 people and 3 groups:
-- Finding the companies that hold a majority of each other, and so keeping people undecided who
-  could be behind them. Also that a ceiling on votes or seats is no higher than it has to be.
-- Finding the subsidiaries that hold votes in their parents, including those that a suspension makes.
-  Also that nobody who's cleared becomes reportable as one suspension after another is entered.
-- That nobody who's cleared becomes reportable when undocumented votes turn out to be a company's, or
-  when only part of one subsidiary's votes is suspended.
-- The gaps, the share behind each, and that none that could change the list goes unnamed, including
+### What is only tested
+
+These are tested against separate models, on thousands of random structures of up to 12 companies, 14
+people and 3 groups:
+- The companies that hold a majority of each other are found, and people who could be behind them stay
+  undecided. A ceiling on votes or seats is no higher than it has to be.
+- The subsidiaries that hold votes in their parents are found, including those that a suspension makes.
+  Nobody who's cleared becomes reportable as one suspension after another is entered.
+- Nobody who's cleared becomes reportable when undocumented votes turn out to be a company's, or when
+  only part of one subsidiary's votes is suspended.
+- Each gap is listed with the share behind it. None that could change the list goes unnamed, including
   those whose suspension makes a subsidiary.
-- That the listed chains exist, have the right shares and are the largest. Also each member's share of a
-  group, and the paths that support a person's or a group's control.
-- That adding a group takes nobody off the list, clears nobody, and changes nobody's own figures.
-- Reading a case and writing the report. The random structures are written as case files, and every
-  line of their reports is checked. A report with `--omit-below` is checked against the full one.
+- The listed chains exist, have the right shares and are the largest. Each member's share of a group is
+  right, and so are the paths that support a person's or a group's control.
+- Adding a group takes nobody off the list, clears nobody, and changes nobody's own figures.
+- A case is read and its report is written correctly. The random structures are written as case files,
+  and every line of their reports is checked. A report with `--omit-below` is checked against the full one.
 
 Matching names is tested with every letter's case, kind of space and invisible character. Refusing a
 mistaken case, the command's options and exit codes, and leaving out gaps that can't matter are tested on
 examples.
 
-**Checked on every call:** that dividing by a common factor leaves no remainder, that no holding
-company is left unresolved, that a closed circle holds all of its own shares, that a ceiling is
-within the votes that are cast and that there are some, and that a person's chains add up to no more
+A few things are checked on every call instead, and the program panics if one is false. Dividing by a
+common factor leaves no remainder, no holding company is left unresolved, and a closed circle holds all
+of its own shares. Some votes are cast, and a ceiling is within them. A person's chains add up to no more
 than their ownership.
 
-**Size.** Nothing is limited. A corporate group of 2,000 companies, a random web of 300, 100 that all
-hold each other, or 80,000 direct holders take a second or two. So do those holders as one group, or as
-40,000 couples. Share counts such as `60000/100001` cost about the same as percentages while the figures
-stay short, and thousands of companies that don't lead to the subject add little. Some far less likely
-shapes are slow:
+## Size and speed
+
+Nothing is limited in size. A tree of 2,000 companies, a random web of 300, 100 that all hold each other,
+or 80,000 direct holders take a second or two. So do those holders as one group, or as 40,000 couples.
+Share counts such as `60000/100001` cost about the same as percentages while the figures stay short, and
+thousands of companies that don't lead to the subject add little. Some far less likely shapes are slow:
 - 10,000 partly documented companies that hold the subject, each with its own undecided person, take
-  about a minute.
+  about a minute. So do 80,000 undecided holders beside 2,000 undocumented companies.
 - Exact fractions grow with depth, and around circles. A chain of 2,000 holdings of 99% takes 2 seconds.
   A random web of 300 with share counts, and three people in each company, takes 12, and a larger one far
   longer. Listing the chains through 250 layers, of two companies that each hold both below, takes 5 to

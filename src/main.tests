@@ -15,6 +15,16 @@ test "a case is read from a file or from standard input" with scenarios {
   })
 }
 
+const readme: Str = embed "../README.md"
+const acme: Str = embed "../examples/acme.json"
+
+test "README.md's first case prints the report that it shows" with scenarios {
+  expect readme.contains("```json\n{acme}```")
+  with_tool(() => {
+    expect readme.contains("```text\n{run_command("", input: acme).stdout}```")
+  })
+}
+
 test "--chains shortens the paths, and leaves the figures alone" with scenarios {
   with_tool(() => {
     expect run_command("harbor.json --chains 0").stdout.contains(
