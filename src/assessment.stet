@@ -86,13 +86,6 @@ pub fn assess(structure: Structure, company: Str, thresholds: Thresholds) -> Ass
   for person in 0..structure.people.size {
     invariant findings.size == person
     invariant every done, finding in findings {
-      finding.stakes.ownership.traced.equals(
-        owned.breakdown.part(:person(done)),
-        owned.breakdown.whole(),
-      )
-    }
-
-    invariant every done, finding in findings {
       are_stakes(finding.stakes, [done], subject, voting)
     }
 

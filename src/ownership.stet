@@ -89,6 +89,7 @@ pub fn resolve(structure: Structure, subject: Size) -> Ownership {
 
   var found = Breakdown.all_to(:company(subject))
   for circle in circles.reversed() {
+    // After each circle, the breakdown still stands for the subject.
     invariant is_traced(found, structure, subject)
 
     if above_by_shares[circle[0]] { look_through_circle(edit found, structure, circle) }

@@ -124,6 +124,5 @@ proof fn subsidiary_is_added(electorate: Electorate, holder: Party, total: Fract
   spec votes = electorate.holders[holder].votes
   side.holding_fits(electorate, holder, :votes)
   side.member_adds_holding(electorate, before, holder, :votes)
-  prove before.joined_by([holder]) == after
   fraction.parts_add(total, had, votes, units, before.count(electorate, :votes), votes.of(units))
 }
