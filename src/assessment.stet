@@ -98,8 +98,8 @@ pub fn assess(structure: Structure, company: Str, thresholds: Thresholds) -> Ass
   }
 
   anyone = possible.prospect_of([])
-  anyones = judge(anyone, :everything, owned, subject, thresholds)
-  deciders.add_person(anyones, :cleared, anyone)
+  of_anyone = judge(anyone, :everything, owned, subject, thresholds)
+  deciders.add_person(of_anyone, :cleared, anyone)
   for index, group in structure.groups {
     deciders.add_group(group, group_findings[index], findings)
   }
@@ -112,7 +112,7 @@ pub fn assess(structure: Structure, company: Str, thresholds: Thresholds) -> Ass
     ownership: owned,
     findings,
     group_findings,
-    stranger: as_person(anyones, :cleared),
+    stranger: as_person(of_anyone, :cleared),
     gaps: found_gaps,
     voting,
   }

@@ -2,7 +2,7 @@
 // commands all of the votes and board seats that the company holds.
 part proofs/control
 
-import ./electorate { Count, Electorate, Power, electorate_of, empty_count }
+import ./electorate { Count, Electorate, Power, electorate_of }
 import ./side { Side, alone, are_marked, is_electorate_of, unknown }
 import ./structure { Party, Structure, are_different, as_parties }
 import ./subsidiaries
@@ -92,6 +92,8 @@ pub spec fn Bloc.is_of(self, start: Side, base: Bloc, voting: Voting) -> Bool {
 }
 
 pub fn Bloc.controls(self, company: Size) -> Bool { @turns.has(company) }
+
+const empty_count = Count {}
 
 pub fn Bloc.count_in(self, company: Size) -> read Count { @counts.get(company) else empty_count }
 

@@ -85,8 +85,6 @@ pub data Count {
   uncast: Fraction = Fraction.zero(),
 }
 
-pub const empty_count = Count {}
-
 pub spec fn Count.is_of(self, counted: Side, electorate: Electorate) -> Bool {
   counted.has(@power, electorate)
     and @uncast.equals(counted.uncast(electorate), side.units_of(electorate))

@@ -1,6 +1,6 @@
 // Finds the subsidiaries that hold votes in their parents. Some countries suspend those votes, and
 // a case doesn't say which law applies.
-import ./electorate { Count, Electorate, empty_count }
+import ./electorate { Count, Electorate }
 import ./structure { Party, Structure, has_a_say }
 
 // Gives each electorate its subsidiaries. They're the other companies that hold votes in it, and
@@ -75,7 +75,7 @@ pub fn Families.of(self, parent: Size, reading: Reading, electorates: [Electorat
   )
 }
 
-// Some parties with all that they control, and their counts in companies that they hadn't yet won.
+// Some parties with all that they control, and the counts where one holding wasn't enough.
 pub type Family { members: Set<Party>, counts: Map<Size, Count> }
 
 pub fn Family.has(self, company: Size) -> Bool { @members.has(:company(company)) }
@@ -100,21 +100,24 @@ pub fn family_of(
       if not in_scope(company) or members.has(:company(company)) { continue }
       electorate = electorates[company]
       if reading is :under_any_law and electorate.subsidiaries.has(member) { continue }
-      if reading is :at_most
-          and not electorate.subsidiaries.is_empty()
-          and not counts.has(company) {
-        counts[company] = Count { uncast: electorate.votes_of_subsidiaries }
+      held = electorate.holders.get(member) else continue
+
+      // Most companies are won outright, and a long ring is slow if each has to be counted.
+      if not held.is_majority() {
+        edit count = counts.get_or_insert_by(company, () => first_count(electorate, reading))
+        count = electorate.count_with(member, count) else panic("the member has a say")
+        if not count.is_majority() { continue }
       }
 
-      count = electorate.count_with(member, counts.get(company) else empty_count) else continue
-      if count.is_majority() {
-        _ = members.add(:company(company))
-        joining.push(:company(company))
-      } else {
-        counts[company] = count
-      }
+      _ = members.add(:company(company))
+      joining.push(:company(company))
     }
   }
 
   Family { members, counts }
+}
+
+// The count before any of the family has joined it.
+fn first_count(electorate: Electorate, reading: Reading) -> Count {
+  if reading is :at_most { Count { uncast: electorate.votes_of_subsidiaries } } else { Count {} }
 }
