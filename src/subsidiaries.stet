@@ -75,7 +75,7 @@ pub fn Families.of(self, parent: Size, reading: Reading, electorates: [Electorat
   )
 }
 
-// Some parties with all that they control, and the counts where one holding wasn't enough.
+// Some parties with all that they control, and their counts in companies that they hadn't yet won.
 pub type Family { members: Set<Party>, counts: Map<Size, Count> }
 
 pub fn Family.has(self, company: Size) -> Bool { @members.has(:company(company)) }
@@ -104,9 +104,12 @@ pub fn family_of(
 
       // Most companies are won outright, and a long ring is slow if each has to be counted.
       if not held.is_majority() {
-        edit count = counts.get_or_insert_by(company, () => first_count(electorate, reading))
-        count = electorate.count_with(member, count) else panic("the member has a say")
-        if not count.is_majority() { continue }
+        had = counts.get(company) else first_count(electorate, reading)
+        count = electorate.count_with(member, had) else panic("the member has a say")
+        if not count.is_majority() {
+          counts[company] = count
+          continue
+        }
       }
 
       _ = members.add(:company(company))
