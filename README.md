@@ -82,7 +82,8 @@ The report and the rest of this page use these words:
   undocumented shares or votes, as Nominee does. It may be in a circle of companies that wholly own each
   other, or that hold a majority of each other. Or its own subsidiaries may hold votes in it.
 - A person is **reportable** if a traced figure meets its threshold, and the supporting paths are then
-  listed. They're **undecided** if only an "at most" figure does, and **cleared** if none does.
+  listed. They're **undecided** if only an "at most" figure does, and **cleared** if none does. Belonging
+  to a group, as described below, can also make someone reportable or undecided.
 - The list of reportable people is **final** if nobody is undecided, and anyone who hasn't been entered
   would be cleared too. Until then, the report names the gaps that could change the list. Here, finding
   Nominee's owners would decide Bob.
